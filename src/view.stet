@@ -1,0 +1,53 @@
+// What the screen shows, and what each key does. The screen is plain text, with no borders, colors
+// or status line for a screen reader to stumble on.
+import extra/term_ui as ui
+import extra/tui
+import ./app { App, Command }
+
+const tick_interval = 250ms
+
+table command_for(key: tui.Key) -> Command? {
+  :char('h') or :char('?') => :help
+  :char('p')               => :pause
+  :end or :escape          => :listen
+  :up or :char('k')        => :up
+  :down or :char('j')      => :down
+  :page_up or :char('b')   => :page_up
+  :page_down or :char(' ') => :page_down
+  :home                    => :first
+  else                     => none
+}
+
+fn handle_key(edit app: App, event: tui.Event) -> Bool {
+  :key(key, :plain) = event else return false
+  if key is :char('q') {
+    ui.quit()
+    return true
+  }
+
+  command = command_for(key) else return false
+  app.obey(command, ui.elapsed())
+  true
+}
+
+fn draw(app: App, edit frame: tui.Frame) {
+  transcript = app.transcript
+  for index, row in transcript.page() { frame.put(0, index, row.text, tui.Style {}) }
+  frame.cursor = (0, (transcript.cursor else transcript.bottom) - transcript.top)
+}
+
+// This runs again after every key or timer.
+pub fn show(edit app: App) {
+  ui.with_size((columns, rows) => {
+    // The last row is kept blank, for the cursor to wait on.
+    if columns > 0 { app.resize(columns, max(rows - 1, 1)) }
+
+    top = app.transcript.top
+    ui.intercept_keys(event => handle_key(edit app, event))
+    if ui.every("tick", tick_interval) { app.tick(ui.elapsed()) }
+
+    // If only the cells that differ were sent, a screen reader would say pieces of words.
+    if app.transcript.top != top { ui.repaint() }
+    ui.canvas((edit frame) => draw(app, edit frame))
+  })
+}
