@@ -1,0 +1,17 @@
+fn reading(written: Str) -> Reading {
+  value = Value.of(written.to_float() else panic("not a number")) else panic("out of range")
+  Reading { value, written, stamp: Frozen.of(Stamp.of_line(1)) }
+}
+
+test "the extremes are the first of any that tie, among the readings asked about" {
+  var series = Series.new("cpu")
+  for written in ["5", "-1", "9", "-1.0", "9.0", "99"] { series.add(reading(written)) }
+  expect series.extremes([0, 1, 2, 3, 4]) == Extremes { low: 1, high: 2 }
+  expect series.extremes([5]) == Extremes { low: 5, high: 5 }
+}
+
+test "a reading's resolution is its last digit" {
+  expect reading("20").resolution() == 1.0
+  expect reading("3.25").resolution() == 0.01
+  expect reading("1.5e3").resolution() == 100.0
+}

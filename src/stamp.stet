@@ -1,0 +1,142 @@
+// When a reading was taken, according to its own row of the file, and how to say that.
+import time
+import zone
+
+// Numbers in a time column count as Unix time from September 2001 on. Smaller ones may be anything.
+const first_unix_second = 1_000_000_000
+
+type When =
+  | unknown
+  | number
+  | date(time.Date)
+  | time_of_day(time.TimeOfDay)
+  | date_and_time(zone.LocalTime)
+
+// `written` is the time cell as the file has it. `moment` is only for measuring durations.
+pub type Stamp {
+  pub readonly line: Size,
+  written: Text = "",
+  when: When = :unknown,
+  pub readonly moment: Moment? = none,
+}
+
+pub fn Stamp.of_line(line: Size) -> Stamp { Stamp { line } }
+
+// Reads a time cell. `previous` is the last moment before it, which shows when midnight has passed.
+pub fn Stamp.parse(cell: Str, line: Size, previous: Moment?, local_zone: zone.Zone) -> Stamp {
+  (when, moment) = read_cell(cell, previous, local_zone)
+  Stamp { line, written: cell, when, moment }
+}
+
+fn read_cell(cell: Str, previous: Moment?, local_zone: zone.Zone) -> (When, Moment?) {
+  if cell.to_float() is not none {
+    moment = unix_moment(cell) else return (:number, none)
+    return (:date_and_time(local_zone.to_local(moment)), moment)
+  }
+
+  if time.Date.parse(cell) is some(date) { return (:date(date), date.start_of_day()) }
+  if time.TimeOfDay.parse(cell) is some(of_day) {
+    return (:time_of_day(of_day), nearest_moment(of_day, previous else Moment.epoch()))
+  }
+
+  parsed = zone.parse_iso8601(cell) else return (:unknown, none)
+  local = parsed.local_time()
+  (:date_and_time(local), parsed.moment() else local.date.at(local.time))
+}
+
+// Returns whether a cell is a date or a time, whatever its column is called.
+pub fn is_date_or_time(cell: Str) -> Bool {
+  cell.to_float() is none
+    and (time.TimeOfDay.parse(cell) is not none or zone.parse_iso8601(cell) is not none)
+}
+
+// Reads seconds, milliseconds, microseconds or nanoseconds since 1970, by their count of digits.
+fn unix_moment(cell: Str) -> Moment? {
+  (whole, fraction) = cell.cut('.')
+  count = try whole.to_int()
+  if count < first_unix_second { return none }
+  match whole.size {
+    10 => {
+      micros = try (fraction else "").first_bytes(6).pad_end(6, '0').parse_digits(10)
+      Moment.checked_from_micros(count * 1_000_000 + Int(micros))
+    }
+    13 => Moment.checked_from_ms(count)
+    16 => Moment.checked_from_micros(count)
+    19 => Moment.checked_from_micros(count / 1000)
+    else => none
+  }
+}
+
+// A time of day that's far behind the last one belongs to the next day.
+fn nearest_moment(of_day: time.TimeOfDay, previous: Moment) -> Moment {
+  same_day = time.date(previous).at(of_day)
+  if previous - same_day > 12h { same_day + 24h } else { same_day }
+}
+
+fn Stamp.date(self) -> time.Date? {
+  match @when {
+    :date(date) => date
+    :date_and_time(local) => local.date
+    :unknown | :number | :time_of_day(_) => none
+  }
+}
+
+fn say_date(date: time.Date, today: time.Date?) -> Text {
+  day = "{date.day} {time.month_names[date.month - 1]}"
+  if date.year == today?.year { day } else { "{day} {date.year}" }
+}
+
+fn say_time(of_day: time.TimeOfDay) -> Text {
+  minute = "{of_day.hour.zero_pad(2)}:{of_day.minute.zero_pad(2)}"
+  if of_day.second == 0 { minute } else { "{minute}:{of_day.second.zero_pad(2)}" }
+}
+
+// Says the time briefly, as in "10:03". The day and the year are left out if they're `latest`'s.
+pub fn Stamp.spoken(self, latest: Stamp) -> Text {
+  today = latest.date()
+  match @when {
+    :unknown => "line {@line}"
+    :number => "time {@written}"
+    :date(date) => say_date(date, today)
+    :time_of_day(of_day) => say_time(of_day)
+    :date_and_time(local) if local.date == today => say_time(local.time)
+    :date_and_time(local) => "{say_time(local.time)} on {say_date(local.date, today)}"
+  }
+}
+
+// The same, as in "at 10:03" or "on 9 January".
+pub fn Stamp.spoken_at(self, latest: Stamp) -> Text {
+  "{if @when is :date(_) { "on" } else { "at" }} {@spoken(latest)}"
+}
+
+// The time exactly as the file has it, or else the line.
+pub fn Stamp.exact(self) -> Text {
+  if @written.is_empty() { "line {@line}" } else { @written }
+}
+
+// Returns how long it is from one stamp to another, if both have times and those are in order.
+pub fn elapsed(from: Stamp, to: Stamp) -> Duration? {
+  duration = (try to.moment) - (try from.moment)
+  if duration > 0s { duration } else { none }
+}
+
+// `least` is the shortest duration that's said in the unit, so that rounding never loses much.
+table Unit    | length: Duration | least: Duration {
+  day         | 24h              | 72h
+  hour        | 1h               | 3h
+  minute      | 1m               | 3m
+  second      | 1s               | 3s
+  millisecond | 1ms              | 0s
+}
+
+// Says a duration in one unit, as in "10 minutes" or "about 4 hours".
+pub fn say_duration(duration: Duration, is_estimate: Bool = false) -> Text {
+  if duration < 1ms { return "under a millisecond" }
+  micros = duration.micros()
+  unit = Unit.all.first_where(unit => duration >= unit.least or micros % unit.length.micros() == 0)
+    else panic("a millisecond suits any duration")
+  length = unit.length.micros()
+  count = (micros + length / 2) / length
+  about = if is_estimate or micros % length != 0 { "about " } else { "" }
+  "{about}{count.with_noun(unit.name, "{unit.name}s")}"
+}
