@@ -1,6 +1,8 @@
+import zone
+
 fn reading(written: Str) -> Reading {
   value = Value.of(written.to_float() else panic("not a number")) else panic("out of range")
-  Reading { value, written, stamp: Frozen.of(Stamp.of_line(1)) }
+  Reading { value, written, stamp: Frozen.of(Stamp.parse("", 1, none, zone.Zone.new_utc())) }
 }
 
 test "the extremes are the first of any that tie, among the readings asked about" {

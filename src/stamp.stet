@@ -13,16 +13,10 @@ type When =
   | date_and_time(zone.LocalTime)
 
 // `written` is the time cell as the file has it. `moment` is only for measuring durations.
-pub type Stamp {
-  pub readonly line: Size,
-  written: Text = "",
-  when: When = :unknown,
-  pub readonly moment: Moment? = none,
-}
+pub type Stamp { pub readonly line: Size, written: Text, when: When, pub readonly moment: Moment? }
 
-pub fn Stamp.of_line(line: Size) -> Stamp { Stamp { line } }
-
-// Reads a time cell. `previous` is the last moment before it, which shows when midnight has passed.
+// Reads a time cell, which is empty if the file has no times. `previous` is the last moment before
+// it, which shows when midnight has passed.
 pub fn Stamp.parse(cell: Str, line: Size, previous: Moment?, local_zone: zone.Zone) -> Stamp {
   (when, moment) = read_cell(cell, previous, local_zone)
   Stamp { line, written: cell, when, moment }
@@ -49,6 +43,8 @@ pub fn is_date_or_time(cell: Str) -> Bool {
   cell.to_float() is none
     and (time.TimeOfDay.parse(cell) is not none or zone.parse_iso8601(cell) is not none)
 }
+
+pub fn is_unix_time(cell: Str) -> Bool { unix_moment(cell) is not none }
 
 // Reads seconds, milliseconds, microseconds or nanoseconds since 1970, by their count of digits.
 fn unix_moment(cell: Str) -> Moment? {

@@ -1,0 +1,183 @@
+// Turns the lines of a file into columns of readings.
+import csv
+import time
+import zone
+import ./series { Reading, Series, Value }
+import ./stamp { Stamp }
+
+const time_names: List<Text> = ["time", "timestamp", "date", "datetime", "epoch", "t", "ts"]
+
+// Cells that mean "no reading this time", and aren't mistakes.
+const gaps: List<Text> = ["", "-", "na", "n/a", "nan", "null", "none"]
+
+// What the command line asked for. With no `columns`, every column of numbers is followed.
+pub data Choices { columns: List<Text> = [], time: Text? = none, local_zone: zone.Zone }
+
+// What the first line showed. With no `separator`, cells are split at spaces.
+type Header { separator: csv.Separator?, names: List<Text>, is_in_file: Bool }
+
+// What the first row of data showed. `followed` has the cell for each series.
+type Layout { time_cells: List<Size>, followed: List<Size> }
+
+pub data Damage { line: Size, reason: Text }
+
+pub type Sheet {
+  choices: Choices,
+  header: Header? = none,
+  layout: Layout? = none,
+  line: Size = 0,
+  last_moment: Moment? = none,
+  pub readonly series: List<Series> = [],
+  pub readonly missing: List<Text> = [],  // names that were asked for, but aren't in the file
+  pub readonly damage_count: Size = 0,
+  pub readonly last_damage: Damage? = none,
+}
+
+pub fn Sheet.new(take choices: Choices) -> Sheet { Sheet { choices } }
+
+// Returns an empty sheet with the same choices.
+pub fn Sheet.emptied(self) -> Sheet { Sheet.new(@choices) }
+
+pub fn Sheet.column_names(self) -> List<Text> { @header?.names else [] }
+
+fn guess_separator(line: Str) -> csv.Separator? {
+  if line.has('\t') { return '\t' }
+  if line.has(';') { return ';' }
+  if line.has(',') { return ',' }
+  if line.has('|') { '|' } else { none }
+}
+
+// Returns none if the line's quotes don't pair up.
+fn split(line: Str, separator: csv.Separator?) -> List<Text>? {
+  between = separator else return line.words().map(word => copy word)
+  if not line.has('"') { return line.split(between).map(cell => copy cell.trim()) }
+
+  repaired =
+    csv.repair(line, between, csv.Leniency { quotes: :allow_bare, trim_around_quotes: true })
+  rows = csv.rows(repaired, between) catch _ { return none }
+  (try rows.first()).map(cell => copy cell.trim())
+}
+
+// Files that are split at semicolons come from places that write a decimal comma.
+fn number_in(cell: Str, separator: csv.Separator?) -> F64? {
+  if separator == ';' { cell.replace(",", ".").to_float() } else { cell.to_float() }
+}
+
+fn read_header(cells: [Text], separator: csv.Separator?) -> Header {
+  is_in_file = cells.any(cell => time_names.has(cell.lower_ascii()))
+    or not cells.any(cell => number_in(cell, separator) is not none or stamp.is_date_or_time(cell))
+  names = List.filled_by(cells.size, at => {
+    if is_in_file and not cells[at].is_empty() { copy cells[at] } else { "column {at + 1}" }
+  })
+
+  Header { separator, names, is_in_file }
+}
+
+// Finds a column by its name, or else by its number.
+fn Header.find(self, name: Str) -> Size? {
+  if (@names.find(name) else @names.find_where(each => each.equals_no_case_ascii(name)))
+      is some(at) {
+    return at
+  }
+
+  number = try name.to_int()
+  if 1 <= number <= @names.size { number - 1 } else { none }
+}
+
+fn Header.guess_time_cell(self, row: [Text]) -> Size? {
+  if row.size < 2 { return none }
+  if not @is_in_file and stamp.is_unix_time(row[0]) { return 0 }
+  row.find_where(cell => stamp.is_date_or_time(cell))
+    else @names.find_where(name => time_names.has(name.lower_ascii()))
+}
+
+// A date that's followed by a time of day makes one time.
+fn time_cells_from(first: Size, row: [Text]) -> List<Size> {
+  is_pair = time.Date.parse(row[first]) is not none
+    and row.get(first + 1) is some(next)
+    and time.TimeOfDay.parse(next) is not none
+  if is_pair { [first, first + 1] } else { [first] }
+}
+
+fn Header.layout_for(self, row: [Text], choices: Choices) -> Layout {
+  time_cell = if choices.time is some(name) { @find(name) } else { @guess_time_cell(row) }
+  var time_cells: List<Size> = if time_cell is some(at) { time_cells_from(at, row) } else { [] }
+  var followed = List<Size>()
+  for name in choices.columns {
+    if @find(name) is some(at) { followed.push_unique(at) }
+  }
+
+  // A column that was asked for by name is data, even if it looks like the time.
+  if choices.time is none and time_cells.any(at => followed.has(at)) { time_cells.clear() }
+  if choices.columns.is_empty() {
+    for at in 0..row.size {
+      if not time_cells.has(at) { followed.push(at) }
+    }
+  }
+
+  Layout { time_cells, followed }
+}
+
+fn Sheet.note_damage(edit self, take reason: Text) {
+  @damage_count += 1
+  @last_damage = Damage { line: @line, reason }
+}
+
+// Takes the file's next line, without its line ending.
+pub fn Sheet.add_line(edit self, bytes: [u8]) {
+  @line += 1
+  text = bytes.utf8_lossy()
+  line = text.trim_prefix("\u{feff}")
+  if line.is_blank() or line.trim_start().starts_with("#") { return }
+
+  separator = if @header is some(header) { header.separator } else { guess_separator(line) }
+  row = split(line, separator) else return @note_damage("its quotes don't pair up")
+  if @header is none { @header = read_header(row, separator) }
+  header = @header else panic("the header was just read")
+
+  // Some programs repeat their header every so often.
+  if header.is_in_file and is_header(row, header.names) { return }
+  if row.size != header.names.size {
+    return @note_damage("it has {row.size.with_noun("cell", "cells")}, not {header.names.size}")
+  }
+
+  if @layout is none {
+    layout = header.layout_for(row, @choices)
+    @series = layout.followed.map(at => Series.new(header.names[at]))
+    asked = @choices.columns + (if @choices.time is some(name) { [name] } else { [] })
+    @missing = asked.filter(name => header.find(name) is none)
+    @layout = layout
+  }
+
+  @add_row(row, separator)
+}
+
+fn is_header(row: [Text], names: [Text]) -> Bool {
+  row.size == names.size and every at in 0..row.size {
+    row[at] == names[at] or (row[at].is_empty() and names[at] == "column {at + 1}")
+  }
+}
+
+fn Sheet.add_row(edit self, row: [Text], separator: csv.Separator?) {
+  layout = @layout else panic("the first row sets the layout")
+  time_text = layout.time_cells.map(at => copy row[at]).join(" ")
+  when = Frozen.of(Stamp.parse(time_text, @line, @last_moment, @choices.local_zone))
+  @last_moment = when.moment else @last_moment
+
+  var problem: Text? = none
+  for index, at in layout.followed {
+    edit column = @series[index]
+    if number_in(row[at], separator) is some(number) {
+      if Value.of(number) is some(value) {
+        column.add(Reading { value, written: row[at], stamp: when })
+      } else {
+        problem = "its {column.name} is too large"
+      }
+    } else if not column.readings.is_empty() and not gaps.has(row[at].lower_ascii()) {
+      // A column that has never held a number is just text.
+      problem = "its {column.name} isn't a number"
+    }
+  }
+
+  if problem is some(reason) { @note_damage(reason) }
+}

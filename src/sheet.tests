@@ -1,0 +1,66 @@
+fn sheet_of(text: Str, take columns: List<Text> = [], take time_name: Text? = none) -> Sheet {
+  var sheet = Sheet.new(Choices { columns, time: time_name, local_zone: zone.Zone.new_utc() })
+  for line in text.lines() { sheet.add_line(line) }
+  sheet
+}
+
+// Lists each column that has readings, as in "cpu: 5@10:00".
+fn Sheet.listed(self) -> Text {
+  @series
+    .filter(column => not column.readings.is_empty())
+    .map(column => {
+      readings = column.readings.map(each => "{each.written}@{each.stamp.exact()}")
+      "{column.name}: {readings.join(", ")}"
+    })
+    .join("; ")
+}
+
+test "columns of numbers are followed, and text is left alone" {
+  sheet = sheet_of("\u{feff}time,host,cpu\n10:00,a,5\n\n# note\n10:01,\"b, c\", 6.50")
+  expect sheet.listed() == "cpu: 5@10:00, 6.50@10:01" and sheet.damage_count == 0
+}
+
+test "other separators, and files with no header or no time" {
+  expect sheet_of("5\n6").listed() == "column 1: 5@line 1, 6@line 2"
+  expect sheet_of("a\tb\n1\t2").listed() == "a: 1@line 2; b: 2@line 2"
+  expect sheet_of("t;temp\n1;20,5").series[0].readings[0].value == 20.5
+  expect sheet_of("2027-01-09 10:00  7").listed() == "column 3: 7@2027-01-09 10:00"
+  expect sheet_of("1799488980 7").listed() == "column 2: 7@1799488980"
+  expect sheet_of("bytes,n\n1799488980,7").listed() == "bytes: 1799488980@line 2; n: 7@line 2"
+}
+
+test "columns are chosen by name or number" {
+  text = "step,a,b\n1,2,3"
+  expect sheet_of(text, ["B", "2", "b"], "step").listed() == "b: 3@1; a: 2@1"
+  expect sheet_of(text, ["a", "c"], "when").missing == ["c", "when"]
+  expect sheet_of("url,time\nx,0.25", ["time"]).listed() == "time: 0.25@line 2"
+}
+
+test "gaps and repeated headers aren't damage" {
+  sheet = sheet_of("a,b\n1,2\nNaN,\na,b\n3,4")
+  expect sheet.listed() == "a: 1@line 2, 3@line 5; b: 2@line 2, 4@line 5"
+    and sheet.damage_count == 0
+}
+
+test "damage is counted, and costs only its own cell or line" {
+  (line, reason, count) = each(
+    ("1", "it has 1 cell, not 2", 2),
+    ("\"1,2", "its quotes don't pair up", 2),
+    ("oops,2", "its a isn't a number", 3),
+    ("1e200,2", "its a is too large", 3),
+  )
+
+  sheet = sheet_of("a,b\n1,2\n{line}\n3,4")
+  expect sheet.last_damage == Damage { line: 3, reason } and sheet.damage_count == 1
+  expect sheet.series[0].readings.size == 2 and sheet.series[1].readings.size == count
+}
+
+test "whatever the file holds, each reading is on the line that it names" (lines: List<List<u8>>) {
+  var sheet = sheet_of("")
+  for line in lines { sheet.add_line(line) }
+  for column in sheet.series {
+    for reading in column.readings {
+      expect lines[reading.stamp.line - 1].contains(reading.written)
+    }
+  }
+}
