@@ -1,0 +1,53 @@
+import system { FakeDisk }
+
+with Fs, Disk, FileInfo, FileControl = FakeDisk.new()
+
+fn Follower.after_saving(edit self, text: Str) -> Growth {
+  io.save("log", text)
+  @poll()
+}
+
+fn bytes_of(text: Str) -> List<u8> { copy text.bytes }
+
+test "half a line waits for the rest" {
+  var follower = Follower.new("log")
+  expect follower.after_saving("1\n2") == Growth { lines: bytes_of("1\n") }
+  expect follower.after_saving("1\n25") == Growth { lines: [] }
+  expect follower.after_saving("1\n25\n3\n") == Growth { lines: bytes_of("25\n3\n") }
+}
+
+test "a file that's cut short or rewritten is read from its start" {
+  var follower = Follower.new("log")
+  _ = follower.after_saving("1\n2\n3")
+  text = each("", "1\n", "1\n7\n3\n4\n")
+  expect follower.after_saving(text) == Growth { lines: bytes_of(text), is_replaced: true }
+}
+
+test "a file that's gone for a while loses nothing" {
+  var follower = Follower.new("log")
+  _ = follower.after_saving("1\n")
+  io.remove("log")
+  expect follower.poll() fails io.Error { reason: :missing, .. }
+  expect follower.after_saving("1\n2\n") == Growth { lines: bytes_of("2\n") }
+}
+
+test "a backlog comes in pieces" {
+  var follower = Follower.new("log")
+  text = "12\n".repeat(400_000)
+  first = follower.after_saving(text)
+  second = follower.poll()
+  expect first.has_more and not second.has_more and first.lines + second.lines == bytes_of(text)
+}
+
+test "however the writes are cut, each line comes once" (writes: List<List<u8>>) {
+  var follower = Follower.new("log"), written = List<u8>(), received = List<u8>()
+  for bytes in writes + [bytes_of("\n")] {
+    written.extend(bytes)
+    io.save("log", written)
+    growth = follower.poll()
+    expect not growth.is_replaced
+    received.extend(growth.lines)
+  }
+
+  expect received == written
+}
