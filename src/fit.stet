@@ -1,0 +1,137 @@
+// Divides values into straight pieces as they arrive.
+//
+// Only the last two pieces are ever revised, and it takes more evidence to change a piece than to
+// keep it. So the fit doesn't flicker between two descriptions that are about as good.
+import ./line { Cut, Line }
+import ./scale { Scale }
+
+// Nothing is said about fewer values than this, and no run of fewer is called level.
+pub const fewest_values = 8
+
+// While there's a backlog, the fit is reviewed once in this many values.
+const backlog_stride = 4
+
+// A piece is `unclear` while it's too short to tell.
+pub type Shape = unclear | level | rise | fall
+
+// A piece lasts until the next one begins.
+pub data Piece { first: Size, shape: Shape = :unclear }
+
+pub type Fit {
+  pub readonly values: List<F64> = [],
+  pub readonly pieces: List<Piece> = [Piece { first: 0 }],
+  next_full_review: Size = 0,
+}
+
+pub fn Fit.new() -> Fit { Fit {} }
+
+pub fn Fit.end_of(self, piece: Size) -> Size { @pieces.get(piece + 1)?.first else @values.size }
+
+fn Fit.values_of(self, piece: Size) -> [F64] { @values[@pieces[piece].first..@end_of(piece)] }
+
+fn Fit.last(self) -> Size { @pieces.size - 1 }
+
+// Takes the next value. `is_latest` is false if more are already waiting.
+pub fn Fit.add(edit self, value: F64, resolution: F64, is_latest: Bool) {
+  @values.push(value)
+  if @values.size >= fewest_values and (is_latest or @values.size % backlog_stride == 0) {
+    @review(Scale.of(@values, resolution))
+  }
+}
+
+fn Fit.review(edit self, by: Scale) {
+  first = @pieces[@last()].first
+  length = @values.size - first
+
+  // A long piece is checked at its end each time, and as a whole only when it's grown enough.
+  if length > scale.window {
+    if @split_last(@values.size - scale.window, by) { return }
+    if @values.size < @next_full_review { return }
+    @next_full_review = @values.size + length / 16
+  } else if @last() > 0 {
+    @review_last_joint(by)
+  }
+
+  if not @split_last(@pieces[@last()].first, by) { @reshape(@last(), by) }
+}
+
+// Returns whether two lines are better than one. `strictness` is 1 to make a cut, and less to keep
+// one.
+fn is_worthwhile(cut: Cut, values: [F64], by: Scale, strictness: F64) -> Bool {
+  gain = Line.through(values).error() - cut.error()
+  gain > strictness * by.evidence_needed(cut.error(), F64(values.size))
+    and cut.divergence() >= strictness * by.visible
+}
+
+// Looks for a turn in the values after `from`, and starts a new piece there if there is one.
+fn Fit.split_last(edit self, from: Size, by: Scale) -> Bool {
+  values = @values[from..]
+  if values.size < 4 { return false }
+  cut = Cut.best(values)
+
+  // If a level piece seems to have tilted, it's likelier that something began at its end.
+  is_tilting =
+    @pieces[@last()].shape is :level and slope_shape(Line.through(values), by, 1.0) is not none
+  if not is_worthwhile(cut, values, by, if is_tilting { 0.5 } else { 1.0 }) { return false }
+
+  @pieces.push(Piece { first: from + cut.at })
+  @next_full_review = 0
+  @reshape(@last() - 1, by)
+  @reshape(@last(), by)
+  true
+}
+
+// Moves the start of the last piece to where it now fits best, or removes it.
+fn Fit.review_last_joint(edit self, by: Scale) {
+  last = @last()
+  joint = @pieces[last].first
+  from = max(@pieces[last - 1].first, joint - scale.window)
+  values = @values[from..]
+  current = Cut.of(values, joint - from)
+  if not is_worthwhile(current, values, by, 0.25) {
+    _ = @pieces.pop()
+    return
+  }
+
+  // A second turn is left for `split_last` to find.
+  best = Cut.best(values)
+  is_nearby = (best.at - current.at).abs() <= max((values.size - current.at) / 2, 3)
+  if is_nearby and best.error() < current.error() {
+    @pieces[last].first = from + best.at
+    if current.at <= scale.window / 2 { @reshape(last - 1, by) }
+  }
+}
+
+fn slope_shape(line: Line, by: Scale, strictness: F64) -> Shape? {
+  is_clear = line.change().abs() >= strictness * by.visible
+    and line.explained() > strictness * by.evidence_needed(line.error(), line.count)
+  if not is_clear { none } else if line.slope() > 0.0 { :rise } else { :fall }
+}
+
+fn Fit.reshape(edit self, piece: Size, by: Scale) { @pieces[piece].shape = @shape_of(piece, by) }
+
+fn Fit.shape_of(self, piece: Size, by: Scale) -> Shape {
+  was = @pieces[piece].shape
+  line = Line.through(@values_of(piece))
+  if slope_shape(line, by, 0.4) == was { return was }
+  if line.count >= 3.0 and slope_shape(line, by, 1.0) is some(shape) { return shape }
+  if line.count < F64(if was is :level { fewest_values / 2 } else { fewest_values }) {
+    return :unclear
+  }
+
+  if was is not :unclear or piece < @last() or @has_settled(line, by) { :level } else { :unclear }
+}
+
+// Returns whether the last piece, which has no clear slope yet, is really level. It may just be too
+// early to tell.
+fn Fit.has_settled(self, line: Line, by: Scale) -> Bool {
+  if line.count >= F64(5 * fewest_values) and slope_shape(line, by, 0.4) is none { return true }
+  if line.count >= F64(scale.window) { return true }
+  if slope_shape(line, by, 0.15) is not none { return false }
+  if @last() == 0 or @pieces[@last() - 1].shape is not (:rise | :fall) { return true }
+
+  // After a slope, it has to be plainly flatter than that was.
+  before = Line.through(@values_of(@last() - 1).last_items(scale.window))
+  doubt = by.noise / line.sum_xx().sqrt()
+  line.slope().abs() + 2.0 * doubt <= before.slope().abs() / 2.0
+}

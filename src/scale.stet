@@ -1,0 +1,64 @@
+// How large a change has to be to show on a moving graph of the latest readings.
+
+// The width of that graph, in readings.
+pub const window = 300
+
+// Noise is measured over this many readings too, so that a sudden rise in it is seen soon.
+const short_window = 30
+
+pub data Scale {
+  noise: F64,    // the standard deviation of a reading about its trend
+  visible: F64,  // the least change that's worth a sentence
+}
+
+// Returns the size that four in five are within. Unlike an average, it ignores a few wild ones.
+fn usual_of(take sizes: List<F64>) -> F64 {
+  sizes.sort_by(size => size)
+  sizes[(sizes.size - 1) * 4 / 5]
+}
+
+fn usual(sizes: [F64]) -> F64 {
+  max(usual_of(copy sizes), usual_of(copy sizes.last_items(short_window)))
+}
+
+pub fn lowest(values: [F64]) -> F64 {
+  var low = values[0]
+  for value in values { low = min(low, value) }
+  low
+}
+
+pub fn highest(values: [F64]) -> F64 {
+  var high = values[0]
+  for value in values { high = max(high, value) }
+  high
+}
+
+// `resolution` is the worth of the last digit that the file gives.
+pub fn Scale.of(values: [F64], resolution: F64) -> Scale {
+  require values.size >= 3
+
+  recent = values.last_items(window)
+  (low, high) = (lowest(recent), highest(recent))
+  magnitude = max(low.abs(), high.abs())
+
+  // From 20.0 to 20.1 may be only rounding, but from 0 to 1 is an event.
+  rounding = max(if magnitude >= 10.0 * resolution { resolution } else { 0.0 }, magnitude * 1e-13)
+
+  // Second differences leave out the trend. For normal noise, their usual size is 3.14 deviations.
+  bends = List.filled_by(
+    recent.size - 2,
+    at => (recent[at] - 2.0 * recent[at + 1] + recent[at + 2]).abs(),
+  )
+  noise = max(usual(bends) / 3.14, rounding * 0.3)
+  Scale { noise, visible: max(max(3.0 * noise, 1.5 * rounding), (high - low) / 6.0) }
+}
+
+// Returns how much squared error a feature has to explain, before it's believed not to be chance.
+// `error` is what's left unexplained in `count` values.
+pub fn Scale.evidence_needed(self, error: F64, count: F64) -> F64 {
+  variance = max(error / count, @noise * @noise)
+
+  // Values that wander together count for less than as many independent ones would.
+  wander = if variance > 0.0 { 2.0 * variance / (@noise * @noise) - 1.0 } else { 1.0 }
+  25.0 * variance * min(wander, max(count / 8.0, 1.0))
+}

@@ -1,0 +1,21 @@
+// Made-up data, for the tests of several modules.
+import random
+
+// Joins the corners, each a position and a height, by straight lines.
+pub fn through(corners: [(Int, F64)]) -> List<F64> {
+  var values = List<F64>()
+  for at in 1..corners.size {
+    ((from, start), (to, end)) = (corners[at - 1], corners[at])
+    for position in from..to {
+      values.push(start + (end - start) * F64(position - from) / F64(to - from))
+    }
+  }
+
+  values
+}
+
+// Adds normal noise with this standard deviation, and rounds to two places.
+pub fn noisy(values: [F64], deviation: F64, seed: Int) -> List<F64> {
+  var rng = random.new(u64(seed))
+  values.map(value => ((value + deviation * rng.normal()) * 100.0).round() / 100.0)
+}
