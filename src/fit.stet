@@ -1,4 +1,4 @@
-// Divides values into straight pieces as they arrive.
+// Divides values into straight pieces as they arrive, and sets lone spikes aside.
 //
 // Only the last two pieces are ever revised, and it takes more evidence to change a piece than to
 // keep it. So the fit doesn't flicker between two descriptions that are about as good.
@@ -11,15 +11,26 @@ pub const fewest_values = 8
 // While there's a backlog, the fit is reviewed once in this many values.
 const backlog_stride = 4
 
+// An excursion that's over within this many values is a spike.
+const widest_spike = 2
+
 // A piece is `unclear` while it's too short to tell.
 pub type Shape = unclear | level | rise | fall
 
 // A piece lasts until the next one begins.
-pub data Piece { first: Size, shape: Shape = :unclear }
+pub data Piece { first: Size, shape: Shape = :unclear, begins_with_step: Bool = false }
 
+// `reading` counts all the values that were added.
+pub data Spike { reading: Size, is_upward: Bool }
+
+// `values` leaves out the spikes, and `readings` says which reading each of the others is.
 pub type Fit {
   pub readonly values: List<F64> = [],
+  pub readonly readings: List<Size> = [],
   pub readonly pieces: List<Piece> = [Piece { first: 0 }],
+  pub readonly spikes: List<Spike> = [],
+  pub readonly reading_count: Size = 0,
+  last_scale: Scale? = none,
   next_full_review: Size = 0,
 }
 
@@ -33,10 +44,64 @@ fn Fit.last(self) -> Size { @pieces.size - 1 }
 
 // Takes the next value. `is_latest` is false if more are already waiting.
 pub fn Fit.add(edit self, value: F64, resolution: F64, is_latest: Bool) {
-  @values.push(value)
-  if @values.size >= fewest_values and (is_latest or @values.size % backlog_stride == 0) {
-    @review(Scale.of(@values, resolution))
+  @append(value)
+  if @reading_count < fewest_values { return }
+  if @last_scale is none {
+    // Now that there's a scale, look again for jumps among the first values.
+    early = copy @values
+    self = Fit { last_scale: Scale.of(early, resolution) }
+    for each in early { @append(each) }
   }
+
+  is_due = is_latest or @values.size % backlog_stride == 0
+  if is_due and not @may_be_in_spike() {
+    by = Scale.of(@values, resolution)
+    @last_scale = by
+    @review(by)
+  }
+}
+
+// A jump counts as a step at once, as it would look on a graph, until the values come back.
+fn Fit.append(edit self, value: F64) {
+  if @may_be_in_spike() { @remove_spike_before(value) }
+  if @last_scale is some(by)
+      and @values.last() is some(before)
+      and (value - before).abs() > by.jump {
+    if not @continues_jump(value) {
+      if @pieces[@last()].shape is :unclear { @reshape(@last(), by, is_over: true) }
+      @pieces.push(Piece { first: @values.size, begins_with_step: true })
+    }
+  }
+
+  @values.push(value)
+  @readings.push(@reading_count)
+  @reading_count += 1
+}
+
+fn Fit.may_be_in_spike(self) -> Bool {
+  @pieces[@last()].begins_with_step and @values_of(@last()).size <= widest_spike
+}
+
+// Returns whether there was a jump just now, and `value` is still on that side of where it began.
+fn Fit.continues_jump(self, value: F64) -> Bool {
+  if not @may_be_in_spike() { return false }
+  first = @pieces[@last()].first
+  (value > @values[first - 1]) == (@values[first] > @values[first - 1])
+}
+
+// If `value` is most of the way back to where the last step began, that step was a spike.
+fn Fit.remove_spike_before(edit self, value: F64) {
+  first = @pieces[@last()].first
+  base = @values[first - 1]
+  peak =
+    first + (@values[first..].find_max_by(each => (each - base).abs()) else panic("it's empty"))
+  height = @values[peak] - base
+  if (value - base).abs() > height.abs() / 3.0 { return }
+
+  @spikes.push(Spike { reading: @readings[peak], is_upward: height > 0.0 })
+  @values.truncate(first)
+  @readings.truncate(first)
+  _ = @pieces.pop()
 }
 
 fn Fit.review(edit self, by: Scale) {
@@ -76,7 +141,8 @@ fn Fit.split_last(edit self, from: Size, by: Scale) -> Bool {
 
   @pieces.push(Piece { first: from + cut.at })
   @next_full_review = 0
-  @reshape(@last() - 1, by)
+  @pieces[@last()].begins_with_step = @has_step(cut, by)
+  @reshape(@last() - 1, by, is_over: true)
   @reshape(@last(), by)
   true
 }
@@ -88,6 +154,8 @@ fn Fit.review_last_joint(edit self, by: Scale) {
   from = max(@pieces[last - 1].first, joint - scale.window)
   values = @values[from..]
   current = Cut.of(values, joint - from)
+  @pieces[last].begins_with_step = @has_step(current, by)
+  if @pieces[last].begins_with_step { return }
   if not is_worthwhile(current, values, by, 0.25) {
     _ = @pieces.pop()
     return
@@ -98,8 +166,25 @@ fn Fit.review_last_joint(edit self, by: Scale) {
   is_nearby = (best.at - current.at).abs() <= max((values.size - current.at) / 2, 3)
   if is_nearby and best.error() < current.error() {
     @pieces[last].first = from + best.at
-    if current.at <= scale.window / 2 { @reshape(last - 1, by) }
+    @pieces[last].begins_with_step = @has_step(best, by)
+    if current.at <= scale.window / 2 { @reshape(last - 1, by, is_over: true) }
   }
+}
+
+// Returns whether the last piece, which is the second line of `cut`, begins with a step. Both the
+// lines and the two readings themselves have to show one.
+fn Fit.has_step(self, cut: Cut, by: Scale) -> Bool {
+  piece = @pieces[@last()]
+  change = @values[piece.first] - @values[piece.first - 1]
+  height = if (change > 0.0) == (cut.gap() > 0.0) {
+    min(change.abs(), cut.gap().abs())
+  } else {
+    0.0
+  }
+
+  steepest = max(cut.left.slope().abs(), cut.right.slope().abs())
+  strictness = if piece.begins_with_step { 0.5 } else { 1.0 }
+  height > strictness * max(by.visible, 3.0 * steepest)
 }
 
 fn slope_shape(line: Line, by: Scale, strictness: F64) -> Shape? {
@@ -108,9 +193,12 @@ fn slope_shape(line: Line, by: Scale, strictness: F64) -> Shape? {
   if not is_clear { none } else if line.slope() > 0.0 { :rise } else { :fall }
 }
 
-fn Fit.reshape(edit self, piece: Size, by: Scale) { @pieces[piece].shape = @shape_of(piece, by) }
+// `is_over` says that the piece will get no more values.
+fn Fit.reshape(edit self, piece: Size, by: Scale, is_over: Bool = false) {
+  @pieces[piece].shape = @shape_of(piece, by, is_over)
+}
 
-fn Fit.shape_of(self, piece: Size, by: Scale) -> Shape {
+fn Fit.shape_of(self, piece: Size, by: Scale, is_over: Bool) -> Shape {
   was = @pieces[piece].shape
   line = Line.through(@values_of(piece))
   if slope_shape(line, by, 0.4) == was { return was }
@@ -119,7 +207,7 @@ fn Fit.shape_of(self, piece: Size, by: Scale) -> Shape {
     return :unclear
   }
 
-  if was is not :unclear or piece < @last() or @has_settled(line, by) { :level } else { :unclear }
+  if was is not :unclear or is_over or @has_settled(line, by) { :level } else { :unclear }
 }
 
 // Returns whether the last piece, which has no clear slope yet, is really level. It may just be too

@@ -6,10 +6,14 @@ fn fit_of(values: [F64], is_live: Bool = true) -> Fit {
   fit
 }
 
-// Lists the shapes in order, without the unclear ones or repeats.
+// Lists the steps and shapes in order, without the unclear ones or repeats.
 fn Fit.outline(self) -> Text {
-  var names =
-    @pieces.filter(piece => piece.shape is not :unclear).map(piece => copy piece.shape.name)
+  var names = List<Text>()
+  for piece in @pieces {
+    if piece.begins_with_step { names.push("step@{@readings[piece.first]}") }
+    if piece.shape is not :unclear { names.push(piece.shape.name) }
+  }
+
   names.dedup()
   names.join(" ")
 }
@@ -39,10 +43,41 @@ test "a drift that's too slow to see at first is found in the end" {
   expect fit_of(noisy(drift, 1.0, each(0..3)), is_live: false).outline() == "rise"
 }
 
+test "a step is found at its first reading" {
+  stairs = through([(0, 10.0), (50, 10.0), (50, 40.0), (100, 40.0)])
+  values = noisy(stairs, each(0.0, 1.0), each(0..10))
+  expect fit_of(values[..51]).outline() == "level step@50"
+  expect fit_of(values, each(true, false)).outline() == "level step@50 level"
+}
+
+test "a spike of one or two readings leaves the trend as it was" {
+  var values = noisy(through([(0, 10.0), (100, 40.0)]), 0.3, each(0..5))
+  (at, height) = (each(3, 50), each(60.0, -60.0))
+  values[at] += height
+  values[at + 1] += each(0.0, height * 0.7)
+  fit = fit_of(values, each(true, false))
+  expect fit.outline() == "rise" and fit.spikes == [Spike { reading: at, is_upward: height > 0.0 }]
+}
+
+test "an excursion of three readings is two steps" {
+  fit = fit_of(List.filled(20, 5.0) + List.filled(3, 9.0) + List.filled(20, 5.0))
+  expect fit.outline() == "level step@20 step@23 level" and fit.spikes.is_empty()
+}
+
+test "a steep climb isn't a staircase" {
+  values = through([(0, 10.0), (30, 10.0), (40, 110.0), (80, 110.0)])
+  expect fit_of(noisy(values, each(0.0, 0.2), each(0..5))).outline() == "level rise level"
+}
+
+test "a flicker in the last digit isn't a spike, unless the numbers are that small" {
+  expect fit_of(List.filled(20, 20.0) + [20.01, 20.0]).spikes.is_empty()
+  expect fit_of(List.filled(20, 0.0) + [0.01, 0.0]).spikes.size == 1
+}
+
 test "the pieces are in order, whatever the values" (numbers: List<i16>) {
   fit = fit_of(numbers.map(number => F64(number)))
   expect fit.pieces[0].first == 0
   for at in 1..fit.pieces.size {
-    expect fit.pieces[at - 1].first < fit.pieces[at].first < numbers.size
+    expect fit.pieces[at - 1].first < fit.pieces[at].first < fit.values.size
   }
 }

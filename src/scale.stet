@@ -9,16 +9,17 @@ const short_window = 30
 pub data Scale {
   noise: F64,    // the standard deviation of a reading about its trend
   visible: F64,  // the least change that's worth a sentence
+  jump: F64,     // a change from one reading to the next that's news by itself
 }
 
-// Returns the size that four in five are within. Unlike an average, it ignores a few wild ones.
-fn usual_of(take sizes: List<F64>) -> F64 {
+// Returns the size that four in five are within, leaving out at least the `wild` largest.
+fn usual_of(take sizes: List<F64>, wild: Size) -> F64 {
   sizes.sort_by(size => size)
-  sizes[(sizes.size - 1) * 4 / 5]
+  sizes[min((sizes.size - 1) * 4 / 5, sizes.size - 1 - wild)]
 }
 
-fn usual(sizes: [F64]) -> F64 {
-  max(usual_of(copy sizes), usual_of(copy sizes.last_items(short_window)))
+fn usual(sizes: [F64], wild: Size) -> F64 {
+  max(usual_of(copy sizes, wild), usual_of(copy sizes.last_items(short_window), wild))
 }
 
 pub fn lowest(values: [F64]) -> F64 {
@@ -35,7 +36,7 @@ pub fn highest(values: [F64]) -> F64 {
 
 // `resolution` is the worth of the last digit that the file gives.
 pub fn Scale.of(values: [F64], resolution: F64) -> Scale {
-  require values.size >= 3
+  require values.size >= 5
 
   recent = values.last_items(window)
   (low, high) = (lowest(recent), highest(recent))
@@ -44,13 +45,22 @@ pub fn Scale.of(values: [F64], resolution: F64) -> Scale {
   // From 20.0 to 20.1 may be only rounding, but from 0 to 1 is an event.
   rounding = max(if magnitude >= 10.0 * resolution { resolution } else { 0.0 }, magnitude * 1e-13)
 
+  // A few readings give a poor idea of what's usual, so changes have to be larger at first.
+  doubt = 8.0 / F64(recent.size)
+
   // Second differences leave out the trend. For normal noise, their usual size is 3.14 deviations.
   bends = List.filled_by(
     recent.size - 2,
     at => (recent[at] - 2.0 * recent[at + 1] + recent[at + 2]).abs(),
   )
-  noise = max(usual(bends) / 3.14, rounding * 0.3)
-  Scale { noise, visible: max(max(3.0 * noise, 1.5 * rounding), (high - low) / 6.0) }
+  noise = max((1.0 + doubt) * usual(bends, wild: 1) / 3.14, rounding * 0.3)
+  visible = max(max(3.0 * noise, 1.5 * rounding), (high - low) / 6.0)
+
+  // One spike can make three wild moves.
+  moves = List.filled_by(recent.size - 1, at => (recent[at + 1] - recent[at]).abs())
+  jump =
+    max(4.0 * (1.0 + 3.0 * doubt) * usual(moves, wild: 3), max((high - low) / 6.0, 2.5 * rounding))
+  Scale { noise, visible, jump }
 }
 
 // Returns how much squared error a feature has to explain, before it's believed not to be chance.
