@@ -1,7 +1,9 @@
-// Divides values into straight pieces as they arrive, and sets lone spikes aside.
+// Divides values into straight pieces and cycles as they arrive, and sets lone spikes aside.
 //
-// Only the last two pieces are ever revised, and it takes more evidence to change a piece than to
-// keep it. So the fit doesn't flicker between two descriptions that are about as good.
+// Unless a cycle takes their place, only the last two pieces are revised. It takes more evidence to
+// change a piece than to keep it. So the fit doesn't flicker between two descriptions that are
+// about as good.
+import ./cycle { Cycle }
 import ./line { Cut, Line }
 import ./scale { Scale }
 
@@ -14,8 +16,11 @@ const backlog_stride = 4
 // An excursion that's over within this many values is a spike.
 const widest_spike = 2
 
+// The shortest run of values that's searched for a cycle.
+const shortest_search = 24
+
 // A piece is `unclear` while it's too short to tell.
-pub type Shape = unclear | level | rise | fall
+pub type Shape = unclear | level | rise | fall | cycle(Cycle)
 
 // A piece lasts until the next one begins.
 pub data Piece { first: Size, shape: Shape = :unclear, begins_with_step: Bool = false }
@@ -32,6 +37,8 @@ pub type Fit {
   pub readonly reading_count: Size = 0,
   last_scale: Scale? = none,
   next_full_review: Size = 0,
+  searched_at: Size = 0,     // how many values there were at the last search for a cycle
+  last_cycle: Size? = none,  // a position in `pieces`
 }
 
 pub fn Fit.new() -> Fit { Fit {} }
@@ -67,7 +74,8 @@ fn Fit.append(edit self, value: F64) {
   if @last_scale is some(by)
       and @values.last() is some(before)
       and (value - before).abs() > by.jump {
-    if not @continues_jump(value) {
+    is_in_swing = @pieces[@last()].shape is :cycle(swing) and not swing.is_far_from(value)
+    if not is_in_swing and not @continues_jump(value) {
       if @pieces[@last()].shape is :unclear { @reshape(@last(), by, is_over: true) }
       @pieces.push(Piece { first: @values.size, begins_with_step: true })
     }
@@ -105,6 +113,79 @@ fn Fit.remove_spike_before(edit self, value: F64) {
 }
 
 fn Fit.review(edit self, by: Scale) {
+  if @pieces[@last()].shape is :cycle(swing) { return @review_cycle(swing, by) }
+  if not @search_for_cycle(by) { @review_lines(by) }
+}
+
+// Tries longer and longer runs of the latest values, and the long ones less often.
+fn Fit.search_for_cycle(edit self, by: Scale) -> Bool {
+  count = @values.size
+  previous = replace(edit @searched_at, count)
+  room = count - @after_last_cycle()
+  var length = shortest_search
+  while room >= shortest_search and length * 2 / 3 < room {
+    stride = length / 16
+    if count / stride != previous / stride {
+      run = @values.last_items(min(length, room))
+      if cycle.find(run, by.speck) is some((swing, start)) {
+        @begin_cycle(swing, count - run.size + start)
+        return true
+      }
+    }
+
+    length += length / 2
+  }
+
+  false
+}
+
+fn Fit.after_last_cycle(self) -> Size {
+  if @last_cycle is some(piece) { @end_of(piece) } else { 0 }
+}
+
+fn Fit.push_cycle(edit self, piece: Piece) {
+  @pieces.push(piece)
+  @last_cycle = @last()
+  @next_full_review = 0
+}
+
+// Replaces everything from about `start` on by one cycle.
+fn Fit.begin_cycle(edit self, swing: Cycle, start: Size) {
+  // A piece that begins just before the cycle is the first part of its first swing.
+  earliest = max(start - swing.whole_length() / 2, @after_last_cycle())
+  var piece = Piece { first: start, shape: :cycle(swing) }
+  while @pieces.last() is some(last) and last.first >= earliest {
+    if last.first <= start {
+      (piece.first, piece.begins_with_step) = (last.first, last.begins_with_step)
+    }
+
+    _ = @pieces.pop()
+  }
+
+  @push_cycle(piece)
+}
+
+fn Fit.review_cycle(edit self, swing: Cycle, by: Scale) {
+  if @values.size < @next_full_review { return }
+  length = swing.whole_length()
+  @next_full_review = @values.size + length / 16
+  first = @pieces[@last()].first
+  end = first + (swing.find_end(@values[first..]) else return)
+
+  // A cycle that has drifted, shrunk or changed its pace runs straight on into another.
+  from = max(min(end, @values.size - 7 * length / 2), first)
+  if cycle.find(@values[from..], by.speck) is some((next, start)) {
+    latest = @values.size - 2 * next.whole_length()
+    joint = min(max(end, from + start), latest)
+    return @push_cycle(Piece { first: max(joint, first + 1), shape: :cycle(next) })
+  }
+
+  @pieces.push(Piece { first: end })
+  @next_full_review = 0
+  while @split_last(@pieces[@last()].first, by) {}
+}
+
+fn Fit.review_lines(edit self, by: Scale) {
   first = @pieces[@last()].first
   length = @values.size - first
 
@@ -113,7 +194,7 @@ fn Fit.review(edit self, by: Scale) {
     if @split_last(@values.size - scale.window, by) { return }
     if @values.size < @next_full_review { return }
     @next_full_review = @values.size + length / 16
-  } else if @last() > 0 {
+  } else if @last() > 0 and @pieces[@last() - 1].shape is not :cycle(_) {
     @review_last_joint(by)
   }
 

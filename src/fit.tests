@@ -1,4 +1,4 @@
-import ./signals { noisy, through }
+import ./signals { noisy, through, wave }
 
 fn fit_of(values: [F64], is_live: Bool = true) -> Fit {
   var fit = Fit.new()
@@ -11,7 +11,13 @@ fn Fit.outline(self) -> Text {
   var names = List<Text>()
   for piece in @pieces {
     if piece.begins_with_step { names.push("step@{@readings[piece.first]}") }
-    if piece.shape is not :unclear { names.push(piece.shape.name) }
+    match piece.shape {
+      :unclear => {}
+      :cycle(swing) => names.push("cycle/{swing.whole_length()}")
+      :level => names.push("level")
+      :rise => names.push("rise")
+      :fall => names.push("fall")
+    }
   }
 
   names.dedup()
@@ -72,6 +78,40 @@ test "a steep climb isn't a staircase" {
 test "a flicker in the last digit isn't a spike, unless the numbers are that small" {
   expect fit_of(List.filled(20, 20.0) + [20.01, 20.0]).spikes.is_empty()
   expect fit_of(List.filled(20, 0.0) + [0.01, 0.0]).spikes.size == 1
+}
+
+test "a wave is one cycle, fast or slow" {
+  period = each(4, 7, 20, 90, 600)
+  fit = fit_of(
+    noisy(wave(period * 10, F64(period), 50.0, 20.0), each(0.0, 2.0), each(0..3)),
+    is_live: false,
+  )
+  expect fit.pieces.size == 1
+  expect fit.pieces[0].shape is :cycle(swing) and (swing.length() / F64(period) - 1.0).abs() < 0.05
+}
+
+test "square and sawtooth waves are cycles, and not steps" {
+  is_square = each(true, false)
+  values =
+    List.filled_by(300, at => if is_square { F64(at % 20 / 10) * 30.0 } else { F64(at % 20) })
+  expect fit_of(noisy(values, each(0.0, 0.2), each(0..3))).outline() == "cycle/20"
+}
+
+test "a cycle begins and ends" {
+  values = List.filled(100, 50.0) + wave(200, 20.0, 50.0, 20.0) + List.filled(100, 50.0)
+  expect fit_of(noisy(values, 0.5, each(0..5))).outline() == "level cycle/20 level"
+}
+
+test "a cycle that changes its pace is another cycle" {
+  values = wave(200, 20.0, 50.0, 20.0) + wave(200, 10.0, 50.0, 20.0)
+  expect fit_of(noisy(values, 0.5, each(0..5))).outline() == "cycle/20 cycle/10"
+}
+
+test "a spike doesn't end a cycle" {
+  var values = noisy(wave(300, 20.0, 50.0, 20.0), 0.5, each(0..5))
+  values[205] = 200.0
+  fit = fit_of(values)
+  expect fit.outline() == "cycle/20" and fit.spikes == [Spike { reading: 205, is_upward: true }]
 }
 
 test "the pieces are in order, whatever the values" (numbers: List<i16>) {

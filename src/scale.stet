@@ -8,6 +8,7 @@ const short_window = 30
 
 pub data Scale {
   noise: F64,    // the standard deviation of a reading about its trend
+  speck: F64,    // a change that's too small to see, even without noise
   visible: F64,  // the least change that's worth a sentence
   jump: F64,     // a change from one reading to the next that's news by itself
 }
@@ -54,13 +55,12 @@ pub fn Scale.of(values: [F64], resolution: F64) -> Scale {
     at => (recent[at] - 2.0 * recent[at + 1] + recent[at + 2]).abs(),
   )
   noise = max((1.0 + doubt) * usual(bends, wild: 1) / 3.14, rounding * 0.3)
-  visible = max(max(3.0 * noise, 1.5 * rounding), (high - low) / 6.0)
+  speck = max(1.5 * rounding, (high - low) / 6.0)
 
   // One spike can make three wild moves.
   moves = List.filled_by(recent.size - 1, at => (recent[at + 1] - recent[at]).abs())
-  jump =
-    max(4.0 * (1.0 + 3.0 * doubt) * usual(moves, wild: 3), max((high - low) / 6.0, 2.5 * rounding))
-  Scale { noise, visible, jump }
+  jump = max(4.0 * (1.0 + 3.0 * doubt) * usual(moves, wild: 3), max(speck, 2.5 * rounding))
+  Scale { noise, speck, visible: max(3.0 * noise, speck), jump }
 }
 
 // Returns how much squared error a feature has to explain, before it's believed not to be chance.

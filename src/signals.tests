@@ -1,4 +1,5 @@
 // Made-up data, for the tests of several modules.
+import math { tau }
 import random
 
 // Joins the corners, each a position and a height, by straight lines.
@@ -18,4 +19,9 @@ pub fn through(corners: [(Int, F64)]) -> List<F64> {
 pub fn noisy(values: [F64], deviation: F64, seed: Int) -> List<F64> {
   var rng = random.new(u64(seed))
   values.map(value => ((value + deviation * rng.normal()) * 100.0).round() / 100.0)
+}
+
+// A sine wave that starts at its middle.
+pub fn wave(count: Size, period: F64, middle: F64, height: F64) -> List<F64> {
+  List.filled_by(count, at => middle + height * (tau * F64(at) / period).sin())
 }
