@@ -1,7 +1,7 @@
 // Divides values into straight pieces and cycles as they arrive, and sets lone spikes aside.
 //
-// Unless a cycle takes their place, only the last two pieces are revised. It takes more evidence to
-// change a piece than to keep it. So the fit doesn't flicker between two descriptions that are
+// Unless a cycle takes their place, only the last three pieces are revised. It takes more evidence
+// to change a piece than to keep it. So the fit doesn't flicker between two descriptions that are
 // about as good.
 import ./cycle { Cycle }
 import ./line { Cut, Line }
@@ -22,8 +22,14 @@ const shortest_search = 24
 // A piece is `unclear` while it's too short to tell.
 pub type Shape = unclear | level | rise | fall | cycle(Cycle)
 
-// A piece lasts until the next one begins.
-pub data Piece { first: Size, shape: Shape = :unclear, begins_with_step: Bool = false }
+// A piece lasts until the next one begins. `mean` and `visible` are from when it was last shaped.
+pub data Piece {
+  first: Size,
+  shape: Shape = :unclear,
+  begins_with_step: Bool = false,
+  mean: F64 = 0.0,
+  visible: F64 = 0.0,
+}
 
 // `reading` counts all the values that were added.
 pub data Spike { reading: Size, is_upward: Bool }
@@ -60,7 +66,8 @@ pub fn Fit.add(edit self, value: F64, resolution: F64, is_latest: Bool) {
     for each in early { @append(each) }
   }
 
-  is_due = is_latest or @values.size % backlog_stride == 0
+  is_due =
+    is_latest or @values.size % backlog_stride == 0 or @values_of(@last()).size == widest_spike + 1
   if is_due and not @may_be_in_spike() {
     by = Scale.of(@values, resolution)
     @last_scale = by
@@ -71,14 +78,9 @@ pub fn Fit.add(edit self, value: F64, resolution: F64, is_latest: Bool) {
 // A jump counts as a step at once, as it would look on a graph, until the values come back.
 fn Fit.append(edit self, value: F64) {
   if @may_be_in_spike() { @remove_spike_before(value) }
-  if @last_scale is some(by)
-      and @values.last() is some(before)
-      and (value - before).abs() > by.jump {
-    is_in_swing = @pieces[@last()].shape is :cycle(swing) and not swing.is_far_from(value)
-    if not is_in_swing and not @continues_jump(value) {
-      if @pieces[@last()].shape is :unclear { @reshape(@last(), by, is_over: true) }
-      @pieces.push(Piece { first: @values.size, begins_with_step: true })
-    }
+  if @last_scale is some(by) and @is_new_jump(value, by) {
+    if @pieces[@last()].shape is :unclear { @reshape(@last(), by, is_over: true) }
+    @pieces.push(Piece { first: @values.size, begins_with_step: true })
   }
 
   @values.push(value)
@@ -90,11 +92,20 @@ fn Fit.may_be_in_spike(self) -> Bool {
   @pieces[@last()].begins_with_step and @values_of(@last()).size <= widest_spike
 }
 
-// Returns whether there was a jump just now, and `value` is still on that side of where it began.
-fn Fit.continues_jump(self, value: F64) -> Bool {
-  if not @may_be_in_spike() { return false }
-  first = @pieces[@last()].first
-  (value > @values[first - 1]) == (@values[first] > @values[first - 1])
+fn Fit.is_new_jump(self, value: F64, by: Scale) -> Bool {
+  [.., earlier, before] =
+    @values[..] else return @values.size == 1 and (value - @values[0]).abs() > by.jump
+  move = value - before
+  is_steep_slope = (before - earlier) / move >= 1.0 / 3.0
+  if move.abs() <= by.jump or is_steep_slope { return false }
+
+  piece = @pieces[@last()]
+  if piece.shape is :cycle(swing) { return swing.is_far_from(value) }
+  if not @may_be_in_spike() { return true }
+
+  // A spike that's on its way back hasn't jumped again, unless it passes where it began.
+  base = @values[piece.first - 1]
+  (value > base) != (@values[piece.first] > base)
 }
 
 // If `value` is most of the way back to where the last step began, that step was a spike.
@@ -194,7 +205,7 @@ fn Fit.review_lines(edit self, by: Scale) {
     if @split_last(@values.size - scale.window, by) { return }
     if @values.size < @next_full_review { return }
     @next_full_review = @values.size + length / 16
-  } else if @last() > 0 and @pieces[@last() - 1].shape is not :cycle(_) {
+  } else if @has_free_joint(@last()) {
     @review_last_joint(by)
   }
 
@@ -222,40 +233,55 @@ fn Fit.split_last(edit self, from: Size, by: Scale) -> Bool {
 
   @pieces.push(Piece { first: from + cut.at })
   @next_full_review = 0
-  @pieces[@last()].begins_with_step = @has_step(cut, by)
+  @pieces[@last()].begins_with_step = @has_step(@last(), cut, by)
+
+  // Until this turn was found, it pulled on the joint before it.
+  if @has_free_joint(@last() - 1) { @move_joint(@last() - 1, by) }
   @reshape(@last() - 1, by, is_over: true)
   @reshape(@last(), by)
   true
 }
 
+// A joint is free to move while the piece after it is short, unless it's where a cycle ended.
+fn Fit.has_free_joint(self, piece: Size) -> Bool {
+  piece > 0 and @values_of(piece).size <= scale.window and @pieces[piece - 1].shape is not :cycle(_)
+}
+
+// Returns where the values begin that have a say in where a piece starts.
+fn Fit.start_of_context(self, piece: Size) -> Size {
+  max(@pieces[piece - 1].first, @pieces[piece].first - scale.window)
+}
+
 // Moves the start of the last piece to where it now fits best, or removes it.
 fn Fit.review_last_joint(edit self, by: Scale) {
   last = @last()
-  joint = @pieces[last].first
-  from = max(@pieces[last - 1].first, joint - scale.window)
-  values = @values[from..]
-  current = Cut.of(values, joint - from)
-  @pieces[last].begins_with_step = @has_step(current, by)
-  if @pieces[last].begins_with_step { return }
-  if not is_worthwhile(current, values, by, 0.25) {
+  from = @start_of_context(last)
+  current = Cut.of(@values[from..], @pieces[last].first - from)
+  @pieces[last].begins_with_step = @has_step(last, current, by)
+  if @pieces[last].begins_with_step or is_worthwhile(current, @values[from..], by, 0.25) {
+    @move_joint(last, by)
+  } else {
     _ = @pieces.pop()
-    return
-  }
-
-  // A second turn is left for `split_last` to find.
-  best = Cut.best(values)
-  is_nearby = (best.at - current.at).abs() <= max((values.size - current.at) / 2, 3)
-  if is_nearby and best.error() < current.error() {
-    @pieces[last].first = from + best.at
-    @pieces[last].begins_with_step = @has_step(best, by)
-    if current.at <= scale.window / 2 { @reshape(last - 1, by, is_over: true) }
   }
 }
 
-// Returns whether the last piece, which is the second line of `cut`, begins with a step. Both the
+fn Fit.move_joint(edit self, piece: Size, by: Scale) {
+  if @pieces[piece].begins_with_step { return }
+  (from, joint, end) = (@start_of_context(piece), @pieces[piece].first, @end_of(piece))
+  best = Cut.best(@values[from..end])
+
+  // A far better cut is a second turn, which is left for `split_last` to find.
+  distance = (from + best.at - joint).abs()
+  if distance == 0 or distance > max((end - joint) / 2, 3) { return }
+  @pieces[piece].first = from + best.at
+  @pieces[piece].begins_with_step = @has_step(piece, best, by)
+  if joint - from <= scale.window / 2 { @reshape(piece - 1, by, is_over: true) }
+}
+
+// Returns whether a piece, which is the second line of `cut`, begins with a step. Both the
 // lines and the two readings themselves have to show one.
-fn Fit.has_step(self, cut: Cut, by: Scale) -> Bool {
-  piece = @pieces[@last()]
+fn Fit.has_step(self, index: Size, cut: Cut, by: Scale) -> Bool {
+  piece = @pieces[index]
   change = @values[piece.first] - @values[piece.first - 1]
   height = if (change > 0.0) == (cut.gap() > 0.0) {
     min(change.abs(), cut.gap().abs())
@@ -276,12 +302,13 @@ fn slope_shape(line: Line, by: Scale, strictness: F64) -> Shape? {
 
 // `is_over` says that the piece will get no more values.
 fn Fit.reshape(edit self, piece: Size, by: Scale, is_over: Bool = false) {
-  @pieces[piece].shape = @shape_of(piece, by, is_over)
+  line = Line.through(@values_of(piece))
+  shape = @shape_of(piece, line, by, is_over)
+  @pieces[piece] = Piece { ..@pieces[piece], shape, mean: line.mean, visible: by.visible }
 }
 
-fn Fit.shape_of(self, piece: Size, by: Scale, is_over: Bool) -> Shape {
+fn Fit.shape_of(self, piece: Size, line: Line, by: Scale, is_over: Bool) -> Shape {
   was = @pieces[piece].shape
-  line = Line.through(@values_of(piece))
   if slope_shape(line, by, 0.4) == was { return was }
   if line.count >= 3.0 and slope_shape(line, by, 1.0) is some(shape) { return shape }
   if line.count < F64(if was is :level { fewest_values / 2 } else { fewest_values }) {

@@ -1,0 +1,105 @@
+// The things that a story is made of, and how a story differs from what has been told.
+
+pub table Kind | is_trend: Bool | noun: Str        | plural: Str {
+  level        | true           | "steady stretch" | "steady stretches"
+  rise         | true           | "rise"           | "rises"
+  fall         | true           | "fall"           | "falls"
+  cycle        | true           | "regular swing"  | "regular swings"
+  step_up      | false          | "step up"        | "steps up"
+  step_down    | false          | "step down"      | "steps down"
+  spike        | false          | "lone spike"     | "lone spikes"
+  dip          | false          | "lone dip"       | "lone dips"
+}
+
+// `first` and `last` are positions among a column's readings. A step has the readings on each side
+// of it, and a spike has only its peak. `period` is the length of a cycle's swing, in readings.
+pub data Event { kind: Kind, first: Size, last: Size, period: F64 = 0.0 } where first <= last
+
+pub fn Event.middle(self) -> Size { (@first + @last) / 2 }
+
+pub fn Event.covers(self, reading: Size) -> Bool { @first <= reading <= @last }
+
+pub fn Event.count(self) -> Int { @last - @first + 1 }
+
+// The ends of a trend are estimates, which may move by this many readings without a correction.
+const leeway = 8
+
+// Returns whether this is the same event as one that was told, though its ends may have moved.
+pub fn Event.continues(self, told: Event) -> Bool { @kind == told.kind and @covers(told.middle()) }
+
+fn Event.bears_out(self, told: Event) -> Bool {
+  @continues(told) and @first <= told.first + leeway and @last >= told.last - leeway
+}
+
+// Most of a story is just as it was told, and in the same place. This saves searching for those.
+fn is_at(events: [Event], at: Size, event: Event) -> Bool {
+  events.get(at) is some(other)
+    and (other.kind, other.first, other.last) == (event.kind, event.first, event.last)
+}
+
+spec fn is_within(inner: Event, outer: Event, margin: Int) -> Bool {
+  inner.kind == outer.kind
+    and outer.first - margin <= inner.first
+    and inner.last <= outer.last + margin
+}
+
+spec fn overlaps(a: Event, b: Event) -> Bool {
+  a.kind == b.kind and a.first <= b.last and b.first <= a.last
+}
+
+// Returns the positions in `story` of the events that are news to someone who was told these.
+pub fn news(told: [Event], story: [Event]) -> List<Size> {
+  claim every at in result { at < story.size }
+
+  // A trend that has only gone on isn't announced again.
+  claim every at in result {
+    not any was in told { is_within(was, story[at], 0) }
+  }
+
+  // Nothing is kept back unless something like it was told of the same readings.
+  claim every at in 0..story.size {
+    result.has(at) or any was in told { overlaps(was, story[at]) }
+  }
+
+  var found = List<Size>()
+  for at, now in story {
+    if not is_at(told, at, now) and not told.any(was => now.continues(was)) { found.push(at) }
+  }
+
+  found
+}
+
+// Returns the positions in `told` of the events that need a correction.
+pub fn overturned(told: [Event], story: [Event]) -> List<Size> {
+  claim every at in result { at < told.size }
+
+  // What's still true isn't corrected.
+  claim every at in result {
+    not any now in story { is_within(told[at], now, 0) }
+  }
+
+  // What's left uncorrected is still in the story, to within eight readings at each end.
+  claim every at in 0..told.size {
+    result.has(at) or any now in story { overlaps(told[at], now) and is_within(told[at], now, 8) }
+  }
+
+  var found = List<Size>()
+  for at, was in told {
+    if not is_at(story, at, was) and not story.any(now => now.bears_out(was)) { found.push(at) }
+  }
+
+  found
+}
+
+test "a trend that goes on is no news, and one that's replaced is overturned" {
+  told = [Event { kind: :rise, first: 0, last: 50 }, Event { kind: :step_up, first: 50, last: 51 }]
+  story = [Event { kind: :spike, first: 51, last: 51 }, Event { kind: :rise, first: 0, last: 90 }]
+  expect news(told, story) == [0] and overturned(told, story) == [1]
+}
+
+test "a trend that ended well before it was said to is corrected, but isn't news" {
+  told = [Event { kind: :level, first: 0, last: 100 }]
+  last = each(91, 92)
+  story = [Event { kind: :level, first: 0, last }]
+  expect news(told, story).is_empty() and overturned(told, story).is_empty() == (last == 92)
+}

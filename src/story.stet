@@ -1,0 +1,127 @@
+// A column's story: the pieces of its fit, joined into the events that a person would name.
+import ./event { Event, Kind }
+import ./fit { Fit, Piece, Shape }
+import ./series { Series }
+
+// `events` is in order of their last readings, so that what's still going on comes last.
+// `resolution` is the finest so far, since a file may write 20.0 as 20.
+pub type Story {
+  fitted: Fit,
+  resolution: F64 = F64.infinity(),
+  pub readonly events: List<Event> = [],
+}
+
+pub fn Story.new() -> Story { Story { fitted: Fit.new() } }
+
+// Takes the readings that have been added to the series since the last call.
+pub fn Story.update(edit self, column: Series) {
+  from = @fitted.reading_count
+  if from == column.readings.size { return }
+  for at in from..column.readings.size {
+    reading = column.readings[at]
+    @resolution = min(@resolution, reading.resolution())
+    @fitted.add(reading.value, @resolution, is_latest: at == column.readings.size - 1)
+  }
+
+  @events = events_of(@fitted)
+}
+
+// Returns the positions of an event's readings, without any lone spikes among them.
+pub fn Story.readings_in(self, of: Event) -> [Size] {
+  all = @fitted.readings
+  all[all.partition_point(at => at < of.first)..all.partition_point(at => at <= of.last)]
+}
+
+// Returns whether the event runs up to the latest reading.
+pub fn Story.is_ongoing(self, of: Event) -> Bool { of.last + 1 == @fitted.reading_count }
+
+// Returns the last event that was over when this one began.
+pub fn Story.event_before(self, next: Event) -> Event? {
+  @events[..@events.partition_point(each => each.last <= next.first)].last().map(each => each)
+}
+
+// Returns the event that best accounts for the readings of one that was told earlier.
+pub fn Story.account_of(self, told: Event) -> Event? {
+  later = @events[@events.partition_point(each => each.last < told.first)..]
+  if later.first_where(each => each.continues(told)) is some(same) { return same }
+  reading = if told.kind.is_trend { told.middle() } else { told.last }
+  if not told.kind.is_trend or told.count() <= 4 {
+    spike = later.first_where(each => each.kind is :spike | :dip and each.first <= told.last + 1)
+    if spike is some(found) { return found }
+  }
+
+  later.last_where(each => each.kind.is_trend and each.covers(reading)).map(each => each)
+}
+
+fn kind_of(shape: Shape) -> Kind? {
+  match shape {
+    :unclear => none
+    :level => :level
+    :rise => :rise
+    :fall => :fall
+    :cycle(_) => :cycle
+  }
+}
+
+// Returns whether a piece carries on the trend that began with another.
+fn carries_on(piece: Piece, opener: Piece) -> Bool {
+  match (opener.shape, piece.shape) {
+    (:rise, :rise) | (:fall, :fall) => true
+    (:level, :level) => (piece.mean - opener.mean).abs() <= piece.visible
+    else => false
+  }
+}
+
+// Two trends that meet without a step share a value. Returns it, given where the second begins.
+fn joint(values: [F64], at: Size, before: Kind) -> Size {
+  is_earlier = match before {
+    :rise => values[at - 1] >= values[at]
+    :fall => values[at - 1] <= values[at]
+    else => true
+  }
+
+  if is_earlier { at - 1 } else { at }
+}
+
+fn events_of(fitted: Fit) -> List<Event> {
+  (values, readings) = (fitted.values[..], fitted.readings[..])
+  var events = List<Event>()
+
+  // The first piece of the trend that `events` ends with, if it ends with one.
+  var opener: Piece? = none
+  for index, piece in fitted.pieces {
+    if piece.begins_with_step {
+      kind: Kind = if values[piece.first] > values[piece.first - 1] { :step_up } else { :step_down }
+      events.push(Event { kind, first: readings[piece.first - 1], last: readings[piece.first] })
+      opener = none
+    }
+
+    kind = kind_of(piece.shape) else continue
+    var first = readings[piece.first]
+    last = readings[fitted.end_of(index) - 1]
+    if opener is some(earlier) {
+      edit before = events[events.size - 1]
+      if carries_on(piece, earlier) {
+        before.last = last
+        continue
+      }
+
+      if before.last == readings[piece.first - 1] {
+        first = readings[joint(values, piece.first, before.kind)]
+        before.last = first
+      }
+    }
+
+    period = if piece.shape is :cycle(swing) { swing.length() } else { 0.0 }
+    events.push(Event { kind, first, last, period })
+    opener = piece
+  }
+
+  for spike in fitted.spikes {
+    kind: Kind = if spike.is_upward { :spike } else { :dip }
+    events.push(Event { kind, first: spike.reading, last: spike.reading })
+  }
+
+  events.sort_by_int(each => each.last)
+  events
+}

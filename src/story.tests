@@ -1,0 +1,35 @@
+import ./signals { series_of, through }
+
+fn story_of(values: [F64]) -> Story {
+  var story = Story.new()
+  story.update(series_of(values))
+  story
+}
+
+fn Story.listed(self) -> Text {
+  @events.map(each => "{each.kind} {each.first}-{each.last}").join(", ")
+}
+
+test "trends that meet share the reading at their corner" {
+  expect story_of(through([(0, 10.0), (40, 10.0), (80, 90.0), (120, 10.0)])).listed()
+    == "level 0-40, rise 40-80, fall 80-119"
+}
+
+test "a rise that changes its pace is still one rise" {
+  expect story_of(through([(0, 0.0), (50, 50.0), (100, 300.0)])).listed() == "rise 0-99"
+}
+
+test "a step comes between two trends, and a spike inside one" {
+  var values = List.filled(30, 10.0) + List.filled(30, 50.0)
+  values[45] = 0.0
+  story = story_of(values)
+  expect story.listed() == "level 0-29, step_up 29-30, dip 45-45, level 30-59"
+  expect story.readings_in(story.events[3]).size == 29 and story.is_ongoing(story.events[3])
+}
+
+test "a step that turns out to be a spike is accounted for by that" {
+  values = List.filled(30, 10.0) + [50.0, 10.0]
+  step = story_of(values[..31]).events[1]
+  story = story_of(values)
+  expect step.kind is :step_up and story.account_of(step)?.kind == :spike
+}
