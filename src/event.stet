@@ -27,7 +27,8 @@ const leeway = 8
 // Returns whether this is the same event as one that was told, though its ends may have moved.
 pub fn Event.continues(self, told: Event) -> Bool { @kind == told.kind and @covers(told.middle()) }
 
-fn Event.bears_out(self, told: Event) -> Bool {
+// Returns whether what was told of an event is still a fair description of this one.
+pub fn Event.bears_out(self, told: Event) -> Bool {
   @continues(told) and @first <= told.first + leeway and @last >= told.last - leeway
 }
 

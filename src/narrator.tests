@@ -1,0 +1,53 @@
+import ./signals { add_reading, noisy, through, wave }
+
+// Returns all that's said as the values arrive one at a time.
+fn heard(values: [F64]) -> List<Text> {
+  var column = Series.new("cpu"), narrator = Narrator.new(), said = List<Text>()
+  for value in values {
+    add_reading(edit column, value)
+    narrator.update(column)
+    for sentence in narrator.tell_news(column) { said.push(sentence.text) }
+  }
+
+  said
+}
+
+test "a hill is told once, a part at a time" {
+  hill = through([(0, 10.0), (60, 10.0), (120, 70.0), (200, 70.0), (260, 10.0), (400, 10.0)])
+  said = heard(hill)
+  expect said.size == 5
+  expect said[0] == "cpu has been steady at 10 since 10:00."
+  expect said[1].starts_with("cpu has been climbing since 10:10, from 10 to ")
+  expect said[2] == "cpu climbed for 10 minutes, from 10 to 70, and is now leveling off at 70."
+  expect said[3].starts_with("cpu has been falling since 10:33:20, from 70 to ")
+  expect said[4] == "cpu fell for 10 minutes, from 70 to 10, and is now leveling off at 10."
+}
+
+test "a jump is told at once, and corrected if it was only a spike" {
+  expect heard(List.filled(30, 10.0) + [80.0] + List.filled(100, 11.0)) == [
+    "cpu has been steady at 10 since 10:00.",
+    "cpu stepped up from 10 to 80 at 10:05.",
+    "Correction for cpu: the step up that I reported at 10:05 was only a lone spike to 80. It came back to 11.",
+  ]
+}
+
+test "rises and falls that turn out to be a cycle are corrected, and then it's quiet" {
+  said = heard(List.filled_by(1000, at => F64(at % 24)))
+  expect said.last_items(2) == [
+    "Correction for cpu: the rises and steps down that I reported from 10:00 were really part of a regular swing.",
+    "cpu has been swinging between 0 and 23 since 10:00, about 4 minutes to a swing.",
+  ]
+}
+
+test "the end of a cycle is told" {
+  said = heard(noisy(wave(300, 20.0, 50.0, 20.0) + List.filled(60, 50.0), 0.0, 0))
+  expect said[said.size - 1].starts_with("cpu stopped swinging, and has been steady")
+}
+
+test "a plateau that was really a slow rise is corrected" {
+  said = heard(noisy(through([(0, 50.0), (1000, 56.0)]), 1.0, 0))
+  expect said.size == 3
+  expect said[1]
+    == "Correction for cpu: the steady stretch that I reported from 10:00 was really part of a rise."
+  expect said[2].starts_with("cpu has been climbing since 10:00")
+}

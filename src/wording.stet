@@ -1,0 +1,159 @@
+// Puts events into sentences. Each names its column, since it may be heard among others.
+//
+// Values and times only get into a sentence through `value`, `time` and `at_time`, which take the
+// position of a reading.
+import ./event { Event, Kind }
+import ./series { Extremes, Series }
+import ./stamp { say_duration }
+import ./story { Story }
+
+pub data Wording { column: read Series, tale: read Story }
+
+fn Wording.name(self) -> Str { @column.name }
+
+fn Wording.latest(self) -> Size { @column.readings.size - 1 }
+
+fn Wording.value(self, reading: Size) -> Str { @column.readings[reading].written }
+
+fn Wording.time(self, reading: Size) -> Text {
+  @column.readings[reading].stamp.spoken(@column.readings[@latest()].stamp)
+}
+
+fn Wording.at_time(self, reading: Size) -> Text {
+  @column.readings[reading].stamp.spoken_at(@column.readings[@latest()].stamp)
+}
+
+fn Wording.elapsed(self, of: Event) -> Duration? {
+  stamp.elapsed(@column.readings[of.first].stamp, @column.readings[of.last].stamp)
+}
+
+fn Wording.length(self, of: Event) -> Text {
+  if @elapsed(of) is some(duration) { say_duration(duration) } else { count_readings(of.count()) }
+}
+
+fn count_readings(count: Int) -> Text { count.with_noun("reading", "readings") }
+
+fn Wording.period(self, of: Event) -> Text {
+  if @elapsed(of) is some(duration)
+      and Duration.from_float_seconds(duration.float_seconds() * of.period / F64(of.count() - 1))
+        is some(period) {
+    say_duration(period, is_estimate: true)
+  } else {
+    "about {of.period.to_fixed(0)} readings"
+  }
+}
+
+fn Wording.extremes(self, of: Event) -> Extremes { @column.extremes(@tale.readings_in(of)) }
+
+// The values that a trend covered, as in "between 3 and 5" or "from 9 to 2".
+fn Wording.span(self, of: Event) -> Text {
+  Extremes { low, high } = @extremes(of)
+  match of.kind {
+    :rise => "from {@value(low)} to {@value(high)}"
+    :fall => "from {@value(high)} to {@value(low)}"
+    _ if low == high => "at {@value(low)}"
+    else => "between {@value(low)} and {@value(high)}"
+  }
+}
+
+// Returns the reading that a spike came back to.
+fn Wording.after_spike(self, spike: Event) -> Size {
+  @tale.readings_in(Event { ..spike, last: @latest() })[0]
+}
+
+table past_tense(kind: Kind) -> Str {
+  :level     => "was steady"
+  :rise      => "climbed"
+  :fall      => "fell"
+  :cycle     => "swung"
+  :step_up   => "stepped up"
+  :step_down => "stepped down"
+  :spike     => "had a lone spike"
+  :dip       => "had a lone dip"
+}
+
+// Returns the rise or fall that this trend is just now leveling off from, if there is one.
+pub fn Wording.slope_leading_to(self, trend: Event) -> Event? {
+  before = try @tale.event_before(trend)
+  is_leveling = trend.kind is :level
+    and @tale.is_ongoing(trend)
+    and before.kind is :rise | :fall
+    and trend.count() <= 2 * before.count()
+  if is_leveling { before } else { none }
+}
+
+pub fn Wording.sentence(self, of: Event) -> Text {
+  did = past_tense(of.kind)
+  match of.kind {
+    :step_up | :step_down =>
+      "{@name()} {did} from {@value(of.first)} to {@value(of.last)} {@at_time(of.last)}."
+    :spike | :dip => "{@name()} {did} to {@value(of.first)} {@at_time(of.first)}, and came back to {@value(@after_spike(of))}."
+    :level | :rise | :fall | :cycle => {
+      has_stopped = of.kind is not :cycle and @tale.event_before(of)?.kind == :cycle
+      clause = if @tale.is_ongoing(of) { @present(of) } else { @past(of) }
+      "{@name()} {if has_stopped { "stopped swinging, and " } else { "" }}{clause}."
+    }
+  }
+}
+
+fn Wording.past(self, of: Event) -> Text {
+  pace = if of.kind is :cycle { ", {@period(of)} to a swing," } else { "" }
+  "{past_tense(of.kind)} {@span(of)}{pace} for {@length(of)}, until {@time(of.last)}"
+}
+
+fn Wording.present(self, of: Event) -> Text {
+  if @slope_leading_to(of) is some(slope) {
+    return "{past_tense(slope.kind)} for {@length(slope)}, {@span(slope)}, and is now leveling off {@span(of)}"
+  }
+
+  since = "since {@time(of.first)}"
+  match of.kind {
+    :rise => "has been climbing {since}, {@span(of)}"
+    :fall => "has been falling {since}, {@span(of)}"
+    :cycle => "has been swinging {@span(of)} {since}, {@period(of)} to a swing"
+    else => "has been steady {@span(of)} {since}"
+  }
+}
+
+// Takes back events that were told, all of which `account` now explains.
+pub fn Wording.correction(self, told: [Event], account: Event?) -> Text {
+  first = told[0]
+  when = if first.kind.is_trend or told.size > 1 {
+    "from {@time(if first.kind.is_trend { first.first } else { first.last })}"
+  } else {
+    @at_time(first.last)
+  }
+
+  what = "the {list_kinds(told)} that I reported {when}"
+  were = if told.size == 1 { "was" } else { "were" }
+  truth = match account {
+    none => "{if told.size == 1 { "doesn't" } else { "don't" }} hold up against newer readings"
+    some(now) if now.kind is :spike | :dip => "{were} only a {now.kind.noun} to {@value(now.first)}. It came back to {@value(@after_spike(now))}"
+    some(now) if told.size == 1 and now.kind == first.kind => if @tale.is_ongoing(now) {
+      "began later, {@at_time(now.first)}"
+    } else {
+      "lasted only from {@time(now.first)} to {@time(now.last)}"
+    }
+    some(now) => "{were} really part of a {now.kind.noun}"
+  }
+
+  "Correction for {@name()}: {what} {truth}."
+}
+
+// Returns words such as "rises and fall".
+fn list_kinds(events: [Event]) -> Text {
+  var nouns = List<Text>()
+  for kind in Kind.all {
+    count = events.count(each => each.kind == kind)
+    if count > 0 {
+      nouns.push(if count == 1 { kind.noun } else { kind.plural })
+    }
+  }
+
+  join_with_and(nouns)
+}
+
+pub fn join_with_and(items: [Text]) -> Text {
+  if items.size < 2 { return items.join("") }
+  "{items[..items.size - 1].join(", ")} and {items[items.size - 1]}"
+}
