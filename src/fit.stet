@@ -16,6 +16,9 @@ const backlog_stride = 4
 // An excursion that's over within this many values is a spike.
 const widest_spike = 2
 
+// Once a piece has this many values, where it begins is settled.
+const settling_values = 24
+
 // The shortest run of values that's searched for a cycle.
 const shortest_search = 24
 
@@ -215,7 +218,7 @@ fn Fit.review_lines(edit self, by: Scale) {
 // Returns whether two lines are better than one. `strictness` is 1 to make a cut, and less to keep
 // one.
 fn is_worthwhile(cut: Cut, values: [F64], by: Scale, strictness: F64) -> Bool {
-  gain = Line.through(values).error() - cut.error()
+  gain = Line.through(values).error() - cut.cost(by.step_cost())
   gain > strictness * by.evidence_needed(cut.error(), F64(values.size))
     and cut.divergence() >= strictness * by.visible
 }
@@ -224,14 +227,16 @@ fn is_worthwhile(cut: Cut, values: [F64], by: Scale, strictness: F64) -> Bool {
 fn Fit.split_last(edit self, from: Size, by: Scale) -> Bool {
   values = @values[from..]
   if values.size < 4 { return false }
-  cut = Cut.best(values)
+  cut = Cut.best(values, by.step_cost())
 
   // If a level piece seems to have tilted, it's likelier that something began at its end.
   is_tilting =
     @pieces[@last()].shape is :level and slope_shape(Line.through(values), by, 1.0) is not none
   if not is_worthwhile(cut, values, by, if is_tilting { 0.5 } else { 1.0 }) { return false }
 
-  @pieces.push(Piece { first: from + cut.at })
+  // Both parts start from the old shape, so that a slope which only changes pace keeps it.
+  was = @pieces[@last()].shape
+  @pieces.push(Piece { first: from + cut.at, shape: if was is :level { :unclear } else { was } })
   @next_full_review = 0
   @pieces[@last()].begins_with_step = @has_step(@last(), cut, by)
 
@@ -244,7 +249,9 @@ fn Fit.split_last(edit self, from: Size, by: Scale) -> Bool {
 
 // A joint is free to move while the piece after it is short, unless it's where a cycle ended.
 fn Fit.has_free_joint(self, piece: Size) -> Bool {
-  piece > 0 and @values_of(piece).size <= scale.window and @pieces[piece - 1].shape is not :cycle(_)
+  piece > 0
+    and @values_of(piece).size <= settling_values
+    and @pieces[piece - 1].shape is not :cycle(_)
 }
 
 // Returns where the values begin that have a say in where a piece starts.
@@ -268,7 +275,7 @@ fn Fit.review_last_joint(edit self, by: Scale) {
 fn Fit.move_joint(edit self, piece: Size, by: Scale) {
   if @pieces[piece].begins_with_step { return }
   (from, joint, end) = (@start_of_context(piece), @pieces[piece].first, @end_of(piece))
-  best = Cut.best(@values[from..end])
+  best = Cut.best(@values[from..end], by.step_cost())
 
   // A far better cut is a second turn, which is left for `split_last` to find.
   distance = (from + best.at - joint).abs()
@@ -290,8 +297,13 @@ fn Fit.has_step(self, index: Size, cut: Cut, by: Scale) -> Bool {
   }
 
   steepest = max(cut.left.slope().abs(), cut.right.slope().abs())
-  strictness = if piece.begins_with_step { 0.5 } else { 1.0 }
-  height > strictness * max(by.visible, 3.0 * steepest)
+  needed = max(by.visible, 3.0 * steepest)
+  if piece.begins_with_step { return height > needed / 2.0 }
+
+  // One of several moves in the same direction is part of a slope.
+  is_alone =
+    @values.get(piece.first + 1) is some(next) and (next - @values[piece.first]) / change < 0.5
+  is_alone and height > needed and cut.strain() > 2.0 * by.step_cost()
 }
 
 fn slope_shape(line: Line, by: Scale, strictness: F64) -> Shape? {
@@ -309,13 +321,18 @@ fn Fit.reshape(edit self, piece: Size, by: Scale, is_over: Bool = false) {
 
 fn Fit.shape_of(self, piece: Size, line: Line, by: Scale, is_over: Bool) -> Shape {
   was = @pieces[piece].shape
-  if slope_shape(line, by, 0.4) == was { return was }
-  if line.count >= 3.0 and slope_shape(line, by, 1.0) is some(shape) { return shape }
+  is_still_sloping = line.change().abs() >= 0.3 * by.visible
+    and was == (if line.slope() > 0.0 { Shape.rise } else { Shape.fall })
+  if is_still_sloping { return was }
+
+  // A short slope has to be plain to see.
+  strictness = if line.count < 5.0 and not is_over { 2.0 } else { 1.0 }
+  if line.count >= 3.0 and slope_shape(line, by, strictness) is some(shape) { return shape }
   if line.count < F64(if was is :level { fewest_values / 2 } else { fewest_values }) {
     return :unclear
   }
 
-  if was is not :unclear or is_over or @has_settled(line, by) { :level } else { :unclear }
+  if was is :level or is_over or @has_settled(line, by) { :level } else { :unclear }
 }
 
 // Returns whether the last piece, which has no clear slope yet, is really level. It may just be too
@@ -324,7 +341,8 @@ fn Fit.has_settled(self, line: Line, by: Scale) -> Bool {
   if line.count >= F64(5 * fewest_values) and slope_shape(line, by, 0.4) is none { return true }
   if line.count >= F64(scale.window) { return true }
   if slope_shape(line, by, 0.15) is not none { return false }
-  if @last() == 0 or @pieces[@last() - 1].shape is not (:rise | :fall) { return true }
+  if @last() == 0 { return line.count >= F64(2 * fewest_values) }
+  if @pieces[@last() - 1].shape is not (:rise | :fall) { return true }
 
   // After a slope, it has to be plainly flatter than that was.
   before = Line.through(@values_of(@last() - 1).last_items(scale.window))

@@ -51,3 +51,21 @@ test "a plateau that was really a slow rise is corrected" {
     == "Correction for cpu: the steady stretch that I reported from 10:00 was really part of a rise."
   expect said[2].starts_with("cpu has been climbing since 10:00")
 }
+
+test "noise adds no sentences to a hill" {
+  hill = through([(0, 10.0), (60, 10.0), (120, 70.0), (200, 70.0), (240, 20.0), (320, 20.0)])
+  said = heard(noisy(hill, each(0.2, 1.0, 5.0), each(0..10)))
+  expect said.size == 5 and not said.any(sentence => sentence.starts_with("Correction"))
+}
+
+test "a random walk is followed, without chatter" {
+  var count = 0
+  for seed in 0..10 {
+    var walk = noisy(List.filled(600, 0.0), 1.0, seed)
+    for at in 1..walk.size { walk[at] += walk[at - 1] }
+    count += heard(noisy(walk, 0.0, seed)).size
+  }
+
+  // That's a sentence for every 20 to 60 readings.
+  expect 100 <= count <= 300
+}

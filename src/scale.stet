@@ -23,6 +23,14 @@ fn usual(sizes: [F64], wild: Size) -> F64 {
   max(usual_of(copy sizes, wild), usual_of(copy sizes.last_items(short_window), wild))
 }
 
+// Returns the sizes of second differences, which leave out any straight trend.
+fn bends(values: [F64], reach: Size) -> List<F64> {
+  List.filled_by(
+    values.size - 2 * reach,
+    at => (values[at] - 2.0 * values[at + reach] + values[at + 2 * reach]).abs(),
+  )
+}
+
 pub fn lowest(values: [F64]) -> F64 {
   var low = values[0]
   for value in values { low = min(low, value) }
@@ -49,18 +57,18 @@ pub fn Scale.of(values: [F64], resolution: F64) -> Scale {
   // A few readings give a poor idea of what's usual, so changes have to be larger at first.
   doubt = 8.0 / F64(recent.size)
 
-  // Second differences leave out the trend. For normal noise, their usual size is 3.14 deviations.
-  bends = List.filled_by(
-    recent.size - 2,
-    at => (recent[at] - 2.0 * recent[at + 1] + recent[at + 2]).abs(),
-  )
-  noise = max((1.0 + doubt) * usual(bends, wild: 1) / 3.14, rounding * 0.3)
+  // For normal noise, the usual bend is 3.14 deviations.
+  noise = max((1.0 + doubt) * usual(bends(recent, 1), wild: 1) / 3.14, rounding * 0.3)
   speck = max(1.5 * rounding, (high - low) / 6.0)
 
   // One spike can make three wild moves.
   moves = List.filled_by(recent.size - 1, at => (recent[at + 1] - recent[at]).abs())
   jump = max(4.0 * (1.0 + 3.0 * doubt) * usual(moves, wild: 3), max(speck, 2.5 * rounding))
-  Scale { noise, speck, visible: max(3.0 * noise, speck), jump }
+
+  // Values that wander bend more over a distance than from one reading to the next.
+  wander = usual_of(bends(recent, (recent.size / 24).clamp(1, 10)), wild: 1)
+  visible = max(max(3.0 * noise, 1.3 * wander), max(speck, (high - low) / 5.0))
+  Scale { noise, speck, visible, jump }
 }
 
 // Returns how much squared error a feature has to explain, before it's believed not to be chance.
@@ -70,5 +78,8 @@ pub fn Scale.evidence_needed(self, error: F64, count: F64) -> F64 {
 
   // Values that wander together count for less than as many independent ones would.
   wander = if variance > 0.0 { 2.0 * variance / (@noise * @noise) - 1.0 } else { 1.0 }
-  25.0 * variance * min(wander, max(count / 8.0, 1.0))
+  25.0 * variance * min(wander, max(count / 32.0, 1.0))
 }
+
+// The error that a step has to remove, to be a better account than a corner.
+pub fn Scale.step_cost(self) -> F64 { 12.0 * @noise * @noise }

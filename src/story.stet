@@ -72,15 +72,17 @@ fn carries_on(piece: Piece, opener: Piece) -> Bool {
   }
 }
 
-// Two trends that meet without a step share a value. Returns it, given where the second begins.
-fn joint(values: [F64], at: Size, before: Kind) -> Size {
-  is_earlier = match before {
-    :rise => values[at - 1] >= values[at]
-    :fall => values[at - 1] <= values[at]
-    else => true
+// Two trends with no step between them share a value. Returns it, given the last value of one and
+// the first of the next. A slope takes any unclear values between, as far as its turning point.
+fn joint(values: [F64], last: Size, first: Size, before: Kind) -> Size {
+  between = values[last..first + 1]
+  turn = match before {
+    :rise => between.find_max_by(value => value)
+    :fall => between.find_min_by(value => value)
+    else => return last
   }
 
-  if is_earlier { at - 1 } else { at }
+  last + (turn else panic("there are two values at least"))
 }
 
 fn events_of(fitted: Fit) -> List<Event> {
@@ -89,6 +91,9 @@ fn events_of(fitted: Fit) -> List<Event> {
 
   // The first piece of the trend that `events` ends with, if it ends with one.
   var opener: Piece? = none
+
+  // The value after that trend.
+  var untaken: Size = 0
   for index, piece in fitted.pieces {
     if piece.begins_with_step {
       kind: Kind = if values[piece.first] > values[piece.first - 1] { :step_up } else { :step_down }
@@ -97,8 +102,9 @@ fn events_of(fitted: Fit) -> List<Event> {
     }
 
     kind = kind_of(piece.shape) else continue
+    from = replace(edit untaken, fitted.end_of(index))
     var first = readings[piece.first]
-    last = readings[fitted.end_of(index) - 1]
+    last = readings[untaken - 1]
     if opener is some(earlier) {
       edit before = events[events.size - 1]
       if carries_on(piece, earlier) {
@@ -106,10 +112,8 @@ fn events_of(fitted: Fit) -> List<Event> {
         continue
       }
 
-      if before.last == readings[piece.first - 1] {
-        first = readings[joint(values, piece.first, before.kind)]
-        before.last = first
-      }
+      first = readings[joint(values, from - 1, piece.first, before.kind)]
+      before.last = first
     }
 
     period = if piece.shape is :cycle(swing) { swing.length() } else { 0.0 }
