@@ -1,4 +1,8 @@
-// What the program says, and when. This module uses neither the terminal nor the disk.
+// Decides when things are said, and carries out her commands. This module uses neither the terminal
+// nor the disk.
+import ./follower { Growth }
+import ./newsroom { Newsroom }
+import ./sheet
 import ./transcript { Height, Transcript }
 
 // How long new text stays before the page may turn by itself, so that a screen reader can take it.
@@ -14,21 +18,42 @@ const help_lines: List<Text> = [
 ]
 
 // `written_at` is when text last appeared, counted from the program's start.
-pub type App { pub readonly transcript: Transcript, written_at: Duration = 0s }
+pub type App {
+  pub readonly transcript: Transcript,
+  news: Newsroom,
+  written_at: Duration = 0s,
+  has_rung: Bool = false,
+}
 
-pub fn App.new() -> App {
+pub fn App.new(file_name: Str, take choices: sheet.Choices) -> App {
   var transcript = Transcript.new()
-  transcript.add("Press h for help.")
-  App { transcript }
+  transcript.add("Following {file_name}. Press h for help.")
+  App { transcript, news: Newsroom.new(choices) }
 }
 
 pub fn App.resize(edit self, width: Size, height: Height) { @transcript.resize(width, height) }
 
-// Does what happens without a key.
-pub fn App.tick(edit self, now: Duration) {
+pub fn App.receive(edit self, growth: Growth) { @news.receive(growth) }
+
+// Does what happens without a key. Returns true if the bell should ring, as it does once when news
+// has to wait for her to finish reading.
+pub fn App.tick(edit self, now: Duration) -> Bool {
+  if not @transcript.is_listening() {
+    should_ring = not @has_rung and @news.has_news()
+    if should_ring { @has_rung = true }
+    return should_ring
+  }
+
+  // News is worded only when it can be shown, so that it's never stale.
+  if @transcript.is_up_to_date() {
+    for line in @news.tell_news() { @transcript.add(line.text) }
+    @has_rung = false
+  }
+
   bottom = @transcript.bottom
   @transcript.advance(may_turn_page: now - @written_at >= page_rest)
   if @transcript.bottom != bottom { @written_at = now }
+  false
 }
 
 pub fn App.obey(edit self, command: Command, now: Duration) {

@@ -1,38 +1,72 @@
-// These tests run the real main on a fake terminal. Time is simulated, so waiting takes no time.
-import sockets { FakeSignals }
-import system { FakeEnv, FakeLog, FakeStdin, FakeStdout }
-import unix { FakeTerminal }
+// These tests run the real main on a simulated machine, so waiting takes no time.
+import extra/tui
+import server/scenarios { HostProcess, becomes_true, run_command, start_command, write_file }
+import ./signals { rows_of }
 
-with Env = FakeEnv.new(),
-  Log = FakeLog.new(),
-  Signals = FakeSignals.new(),
-  Stdin = FakeStdin { input: [], stays_open: true },
-  Stdout, Console = FakeStdout.new(),
-  Terminal = FakeTerminal.new()
+const steady = "time,cpu\n{rows_of(List.filled(30, 10.0))}"
 
-test "q quits, and the terminal is put back" {
-  // If the q were lost, the program would rightly keep running.
-  run_as_written()
-  Stdin.after(1s, "h")
-  Stdin.after(2s, "q")
-  expect main() == 0 and Terminal.mode is :normal
-  expect Stdout.out.contains("help")
+fn with_log(story: fn()) {
+  scenarios.run(main, autostart: false, files: [("log.csv", steady)], story)
 }
 
-test "Ctrl-C isn't a success" {
-  run_as_written()
-  Stdin.after(1s, "\x03")
-  expect main() == 130
+fn screen_text(program: HostProcess) -> Text {
+  var pane = tui.Pane.new(80, 24, 0)
+  _ = pane.push(program.terminal_output().bytes)
+  pane.frame(0).text()
 }
 
-test "the terminal is put back after SIGTERM" {
-  run_as_written()  // If the signal were lost, the program would rightly keep running.
-  Signals.after(1s, :term)
-  _ = main()
-  expect Terminal.mode is :normal and Signals.exit_signal == :term
+fn comes_to_show(program: HostProcess, text: Str) -> Bool {
+  becomes_true(2s, () => screen_text(program).contains(text))
 }
 
-test "it says so if there's no terminal" {
-  Terminal.attached = false
-  expect main() == 1 and Log.lines.any(line => line.contains("can't use the terminal"))
+fn start() -> HostProcess {
+  program = start_command("log.csv", has_terminal: true)
+  expect comes_to_show(program, "cpu has been steady at 10 since 10:00.")
+  program
+}
+
+test "it speaks as the file grows, and q quits" with scenarios {
+  with_log(() => {
+    program = start()
+    write_file("log.csv", steady + rows_of([50.0], first: 30))
+    expect comes_to_show(program, "cpu stepped up from 10 to 50 at 10:05.")
+    program.type_text("q")
+    expect program.wait_for_exit(1s) == 0
+  })
+}
+
+test "the bell rings for news that has to wait" with scenarios {
+  with_log(() => {
+    program = start()
+    program.type_text("p")
+    expect comes_to_show(program, "Paused")
+    write_file("log.csv", steady + rows_of([50.0], first: 30))
+    expect becomes_true(2s, () => program.terminal_output().contains("\x07"))
+    expect not screen_text(program).contains("stepped")
+  })
+}
+
+test "Ctrl-C isn't a success, and the terminal is put back" with scenarios {
+  with_log(() => {
+    program = start()
+    program.type_text("\x03")
+    expect program.wait_for_exit(1s) == 130 and not screen_text(program).contains("cpu")
+  })
+}
+
+test "the terminal is put back after SIGTERM" with scenarios {
+  with_log(() => {
+    program = start()
+    program.signal(:term)
+    expect program.wait_for_exit(6s) == 143 and not screen_text(program).contains("cpu")
+  })
+}
+
+test "it says so if there's no terminal or no file" with scenarios {
+  with_log(() => {
+    (arguments, message) =
+      each(("log.csv", "can't use the terminal"), ("other.csv", "no such file"))
+    result = run_command(arguments)
+    expect result.exit_code == 1 and result.stderr.contains(message)
+  })
 }

@@ -4,9 +4,6 @@ import ./series { Series }
 import ./story { Story }
 import ./wording { Wording }
 
-// Of a burst of news, only this many of the latest events are told without being asked for.
-const most_unasked = 3
-
 // How many of a story's last events may still have their ends moved.
 const most_unsettled = 8
 
@@ -27,16 +24,21 @@ pub fn Narrator.has_news(self) -> Bool {
 }
 
 // Returns the corrections and the news, which then count as told. It's empty if the story is the
-// same.
-pub fn Narrator.tell_news(edit self, column: Series) -> List<Sentence> {
+// same. Of a burst of news, only the last `most` events are told.
+pub fn Narrator.tell_news(edit self, column: Series, most: Size = 3) -> List<Sentence> {
   story = @tale.events[..]
   wrong = event.overturned(@told, story).map(at => @told[at])
   fresh = event.news(@told, story).map(at => story[at])
   if wrong.is_empty() and fresh.is_empty() { return [] }
 
-  sentences = @compose(column, wrong, fresh, most_unasked)
+  sentences = @compose(column, wrong, fresh, most)
   @remember(sentences)
   sentences
+}
+
+// Returns a first impression of the readings so far.
+pub fn Narrator.introduce(edit self, column: Series, most: Size) -> List<Sentence> {
+  [Sentence { text: @words(column).overview() }] + @tell_news(column, most)
 }
 
 // Notes that she now knows the story. An event that wasn't just spoken of is remembered as it was

@@ -36,7 +36,7 @@ pub type Sheet {
 pub fn Sheet.new(take choices: Choices) -> Sheet { Sheet { choices } }
 
 // Returns an empty sheet with the same choices.
-pub fn Sheet.emptied(self) -> Sheet { Sheet.new(@choices) }
+pub fn Sheet.emptied(self) -> Sheet { Sheet.new(copy @choices) }
 
 pub fn Sheet.column_names(self) -> List<Text> { @header?.names else [] }
 

@@ -47,3 +47,8 @@ pub fn series_of(values: [F64]) -> Series {
   for value in values { add_reading(edit column, value) }
   column
 }
+
+// Returns a line of a file for each value, the first of which has this position.
+pub fn rows_of(values: [F64], first: Size = 0) -> Text {
+  List.filled_by(values.size, at => "{time_of(first + at)},{values[at]}\n").join("")
+}

@@ -4,8 +4,6 @@ import extra/term_ui as ui
 import extra/tui
 import ./app { App, Command }
 
-const tick_interval = 250ms
-
 table command_for(key: tui.Key) -> Command? {
   :char('h') or :char('?') => :help
   :char('p')               => :pause
@@ -36,18 +34,22 @@ fn draw(app: App, edit frame: tui.Frame) {
   frame.cursor = (0, (transcript.cursor else transcript.bottom) - transcript.top)
 }
 
-// This runs again after every key or timer.
-pub fn show(edit app: App) {
+// This runs again after every key or timer. `is_tick` says that it's time to look for news, and
+// the result is true if the bell should ring.
+pub fn show(edit app: App, is_tick: Bool) -> Bool {
+  var should_ring = false
   ui.with_size((columns, rows) => {
     // The last row is kept blank, for the cursor to wait on.
     if columns > 0 { app.resize(columns, max(rows - 1, 1)) }
 
     top = app.transcript.top
     ui.intercept_keys(event => handle_key(edit app, event))
-    if ui.every("tick", tick_interval) { app.tick(ui.elapsed()) }
+    if is_tick { should_ring = app.tick(ui.elapsed()) }
 
     // If only the cells that differ were sent, a screen reader would say pieces of words.
     if app.transcript.top != top { ui.repaint() }
     ui.canvas((edit frame) => draw(app, edit frame))
   })
+
+  should_ring
 }

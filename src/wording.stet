@@ -31,7 +31,9 @@ fn Wording.length(self, of: Event) -> Text {
   if @elapsed(of) is some(duration) { say_duration(duration) } else { count_readings(of.count()) }
 }
 
-fn count_readings(count: Int) -> Text { count.with_noun("reading", "readings") }
+fn count_readings(count: Int) -> Text {
+  "{count.with_commas()} {if count == 1 { "reading" } else { "readings" }}"
+}
 
 fn Wording.period(self, of: Event) -> Text {
   if @elapsed(of) is some(duration)
@@ -113,6 +115,22 @@ fn Wording.present(self, of: Event) -> Text {
     :cycle => "has been swinging {@span(of)} {since}, {@period(of)} to a swing"
     else => "has been steady {@span(of)} {since}"
   }
+}
+
+// A value and its time, as in "70 at 10:20".
+fn Wording.reading(self, at: Size) -> Text { "{@value(at)} {@at_time(at)}" }
+
+fn Wording.lowest_and_highest(self, found: Extremes) -> Text {
+  if found.low == found.high { return "Every one is {@value(found.low)}." }
+  "The lowest is {@reading(found.low)}, and the highest is {@reading(found.high)}."
+}
+
+// Describes the whole column, spikes and all.
+pub fn Wording.overview(self) -> Text {
+  count = @column.readings.size
+  if count == 1 { return "{@name()} has one reading, {@reading(0)}." }
+  found = @column.extremes(List.filled_by(count, at => Size(at)))
+  "{@name()} has {count_readings(count)}, from {@time(0)} to {@time(@latest())}. {@lowest_and_highest(found)}"
 }
 
 // Takes back events that were told, all of which `account` now explains.

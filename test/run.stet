@@ -2,6 +2,7 @@
 //
 // Keep this to starting, a key or two and quitting. Test whole screens with a ui.Session.
 import exec
+import io
 import net
 import settings
 import tasks
@@ -25,11 +26,13 @@ fn main() {
     input_permit: exec.any_input(),
   }
 
-  // To pass arguments, write "{program} ARG" in place of `program`.
-  :started(child) = exec.start(program, options) else panic("it didn't start")
+  io.save("log.csv", "cpu\n{"10\n".repeat(30)}")
+  :started(child) = exec.start("{program} log.csv", options) else panic("it didn't start")
   terminal = Exec.stream(child, :input) else panic("it has no terminal")
   var screen = tui.Pane.new(80, 24, 0)
-  wait_for(terminal, edit screen, "Press h")
+  wait_for(terminal, edit screen, "cpu has been steady at 10 since line 2.")
+  io.append_lines("log.csv", "50\n")
+  wait_for(terminal, edit screen, "cpu stepped up from 10 to 50 at line 32.")
   terminal.add("h".bytes)
   wait_for(terminal, edit screen, "q quits")
   terminal.add("q".bytes)
