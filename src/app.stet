@@ -33,7 +33,9 @@ pub fn App.new(file_name: Str, take choices: sheet.Choices) -> App {
 
 pub fn App.resize(edit self, width: Size, height: Height) { @transcript.resize(width, height) }
 
-pub fn App.receive(edit self, growth: Growth) { @news.receive(growth) }
+pub fn App.receive(edit self, growth: Growth, now: Duration) { @news.receive(growth, now) }
+
+pub fn App.note_trouble(edit self, take reason: Text) { @news.note_trouble(reason) }
 
 // Does what happens without a key. Returns true if the bell should ring, as it does once when news
 // has to wait for her to finish reading.

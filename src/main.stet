@@ -32,8 +32,12 @@ const screen_options = ui.Options { uses_mouse: false, uses_alt: false }
 
 // Passes on what the file has gained, and returns whether more is waiting.
 fn poll(edit file: Follower, edit app: App) -> Bool {
-  growth = file.poll() catch _ { return false }
-  app.receive(growth)
+  growth = file.poll() catch e {
+    app.note_trouble("{e.reason}")
+    return false
+  }
+
+  app.receive(growth, ui.elapsed())
   growth.has_more
 }
 

@@ -1,6 +1,8 @@
 // These tests run the real main on a simulated machine, so waiting takes no time.
 import extra/tui
-import server/scenarios { HostProcess, becomes_true, run_command, start_command, write_file }
+import server/scenarios {
+  HostProcess, becomes_true, remove_file, run_command, start_command, write_file,
+}
 import ./signals { rows_of }
 
 const steady = "time,cpu\n{rows_of(List.filled(30, 10.0))}"
@@ -32,6 +34,23 @@ test "it speaks as the file grows, and q quits" with scenarios {
     expect comes_to_show(program, "cpu stepped up from 10 to 50 at 10:05.")
     program.type_text("q")
     expect program.wait_for_exit(1s) == 0
+  })
+}
+
+test "it says when the file can't be read, and carries on when it's back" with scenarios {
+  with_log(() => {
+    program = start()
+    remove_file("log.csv")
+    expect comes_to_show(program, "I can't read the file: no such file or folder.")
+    write_file("log.csv", steady + rows_of([50.0], first: 30))
+    expect comes_to_show(program, "I can read the file again.\ncpu stepped up")
+  })
+}
+
+test "it says when the file stops growing" with scenarios {
+  with_log(() => {
+    program = start()
+    expect becomes_true(31s, () => screen_text(program).contains("No readings of cpu have arrived"))
   })
 }
 

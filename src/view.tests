@@ -4,12 +4,19 @@ import ./sheet { Choices }
 import ./signals { rows_of, through }
 
 // A screen with no terminal, which follows a column called cpu.
-type Screen { app: App, session: ui.Session, row_count: Size = 0, bells: Size = 0 }
+type Screen {
+  app: App,
+  session: ui.Session,
+  row_count: Size = 0,
+  bells: Size = 0,
+  now: Duration = 0s,
+}
 
 fn Screen.new(rows: Size = 24) -> Screen {
   app = App.new("log", Choices { local_zone: zone.Zone.new_utc() })
   var screen = Screen { app, session: ui.Session.new((120, rows)) }
-  screen.write("time,cpu\n")
+  screen.app.receive(Growth { lines: copy "time,cpu\n".bytes, has_more: true }, 0s)
+  screen.wait(1s)
   screen
 }
 
@@ -24,11 +31,12 @@ fn Screen.frame(edit self) -> tui.Frame {
 fn Screen.wait(edit self, time: Duration) {
   _ = @frame()
   @session.advance(time)
+  @now += time
   _ = @frame()
 }
 
 fn Screen.write(edit self, lines: Str) {
-  @app.receive(Growth { lines: copy lines.bytes })
+  @app.receive(Growth { lines: copy lines.bytes }, @now)
   @wait(5s)
 }
 
@@ -98,7 +106,7 @@ test "news waits while she reads, with one bell, and isn't stale when it comes" 
 test "a replaced file is a new story" {
   var screen = Screen.new()
   screen.feed(List.filled(30, 10.0))
-  screen.app.receive(Growth { lines: copy "mem\r\n5\r\n".bytes, is_replaced: true })
+  screen.app.receive(Growth { lines: copy "mem\r\n5\r\n".bytes, is_replaced: true }, screen.now)
   screen.wait(1s)
   expect screen.last_said(2)
     == ["The file was replaced, so I'm starting over.", "mem has one reading, 5 at line 2."]

@@ -1,0 +1,132 @@
+// Speaks up when silence would mislead: the file can't be read, has bad lines or has stopped
+// growing.
+import ./series { Series }
+import ./sheet { Sheet }
+import ./stamp { say_duration }
+import ./wording { join_with_and }
+
+// A column has stalled when it's been silent for this long, and for three of its usual gaps.
+const shortest_stall = 30s
+
+// How a column's readings have been arriving. Times are counted from the program's start.
+type Pulse {
+  count: Size = 0,
+  arrived_at: Duration = 0s,
+  usual_gap: Duration = 0s,
+  is_stalled: Bool = false,
+}
+
+fn Pulse.patience(self) -> Duration { max(shortest_stall, @usual_gap * 3) }
+
+fn Pulse.observe(edit self, column: Series, now: Duration) {
+  if column.readings.size > @count {
+    // The file's own times show how slow it is, before any gap has been seen.
+    [.., before, latest] = column.readings[..] else return @arrive(column.readings.size, 0s, now)
+    @arrive(column.readings.size, stamp.elapsed(before.stamp, latest.stamp) else 0s, now)
+  } else {
+    @is_stalled = @count > 0 and now - @arrived_at >= @patience()
+  }
+}
+
+fn Pulse.arrive(edit self, count: Size, spacing: Duration, now: Duration) {
+  gap = if @count == 0 { spacing } else { now - @arrived_at }
+  self = Pulse { count, arrived_at: now, usual_gap: max(gap, @usual_gap / 2) }
+}
+
+// What's wrong at one moment.
+type State {
+  trouble: Text? = none,
+  missing: List<Text> = [],
+  is_empty: Bool = false,
+  stalled: List<Size> = [],
+  damage_count: Size = 0,
+}
+
+pub type Health { pulses: List<Pulse> = [], current: State = State {}, told: State = State {} }
+
+pub fn Health.new() -> Health { Health {} }
+
+pub fn Health.note_trouble(edit self, take reason: Text) { @current.trouble = reason }
+
+// Looks at the sheet after the file has been read to its end.
+pub fn Health.observe(edit self, columns: Sheet, now: Duration) {
+  @pulses.grow_to(columns.series.size, Pulse {})
+  var stalled = List<Size>()
+  for at, column in columns.series {
+    @pulses[at].observe(column, now)
+    if @pulses[at].is_stalled { stalled.push(at) }
+  }
+
+  is_empty = columns.series.all(column => column.readings.is_empty())
+  @current = State {
+    missing: columns.missing,
+    is_empty,
+    stalled,
+    damage_count: columns.damage_count,
+  }
+}
+
+fn names(columns: Sheet, positions: [Size]) -> Text {
+  join_with_and(positions.map(at => copy columns.series[at].name))
+}
+
+// Says how things now differ from `was`.
+fn Health.changes_from(self, was: State, columns: Sheet) -> List<Text> {
+  var lines = List<Text>()
+  if @current.trouble != was.trouble {
+    lines.push(match @current.trouble {
+      some(reason) => "I can't read the file: {reason}. I'll keep trying."
+      none => "I can read the file again."
+    })
+  }
+
+  if @current.missing != was.missing and not @current.missing.is_empty() {
+    lines.push(
+      "The file has no column called {@current.missing.join(" or ")}. It has {join_with_and(columns.column_names())}."
+    )
+  }
+
+  if @current.is_empty and not was.is_empty { lines.push("There are no readings yet.") }
+
+  // A file that's full of bad lines mustn't drown out the story.
+  if @is_damage_due(was) and columns.last_damage is some(damage) {
+    total = if @current.damage_count > 1 {
+      " That makes {@current.damage_count.with_commas()} bad lines."
+    } else {
+      ""
+    }
+
+    lines.push("I couldn't use all of line {damage.line}: {damage.reason}.{total}")
+  }
+
+  stopped = @current.stalled.filter(at => not was.stalled.has(at))
+  if stopped.map(at => @pulses[at].patience()).min() is some(silence) {
+    lines.push(
+      "No readings of {names(columns, stopped)} have arrived for {say_duration(silence)} or more."
+    )
+  }
+
+  resumed = was.stalled.filter(at => not @current.stalled.has(at))
+  if not resumed.is_empty() {
+    lines.push("Readings of {names(columns, resumed)} are arriving again.")
+  }
+
+  lines
+}
+
+// Bad lines are told at the first, and then each time that there are ten times as many.
+fn Health.is_damage_due(self, was: State) -> Bool {
+  @current.damage_count >= max(10 * was.damage_count, 1)
+}
+
+pub fn Health.has_news(self, columns: Sheet) -> Bool {
+  not @changes_from(@told, columns).is_empty()
+}
+
+// Returns what has gone wrong or come right since the last call.
+pub fn Health.tell_news(edit self, columns: Sheet) -> List<Text> {
+  lines = @changes_from(@told, columns)
+  damage_count = if @is_damage_due(@told) { @current.damage_count } else { @told.damage_count }
+  @told = State { ..@current, damage_count }
+  lines
+}

@@ -1,0 +1,42 @@
+import zone
+
+type Watch { columns: Sheet, health: Health = Health {} }
+
+fn Watch.new(take wanted: List<Text> = []) -> Watch {
+  Watch { columns: Sheet.new(sheet.Choices { columns: wanted, local_zone: zone.Zone.new_utc() }) }
+}
+
+// Adds the lines at this time, and returns what's then said.
+fn Watch.at(edit self, now: Duration, text: Str = "") -> Text {
+  for line in text.lines() { @columns.add_line(line) }
+  @health.observe(@columns, now)
+  @health.tell_news(@columns).join("|")
+}
+
+test "a column that stops is reported once, even if others go on" {
+  var watch = Watch.new()
+  expect watch.at(0s, "a,b\n1,2") == "" and watch.at(29s, "1,") == ""
+  expect watch.at(30s) == "No readings of b have arrived for 30 seconds or more."
+  expect watch.at(40s) == ""
+  expect watch.at(50s, "1,2") == "Readings of b are arriving again."
+}
+
+test "a slow file is given time" {
+  var watch = Watch.new()
+  expect watch.at(0s, "time,a\n09:00,1\n10:00,2") == "" and watch.at(2h) == ""
+  expect watch.at(3h) == "No readings of a have arrived for 3 hours or more."
+}
+
+test "an empty file and a missing column are each reported once" {
+  var watch = Watch.new(["c"])
+  expect watch.at(0s) == "There are no readings yet."
+  expect watch.at(1s, "a,b\n1,2") == "The file has no column called c. It has a and b."
+  expect watch.at(1h, "1,2") == ""
+}
+
+test "bad lines are reported less and less often" {
+  var watch = Watch.new()
+  expect watch.at(0s, "a\n1\nx") == "I couldn't use all of line 3: its a isn't a number."
+  for _ in 0..8 { expect watch.at(1s, "x") == "" }
+  expect watch.at(2s, "x").ends_with("That makes 10 bad lines.")
+}
