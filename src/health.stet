@@ -130,3 +130,6 @@ pub fn Health.tell_news(edit self, columns: Sheet) -> List<Text> {
   @told = State { ..@current, damage_count }
   lines
 }
+
+// Returns everything that's wrong now, whether or not it's been told.
+pub fn Health.summary(self, columns: Sheet) -> List<Text> { @changes_from(State {}, columns) }

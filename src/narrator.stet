@@ -7,6 +7,10 @@ import ./wording { Wording }
 // How many of a story's last events may still have their ends moved.
 const most_unsettled = 8
 
+const readings_at_once = 10
+
+pub type Question = status | detail(Event?) | whole_story
+
 pub data Sentence { text: Text, about: Event? = none }
 
 // Every method has to be given the same series, after `update` has seen all of it.
@@ -41,6 +45,87 @@ pub fn Narrator.introduce(edit self, column: Series, most: Size) -> List<Sentenc
   [Sentence { text: @words(column).overview() }] + @tell_news(column, most)
 }
 
+// Any news comes first, since an answer mustn't contradict what she was told without saying so.
+pub fn Narrator.answer(edit self, column: Series, question: Question) -> List<Sentence> {
+  news = @tell_news(column)
+  words = @words(column)
+  reply = match question {
+    :status => @status(words)
+    :detail(about) => @detail(words, about)
+    :whole_story =>
+      [Sentence { text: words.overview() }] + narrate(words, @tale.events) + @doubt(words)
+  }
+
+  @remember(reply)
+  news.filter(each => not reply.has(each)) + reply
+}
+
+// Leaves out a slope that the last event's sentence describes anyway.
+fn without_lead_in(words: Wording, events: [Event]) -> List<Event> {
+  slope = if events.last() is some(latest) { words.slope_leading_to(latest) } else { none }
+  events.filter(each => each != slope)
+}
+
+fn narrate(words: Wording, events: [Event]) -> List<Sentence> {
+  in_order = without_lead_in(words, events).sorted_by(each => each.first)
+  in_order.map(each => Sentence { text: words.sentence(each), about: each })
+}
+
+// Admits it, if no trend runs up to the latest reading.
+fn Narrator.doubt(self, words: Wording) -> List<Sentence> {
+  if @tale.events.last() is some(latest) and latest.kind.is_trend and @tale.is_ongoing(latest) {
+    return []
+  }
+
+  [Sentence { text: words.no_trend() }]
+}
+
+fn Narrator.status(self, words: Wording) -> List<Sentence> {
+  latest = Sentence { text: words.latest_reading() }
+  narrate(words, @tale.events.last_items(1)) + @doubt(words) + [latest]
+}
+
+// Describes an event that was told earlier, as it now stands, or else the latest event.
+fn Narrator.detail(self, words: Wording, about: Event?) -> List<Sentence> {
+  account = if about is some(told) {
+    @tale.account_of(told)
+  } else {
+    @tale.events.last().map(each => each)
+  }
+
+  var sentences = List<Sentence>()
+  if about is some(told) and not (account is some(now) and now.bears_out(told)) {
+    sentences.push(Sentence { text: words.correction([told], account), about: account })
+  }
+
+  if account is some(now) {
+    for text in words.details(now) { sentences.push(Sentence { text, about: now }) }
+  }
+
+  sentences + [Sentence { text: words.overview(), about: account }]
+}
+
+// Lists the readings before `end`, and returns the position of the first of them too.
+pub fn Narrator.readings_before(self, column: Series, end: Size) -> (List<Text>, Size) {
+  if end == 0 { return (["{column.name} has no earlier readings."], 0) }
+  from = max(end - readings_at_once, 0)
+  (@words(column).exact_readings(from, end), from)
+}
+
+// Returns where a list of readings should end, to show an event as it now stands.
+pub fn Narrator.end_of_readings(self, column: Series, about: Event?) -> Size {
+  told = about else return column.readings.size
+  if not told.kind.is_trend {
+    return min(told.last + readings_at_once / 2, column.readings.size)
+  }
+
+  if @tale.account_of(told) is some(now) and now.continues(told) {
+    now.last + 1
+  } else {
+    told.last + 1
+  }
+}
+
 // Notes that she now knows the story. An event that wasn't just spoken of is remembered as it was
 // told, so that a correction is measured against what she heard.
 fn Narrator.remember(edit self, spoken: [Sentence]) {
@@ -72,19 +157,11 @@ fn Narrator.compose(
     if account is some(now) and now.kind is :spike | :dip { covered.push(now) }
   }
 
-  if fresh.last() is some(latest) and words.slope_leading_to(latest) is some(slope) {
-    covered.push(slope)
-  }
-
-  untold = fresh.filter(each => not covered.has(each))
+  untold = without_lead_in(words, fresh).filter(each => not covered.has(each))
   if untold.size > most {
     left_out = (untold.size - most).with_noun("earlier change", "earlier changes")
     sentences.push(Sentence { text: "{column.name} has {left_out}. Press w for its whole story." })
   }
 
-  for each in untold.last_items(most).sorted_by(each => each.first) {
-    sentences.push(Sentence { text: words.sentence(each), about: each })
-  }
-
-  sentences
+  sentences + narrate(words, untold.last_items(most))
 }

@@ -32,6 +32,10 @@ pub fn Story.readings_in(self, of: Event) -> [Size] {
   all[all.partition_point(at => at < of.first)..all.partition_point(at => at <= of.last)]
 }
 
+pub fn Story.spikes_in(self, of: Event) -> Size {
+  @fitted.spikes.count(spike => of.covers(spike.reading))
+}
+
 // Returns whether the event runs up to the latest reading.
 pub fn Story.is_ongoing(self, of: Event) -> Bool { of.last + 1 == @fitted.reading_count }
 

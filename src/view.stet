@@ -5,6 +5,12 @@ import extra/tui
 import ./app { App, Command }
 
 table command_for(key: tui.Key) -> Command? {
+  :char('s')               => :ask(:summary)
+  :tab                     => :ask(:next_column)
+  :char('d') or :enter     => :ask(:detail)
+  :char('r')               => :ask(:readings)
+  :char('w')               => :ask(:whole_story)
+  :backspace               => :back
   :char('h') or :char('?') => :help
   :char('p')               => :pause
   :end or :escape          => :listen
@@ -17,20 +23,27 @@ table command_for(key: tui.Key) -> Command? {
 }
 
 fn handle_key(edit app: App, event: tui.Event) -> Bool {
-  :key(key, :plain) = event else return false
-  if key is :char('q') {
-    ui.quit()
-    return true
+  match event {
+    :key(:tab, :shift) => app.obey(:ask(:previous_column), ui.elapsed())
+    // Caps Lock is a screen reader's own key, so it's easily left on.
+    :key(:char('q' | 'Q'), :plain) => ui.quit()
+    :key(key, :plain) => {
+      lower: tui.Key = if key is :char(letter) { :char(letter.lower_ascii()) } else { key }
+      app.obey(command_for(lower) else return false, ui.elapsed())
+    }
+    else => return false
   }
 
-  command = command_for(key) else return false
-  app.obey(command, ui.elapsed())
   true
 }
 
 fn draw(app: App, edit frame: tui.Frame) {
   transcript = app.transcript
   for index, row in transcript.page() { frame.put(0, index, row.text, tui.Style {}) }
+  if not transcript.is_listening() and transcript.bottom < transcript.rows.size {
+    frame.put(0, transcript.height, "Press Space for more.", tui.Style {})
+  }
+
   frame.cursor = (0, (transcript.cursor else transcript.bottom) - transcript.top)
 }
 
@@ -39,7 +52,7 @@ fn draw(app: App, edit frame: tui.Frame) {
 pub fn show(edit app: App, is_tick: Bool) -> Bool {
   var should_ring = false
   ui.with_size((columns, rows) => {
-    // The last row is kept blank, for the cursor to wait on.
+    // The last row is kept free, for the cursor to wait on.
     if columns > 0 { app.resize(columns, max(rows - 1, 1)) }
 
     top = app.transcript.top

@@ -111,3 +111,93 @@ test "a replaced file is a new story" {
   expect screen.last_said(2)
     == ["The file was replaced, so I'm starting over.", "mem has one reading, 5 at line 2."]
 }
+
+// Returns a screen after a climb from 10 to 70, and a plateau with a spike in it.
+fn after_a_climb() -> Screen {
+  var screen = Screen.new(), values = through([(0, 10.0), (60, 70.0), (90, 70.0)])
+  values[80] = 99.5
+  screen.feed(values[..40])
+  screen.feed(values[40..])
+  screen
+}
+
+// Types the keys, and returns what's said in answer.
+fn Screen.ask(edit self, keys: Str) -> List<Text> {
+  count = @app.transcript.entries.size
+  _ = @press(keys)
+  @last_said(@app.transcript.entries.size - count)
+}
+
+test "s says where things stand" {
+  var screen = after_a_climb()
+  expect screen.ask(each("s", "S")) == [
+    "cpu climbed for 10 minutes, from 10 to 70, and is now leveling off at 70.",
+    "The latest cpu is 70 at 10:14:50.",
+  ]
+}
+
+test "d tells more about the sentence at the cursor, and Backspace returns to it" {
+  var screen = after_a_climb()
+  asked_about = screen.press("kkk")
+  expect asked_about == "cpu has been climbing since 10:00, from 10 to 49."
+  expect screen.ask("d")[..3] == [
+    "The rise in cpu had 61 readings in 10 minutes.",
+    "It began with 10 at 10:00, and ended with 70 at 10:10.",
+    "The lowest is 10 at 10:00, and the highest is 70 at 10:10.",
+  ]
+
+  expect screen.press("\x7f") == asked_about
+}
+
+test "detail on a plateau owns up to the spike that it leaves out" {
+  var screen = after_a_climb()
+  expect screen.ask("kkd")[2..4] == ["Every one is 70.", "That leaves out 1 lone spike or dip."]
+}
+
+test "detail on a sentence that was overturned says so" {
+  var screen = Screen.new()
+  screen.feed(List.filled(30, 10.0) + [80.0])
+  screen.feed([10.0])
+  expect screen.press("kk").starts_with("cpu stepped up")
+  expect screen.ask("d")[0].starts_with("Correction for cpu: the step up")
+}
+
+test "r reads the readings around the last thing said, and then earlier ones" {
+  var screen = after_a_climb()
+  first = screen.ask("r")
+  expect first[0] == "cpu, readings 76 to 85 of 90:"
+    and first[6] == "99.5 at 2027-01-09T10:13:20.000Z"
+  expect screen.ask("r")[0] == "cpu, readings 66 to 75 of 90:"
+  expect screen.ask("rrrrrrrr").last() == "cpu has no earlier readings."
+}
+
+test "w tells the whole story in order" {
+  var screen = after_a_climb()
+  expect screen.ask("w")[1..] == [
+    "cpu climbed for 10 minutes, from 10 to 70, and is now leveling off at 70.",
+    "cpu had a lone spike to 99.5 at 10:13:20, and came back to 70.",
+  ]
+}
+
+test "Tab goes round the columns, and keys cope with a file that's empty or replaced" {
+  var screen = Screen.new()
+  screen.write("")
+  expect screen.ask("d") == ["There's nothing to describe yet."]
+  screen.feed([1.0])
+  screen.app.receive(
+    Growth { lines: copy "a,note,b\n1,x,2\n".bytes, is_replaced: true },
+    screen.now,
+  )
+  expect screen.ask("r").last() == "That was before the file was replaced."
+  expect screen.ask("\t")
+    == ["It's too early to tell where b is heading.", "The latest b is 2 at line 2."]
+  expect screen.ask("\t").last() == "The latest a is 1 at line 2."
+  expect screen.ask("\x1b[Z").last() == "The latest b is 2 at line 2."
+}
+
+test "an answer that's longer than the page says so" {
+  var screen = Screen.new(rows: 5)
+  expect screen.press("h").starts_with("s sums up")
+  expect screen.frame().text().trim_end().ends_with("Press Space for more.")
+  expect not screen.press(" ").is_empty() and screen.press("  ") == ""
+}

@@ -1,7 +1,7 @@
 // Puts events into sentences. Each names its column, since it may be heard among others.
 //
-// Values and times only get into a sentence through `value`, `time` and `at_time`, which take the
-// position of a reading.
+// A value or a time gets into a sentence only by the position of its reading, and is never
+// computed.
 import ./event { Event, Kind }
 import ./series { Extremes, Series }
 import ./stamp { say_duration }
@@ -131,6 +131,46 @@ pub fn Wording.overview(self) -> Text {
   if count == 1 { return "{@name()} has one reading, {@reading(0)}." }
   found = @column.extremes(List.filled_by(count, at => Size(at)))
   "{@name()} has {count_readings(count)}, from {@time(0)} to {@time(@latest())}. {@lowest_and_highest(found)}"
+}
+
+pub fn Wording.latest_reading(self) -> Text { "The latest {@name()} is {@reading(@latest())}." }
+
+pub fn Wording.no_trend(self) -> Text { "It's too early to tell where {@name()} is heading." }
+
+// Says more about an event than its sentence does.
+pub fn Wording.details(self, of: Event) -> List<Text> {
+  if not of.kind.is_trend {
+    line = @column.readings[of.last].stamp.line
+    return [@sentence(of), "That's on line {line} of the file."]
+  }
+
+  is_ongoing = @tale.is_ongoing(of)
+  count = count_readings(of.count())
+  size = if @elapsed(of) is none { count } else { "{count} in {@length(of)}" }
+  var lines: List<Text> = [
+    "The {of.kind.noun} in {@name()} {if is_ongoing { "has" } else { "had" }} {size}.",
+    "It began with {@reading(of.first)}, and {if is_ongoing { "has reached" } else { "ended with" }} {@reading(of.last)}.",
+    @lowest_and_highest(@extremes(of)),
+  ]
+
+  spikes = @tale.spikes_in(of)
+  if spikes > 0 {
+    lines.push("That leaves out {spikes.with_noun("lone spike or dip", "lone spikes or dips")}.")
+  }
+
+  if of.kind is :cycle {
+    lines.push(
+      "It's about {(F64(of.count()) / of.period).to_fixed(0)} swings, of {@period(of)} each."
+    )
+  }
+
+  lines
+}
+
+// Lists readings just as the file has them.
+pub fn Wording.exact_readings(self, from: Size, end: Size) -> List<Text> {
+  heading = "{@name()}, readings {from + 1} to {end} of {@column.readings.size}:"
+  [heading] + @column.readings[from..end].map(each => "{each.written} at {each.stamp.exact()}")
 }
 
 // Takes back events that were told, all of which `account` now explains.
