@@ -22,6 +22,7 @@ pub type Command =
 
 const help_lines: List<Text> = [
   "s sums up every column. Tab and Shift-Tab go through them one at a time.",
+  "c catches up on all that has changed since you last pressed it.",
   "d or Enter gives detail on the sentence at the cursor, or else the last one.",
   "r reads its exact readings. Press r again for earlier ones.",
   "w tells its column's whole story.",

@@ -13,8 +13,11 @@ pub type Question = status | detail(Event?) | whole_story
 
 pub data Sentence { text: Text, about: Event? = none }
 
+// The story when she last caught up, and how many readings there were.
+type Mark { events: List<Event> = [], reading_count: Size = 0 }
+
 // Every method has to be given the same series, after `update` has seen all of it.
-pub type Narrator { tale: Story, told: List<Event> = [] }
+pub type Narrator { tale: Story, told: List<Event> = [], mark: Mark = Mark {} }
 
 pub fn Narrator.new() -> Narrator { Narrator { tale: Story.new() } }
 
@@ -43,6 +46,32 @@ pub fn Narrator.tell_news(edit self, column: Series, most: Size = 3) -> List<Sen
 // Returns a first impression of the readings so far.
 pub fn Narrator.introduce(edit self, column: Series, most: Size) -> List<Sentence> {
   [Sentence { text: @words(column).overview() }] + @tell_news(column, most)
+}
+
+// Takes it that she has heard all that's been told, so that the next catch-up starts from here.
+pub fn Narrator.mark_as_heard(edit self, column: Series) {
+  @mark = Mark { events: @told, reading_count: column.readings.size }
+}
+
+// Returns all that has changed since the last call. She may or may not have heard what was said in
+// between, so this has to be right either way.
+pub fn Narrator.catch_up(edit self, column: Series) -> List<Sentence> {
+  story = @tale.events[..]
+  var wrong = event.overturned(@mark.events, story).map(at => @mark.events[at])
+  for at in event.overturned(@told, story) {
+    if not wrong.any(was => @told[at].continues(was)) { wrong.push(@told[at]) }
+  }
+
+  var positions = (event.news(@mark.events, story) + event.news(@told, story)).sorted()
+  positions.dedup()
+  changes = @compose(column, wrong, positions.map(at => story[at]), most: story.size)
+
+  progress = @words(column).progress_since(@mark.reading_count)
+  is_same = changes.is_empty() and @mark.reading_count < column.readings.size
+  closing = Sentence { text: if is_same { "{progress} Its story is the same." } else { progress } }
+  @remember(changes)
+  @mark_as_heard(column)
+  changes + [closing]
 }
 
 // Any news comes first, since an answer mustn't contradict what she was told without saying so.

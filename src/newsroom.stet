@@ -12,17 +12,26 @@ const few_columns = 2
 // a position in the sheet's series. In a list of readings, `listed_from` is the first of them.
 pub type Topic { edition: Size, column: Size, about: Event? = none, listed_from: Size? = none }
 
-pub type Request = summary | next_column | previous_column | detail | readings | whole_story
+pub type Request =
+  | catch_up
+  | summary
+  | next_column
+  | previous_column
+  | detail
+  | readings
+  | whole_story
 
 pub data Line { text: Text, topic: Topic? = none }
 
 // There's a narrator for each of the sheet's series. `notices` are lines that are waiting to be
-// said.
+// said. `missed` is for the next catch-up, and has what happened to files that have since been
+// replaced.
 pub type Newsroom {
   columns: Sheet,
   feed: Health,
   narrators: List<Narrator> = [],
   notices: List<Text> = [],
+  missed: List<Text> = [],
   edition: Size = 0,
   is_behind: Bool = true,
   has_introduced: Bool = false,
@@ -48,13 +57,15 @@ pub fn Newsroom.note_trouble(edit self, take reason: Text) { @feed.note_trouble(
 
 fn Newsroom.start_over(edit self) {
   // What happened at the end of the old file is still told.
-  last_news = @tell_news().map(line => copy line.text)
-  notices = last_news + ["The file was replaced, so I'm starting over."]
+  replaced: List<Text> = ["The file was replaced, so I'm starting over."]
+  notices = @tell_news().map(line => copy line.text) + replaced
+  missed = @catch_up().map(line => copy line.text) + replaced
   self = Newsroom {
     columns: @columns.emptied(),
     feed: Health.new(),
     edition: @edition + 1,
     notices,
+    missed,
   }
 }
 
@@ -99,6 +110,8 @@ pub fn Newsroom.tell_news(edit self) -> List<Line> {
       teller.introduce(column, most)
     }
 
+    // She's there when the program starts, but may not be when the file is replaced.
+    if not @has_introduced and @edition == 0 { teller.mark_as_heard(column) }
     lines.append(@lines_about(at, sentences))
   }
 
@@ -113,30 +126,48 @@ pub fn Newsroom.answer(edit self, request: Request, topic: Topic?) -> List<Line>
     return @tell_news() + [Line { text: "I haven't read to the end of the file yet." }]
   }
 
-  if live.is_empty() {
+  if live.is_empty() and (request is not :catch_up or @missed.is_empty()) {
     return @tell_news() + [Line { text: "There's nothing to describe yet." }]
   }
 
   is_stale = topic is some(earlier) and earlier.edition != @edition
   current = if is_stale { none } else { topic }
-  column = current?.column else live[0]
-  place = live.find(column) else panic("a topic's column has readings")
   notices = @tell_notices()
   reply = match request {
+    :catch_up => {
+      warnings = @feed.summary(@columns).map(text => Line { text })
+      [Line { text: "Since you last caught up:" }] + @catch_up() + warnings
+    }
     :summary => {
       var lines = @feed.summary(@columns).map(text => Line { text })
       for at in live { lines.append(@ask(at, :status)) }
       lines
     }
-    :next_column => @ask(live[(place + 1) % live.size], :status)
-    :previous_column => @ask(live[(place + live.size - 1) % live.size], :status)
-    :whole_story => @ask(column, :whole_story)
+    :next_column => @ask(neighbor(live, current, 1), :status)
+    :previous_column => @ask(neighbor(live, current, -1), :status)
+    :whole_story => @ask(neighbor(live, current, 0), :whole_story)
     :detail | :readings if is_stale => [Line { text: "That was before the file was replaced." }]
-    :detail => @ask(column, :detail(current?.about))
-    :readings => @list_readings(current else Topic { edition: @edition, column })
+    :detail => @ask(neighbor(live, current, 0), :detail(current?.about))
+    :readings => @list_readings(current else Topic { edition: @edition, column: live[0] })
   }
 
   notices.filter(line => not reply.has(line)) + reply
+}
+
+// Returns the column that's this many places after the topic's, or after the first if there's none.
+fn neighbor(live: [Size], topic: Topic?, distance: Int) -> Size {
+  place = live.find(topic?.column else live[0]) else panic("a topic's column has readings")
+  live[(place + distance).floor_mod(live.size)]
+}
+
+fn Newsroom.catch_up(edit self) -> List<Line> {
+  var lines = replace(edit @missed, []).map(text => Line { text })
+  for at in @live_columns() {
+    sentences = @narrators[at].catch_up(@columns.series[at])
+    lines.append(@lines_about(at, sentences))
+  }
+
+  lines
 }
 
 fn Newsroom.ask(edit self, column: Size, question: Question) -> List<Line> {

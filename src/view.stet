@@ -6,6 +6,7 @@ import ./app { App, Command }
 
 table command_for(key: tui.Key) -> Command? {
   :char('s')               => :ask(:summary)
+  :char('c')               => :ask(:catch_up)
   :tab                     => :ask(:next_column)
   :char('d') or :enter     => :ask(:detail)
   :char('r')               => :ask(:readings)

@@ -201,3 +201,46 @@ test "an answer that's longer than the page says so" {
   expect screen.frame().text().trim_end().ends_with("Press Space for more.")
   expect not screen.press(" ").is_empty() and screen.press("  ") == ""
 }
+
+test "c tells all that changed since it was last pressed, heard or not" {
+  var screen = Screen.new()
+  screen.feed(List.filled(30, 10.0))
+  if each(true, false) { _ = screen.press("p") }
+  screen.feed([80.0])
+  screen.feed(List.filled(29, 10.0) + List.filled(30, 40.0) + List.filled(30, 20.0))
+  expect screen.ask("c") == [
+    "Since you last caught up:",
+    "cpu had a lone spike to 80 at 10:05, and came back to 10.",
+    "cpu stepped up from 10 to 40 at 10:10.",
+    "cpu was steady at 40 for about 5 minutes, until 10:14:50.",
+    "cpu stepped down from 40 to 20 at 10:15.",
+    "cpu has been steady at 20 since 10:15.",
+    "cpu has gone from 10 at 10:04:50 to 20 at 10:19:50.",
+  ]
+
+  expect screen.ask("c")[1..] == ["There are no new readings of cpu."]
+  screen.feed([20.0])
+  expect screen.ask("c")[1..]
+    == ["cpu has gone from 20 at 10:19:50 to 20 at 10:20. Its story is the same."]
+}
+
+test "c repeats a correction that she may have missed" {
+  var screen = Screen.new()
+  screen.feed(List.filled(30, 10.0) + [80.0])
+  screen.feed([10.0])
+  expect screen.ask("c")[1].starts_with("Correction for cpu: the step up")
+}
+
+test "c covers a file that has since been replaced" {
+  var screen = Screen.new()
+  screen.feed(List.filled(30, 10.0))
+  screen.feed([80.0])
+  screen.app.receive(Growth { lines: [], is_replaced: true }, screen.now)
+  screen.wait(1s)
+  expect screen.ask("c")[1..] == [
+    "cpu stepped up from 10 to 80 at 10:05.",
+    "cpu has gone from 10 at 10:04:50 to 80 at 10:05.",
+    "The file was replaced, so I'm starting over.",
+    "There are no readings yet.",
+  ]
+}

@@ -135,6 +135,13 @@ pub fn Wording.overview(self) -> Text {
 
 pub fn Wording.latest_reading(self) -> Text { "The latest {@name()} is {@reading(@latest())}." }
 
+// Compares the latest reading with the one that was latest when there were `count` of them.
+pub fn Wording.progress_since(self, count: Size) -> Text {
+  if count == 0 { return @latest_reading() }
+  if count == @column.readings.size { return "There are no new readings of {@name()}." }
+  "{@name()} has gone from {@reading(count - 1)} to {@reading(@latest())}."
+}
+
 pub fn Wording.no_trend(self) -> Text { "It's too early to tell where {@name()} is heading." }
 
 // Says more about an event than its sentence does.
