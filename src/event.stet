@@ -1,18 +1,21 @@
 // The things that a story is made of, and how a story differs from what has been told.
 
-pub table Kind | is_trend: Bool | noun: Str        | plural: Str {
-  level        | true           | "steady stretch" | "steady stretches"
-  rise         | true           | "rise"           | "rises"
-  fall         | true           | "fall"           | "falls"
-  cycle        | true           | "regular swing"  | "regular swings"
-  step_up      | false          | "step up"        | "steps up"
-  step_down    | false          | "step down"      | "steps down"
-  spike        | false          | "lone spike"     | "lone spikes"
-  dip          | false          | "lone dip"       | "lone dips"
+pub table Kind  | is_trend: Bool | noun: Str               | plural: Str {
+  level         | true           | "steady stretch"        | "steady stretches"
+  rise          | true           | "rise"                  | "rises"
+  fall          | true           | "fall"                  | "falls"
+  cycle         | true           | "regular swing"         | "regular swings"
+  step_up       | false          | "step up"               | "steps up"
+  step_down     | false          | "step down"             | "steps down"
+  spike         | false          | "lone spike"            | "lone spikes"
+  dip           | false          | "lone dip"              | "lone dips"
+  spike_run     | false          | "run of regular spikes" | "runs of regular spikes"
+  spike_run_end | false          | "end of the spikes"     | "ends of the spikes"
 }
 
 // `first` and `last` are positions among a column's readings. A step has the readings on each side
-// of it, and a spike has only its peak. `period` is the length of a cycle's swing, in readings.
+// of it, and a spike has only its peak. `period` is how many readings it takes a cycle or a run of
+// spikes to repeat.
 pub data Event { kind: Kind, first: Size, last: Size, period: F64 = 0.0 } where first <= last
 
 pub fn Event.middle(self) -> Size { (@first + @last) / 2 }

@@ -34,8 +34,8 @@ pub data Piece {
   visible: F64 = 0.0,
 }
 
-// `reading` counts all the values that were added.
-pub data Spike { reading: Size, is_upward: Bool }
+// `reading` counts all the values that were added. A dip's `height` is negative.
+pub data Spike { reading: Size, height: F64 }
 
 // `values` leaves out the spikes, and `readings` says which reading each of the others is.
 pub type Fit {
@@ -91,7 +91,8 @@ fn Fit.append(edit self, value: F64) {
   @reading_count += 1
 }
 
-fn Fit.may_be_in_spike(self) -> Bool {
+// Returns whether the last step is so recent that the values may yet come back.
+pub fn Fit.may_be_in_spike(self) -> Bool {
   @pieces[@last()].begins_with_step and @values_of(@last()).size <= widest_spike
 }
 
@@ -120,7 +121,7 @@ fn Fit.remove_spike_before(edit self, value: F64) {
   height = @values[peak] - base
   if (value - base).abs() > height.abs() / 3.0 { return }
 
-  @spikes.push(Spike { reading: @readings[peak], is_upward: height > 0.0 })
+  @spikes.push(Spike { reading: @readings[peak], height })
   @values.truncate(first)
   @readings.truncate(first)
   _ = @pieces.pop()

@@ -62,7 +62,10 @@ test "a spike of one or two readings leaves the trend as it was" {
   values[at] += height
   values[at + 1] += each(0.0, height * 0.7)
   fit = fit_of(values, each(true, false))
-  expect fit.outline() == "rise" and fit.spikes == [Spike { reading: at, is_upward: height > 0.0 }]
+  expect fit.outline() == "rise"
+    and fit.spikes is [spike]
+    and spike.reading == at
+    and spike.height * height > 0.0
 }
 
 test "an excursion of three readings is two steps" {
@@ -111,7 +114,10 @@ test "a spike doesn't end a cycle" {
   var values = noisy(wave(300, 20.0, 50.0, 20.0), 0.5, each(0..5))
   values[205] = 200.0
   fit = fit_of(values)
-  expect fit.outline() == "cycle/20" and fit.spikes == [Spike { reading: 205, is_upward: true }]
+  expect fit.outline() == "cycle/20"
+    and fit.spikes is [spike]
+    and spike.reading == 205
+    and spike.height > 0.0
 }
 
 test "the pieces are in order, whatever the values" (numbers: List<i16>) {

@@ -111,7 +111,9 @@ fn Narrator.doubt(self, words: Wording) -> List<Sentence> {
 
 fn Narrator.status(self, words: Wording) -> List<Sentence> {
   latest = Sentence { text: words.latest_reading() }
-  narrate(words, @tale.events.last_items(1)) + @doubt(words) + [latest]
+  last = @tale.events.last()
+  current = @tale.events.filter(each => each == last or @tale.is_ongoing(each))
+  narrate(words, current) + @doubt(words) + [latest]
 }
 
 // Describes an event that was told earlier, as it now stands, or else the latest event.

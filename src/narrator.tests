@@ -69,3 +69,19 @@ test "a random walk is followed, without chatter" {
   // That's a sentence for every 20 to 60 readings.
   expect 100 <= count <= 300
 }
+
+test "regular spikes are told until they're a pattern, and again when they stop" {
+  said = heard(List.filled_by(900, at => if at % 30 == 0 and 0 < at <= 600 { 80.0 } else { 10.0 }))
+  expect said[3..] == [
+    "cpu had a lone spike to 80 at 10:10, and came back to 10.",
+    "cpu had a lone spike to 80 at 10:15, and came back to 10.",
+    "Correction for cpu: the lone spikes that I reported from 10:05 were really part of a run of regular spikes.",
+    "cpu has been spiking regularly since 10:05, about 5 minutes apart, peaking at 80.",
+    "cpu stopped spiking. The last spike was 80 at 11:40.",
+  ]
+}
+
+test "a step is still told soon after a spike" {
+  said = heard(List.filled(30, 10.0) + [80.0] + List.filled(30, 10.0) + List.filled(3, 80.0))
+  expect said.last() == "cpu stepped up from 10 to 80 at 10:10:10."
+}

@@ -1,7 +1,9 @@
 // A column's story: the pieces of its fit, joined into the events that a person would name.
 import ./event { Event, Kind }
 import ./fit { Fit, Piece, Shape }
+import ./scale
 import ./series { Series }
+import ./spikes
 
 // `events` is in order of their last readings, so that what's still going on comes last.
 // `resolution` is the finest so far, since a file may write 20.0 as 20.
@@ -32,12 +34,20 @@ pub fn Story.readings_in(self, of: Event) -> [Size] {
   all[all.partition_point(at => at < of.first)..all.partition_point(at => at <= of.last)]
 }
 
-pub fn Story.spikes_in(self, of: Event) -> Size {
-  @fitted.spikes.count(spike => of.covers(spike.reading))
+// Returns the positions of the peaks of any spikes among an event's readings.
+pub fn Story.spikes_in(self, of: Event) -> List<Size> {
+  all = @fitted.spikes[..]
+  all[
+    all.partition_point(each => each.reading < of.first)..all.partition_point(
+      each => each.reading <= of.last
+    )
+  ].map(each => each.reading)
 }
 
-// Returns whether the event runs up to the latest reading.
-pub fn Story.is_ongoing(self, of: Event) -> Bool { of.last + 1 == @fitted.reading_count }
+pub fn Story.is_ongoing(self, of: Event) -> Bool {
+  if of.kind is :spike_run { return not spikes.has_stopped(of, @fitted.reading_count) }
+  of.kind.is_trend and of.last + 1 == @fitted.reading_count
+}
 
 // Returns the last event that was over when this one began.
 pub fn Story.event_before(self, next: Event) -> Event? {
@@ -49,8 +59,9 @@ pub fn Story.account_of(self, told: Event) -> Event? {
   later = @events[@events.partition_point(each => each.last < told.first)..]
   if later.first_where(each => each.continues(told)) is some(same) { return same }
   reading = if told.kind.is_trend { told.middle() } else { told.last }
-  if not told.kind.is_trend or told.count() <= 4 {
-    spike = later.first_where(each => each.kind is :spike | :dip and each.first <= told.last + 1)
+  is_brief = told.count() <= 4
+  if is_brief and @spikes_in(Event { ..told, last: told.last + 1 }).first() is some(peak) {
+    spike = later.first_where(each => each.kind is :spike | :dip | :spike_run and each.covers(peak))
     if spike is some(found) { return found }
   }
 
@@ -93,12 +104,21 @@ fn events_of(fitted: Fit) -> List<Event> {
   (values, readings) = (fitted.values[..], fitted.readings[..])
   var events = List<Event>()
 
+  // Where spikes are common, a jump isn't called a step until it has lasted.
+  of_spikes = spikes.events_of(fitted.spikes, fitted.reading_count)
+  is_spiky = of_spikes.any(each => {
+    fitted.reading_count - each.last <= scale.window
+      or (each.kind is :spike_run and not spikes.has_stopped(each, fitted.reading_count))
+  })
+
+  held_back = if is_spiky and fitted.may_be_in_spike() { 1 } else { 0 }
+
   // The first piece of the trend that `events` ends with, if it ends with one.
   var opener: Piece? = none
 
   // The value after that trend.
   var untaken: Size = 0
-  for index, piece in fitted.pieces {
+  for index, piece in fitted.pieces[..fitted.pieces.size - held_back] {
     if piece.begins_with_step {
       kind: Kind = if values[piece.first] > values[piece.first - 1] { :step_up } else { :step_down }
       events.push(Event { kind, first: readings[piece.first - 1], last: readings[piece.first] })
@@ -125,11 +145,7 @@ fn events_of(fitted: Fit) -> List<Event> {
     opener = piece
   }
 
-  for spike in fitted.spikes {
-    kind: Kind = if spike.is_upward { :spike } else { :dip }
-    events.push(Event { kind, first: spike.reading, last: spike.reading })
-  }
-
+  events.append(of_spikes)
   events.sort_by_int(each => each.last)
   events
 }

@@ -151,7 +151,7 @@ test "d tells more about the sentence at the cursor, and Backspace returns to it
 
 test "detail on a plateau owns up to the spike that it leaves out" {
   var screen = after_a_climb()
-  expect screen.ask("kkd")[2..4] == ["Every one is 70.", "That leaves out 1 lone spike or dip."]
+  expect screen.ask("kkd")[2..4] == ["Every one is 70.", "That leaves out 1 spike."]
 }
 
 test "detail on a sentence that was overturned says so" {

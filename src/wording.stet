@@ -45,7 +45,10 @@ fn Wording.period(self, of: Event) -> Text {
   }
 }
 
-fn Wording.extremes(self, of: Event) -> Extremes { @column.extremes(@tale.readings_in(of)) }
+fn Wording.extremes(self, of: Event) -> Extremes {
+  if of.kind is :spike_run { return @column.extremes(@tale.spikes_in(of)) }
+  @column.extremes(@tale.readings_in(of))
+}
 
 // The values that a trend covered, as in "between 3 and 5" or "from 9 to 2".
 fn Wording.span(self, of: Event) -> Text {
@@ -64,14 +67,16 @@ fn Wording.after_spike(self, spike: Event) -> Size {
 }
 
 table past_tense(kind: Kind) -> Str {
-  :level     => "was steady"
-  :rise      => "climbed"
-  :fall      => "fell"
-  :cycle     => "swung"
-  :step_up   => "stepped up"
-  :step_down => "stepped down"
-  :spike     => "had a lone spike"
-  :dip       => "had a lone dip"
+  :level         => "was steady"
+  :rise          => "climbed"
+  :fall          => "fell"
+  :cycle         => "swung"
+  :step_up       => "stepped up"
+  :step_down     => "stepped down"
+  :spike         => "had a lone spike"
+  :dip           => "had a lone dip"
+  :spike_run     => "spiked regularly"
+  :spike_run_end => "stopped spiking"
 }
 
 // Returns the rise or fall that this trend is just now leveling off from, if there is one.
@@ -90,6 +95,16 @@ pub fn Wording.sentence(self, of: Event) -> Text {
     :step_up | :step_down =>
       "{@name()} {did} from {@value(of.first)} to {@value(of.last)} {@at_time(of.last)}."
     :spike | :dip => "{@name()} {did} to {@value(of.first)} {@at_time(of.first)}, and came back to {@value(@after_spike(of))}."
+    :spike_run => {
+      when = if @tale.is_ongoing(of) {
+        "has been spiking regularly since {@time(of.first)}"
+      } else {
+        "{did} from {@time(of.first)} to {@time(of.last)}"
+      }
+
+      "{@name()} {when}, {@period(of)} apart, peaking {@span(of)}."
+    }
+    :spike_run_end => "{@name()} {did}. The last spike was {@reading(of.last)}."
     :level | :rise | :fall | :cycle => {
       has_stopped = of.kind is not :cycle and @tale.event_before(of)?.kind == :cycle
       clause = if @tale.is_ongoing(of) { @present(of) } else { @past(of) }
@@ -148,7 +163,10 @@ pub fn Wording.no_trend(self) -> Text { "It's too early to tell where {@name()} 
 pub fn Wording.details(self, of: Event) -> List<Text> {
   if not of.kind.is_trend {
     line = @column.readings[of.last].stamp.line
-    return [@sentence(of), "That's on line {line} of the file."]
+    return [
+      @sentence(of),
+      "{if of.kind is :spike_run { "The last is" } else { "That's" }} on line {line} of the file.",
+    ]
   }
 
   is_ongoing = @tale.is_ongoing(of)
@@ -160,9 +178,9 @@ pub fn Wording.details(self, of: Event) -> List<Text> {
     @lowest_and_highest(@extremes(of)),
   ]
 
-  spikes = @tale.spikes_in(of)
+  spikes = @tale.spikes_in(of).size
   if spikes > 0 {
-    lines.push("That leaves out {spikes.with_noun("lone spike or dip", "lone spikes or dips")}.")
+    lines.push("That leaves out {spikes.with_noun("spike", "spikes")}.")
   }
 
   if of.kind is :cycle {
