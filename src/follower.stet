@@ -16,6 +16,7 @@ pub type Follower {
   head: List<u8> = [],
   tail: List<u8> = [],
   unfinished_line: List<u8> = [],
+  has_differed: Bool = false,  // at the last poll
 }
 
 pub fn Follower.new(take path: Path) -> Follower { Follower { path } }
@@ -36,6 +37,11 @@ fn Follower.is_continued_by(self, file: io.File) -> Bool {
 pub fn Follower.poll(edit self) -> Growth {
   file = @open()
   is_replaced = not @is_continued_by(file)
+
+  // The file may be partway through being saved again, so give it until the next poll.
+  had_differed = replace(edit @has_differed, is_replaced)
+  if is_replaced and not had_differed { return Growth { lines: [] } }
+
   start = if is_replaced { 0 } else { @offset }
   var piece = List.filled((file.size() - start).clamp(0, piece_bytes), u8(0))
   piece.truncate(file.read_at(start, edit piece))

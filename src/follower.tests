@@ -20,7 +20,15 @@ test "a file that's cut short or rewritten is read from its start" {
   var follower = Follower.new("log")
   _ = follower.after_saving("1\n2\n3")
   text = each("", "1\n", "1\n7\n3\n4\n")
-  expect follower.after_saving(text) == Growth { lines: bytes_of(text), is_replaced: true }
+  expect follower.after_saving(text) == Growth { lines: [] }
+  expect follower.poll() == Growth { lines: bytes_of(text), is_replaced: true }
+}
+
+test "a file that's caught while it's being saved again isn't a new one" {
+  var follower = Follower.new("log")
+  _ = follower.after_saving("1\n2\n")
+  expect follower.after_saving("") == Growth { lines: [] }
+  expect follower.after_saving("1\n2\n3\n") == Growth { lines: bytes_of("3\n") }
 }
 
 test "a file that's gone for a while loses nothing" {
