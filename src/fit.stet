@@ -71,7 +71,7 @@ pub fn Fit.add(edit self, value: F64, resolution: F64, is_latest: Bool) {
 
   is_due =
     is_latest or @values.size % backlog_stride == 0 or @values_of(@last()).size == widest_spike + 1
-  if is_due and not @may_be_in_spike() {
+  if is_due and @values.size >= fewest_values and not @may_be_in_spike() {
     by = Scale.of(@values, resolution)
     @last_scale = by
     @review(by)

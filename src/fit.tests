@@ -120,6 +120,10 @@ test "a spike doesn't end a cycle" {
     and spike.height > 0.0
 }
 
+test "spikes among the first values may leave too few to judge" {
+  expect fit_of([0.0, 6.0, 6.0, 2.0, 2.0, 0.0, 0.0, 0.0]).outline() == ""
+}
+
 test "the pieces are in order, whatever the values" (numbers: List<i16>) {
   fit = fit_of(numbers.map(number => F64(number)))
   expect fit.pieces[0].first == 0

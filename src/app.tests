@@ -1,0 +1,106 @@
+// Whole sessions with generated data and keys, which check the rules in NOTES.md.
+import time
+import zone
+import ./signals { noisy, rows_of, wave }
+
+type Length = Int where 1 <= it <= 80
+
+type Action =
+  | hold(Length)
+  | slope(Length, i8)
+  | step(i8)
+  | spike(i8)
+  | swing(Length, Length)
+  | press(Command)
+  | resize(Length, Length)
+
+type Session { app: App, values: List<F64> = [], height: F64 = 0.0, now: Duration = 0s }
+
+fn Session.new() -> Session {
+  var app = App.new("log", sheet.Choices { local_zone: zone.Zone.new_utc() })
+  app.receive(Growth { lines: copy "time,cpu\n".bytes }, 0s)
+  Session { app }
+}
+
+// Returns the values that an action adds.
+fn Session.values_for(edit self, action: Action) -> List<F64> {
+  from = @height
+  match action {
+    :hold(count) => List.filled(count, from)
+    :slope(count, change) => {
+      @height += F64(change)
+      List.filled_by(count, at => from + F64(change) * F64(at + 1) / F64(count))
+    }
+    :step(change) => {
+      @height += F64(change)
+      [@height]
+    }
+    :spike(change) => [from + F64(change)]
+    :swing(count, period) => wave(3 * count, F64(period + 2), from, 30.0)
+    :press(_) | :resize(_, _) => []
+  }
+}
+
+// Adds the values to the file, and lets a few seconds pass.
+fn Session.feed(edit self, values: [F64]) {
+  (page, place) = (copy @app.transcript.page(), @app.transcript.place())
+  @now += 5s
+  @app.receive(Growth { lines: copy rows_of(values, first: @values.size).bytes }, @now)
+  @values.extend(values)
+  _ = @app.tick(@now)
+
+  // Text never changes beneath the cursor.
+  if place is not none {
+    expect @app.transcript.page() == page and @app.transcript.place() == place
+  }
+}
+
+// Checks that each value and time in a sentence is a reading's. Every value has decimal places
+// here, so other numbers can be told from them.
+fn Session.check_quotes(self, sentence: Str) {
+  words = sentence.words().map(word => copy word.trim_chars(ascii_set(",.:")))
+  for at, word in words {
+    if word.has('.') and word.to_float() is some(value) {
+      expect @values.has(value)
+      if words.get(at + 1) == "at" and reading_at(words[at + 2]) is some(position) {
+        expect @values[position] == value
+      }
+    }
+
+    if reading_at(word) is some(position) { expect position < @values.size }
+  }
+}
+
+// Returns the position of the reading with a time such as 10:03:20, or none if it's another word.
+fn reading_at(word: Str) -> Size? {
+  seconds = (try time.TimeOfDay.parse(word)).ms_since_midnight() / 1000 - 10 * 3600
+  expect seconds >= 0 and seconds % 10 == 0
+  seconds / 10
+}
+
+type Actions = List<Action> where it.size <= 25
+
+test "whatever the data and the keys, the rules hold" (
+  actions: Actions,
+  deviation: u8,
+  is_live: Bool,
+) {
+  set_time_limit(120s)
+  var session = Session.new(), checked = 0
+  for seed, action in actions {
+    if action is :press(command) { session.app.obey(command, session.now) }
+    if action is :resize(width, height) { session.app.resize(width, height) }
+    values =
+      noisy(session.values_for(action), F64(deviation % 4), seed).map(value => value + 0.001953125)
+    for batch in values.chunks(if is_live { 1 } else { 50 }) { session.feed(batch) }
+
+    entries = session.app.transcript.entries[..]
+    for sentence in entries[checked..] { session.check_quotes(sentence) }
+    checked = entries.size
+  }
+
+  // Once she's up to date, nothing is said again.
+  session.app.obey(:listen, session.now)
+  _ = session.app.news.tell_news()
+  expect not session.app.news.has_news() and session.app.news.tell_news().is_empty()
+}
