@@ -35,6 +35,7 @@ pub type Newsroom {
   edition: Size = 0,
   is_behind: Bool = true,
   has_introduced: Bool = false,
+  has_warned_of_wait: Bool = false,
 }
 
 pub fn Newsroom.new(take choices: Choices) -> Newsroom {
@@ -49,6 +50,11 @@ pub fn Newsroom.receive(edit self, growth: Growth, now: Duration) {
 
   @narrators.grow_to(@columns.series.size, Narrator.new())
   for at, column in @columns.series { @narrators[at].update(column) }
+  if growth.has_more and not @has_introduced and not @has_warned_of_wait {
+    @notices.push("It's a long file, so this may take a moment.")
+    @has_warned_of_wait = true
+  }
+
   @is_behind = growth.has_more
   if not @is_behind { @feed.observe(@columns, now) }
 }

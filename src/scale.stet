@@ -1,4 +1,5 @@
 // How large a change has to be to show on a moving graph of the latest readings.
+import sorted
 
 // The width of that graph, in readings.
 pub const window = 300
@@ -15,8 +16,9 @@ pub data Scale {
 
 // Returns the size that four in five are within, leaving out at least the `wild` largest.
 fn usual_of(take sizes: List<F64>, wild: Size) -> F64 {
-  sizes.sort_by(size => size)
-  sizes[min((sizes.size - 1) * 4 / 5, sizes.size - 1 - wild)]
+  rank = min((sizes.size - 1) * 4 / 5, sizes.size - 1 - wild)
+  sorted.select_nth(edit sizes, rank, (a, b) => a < b)
+  sizes[rank]
 }
 
 fn usual(sizes: [F64], wild: Size) -> F64 {

@@ -15,7 +15,7 @@ type Screen {
 fn Screen.new(rows: Size = 24) -> Screen {
   app = App.new("log", Choices { local_zone: zone.Zone.new_utc() })
   var screen = Screen { app, session: ui.Session.new((120, rows)) }
-  screen.app.receive(Growth { lines: copy "time,cpu\n".bytes, has_more: true }, 0s)
+  _ = screen.frame()
   screen.wait(1s)
   screen
 }
@@ -42,7 +42,8 @@ fn Screen.write(edit self, lines: Str) {
 
 // Adds the values to the file all at once.
 fn Screen.feed(edit self, values: [F64]) {
-  @write(rows_of(values, first: @row_count))
+  header = if @row_count == 0 { "time,cpu\n" } else { "" }
+  @write("{header}{rows_of(values, first: @row_count)}")
   @row_count += values.size
 }
 
@@ -243,4 +244,14 @@ test "c covers a file that has since been replaced" {
     "The file was replaced, so I'm starting over.",
     "There are no readings yet.",
   ]
+}
+
+test "a long backlog is explained, and isn't described until it's all read" {
+  var screen = Screen.new()
+  screen.app.receive(Growth { lines: copy "cpu\n1\n".bytes, has_more: true }, screen.now)
+  screen.wait(1s)
+  expect screen.last_said(1) == ["It's a long file, so this may take a moment."]
+  expect screen.ask("s") == ["I haven't read to the end of the file yet."]
+  screen.write("2\n")
+  expect screen.last_said(1)[0].starts_with("cpu has 2 readings")
 }
