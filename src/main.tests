@@ -54,6 +54,20 @@ test "it says when the file stops growing" with scenarios {
   })
 }
 
+test "each sentence is sent in one piece, even over an old page" with scenarios {
+  with_log(() => {
+    program = start()
+    for _ in 0..30 {
+      before = program.terminal_output().size
+      program.type_text("s")
+      expect becomes_true(
+        1s,
+        () => program.terminal_output()[before..].contains("The latest cpu is 10 at 10:04:50."),
+      )
+    }
+  })
+}
+
 test "the bell rings for news that has to wait" with scenarios {
   with_log(() => {
     program = start()

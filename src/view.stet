@@ -4,6 +4,10 @@ import extra/term_ui as ui
 import extra/tui
 import ./app { App, Command }
 
+// A plain space looks like a blank cell, so it would be sent as a cursor movement. Screen readers
+// that listen to the output would then run the words together.
+const text_style = tui.Style { bold: true }
+
 table command_for(key: tui.Key) -> Command? {
   :char('s')               => :ask(:summary)
   :char('c')               => :ask(:catch_up)
@@ -40,9 +44,9 @@ fn handle_key(edit app: App, event: tui.Event) -> Bool {
 
 fn draw(app: App, edit frame: tui.Frame) {
   transcript = app.transcript
-  for index, row in transcript.page() { frame.put(0, index, row.text, tui.Style {}) }
+  for index, row in transcript.page() { frame.put(0, index, row.text, text_style) }
   if not transcript.is_listening() and transcript.bottom < transcript.rows.size {
-    frame.put(0, transcript.height, "Press Space for more.", tui.Style {})
+    frame.put(0, transcript.height, "Press Space for more.", text_style)
   }
 
   frame.cursor = (0, (transcript.cursor else transcript.bottom) - transcript.top)
