@@ -38,6 +38,7 @@ const help_lines: List<Text> = [
 pub type App {
   pub readonly transcript: Transcript,
   news: Newsroom,
+  waiting: List<Line> = [],  // news that's waiting for room on the page
   topics: List<(Size, Topic)> = [],
   asked_from: List<Place> = [],
   written_at: Duration = 0s,
@@ -45,9 +46,8 @@ pub type App {
 }
 
 pub fn App.new(file_name: Str, take choices: sheet.Choices) -> App {
-  var transcript = Transcript.new()
-  transcript.add("Following {file_name}. Press h for help.")
-  App { transcript, news: Newsroom.new(choices) }
+  greeting = Line { text: "Following {file_name}. Press h for help." }
+  App { transcript: Transcript.new(), news: Newsroom.new(choices), waiting: [greeting] }
 }
 
 pub fn App.resize(edit self, width: Size, height: Height) { @transcript.resize(width, height) }
@@ -59,22 +59,31 @@ pub fn App.note_trouble(edit self, take reason: Text) { @news.note_trouble(reaso
 // Does what happens without a key. Returns true if the bell should ring, as it does once when news
 // has to wait for her to finish reading.
 pub fn App.tick(edit self, now: Duration) -> Bool {
+  // Nothing on the screen changes while she reads.
+  claim if (old @transcript).cursor is not none { identical(@transcript, old @transcript) }
+
   if not @transcript.is_listening() {
-    should_ring = not @has_rung and @news.has_news()
+    should_ring = not @has_rung and (not @waiting.is_empty() or @news.has_news())
     if should_ring { @has_rung = true }
     return should_ring
   }
 
-  // News is worded only when it can be shown, so that it's never stale.
-  if @transcript.is_up_to_date() {
-    lines = @news.tell_news()
-    @note_topics(lines)
-    for line in lines { @transcript.add(line.text) }
-    @has_rung = false
-  }
+  // News is worded only when it's about to be shown, so that it isn't stale.
+  @has_rung = false
+  if @waiting.is_empty() { @waiting = @news.tell_news() }
 
   bottom = @transcript.bottom
-  @transcript.advance(may_turn_page: now - @written_at >= page_rest)
+  is_rested = now - @written_at >= page_rest
+  @transcript.advance(may_turn_page: is_rested)
+  while @transcript.is_up_to_date() and not @waiting.is_empty() {
+    may_turn_page = is_rested and @transcript.bottom == bottom
+    if not may_turn_page and not @transcript.has_room_for(@waiting[0].text) { break }
+    line = @waiting.remove(0)
+    @note_topics([line])
+    @transcript.add(line.text)
+    @transcript.advance(may_turn_page)
+  }
+
   if @transcript.bottom != bottom { @written_at = now }
   false
 }
@@ -83,7 +92,8 @@ pub fn App.obey(edit self, command: Command, now: Duration) {
   @written_at = now
   match command {
     :ask(request) => {
-      lines = @news.answer(request, @topic())
+      answer = @news.answer(request, @topic())
+      lines = replace(edit @waiting, []) + answer
       @note_topics(lines)
       @show_answer(lines.map(line => copy line.text))
     }

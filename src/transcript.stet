@@ -52,6 +52,10 @@ fn wrap(entry: Size, text: Str, width: Size) -> List<Row> {
   rows
 }
 
+pub fn Transcript.has_room_for(self, text: Str) -> Bool {
+  @rows.size - @top + wrap(0, text, @width).size <= @height
+}
+
 // Adds an entry, which isn't on the screen until `advance` or `show_answer` puts it there.
 pub fn Transcript.add(edit self, text: Str) {
   claim @entries == old @entries + [text]

@@ -255,3 +255,19 @@ test "a long backlog is explained, and isn't described until it's all read" {
   screen.write("2\n")
   expect screen.last_said(1)[0].starts_with("cpu has 2 readings")
 }
+
+test "a burst of news is shown a page at a time, and none is lost if she stops to read" {
+  var screen = Screen.new(rows: 3)
+  screen.feed(List.filled(30, 10.0) + List.filled(30, 40.0))
+  var seen = screen.frame().text()
+  keys = each("", "k\x1b[F", "\x1b[F")
+  for _ in 0..8 {
+    _ = screen.press(keys)
+    screen.wait(3s)
+    seen.add(screen.frame().text())
+  }
+
+  for news in ["has 60 readings", "was steady at 10", "stepped up", "has been steady at 40"] {
+    expect seen.contains(news)
+  }
+}
