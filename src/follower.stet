@@ -23,7 +23,10 @@ pub fn Follower.new(take path: Path) -> Follower { Follower { path } }
 
 // Opens the file. A pipe is refused first, since opening one would wait for its writer.
 pub fn Follower.open(self) -> io.File {
-  if io.stat(@path) is some(stat) and stat.kind is not :file { fail io.error(@path, :not_file) }
+  if io.stat(@path) is some(stat) and stat.kind is not :file {
+    fail io.error(@path, if stat.kind is :folder { :is_folder } else { :not_file })
+  }
+
   io.open(@path)
 }
 

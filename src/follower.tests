@@ -59,3 +59,8 @@ test "however the writes are cut, each line comes once" (writes: List<List<u8>>)
 
   expect received == written
 }
+
+test "a folder is refused" {
+  io.make_folders("logs")
+  expect Follower.new("logs").open() fails io.Error { reason: :is_folder, .. }
+}

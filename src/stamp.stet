@@ -125,14 +125,21 @@ table Unit    | length: Duration | least: Duration {
   millisecond | 1ms              | 0s
 }
 
+fn Unit.count_in(self, duration: Duration) -> Int {
+  (duration.micros() + @length.micros() / 2) / @length.micros()
+}
+
+// A unit suits a shorter duration too, if that's very nearly a whole number of them.
+fn Unit.suits(self, duration: Duration) -> Bool {
+  micros = duration.micros()
+  duration >= @least or (micros - @count_in(duration) * @length.micros()).abs() <= micros / 40
+}
+
 // Says a duration in one unit, as in "10 minutes" or "about 4 hours".
 pub fn say_duration(duration: Duration, is_estimate: Bool = false) -> Text {
   if duration < 1ms { return "under a millisecond" }
-  micros = duration.micros()
-  unit = Unit.all.first_where(unit => duration >= unit.least or micros % unit.length.micros() == 0)
-    else panic("a millisecond suits any duration")
-  length = unit.length.micros()
-  count = (micros + length / 2) / length
-  about = if is_estimate or micros % length != 0 { "about " } else { "" }
+  unit = Unit.all.first_where(unit => unit.suits(duration)) else panic("a millisecond suits any")
+  count = unit.count_in(duration)
+  about = if is_estimate or unit.length * count != duration { "about " } else { "" }
   "{about}{count.with_noun(unit.name, "{unit.name}s")}"
 }

@@ -36,6 +36,7 @@ test "a duration says when it's rounded" {
   expect say_duration(1h) == "1 hour"
   expect say_duration(90s) == "90 seconds"
   expect say_duration(610s) == "about 10 minutes"
+  expect say_duration(119m) == "about 2 hours"
   expect say_duration(100h) == "about 4 days"
   expect say_duration(20us) == "under a millisecond"
 }
