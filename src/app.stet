@@ -44,6 +44,10 @@ pub type App {
   written_at: Duration = 0s,
   has_rung: Bool = false,
 }
+  // While she reads, only her own keys and a resize change the text, the page or the cursor.
+  claim every method except [obey, pause, listen, show_answer, resize] {
+    if (old @transcript).cursor is not none { identical(@transcript, old @transcript) }
+  }
 
 pub fn App.new(file_name: Str, take choices: sheet.Choices) -> App {
   greeting = Line { text: "Following {file_name}. Press h for help." }
@@ -59,9 +63,6 @@ pub fn App.note_trouble(edit self, take reason: Text) { @news.note_trouble(reaso
 // Does what happens without a key. Returns true if the bell should ring, as it does once when news
 // has to wait for her to finish reading.
 pub fn App.tick(edit self, now: Duration) -> Bool {
-  // Nothing on the screen changes while she reads.
-  claim if (old @transcript).cursor is not none { identical(@transcript, old @transcript) }
-
   if not @transcript.is_listening() {
     should_ring = not @has_rung and (not @waiting.is_empty() or @news.has_news())
     if should_ring { @has_rung = true }

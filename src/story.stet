@@ -37,11 +37,9 @@ pub fn Story.readings_in(self, of: Event) -> [Size] {
 // Returns the positions of the peaks of any spikes among an event's readings.
 pub fn Story.spikes_in(self, of: Event) -> List<Size> {
   all = @fitted.spikes[..]
-  all[
-    all.partition_point(each => each.reading < of.first)..all.partition_point(
-      each => each.reading <= of.last
-    )
-  ].map(each => each.reading)
+  from = all.partition_point(each => each.reading < of.first)
+  end = all.partition_point(each => each.reading <= of.last)
+  all[from..end].map(each => each.reading)
 }
 
 pub fn Story.is_ongoing(self, of: Event) -> Bool {
