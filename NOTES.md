@@ -11,3 +11,31 @@
 4. When new data overturns something that I was told, I'm told so plainly.
 5. Nothing that changed is lost while I read or am away.
 6. Silence means that the story is the same. If the file can't be read, or stops growing, I'm told.
+
+## Other rules
+What's said:
+- A change has to stand out from the noise, and from the range of the last 300 readings, as it would on a moving graph. A plateau that only gets noisier isn't news.
+- Readings are fitted as if they were evenly spaced. Their times are used only in the wording.
+- No trend is described before there are eight readings.
+- A jump is called a step at once, and corrected to a spike if it's over within two readings. Soon after a spike, a jump has to last three readings before it's told.
+- A swing is called regular after about three repeats, and spikes after four. Regular spikes are then told only if they stop, or one is off the beat or of another size.
+- A trend's high and low leave out spikes, and a whole column's include them.
+- The ends of a trend may move by up to eight readings without a correction. Its high and low are as of when they were said.
+- Of a burst of news, each column tells its corrections and its last three events, and counts the rest. At the start it tells only the last, if there are more than two columns.
+- Catching up gives the story as it now stands. It doesn't replay a description that was both made and corrected since the last time.
+- Values are quoted as the file wrote them. Times are as the file's clock showed them, to the second, with the date if it isn't the latest reading's. Unix time is said in the local zone. Durations are computed, and say "about" if they're rounded.
+
+The screen:
+- A page stays for three seconds after its last text before it turns by itself.
+- Asking a question while reading, or getting an answer that's longer than a page, puts the cursor on the answer. News then waits until she goes back to listening.
+- A resize wraps the text again, and keeps the cursor in the same sentence.
+
+The file:
+- It has to be a regular file, and to exist at the start. It's checked four times a second.
+- A line counts only once its newline has been written.
+- The first line is a header if it has no number or time in it, or names a time column. Blank lines, lines that begin with # and repeats of the header are skipped.
+- A column is left alone until it holds a number. An empty cell, -, NA, N/A, NaN, null and none are gaps. A file that's split at semicolons may use decimal commas.
+- A line is bad if it has the wrong count of cells, unpaired quotes, text in a column of numbers or a number beyond 1e100, whose square the fit couldn't safely hold. The first is reported, and then each time that there are ten times as many.
+- If the first or last kilobyte of what was read has changed, the file counts as replaced, and the story starts over.
+- A column has stopped when it's had no reading for 30 seconds, and for three times its usual gap.
+- Every reading is kept in memory, at about 120 bytes each.
