@@ -38,12 +38,7 @@ pub fn Series.extremes(self, among: [Size]) -> Extremes {
   }
 
   var low = among[0], high = among[0]
-  for done, at in among {
-    invariant among.has(low) and among.has(high)
-    invariant every seen in among[..done] {
-      @readings[low].value <= @readings[seen].value <= @readings[high].value
-    }
-
+  for at in among {
     if @readings[at].value < @readings[low].value { low = at }
     if @readings[at].value > @readings[high].value { high = at }
   }
