@@ -1,0 +1,94 @@
+// What she hears of whole files, which have the column v and a row a minute from 09:00.
+import math { tau }
+import zone
+import ./signals { noisy }
+
+// `heard` has all that has been said, asked for or not.
+type Listener { room: Newsroom, row_count: Size = 0, heard: List<Line> = [] }
+
+fn Listener.new() -> Listener {
+  var room = Newsroom.new(Choices { local_zone: zone.Zone.new_utc() })
+  room.receive(Growth { lines: copy "time,v\n".bytes }, 0s)
+  Listener { room }
+}
+
+// Adds the values to the file, a row at a time or all at once, and returns the news.
+fn Listener.feed(edit self, values: [F64], is_live: Bool) -> List<Text> {
+  before = @heard.size
+  for batch in values.chunks(if is_live { 1 } else { values.size }) {
+    var rows = ""
+    for value in batch {
+      rows.add("{(9 + @row_count / 60).zero_pad(2)}:{(@row_count % 60).zero_pad(2)},{value}\n")
+      @row_count += 1
+    }
+
+    @room.receive(Growth { lines: rows.into_bytes() }, 0s)
+    @heard.append(@room.tell_news())
+  }
+
+  @heard[before..].map(line => copy line.text)
+}
+
+fn Listener.ask(edit self, request: Request) -> List<Text> {
+  answer = @room.answer(request, none)
+  @heard.extend(answer)
+  answer.map(line => copy line.text)
+}
+
+// Returns a listener who has heard the values, and has pressed s and w.
+fn after(values: [F64], is_live: Bool) -> Listener {
+  var listener = Listener.new()
+  _ = listener.feed(values, is_live)
+  _ = listener.ask(:summary)
+  _ = listener.ask(:whole_story)
+  listener
+}
+
+fn Listener.said_of_steadiness(self) -> List<Text> {
+  @heard
+    .map(line => copy line.text)
+    .filter(text => text.contains("steady") or text.contains("leveling off"))
+}
+
+// Returns the events that w tells.
+fn Listener.story(edit self) -> List<Event> {
+  @room.answer(:whole_story, none).filter_map(line => line.topic?.about)
+}
+
+fn leak() -> List<F64> {
+  List.filled_by(160, at => F64(200 + 10 * (at % 20) + 2 * at))
+}
+
+test "each tooth of a slow leak is a climb" {
+  var listener = after(leak(), each(true, false))
+  expect listener.said_of_steadiness() == []
+  expect listener.ask(:whole_story).has("v climbed from 440 to 668 for 19 minutes, until 11:19.")
+  expect listener.ask(:summary)[0] == "v has been climbing since 11:20, from 480 to 708."
+}
+
+test "a slow leak isn't steady with noise either" {
+  expect after(noisy(leak(), 3.0, each(0..5)), each(true, false)).said_of_steadiness() == []
+}
+
+test "traffic that swings as it grows rises and falls to the end" {
+  traffic =
+    List.filled_by(240, at => (100.0 + F64(at) / 2.0 + 20.0 * (tau * F64(at) / 24.0).sin()).round())
+  var listener = after(traffic, each(true, false))
+  expect listener.said_of_steadiness() == []
+  moves = listener.story().filter(told => told.kind is :rise | :fall | :cycle)
+  for row in 130..=230 { expect moves.any(told => told.covers(row)) }
+}
+
+test "a short, clean swing isn't steady" {
+  swing = [50.0, 74.0, 88.0, 88.0, 74.0, 50.0, 26.0, 12.0, 12.0, 26.0]
+  values = List.filled_by(28, at => swing[at % 10])
+  expect after(values, each(true, false)).said_of_steadiness() == []
+}
+
+test "a noisy plateau is one sentence" {
+  var listener = Listener.new()
+  news = listener.feed(noisy(List.filled(300, 50.0), 5.0, each(0..10)), each(true, false))
+  expect news is [_opening, sentence]
+    and sentence.starts_with("v has been steady between")
+    and sentence.ends_with("since 09:00.")
+}
