@@ -92,3 +92,37 @@ test "a noisy plateau is one sentence" {
     and sentence.starts_with("v has been steady between")
     and sentence.ends_with("since 09:00.")
 }
+
+// Returns 100, an outage at 5000 and 100 again, which is `later` from 11:00 on.
+fn latency(later: F64) -> List<F64> {
+  List.filled(40, 100.0)
+    + List.filled(10, 5000.0)
+    + List.filled(70, 100.0)
+    + List.filled(110, later)
+}
+
+test "latency that triples after an outage is a step" {
+  var listener = Listener.new(), values = latency(300.0), is_live = each(true, false)
+  expect listener.feed(values[..123], is_live).has("v stepped up from 100 to 300 at 11:00.")
+  _ = listener.feed(values[123..], is_live)
+  expect listener.ask(:summary)[0] == "v has been steady at 300 since 11:00."
+}
+
+test "it's a step with noise too, and the last steady stretch begins there" {
+  var listener = after(noisy(latency(300.0), 3.0, each(0..5)), each(true, false))
+  expect listener.heard.any(
+    line => line.text.contains("stepped up") and line.text.ends_with("11:00.")
+  )
+  expect listener.story() is [.., step, last]
+    and (step.kind, step.last) == (:step_up, 120)
+    and (last.kind, last.first, last.last) == (:level, 120, 229)
+}
+
+test "noise after an outage isn't news" {
+  var listener = Listener.new()
+  news = listener.feed(noisy(latency(100.0), 3.0, each(0..10)), each(true, false))
+  expect news is [.., last]
+    and last.starts_with("v has been steady between")
+    and last.ends_with("since 09:50.")
+    and news.count(text => text.contains("since 09:50")) == 1
+}
