@@ -1,7 +1,9 @@
 // What she hears of whole files, which have the column v and a row a minute from 09:00.
 import math { tau }
 import zone
-import ./signals { noisy }
+import ./event { Kind }
+import ./scale { highest, lowest }
+import ./signals { noisy, through, wave }
 
 // `heard` has all that has been said, asked for or not.
 type Listener { room: Newsroom, row_count: Size = 0, heard: List<Line> = [] }
@@ -125,4 +127,99 @@ test "noise after an outage isn't news" {
     and last.starts_with("v has been steady between")
     and last.ends_with("since 09:50.")
     and news.count(text => text.contains("since 09:50")) == 1
+}
+
+type Rows = Int where 12 <= it <= 60
+type Deviation = Int where 0 <= it <= 2
+type Drift = Int where -20 <= it <= 40
+
+// Each of these is 100 high, and comes after a value of 300. Teeth and swings have a period, and
+// drift by some amount in each.
+type Movement = teeth(Rows, Drift) | swing(Rows, Drift) | climb(Rows) | fall(Rows) | step
+
+fn Movement.values(self) -> List<F64> {
+  match self {
+    :teeth(period, drift) =>
+      List.filled_by(180, at => 300.0 + F64(100 * (at % period) + drift * at) / F64(period))
+    :swing(period, drift) => {
+      swing = wave(180, F64(period), 300.0, 50.0)
+      List.filled_by(180, at => swing[at] + F64(drift * at) / F64(period))
+    }
+    :climb(rows) => through([(0, 300.0), (rows, 400.0), (rows + 50, 400.0)])
+    :fall(rows) => through([(0, 300.0), (rows, 200.0), (rows + 50, 200.0)])
+    :step => List.filled(50, 400.0)
+  }
+}
+
+// A change that's far larger than any movement.
+type Upheaval = outage | ragged_outage | pile_up | slow_recovery
+
+// Returns the values of a plateau at `usual`, and then of the upheaval.
+fn Upheaval.values(self, usual: F64, rows: Size) -> List<F64> {
+  List.filled(20, usual) + match self {
+    :outage => List.filled(rows, 20_000.0)
+    :ragged_outage => noisy(List.filled(rows, 20_000.0), 2000.0, 0)
+    :pile_up => through([(0, usual), (rows, 20_000.0)])
+    :slow_recovery => through([(0, 20_000.0), (rows, usual)])
+  }
+}
+
+test "what plainly climbs, falls, steps or swings is never called steady" (
+  upheaval: (Upheaval, Rows)?,
+  plateau: Rows?,
+  movement: Movement,
+  deviation: Deviation,
+  seed: u16,
+  is_live: Bool,
+) {
+  set_time_limit(120s)
+  earlier = if upheaval is some((kind, rows)) { kind.values(300.0, rows) } else { List<F64>() }
+  truth = earlier + List.filled(plateau else 0, 300.0) + movement.values()
+  var listener = Listener.new()
+  for batch in noisy(truth, F64(deviation), seed).chunks(if is_live { 1 } else { 100 }) {
+    _ = listener.feed(batch, is_live)
+    _ = listener.ask(:summary)
+  }
+
+  for request in [Request.whole_story, :detail, :catch_up] { _ = listener.ask(request) }
+  var untrue = List<Text>()
+  for line in listener.heard {
+    if line.topic?.about is some(told) and told.kind is :level and told.last > earlier.size + 3 {
+      // It takes three readings to tell the start of a movement from a spike.
+      covered = truth[max(told.first, earlier.size)..told.last - 2]
+      if highest(covered) - lowest(covered) > 50.0 { untrue.push(line.text) }
+    }
+  }
+
+  expect untrue == []
+}
+
+type Jump = halves | doubles | triples
+
+test "a lasting jump that doubles or halves the value is a step, whatever came before" (
+  upheaval: Upheaval,
+  rows: Rows,
+  plateau: Rows,
+  jump: Jump,
+  deviation: Deviation,
+  seed: u16,
+  is_live: Bool,
+) {
+  set_time_limit(120s)
+  (later, kind) = match jump {
+    :halves => (150.0, Kind.step_down)
+    :doubles => (600.0, Kind.step_up)
+    :triples => (900.0, Kind.step_up)
+  }
+
+  earlier = upheaval.values(300.0, rows) + List.filled(plateau, 300.0)
+  values = noisy(earlier + List.filled(40, later), F64(deviation), seed)
+  step = Event { kind, first: earlier.size - 1, last: earlier.size }
+
+  // It's told by its third reading, and isn't taken back.
+  var listener = Listener.new()
+  _ = listener.feed(values[..step.last + 3], is_live)
+  expect listener.heard.any(line => line.topic?.about == step)
+  _ = listener.feed(values[step.last + 3..], is_live)
+  expect listener.story().has(step)
 }
