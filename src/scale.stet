@@ -60,15 +60,18 @@ pub fn Scale.of(values: [F64], resolution: F64) -> Scale {
   doubt = 8.0 / F64(recent.size)
 
   // For normal noise, the usual bend is 3.14 deviations.
-  noise = max((1.0 + doubt) * usual(bends(recent, 1), wild: 1) / 3.14, rounding * 0.3)
+  bend = (1.0 + doubt) * usual(bends(recent, 1), wild: 1)
+  noise = max(bend / 3.14, rounding * 0.3)
   speck = max(1.5 * rounding, (high - low) / 6.0)
 
   // One spike can make three wild moves.
   moves = List.filled_by(recent.size - 1, at => (recent[at + 1] - recent[at]).abs())
   jump = max(4.0 * (1.0 + 3.0 * doubt) * usual(moves, wild: 3), max(speck, 2.5 * rounding))
 
-  // Values that wander bend more over a distance than from one reading to the next.
-  wander = usual_of(bends(recent, (recent.size / 24).clamp(1, 10)), wild: 1)
+  // Values that wander bend more over a distance than from one reading to the next. A random
+  // walk's bends grow with the root of the distance, and much more than that is shape, not chance.
+  reach = (recent.size / 24).clamp(1, 10)
+  wander = min(usual_of(bends(recent, reach), wild: 1), 1.5 * F64(reach).sqrt() * bend)
   visible = max(max(3.0 * noise, 1.3 * wander), max(speck, (high - low) / 5.0))
   Scale { noise, speck, visible, jump }
 }
