@@ -11,12 +11,17 @@
 4. When new data overturns something that I was told, I'm told so plainly.
 5. Nothing that changed is lost while I read or am away.
 6. Silence means that the story is the same. If the file can't be read, or stops growing, I'm told.
+7. A stretch that plainly climbs, falls, steps or swings is never called steady, in news, a correction or the answer to a key. README.md says where the line is drawn.
+8. Noise alone isn't news.
 
 ## Other rules
 What's said:
 - A change has to stand out from the noise, and from the range of the last 300 readings, as it would on a moving graph. A plateau that only gets noisier isn't news.
 - Readings are fitted as if they were evenly spaced. Their times are used only in the wording.
 - No trend is described before there are eight readings.
+- It takes more to be called steady than to stay so: a score of a half, where README.md's rule asks for a sixth. Straight after another steady stretch, with no step between, it also takes 40 readings.
+- A steady stretch ends where it stops meeting that rule, or where three of eight readings miss its band by more than the band's width. That isn't announced until there's something to say of what follows, which takes up to 80 readings. Until then s says that it's too early to tell.
+- A stretch that isn't steady is a rise or a fall, however slight, if a straight line accounts for most of it.
 - A jump is called a step at once, and corrected to a spike if it's over within two readings. Soon after a spike, a jump has to last three readings before it's told.
 - A swing is called regular after about three repeats, and spikes after four. Regular spikes are then told only if they stop, or one is off the beat or of another size.
 - A trend's high and low leave out spikes, and a whole column's include them.

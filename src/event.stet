@@ -1,16 +1,17 @@
 // The things that a story is made of, and how a story differs from what has been told.
 
-pub table Kind  | is_trend: Bool | noun: Str               | plural: Str {
-  level         | true           | "steady stretch"        | "steady stretches"
-  rise          | true           | "rise"                  | "rises"
-  fall          | true           | "fall"                  | "falls"
-  cycle         | true           | "regular swing"         | "regular swings"
-  step_up       | false          | "step up"               | "steps up"
-  step_down     | false          | "step down"             | "steps down"
-  spike         | false          | "lone spike"            | "lone spikes"
-  dip           | false          | "lone dip"              | "lone dips"
-  spike_run     | false          | "run of regular spikes" | "runs of regular spikes"
-  spike_run_end | false          | "end of the spikes"     | "ends of the spikes"
+pub table Kind  | is_trend: Bool | noun: Str                     | plural: Str {
+  level         | true           | "steady stretch"              | "steady stretches"
+  aimless       | true           | "stretch with no clear trend" | "stretches with no clear trend"
+  rise          | true           | "rise"                        | "rises"
+  fall          | true           | "fall"                        | "falls"
+  cycle         | true           | "regular swing"               | "regular swings"
+  step_up       | false          | "step up"                     | "steps up"
+  step_down     | false          | "step down"                   | "steps down"
+  spike         | false          | "lone spike"                  | "lone spikes"
+  dip           | false          | "lone dip"                    | "lone dips"
+  spike_run     | false          | "run of regular spikes"       | "runs of regular spikes"
+  spike_run_end | false          | "end of the spikes"           | "ends of the spikes"
 }
 
 // `first` and `last` are positions among a column's readings. A step has the readings on each side

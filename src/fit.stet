@@ -5,7 +5,8 @@
 // about as good.
 import ./cycle { Cycle }
 import ./line { Cut, Line }
-import ./scale { Scale }
+import ./scale { Scale, highest, lowest }
+import ./steady
 
 // Nothing is said about fewer values than this, and no run of fewer is called level.
 pub const fewest_values = 8
@@ -22,16 +23,20 @@ const settling_values = 24
 // The shortest run of values that's searched for a cycle.
 const shortest_search = 24
 
-// A piece is `unclear` while it's too short to tell.
-pub type Shape = unclear | level | rise | fall | cycle(Cycle)
+// A piece that isn't plainly anything is left unclear until it has this many values.
+const patience = 5 * fewest_values
 
-// A piece lasts until the next one begins. `mean` and `visible` are from when it was last shaped.
+// A piece is `unclear` while it's too short to tell, and `aimless` if it isn't steady and has no
+// other shape.
+pub type Shape = unclear | level | aimless | rise | fall | cycle(Cycle)
+
+// A piece lasts until the next one begins. `mean` and `by` are from when it was last shaped.
 pub data Piece {
   first: Size,
   shape: Shape = :unclear,
   begins_with_step: Bool = false,
   mean: F64 = 0.0,
-  visible: F64 = 0.0,
+  by: Scale = Scale {},
 }
 
 // `reading` counts all the values that were added. A dip's `height` is negative.
@@ -58,6 +63,18 @@ fn Fit.values_of(self, piece: Size) -> [F64] { @values[@pieces[piece].first..@en
 
 fn Fit.last(self) -> Size { @pieces.size - 1 }
 
+// Returns whether a piece's trend may take in the values from `from` on, which come before it. A
+// level one has to stay steady with them.
+pub fn Fit.may_reach_back(self, index: Size, from: Size) -> Bool {
+  piece = @pieces[index]
+  if piece.shape is not :level { return true }
+  start = max(from, piece.first - scale.window)
+  end = min(@end_of(index), piece.first + scale.window)
+  calm = @values_of(index).first_items(steady.latest_count)
+  nearest = @values[start..piece.first].last_items(fewest_values)
+  steady.holds(@values[start..end], piece.by) and steady.strays(calm, nearest, piece.by).is_empty()
+}
+
 // Takes the next value. `is_latest` is false if more are already waiting.
 pub fn Fit.add(edit self, value: F64, resolution: F64, is_latest: Bool) {
   @append(value)
@@ -82,6 +99,8 @@ pub fn Fit.add(edit self, value: F64, resolution: F64, is_latest: Bool) {
 fn Fit.append(edit self, value: F64) {
   if @may_be_in_spike() { @remove_spike_before(value) }
   if @last_scale is some(by) and @is_new_jump(value, by) {
+    // In a backlog, the last few values before it haven't been reviewed.
+    if @pieces[@last()].shape is :level { _ = @split_at_calm(by) }
     if @pieces[@last()].shape is :unclear { @reshape(@last(), by, is_over: true) }
     @pieces.push(Piece { first: @values.size, begins_with_step: true })
   }
@@ -206,14 +225,47 @@ fn Fit.review_lines(edit self, by: Scale) {
 
   // A long piece is checked at its end each time, and as a whole only when it's grown enough.
   if length > scale.window {
-    if @split_last(@values.size - scale.window, by) { return }
+    if @split_last(@values.size - scale.window, by) or @split_at_calm(by) { return }
     if @values.size < @next_full_review { return }
     @next_full_review = @values.size + length / 16
   } else if @has_free_joint(@last()) {
     @review_last_joint(by)
   }
 
-  if not @split_last(@pieces[@last()].first, by) { @reshape(@last(), by) }
+  if @split_last(@pieces[@last()].first, by) or @split_at_calm(by) { return }
+  @reshape(@last(), by)
+}
+
+// Starts a new piece where the values stop or start being steady, even with no turn to be seen.
+// What was said of the last piece then stays true.
+fn Fit.split_at_calm(edit self, by: Scale) -> Bool {
+  (piece, values) = (@pieces[@last()], @values_of(@last()))
+  found = match piece.shape {
+    :level => steady.find_end(values, by)
+    :aimless => steady.find_start(values, patience)
+    :rise | :fall if is_faint(values, by) => steady.find_start(values, patience)
+    else => none
+  }
+
+  @pieces.push(Piece { first: piece.first + (found else return false) })
+  @next_full_review = 0
+  @reshape(@last() - 1, by, is_over: true)
+  @reshape(@last(), by)
+  true
+}
+
+// Returns whether a slope is so slight that its end wouldn't show as a turn.
+fn is_faint(values: [F64], by: Scale) -> Bool {
+  values.size <= scale.window and Line.through(values).change().abs() < by.visible
+}
+
+// Returns whether a piece is level, and would no longer be steady if it ended at `end`.
+fn Fit.would_unsettle(self, piece: Size, end: Size, most_strays: Size, by: Scale) -> Bool {
+  if @pieces[piece].shape is not :level { return false }
+  calm = @values_of(piece).last_items(steady.latest_count)
+  added = @values[min(@end_of(piece), end)..end]
+  steady.strays(calm, added, by).size > most_strays
+    or not steady.holds(@values[@pieces[piece].first..end].last_items(scale.window), by)
 }
 
 // Returns whether two lines are better than one. `strictness` is 1 to make a cut, and less to keep
@@ -237,7 +289,11 @@ fn Fit.split_last(edit self, from: Size, by: Scale) -> Bool {
 
   // Both parts start from the old shape, so that a slope which only changes pace keeps it.
   was = @pieces[@last()].shape
-  @pieces.push(Piece { first: from + cut.at, shape: if was is :level { :unclear } else { was } })
+  @pieces.push(Piece {
+    first: from + cut.at,
+    shape: if was is :level | :aimless { :unclear } else { was },
+  })
+
   @next_full_review = 0
   @pieces[@last()].begins_with_step = @has_step(@last(), cut, by)
 
@@ -268,7 +324,7 @@ fn Fit.review_last_joint(edit self, by: Scale) {
   @pieces[last].begins_with_step = @has_step(last, current, by)
   if @pieces[last].begins_with_step or is_worthwhile(current, @values[from..], by, 0.25) {
     @move_joint(last, by)
-  } else {
+  } else if not @would_unsettle(last - 1, @values.size, steady.most_strays, by) {
     _ = @pieces.pop()
   }
 }
@@ -281,6 +337,7 @@ fn Fit.move_joint(edit self, piece: Size, by: Scale) {
   // A far better cut is a second turn, which is left for `split_last` to find.
   distance = (from + best.at - joint).abs()
   if distance == 0 or distance > max((end - joint) / 2, 3) { return }
+  if @would_unsettle(piece - 1, from + best.at, most_strays: 0, by) { return }
   @pieces[piece].first = from + best.at
   @pieces[piece].begins_with_step = @has_step(piece, best, by)
   if joint - from <= scale.window / 2 { @reshape(piece - 1, by, is_over: true) }
@@ -317,7 +374,7 @@ fn slope_shape(line: Line, by: Scale, strictness: F64) -> Shape? {
 fn Fit.reshape(edit self, piece: Size, by: Scale, is_over: Bool = false) {
   line = Line.through(@values_of(piece))
   shape = @shape_of(piece, line, by, is_over)
-  @pieces[piece] = Piece { ..@pieces[piece], shape, mean: line.mean, visible: by.visible }
+  @pieces[piece] = Piece { ..@pieces[piece], shape, mean: line.mean, by }
 }
 
 fn Fit.shape_of(self, piece: Size, line: Line, by: Scale, is_over: Bool) -> Shape {
@@ -333,7 +390,38 @@ fn Fit.shape_of(self, piece: Size, line: Line, by: Scale, is_over: Bool) -> Shap
     return :unclear
   }
 
-  if was is :level or is_over or @has_settled(line, by) { :level } else { :unclear }
+  if not @is_steady(piece, by) { return @unsteady_shape(piece, line, by) }
+  if was is :level | :aimless or is_over or @has_settled(line, by) { :level } else { :unclear }
+}
+
+fn Fit.is_steady(self, index: Size, by: Scale) -> Bool {
+  (piece, values) = (@pieces[index], @values_of(index))
+  if piece.shape is :level { return steady.holds(values, by) }
+
+  // Otherwise a slow drift could be told as one steady stretch after another.
+  if index > 0 and @pieces[index - 1].shape is :level and not piece.begins_with_step {
+    return values.size >= patience and steady.is_plain_noise(values)
+  }
+
+  // A swing or two can pass for noise, so a few values have to be close together as well.
+  is_enough =
+    values.size >= 2 * fewest_values or index == 0 or highest(values) - lowest(values) <= by.speck
+  steady.is_narrow(values, by) or (is_enough and steady.is_plain_noise(values))
+}
+
+// Shapes a piece that isn't steady, but has no slope that's large enough to see.
+fn Fit.unsteady_shape(self, piece: Size, line: Line, by: Scale) -> Shape {
+  (was, values) = (@pieces[piece].shape, @values_of(piece))
+  if was is :unclear | :level and values.size < patience { return :unclear }
+  if line.explained() > line.error() {
+    return if line.slope() > 0.0 { :rise } else { :fall }
+  }
+
+  if was is :aimless { return :aimless }
+
+  // Noise that only missed being plain by chance will soon be found steady.
+  wait = if steady.holds(values, by) { 2 * patience } else { patience }
+  if values.size >= wait { :aimless } else { :unclear }
 }
 
 // Returns whether the last piece, which has no clear slope yet, is really level. It may just be too

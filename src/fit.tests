@@ -15,6 +15,7 @@ fn Fit.outline(self) -> Text {
       :unclear => {}
       :cycle(swing) => names.push("cycle/{swing.whole_length()}")
       :level => names.push("level")
+      :aimless => names.push("aimless")
       :rise => names.push("rise")
       :fall => names.push("fall")
     }

@@ -1,4 +1,4 @@
-import ./signals { add_reading, noisy, through, wave }
+import ./signals { add_reading, noisy, series_of, through, wave }
 
 // Returns all that's said as the values arrive one at a time.
 fn heard(values: [F64]) -> List<Text> {
@@ -84,4 +84,31 @@ test "regular spikes are told until they're a pattern, and again when they stop"
 test "a step is still told soon after a spike" {
   said = heard(List.filled(30, 10.0) + [80.0] + List.filled(30, 10.0) + List.filled(3, 80.0))
   expect said.last() == "cpu stepped up from 10 to 80 at 10:10:10."
+}
+
+test "what isn't steady and has no other shape is said to have no clear trend" {
+  // It swings at two paces that don't line up, and then it settles.
+  (fast, slow) = (wave(70, 5.0, 50.0, 20.0), wave(70, 11.3, 0.0, 20.0))
+  values = List.filled_by(70, at => fast[at] + slow[at]) + List.filled(100, 50.0)
+  expect heard(noisy(values, 0.0, 0)) == [
+    "cpu has had no clear trend since 10:00, between 11.82 and 88.01.",
+    "cpu has been steady at 50 since 10:11:40.",
+  ]
+}
+
+test "a slow fall in whole numbers isn't one steady stretch after another" {
+  values = through([(0, 10.0), (200, 30.0), (260, 30.0), (460, 10.0)]).map(value => value.round())
+  said = heard(values)
+  expect said[said.size - 1].starts_with("cpu has been falling")
+  expect not said.any(sentence => sentence.contains("steady between"))
+}
+
+test "a fast swing ends a plateau at once" {
+  values = noisy(List.filled(60, 50.0) + wave(20, F64(each(7, 9, 11)), 50.0, 10.0), 0.5, each(0..3))
+  var column = series_of(values[..60]), narrator = Narrator.new()
+  for value in values[60..] {
+    add_reading(edit column, value)
+    narrator.update(column)
+    expect narrator.tale.events.all(each => each.kind is not :level or each.last <= 63)
+  }
 }

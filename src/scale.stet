@@ -8,10 +8,11 @@ pub const window = 300
 const short_window = 30
 
 pub data Scale {
-  noise: F64,    // the standard deviation of a reading about its trend
-  speck: F64,    // a change that's too small to see, even without noise
-  visible: F64,  // the least change that's worth a sentence
-  jump: F64,     // a change from one reading to the next that's news by itself
+  resolution: F64 = 0.0,  // the worth of the last digit that the file gives
+  noise: F64 = 0.0,       // the standard deviation of a reading about its trend
+  speck: F64 = 0.0,       // a change that's too small to see, even without noise
+  visible: F64 = 0.0,     // the least change that's worth a sentence
+  jump: F64 = 0.0,        // a change from one reading to the next that's news by itself
 }
 
 // Returns the size that four in five are within, leaving out at least the `wild` largest.
@@ -45,16 +46,17 @@ pub fn highest(values: [F64]) -> F64 {
   high
 }
 
-// `resolution` is the worth of the last digit that the file gives.
+// From 20.0 to 20.1 may be only rounding, but from 0 to 1 is an event.
+fn rounding_at(magnitude: F64, resolution: F64) -> F64 {
+  max(if magnitude >= 10.0 * resolution { resolution } else { 0.0 }, magnitude * 1e-13)
+}
+
 pub fn Scale.of(values: [F64], resolution: F64) -> Scale {
   require values.size >= 5
 
   recent = values.last_items(window)
   (low, high) = (lowest(recent), highest(recent))
-  magnitude = max(low.abs(), high.abs())
-
-  // From 20.0 to 20.1 may be only rounding, but from 0 to 1 is an event.
-  rounding = max(if magnitude >= 10.0 * resolution { resolution } else { 0.0 }, magnitude * 1e-13)
+  rounding = rounding_at(max(low.abs(), high.abs()), resolution)
 
   // A few readings give a poor idea of what's usual, so changes have to be larger at first.
   doubt = 8.0 / F64(recent.size)
@@ -73,7 +75,15 @@ pub fn Scale.of(values: [F64], resolution: F64) -> Scale {
   reach = (recent.size / 24).clamp(1, 10)
   wander = min(usual_of(bends(recent, reach), wild: 1), 1.5 * F64(reach).sqrt() * bend)
   visible = max(max(3.0 * noise, 1.3 * wander), max(speck, (high - low) / 5.0))
-  Scale { noise, speck, visible, jump }
+  Scale { resolution, noise, speck, visible, jump }
+}
+
+// Returns whether two values are too close to matter, even without noise. Being too close to see
+// isn't enough, since one large change can flatten all the rest of a graph.
+pub fn Scale.is_slight(self, one: F64, other: F64) -> Bool {
+  magnitude = max(one.abs(), other.abs())
+  (one - other).abs()
+    <= max(1.5 * rounding_at(magnitude, @resolution), min(@speck, magnitude / 50.0))
 }
 
 // Returns how much squared error a feature has to explain, before it's believed not to be chance.

@@ -70,6 +70,7 @@ fn kind_of(shape: Shape) -> Kind? {
   match shape {
     :unclear => none
     :level => :level
+    :aimless => :aimless
     :rise => :rise
     :fall => :fall
     :cycle(_) => :cycle
@@ -79,8 +80,8 @@ fn kind_of(shape: Shape) -> Kind? {
 // Returns whether a piece carries on the trend that began with another.
 fn carries_on(piece: Piece, opener: Piece) -> Bool {
   match (opener.shape, piece.shape) {
-    (:rise, :rise) | (:fall, :fall) => true
-    (:level, :level) => (piece.mean - opener.mean).abs() <= piece.visible
+    (:rise, :rise) | (:fall, :fall) | (:aimless, :aimless) => true
+    (:level, :level) => (piece.mean - opener.mean).abs() <= piece.by.visible
     else => false
   }
 }
@@ -129,13 +130,14 @@ fn events_of(fitted: Fit) -> List<Event> {
     last = readings[untaken - 1]
     if opener is some(earlier) {
       edit before = events[events.size - 1]
-      if carries_on(piece, earlier) {
+      if carries_on(piece, earlier) and fitted.may_reach_back(index, earlier.first) {
         before.last = last
         continue
       }
 
-      first = readings[joint(values, from - 1, piece.first, before.kind)]
-      before.last = first
+      corner = joint(values, from - 1, piece.first, before.kind)
+      before.last = readings[corner]
+      if fitted.may_reach_back(index, corner) { first = readings[corner] }
     }
 
     period = if piece.shape is :cycle(swing) { swing.length() } else { 0.0 }

@@ -68,6 +68,7 @@ fn Wording.after_spike(self, spike: Event) -> Size {
 
 table past_tense(kind: Kind) -> Str {
   :level         => "was steady"
+  :aimless       => "had no clear trend"
   :rise          => "climbed"
   :fall          => "fell"
   :cycle         => "swung"
@@ -105,7 +106,7 @@ pub fn Wording.sentence(self, of: Event) -> Text {
       "{@name()} {when}, {@period(of)} apart, peaking {@span(of)}."
     }
     :spike_run_end => "{@name()} {did}. The last spike was {@reading(of.last)}."
-    :level | :rise | :fall | :cycle => {
+    :level | :aimless | :rise | :fall | :cycle => {
       has_stopped = of.kind is not :cycle and @tale.event_before(of)?.kind == :cycle
       clause = if @tale.is_ongoing(of) { @present(of) } else { @past(of) }
       "{@name()} {if has_stopped { "stopped swinging, and " } else { "" }}{clause}."
@@ -125,6 +126,7 @@ fn Wording.present(self, of: Event) -> Text {
 
   since = "since {@time(of.first)}"
   match of.kind {
+    :aimless => "has had no clear trend {since}, {@span(of)}"
     :rise => "has been climbing {since}, {@span(of)}"
     :fall => "has been falling {since}, {@span(of)}"
     :cycle => "has been swinging {@span(of)} {since}, {@period(of)} to a swing"

@@ -1,0 +1,103 @@
+// What may be called steady, or leveling off. README.md gives the rule.
+//
+// In noise, readings that are close in time differ as much as any two do. On a slope or beside a
+// step, neighbors differ far less than that, and so do readings that are one swing apart.
+import ./scale { Scale, highest, lowest }
+
+// The latest values are also judged by themselves, so that a long calm can't outweigh them.
+pub const latest_count = 32
+
+// How far back the end of a steady stretch is looked for, and the fewest values that it leaves.
+const recent_count = 8
+const shortest = 4
+
+// More values than this that are far from the rest aren't a lone spike.
+pub const most_strays = 2
+
+// Values are compared up to this far apart. In a slower swing, even neighbors are alike.
+const farthest_lag = 12
+
+// Returns whether the values at each distance up to `reach` differ by at least this share of what
+// any two do, in mean square.
+fn scatters(values: [F64], share: F64, reach: Int) -> Bool {
+  (count, origin) = (F64(values.size), values[0])
+  var sum = 0.0, squares = 0.0
+  for value in values {
+    sum += value - origin
+    squares += (value - origin).powi(2)
+  }
+
+  any_two = 2.0 * (squares - sum * sum / count) / count
+  for lag in 1..=reach.clamp(1, farthest_lag) {
+    var missing = share * any_two * F64(values.size - lag), at = lag
+    while missing > 0.0 {
+      if at == values.size { return false }
+      missing -= (values[at] - values[at - lag]).powi(2)
+      at += 1
+    }
+  }
+
+  true
+}
+
+// A distance counts if there are four pairs at it.
+fn is_noise(values: [F64]) -> Bool { scatters(values, 1.0 / 6.0, values.size - 4) }
+
+pub fn is_narrow(values: [F64], by: Scale) -> Bool { by.is_slight(lowest(values), highest(values)) }
+
+// The rule itself, which a stretch has to meet for as long as it's called steady.
+pub fn holds(values: [F64], by: Scale) -> Bool {
+  [values.last_items(latest_count), values].all(run => is_noise(run) or is_narrow(run, by))
+}
+
+// It takes more to be called steady in the first place, so that the word doesn't come and go.
+pub fn is_plain_noise(values: [F64]) -> Bool {
+  [values.last_items(latest_count), values].all(
+    run => scatters(run, 0.5, run.size / 2) and is_noise(run)
+  )
+}
+
+// Returns the positions in `others` of those that miss the band of `calm` by more than its width.
+pub fn strays(calm: [F64], others: [F64], by: Scale) -> List<Size> {
+  (low, high) = (lowest(calm), highest(calm))
+  middle = (low + high) / 2.0
+  var found = List<Size>()
+  for at, value in others {
+    if (value - middle).abs() > 1.5 * (high - low) and not by.is_slight(middle, value) {
+      found.push(at)
+    }
+  }
+
+  found
+}
+
+// Returns where values that were steady a moment ago have stopped being so, if they have.
+pub fn find_end(values: [F64], by: Scale) -> Size? {
+  var end = values.size
+  recent = max(values.size - recent_count, shortest)
+
+  // A fast swing would pass for noise until it had repeated, but it leaves the old band at once.
+  if recent >= recent_count {
+    found = strays(values[..recent].last_items(latest_count), values[recent..], by)
+    if found.size > most_strays { end = recent + found[0] }
+  }
+
+  while end > recent and not holds(values[..end].last_items(scale.window), by) { end -= 1 }
+  if end < values.size { end } else { none }
+}
+
+// Returns where values that weren't steady have become so, if at least the last `count` are.
+pub fn find_start(values: [F64], count: Size) -> Size? {
+  if values.size < count or not is_plain_noise(values.last_items(count)) { return none }
+  calm = values.last_items(count / 2)
+  (low, high) = (lowest(calm), highest(calm))
+  margin = (high - low) / 2.0
+  earliest = max(values.size - scale.window, 0)
+  var start = values.size - calm.size
+  while start > earliest and low - margin <= values[start - 1] <= high + margin { start -= 1 }
+  if recent_count <= start <= values.size - count and is_plain_noise(values[start..]) {
+    start
+  } else {
+    none
+  }
+}
