@@ -16,7 +16,7 @@
 
 ## Other rules
 What's said:
-- A change has to stand out from the noise, and from the range of the last 300 readings, as it would on a moving graph. A plateau that only gets noisier isn't news.
+- A change has to stand out from the noise, and from the range of the last 300 readings, as it would on a moving graph. But if readings aren't steady, and are dwarfed by an earlier change, they're judged as if the graph began with them. A plateau that only gets noisier isn't news.
 - Readings are fitted as if they were evenly spaced. Their times are used only in the wording.
 - No trend is described before there are eight readings.
 - It takes more to be called steady than to stay so: a score of a half, where README.md's rule asks for a sixth. Straight after another steady stretch, with no step between, it also takes 40 readings.

@@ -23,6 +23,10 @@ const settling_values = 24
 // The shortest run of values that's searched for a cycle.
 const shortest_search = 24
 
+// A graph is too coarse for some values if a change has to be this many times their noise to show.
+// With much less, a random walk would keep being looked at more closely.
+const dwarfing = 45.0
+
 // A piece that isn't plainly anything is left unclear until it has this many values.
 const patience = 5 * fewest_values
 
@@ -50,6 +54,7 @@ pub type Fit {
   pub readonly spikes: List<Spike> = [],
   pub readonly reading_count: Size = 0,
   last_scale: Scale? = none,
+  graph_from: Size = 0,  // the values before this have no say in the scale
   next_full_review: Size = 0,
   searched_at: Size = 0,     // how many values there were at the last search for a cycle
   last_cycle: Size? = none,  // a position in `pieces`
@@ -89,10 +94,25 @@ pub fn Fit.add(edit self, value: F64, resolution: F64, is_latest: Bool) {
   is_due =
     is_latest or @values.size % backlog_stride == 0 or @values_of(@last()).size == widest_spike + 1
   if is_due and @values.size >= fewest_values and not @may_be_in_spike() {
-    by = Scale.of(@values, resolution)
+    by = @rescale(resolution)
     @last_scale = by
     @review(by)
   }
+}
+
+// Returns the scale to judge the latest values by. If they're moving, and a far larger change
+// before them is all that hides it, that change is left off the graph from now on.
+fn Fit.rescale(edit self, resolution: F64) -> Scale {
+  by = Scale.of(@values[min(@graph_from, @values.size - fewest_values)..], resolution)
+  (piece, values) = (@pieces[@last()], @values_of(@last()))
+  may_be_hidden =
+    piece.shape is :unclear | :level | :aimless and fewest_values <= values.size <= scale.window
+  if not may_be_hidden or steady.find_end(values, by) is none { return by }
+
+  own = Scale.of(values, resolution)
+  if by.visible <= dwarfing * own.noise { return by }
+  @graph_from = piece.first
+  own
 }
 
 // A jump counts as a step at once, as it would look on a graph, until the values come back.

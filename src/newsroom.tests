@@ -223,3 +223,17 @@ test "a lasting jump that doubles or halves the value is a step, whatever came b
   _ = listener.feed(values[step.last + 3..], is_live)
   expect listener.story().has(step)
 }
+
+test "a climb after an outage is told as a climb" {
+  values = latency(100.0)[..80] + through([(0, 100.0), (30, 160.0), (110, 160.0)])
+  var listener = after(noisy(values, each(0.0, 1.0), each(0..3)), each(true, false))
+  expect listener.story() is [.., climb, top]
+    and (climb.kind, top.kind) == (:rise, :level)
+    and (climb.first - 80).abs() <= 3
+    and (climb.last - 110).abs() <= 3
+}
+
+test "a leak after an outage is told tooth by tooth" {
+  var listener = after(latency(100.0)[..50] + leak(), each(true, false))
+  expect listener.story().count(told => told.kind is :rise) == 8
+}
