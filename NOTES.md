@@ -23,6 +23,7 @@ What's said:
 - A steady stretch ends where it stops meeting that rule, or where three of eight readings miss its band by more than the band's width. That isn't announced until there's something to say of what follows, which takes up to 80 readings. Until then s says that it's too early to tell.
 - A stretch that isn't steady is a rise or a fall, however slight, if a straight line accounts for most of it.
 - A jump is called a step at once, and corrected to a spike if it's over within two readings. Soon after a spike, a jump has to last three readings before it's told.
+- A jump that stands far out of the noise, and at least doubles or halves the value, is a step however large the changes before it were. So is any such jump that ends a steady stretch. If those changes dwarf it, it's told once it has lasted three readings, and not at all if it doesn't last. It takes about six calm readings after a steep or ragged change to know the noise, and a regular swing has to be seen to have stopped. A jump that comes sooner may be told late, or as a rise or a fall.
 - A swing is called regular after about three repeats, and spikes after four. Regular spikes are then told only if they stop, or one is off the beat or of another size.
 - A trend's high and low leave out spikes, and a whole column's include them.
 - The ends of a trend may move by up to eight readings without a correction. Its high and low are as of when they were said.

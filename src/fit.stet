@@ -5,7 +5,7 @@
 // about as good.
 import ./cycle { Cycle }
 import ./line { Cut, Line }
-import ./scale { Scale, highest, lowest }
+import ./scale { Scale }
 import ./steady
 
 // Nothing is said about fewer values than this, and no run of fewer is called level.
@@ -35,10 +35,12 @@ const patience = 5 * fewest_values
 pub type Shape = unclear | level | aimless | rise | fall | cycle(Cycle)
 
 // A piece lasts until the next one begins. `mean` and `by` are from when it was last shaped.
+// `is_dwarfed` says that its step is too small to see, and counts only because it lasts.
 pub data Piece {
   first: Size,
   shape: Shape = :unclear,
   begins_with_step: Bool = false,
+  is_dwarfed: Bool = false,
   mean: F64 = 0.0,
   by: Scale = Scale {},
 }
@@ -117,12 +119,22 @@ fn Fit.rescale(edit self, resolution: F64) -> Scale {
 
 // A jump counts as a step at once, as it would look on a graph, until the values come back.
 fn Fit.append(edit self, value: F64) {
-  if @may_be_in_spike() { @remove_spike_before(value) }
-  if @last_scale is some(by) and @is_new_jump(value, by) {
-    // In a backlog, the last few values before it haven't been reviewed.
-    if @pieces[@last()].shape is :level { _ = @split_at_calm(by) }
-    if @pieces[@last()].shape is :unclear { @reshape(@last(), by, is_over: true) }
-    @pieces.push(Piece { first: @values.size, begins_with_step: true })
+  if @may_be_in_spike() {
+    if @pieces[@last()].is_dwarfed {
+      @test_dwarfed_step(value)
+    } else {
+      @remove_spike_before(value)
+    }
+  }
+
+  if @last_scale is some(by) {
+    is_seen = @is_new_jump(value, by.jump)
+    if is_seen or @is_dwarfed_jump(value, by) {
+      // In a backlog, the last few values before it haven't been reviewed.
+      if @pieces[@last()].shape is :level { _ = @split_at_calm(by) }
+      if @pieces[@last()].shape is :unclear { @reshape(@last(), by, is_over: true) }
+      @pieces.push(Piece { first: @values.size, begins_with_step: true, is_dwarfed: not is_seen })
+    }
   }
 
   @values.push(value)
@@ -135,12 +147,12 @@ pub fn Fit.may_be_in_spike(self) -> Bool {
   @pieces[@last()].begins_with_step and @values_of(@last()).size <= widest_spike
 }
 
-fn Fit.is_new_jump(self, value: F64, by: Scale) -> Bool {
+fn Fit.is_new_jump(self, value: F64, least: F64) -> Bool {
   [.., earlier, before] =
-    @values[..] else return @values.size == 1 and (value - @values[0]).abs() > by.jump
+    @values[..] else return @values.size == 1 and (value - @values[0]).abs() > least
   move = value - before
   is_steep_slope = (before - earlier) / move >= 1.0 / 3.0
-  if move.abs() <= by.jump or is_steep_slope { return false }
+  if move.abs() <= least or is_steep_slope { return false }
 
   piece = @pieces[@last()]
   if piece.shape is :cycle(swing) { return swing.is_far_from(value) }
@@ -149,6 +161,26 @@ fn Fit.is_new_jump(self, value: F64, by: Scale) -> Bool {
   // A spike that's on its way back hasn't jumped again, unless it passes where it began.
   base = @values[piece.first - 1]
   (value > base) != (@values[piece.first] > base)
+}
+
+// Returns whether a jump that's too small to see should be told anyway, if it lasts. It should if
+// it doubles or halves the value, give or take the noise, or if it ends a steady stretch.
+fn Fit.is_dwarfed_jump(self, value: F64, by: Scale) -> Bool {
+  if not @is_new_jump(value, by.leap) { return false }
+  before = @values[@values.size - 1]
+  is_twofold = (value - before).abs() + by.leap / 2.0 >= min(value.abs(), before.abs())
+
+  // The way back from a stray value or two isn't a jump.
+  is_new = @values.last_items(widest_spike + 1)
+    .all(each => (value - each).abs() > by.leap / 2.0 and not by.is_slight(each, value))
+  is_new and (is_twofold or @pieces[@last()].shape is :level)
+}
+
+// A dwarfed step is forgotten unless the next values stay near where it landed.
+fn Fit.test_dwarfed_step(edit self, value: F64) {
+  first = @pieces[@last()].first
+  height = @values[first] - @values[first - 1]
+  if (value - @values[first]).abs() > height.abs() / 2.0 { @pieces[@last()] = Piece { first } }
 }
 
 // If `value` is most of the way back to where the last step began, that step was a spike.
@@ -367,6 +399,7 @@ fn Fit.move_joint(edit self, piece: Size, by: Scale) {
 // lines and the two readings themselves have to show one.
 fn Fit.has_step(self, index: Size, cut: Cut, by: Scale) -> Bool {
   piece = @pieces[index]
+  if piece.is_dwarfed { return true }
   change = @values[piece.first] - @values[piece.first - 1]
   height = if (change > 0.0) == (cut.gap() > 0.0) {
     min(change.abs(), cut.gap().abs())
@@ -424,8 +457,7 @@ fn Fit.is_steady(self, index: Size, by: Scale) -> Bool {
   }
 
   // A swing or two can pass for noise, so a few values have to be close together as well.
-  is_enough =
-    values.size >= 2 * fewest_values or index == 0 or highest(values) - lowest(values) <= by.speck
+  is_enough = values.size >= 2 * fewest_values or index == 0 or scale.range(values) <= by.speck
   steady.is_narrow(values, by) or (is_enough and steady.is_plain_noise(values))
 }
 

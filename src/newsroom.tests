@@ -237,3 +237,26 @@ test "a leak after an outage is told tooth by tooth" {
   var listener = after(latency(100.0)[..50] + leak(), each(true, false))
   expect listener.story().count(told => told.kind is :rise) == 8
 }
+
+test "a jump that an outage dwarfs is neither steady nor news, until it lasts" {
+  var listener = Listener.new(), width = each(1, 2)
+  _ = listener.feed(latency(100.0)[..120], is_live: true)
+  expect listener.feed(List.filled(width, 300.0), is_live: true) == []
+  expect listener.ask(:summary)[..2] == [
+    "v was steady at 100 for 69 minutes, until 10:59.",
+    "It's too early to tell where v is heading.",
+  ]
+  expect listener.feed(List.filled(60, 100.0), is_live: true) == []
+}
+
+test "one that doubles is a step, even in small whole numbers" {
+  var listener = Listener.new()
+  values = List.filled(20, 1.0) + List.filled(10, 50.0) + List.filled(20, 1.0) + [2.0, 2.0, 2.0]
+  expect listener.feed(values, each(true, false)).has("v stepped up from 1 to 2 at 09:50.")
+}
+
+test "one that halves is a step, even in the middle of a climb" {
+  climb = through([(0, 100.0), (60, 160.0)])
+  var listener = after(latency(100.0)[..50] + climb + climb.map(value => value - 30.0), true)
+  expect listener.heard.any(line => line.text == "v stepped down from 159 to 70 at 10:50.")
+}

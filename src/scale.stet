@@ -13,6 +13,7 @@ pub data Scale {
   speck: F64 = 0.0,       // a change that's too small to see, even without noise
   visible: F64 = 0.0,     // the least change that's worth a sentence
   jump: F64 = 0.0,        // a change from one reading to the next that's news by itself
+  leap: F64 = 0.0,        // one that stands far out of the noise, even if it's too small to see
 }
 
 // Returns the size that four in five are within, leaving out at least the `wild` largest.
@@ -46,6 +47,16 @@ pub fn highest(values: [F64]) -> F64 {
   high
 }
 
+pub fn range(values: [F64]) -> F64 { highest(values) - lowest(values) }
+
+// The moves of a large change can make `unusual` far more than the latest values call for. A few
+// values may be calm by chance, so they count only if they're far calmer.
+fn leap_after(values: [F64], unusual: F64, resolution: F64) -> F64 {
+  lately = min(unusual, 2.5 * range(values.last_items(short_window)))
+  just_now = max(6.0 * range(values.last_items(6)), 1.5 * resolution)
+  if just_now < lately / 3.0 { just_now } else { lately }
+}
+
 // From 20.0 to 20.1 may be only rounding, but from 0 to 1 is an event.
 fn rounding_at(magnitude: F64, resolution: F64) -> F64 {
   max(if magnitude >= 10.0 * resolution { resolution } else { 0.0 }, magnitude * 1e-13)
@@ -68,14 +79,15 @@ pub fn Scale.of(values: [F64], resolution: F64) -> Scale {
 
   // One spike can make three wild moves.
   moves = List.filled_by(recent.size - 1, at => (recent[at + 1] - recent[at]).abs())
-  jump = max(4.0 * (1.0 + 3.0 * doubt) * usual(moves, wild: 3), max(speck, 2.5 * rounding))
+  unusual = 4.0 * (1.0 + 3.0 * doubt) * usual(moves, wild: 3)
+  jump = max(unusual, max(speck, 2.5 * rounding))
 
   // Values that wander bend more over a distance than from one reading to the next. A random
   // walk's bends grow with the root of the distance, and much more than that is shape, not chance.
   reach = (recent.size / 24).clamp(1, 10)
   wander = min(usual_of(bends(recent, reach), wild: 1), 1.5 * F64(reach).sqrt() * bend)
   visible = max(max(3.0 * noise, 1.3 * wander), max(speck, (high - low) / 5.0))
-  Scale { resolution, noise, speck, visible, jump }
+  Scale { resolution, noise, speck, visible, jump, leap: leap_after(recent, unusual, resolution) }
 }
 
 // Returns whether two values are too close to matter, even without noise. Being too close to see

@@ -110,7 +110,9 @@ fn events_of(fitted: Fit) -> List<Event> {
       or (each.kind is :spike_run and not spikes.has_stopped(each, fitted.reading_count))
   })
 
-  held_back = if is_spiky and fitted.may_be_in_spike() { 1 } else { 0 }
+  // Nor is one that's dwarfed by earlier changes.
+  has_to_last = is_spiky or fitted.pieces[fitted.pieces.size - 1].is_dwarfed
+  held_back = if has_to_last and fitted.may_be_in_spike() { 1 } else { 0 }
 
   // The first piece of the trend that `events` ends with, if it ends with one.
   var opener: Piece? = none
