@@ -111,6 +111,8 @@ fn Fit.rescale(edit self, resolution: F64) -> Scale {
     piece.shape is :unclear | :level | :aimless and fewest_values <= values.size <= scale.window
   if not may_be_hidden or steady.find_end(values, by) is none { return by }
 
+  // A few small counts often come in clumps by chance.
+  if values.size < 2 * fewest_values and scale.range(values) <= 3.0 * resolution { return by }
   own = Scale.of(values, resolution)
   if by.visible <= dwarfing * own.noise { return by }
   @graph_from = piece.first
@@ -170,9 +172,10 @@ fn Fit.is_dwarfed_jump(self, value: F64, by: Scale) -> Bool {
   before = @values[@values.size - 1]
   is_twofold = (value - before).abs() + by.leap / 2.0 >= min(value.abs(), before.abs())
 
-  // The way back from a stray value or two isn't a jump.
-  is_new = @values.last_items(widest_spike + 1)
-    .all(each => (value - each).abs() > by.leap / 2.0 and not by.is_slight(each, value))
+  // The way back from a few stray values isn't a jump.
+  lately = @values.last_items(@values_of(@last()).size.clamp(widest_spike + 1, fewest_values))
+  is_new =
+    lately.all(each => (value - each).abs() > by.leap / 2.0 and not by.is_slight(each, value))
   is_new and (is_twofold or @pieces[@last()].shape is :level)
 }
 

@@ -260,3 +260,17 @@ test "one that halves is a step, even in the middle of a climb" {
   var listener = after(latency(100.0)[..50] + climb + climb.map(value => value - 30.0), true)
   expect listener.heard.any(line => line.text == "v stepped down from 159 to 70 at 10:50.")
 }
+
+test "a step among the first readings of a plateau isn't taken into it" {
+  values = latency(100.0)[..50 + each(5..12)] + List.filled(3, 150.0)
+  var listener = Listener.new()
+  _ = listener.feed(values, each(true, false))
+  expect not listener.ask(:summary).any(text => text.contains("steady between 100 and 150"))
+}
+
+test "scattered counts after a burst aren't news" {
+  counts = noisy(List.filled(200, 0.0), 1.0, each(0..5)).map(value => max(value.round(), 0.0))
+  var listener = Listener.new()
+  _ = listener.feed(List.filled(40, 0.0) + List.filled(10, 500.0) + counts[..20], is_live: true)
+  expect listener.feed(counts[20..], is_live: true) == []
+}

@@ -53,8 +53,8 @@ pub fn range(values: [F64]) -> F64 { highest(values) - lowest(values) }
 // values may be calm by chance, so they count only if they're far calmer.
 fn leap_after(values: [F64], unusual: F64, resolution: F64) -> F64 {
   lately = min(unusual, 2.5 * range(values.last_items(short_window)))
-  just_now = max(6.0 * range(values.last_items(6)), 1.5 * resolution)
-  if just_now < lately / 3.0 { just_now } else { lately }
+  just_now = 6.0 * range(values.last_items(6))
+  if max(just_now, 3.0 * resolution) < lately / 3.0 { just_now } else { lately }
 }
 
 // From 20.0 to 20.1 may be only rounding, but from 0 to 1 is an event.

@@ -9,7 +9,7 @@ pub const latest_count = 32
 
 // How far back the end of a steady stretch is looked for, and the fewest values that it leaves.
 const recent_count = 8
-const shortest = 4
+const shortest = 7
 
 // More values than this that are far from the rest aren't a lone spike.
 pub const most_strays = 2
@@ -73,15 +73,12 @@ pub fn strays(calm: [F64], others: [F64], by: Scale) -> List<Size> {
 
 // Returns where values that were steady a moment ago have stopped being so, if they have.
 pub fn find_end(values: [F64], by: Scale) -> Size? {
-  var end = values.size
+  if values.size <= shortest { return none }
   recent = max(values.size - recent_count, shortest)
 
   // A fast swing would pass for noise until it had repeated, but it leaves the old band at once.
-  if recent >= recent_count {
-    found = strays(values[..recent].last_items(latest_count), values[recent..], by)
-    if found.size > most_strays { end = recent + found[0] }
-  }
-
+  found = strays(values[..recent].last_items(latest_count), values[recent..], by)
+  var end = if found.size > most_strays { recent + found[0] } else { values.size }
   while end > recent and not holds(values[..end].last_items(scale.window), by) { end -= 1 }
   if end < values.size { end } else { none }
 }
