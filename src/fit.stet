@@ -108,7 +108,7 @@ fn Fit.rescale(edit self, resolution: F64) -> Scale {
   by = Scale.of(@values[min(@graph_from, @values.size - fewest_values)..], resolution)
   (piece, values) = (@pieces[@last()], @values_of(@last()))
   may_be_hidden =
-    piece.shape is :unclear | :level | :aimless and fewest_values <= values.size <= scale.window
+    piece.shape is not :cycle(_) and values.size >= fewest_values and is_faint(values, by)
   if not may_be_hidden or steady.find_end(values, by) is none { return by }
 
   // A few small counts often come in clumps by chance.
@@ -309,7 +309,7 @@ fn Fit.split_at_calm(edit self, by: Scale) -> Bool {
   true
 }
 
-// Returns whether a slope is so slight that its end wouldn't show as a turn.
+// Returns whether values fit on the graph, and have no slope that would show there.
 fn is_faint(values: [F64], by: Scale) -> Bool {
   values.size <= scale.window and Line.through(values).change().abs() < by.visible
 }
@@ -317,7 +317,10 @@ fn is_faint(values: [F64], by: Scale) -> Bool {
 // Returns whether a piece is level, and would no longer be steady if it ended at `end`.
 fn Fit.would_unsettle(self, piece: Size, end: Size, most_strays: Size, by: Scale) -> Bool {
   if @pieces[piece].shape is not :level { return false }
-  calm = @values_of(piece).last_items(steady.latest_count)
+
+  // Its last few values may already be the start of a movement, which would widen its band.
+  own = @values_of(piece)
+  calm = own.first_items(max(own.size - 3, fewest_values / 2)).last_items(steady.latest_count)
   added = @values[min(@end_of(piece), end)..end]
   steady.strays(calm, added, by).size > most_strays
     or not steady.holds(@values[@pieces[piece].first..end].last_items(scale.window), by)

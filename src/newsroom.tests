@@ -274,3 +274,15 @@ test "scattered counts after a burst aren't news" {
   _ = listener.feed(List.filled(40, 0.0) + List.filled(10, 500.0) + counts[..20], is_live: true)
   expect listener.feed(counts[20..], is_live: true) == []
 }
+
+test "a plateau that ends with the start of a swing doesn't take in the rest of it" {
+  values = noisy(List.filled(14, 300.0) + Movement.swing(12, 5).values()[..30], 2.0, 4)
+  var listener = after(values, each(true, false))
+  expect listener.story().all(told => told.kind is not :level or told.last <= 16)
+}
+
+test "a small tooth straight after a long fall isn't the fall leveling off" {
+  values = Upheaval.slow_recovery.values(300.0, 39) + Movement.teeth(12, 0).values()[..30]
+  var listener = after(noisy(values, 1.0, 1), each(true, false))
+  expect listener.said_of_steadiness().all(text => text.contains("09:00") or text.contains("09:19"))
+}

@@ -52,9 +52,18 @@ pub fn holds(values: [F64], by: Scale) -> Bool {
 
 // It takes more to be called steady in the first place, so that the word doesn't come and go.
 pub fn is_plain_noise(values: [F64]) -> Bool {
-  [values.last_items(latest_count), values].all(
-    run => scatters(run, 0.5, run.size / 2) and is_noise(run)
-  )
+  runs = [values.last_items(latest_count), values]
+  runs.all(run => scatters(run, 0.5, run.size / 2) and is_noise(run) and is_jittery(run))
+}
+
+// Returns whether the values move about as far from one to the next as they are from their mean.
+// This uses no squares, in which one drop could outweigh a whole climb.
+fn is_jittery(values: [F64]) -> Bool {
+  offsets = values.map(value => value - values[0])
+  mean = offsets.sum() / F64(values.size)
+  var travel = 0.0
+  for at in 1..values.size { travel += (values[at] - values[at - 1]).abs() }
+  travel >= 0.9 * offsets.sum(offset => (offset - mean).abs())
 }
 
 // Returns the positions in `others` of those that miss the band of `calm` by more than its width.

@@ -21,3 +21,7 @@ test "a drift is steady only if it's slight beside both the value and the graph"
   expect not holds(drift, Scale { speck: 5.0 })
   expect not holds(drift.map(value => value - 500.0), Scale { speck: 500.0 })
 }
+
+test "the drop of a tooth doesn't make its climb pass for noise" {
+  expect not is_plain_noise(List.filled_by(each(8..40), at => F64(7 * (at % 12) - at)))
+}
