@@ -34,14 +34,15 @@ const patience = 5 * fewest_values
 // other shape.
 pub type Shape = unclear | level | aimless | rise | fall | cycle(Cycle)
 
-// A piece lasts until the next one begins. `mean` and `by` are from when it was last shaped.
-// `is_dwarfed` says that its step is too small to see, and counts only because it lasts.
+// A piece lasts until the next one begins. `mean`, `change` and `by` are from when it was last
+// shaped. `is_dwarfed` says that its step is too small to see, and counts only because it lasts.
 pub data Piece {
   first: Size,
   shape: Shape = :unclear,
   begins_with_step: Bool = false,
   is_dwarfed: Bool = false,
   mean: F64 = 0.0,
+  change: F64 = 0.0,
   by: Scale = Scale {},
 }
 
@@ -107,8 +108,7 @@ pub fn Fit.add(edit self, value: F64, resolution: F64, is_latest: Bool) {
 fn Fit.rescale(edit self, resolution: F64) -> Scale {
   by = Scale.of(@values[min(@graph_from, @values.size - fewest_values)..], resolution)
   (piece, values) = (@pieces[@last()], @values_of(@last()))
-  may_be_hidden =
-    piece.shape is not :cycle(_) and values.size >= fewest_values and is_faint(values, by)
+  may_be_hidden = piece.shape is not :cycle(_) and values.size >= fewest_values and @is_faint(by)
   if not may_be_hidden or steady.find_end(values, by) is none { return by }
 
   // A few small counts often come in clumps by chance.
@@ -298,7 +298,7 @@ fn Fit.split_at_calm(edit self, by: Scale) -> Bool {
   found = match piece.shape {
     :level => steady.find_end(values, by)
     :aimless => steady.find_start(values, patience)
-    :rise | :fall if is_faint(values, by) => steady.find_start(values, patience)
+    :rise | :fall if @is_faint(by) => steady.find_start(values, patience)
     else => none
   }
 
@@ -309,9 +309,9 @@ fn Fit.split_at_calm(edit self, by: Scale) -> Bool {
   true
 }
 
-// Returns whether values fit on the graph, and have no slope that would show there.
-fn is_faint(values: [F64], by: Scale) -> Bool {
-  values.size <= scale.window and Line.through(values).change().abs() < by.visible
+// Returns whether the last piece fits on the graph, and has no slope that would show there.
+fn Fit.is_faint(self, by: Scale) -> Bool {
+  @values_of(@last()).size <= scale.window and @pieces[@last()].change.abs() < by.visible
 }
 
 // Returns whether a piece is level, and would no longer be steady if it ended at `end`.
@@ -433,7 +433,7 @@ fn slope_shape(line: Line, by: Scale, strictness: F64) -> Shape? {
 fn Fit.reshape(edit self, piece: Size, by: Scale, is_over: Bool = false) {
   line = Line.through(@values_of(piece))
   shape = @shape_of(piece, line, by, is_over)
-  @pieces[piece] = Piece { ..@pieces[piece], shape, mean: line.mean, by }
+  @pieces[piece] = Piece { ..@pieces[piece], shape, mean: line.mean, change: line.change(), by }
 }
 
 fn Fit.shape_of(self, piece: Size, line: Line, by: Scale, is_over: Bool) -> Shape {
