@@ -72,13 +72,21 @@ test "a slow leak isn't steady with noise either" {
   expect after(noisy(leak(), 3.0, each(0..5)), each(true, false)).said_of_steadiness() == []
 }
 
+fn traffic() -> List<F64> {
+  List.filled_by(240, at => (100.0 + F64(at) / 2.0 + 20.0 * (tau * F64(at) / 24.0).sin()).round())
+}
+
 test "traffic that swings as it grows rises and falls to the end" {
-  traffic =
-    List.filled_by(240, at => (100.0 + F64(at) / 2.0 + 20.0 * (tau * F64(at) / 24.0).sin()).round())
-  var listener = after(traffic, each(true, false))
+  var listener = after(traffic(), each(true, false))
   expect listener.said_of_steadiness() == []
   moves = listener.story().filter(told => told.kind is :rise | :fall | :cycle)
   for row in 130..=230 { expect moves.any(told => told.covers(row)) }
+}
+
+test "noise doesn't hide its falls" {
+  var listener = after(noisy(traffic(), 2.5, each(0..5)), each(true, false))
+  expect listener.said_of_steadiness() == []
+  expect listener.story().count(told => told.kind is :fall and told.last > 130) >= 4
 }
 
 test "a short, clean swing isn't steady" {

@@ -83,9 +83,10 @@ pub fn Scale.of(values: [F64], resolution: F64) -> Scale {
   jump = max(unusual, max(speck, 2.5 * rounding))
 
   // Values that wander bend more over a distance than from one reading to the next. A random
-  // walk's bends grow with the root of the distance, and much more than that is shape, not chance.
+  // walk's bends grow with the root of the distance, and more than that is shape, not chance.
+  // `bend` errs on the high side.
   reach = (recent.size / 24).clamp(1, 10)
-  wander = min(usual_of(bends(recent, reach), wild: 1), 1.5 * F64(reach).sqrt() * bend)
+  wander = min(usual_of(bends(recent, reach), wild: 1), 0.8 * F64(reach).sqrt() * bend)
   visible = max(max(3.0 * noise, 1.3 * wander), max(speck, (high - low) / 5.0))
   Scale { resolution, noise, speck, visible, jump, leap: leap_after(recent, unusual, resolution) }
 }
