@@ -3,6 +3,7 @@
 ## Open questions
 - **What is the reading cursor?** A program can't see a screen reader's own review cursor, so here it's the terminal's cursor. While that's on text, the screen is frozen. While it's on the blank row after the text, sentences go on blank rows, and a full page is replaced by a fresh one. Someone who uses the review cursor should pause first.
 - **When did she last listen?** A program can't tell what was heard, so it's the last time that she asked to catch up, or else the opening description. That may repeat something, but can't lose it. Nothing is kept between runs.
+- **Is a small step after an outage news?** The owner's rule covers jumps that double or halve a value. A smaller one mustn't be called steady either, so it's told as a step too if it ends a steady stretch. A staircase whose treads last eight readings or more is therefore told step by step, and not as one climb.
 
 ## Rules that always hold
 1. Every high, low and time that I hear comes from an actual reading, and a high or a low really is one.
@@ -20,7 +21,7 @@ What's said:
 - Readings are fitted as if they were evenly spaced. Their times are used only in the wording.
 - No trend is described before there are eight readings.
 - It takes more to be called steady than to stay so: a score of a half, where README.md's rule asks for a sixth. Straight after another steady stretch, with no step between, it also takes 40 readings.
-- A steady stretch ends where it stops meeting that rule, or where three of eight readings miss its band by more than the band's width. That isn't announced until there's something to say of what follows, which takes up to 80 readings. Until then s says that it's too early to tell.
+- A steady stretch ends where it stops meeting that rule, or where three of eight readings miss its band by more than the band's width. That isn't announced until there's something to say of what follows, which may take 40 readings or more if the movement is slight. Until then s says that it's too early to tell.
 - A stretch that isn't steady is a rise or a fall, however slight, if a straight line accounts for most of it.
 - A jump is called a step at once, and corrected to a spike if it's over within two readings. Soon after a spike, a jump has to last three readings before it's told.
 - A jump that stands far out of the noise, and at least doubles or halves the value, is a step however large the changes before it were. So is any such jump that ends a steady stretch. If those changes dwarf it, it's told once it has lasted three readings, and not at all if it doesn't last. It takes about six calm readings after a steep or ragged change to know the noise, and a regular swing has to be seen to have stopped. A jump that comes sooner may be told late, or as a rise or a fall.
