@@ -294,3 +294,26 @@ test "a small tooth straight after a long fall isn't the fall leveling off" {
   var listener = after(noisy(values, 1.0, 1), each(true, false))
   expect listener.said_of_steadiness().all(text => text.contains("09:00") or text.contains("09:19"))
 }
+
+// Returns whole numbers that swing about a middle, which moves by `drift` in each row.
+fn drifting(count: Size, period: F64, height: F64, drift: F64) -> List<F64> {
+  swing = wave(count, period, 100.0, height)
+  List.filled_by(count, at => (swing[at] + drift * F64(at)).round())
+}
+
+test "a swing and a half isn't one climb" {
+  var listener = after(List.filled(40, 100.0) + drifting(42, 16.0, 20.0, -0.5), each(true, false))
+  expect listener.ask(:whole_story)[2..7] == [
+    "v climbed from 100 to 118 for 4 minutes, until 09:44.",
+    "v fell from 118 to 74 for 8 minutes, until 09:52.",
+    "v climbed from 74 to 110 for 8 minutes, until 10:00.",
+    "v fell from 110 to 66 for 8 minutes, until 10:08.",
+    "v climbed from 66 to 102 for 8 minutes, until 10:16.",
+  ]
+  expect not listener.heard.any(line => line.text.contains("from 66 to 118"))
+}
+
+test "a swing that grows isn't one fall" {
+  listener = after(drifting(70, 10.0, 20.0, 0.5), each(true, false))
+  expect not listener.heard.any(line => line.text.contains("from 151 to 104"))
+}
