@@ -317,3 +317,41 @@ test "a swing that grows isn't one fall" {
   listener = after(drifting(70, 10.0, 20.0, 0.5), each(true, false))
   expect not listener.heard.any(line => line.text.contains("from 151 to 104"))
 }
+
+const punctuation = ascii_set(",.")
+
+// Returns A and B, if a sentence says that a value went "from A to B".
+fn quoted_move(text: Str) -> (F64, F64)? {
+  words = (try text.cut_text(" from ").1).words().list()
+  [from, "to", to, ..] = words[..] else return none
+  (try from.to_float(), try to.trim_chars(punctuation).to_float())
+}
+
+// Returns the sentences whose move didn't happen in that order, or didn't go the way that they say.
+fn Listener.said_backward(self, values: [F64]) -> List<Text> {
+  var untrue = List<Text>()
+  for line in @heard {
+    about = line.topic?.about else continue
+    (from, to) = quoted_move(line.text) else continue
+
+    // A plateau's sentence quotes the slope before it.
+    stretch = values[(if about.kind is :level { 0 } else { about.first })..about.last + 1]
+    is_in_order = stretch.find(from) is some(at) and stretch[at + 1..].has(to)
+    is_up = line.text.contains(" climb") or line.text.contains(" up ")
+    if not is_in_order or is_up != (from < to) { untrue.push(line.text) }
+  }
+
+  untrue
+}
+
+test "a value that's said to go from A to B was at A first, however it wanders" (
+  moves: List<i8>,
+  seed: u16,
+  is_live: Bool,
+) {
+  set_time_limit(120s)
+  var values = noisy(moves.map(move => F64(move)) + List.filled(200, 0.0), 1.0, seed)
+  for at in 1..values.size { values[at] += values[at - 1] }
+  values = noisy(values, 0.0, 0)
+  expect after(values, is_live).said_backward(values) == []
+}
