@@ -14,6 +14,7 @@
 6. Silence means that the story is the same. If the file can't be read, or stops growing, I'm told.
 7. A stretch that plainly climbs, falls, steps or swings is never called steady, in news, a correction or the answer to a key. README.md says where the line is drawn.
 8. Noise alone isn't news.
+9. If I hear that a value went from A to B, it was at A first.
 
 ## Other rules
 What's said:
@@ -26,6 +27,7 @@ What's said:
 - A jump is called a step at once, and corrected to a spike if it's over within two readings. Soon after a spike, a jump has to last three readings before it's told.
 - A jump that stands far out of the noise, and at least doubles or halves the value, is a step however large the changes before it were. So is any such jump that ends a steady stretch. If those changes dwarf it, it's told once it has lasted three readings, and not at all if it doesn't last. It takes about six calm readings after a steep or ragged change to know the noise, and a regular swing has to be seen to have stopped. A jump that comes sooner may be told late, or as a rise or a fall.
 - A swing is called regular after about three repeats, and spikes after four. Regular spikes are then told only if they stop, or one is off the beat or of another size.
+- "From A to B" in a rise or a fall is its largest move that way. That's from its low to its high, or the reverse, unless those came in the other order. d gives the low and the high.
 - A trend's high and low leave out spikes, and a whole column's include them.
 - The ends of a trend may move by up to eight readings without a correction. Its high and low are as of when they were said.
 - Of a burst of news, each column tells its corrections and its last three events, and counts the rest. At the start it tells only the last, if there are more than two columns.

@@ -72,9 +72,13 @@ fn Fit.values_of(self, piece: Size) -> [F64] { @values[@pieces[piece].first..@en
 fn Fit.last(self) -> Size { @pieces.size - 1 }
 
 // Returns whether a piece's trend may take in the values from `from` on, which come before it. A
-// level one has to stay steady with them.
+// level one has to stay steady with them, and they mustn't go against a slope.
 pub fn Fit.may_reach_back(self, index: Size, from: Size) -> Bool {
   piece = @pieces[index]
+  if piece.shape is :rise | :fall {
+    return scale.setback(@values[from..piece.first], piece.shape is :rise) <= piece.by.visible
+  }
+
   if piece.shape is not :level { return true }
   start = max(from, piece.first - scale.window)
   end = min(@end_of(index), piece.first + scale.window)
@@ -314,9 +318,15 @@ fn Fit.is_faint(self, by: Scale) -> Bool {
   @values_of(@last()).size <= scale.window and @pieces[@last()].change.abs() < by.visible
 }
 
-// Returns whether a piece is level, and would no longer be steady if it ended at `end`.
+// Returns whether a level piece would no longer be steady if it ended at `end`, or a slope would
+// turn back.
 fn Fit.would_unsettle(self, piece: Size, end: Size, most_strays: Size, by: Scale) -> Bool {
-  if @pieces[piece].shape is not :level { return false }
+  shape = @pieces[piece].shape
+  if shape is :rise | :fall {
+    return scale.setback(@values[min(@end_of(piece), end) - 1..end], shape is :rise) > by.visible
+  }
+
+  if shape is not :level { return false }
 
   // Its last few values may already be the start of a movement, which would widen its band.
   own = @values_of(piece)

@@ -49,6 +49,18 @@ pub fn highest(values: [F64]) -> F64 {
 
 pub fn range(values: [F64]) -> F64 { highest(values) - lowest(values) }
 
+// Returns the farthest that the values go back, if their way is up, or else down.
+pub fn setback(values: [F64], is_up: Bool) -> F64 {
+  var best = -F64.infinity(), farthest = 0.0
+  for value in values {
+    progress = if is_up { value } else { -value }
+    best = max(best, progress)
+    farthest = max(farthest, best - progress)
+  }
+
+  farthest
+}
+
 // The moves of a large change can make `unusual` far more than the latest values call for. A few
 // values may be calm by chance, so they count only if they're far calmer.
 fn leap_after(values: [F64], unusual: F64, resolution: F64) -> F64 {

@@ -45,3 +45,29 @@ pub fn Series.extremes(self, among: [Size]) -> Extremes {
 
   Extremes { low, high }
 }
+
+// The positions of a reading and of a later one.
+pub data Move { from: Size, to: Size }
+
+// Finds the largest move up, or else down, among the readings at these positions, if there's any.
+pub fn Series.largest_move(self, among: [Size], is_up: Bool) -> Move? {
+  require among.all(at => at < @readings.size)
+  claim if result is some(move) { among.has(move.from) and among.has(move.to) }
+
+  // A value that goes from A to B was at A first, and B is on the side of it that was asked for.
+  claim if result is some(move) {
+    (first, last) = (@readings[move.from].value, @readings[move.to].value)
+    move.from < move.to and (if is_up { first < last } else { first > last })
+  }
+
+  var from = try among.first(), found: Move? = none, largest = 0.0
+  for to in among {
+    (first, last) = (@readings[from].value, @readings[to].value)
+    has_moved = from < to and (if is_up { first < last } else { first > last })
+    distance = (last - first).abs()
+    if not has_moved { from = to }
+    if has_moved and distance > largest { (found, largest) = (Move { from, to }, distance) }
+  }
+
+  found
+}

@@ -12,6 +12,14 @@ test "the extremes are the first of any that tie, among the readings asked about
   expect series.extremes([5]) == Extremes { low: 5, high: 5 }
 }
 
+test "the largest move is in order, even if the extremes aren't" {
+  var series = Series.new("cpu")
+  for written in ["5", "9", "1", "7", "3"] { series.add(reading(written)) }
+  expect series.largest_move([0, 1, 2, 3, 4], is_up: true) == Move { from: 2, to: 3 }
+  expect series.largest_move([0, 1, 2, 3, 4], is_up: false) == Move { from: 1, to: 2 }
+  expect series.largest_move([1, 3, 4], is_up: true) is none
+}
+
 test "a reading's resolution is its last digit" {
   expect reading("20").resolution() == 1.0
   expect reading("3.25").resolution() == 0.01

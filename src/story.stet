@@ -87,16 +87,18 @@ fn carries_on(piece: Piece, opener: Piece) -> Bool {
 }
 
 // Two trends with no step between them share a value. Returns it, given the last value of one and
-// the first of the next. A slope takes any unclear values between, as far as its turning point.
-fn joint(values: [F64], last: Size, first: Size, before: Kind) -> Size {
-  between = values[last..first + 1]
-  turn = match before {
-    :rise => between.find_max_by(value => value)
-    :fall => between.find_min_by(value => value)
-    else => return last
+// the first of the next. A slope takes any unclear values between, as far as its turning point:
+// the last extreme before they go back by more than `visible`.
+fn joint(values: [F64], last: Size, first: Size, before: Kind, visible: F64) -> Size {
+  if before is not (:rise | :fall) { return last }
+  var turn = last
+  for at in last..=first {
+    gain = if before is :rise { values[at] - values[turn] } else { values[turn] - values[at] }
+    if gain < -visible { break }
+    if gain > 0.0 { turn = at }
   }
 
-  last + (turn else panic("there are two values at least"))
+  turn
 }
 
 fn events_of(fitted: Fit) -> List<Event> {
@@ -132,12 +134,15 @@ fn events_of(fitted: Fit) -> List<Event> {
     last = readings[untaken - 1]
     if opener is some(earlier) {
       edit before = events[events.size - 1]
-      if carries_on(piece, earlier) and fitted.may_reach_back(index, earlier.first) {
+
+      // A plateau has to be steady as a whole, and a slope only across the gap.
+      reach = if piece.shape is :level { earlier.first } else { from }
+      if carries_on(piece, earlier) and fitted.may_reach_back(index, reach) {
         before.last = last
         continue
       }
 
-      corner = joint(values, from - 1, piece.first, before.kind)
+      corner = joint(values, from - 1, piece.first, before.kind, piece.by.visible)
       before.last = readings[corner]
       if fitted.may_reach_back(index, corner) { first = readings[corner] }
     }

@@ -33,3 +33,9 @@ test "a step that turns out to be a spike is accounted for by that" {
   story = story_of(values)
   expect step.kind is :step_up and story.account_of(step)?.kind == :spike
 }
+
+test "a slope takes unclear values only until they plainly go back" {
+  values = [5.0, 7.0, 6.5, 8.0, 2.0, 9.0]
+  expect joint(values, 0, 5, :rise, visible: 1.0) == 3
+  expect joint(values, 0, 5, :fall, visible: 1.0) == 0
+}

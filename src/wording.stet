@@ -52,13 +52,13 @@ fn Wording.extremes(self, of: Event) -> Extremes {
 
 // The values that a trend covered, as in "between 3 and 5" or "from 9 to 2".
 fn Wording.span(self, of: Event) -> Text {
-  Extremes { low, high } = @extremes(of)
-  match of.kind {
-    :rise => "from {@value(low)} to {@value(high)}"
-    :fall => "from {@value(high)} to {@value(low)}"
-    _ if low == high => "at {@value(low)}"
-    else => "between {@value(low)} and {@value(high)}"
+  if of.kind is :rise | :fall
+      and @column.largest_move(@tale.readings_in(of), is_up: of.kind is :rise) is some(move) {
+    return "from {@value(move.from)} to {@value(move.to)}"
   }
+
+  Extremes { low, high } = @extremes(of)
+  if low == high { "at {@value(low)}" } else { "between {@value(low)} and {@value(high)}" }
 }
 
 // Returns the reading that a spike came back to.
