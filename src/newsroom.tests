@@ -355,3 +355,89 @@ test "a value that's said to go from A to B was at A first, however it wanders" 
   values = noisy(values, 0.0, 0)
   expect after(values, is_live).said_backward(values) == []
 }
+
+// Feeds the values, and returns the news from `quiet_from` on. That's nothing if it isn't live.
+fn Listener.news_after(edit self, values: [F64], quiet_from: Size, is_live: Bool) -> List<Text> {
+  if not is_live {
+    _ = @feed(values, is_live)
+    return []
+  }
+
+  _ = @feed(values[..quiet_from], is_live)
+  @feed(values[quiet_from..], is_live)
+}
+
+fn Listener.has_heard(self, words: Str) -> Bool { @heard.any(line => line.text.contains(words)) }
+
+fn growing_traffic() -> List<F64> { drifting(300, 24.0, 30.0, 0.25) }
+
+test "traffic that swings as it grows is one trend, to every key" {
+  var listener = Listener.new()
+  expect listener.news_after(growing_traffic(), 121, each(true, false)) == []
+  expect listener.has_heard("and climbing overall.")
+  trend = "v has been swinging between 74 and 204 since 09:00, about 24 minutes to a swing, and climbing overall."
+  expect listener.ask(:summary)[0] == trend
+  expect listener.ask(:whole_story)[1..] == [trend]
+  expect listener.ask(:detail)[0] == "The climbing swing in v has 300 readings in about 5 hours."
+}
+
+test "its pieces are put right in one correction, and c tells just the trend" {
+  var listener = Listener.new()
+  news = listener.feed(growing_traffic(), is_live: true)
+  expect news.filter(text => text.starts_with("Correction")) == [
+    "Correction for v: the rises and falls that I reported from 09:00 were really part of a climbing swing.",
+  ]
+  expect listener.ask(:catch_up) is [_heading, trend, _progress]
+    and trend.ends_with("and climbing overall.")
+}
+
+test "it's one trend with noise too" {
+  var listener = Listener.new()
+  expect listener.news_after(noisy(growing_traffic(), 2.0, each(0..5)), 121, each(true, false))
+    == []
+  expect listener.ask(:whole_story) is [_overview, trend]
+    and trend.ends_with("since 09:00, about 24 minutes to a swing, and climbing overall.")
+}
+
+test "a swing may fall overall, and a level one is worded as ever" {
+  is_live = each(true, false)
+  var falling = after(growing_traffic().map(value => 300.0 - value), is_live)
+  expect falling.ask(:summary)[0]
+    == "v has been swinging between 96 and 226 since 09:00, about 24 minutes to a swing, and falling overall."
+  var level = after(drifting(300, 24.0, 30.0, 0.0), is_live)
+  expect level.ask(:summary)[0]
+    == "v has been swinging between 70 and 130 since 09:00, about 24 minutes to a swing."
+}
+
+test "memory that leaks is one trend" {
+  var listener = Listener.new()
+  values = List.filled_by(300, at => F64(200 + 10 * (at % 20) + 2 * at))
+  expect listener.news_after(values, 106, each(true, false)) == []
+  expect listener.ask(:summary)[0]
+    == "v has been swinging between 200 and 988 since 09:00, about 20 minutes to a swing, and climbing overall."
+}
+
+test "a fast swing that grows isn't said to have stopped" {
+  var listener = after(drifting(70, 10.0, 20.0, 0.5), each(true, false))
+  expect not listener.has_heard("stopped swinging")
+  expect listener.ask(:summary)[0]
+    == "v has been swinging between 84 and 151 since 09:00, about 10 minutes to a swing, and climbing overall."
+}
+
+test "growing traffic that stops swinging is told" {
+  var listener = Listener.new(), is_live = each(true, false)
+  values = growing_traffic()[..192] + List.filled(108, 148.0)
+  expect listener.feed(values[..241], is_live).any(text => text.contains("stopped swinging"))
+  _ = listener.feed(values[241..], is_live)
+  expect listener.ask(:summary)[0].contains("has been steady at 148")
+}
+
+test "traffic that stops growing is told once" {
+  var listener = Listener.new(), is_live = each(true, false)
+  values = growing_traffic()[..144] + drifting(156, 24.0, 30.0, 0.0).map(value => value + 36.0)
+  news = listener.news_after(values, 121, is_live)
+  status = listener.ask(:summary)[0]
+  expect status.starts_with("v has been swinging between 106 and 166 since 11:2")
+    and status.ends_with("about 24 minutes to a swing, and no longer climbing.")
+  expect news == (if is_live { [status] } else { List<Text>() })
+}
