@@ -441,3 +441,67 @@ test "traffic that stops growing is told once" {
     and status.ends_with("about 24 minutes to a swing, and no longer climbing.")
   expect news == (if is_live { [status] } else { List<Text>() })
 }
+
+// How far the middle of a swing moves in each repeat, as a percentage of its height.
+type Percent = Int where 8 <= it <= 60
+type Waveform = sine | teeth | square
+
+// Returns the value of a swing that's 100 high, at some point in one of its repeats.
+fn Waveform.at(self, row: Int, period: Rows) -> F64 {
+  phase = F64(row % period) / F64(period)
+  match self {
+    :sine => 50.0 * (tau * phase).sin()
+    :teeth => 100.0 * phase - 50.0
+    :square => if phase < 0.5 { 50.0 } else { -50.0 }
+  }
+}
+
+type SwingChange = stops | stops_growing | turns | jumps
+
+test "a swing that grows is told once, and again only when it changes" (
+  form: Waveform,
+  period: Rows,
+  phase: Rows,
+  growth: Percent,
+  is_up: Bool,
+  change: SwingChange,
+  deviation: Deviation,
+  seed: u16,
+  is_live: Bool,
+) {
+  set_time_limit(120s)
+  (rate, end) = (F64(if is_up { growth } else { -growth }) / F64(period), 8 * period)
+  truth = List.filled_by(13 * period, at => {
+    (swing, since) = (form.at(at + phase, period), F64(at - end))
+    1000.0
+      + rate * F64(min(at, end))
+      + if at < end {
+        swing
+      } else {
+        match change {
+          :stops => 0.0
+          :stops_growing => swing
+          :turns => swing - rate * since
+          :jumps => swing + rate * since + 400.0
+        }
+      }
+  })
+
+  values = noisy(truth, F64(deviation), seed)
+  (way, other_way) = if is_up { ("climbing", "falling") } else { ("falling", "climbing") }
+  var listener = Listener.new()
+  expect listener.news_after(values[..end], 5 * period, is_live) == []
+  expect listener.heard.count(line => line.text.contains("has been swinging")) == 1
+  expect listener.heard.last()?.text.ends_with("and {way} overall.") == true
+
+  news = listener.feed(values[end..], is_live)
+  expect listener.has_heard("stopped swinging") == (change is :stops)
+  match change {
+    :stops => {}
+    :stops_growing => expect news is [only] and only.ends_with("and no longer {way}.")
+    :turns => expect news is [only] and only.ends_with("and {other_way} overall.")
+    :jumps => expect listener.story().has(Event { kind: :step_up, first: end - 1, last: end })
+  }
+
+  expect listener.said_backward(values) == []
+}
