@@ -28,6 +28,9 @@ What's said:
 - A jump that stands far out of the noise, and at least doubles or halves the value, is a step however large the changes before it were. So is any such jump that ends a steady stretch. If those changes dwarf it, it's told once it has lasted three readings, and not at all if it doesn't last. It takes about six calm readings after a steep or ragged change to know the noise, and a regular swing has to be seen to have stopped. A jump that comes sooner may be told late, or as a rise or a fall.
 - A swing is called regular after about three repeats, and spikes after four. Regular spikes are then told only if they stop, or one is off the beat or of another size.
 - "From A to B" in a rise or a fall is its largest move that way. That's from its low to its high, or the reverse, unless those came in the other order. d gives the low and the high.
+- A swing that climbs or falls faster or slower than it did is the same trend. One that levels is "no longer climbing" or "no longer falling".
+- A swing whose middle shifts hasn't stopped. It's told again about four swings later.
+- In a swing that climbs or falls, a jump is a step if it lands half the swing's height outside its band. So is a lasting one of two thirds of that height, if the swing makes no move like it.
 - A trend's high and low leave out spikes, and a whole column's include them.
 - The ends of a trend may move by up to eight readings without a correction. Its high and low are as of when they were said.
 - Of a burst of news, each column tells its corrections and its last three events, and counts the rest. At the start it tells only the last, if there are more than two columns.

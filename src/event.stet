@@ -1,18 +1,22 @@
 // The things that a story is made of, and how a story differs from what has been told.
 
-pub table Kind  | is_trend: Bool | noun: Str                     | plural: Str {
-  level         | true           | "steady stretch"              | "steady stretches"
-  aimless       | true           | "stretch with no clear trend" | "stretches with no clear trend"
-  rise          | true           | "rise"                        | "rises"
-  fall          | true           | "fall"                        | "falls"
-  cycle         | true           | "regular swing"               | "regular swings"
-  step_up       | false          | "step up"                     | "steps up"
-  step_down     | false          | "step down"                   | "steps down"
-  spike         | false          | "lone spike"                  | "lone spikes"
-  dip           | false          | "lone dip"                    | "lone dips"
-  spike_run     | false          | "run of regular spikes"       | "runs of regular spikes"
-  spike_run_end | false          | "end of the spikes"           | "ends of the spikes"
+pub table Kind   | is_trend: Bool | noun: Str                     | plural: Str {
+  level          | true           | "steady stretch"              | "steady stretches"
+  aimless        | true           | "stretch with no clear trend" | "stretches with no clear trend"
+  rise           | true           | "rise"                        | "rises"
+  fall           | true           | "fall"                        | "falls"
+  cycle          | true           | "regular swing"               | "regular swings"
+  climbing_cycle | true           | "climbing swing"              | "climbing swings"
+  falling_cycle  | true           | "falling swing"               | "falling swings"
+  step_up        | false          | "step up"                     | "steps up"
+  step_down      | false          | "step down"                   | "steps down"
+  spike          | false          | "lone spike"                  | "lone spikes"
+  dip            | false          | "lone dip"                    | "lone dips"
+  spike_run      | false          | "run of regular spikes"       | "runs of regular spikes"
+  spike_run_end  | false          | "end of the spikes"           | "ends of the spikes"
 }
+
+pub fn Kind.is_cycle(self) -> Bool { self is :cycle | :climbing_cycle | :falling_cycle }
 
 // `first` and `last` are positions among a column's readings. A step has the readings on each side
 // of it, and a spike has only its peak. `period` is how many readings it takes a cycle or a run of

@@ -36,11 +36,13 @@ pub type Shape = unclear | level | aimless | rise | fall | cycle(Cycle)
 
 // A piece lasts until the next one begins. `mean`, `change` and `by` are from when it was last
 // shaped. `is_dwarfed` says that its step is too small to see, and counts only because it lasts.
+// `is_new_rate` says that a cycle is the one before it, which now climbs or falls faster or slower.
 pub data Piece {
   first: Size,
   shape: Shape = :unclear,
   begins_with_step: Bool = false,
   is_dwarfed: Bool = false,
+  is_new_rate: Bool = false,
   mean: F64 = 0.0,
   change: F64 = 0.0,
   by: Scale = Scale {},
@@ -59,6 +61,7 @@ pub type Fit {
   last_scale: Scale? = none,
   graph_from: Size = 0,  // the values before this have no say in the scale
   next_full_review: Size = 0,
+  next_drift_review: Size = 0,
   searched_at: Size = 0,     // how many values there were at the last search for a cycle
   last_cycle: Size? = none,  // a position in `pieces`
 }
@@ -134,7 +137,9 @@ fn Fit.append(edit self, value: F64) {
   }
 
   if @last_scale is some(by) {
-    is_seen = @is_new_jump(value, by.jump)
+    // A swing that has drifted far is a small part of its graph.
+    least = if @drifting_cycle() is some(swing) { min(by.jump, swing.height()) } else { by.jump }
+    is_seen = @is_new_jump(value, least)
     if is_seen or @is_dwarfed_jump(value, by) {
       // In a backlog, the last few values before it haven't been reviewed.
       if @pieces[@last()].shape is :level { _ = @split_at_calm(by) }
@@ -146,6 +151,10 @@ fn Fit.append(edit self, value: F64) {
   @values.push(value)
   @readings.push(@reading_count)
   @reading_count += 1
+}
+
+fn Fit.drifting_cycle(self) -> Cycle? {
+  if @pieces[@last()].shape is :cycle(swing) and swing.slope() != 0.0 { swing } else { none }
 }
 
 // Returns whether the last step is so recent that the values may yet come back.
@@ -161,7 +170,7 @@ fn Fit.is_new_jump(self, value: F64, least: F64) -> Bool {
   if move.abs() <= least or is_steep_slope { return false }
 
   piece = @pieces[@last()]
-  if piece.shape is :cycle(swing) { return swing.is_far_from(value) }
+  if piece.shape is :cycle(swing) { return swing.is_left_by(@values_of(@last()), value) }
   if not @may_be_in_spike() { return true }
 
   // A spike that's on its way back hasn't jumped again, unless it passes where it began.
@@ -170,8 +179,10 @@ fn Fit.is_new_jump(self, value: F64, least: F64) -> Bool {
 }
 
 // Returns whether a jump that's too small to see should be told anyway, if it lasts. It should if
-// it doubles or halves the value, give or take the noise, or if it ends a steady stretch.
+// it doubles or halves the value, give or take the noise, or if it ends a steady stretch or is
+// unlike any move of a swing that climbs or falls.
 fn Fit.is_dwarfed_jump(self, value: F64, by: Scale) -> Bool {
+  if @drifting_cycle() is some(swing) { return swing.is_jolted_by(@values_of(@last()), value) }
   if not @is_new_jump(value, by.leap) { return false }
   before = @values[@values.size - 1]
   is_twofold = (value - before).abs() + by.leap / 2.0 >= min(value.abs(), before.abs())
@@ -187,7 +198,9 @@ fn Fit.is_dwarfed_jump(self, value: F64, by: Scale) -> Bool {
 fn Fit.test_dwarfed_step(edit self, value: F64) {
   first = @pieces[@last()].first
   height = @values[first] - @values[first - 1]
-  if (value - @values[first]).abs() > height.abs() / 2.0 { @pieces[@last()] = Piece { first } }
+  if (value - @values[first]).abs() <= height.abs() / 2.0 { return }
+  _ = @pieces.pop()
+  if @pieces[@last()].shape is not :cycle(_) { @pieces.push(Piece { first }) }
 }
 
 // If `value` is most of the way back to where the last step began, that step was a spike.
@@ -219,9 +232,8 @@ fn Fit.search_for_cycle(edit self, by: Scale) -> Bool {
   while room >= shortest_search and length * 2 / 3 < room {
     stride = length / 16
     if count / stride != previous / stride {
-      run = @values.last_items(min(length, room))
-      if cycle.find(run, by.speck) is some((swing, start)) {
-        @begin_cycle(swing, count - run.size + start)
+      if cycle.find(@values.last_items(room), min(length, room), by.speck) is some((swing, start)) {
+        @begin_cycle(swing, count - room + start)
         return true
       }
     }
@@ -236,26 +248,30 @@ fn Fit.after_last_cycle(self) -> Size {
   if @last_cycle is some(piece) { @end_of(piece) } else { 0 }
 }
 
-fn Fit.push_cycle(edit self, piece: Piece) {
-  @pieces.push(piece)
+// Adds a piece that's a cycle. That was found from `start` on, which may not be where the piece
+// begins.
+fn Fit.push_cycle(edit self, piece: Piece, swing: Cycle, start: Size) {
+  @pieces.push(Piece { ..piece, shape: :cycle(swing.from(piece.first - start)) })
   @last_cycle = @last()
-  @next_full_review = 0
+  (@next_full_review, @next_drift_review) = (0, 0)
 }
 
 // Replaces everything from about `start` on by one cycle.
 fn Fit.begin_cycle(edit self, swing: Cycle, start: Size) {
-  // A piece that begins just before the cycle is the first part of its first swing.
+  // A piece that begins just before the cycle is the first part of its first swing, unless it's far
+  // from the band.
   earliest = max(start - swing.whole_length() / 2, @after_last_cycle())
-  var piece = Piece { first: start, shape: :cycle(swing) }
+  var piece = Piece { first: start }
   while @pieces.last() is some(last) and last.first >= earliest {
     if last.first <= start {
+      if swing.from(last.first - start).is_far_from_any(@values[last.first..start]) { break }
       (piece.first, piece.begins_with_step) = (last.first, last.begins_with_step)
     }
 
     _ = @pieces.pop()
   }
 
-  @push_cycle(piece)
+  @push_cycle(piece, swing, start)
 }
 
 fn Fit.review_cycle(edit self, swing: Cycle, by: Scale) {
@@ -263,19 +279,38 @@ fn Fit.review_cycle(edit self, swing: Cycle, by: Scale) {
   length = swing.whole_length()
   @next_full_review = @values.size + length / 16
   first = @pieces[@last()].first
-  end = first + (swing.find_end(@values[first..]) else return)
+  found = swing.find_end(@values[first..]) else return @review_drift(swing)
+  end = first + found
 
-  // A cycle that has drifted, shrunk or changed its pace runs straight on into another.
+  // A cycle that has shifted, shrunk or changed its pace runs straight on into another.
   from = max(min(end, @values.size - 7 * length / 2), first)
-  if cycle.find(@values[from..], by.speck) is some((next, start)) {
+  if cycle.find(@values[from..], @values.size - from, by.speck) is some((next, start)) {
     latest = @values.size - 2 * next.whole_length()
     joint = min(max(end, from + start), latest)
-    return @push_cycle(Piece { first: max(joint, first + 1), shape: :cycle(next) })
+    return @push_cycle(Piece { first: max(joint, first + 1) }, next, from + start)
   }
 
   @pieces.push(Piece { first: end })
   @next_full_review = 0
   while @split_last(@pieces[@last()].first, by) {}
+}
+
+// Follows the middle of a cycle that's going on, and starts another where that turns.
+fn Fit.review_drift(edit self, swing: Cycle) {
+  if @values.size < @next_drift_review { return }
+  @next_drift_review = @values.size + swing.whole_length() / 2
+  first = @pieces[@last()].first
+  if swing.is_on_course(@values[first..]) { return }
+  (turn, next) = swing.find_turn(@values[first..]) else {
+    @pieces[@last()].shape = :cycle(swing.refitted(@values[first..]))
+    return
+  }
+
+  @push_cycle(
+    Piece { first: first + turn, is_new_rate: swing.from(turn).leads_to(next) },
+    next,
+    first + turn,
+  )
 }
 
 fn Fit.review_lines(edit self, by: Scale) {

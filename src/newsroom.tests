@@ -61,11 +61,11 @@ fn leak() -> List<F64> {
   List.filled_by(160, at => F64(200 + 10 * (at % 20) + 2 * at))
 }
 
-test "each tooth of a slow leak is a climb" {
+test "a slow leak is a swing that climbs" {
   var listener = after(leak(), each(true, false))
   expect listener.said_of_steadiness() == []
-  expect listener.ask(:whole_story).has("v climbed from 440 to 668 for 19 minutes, until 11:19.")
-  expect listener.ask(:summary)[0] == "v has been climbing since 11:20, from 480 to 708."
+  trend = "v has been swinging between 200 and 708 since 09:00, about 20 minutes to a swing, and climbing overall."
+  expect listener.ask(:whole_story)[1..] == [trend] and listener.ask(:summary)[0] == trend
 }
 
 test "a slow leak isn't steady with noise either" {
@@ -76,17 +76,20 @@ fn traffic() -> List<F64> {
   List.filled_by(240, at => (100.0 + F64(at) / 2.0 + 20.0 * (tau * F64(at) / 24.0).sin()).round())
 }
 
-test "traffic that swings as it grows rises and falls to the end" {
+test "traffic that swings as it grows does so to the end" {
   var listener = after(traffic(), each(true, false))
   expect listener.said_of_steadiness() == []
-  moves = listener.story().filter(told => told.kind is :rise | :fall | :cycle)
-  for row in 130..=230 { expect moves.any(told => told.covers(row)) }
+  expect listener.story() is [only]
+    and (only.kind, only.first, only.last) == (:climbing_cycle, 0, 239)
 }
 
-test "noise doesn't hide its falls" {
+test "noise doesn't hide its swings" {
   var listener = after(noisy(traffic(), 2.5, each(0..5)), each(true, false))
   expect listener.said_of_steadiness() == []
-  expect listener.story().count(told => told.kind is :fall and told.last > 130) >= 4
+  expect listener.story() is [.., last]
+    and last.kind is :climbing_cycle
+    and last.first < 24
+    and last.last == 239
 }
 
 test "a short, clean swing isn't steady" {
@@ -241,9 +244,10 @@ test "a climb after an outage is told as a climb" {
     and (climb.last - 110).abs() <= 3
 }
 
-test "a leak after an outage is told tooth by tooth" {
+test "a leak after an outage is a swing that climbs" {
   var listener = after(latency(100.0)[..50] + leak(), each(true, false))
-  expect listener.story().count(told => told.kind is :rise) == 8
+  expect listener.story() is [.., last]
+    and (last.kind, last.first, last.last) == (:climbing_cycle, 50, 209)
 }
 
 test "a jump that an outage dwarfs is neither steady nor news, until it lasts" {
@@ -298,7 +302,7 @@ test "a small tooth straight after a long fall isn't the fall leveling off" {
 // Returns whole numbers that swing about a middle, which moves by `drift` in each row.
 fn drifting(count: Size, period: F64, height: F64, drift: F64) -> List<F64> {
   swing = wave(count, period, 100.0, height)
-  List.filled_by(count, at => (swing[at] + drift * F64(at)).round())
+  List.filled_by(count, at => (swing[at] + drift * F64(at)).round_half_even())
 }
 
 test "a swing and a half isn't one climb" {
@@ -491,8 +495,8 @@ test "a swing that grows is told once, and again only when it changes" (
   (way, other_way) = if is_up { ("climbing", "falling") } else { ("falling", "climbing") }
   var listener = Listener.new()
   expect listener.news_after(values[..end], 5 * period, is_live) == []
-  expect listener.heard.count(line => line.text.contains("has been swinging")) == 1
-  expect listener.heard.last()?.text.ends_with("and {way} overall.") == true
+  expect listener.heard.filter(line => line.text.contains("has been swinging")) is [told]
+    and told.text.ends_with("and {way} overall.")
 
   news = listener.feed(values[end..], is_live)
   expect listener.has_heard("stopped swinging") == (change is :stops)
@@ -504,4 +508,55 @@ test "a swing that grows is told once, and again only when it changes" (
   }
 
   expect listener.said_backward(values) == []
+}
+
+test "teeth or a square wave that stop at their middle have stopped swinging" {
+  (form, period, phase, growth) = each(
+    (Waveform.teeth, Rows(53), 0, 8.0),
+    (Waveform.square, Rows(15), 2, 25.0),
+    (Waveform.square, Rows(49), 0, -24.0),
+  )
+  swings =
+    List.filled_by(8 * period, at => form.at(at + phase, period) + growth * F64(at) / F64(period))
+  values = noisy(swings + List.filled(3 * period, 8.0 * growth), 0.0, 0)
+  var listener = after(values, each(true, false))
+  expect listener.ask(:summary)[0].starts_with("v stopped swinging, and has been steady")
+}
+
+test "a swing that climbs faster is the same trend" {
+  values = growing_traffic() + drifting(200, 24.0, -30.0, 0.75).map(value => value + 75.0)
+  var listener = Listener.new()
+  expect listener.news_after(values, 121, each(true, false)) == []
+  expect listener.story() is [only] and only.kind is :climbing_cycle
+}
+
+test "a drift that's too slight to see at first is put right once it shows" {
+  var listener = Listener.new()
+  news = listener.news_after(drifting(800, 24.0, 30.0, 0.01), 121, is_live: true)
+  expect news is [correction, trend]
+    and correction.ends_with(
+      "the regular swing that I reported from 09:00 was really part of a climbing swing."
+    )
+    and trend.ends_with("since 09:00, about 24 minutes to a swing, and climbing overall.")
+}
+
+test "level teeth that slip past the readings aren't drifting" {
+  period = each(9.05, 11.9, 17.1)
+  values = noisy(List.filled_by(400, at => F64(at) / period - (F64(at) / period).floor()), 0.0, 0)
+  expect not after(values, each(true, false)).has_heard("overall")
+}
+
+test "a swing whose middle shifts is told again, and hasn't stopped" {
+  shift = through([(0, 0.0), (200, 0.0), (206, 40.0), (400, 40.0)])
+  swing = drifting(400, 24.0, 30.0, each(0.0, 0.25))
+  var listener = Listener.new()
+  news = listener.news_after(List.filled_by(400, at => swing[at] + shift[at]), 121, is_live: true)
+  expect news is [only] and only.starts_with("v has been swinging")
+}
+
+test "a lone spike doesn't end a swing that has climbed far" {
+  var values = drifting(400, 12.0, 20.0, 1.5), listener = Listener.new()
+  values[351] += 50.0
+  _ = listener.feed(values, each(true, false))
+  expect listener.story().map(told => told.kind) == [:climbing_cycle, :spike]
 }

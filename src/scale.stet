@@ -17,7 +17,7 @@ pub data Scale {
 }
 
 // Returns the size that four in five are within, leaving out at least the `wild` largest.
-fn usual_of(take sizes: List<F64>, wild: Size) -> F64 {
+pub fn usual_of(take sizes: List<F64>, wild: Size) -> F64 {
   rank = min((sizes.size - 1) * 4 / 5, sizes.size - 1 - wild)
   sorted.select_nth(edit sizes, rank, (a, b) => a < b)
   sizes[rank]

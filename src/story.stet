@@ -52,6 +52,14 @@ pub fn Story.event_before(self, next: Event) -> Event? {
   @events[..@events.partition_point(each => each.last <= next.first)].last().map(each => each)
 }
 
+// Returns whether a trend is the first since a cycle stopped. One that a step broke into may not
+// have, but there can be a step among the readings that a cycle leaves when it stops.
+pub fn Story.follows_cycle(self, trend: Event) -> Bool {
+  before = @event_before(trend) else return false
+  if before.kind is not (:step_up | :step_down) { return before.kind.is_cycle() }
+  @event_before(before) is some(earlier) and earlier.kind.is_cycle() and earlier.last < before.first
+}
+
 // Returns the event that best accounts for the readings of one that was told earlier.
 pub fn Story.account_of(self, told: Event) -> Event? {
   later = @events[@events.partition_point(each => each.last < told.first)..]
@@ -73,6 +81,8 @@ fn kind_of(shape: Shape) -> Kind? {
     :aimless => :aimless
     :rise => :rise
     :fall => :fall
+    :cycle(swing) if swing.slope() > 0.0 => :climbing_cycle
+    :cycle(swing) if swing.slope() < 0.0 => :falling_cycle
     :cycle(_) => :cycle
   }
 }
@@ -82,6 +92,7 @@ fn carries_on(piece: Piece, opener: Piece) -> Bool {
   match (opener.shape, piece.shape) {
     (:rise, :rise) | (:fall, :fall) | (:aimless, :aimless) => true
     (:level, :level) => (piece.mean - opener.mean).abs() <= piece.by.visible
+    (:cycle(_), :cycle(_)) => piece.is_new_rate
     else => false
   }
 }
@@ -142,7 +153,7 @@ fn events_of(fitted: Fit) -> List<Event> {
         continue
       }
 
-      corner = joint(values, from - 1, piece.first, before.kind, piece.by.visible)
+      corner = joint(values, from - 1, piece.first, before.kind, earlier.by.visible)
       before.last = readings[corner]
       if fitted.may_reach_back(index, corner) { first = readings[corner] }
     }

@@ -67,17 +67,17 @@ fn Wording.after_spike(self, spike: Event) -> Size {
 }
 
 table past_tense(kind: Kind) -> Str {
-  :level         => "was steady"
-  :aimless       => "had no clear trend"
-  :rise          => "climbed"
-  :fall          => "fell"
-  :cycle         => "swung"
-  :step_up       => "stepped up"
-  :step_down     => "stepped down"
-  :spike         => "had a lone spike"
-  :dip           => "had a lone dip"
-  :spike_run     => "spiked regularly"
-  :spike_run_end => "stopped spiking"
+  :level                                      => "was steady"
+  :aimless                                    => "had no clear trend"
+  :rise                                       => "climbed"
+  :fall                                       => "fell"
+  :cycle or :climbing_cycle or :falling_cycle => "swung"
+  :step_up                                    => "stepped up"
+  :step_down                                  => "stepped down"
+  :spike                                      => "had a lone spike"
+  :dip                                        => "had a lone dip"
+  :spike_run                                  => "spiked regularly"
+  :spike_run_end                              => "stopped spiking"
 }
 
 // Returns the rise or fall that this trend is just now leveling off from, if there is one.
@@ -106,16 +106,35 @@ pub fn Wording.sentence(self, of: Event) -> Text {
       "{@name()} {when}, {@period(of)} apart, peaking {@span(of)}."
     }
     :spike_run_end => "{@name()} {did}. The last spike was {@reading(of.last)}."
-    :level | :aimless | :rise | :fall | :cycle => {
-      has_stopped = of.kind is not :cycle and @tale.event_before(of)?.kind == :cycle
+    :level | :aimless | :rise | :fall | :cycle | :climbing_cycle | :falling_cycle => {
+      has_stopped = not of.kind.is_cycle() and @tale.follows_cycle(@slope_leading_to(of) else of)
       clause = if @tale.is_ongoing(of) { @present(of) } else { @past(of) }
-      "{@name()} {if has_stopped { "stopped swinging, and " } else { "" }}{clause}."
+      "{@name()} {if has_stopped { "stopped swinging, and " } else { "" }}{clause}{@drift(of)}."
     }
   }
 }
 
+// Says where a swing's middle is heading, unless it's level and was so before.
+fn Wording.drift(self, of: Event) -> Str {
+  match (of.kind, @tale.event_before(of)?.kind) {
+    (:climbing_cycle, _) => if @tale.is_ongoing(of) {
+      ", and climbing overall"
+    } else {
+      ", climbing overall"
+    }
+    (:falling_cycle, _) => if @tale.is_ongoing(of) {
+      ", and falling overall"
+    } else {
+      ", falling overall"
+    }
+    (:cycle, some(:climbing_cycle)) if @tale.is_ongoing(of) => ", and no longer climbing"
+    (:cycle, some(:falling_cycle)) if @tale.is_ongoing(of) => ", and no longer falling"
+    else => ""
+  }
+}
+
 fn Wording.past(self, of: Event) -> Text {
-  pace = if of.kind is :cycle { ", {@period(of)} to a swing," } else { "" }
+  pace = if of.kind.is_cycle() { ", {@period(of)} to a swing," } else { "" }
   "{past_tense(of.kind)} {@span(of)}{pace} for {@length(of)}, until {@time(of.last)}"
 }
 
@@ -129,7 +148,8 @@ fn Wording.present(self, of: Event) -> Text {
     :aimless => "has had no clear trend {since}, {@span(of)}"
     :rise => "has been climbing {since}, {@span(of)}"
     :fall => "has been falling {since}, {@span(of)}"
-    :cycle => "has been swinging {@span(of)} {since}, {@period(of)} to a swing"
+    :cycle | :climbing_cycle | :falling_cycle =>
+      "has been swinging {@span(of)} {since}, {@period(of)} to a swing"
     else => "has been steady {@span(of)} {since}"
   }
 }
@@ -185,7 +205,7 @@ pub fn Wording.details(self, of: Event) -> List<Text> {
     lines.push("That leaves out {spikes.with_noun("spike", "spikes")}.")
   }
 
-  if of.kind is :cycle {
+  if of.kind.is_cycle() {
     lines.push(
       "It's about {(F64(of.count()) / of.period).to_fixed(0)} swings, of {@period(of)} each."
     )
