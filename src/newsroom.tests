@@ -560,3 +560,44 @@ test "a lone spike doesn't end a swing that has climbed far" {
   _ = listener.feed(values, each(true, false))
   expect listener.story().map(told => told.kind) == [:climbing_cycle, :spike]
 }
+
+// A job adds 50 every ten minutes.
+fn disk(count: Size) -> List<F64> { List.filled_by(count, at => F64(1000 + 50 * (at / 10))) }
+
+test "a disk that fills in steps is one trend, to every key" {
+  var listener = Listener.new(), is_live = each(true, false)
+  expect listener.news_after(disk(300), 56, is_live) == []
+  expect listener.heard.count(line => line.text.starts_with("Correction"))
+    == (if is_live { 1 } else { 0 })
+  trend = "v has been climbing in steps since 09:00, from 1000 to 2450, about 10 minutes to a step."
+  expect listener.ask(:summary)[0] == trend
+  expect listener.ask(:whole_story)[1..] == [trend]
+  expect listener.ask(:detail)[0] == "The climb in steps in v has 300 readings in about 5 hours."
+  if is_live {
+    expect listener.ask(:catch_up) is [_heading, told, _progress] and told == trend
+  }
+}
+
+test "steps are one trend with noise too" {
+  var listener = Listener.new()
+  expect listener.news_after(noisy(disk(300), 2.0, each(0..5)), 56, each(true, false)) == []
+  expect listener.ask(:whole_story) is [_overview, trend]
+    and trend.starts_with("v has been climbing in steps since 09:00, from ")
+    and trend.ends_with(", about 10 minutes to a step.")
+}
+
+test "a disk that stops filling is told" {
+  var listener = Listener.new(), is_live = each(true, false)
+  news = listener.feed(disk(150) + List.filled(31, 1750.0), is_live)
+  expect news.last_items(2)[0].contains(" in steps ")
+  expect news.last() == "v has been steady at 1750 since 11:30."
+  expect listener.feed(List.filled(119, 1750.0), is_live) == []
+  expect listener.ask(:summary)[0] == "v has been steady at 1750 since 11:30."
+}
+
+test "a disk that's cleared has stepped down" {
+  var listener = Listener.new()
+  news = listener.feed(disk(155) + List.filled(3, 1000.0), each(true, false))
+  expect news.last_items(2)[0].contains(" in steps ")
+  expect news.last() == "v stepped down from 1750 to 1000 at 11:35."
+}
