@@ -1,5 +1,6 @@
 // What she hears of whole files, which have the column v and a row a minute from 09:00.
 import math { tau }
+import random
 import zone
 import ./event { Kind }
 import ./scale { highest, lowest }
@@ -600,4 +601,62 @@ test "a disk that's cleared has stepped down" {
   news = listener.feed(disk(155) + List.filled(3, 1000.0), each(true, false))
   expect news.last_items(2)[0].contains(" in steps ")
   expect news.last() == "v stepped down from 1750 to 1000 at 11:35."
+}
+
+type Tread = Int where 4 <= it <= 40
+
+// How far the size and spacing of a step may be from the usual, as a percentage.
+type Unevenness = Int where 0 <= it <= 15
+type StairsChange = stops | turns | leaps | slips_back
+
+test "even steps are told once, and again only when they change" (
+  tread: Tread,
+  unevenness: Unevenness,
+  is_up: Bool,
+  change: StairsChange,
+  deviation: Deviation,
+  seed: u16,
+  is_live: Bool,
+) {
+  set_time_limit(120s)
+  var rng = random.new(u64(seed)), truth = List<F64>(), level = 100_000.0, fifth_step: Size = 0
+  height = if is_up { 50.0 } else { -50.0 }
+  for step in 0..12 {
+    if step == 5 { fifth_step = truth.size }
+    level += height * (1.0 + F64(unevenness) / 100.0 * (2.0 * rng.float() - 1.0))
+    spread = tread * unevenness / 100
+    truth.grow_by(tread - spread + rng.below(2 * spread + 1), level)
+  }
+
+  end = truth.size
+  truth.append(
+    List.filled_by(
+      6 * tread + 60,
+      at => level
+        + height * match change {
+          :stops => 0.0
+          :turns => -F64(1 + at / tread)
+          :leaps => 4.0
+          :slips_back => -0.8
+        },
+    )
+  )
+
+  values = noisy(truth, F64(deviation), seed)
+  (way, other_way) = if is_up { ("climbing", "falling") } else { ("falling", "climbing") }
+  var listener = Listener.new()
+  expect listener.news_after(values[..end], fifth_step + 4, is_live) == []
+  expect listener.heard.count(line => line.text.contains("has been {way} in steps since")) == 1
+
+  news = listener.feed(values[end..], is_live)
+  if change is :stops {
+    expect news.any(text => text.contains("steady"))
+  } else {
+    expect listener.story().any(told => told.kind is :step_up | :step_down and told.last == end)
+  }
+
+  status = listener.ask(:summary)[0]
+  expect not status.contains("has been {way}")
+  expect status.contains("has been {other_way} in steps") == (change is :turns)
+  expect listener.said_backward(values) == []
 }
