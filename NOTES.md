@@ -1,14 +1,9 @@
 # Notes
 
-## Open questions
-- **What is the reading cursor?** A program can't see a screen reader's own review cursor, so here it's the terminal's cursor. While that's on text, the screen is frozen. While it's on the blank row after the text, sentences go on blank rows, and a full page is replaced by a fresh one. Someone who uses the review cursor should pause first.
-- **When did she last listen?** A program can't tell what was heard, so it's the last time that she asked to catch up, or else the opening description. That may repeat something, but can't lose it. Nothing is kept between runs.
-- **Is a small step after an outage news?** The owner's rule covers jumps that double or halve a value. A smaller one mustn't be called steady either, so it's told as a step too if it ends a steady stretch. A staircase whose treads last eight readings or more is therefore told step by step, and not as one climb.
-
 ## Rules that always hold
 1. Every high, low and time that I hear comes from an actual reading, and a high or a low really is one.
 2. Text never changes beneath my reading cursor.
-3. I'm not told twice about a trend that hasn't changed.
+3. I'm not told twice about a trend or a pattern that hasn't changed, and never that it stopped while it goes on. When it does change, I'm told.
 4. When new data overturns something that I was told, I'm told so plainly.
 5. Nothing that changed is lost while I read or am away.
 6. Silence means that the story is the same. If the file can't be read, or stops growing, I'm told.
@@ -25,19 +20,22 @@ What's said:
 - A steady stretch ends where it stops meeting that rule, or where three of eight readings miss its band by more than the band's width. That isn't announced until there's something to say of what follows, which may take 40 readings or more if the movement is slight. Until then s says that it's too early to tell.
 - A stretch that isn't steady is a rise or a fall, however slight, if a straight line accounts for most of it.
 - A jump is called a step at once, and corrected to a spike if it's over within two readings. Soon after a spike, a jump has to last three readings before it's told.
-- A jump that stands far out of the noise, and at least doubles or halves the value, is a step however large the changes before it were. So is any such jump that ends a steady stretch. If those changes dwarf it, it's told once it has lasted three readings, and not at all if it doesn't last. It takes about six calm readings after a steep or ragged change to know the noise, and a regular swing has to be seen to have stopped. A jump that comes sooner may be told late, or as a rise or a fall.
+- A jump that stands far out of the noise, and at least doubles or halves the value, is a step however large the changes before it were. So is a smaller one that ends a steady stretch, unless it belongs to steps that are being told as one trend. If those changes dwarf it, it's told once it has lasted three readings, and not at all if it doesn't last. It takes about six calm readings after a steep or ragged change to know the noise, and a regular swing has to be seen to have stopped. A jump that comes sooner may be told late, or as a rise or a fall.
 - A swing is called regular after about three repeats, and spikes after four. Regular spikes are then told only if they stop, or one is off the beat or of another size.
 - "From A to B" in a rise or a fall is its largest move that way. That's from its low to its high, or the reverse, unless those came in the other order. d gives the low and the high.
 - A swing that climbs or falls faster or slower than it did is the same trend. One that levels is "no longer climbing" or "no longer falling".
 - A swing whose middle shifts hasn't stopped. It's told again about four swings later.
 - In a swing that climbs or falls, a jump is a step if it lands half the swing's height outside its band. So is a lasting one of two thirds of that height, if the swing makes no move like it.
+- Steps that are told as one trend take in the flat readings before the first, unless those are a long plateau. If they stop, they end at the last. After a jump that doesn't belong to a pattern, the pattern has to be recognized again.
 - A trend's high and low leave out spikes, and a whole column's include them.
 - The ends of a trend may move by up to eight readings without a correction. Its high and low are as of when they were said.
 - Of a burst of news, each column tells its corrections and its last three events, and counts the rest. At the start it tells only the last, if there are more than two columns.
+- I last listened when I last caught up in this run, or else at the opening description.
 - Catching up gives the story as it now stands. It doesn't replay a description that was both made and corrected since the last time.
 - Values are quoted as the file wrote them. Times are as the file's clock showed them, to the second, with the date if it isn't the latest reading's. Unix time is said in the local zone. Durations are computed, and say "about" if they're rounded.
 
 The screen:
+- The reading cursor is the terminal's. While it's on the blank row after the text, sentences go on blank rows, and a full page is replaced by a fresh one.
 - A page stays for three seconds after its last text before it turns by itself.
 - Asking a question while reading, or getting an answer that's longer than a page, puts the cursor on the answer. News then waits until she goes back to listening.
 - A resize wraps the text again, and keeps the cursor in the same sentence.

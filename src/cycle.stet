@@ -234,10 +234,14 @@ fn Cycle.place(self, values: [F64], run: Size, tilt: Course) -> (Cycle, Size) {
   (Cycle { ..cycle, middle, low: lowest(band), high: highest(band) }, start)
 }
 
-// A climb that only pauses, as stairs do, repeats about its slope but isn't a swing.
+// A climb that only pauses, as stairs do, repeats about its slope but isn't a swing. Nor is one
+// that has gone back just once.
 fn Cycle.goes_back(self, points: [F64]) -> Bool {
-  setback = scale.setback(points.last_items(2 * whole(@period)), is_up: @slope() > 0.0)
-  (@slope() * @length()).abs() < @height() / 2.0 or setback > max(5.0 * @noise, @height() / 10.0)
+  if (@slope() * @length()).abs() < @height() / 2.0 { return true }
+  latest = points.last_items(3 * whole(@period))
+  latest.chunks(latest.size.ceil_div(2)).all(half => {
+    scale.setback(half, is_up: @slope() > 0.0) > 5.0 * @noise + @height() / 10.0
+  })
 }
 
 // The least change in the middle that counts. A sharp edge that falls between two points moves the

@@ -8,6 +8,8 @@ pub table Kind   | is_trend: Bool | noun: Str                     | plural: Str 
   cycle          | true           | "regular swing"               | "regular swings"
   climbing_cycle | true           | "climbing swing"              | "climbing swings"
   falling_cycle  | true           | "falling swing"               | "falling swings"
+  stairs_up      | true           | "climb in steps"              | "climbs in steps"
+  stairs_down    | true           | "fall in steps"               | "falls in steps"
   step_up        | false          | "step up"                     | "steps up"
   step_down      | false          | "step down"                   | "steps down"
   spike          | false          | "lone spike"                  | "lone spikes"
@@ -19,8 +21,8 @@ pub table Kind   | is_trend: Bool | noun: Str                     | plural: Str 
 pub fn Kind.is_cycle(self) -> Bool { self is :cycle | :climbing_cycle | :falling_cycle }
 
 // `first` and `last` are positions among a column's readings. A step has the readings on each side
-// of it, and a spike has only its peak. `period` is how many readings it takes a cycle or a run of
-// spikes to repeat.
+// of it, and a spike has only its peak. `period` is how many readings it takes a cycle, stairs or a
+// run of spikes to repeat.
 pub data Event { kind: Kind, first: Size, last: Size, period: F64 = 0.0 } where first <= last
 
 pub fn Event.middle(self) -> Size { (@first + @last) / 2 }

@@ -1,11 +1,13 @@
-// Divides values into straight pieces and cycles as they arrive, and sets lone spikes aside.
+// Divides values into straight pieces, cycles and stairs as they arrive, and sets lone spikes
+// aside.
 //
-// Unless a cycle takes their place, only the last three pieces are revised. It takes more evidence
-// to change a piece than to keep it. So the fit doesn't flicker between two descriptions that are
-// about as good.
+// Unless a pattern takes their place, only the last three pieces are revised. It takes more
+// evidence to change a piece than to keep it. So the fit doesn't flicker between two descriptions
+// that are about as good.
 import ./cycle { Cycle }
 import ./line { Cut, Line }
 import ./scale { Scale }
+import ./stairs { Stairs }
 import ./steady
 
 // Nothing is said about fewer values than this, and no run of fewer is called level.
@@ -32,7 +34,10 @@ const patience = 5 * fewest_values
 
 // A piece is `unclear` while it's too short to tell, and `aimless` if it isn't steady and has no
 // other shape.
-pub type Shape = unclear | level | aimless | rise | fall | cycle(Cycle)
+pub type Shape = unclear | level | aimless | rise | fall | cycle(Cycle) | stairs(Stairs)
+
+// A pattern repeats, and isn't judged as a line.
+fn Shape.is_pattern(self) -> Bool { self is :cycle(_) | :stairs(_) }
 
 // A piece lasts until the next one begins. `mean`, `change` and `by` are from when it was last
 // shaped. `is_dwarfed` says that its step is too small to see, and counts only because it lasts.
@@ -62,8 +67,9 @@ pub type Fit {
   graph_from: Size = 0,  // the values before this have no say in the scale
   next_full_review: Size = 0,
   next_drift_review: Size = 0,
-  searched_at: Size = 0,     // how many values there were at the last search for a cycle
-  last_cycle: Size? = none,  // a position in `pieces`
+  searched_at: Size = 0,       // how many values there were at the last search for a cycle
+  last_cycle: Size? = none,    // a position in `pieces`
+  last_pattern: Size? = none,  // the same, for a cycle or stairs
 }
 
 pub fn Fit.new() -> Fit { Fit {} }
@@ -101,6 +107,7 @@ pub fn Fit.add(edit self, value: F64, resolution: F64, is_latest: Bool) {
     for each in early { @append(each) }
   }
 
+  if not @may_be_in_spike() { @follow_stairs() }
   is_due =
     is_latest or @values.size % backlog_stride == 0 or @values_of(@last()).size == widest_spike + 1
   if is_due and @values.size >= fewest_values and not @may_be_in_spike() {
@@ -115,7 +122,7 @@ pub fn Fit.add(edit self, value: F64, resolution: F64, is_latest: Bool) {
 fn Fit.rescale(edit self, resolution: F64) -> Scale {
   by = Scale.of(@values[min(@graph_from, @values.size - fewest_values)..], resolution)
   (piece, values) = (@pieces[@last()], @values_of(@last()))
-  may_be_hidden = piece.shape is not :cycle(_) and values.size >= fewest_values and @is_faint(by)
+  may_be_hidden = not piece.shape.is_pattern() and values.size >= fewest_values and @is_faint(by)
   if not may_be_hidden or steady.find_end(values, by) is none { return by }
 
   // A few small counts often come in clumps by chance.
@@ -136,10 +143,8 @@ fn Fit.append(edit self, value: F64) {
     }
   }
 
-  if @last_scale is some(by) {
-    // A swing that has drifted far is a small part of its graph.
-    least = if @drifting_cycle() is some(swing) { min(by.jump, swing.height()) } else { by.jump }
-    is_seen = @is_new_jump(value, least)
+  if @last_scale is some(by) and not @is_next_stair(value) {
+    is_seen = @is_new_jump(value, @least_seen_jump(by))
     if is_seen or @is_dwarfed_jump(value, by) {
       // In a backlog, the last few values before it haven't been reviewed.
       if @pieces[@last()].shape is :level { _ = @split_at_calm(by) }
@@ -153,8 +158,18 @@ fn Fit.append(edit self, value: F64) {
   @reading_count += 1
 }
 
-fn Fit.drifting_cycle(self) -> Cycle? {
-  if @pieces[@last()].shape is :cycle(swing) and swing.slope() != 0.0 { swing } else { none }
+fn Fit.is_next_stair(self, value: F64) -> Bool {
+  @pieces[@last()].shape is :stairs(flight) and flight.expects(@values, value)
+}
+
+// A swing that has drifted far is a small part of its graph. And a small jump among stairs may be
+// the first part of a step.
+fn Fit.least_seen_jump(self, by: Scale) -> F64 {
+  match @pieces[@last()].shape {
+    :cycle(swing) if swing.slope() != 0.0 => min(by.jump, swing.height())
+    :stairs(flight) => max(by.jump, 0.75 * flight.height.abs())
+    else => by.jump
+  }
 }
 
 // Returns whether the last step is so recent that the values may yet come back.
@@ -182,7 +197,11 @@ fn Fit.is_new_jump(self, value: F64, least: F64) -> Bool {
 // it doubles or halves the value, give or take the noise, or if it ends a steady stretch or is
 // unlike any move of a swing that climbs or falls.
 fn Fit.is_dwarfed_jump(self, value: F64, by: Scale) -> Bool {
-  if @drifting_cycle() is some(swing) { return swing.is_jolted_by(@values_of(@last()), value) }
+  shape = @pieces[@last()].shape
+  if shape is :cycle(swing) and swing.slope() != 0.0 {
+    return swing.is_jolted_by(@values_of(@last()), value)
+  }
+
   if not @is_new_jump(value, by.leap) { return false }
   before = @values[@values.size - 1]
   is_twofold = (value - before).abs() + by.leap / 2.0 >= min(value.abs(), before.abs())
@@ -191,7 +210,7 @@ fn Fit.is_dwarfed_jump(self, value: F64, by: Scale) -> Bool {
   lately = @values.last_items(@values_of(@last()).size.clamp(widest_spike + 1, fewest_values))
   is_new =
     lately.all(each => (value - each).abs() > by.leap / 2.0 and not by.is_slight(each, value))
-  is_new and (is_twofold or @pieces[@last()].shape is :level)
+  is_new and (is_twofold or shape is :level | :stairs(_))
 }
 
 // A dwarfed step is forgotten unless the next values stay near where it landed.
@@ -200,7 +219,7 @@ fn Fit.test_dwarfed_step(edit self, value: F64) {
   height = @values[first] - @values[first - 1]
   if (value - @values[first]).abs() <= height.abs() / 2.0 { return }
   _ = @pieces.pop()
-  if @pieces[@last()].shape is not :cycle(_) { @pieces.push(Piece { first }) }
+  if not @pieces[@last()].shape.is_pattern() { @pieces.push(Piece { first }) }
 }
 
 // If `value` is most of the way back to where the last step began, that step was a spike.
@@ -220,14 +239,55 @@ fn Fit.remove_spike_before(edit self, value: F64) {
 
 fn Fit.review(edit self, by: Scale) {
   if @pieces[@last()].shape is :cycle(swing) { return @review_cycle(swing, by) }
+  if @pieces[@last()].shape is :stairs(_) { return }
   if not @search_for_cycle(by) { @review_lines(by) }
+}
+
+// Even in a backlog, stairs are followed or looked for at every value.
+fn Fit.follow_stairs(edit self) {
+  by = @last_scale else return
+  match @pieces[@last()].shape {
+    :cycle(_) => {}
+    :stairs(was) => {
+      var flight = was
+      found = flight.follow(@values)
+      @pieces[@last()].shape = :stairs(flight)
+      end = found else return
+      @begin_lines(
+        Piece { first: end.at, begins_with_step: end.is_step, is_dwarfed: end.is_step },
+        by,
+      )
+    }
+    else => if stairs.find(@values, @after(@last_pattern), by) is some((flight, start)) {
+      @begin_stairs(flight, start)
+    }
+  }
+}
+
+// Replaces everything from `start` on by stairs.
+fn Fit.begin_stairs(edit self, flight: Stairs, start: Size) {
+  var begins_with_step = false
+  while @pieces.last() is some(last) and last.first >= start {
+    begins_with_step = last.first == start and last.begins_with_step
+    _ = @pieces.pop()
+  }
+
+  @pieces.push(Piece { first: start, shape: :stairs(flight), begins_with_step })
+  @last_pattern = @last()
+}
+
+// Starts a piece where a pattern ended, and finds any turns in the values since.
+fn Fit.begin_lines(edit self, piece: Piece, by: Scale) {
+  @pieces.push(piece)
+  @next_full_review = 0
+  while @split_last(@pieces[@last()].first, by) {}
 }
 
 // Tries longer and longer runs of the latest values, and the long ones less often.
 fn Fit.search_for_cycle(edit self, by: Scale) -> Bool {
   count = @values.size
   previous = replace(edit @searched_at, count)
-  room = count - @after_last_cycle()
+  room = count - @after(@last_cycle)
   var length = shortest_search
   while room >= shortest_search and length * 2 / 3 < room {
     stride = length / 16
@@ -244,15 +304,16 @@ fn Fit.search_for_cycle(edit self, by: Scale) -> Bool {
   false
 }
 
-fn Fit.after_last_cycle(self) -> Size {
-  if @last_cycle is some(piece) { @end_of(piece) } else { 0 }
+// Returns where the values after a piece begin, if there is one.
+fn Fit.after(self, piece: Size?) -> Size {
+  if piece is some(index) { @end_of(index) } else { 0 }
 }
 
 // Adds a piece that's a cycle. That was found from `start` on, which may not be where the piece
 // begins.
 fn Fit.push_cycle(edit self, piece: Piece, swing: Cycle, start: Size) {
   @pieces.push(Piece { ..piece, shape: :cycle(swing.from(piece.first - start)) })
-  @last_cycle = @last()
+  (@last_cycle, @last_pattern) = (@last(), @last())
   (@next_full_review, @next_drift_review) = (0, 0)
 }
 
@@ -260,7 +321,7 @@ fn Fit.push_cycle(edit self, piece: Piece, swing: Cycle, start: Size) {
 fn Fit.begin_cycle(edit self, swing: Cycle, start: Size) {
   // A piece that begins just before the cycle is the first part of its first swing, unless it's far
   // from the band.
-  earliest = max(start - swing.whole_length() / 2, @after_last_cycle())
+  earliest = max(start - swing.whole_length() / 2, @after(@last_cycle))
   var piece = Piece { first: start }
   while @pieces.last() is some(last) and last.first >= earliest {
     if last.first <= start {
@@ -290,9 +351,7 @@ fn Fit.review_cycle(edit self, swing: Cycle, by: Scale) {
     return @push_cycle(Piece { first: max(joint, first + 1) }, next, from + start)
   }
 
-  @pieces.push(Piece { first: end })
-  @next_full_review = 0
-  while @split_last(@pieces[@last()].first, by) {}
+  @begin_lines(Piece { first: end }, by)
 }
 
 // Follows the middle of a cycle that's going on, and starts another where that turns.
@@ -407,11 +466,11 @@ fn Fit.split_last(edit self, from: Size, by: Scale) -> Bool {
   true
 }
 
-// A joint is free to move while the piece after it is short, unless it's where a cycle ended.
+// A joint is free to move while the piece after it is short, unless it's where a pattern ended.
 fn Fit.has_free_joint(self, piece: Size) -> Bool {
   piece > 0
     and @values_of(piece).size <= settling_values
-    and @pieces[piece - 1].shape is not :cycle(_)
+    and not @pieces[piece - 1].shape.is_pattern()
 }
 
 // Returns where the values begin that have a say in where a piece starts.

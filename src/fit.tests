@@ -14,6 +14,7 @@ fn Fit.outline(self) -> Text {
     match piece.shape {
       :unclear => {}
       :cycle(swing) => names.push("cycle/{swing.whole_length()}")
+      :stairs(flight) => names.push("stairs/{flight.spacing.round()}")
       :level => names.push("level")
       :aimless => names.push("aimless")
       :rise => names.push("rise")

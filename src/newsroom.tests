@@ -660,3 +660,47 @@ test "even steps are told once, and again only when they change" (
   expect status.contains("has been {other_way} in steps") == (change is :turns)
   expect listener.said_backward(values) == []
 }
+
+test "a small jump off the beat is a step, and a spike leaves the stairs as they were" {
+  var listener = Listener.new(), values = disk(120)
+  values[85] += 400.0
+  for at in 115..120 { values[at] -= 40.0 }
+  _ = listener.feed(values, each(true, false))
+  expect listener.story().map(told => "{told.kind} {told.first}-{told.last}")
+    == ["stairs_up 0-114", "spike 85-85", "step_down 114-115"]
+}
+
+test "a plateau before stairs stays one, and a slope after them isn't more of them" {
+  values = List.filled(50, 1000.0) + disk(80) + through([(0, 1350.0), (60, 1650.0)])
+  var listener = after(values, each(true, false))
+  expect listener.story().map(told => told.kind) is [:level, :stairs_up, .., :rise]
+}
+
+test "a step that's caught halfway is one of the stairs" {
+  var listener = Listener.new(), values = disk(200)
+  values[each(30, 120)] -= each(10.0, 25.0, 40.0)
+  expect listener.news_after(values, 56, each(true, false)) == []
+  expect listener.story() is [only] and only.kind is :stairs_up
+}
+
+test "uneven steps are told one by one" {
+  var values = List<F64>()
+  for (rows, level) in [
+    (12, 0.0),
+    (30, 50.0),
+    (10, 60.0),
+    (25, 160.0),
+    (40, 200.0),
+    (9, 320.0),
+    (30, 350.0),
+  ] {
+    values.grow_by(rows, level)
+  }
+
+  expect not after(values, each(true, false)).has_heard("in steps")
+}
+
+test "stairs that slip back once haven't been swinging" {
+  values = List.filled_by(1000, at => F64(1000 + 50 * (at / 98))) + List.filled(40, 1450.0)
+  expect not after(values, each(true, false)).has_heard("swing")
+}

@@ -103,12 +103,15 @@ pub fn Scale.of(values: [F64], resolution: F64) -> Scale {
   Scale { resolution, noise, speck, visible, jump, leap: leap_after(recent, unusual, resolution) }
 }
 
+pub fn Scale.is_rounding(self, one: F64, other: F64) -> Bool {
+  (one - other).abs() <= 1.5 * rounding_at(max(one.abs(), other.abs()), @resolution)
+}
+
 // Returns whether two values are too close to matter, even without noise. Being too close to see
 // isn't enough, since one large change can flatten all the rest of a graph.
 pub fn Scale.is_slight(self, one: F64, other: F64) -> Bool {
   magnitude = max(one.abs(), other.abs())
-  (one - other).abs()
-    <= max(1.5 * rounding_at(magnitude, @resolution), min(@speck, magnitude / 50.0))
+  @is_rounding(one, other) or (one - other).abs() <= min(@speck, magnitude / 50.0)
 }
 
 // Returns how much squared error a feature has to explain, before it's believed not to be chance.

@@ -84,6 +84,15 @@ fn kind_of(shape: Shape) -> Kind? {
     :cycle(swing) if swing.slope() > 0.0 => :climbing_cycle
     :cycle(swing) if swing.slope() < 0.0 => :falling_cycle
     :cycle(_) => :cycle
+    :stairs(flight) => if flight.height > 0.0 { :stairs_up } else { :stairs_down }
+  }
+}
+
+fn period_of(shape: Shape) -> F64 {
+  match shape {
+    :cycle(swing) => swing.length()
+    :stairs(flight) => flight.spacing
+    else => 0.0
   }
 }
 
@@ -158,8 +167,7 @@ fn events_of(fitted: Fit) -> List<Event> {
       if fitted.may_reach_back(index, corner) { first = readings[corner] }
     }
 
-    period = if piece.shape is :cycle(swing) { swing.length() } else { 0.0 }
-    events.push(Event { kind, first, last, period })
+    events.push(Event { kind, first, last, period: period_of(piece.shape) })
     opener = piece
   }
 

@@ -52,8 +52,9 @@ fn Wording.extremes(self, of: Event) -> Extremes {
 
 // The values that a trend covered, as in "between 3 and 5" or "from 9 to 2".
 fn Wording.span(self, of: Event) -> Text {
-  if of.kind is :rise | :fall
-      and @column.largest_move(@tale.readings_in(of), is_up: of.kind is :rise) is some(move) {
+  is_up = of.kind is :rise | :stairs_up
+  if (is_up or of.kind is :fall | :stairs_down)
+      and @column.largest_move(@tale.readings_in(of), is_up) is some(move) {
     return "from {@value(move.from)} to {@value(move.to)}"
   }
 
@@ -72,12 +73,21 @@ table past_tense(kind: Kind) -> Str {
   :rise                                       => "climbed"
   :fall                                       => "fell"
   :cycle or :climbing_cycle or :falling_cycle => "swung"
+  :stairs_up                                  => "climbed in steps"
+  :stairs_down                                => "fell in steps"
   :step_up                                    => "stepped up"
   :step_down                                  => "stepped down"
   :spike                                      => "had a lone spike"
   :dip                                        => "had a lone dip"
   :spike_run                                  => "spiked regularly"
   :spike_run_end                              => "stopped spiking"
+}
+
+// What a pattern repeats.
+table repeat_noun(kind: Kind) -> Str? {
+  :cycle or :climbing_cycle or :falling_cycle => "swing"
+  :stairs_up or :stairs_down                  => "step"
+  else                                        => none
 }
 
 // Returns the rise or fall that this trend is just now leveling off from, if there is one.
@@ -106,7 +116,8 @@ pub fn Wording.sentence(self, of: Event) -> Text {
       "{@name()} {when}, {@period(of)} apart, peaking {@span(of)}."
     }
     :spike_run_end => "{@name()} {did}. The last spike was {@reading(of.last)}."
-    :level | :aimless | :rise | :fall | :cycle | :climbing_cycle | :falling_cycle => {
+    :level | :aimless | :rise | :fall | :cycle | :climbing_cycle | :falling_cycle | :stairs_up
+        | :stairs_down => {
       has_stopped = not of.kind.is_cycle() and @tale.follows_cycle(@slope_leading_to(of) else of)
       clause = if @tale.is_ongoing(of) { @present(of) } else { @past(of) }
       "{@name()} {if has_stopped { "stopped swinging, and " } else { "" }}{clause}{@drift(of)}."
@@ -134,7 +145,7 @@ fn Wording.drift(self, of: Event) -> Str {
 }
 
 fn Wording.past(self, of: Event) -> Text {
-  pace = if of.kind.is_cycle() { ", {@period(of)} to a swing," } else { "" }
+  pace = if repeat_noun(of.kind) is some(noun) { ", {@period(of)} to a {noun}," } else { "" }
   "{past_tense(of.kind)} {@span(of)}{pace} for {@length(of)}, until {@time(of.last)}"
 }
 
@@ -150,6 +161,8 @@ fn Wording.present(self, of: Event) -> Text {
     :fall => "has been falling {since}, {@span(of)}"
     :cycle | :climbing_cycle | :falling_cycle =>
       "has been swinging {@span(of)} {since}, {@period(of)} to a swing"
+    :stairs_up => "has been climbing in steps {since}, {@span(of)}, {@period(of)} to a step"
+    :stairs_down => "has been falling in steps {since}, {@span(of)}, {@period(of)} to a step"
     else => "has been steady {@span(of)} {since}"
   }
 }
@@ -205,9 +218,9 @@ pub fn Wording.details(self, of: Event) -> List<Text> {
     lines.push("That leaves out {spikes.with_noun("spike", "spikes")}.")
   }
 
-  if of.kind.is_cycle() {
+  if repeat_noun(of.kind) is some(noun) {
     lines.push(
-      "It's about {(F64(of.count()) / of.period).to_fixed(0)} swings, of {@period(of)} each."
+      "It's about {(F64(of.count()) / of.period).to_fixed(0)} {noun}s, of {@period(of)} each."
     )
   }
 
