@@ -5,7 +5,7 @@
 // last. The band moves with the swing's middle, if that climbs or falls.
 import ./drift { Course, Middles }
 import ./line { Line }
-import ./scale { highest, lowest }
+import ./scale { Scale, highest, lowest }
 
 // A longer run of values is averaged down to this many points, which also smooths out its noise.
 const most_points = 128
@@ -13,13 +13,17 @@ const most_points = 128
 // About three swings.
 const fewest_flips = 6
 
+// Sharp steps are found by their fifth, and followed more closely than a cycle could be.
+const fewest_slow_steps = 6
+
 // A turn in the middle is looked for in this many of the latest swings, and then in all of them.
 const recent_swings = 16
 
 // `grain` is how many values make a point, and `period` and `longest_half` are in points. `low` and
 // `high` are offsets from `middle`, whose positions count values from the start of the cycle. So
 // the values that a method is given have to begin there. `noise` is a point's deviation, and
-// `steepest` is the largest move from one point to the next.
+// `steepest` is the largest move from one point to the next. One that `only_pauses` never
+// goes back, and is told as steps.
 pub type Cycle {
   grain: Size,
   period: F64,
@@ -29,6 +33,7 @@ pub type Cycle {
   noise: F64,
   steepest: F64,
   middle: Course = Course {},
+  pub readonly only_pauses: Bool = false,
 }
 
 // How far the middle moves from one value to the next.
@@ -78,10 +83,10 @@ pub fn Cycle.is_left_by(self, values: [F64], value: F64) -> Bool {
 pub fn Cycle.is_jolted_by(self, values: [F64], value: F64) -> Bool {
   lately = values.last_items(3)
   (rise, fall) = (value - highest(lately), lowest(lately) - value)
-  third = @height() / 3.0
-  if max(rise, fall) <= 2.0 * third { return false }
+  if max(rise, fall) <= @height() * 2.0 / 3.0 { return false }
   moves = gains(values.last_items(2 * @whole_length()), 1)
-  rise > highest(moves) + third or -fall < lowest(moves) - third
+  margin = max(@height() / 3.0, 7.0 * @noise * F64(@grain).sqrt())
+  rise > highest(moves) + margin or -fall < lowest(moves) - margin
 }
 
 // Returns the means of runs of `grain` values. Any that are left over are at the start.
@@ -146,7 +151,7 @@ fn period_of(flips: [Size]) -> F64 {
 fn tilt_of(points: [F64], least_height: F64) -> Course? {
   third = points.size / 3
   change = mean(points.last_items(third)) - mean(points[..third])
-  if change.abs() < least_height { return none }
+  if change.abs() < 2.0 * least_height { return none }
   rough = Course { slope: change / F64(points.size - third) }
   flips = try even_flips(rough.offsets(points), least_height)
   lag = whole(period_of(flips))
@@ -155,19 +160,25 @@ fn tilt_of(points: [F64], least_height: F64) -> Course? {
 
 // Looks for a cycle in the last `count` values that runs to their end, and returns it with its
 // first position.
-pub fn find(values: [F64], count: Size, least_height: F64) -> (Cycle, Size)? {
+pub fn find(values: [F64], count: Size, by: Scale) -> (Cycle, Size)? {
   grain = count.ceil_div(most_points)
   points = points_of(values.last_items(count), grain)
-
-  // On a steep slope, swings that are plain to see can be a small part of the graph's height.
-  if tilt_of(points, least_height / 2.0) is some(tilt)
-      and find_level(tilt.offsets(points), grain, least_height / 2.0) is some((cycle, run)) {
-    found = cycle.place(values, run, tilt)
-    if found.0.slope() != 0.0 and found.0.goes_back(points) { return found }
-  }
-
-  (cycle, run) = try find_level(points, grain, least_height)
+  if find_sloping(values, points, grain, by) is some(found) { return found }
+  (cycle, run) = try find_level(points, grain, by.speck)
   cycle.place(values, run, Course {})
+}
+
+fn find_sloping(values: [F64], points: [F64], grain: Size, by: Scale) -> (Cycle, Size)? {
+  // On a steep slope, swings that are plain to see can be a small part of the graph's height.
+  least_height = by.speck / 4.0
+  tilt = try tilt_of(points, least_height)
+  (level, run) = try find_level(tilt.offsets(points), grain, least_height)
+  (cycle, start) = level.place(values, run, tilt)
+  if cycle.slope() == 0.0 or by.is_rounding(points[0], points[0] + cycle.height()) { return none }
+  if cycle.goes_back(points) { return (cycle, start) }
+  is_stepping =
+    values.size - start > fewest_slow_steps * cycle.whole_length() and cycle.pauses(points)
+  if is_stepping { (Cycle { ..cycle, only_pauses: true }, start) } else { none }
 }
 
 // Looks for a cycle with a level band, and returns it with how many of the last points show it.
@@ -244,6 +255,15 @@ fn Cycle.goes_back(self, points: [F64]) -> Bool {
   })
 }
 
+// Returns whether the points have all but stood still for a quarter of the last swing. With much
+// noise, that's no more than a climb.
+fn Cycle.pauses(self, points: [F64]) -> Bool {
+  if @height() < 14.0 * @noise { return false }
+  quarter = whole(@period).ceil_div(4)
+  usual = @slope() * F64(quarter * @grain)
+  gains(points.last_items(whole(@period) + quarter), quarter).any(gain => gain / usual < 0.25)
+}
+
 // The least change in the middle that counts. A sharp edge that falls between two points moves the
 // mean of a swing by up to its share of it.
 fn Cycle.least_drift(self) -> F64 {
@@ -266,7 +286,11 @@ pub fn Cycle.find_turn(self, values: [F64]) -> (Size, Cycle)? {
   if not @swings_on(values) { return none }
   for run in [values.last_items(recent_swings * @whole_length()), values] {
     if @middles(run).find_turn(@slope()) is some((turn, course)) {
-      return (values.size - run.size + turn, Cycle { ..self, middle: course.from(turn) })
+      only_pauses = @only_pauses and course.slope * @slope() > 0.0
+      return (
+        values.size - run.size + turn,
+        Cycle { ..self, middle: course.from(turn), only_pauses },
+      )
     }
 
     if run.size == values.size { break }

@@ -291,9 +291,12 @@ fn Fit.search_for_cycle(edit self, by: Scale) -> Bool {
   var length = shortest_search
   while room >= shortest_search and length * 2 / 3 < room {
     stride = length / 16
-    if count / stride != previous / stride {
-      if cycle.find(@values.last_items(room), min(length, room), by.speck) is some((swing, start)) {
-        @begin_cycle(swing, count - room + start)
+    if count / stride != previous / stride
+        and cycle.find(@values.last_items(room), min(length, room), by) is some((swing, start)) {
+      // Stairs may turn out to be part of a swing, but other steps mustn't hide where they ended.
+      first = count - room + start
+      if not swing.only_pauses or first >= @after(@last_pattern) {
+        @begin_cycle(swing, first)
         return true
       }
     }
@@ -345,7 +348,7 @@ fn Fit.review_cycle(edit self, swing: Cycle, by: Scale) {
 
   // A cycle that has shifted, shrunk or changed its pace runs straight on into another.
   from = max(min(end, @values.size - 7 * length / 2), first)
-  if cycle.find(@values[from..], @values.size - from, by.speck) is some((next, start)) {
+  if cycle.find(@values[from..], @values.size - from, by) is some((next, start)) {
     latest = @values.size - 2 * next.whole_length()
     joint = min(max(end, from + start), latest)
     return @push_cycle(Piece { first: max(joint, first + 1) }, next, from + start)

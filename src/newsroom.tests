@@ -704,3 +704,28 @@ test "stairs that slip back once haven't been swinging" {
   values = List.filled_by(1000, at => F64(1000 + 50 * (at / 98))) + List.filled(40, 1450.0)
   expect not after(values, each(true, false)).has_heard("swing")
 }
+
+test "a job that takes a while fills the disk in steps too" {
+  (period, share) = (each(16, 45), each(0.2, 0.5))
+  values = List.filled_by(15 * period, at => {
+    1000.0 + 50.0 * (F64(at / period) + min(F64(at % period) / F64(period) / share, 1.0))
+  })
+
+  var listener = Listener.new(), is_live = each(true, false)
+  expect listener.news_after(noisy(values, 0.5, 0), 7 * period, is_live) == []
+  expect listener.ask(:summary)[0].starts_with("v has been climbing in steps since 09:0")
+  news = listener.feed(List.filled(3 * period, 1750.0), is_live)
+  expect news.last()?.starts_with("v has been steady") == true
+}
+
+test "a slow climb in whole numbers isn't a climb in steps" {
+  rate = each(0.05, 0.1, 0.4)
+  expect not after(List.filled_by(400, at => (100.0 + rate * F64(at)).round()), each(true, false))
+    .has_heard("in steps")
+}
+
+test "an extra step isn't hidden once the stairs go on" {
+  values = disk(135) + disk(245)[135..].map(value => value + 50.0)
+  var listener = after(values, each(true, false))
+  expect listener.story().map(told => told.kind) == [:stairs_up, :step_up, :stairs_up]
+}

@@ -81,6 +81,11 @@ fn kind_of(shape: Shape) -> Kind? {
     :aimless => :aimless
     :rise => :rise
     :fall => :fall
+    :cycle(swing) if swing.only_pauses => if swing.slope() > 0.0 {
+      :stairs_up
+    } else {
+      :stairs_down
+    }
     :cycle(swing) if swing.slope() > 0.0 => :climbing_cycle
     :cycle(swing) if swing.slope() < 0.0 => :falling_cycle
     :cycle(_) => :cycle
