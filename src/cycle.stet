@@ -347,7 +347,7 @@ pub fn Cycle.find_end(self, values: [F64]) -> Size? {
 
   var end = last_flip
   if @has_changed_pace(flips) {
-    end = flips[flips.size - 7]
+    end = flips[flips.size - 8]
   } else {
     has_stalled = F64(points.size - 1 - last_flip) > longest_wait
     if not has_stalled and not @is_far_from(points[points.size - 1]) { return none }
@@ -363,8 +363,9 @@ pub fn Cycle.find_end(self, values: [F64]) -> Size? {
   max(values.size - (points.size - end) * @grain, 1)
 }
 
-// One stray reading can upset four swings in a row, so this asks for five.
+// One stray reading can upset four swings in a row, and the first few at a new pace still have
+// flips of the old. So this asks for six, which is enough to find the next cycle in.
 fn Cycle.has_changed_pace(self, flips: [Size]) -> Bool {
-  flips.size >= 7
-    and every at in flips.size - 5..flips.size { not is_near(swing(flips, at), @period) }
+  flips.size >= 8
+    and every at in flips.size - 6..flips.size { not is_near(swing(flips, at), @period) }
 }

@@ -729,3 +729,12 @@ test "an extra step isn't hidden once the stairs go on" {
   var listener = after(values, each(true, false))
   expect listener.story().map(told => told.kind) == [:stairs_up, :step_up, :stairs_up]
 }
+
+test "a swing that slows down is told again, and hasn't stopped" {
+  (drift, deviation) = (each(0.0, 0.25), each(0.0, 2.0))
+  slower = drifting(400, 30.0, 30.0, drift)
+  values = noisy(drifting(200, 20.0, 30.0, drift) + slower[200..], deviation, each(0..5))
+  var listener = Listener.new()
+  expect listener.news_after(values, 121, is_live: true) is [only]
+    and only.starts_with("v has been swinging")
+}
