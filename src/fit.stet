@@ -272,8 +272,17 @@ fn Fit.begin_stairs(edit self, flight: Stairs, start: Size) {
     _ = @pieces.pop()
   }
 
-  @pieces.push(Piece { first: start, shape: :stairs(flight), begins_with_step })
+  @push_pattern(Piece { first: start, shape: :stairs(flight), begins_with_step })
+}
+
+fn Fit.push_pattern(edit self, piece: Piece) {
+  @pieces.push(piece)
   @last_pattern = @last()
+
+  // What it leaves of a slope may not go that way.
+  if @last() > 0 and @pieces[@last() - 1].shape is :rise | :fall {
+    @reshape(@last() - 1, @pieces[@last() - 1].by, is_over: true)
+  }
 }
 
 // Starts a piece where a pattern ended, and finds any turns in the values since.
@@ -315,8 +324,8 @@ fn Fit.after(self, piece: Size?) -> Size {
 // Adds a piece that's a cycle. That was found from `start` on, which may not be where the piece
 // begins.
 fn Fit.push_cycle(edit self, piece: Piece, swing: Cycle, start: Size) {
-  @pieces.push(Piece { ..piece, shape: :cycle(swing.from(piece.first - start)) })
-  (@last_cycle, @last_pattern) = (@last(), @last())
+  @push_pattern(Piece { ..piece, shape: :cycle(swing.from(piece.first - start)) })
+  @last_cycle = @last()
   (@next_full_review, @next_drift_review) = (0, 0)
 }
 

@@ -738,3 +738,9 @@ test "a swing that slows down is told again, and hasn't stopped" {
   expect listener.news_after(values, 121, is_live: true) is [only]
     and only.starts_with("v has been swinging")
 }
+
+test "what stairs leave of a rise isn't a rise if it's flat" {
+  teeth = [0, 4, 9, 13, 18, 2, 6, 11, 15, 20, 4, 8, 13, 17, 22, 6].map(value => F64(value))
+  var listener = after(teeth + List.filled_by(53, at => F64(4 + 30 * (at / 7))), is_live: false)
+  expect listener.has_heard("in steps") and not listener.has_heard("climbed at 4")
+}
