@@ -202,7 +202,14 @@ fn Fit.is_dwarfed_jump(self, value: F64, by: Scale) -> Bool {
     return swing.is_jolted_by(@values_of(@last()), value)
   }
 
-  if not @is_new_jump(value, by.leap) { return false }
+  // A few calm values can make noise look like a leap, which would have stairs told all over again.
+  floor = if shape is :stairs(flight) {
+    min(8.0 * by.noise, flight.height.abs() / 4.0)
+  } else {
+    0.0
+  }
+
+  if not @is_new_jump(value, max(by.leap, floor)) { return false }
   before = @values[@values.size - 1]
   is_twofold = (value - before).abs() + by.leap / 2.0 >= min(value.abs(), before.abs())
 

@@ -744,3 +744,10 @@ test "what stairs leave of a rise isn't a rise if it's flat" {
   var listener = after(teeth + List.filled_by(53, at => F64(4 + 30 * (at / 7))), is_live: false)
   expect listener.has_heard("in steps") and not listener.has_heard("climbed at 4")
 }
+
+test "noise that's calm for a moment doesn't end stairs" {
+  values = noisy(List.filled_by(2750, at => F64(1000 + 50 * (at / 400))), 2.0, 0)
+  var listener = Listener.new()
+  _ = listener.feed(values + List.filled(8, 1303.0) + List.filled(3, 1297.0), is_live: true)
+  expect listener.story() is [only] and only.kind is :stairs_up
+}
