@@ -17,15 +17,16 @@ What's said:
 - Readings are fitted as if they were evenly spaced. Their times are used only in the wording.
 - No trend is described before there are eight readings.
 - It takes more to be called steady than to stay so: a score of a half, where README.md's rule asks for a sixth. Straight after another steady stretch, with no step between, it also takes 40 readings.
-- A steady stretch ends where it stops meeting that rule, or where three of eight readings miss its band by more than the band's width. That isn't announced until there's something to say of what follows, which may take 40 readings or more if the movement is slight. Until then s says that it's too early to tell.
+- A steady stretch ends where it stops meeting that rule, or where three of eight readings miss its band by more than the band's width. That isn't announced until there's something to say of what follows, which may take 40 readings or more if the movement is slight. Until then s says that it's too early to tell. After a swing, it takes about 32 at most.
 - A stretch that isn't steady is a rise or a fall, however slight, if a straight line accounts for most of it.
 - A jump is called a step at once, and corrected to a spike if it's over within two readings. Soon after a spike, a jump has to last three readings before it's told.
 - A jump that stands far out of the noise, and at least doubles or halves the value, is a step however large the changes before it were. So is a smaller one that ends a steady stretch, unless it belongs to steps that are being told as one trend. If those changes dwarf it, it's told once it has lasted three readings, and not at all if it doesn't last. It takes about six calm readings after a steep or ragged change to know the noise, and a regular swing has to be seen to have stopped. A jump that comes sooner may be told late, or as a rise or a fall.
 - A swing is called regular after about three repeats, and spikes after four. Regular spikes are then told only if they stop, or one is off the beat or of another size.
 - "From A to B" in a rise or a fall is its largest move that way. That's from its low to its high, or the reverse, unless those came in the other order. d gives the low and the high.
 - A swing that climbs or falls faster or slower than it did is the same trend. One that levels is "no longer climbing" or "no longer falling".
-- A swing whose middle shifts hasn't stopped. It's told again about four swings later.
-- In a swing that climbs or falls, a jump is a step if it lands half the swing's height outside its band. So is a lasting one of two thirds of that height, if the swing makes no move like it.
+- A swing whose middle shifts hasn't stopped. It's told again about two swings later, or four if the shift is slight. One that leaves its band at another pace, or at twice its usual speed, is told as rises and falls until it's recognized again.
+- A swing that only grows or shrinks isn't news while it still reaches the top and bottom quarters of its band, and stays within half its height of that band.
+- In a swing, a jump is a step if it lands half the swing's height outside its band. So is a lasting one that the swing makes no move like, if it's as large as that height, or two thirds of it in a swing that climbs or falls. One or two readings that stand out by a third of the height are a lone spike, unless the swing's own peaks are as sharp.
 - Steps that are told as one trend take in the flat readings before the first, unless those are a long plateau. If they stop, they end at the last. After a jump that doesn't belong to a pattern, the pattern has to be recognized again.
 - A trend's high and low leave out spikes, and a whole column's include them.
 - The ends of a trend may move by up to eight readings without a correction. Its high and low are as of when they were said.

@@ -3,11 +3,11 @@
 // The values *flip* each time that they cross from the bottom quarter of their band to the top
 // quarter, or back. A cycle is a run of evenly spaced flips, in which each swing looks like the
 // last. The band moves with the swing's middle, if that climbs or falls.
-part cycle_search
+part cycle_end, cycle_search
 
 import ./drift { Course, Middles }
 import ./line { Line }
-import ./scale { Scale, highest, lowest }
+import ./scale { Scale, highest, lowest, setback }
 
 // A turn in the middle is looked for in this many of the latest swings, and then in all of them.
 const recent_swings = 16
@@ -71,15 +71,57 @@ pub fn Cycle.is_left_by(self, values: [F64], value: F64) -> Bool {
   not gains(swing_ago, 1).any(earlier => (move - earlier).abs() <= @height() / 4.0)
 }
 
+// The farthest that noise could take one value from the next.
+fn Cycle.wildest_noise(self) -> F64 { 7.0 * @noise * F64(@grain).sqrt() }
+
 // Returns whether a jump to `value` goes far beyond any move of the last two swings. The way back
 // from a stray value or two doesn't, and nor does a swing that stops at its middle.
 pub fn Cycle.is_jolted_by(self, values: [F64], value: F64) -> Bool {
   lately = values.last_items(3)
   (rise, fall) = (value - highest(lately), lowest(lately) - value)
-  if max(rise, fall) <= @height() * 2.0 / 3.0 { return false }
+
+  // It takes more in a level swing, whose sharp edge may only have grown.
+  (least, growth) = if @slope() == 0.0 { (@height(), 2.0) } else { (@height() * 2.0 / 3.0, 1.0) }
+  if max(rise, fall) <= least { return false }
   moves = gains(values.last_items(2 * @whole_length()), 1)
-  margin = max(@height() / 3.0, 7.0 * @noise * F64(@grain).sqrt())
-  rise > highest(moves) + margin or -fall < lowest(moves) - margin
+  margin = max(@height() / 3.0, @wildest_noise())
+  rise > growth * highest(moves) + margin or -fall < growth * lowest(moves) - margin
+}
+
+// Returns how far all of `inner` are beyond the values on both sides of them.
+fn prominence(before: F64, inner: [F64], after: F64) -> F64 {
+  max(lowest(inner) - max(before, after), min(before, after) - highest(inner))
+}
+
+// Returns the greatest prominence of any one, two or three values.
+fn sharpest_peak(values: [F64]) -> F64 {
+  var sharpest = 0.0
+  for width in 1..=3 {
+    for at in 1..values.size - width {
+      sharpest =
+        max(sharpest, prominence(values[at - 1], values[at..at + width], values[at + width]))
+    }
+  }
+
+  sharpest
+}
+
+// Returns whether the `width` values before `value` were a lone spike, which may be inside the
+// band. The swing's own peaks may be as narrow, so it has to stand out far more than they do.
+pub fn Cycle.has_spiked(self, values: [F64], width: Size, value: F64) -> Bool {
+  if values.size <= width + 1 { return false }
+  (before, spike) = (values[..values.size - width], values.last_items(width))
+  base = before[before.size - 1]
+  size = prominence(base, spike, value)
+  if size <= max(@height() / 3.0, @wildest_noise()) { return false }
+  is_alone = (value - base).abs() <= size / 3.0 and scale.range(before.last_items(4)) < size / 1.5
+  if not is_alone { return false }
+
+  // The swings overlap a little, so that no peak falls between them.
+  length = @whole_length()
+  [length, 2 * length].any(back => {
+    sharpest_peak(before.last_items(back + 5).first_items(length + 5)) < size / 2.0
+  })
 }
 
 // Returns the means of runs of `grain` values. Any that are left over are at the start.
@@ -161,57 +203,4 @@ pub fn Cycle.refitted(self, values: [F64]) -> Cycle {
   } else {
     self
   }
-}
-
-// Returns whether the latest values still go up and down about as far as the cycle's did, wherever
-// their middle has gone.
-fn Cycle.swings_on(self, values: [F64]) -> Bool {
-  lag = whole(@period)
-  points = points_of(values.last_items(2 * @whole_length()), @grain)
-  if points.size <= lag { return false }
-  latest = points.last_items(lag + lag / 4 + 1)
-  least = max(@height() / 3.0, min(6.0 * @noise, @height() / 2.0))
-  [@slope() * F64(@grain), mean(gains(latest, lag)) / F64(lag)].any(slope => {
-    offsets = Course { slope }.offsets(latest)
-    [true, false].all(is_up => least <= scale.setback(offsets, is_up) <= 2.0 * @height())
-  })
-}
-
-// Returns where the cycle stopped, if it has, or left its band.
-pub fn Cycle.find_end(self, values: [F64]) -> Size? {
-  latest = values.last_items(8 * @whole_length())
-  points = points_of(@middle.from(values.size - latest.size).offsets(latest), @grain)
-  longest_wait = F64(@longest_half) + 0.4 * @period + 1.0
-  var flips = flips_of(points, @low, @high)
-
-  // A band that drifts past values which have stopped makes one more flip.
-  if flips is [.., before, last] and F64(last - before) > longest_wait and not @swings_on(values) {
-    _ = flips.pop()
-  }
-
-  last_flip = flips.last() else 0
-
-  var end = last_flip
-  if @has_changed_pace(flips) {
-    end = flips[flips.size - 8]
-  } else {
-    has_stalled = F64(points.size - 1 - last_flip) > longest_wait
-    if not has_stalled and not @is_far_from(points[points.size - 1]) { return none }
-
-    // The flip itself may be a sharp edge that came a point early.
-    end = min(last_flip + 1, points.size - 1)
-    while end < points.size - 1 and end >= whole(@period) and @echoes(points, end) { end += 1 }
-
-    // If only its middle has moved, wait until there are enough swings to say where that's going.
-    if F64(points.size - end) < 4.5 * @period and @swings_on(values) { return none }
-  }
-
-  max(values.size - (points.size - end) * @grain, 1)
-}
-
-// One stray reading can upset four swings in a row, and the first few at a new pace still have
-// flips of the old. So this asks for six, which is enough to find the next cycle in.
-fn Cycle.has_changed_pace(self, flips: [Size]) -> Bool {
-  flips.size >= 8
-    and every at in flips.size - 6..flips.size { not is_near(swing(flips, at), @period) }
 }

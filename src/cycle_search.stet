@@ -144,7 +144,7 @@ fn Cycle.goes_back(self, points: [F64]) -> Bool {
   if (@slope() * @length()).abs() < @height() / 2.0 { return true }
   latest = points.last_items(3 * whole(@period))
   latest.chunks(latest.size.ceil_div(2)).all(half => {
-    scale.setback(half, is_up: @slope() > 0.0) > 5.0 * @noise + @height() / 10.0
+    setback(half, is_up: @slope() > 0.0) > 5.0 * @noise + @height() / 10.0
   })
 }
 

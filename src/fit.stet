@@ -42,12 +42,14 @@ fn Shape.is_pattern(self) -> Bool { self is :cycle(_) | :stairs(_) }
 // A piece lasts until the next one begins. `mean`, `change` and `by` are from when it was last
 // shaped. `is_dwarfed` says that its step is too small to see, and counts only because it lasts.
 // `is_new_rate` says that a cycle is the one before it, which now climbs or falls faster or slower.
+// `gave_way` says that a cycle ended while its values still went up and down.
 pub data Piece {
   first: Size,
   shape: Shape = :unclear,
   begins_with_step: Bool = false,
   is_dwarfed: Bool = false,
   is_new_rate: Bool = false,
+  gave_way: Bool = false,
   mean: F64 = 0.0,
   change: F64 = 0.0,
   by: Scale = Scale {},
@@ -113,6 +115,7 @@ pub fn Fit.add(edit self, value: F64, resolution: F64, is_latest: Bool) {
   if is_due and @values.size >= fewest_values and not @may_be_in_spike() {
     by = @rescale(resolution)
     @last_scale = by
+    if @values_of(@last()).size == widest_spike + 1 { @trim_cycle_before_step(by) }
     @review(by)
   }
 }
@@ -141,6 +144,8 @@ fn Fit.append(edit self, value: F64) {
     } else {
       @remove_spike_before(value)
     }
+  } else {
+    @remove_spike_from_swing(value)
   }
 
   if @last_scale is some(by) and not @is_next_stair(value) {
@@ -195,11 +200,12 @@ fn Fit.is_new_jump(self, value: F64, least: F64) -> Bool {
 
 // Returns whether a jump that's too small to see should be told anyway, if it lasts. It should if
 // it doubles or halves the value, give or take the noise, or if it ends a steady stretch or is
-// unlike any move of a swing that climbs or falls.
+// unlike any move of a swing.
 fn Fit.is_dwarfed_jump(self, value: F64, by: Scale) -> Bool {
   shape = @pieces[@last()].shape
-  if shape is :cycle(swing) and swing.slope() != 0.0 {
-    return swing.is_jolted_by(@values_of(@last()), value)
+  if shape is :cycle(swing) {
+    if swing.is_jolted_by(@values_of(@last()), value) { return true }
+    if swing.slope() != 0.0 { return false }
   }
 
   // A few calm values can make noise look like a leap, which would have stairs told all over again.
@@ -229,19 +235,38 @@ fn Fit.test_dwarfed_step(edit self, value: F64) {
   if not @pieces[@last()].shape.is_pattern() { @pieces.push(Piece { first }) }
 }
 
-// If `value` is most of the way back to where the last step began, that step was a spike.
-fn Fit.remove_spike_before(edit self, value: F64) {
-  first = @pieces[@last()].first
+// Returns the spike that the values from `first` on would make.
+fn Fit.spike_from(self, first: Size) -> Spike {
   base = @values[first - 1]
   peak =
     first + (@values[first..].find_max_by(each => (each - base).abs()) else panic("it's empty"))
-  height = @values[peak] - base
-  if (value - base).abs() > height.abs() / 3.0 { return }
+  Spike { reading: @readings[peak], height: @values[peak] - base }
+}
 
-  @spikes.push(Spike { reading: @readings[peak], height })
+fn Fit.set_spike_aside(edit self, first: Size) {
+  @spikes.push(@spike_from(first))
   @values.truncate(first)
   @readings.truncate(first)
+}
+
+// If `value` is most of the way back to where the last step began, that step was a spike.
+fn Fit.remove_spike_before(edit self, value: F64) {
+  first = @pieces[@last()].first
+  if (value - @values[first - 1]).abs() > @spike_from(first).height.abs() / 3.0 { return }
+  @set_spike_aside(first)
   _ = @pieces.pop()
+}
+
+// A spike that was left in a swing could pass for one of its beats, and hide that it has stopped.
+// But a string of them is a faster swing.
+fn Fit.remove_spike_from_swing(edit self, value: F64) {
+  :cycle(swing) = @pieces[@last()].shape else return
+  if @spikes.last() is some(spike) and @reading_count - spike.reading < fewest_values { return }
+  for width in 1..=widest_spike {
+    if swing.has_spiked(@values_of(@last()), width, value) {
+      return @set_spike_aside(@values.size - width)
+    }
+  }
 }
 
 fn Fit.review(edit self, by: Scale) {
@@ -360,7 +385,9 @@ fn Fit.review_cycle(edit self, swing: Cycle, by: Scale) {
   @next_full_review = @values.size + length / 16
   first = @pieces[@last()].first
   found = swing.find_end(@values[first..]) else return @review_drift(swing)
-  end = first + found
+  if found.fate is :in_doubt { return @review_drift(swing) }
+  end = first + found.at
+  @pieces[@last()].gave_way = found.fate is :gave_way
 
   // A cycle that has shifted, shrunk or changed its pace runs straight on into another.
   from = max(min(end, @values.size - 7 * length / 2), first)
@@ -370,7 +397,24 @@ fn Fit.review_cycle(edit self, swing: Cycle, by: Scale) {
     return @push_cycle(Piece { first: max(joint, first + 1) }, next, from + start)
   }
 
+  if found.fate is :gave_way and swing.shifted(@values[first..]) is some(next) {
+    return @push_cycle(Piece { first: end }, next, first)
+  }
+
   @begin_lines(Piece { first: end }, by)
+}
+
+// A step that has lasted settles any doubt about a cycle before it, which ended where that began.
+fn Fit.trim_cycle_before_step(edit self, by: Scale) {
+  last = @last()
+  if last == 0 or not @pieces[last].begins_with_step { return }
+  :cycle(swing) = @pieces[last - 1].shape else return
+  found = swing.find_end(@values_of(last - 1)) else return
+  end = @pieces[last - 1].first + found.at
+  if @pieces[last].first - end <= widest_spike { return }
+  @pieces[last - 1].gave_way = found.fate is not :stopped
+  @pieces.insert(last, Piece { first: end })
+  @reshape(last, by, is_over: true)
 }
 
 // Follows the middle of a cycle that's going on, and starts another where that turns.
@@ -593,7 +637,17 @@ fn Fit.is_steady(self, index: Size, by: Scale) -> Bool {
 // Shapes a piece that isn't steady, but has no slope that's large enough to see.
 fn Fit.unsteady_shape(self, piece: Size, line: Line, by: Scale) -> Shape {
   (was, values) = (@pieces[piece].shape, @values_of(piece))
-  if was is :unclear | :level and values.size < patience { return :unclear }
+
+  // The end of a swing is told along with what follows it, so that can't be left unclear for long,
+  // however many of its readings were spikes.
+  before = @pieces[..piece].last_where(each => each.shape is not :unclear)?.shape
+  (waited, usual_wait) = if before is some(:cycle(_)) {
+    (@readings[@end_of(piece) - 1] - @readings[@pieces[piece].first] + 1, 2 * fewest_values)
+  } else {
+    (values.size, patience)
+  }
+
+  if was is :unclear | :level and waited < usual_wait { return :unclear }
   if line.explained() > line.error() {
     return if line.slope() > 0.0 { :rise } else { :fall }
   }
@@ -601,8 +655,8 @@ fn Fit.unsteady_shape(self, piece: Size, line: Line, by: Scale) -> Shape {
   if was is :aimless { return :aimless }
 
   // Noise that only missed being plain by chance will soon be found steady.
-  wait = if steady.holds(values, by) { 2 * patience } else { patience }
-  if values.size >= wait { :aimless } else { :unclear }
+  wait = if steady.holds(values, by) { 2 * usual_wait } else { usual_wait }
+  if waited >= wait { :aimless } else { :unclear }
 }
 
 // Returns whether the last piece, which has no clear slope yet, is really level. It may just be too

@@ -751,3 +751,123 @@ test "noise that's calm for a moment doesn't end stairs" {
   _ = listener.feed(values + List.filled(8, 1303.0) + List.filled(3, 1297.0), is_live: true)
   expect listener.story() is [only] and only.kind is :stairs_up
 }
+
+test "a swing that jumps above its band to another pace is told at once" {
+  values = drifting(144, 24.0, 30.0, 0.0) + drifting(60, 10.0, 30.0, 0.0).map(value => value + 60.0)
+  var listener = Listener.new(), is_live = each(true, false)
+  expect listener.feed(values[..147], is_live).last() == "v stepped up from 92 to 160 at 11:24."
+  _ = listener.feed(values[147..], is_live)
+  expect listener.ask(:whole_story)[1..] == [
+    "v swung between 70 and 130, about 24 minutes to a swing, for 143 minutes, until 11:23.",
+    "v stepped up from 92 to 160 at 11:24.",
+    "v has been swinging between 131 and 189 since 11:24, about 10 minutes to a swing.",
+  ]
+  expect not listener.has_heard("stopped swinging")
+}
+
+test "one that gets there without a jump is told by its fifth reading" {
+  end = each(146, 150, 154, 158)
+  values = noisy(wave(end, 24.0, 100.0, 30.0) + wave(60, 10.0, 160.0, 30.0), 0.0, 0)
+  var listener = Listener.new()
+  expect listener.news_after(values[..end + 5], end, is_live: true) != []
+  _ = listener.feed(values[end + 5..], is_live: true)
+  expect listener.ask(:whole_story)[1].starts_with("v swung between 70 and 130,")
+  expect listener.ask(:summary)[0].ends_with("about 10 minutes to a swing.")
+  expect not listener.has_heard("stopped swinging")
+}
+
+test "lone dips don't hide that a swing has stopped" {
+  swings = wave(104, 26.0, 50.0, 45.0).map(value => value.round())
+  values = swings + [-9.0] + List.filled(12, 50.0) + [-35.0] + List.filled(100, 50.0)
+  var listener = Listener.new()
+  expect listener.news_after(values[..124], 104, is_live: true) == [
+    "v had a lone dip to -9 at 10:44, and came back to 50.",
+    "v had a lone dip to -35 at 10:57, and came back to 50.",
+    "v stopped swinging, and has been steady at 50 since 10:47.",
+  ]
+  expect listener.feed(values[124..], is_live: true) == []
+}
+
+test "teeth that give way to a climb have stopped, and a later dip isn't one of them" {
+  teeth = List.filled_by(150, at => F64(130 - 2 * (at % 30)))
+  values = teeth + List.filled_by(33, at => F64(140 + 10 * (at / 11))) + [70.0]
+  var listener = Listener.new()
+  expect listener.news_after(values[..175], 150, is_live: true)
+    == ["v stopped swinging, and has been climbing since 11:32, from 140 to 160."]
+  _ = listener.feed(values[175..] + List.filled(60, 160.0), is_live: true)
+  expect listener.has_heard("was only a lone dip to 70.")
+  expect listener.ask(:whole_story)[1].starts_with("v swung between 72 and 140,")
+}
+
+// What may happen to a swing. She has to be told within 16 readings more than this many `swings`.
+table Upset          | swings: F64 {
+  stops              | 1.5
+  stops_and_dips     | 1.5
+  climbs_away        | 1.5
+  shifts             | 2.5
+  shifts_and_hurries | 1.5
+}
+
+test "a swing that has plainly changed doesn't go untold for long" (
+  form: Waveform,
+  period: Rows,
+  phase: Rows,
+  upset: Upset,
+  is_up: Bool,
+  deviation: Deviation,
+  seed: u16,
+) {
+  set_time_limit(120s)
+  (end, ramp) = (6 * period, 1 + seed % (period / 2))
+  truth = List.filled_by(end + 16 + (upset.swings * F64(period)).to_int_clamped(0, 1000), at => {
+    (swing, since) = (form.at(at + phase, period), at - end)
+    shift = 120.0 * F64((since + 1).clamp(0, ramp)) / F64(ramp)
+    match upset {
+      _ if since < 0 => swing
+      :stops => 0.0
+      :stops_and_dips => if since % 11 == ramp % 11 { -80.0 } else { 0.0 }
+      :climbs_away => form.at(end + phase, period) + 200.0 * F64(since) / F64(period)
+      :shifts => swing + shift
+      :shifts_and_hurries => form.at(end + phase + 5 * since / 2, period) + shift
+    }
+  })
+
+  values =
+    noisy(truth.map(value => 1000.0 + if is_up { value } else { -value }), F64(deviation), seed)
+  var listener = Listener.new()
+  expect listener.feed(values[..end], is_live: true).last()?.contains("has been swinging") == true
+
+  // To hear of a dip isn't to hear of the change.
+  news = listener.feed(values[end..], is_live: true)
+  expect news.any(text => not text.contains("lone") and not text.contains("spik"))
+
+  // The old swing doesn't take in what came after it.
+  expect listener.story().first_where(told => told.kind.is_cycle()) is some(first)
+    and first.last < end + period
+}
+
+test "a swing that shifts without a jump is told again in under three swings" {
+  shift = through([(0, 0.0), (200, 0.0), (206, 70.0), (272, 70.0)])
+  swing = drifting(272, 24.0, 30.0, each(0.0, 0.25))
+  var listener = Listener.new()
+  news = listener.news_after(List.filled_by(272, at => swing[at] + shift[at]), 121, is_live: true)
+  expect news is [only] and only.starts_with("v has been swinging")
+}
+
+test "regular spikes don't put off the news that a swing is over" {
+  swings = List.filled_by(90, at => 1000.0 - Waveform.square.at(at + 5, 15))
+  pulses = List.filled_by(30, at => if at % 6 < 4 { 830.0 } else { 930.0 })
+  var listener = Listener.new()
+  news = listener.news_after(swings + [920.0, 890.0, 960.0, 930.0] + pulses, 90, is_live: true)
+  expect news.any(text => text.starts_with("v stopped swinging"))
+}
+
+test "a swing that a step ends doesn't keep the readings that had left its band" {
+  values = List.filled_by(140, at => {
+    1000.0 + Waveform.square.at(at, 16) + 30.0 * F64((at - 95).clamp(0, 4))
+  })
+
+  var listener = after(noisy(values, 1.0, each(0..5)), is_live: true)
+  expect listener.story().first_where(told => told.kind.is_cycle()) is some(first)
+    and first.last < 100
+}

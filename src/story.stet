@@ -56,9 +56,13 @@ pub fn Story.event_before(self, next: Event) -> Event? {
 // have, but there can be a step among the readings that a cycle leaves when it stops.
 pub fn Story.follows_cycle(self, trend: Event) -> Bool {
   before = @event_before(trend) else return false
-  if before.kind is not (:step_up | :step_down) { return before.kind.is_cycle() }
-  @event_before(before) is some(earlier) and earlier.kind.is_cycle() and earlier.last < before.first
+  if before.kind is not (:step_up | :step_down) { return may_have_stopped(before) }
+  @event_before(before) is some(earlier)
+    and may_have_stopped(earlier)
+    and earlier.last < before.first
 }
+
+fn may_have_stopped(swing: Event) -> Bool { swing.kind.is_cycle() and not swing.gave_way }
 
 // Returns the event that best accounts for the readings of one that was told earlier.
 pub fn Story.account_of(self, told: Event) -> Event? {
@@ -163,7 +167,7 @@ fn events_of(fitted: Fit) -> List<Event> {
       // A plateau has to be steady as a whole, and a slope only across the gap.
       reach = if piece.shape is :level { earlier.first } else { from }
       if carries_on(piece, earlier) and fitted.may_reach_back(index, reach) {
-        before.last = last
+        (before.last, before.gave_way) = (last, piece.gave_way)
         continue
       }
 
@@ -172,7 +176,14 @@ fn events_of(fitted: Fit) -> List<Event> {
       if fitted.may_reach_back(index, corner) { first = readings[corner] }
     }
 
-    events.push(Event { kind, first, last, period: period_of(piece.shape) })
+    events.push(Event {
+      kind,
+      first,
+      last,
+      period: period_of(piece.shape),
+      gave_way: piece.gave_way,
+    })
+
     opener = piece
   }
 
