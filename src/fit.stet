@@ -217,7 +217,10 @@ fn Fit.is_dwarfed_jump(self, value: F64, by: Scale) -> Bool {
 
   if not @is_new_jump(value, max(by.leap, floor)) { return false }
   before = @values[@values.size - 1]
-  is_twofold = (value - before).abs() + by.leap / 2.0 >= min(value.abs(), before.abs())
+
+  // A few values may be calm by chance, and then `leap` allows too little for the noise.
+  smaller = min(value.abs(), before.abs())
+  is_twofold = (value - before).abs() + max(by.leap / 2.0, smaller / 20.0) >= smaller
 
   // The way back from a few stray values isn't a jump.
   lately = @values.last_items(@values_of(@last()).size.clamp(widest_spike + 1, fewest_values))

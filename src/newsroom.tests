@@ -236,6 +236,12 @@ test "a lasting jump that doubles or halves the value is a step, whatever came b
   expect listener.story().has(step)
 }
 
+test "a halving is a step even if the readings before it were calm by chance" {
+  values = Upheaval.slow_recovery.values(300.0, 60) + List.filled(12, 300.0) + List.filled(3, 150.0)
+  expect after(noisy(values, 1.0, 36), is_live: false)
+    .has_heard("stepped down from 299.17 to 151.06")
+}
+
 test "a climb after an outage is told as a climb" {
   values = latency(100.0)[..80] + through([(0, 100.0), (30, 160.0), (110, 160.0)])
   var listener = after(noisy(values, each(0.0, 1.0), each(0..3)), each(true, false))
