@@ -1,5 +1,8 @@
 # Notes
 
+## Open questions
+- Should a jump out of a plateau wait a reading or two before it's told? It's told at once, as it always was. So a plateau that gets far noisier usually costs one step and its correction, which falls short of rule 8. Waiting would save those two sentences, and make every real step late.
+
 ## Rules that always hold
 1. Every high, low and time that I hear comes from an actual reading, and a high or a low really is one.
 2. Text never changes beneath my reading cursor.
@@ -13,13 +16,13 @@
 
 ## Other rules
 What's said:
-- A change has to stand out from the noise, and from the range of the last 300 readings, as it would on a moving graph. But if readings aren't steady, and are dwarfed by an earlier change, they're judged as if the graph began with them. A plateau that only gets noisier isn't news.
+- A change has to stand out from the noise, and from the range of the last 300 readings, as it would on a moving graph. But if readings aren't steady, and are dwarfed by an earlier change, they're judged as if the graph began with them. A plateau that only gets noisier is still the same plateau.
 - Readings are fitted as if they were evenly spaced. Their times are used only in the wording.
 - No trend is described before there are eight readings.
 - It takes more to be called steady than to stay so: a score of a half, where README.md's rule asks for a sixth. Straight after another steady stretch, with no step between, it also takes 40 readings.
 - A steady stretch ends where it stops meeting that rule, or where three of eight readings miss its band by more than the band's width. That isn't announced until there's something to say of what follows, which may take 40 readings or more if the movement is slight. Until then s says that it's too early to tell. After a swing, it takes about 32 at most.
 - A stretch that isn't steady is a rise or a fall, however slight, if a straight line accounts for most of it.
-- A jump is called a step at once, and corrected to a spike if it's over within two readings. Soon after a spike, a jump has to last three readings before it's told.
+- A jump is called a step at once, and corrected to a spike if it's over within two readings. If the readings after it look like noise, that correction waits until they don't, or there are twenty. Soon after a spike, a jump has to last three readings before it's told.
 - A jump that stands far out of the noise, and at least doubles or halves the value, is a step however large the changes before it were. So is a smaller one that ends a steady stretch, unless it belongs to steps that are being told as one trend. If those changes dwarf it, it's told once it has lasted three readings, and not at all if it doesn't last. It takes about six calm readings after a steep or ragged change to know the noise, and a regular swing has to be seen to have stopped. A jump that comes sooner may be told late, or as a rise or a fall.
 - A swing is called regular after about three repeats, and spikes after four. Regular spikes are then told only if they stop, or one is off the beat or of another size.
 - "From A to B" in a rise or a fall is its largest move that way. That's from its low to its high, or the reverse, unless those came in the other order. d gives the low and the high.

@@ -7,6 +7,7 @@
 import ./cycle { Cycle }
 import ./line { Cut, Line }
 import ./scale { Scale }
+import ./scatter { Scatter }
 import ./stairs { Stairs }
 import ./steady
 
@@ -58,13 +59,19 @@ pub data Piece {
 // `reading` counts all the values that were added. A dip's `height` is negative.
 pub data Spike { reading: Size, height: F64 }
 
+// A plateau that the readings have lately left, and the first reading that did.
+type Unrest { plateau: Piece, reading: Size, since: Scatter }
+
 // `values` leaves out the spikes, and `readings` says which reading each of the others is.
+// `reading_count` includes the latest readings, which may be held back in case they're only noise.
 pub type Fit {
   pub readonly values: List<F64> = [],
   pub readonly readings: List<Size> = [],
   pub readonly pieces: List<Piece> = [Piece { first: 0 }],
   pub readonly spikes: List<Spike> = [],
   pub readonly reading_count: Size = 0,
+  taken_count: Size = 0,
+  unrest: Unrest? = none,
   last_scale: Scale? = none,
   graph_from: Size = 0,  // the values before this have no say in the scale
   next_full_review: Size = 0,
@@ -100,12 +107,54 @@ pub fn Fit.may_reach_back(self, index: Size, from: Size) -> Bool {
 
 // Takes the next value. `is_latest` is false if more are already waiting.
 pub fn Fit.add(edit self, value: F64, resolution: F64, is_latest: Bool) {
+  @reading_count += 1
+  var unrest = @unrest.take() else {
+    @unrest = @find_unrest(value)
+    return @take_in(value, resolution, is_latest)
+  }
+
+  verdict = unrest.since.add(value)
+  has_pattern = @after(@last_pattern) > unrest.plateau.first
+  if verdict is :noise and not has_pattern { return @resume_plateau(unrest, resolution) }
+  if verdict is not :may_be_noise or has_pattern {
+    for each in unrest.since.values[@taken_count - unrest.reading..] {
+      @take_in(each, resolution, is_latest)
+    }
+  }
+
+  if verdict is :may_be_noise | :has_shape { @unrest = unrest }
+}
+
+fn Fit.find_unrest(self, value: F64) -> Unrest? {
+  plateau = @pieces[@last()]
+  if plateau.shape is not :level { return none }
+  since = try Scatter.after(@values_of(@last()), value, try @last_scale)
+  Unrest { plateau, reading: @taken_count, since }
+}
+
+// Forgets all that was made of some unrest, since it was only noise, and judges by that from now
+// on.
+fn Fit.resume_plateau(edit self, unrest: Unrest, resolution: F64) {
+  while @pieces.last() is some(last) and last.first >= unrest.plateau.first { _ = @pieces.pop() }
+  @pieces.push(unrest.plateau)
+  @graph_from = @readings.partition_point(reading => reading < unrest.reading)
+  @values.truncate(@graph_from)
+  @readings.truncate(@graph_from)
+  @spikes.retain(spike => spike.reading < unrest.reading)
+  @taken_count = unrest.reading
+  for value in unrest.since.values { @keep(value) }
+  by = Scale.of(@values[@graph_from..], resolution)
+  @last_scale = by
+  @pieces[@last()].by = by
+}
+
+fn Fit.take_in(edit self, value: F64, resolution: F64, is_latest: Bool) {
   @append(value)
-  if @reading_count < fewest_values { return }
+  if @taken_count < fewest_values { return }
   if @last_scale is none {
     // Now that there's a scale, look again for jumps among the first values.
     early = copy @values
-    self = Fit { last_scale: Scale.of(early, resolution) }
+    self = Fit { reading_count: early.size, last_scale: Scale.of(early, resolution) }
     for each in early { @append(each) }
   }
 
@@ -158,9 +207,13 @@ fn Fit.append(edit self, value: F64) {
     }
   }
 
+  @keep(value)
+}
+
+fn Fit.keep(edit self, value: F64) {
   @values.push(value)
-  @readings.push(@reading_count)
-  @reading_count += 1
+  @readings.push(@taken_count)
+  @taken_count += 1
 }
 
 fn Fit.is_next_stair(self, value: F64) -> Bool {
@@ -264,7 +317,7 @@ fn Fit.remove_spike_before(edit self, value: F64) {
 // But a string of them is a faster swing.
 fn Fit.remove_spike_from_swing(edit self, value: F64) {
   :cycle(swing) = @pieces[@last()].shape else return
-  if @spikes.last() is some(spike) and @reading_count - spike.reading < fewest_values { return }
+  if @spikes.last() is some(spike) and @taken_count - spike.reading < fewest_values { return }
   for width in 1..=widest_spike {
     if swing.has_spiked(@values_of(@last()), width, value) {
       return @set_spike_aside(@values.size - width)
