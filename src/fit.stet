@@ -8,6 +8,7 @@ import ./cycle { Cycle }
 import ./line { Cut, Line }
 import ./scale { Scale }
 import ./scatter { Scatter }
+import ./sieve { Sieve }
 import ./stairs { Stairs }
 import ./steady
 
@@ -56,21 +57,16 @@ pub data Piece {
   by: Scale = Scale {},
 }
 
-// `reading` counts all the values that were added. A dip's `height` is negative.
-pub data Spike { reading: Size, height: F64 }
-
 // A plateau that the readings have lately left, and the first reading that did.
 type Unrest { plateau: Piece, reading: Size, since: Scatter }
 
-// `values` leaves out the spikes, and `readings` says which reading each of the others is.
+// `values` leaves out the spikes, and `readings.kept` says which reading each of the others is.
 // `reading_count` includes the latest readings, which may be held back in case they're only noise.
 pub type Fit {
   pub readonly values: List<F64> = [],
-  pub readonly readings: List<Size> = [],
+  pub readonly readings: Sieve = Sieve.new(),
   pub readonly pieces: List<Piece> = [Piece { first: 0 }],
-  pub readonly spikes: List<Spike> = [],
   pub readonly reading_count: Size = 0,
-  taken_count: Size = 0,
   unrest: Unrest? = none,
   last_scale: Scale? = none,
   graph_from: Size = 0,  // the values before this have no say in the scale
@@ -117,7 +113,7 @@ pub fn Fit.add(edit self, value: F64, resolution: F64, is_latest: Bool) {
   has_pattern = @after(@last_pattern) > unrest.plateau.first
   if verdict is :noise and not has_pattern { return @resume_plateau(unrest, resolution) }
   if verdict is not :may_be_noise or has_pattern {
-    for each in unrest.since.values[@taken_count - unrest.reading..] {
+    for each in unrest.since.values[@readings.count - unrest.reading..] {
       @take_in(each, resolution, is_latest)
     }
   }
@@ -129,7 +125,7 @@ fn Fit.find_unrest(self, value: F64) -> Unrest? {
   plateau = @pieces[@last()]
   if plateau.shape is not :level { return none }
   since = try Scatter.after(@values_of(@last()), value, try @last_scale)
-  Unrest { plateau, reading: @taken_count, since }
+  Unrest { plateau, reading: @readings.count, since }
 }
 
 // Forgets all that was made of some unrest, since it was only noise, and judges by that from now
@@ -137,11 +133,9 @@ fn Fit.find_unrest(self, value: F64) -> Unrest? {
 fn Fit.resume_plateau(edit self, unrest: Unrest, resolution: F64) {
   while @pieces.last() is some(last) and last.first >= unrest.plateau.first { _ = @pieces.pop() }
   @pieces.push(unrest.plateau)
-  @graph_from = @readings.partition_point(reading => reading < unrest.reading)
+  @readings.rewind(unrest.reading)
+  @graph_from = @readings.kept.size
   @values.truncate(@graph_from)
-  @readings.truncate(@graph_from)
-  @spikes.retain(spike => spike.reading < unrest.reading)
-  @taken_count = unrest.reading
   for value in unrest.since.values { @keep(value) }
   by = Scale.of(@values[@graph_from..], resolution)
   @last_scale = by
@@ -150,7 +144,7 @@ fn Fit.resume_plateau(edit self, unrest: Unrest, resolution: F64) {
 
 fn Fit.take_in(edit self, value: F64, resolution: F64, is_latest: Bool) {
   @append(value)
-  if @taken_count < fewest_values { return }
+  if @readings.count < fewest_values { return }
   if @last_scale is none {
     // Now that there's a scale, look again for jumps among the first values.
     early = copy @values
@@ -212,8 +206,7 @@ fn Fit.append(edit self, value: F64) {
 
 fn Fit.keep(edit self, value: F64) {
   @values.push(value)
-  @readings.push(@taken_count)
-  @taken_count += 1
+  @readings.keep_next()
 }
 
 fn Fit.is_next_stair(self, value: F64) -> Bool {
@@ -291,24 +284,25 @@ fn Fit.test_dwarfed_step(edit self, value: F64) {
   if not @pieces[@last()].shape.is_pattern() { @pieces.push(Piece { first }) }
 }
 
-// Returns the spike that the values from `first` on would make.
-fn Fit.spike_from(self, first: Size) -> Spike {
+// Returns the position and the height of the peak, if the values from `first` on are a spike.
+fn Fit.peak_from(self, first: Size) -> (Size, F64) {
   base = @values[first - 1]
   peak =
     first + (@values[first..].find_max_by(each => (each - base).abs()) else panic("it's empty"))
-  Spike { reading: @readings[peak], height: @values[peak] - base }
+  (peak, @values[peak] - base)
 }
 
 fn Fit.set_spike_aside(edit self, first: Size) {
-  @spikes.push(@spike_from(first))
+  (peak, height) = @peak_from(first)
+  @readings.set_aside(first, peak, height)
   @values.truncate(first)
-  @readings.truncate(first)
 }
 
 // If `value` is most of the way back to where the last step began, that step was a spike.
 fn Fit.remove_spike_before(edit self, value: F64) {
   first = @pieces[@last()].first
-  if (value - @values[first - 1]).abs() > @spike_from(first).height.abs() / 3.0 { return }
+  (_, height) = @peak_from(first)
+  if (value - @values[first - 1]).abs() > height.abs() / 3.0 { return }
   @set_spike_aside(first)
   _ = @pieces.pop()
 }
@@ -317,7 +311,10 @@ fn Fit.remove_spike_before(edit self, value: F64) {
 // But a string of them is a faster swing.
 fn Fit.remove_spike_from_swing(edit self, value: F64) {
   :cycle(swing) = @pieces[@last()].shape else return
-  if @spikes.last() is some(spike) and @taken_count - spike.reading < fewest_values { return }
+  if @readings.spikes.last() is some(spike) and @readings.count - spike.reading < fewest_values {
+    return
+  }
+
   for width in 1..=widest_spike {
     if swing.has_spiked(@values_of(@last()), width, value) {
       return @set_spike_aside(@values.size - width)
@@ -698,7 +695,10 @@ fn Fit.unsteady_shape(self, piece: Size, line: Line, by: Scale) -> Shape {
   // however many of its readings were spikes.
   before = @pieces[..piece].last_where(each => each.shape is not :unclear)?.shape
   (waited, usual_wait) = if before is some(:cycle(_)) {
-    (@readings[@end_of(piece) - 1] - @readings[@pieces[piece].first] + 1, 2 * fewest_values)
+    (
+      @readings.kept[@end_of(piece) - 1] - @readings.kept[@pieces[piece].first] + 1,
+      2 * fewest_values,
+    )
   } else {
     (values.size, patience)
   }

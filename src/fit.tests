@@ -10,7 +10,7 @@ fn fit_of(values: [F64], is_live: Bool = true) -> Fit {
 fn Fit.outline(self) -> Text {
   var names = List<Text>()
   for piece in @pieces {
-    if piece.begins_with_step { names.push("step@{@readings[piece.first]}") }
+    if piece.begins_with_step { names.push("step@{@readings.kept[piece.first]}") }
     match piece.shape {
       :unclear => {}
       :cycle(swing) => names.push("cycle/{swing.whole_length()}")
@@ -65,14 +65,14 @@ test "a spike of one or two readings leaves the trend as it was" {
   values[at + 1] += each(0.0, height * 0.7)
   fit = fit_of(values, each(true, false))
   expect fit.outline() == "rise"
-    and fit.spikes is [spike]
+    and fit.readings.spikes is [spike]
     and spike.reading == at
     and spike.height * height > 0.0
 }
 
 test "an excursion of three readings is two steps" {
   fit = fit_of(List.filled(20, 5.0) + List.filled(3, 9.0) + List.filled(20, 5.0))
-  expect fit.outline() == "level step@20 step@23 level" and fit.spikes.is_empty()
+  expect fit.outline() == "level step@20 step@23 level" and fit.readings.spikes.is_empty()
 }
 
 test "a steep climb isn't a staircase" {
@@ -81,8 +81,8 @@ test "a steep climb isn't a staircase" {
 }
 
 test "a flicker in the last digit isn't a spike, unless the numbers are that small" {
-  expect fit_of(List.filled(20, 20.0) + [20.01, 20.0]).spikes.is_empty()
-  expect fit_of(List.filled(20, 0.0) + [0.01, 0.0]).spikes.size == 1
+  expect fit_of(List.filled(20, 20.0) + [20.01, 20.0]).readings.spikes.is_empty()
+  expect fit_of(List.filled(20, 0.0) + [0.01, 0.0]).readings.spikes.size == 1
 }
 
 test "a wave is one cycle, fast or slow" {
@@ -117,7 +117,7 @@ test "a spike doesn't end a cycle" {
   values[205] = 200.0
   fit = fit_of(values)
   expect fit.outline() == "cycle/20"
-    and fit.spikes is [spike]
+    and fit.readings.spikes is [spike]
     and spike.reading == 205
     and spike.height > 0.0
 }

@@ -49,9 +49,23 @@ pub fn Series.extremes(self, among: [Size]) -> Extremes {
 // The positions of a reading and of a later one.
 pub data Move { from: Size, to: Size }
 
+// How far the value went up, or else down, from one reading to another.
+pub spec fn Series.progress(self, from: Size, to: Size, is_up: Bool) -> F64 {
+  (first, last) = (@readings[from].value, @readings[to].value)
+  if is_up { last - first } else { first - last }
+}
+
+// Rounding never makes a move from farther away come out smaller.
+proof fn farther_is_larger(near: Value, far: Value, to: Value, is_up: Bool) {
+  claim if is_up and far <= near { to - near <= to - far }
+  claim if not is_up and far >= near { near - to <= far - to }
+  claim (near < to) == (to - near > 0.0) and (near > to) == (near - to > 0.0)
+}
+
 // Finds the largest move up, or else down, among the readings at these positions, if there's any.
 pub fn Series.largest_move(self, among: [Size], is_up: Bool) -> Move? {
   require among.all(at => at < @readings.size)
+  proved require among.is_sorted()
   claim if result is some(move) { among.has(move.from) and among.has(move.to) }
 
   // A value that goes from A to B was at A first, and B is on the side of it that was asked for.
@@ -60,11 +74,42 @@ pub fn Series.largest_move(self, among: [Size], is_up: Bool) -> Move? {
     move.from < move.to and (if is_up { first < last } else { first > last })
   }
 
+  // No move that way is larger, and it finds one if there's any.
+  claim every from in among {
+    every to in among {
+      if from < to {
+        @progress(from, to, is_up)
+          <= if result is some(move) { @progress(move.from, move.to, is_up) } else { 0.0 }
+      }
+    }
+  }
+
   var from = try among.first(), found: Move? = none, largest = 0.0
-  for to in among {
+  for index, to in among {
+    invariant among.has(from) and every at in index..among.size { from <= among[at] }
+    invariant every at in among[..index] {
+      if is_up {
+        @readings[from].value <= @readings[at].value
+      } else {
+        @readings[from].value >= @readings[at].value
+      }
+    }
+
+    invariant largest
+      == if found is some(move) { @progress(move.from, move.to, is_up) } else { 0.0 }
+    invariant largest >= 0.0
+    invariant every j in 0..index {
+      every i in 0..j { @progress(among[i], among[j], is_up) <= largest }
+    }
+
     (first, last) = (@readings[from].value, @readings[to].value)
     has_moved = from < to and (if is_up { first < last } else { first > last })
-    distance = (last - first).abs()
+    distance = if is_up { last - first } else { first - last }
+    proof farther_is_larger(first, first, last, is_up)
+    prove every i in 0..index { @progress(among[i], to, is_up) <= distance } by {
+      farther_is_larger(@readings[among[i]].value, first, last, is_up)
+    }
+
     if not has_moved { from = to }
     if has_moved and distance > largest { (found, largest) = (Move { from, to }, distance) }
   }

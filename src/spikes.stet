@@ -1,6 +1,6 @@
 // Sorts spikes into those that are alone, and runs that come at a regular beat.
 import ./event { Event, Kind }
-import ./fit { Spike }
+import ./sieve { Spike }
 
 // Three spikes are evenly spaced by chance too often.
 const fewest_in_run = 4

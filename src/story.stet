@@ -3,6 +3,7 @@ import ./event { Event, Kind }
 import ./fit { Fit, Piece, Shape }
 import ./scale
 import ./series { Series }
+import ./sieve { Sieve }
 import ./spikes
 
 // `events` is in order of their last readings, so that what's still going on comes last.
@@ -28,15 +29,15 @@ pub fn Story.update(edit self, column: Series) {
   @events = events_of(@fitted)
 }
 
+// Which readings are in trends, and which are spikes.
+pub fn Story.readings(self) -> read Sieve { @fitted.readings }
+
 // Returns the positions of an event's readings, without any lone spikes among them.
-pub fn Story.readings_in(self, of: Event) -> [Size] {
-  all = @fitted.readings
-  all[all.partition_point(at => at < of.first)..all.partition_point(at => at <= of.last)]
-}
+pub fn Story.readings_in(self, of: Event) -> [Size] { @readings().between(of.first, of.last) }
 
 // Returns the positions of the peaks of any spikes among an event's readings.
 pub fn Story.spikes_in(self, of: Event) -> List<Size> {
-  all = @fitted.spikes[..]
+  all = @fitted.readings.spikes[..]
   from = all.partition_point(each => each.reading < of.first)
   end = all.partition_point(each => each.reading <= of.last)
   all[from..end].map(each => each.reading)
@@ -131,11 +132,11 @@ fn joint(values: [F64], last: Size, first: Size, before: Kind, visible: F64) -> 
 }
 
 fn events_of(fitted: Fit) -> List<Event> {
-  (values, readings) = (fitted.values[..], fitted.readings[..])
+  (values, readings) = (fitted.values[..], fitted.readings.kept[..])
   var events = List<Event>()
 
   // Where spikes are common, a jump isn't called a step until it has lasted.
-  of_spikes = spikes.events_of(fitted.spikes, fitted.reading_count)
+  of_spikes = spikes.events_of(fitted.readings.spikes, fitted.reading_count)
   is_spiky = of_spikes.any(each => {
     fitted.reading_count - each.last <= scale.window
       or (each.kind is :spike_run and not spikes.has_stopped(each, fitted.reading_count))
