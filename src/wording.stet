@@ -3,7 +3,7 @@
 // A value or a time gets into a sentence only by the position of its reading, and is never
 // computed.
 import ./event { Event, Kind }
-import ./series { Extremes, Series }
+import ./series { Extremes, Move, Series }
 import ./stamp { say_duration }
 import ./story { Story }
 
@@ -45,22 +45,71 @@ fn Wording.period(self, of: Event) -> Text {
   }
 }
 
-fn Wording.extremes(self, of: Event) -> Extremes {
-  if of.kind is :spike_run { return @column.extremes(@tale.spikes_in(of)) }
-  @column.extremes(@tale.readings_in(of))
+spec fn Wording.number(self, reading: Size) -> F64 { @column.readings[reading].value }
+
+// Returns whether a reading has a say in a trend's high, low or move.
+spec fn Wording.counts(self, at: Size, of: Event) -> Bool {
+  of.first <= at <= of.last and not @tale.readings().is_spike(at)
 }
 
-// The values that a trend covered, as in "between 3 and 5" or "from 9 to 2".
-fn Wording.span(self, of: Event) -> Text {
-  is_up = of.kind is :rise | :stairs_up
-  if (is_up or of.kind is :fall | :stairs_down)
-      and @column.largest_move(@tale.readings_in(of), is_up) is some(move) {
-    return "from {@value(move.from)} to {@value(move.to)}"
+spec fn Wording.are_extremes(self, found: Extremes, of: Event) -> Bool {
+  of.covers(found.low) and of.covers(found.high) and every at in of.first..=of.last {
+    if @counts(at, of) { @number(found.low) <= @number(at) <= @number(found.high) }
+  }
+}
+
+spec fn Wording.is_largest(self, move: Move, of: Event, is_up: Bool) -> Bool {
+  of.first <= move.from < move.to <= of.last
+    and (if is_up {
+      @number(move.from) < @number(move.to)
+    } else {
+      @number(move.from) > @number(move.to)
+    })
+    and every to in of.first..=of.last {
+      every from in of.first..to {
+        if @counts(from, of) and @counts(to, of) {
+          @column.progress(from, to, is_up) <= @column.progress(move.from, move.to, is_up)
+        }
+      }
+    }
+}
+
+fn Wording.extremes(self, trend: Event) -> Extremes {
+  require trend.last < @tale.readings().count <= @column.readings.size
+  claim @are_extremes(result, trend)
+
+  @column.extremes(@tale.readings_in(trend))
+}
+
+// The values that a trend covered.
+type Span = move(Move) | band(Extremes)
+
+fn Wording.span_of(self, trend: Event) -> Span {
+  require trend.last < @tale.readings().count <= @column.readings.size
+  claim match result {
+    :move(move) => @is_largest(move, trend, is_up: trend.kind is :rise | :stairs_up)
+    :band(found) => @are_extremes(found, trend)
   }
 
-  Extremes { low, high } = @extremes(of)
-  if low == high { "at {@value(low)}" } else { "between {@value(low)} and {@value(high)}" }
+  is_up = trend.kind is :rise | :stairs_up
+  if (is_up or trend.kind is :fall | :stairs_down)
+      and @column.largest_move(@tale.readings_in(trend), is_up) is some(move) {
+    return :move(move)
+  }
+
+  :band(@extremes(trend))
 }
+
+// As in "between 3 and 5" or "from 9 to 2".
+fn Wording.quote(self, span: Span) -> Text {
+  match span {
+    :move(Move { from, to }) => "from {@value(from)} to {@value(to)}"
+    :band(Extremes { low, high }) if low == high => "at {@value(low)}"
+    :band(Extremes { low, high }) => "between {@value(low)} and {@value(high)}"
+  }
+}
+
+fn Wording.span(self, trend: Event) -> Text { @quote(@span_of(trend)) }
 
 // Returns the reading that a spike came back to.
 fn Wording.after_spike(self, spike: Event) -> Size {
@@ -113,7 +162,8 @@ pub fn Wording.sentence(self, of: Event) -> Text {
         "{did} from {@time(of.first)} to {@time(of.last)}"
       }
 
-      "{@name()} {when}, {@period(of)} apart, peaking {@span(of)}."
+      peaks = @column.extremes(@tale.spikes_in(of))
+      "{@name()} {when}, {@period(of)} apart, peaking {@quote(:band(peaks))}."
     }
     :spike_run_end => "{@name()} {did}. The last spike was {@reading(of.last)}."
     :level | :aimless | :rise | :fall | :cycle | :climbing_cycle | :falling_cycle | :stairs_up
@@ -175,12 +225,18 @@ fn Wording.lowest_and_highest(self, found: Extremes) -> Text {
   "The lowest is {@reading(found.low)}, and the highest is {@reading(found.high)}."
 }
 
+fn Wording.overall_extremes(self) -> Extremes {
+  claim result.low < @column.readings.size and result.high < @column.readings.size
+  claim every each in @column.readings { @number(result.low) <= each.value <= @number(result.high) }
+
+  @column.extremes(List.filled_by(@column.readings.size, at => Size(at)))
+}
+
 // Describes the whole column, spikes and all.
 pub fn Wording.overview(self) -> Text {
   count = @column.readings.size
   if count == 1 { return "{@name()} has one reading, {@reading(0)}." }
-  found = @column.extremes(List.filled_by(count, at => Size(at)))
-  "{@name()} has {count_readings(count)}, from {@time(0)} to {@time(@latest())}. {@lowest_and_highest(found)}"
+  "{@name()} has {count_readings(count)}, from {@time(0)} to {@time(@latest())}. {@lowest_and_highest(@overall_extremes())}"
 }
 
 pub fn Wording.latest_reading(self) -> Text { "The latest {@name()} is {@reading(@latest())}." }
