@@ -1,4 +1,5 @@
-import ./signals { add_reading, noisy, series_of, through, wave }
+import ./scale { highest, lowest }
+import ./signals { Stroke, add_reading, noisy, series_of, through, wave }
 
 // Returns all that's said as the values arrive one at a time.
 fn heard(values: [F64]) -> List<Text> {
@@ -81,6 +82,15 @@ test "regular spikes are told until they're a pattern, and again when they stop"
   ]
 }
 
+test "a lone dip among regular spikes isn't one of their peaks" {
+  var values = List.filled_by(200, at => if at % 30 == 20 { 80.0 } else { 10.0 })
+  values[155] = -40.0
+  column = series_of(values)
+  var narrator = Narrator.new()
+  narrator.update(column)
+  expect narrator.answer(column, :status).any(each => each.text.ends_with("apart, peaking at 80."))
+}
+
 test "a step is still told soon after a spike" {
   said = heard(List.filled(30, 10.0) + [80.0] + List.filled(30, 10.0) + List.filled(3, 80.0))
   expect said.last() == "cpu stepped up from 10 to 80 at 10:10:10."
@@ -111,4 +121,152 @@ test "a fast swing ends a plateau at once" {
     narrator.update(column)
     expect narrator.tale.events.all(each => each.kind is not :level or each.last <= 63)
   }
+}
+
+// The rest of this file draws whole sessions, and checks each sentence against the readings.
+
+type Key = status | detail | whole_story | catch_up
+
+// She may be `away` for a stroke, and then nothing is told until it's over.
+data Turn { stroke: Stroke, is_away: Bool, key: Key? }
+type Turns = List<Turn> where it.size <= 14
+
+type Session { column: Series, teller: Narrator, values: List<F64> = [] }
+
+fn Session.new() -> Session {
+  Session { column: Series.new("cpu"), teller: Narrator.new() }
+}
+
+fn Session.add(edit self, value: F64) {
+  add_reading(edit @column, value)
+  @values.push(value)
+  @teller.update(@column)
+}
+
+fn Session.press(edit self, key: Key) -> List<Sentence> {
+  match key {
+    :status => @teller.answer(@column, :status)
+    :detail => @teller.answer(@column, :detail(none))
+    :whole_story => @teller.answer(@column, :whole_story)
+    :catch_up => @teller.catch_up(@column)
+  }
+}
+
+// Plays the turns, and calls `check` with all that's said at once, and any key that it answers.
+fn play(turns: [Turn], deviation: u8, check: fn(Session, [Sentence], Key?)) {
+  var session = Session.new(), height = 0.0
+  for seed, turn in turns {
+    for value in noisy(turn.stroke.values(edit height), F64(deviation % 3), seed) {
+      session.add(value)
+      if turn.is_away { continue }
+      said = session.teller.tell_news(session.column)
+      check(session, said, none)
+    }
+
+    key = turn.key else continue
+    said = session.press(key)
+    check(session, said, key)
+  }
+}
+
+const punctuation = ascii_set(",.")
+
+// Returns the number that comes straight after these words.
+fn number_after(text: Str, words: Str) -> F64? {
+  rest = try text.cut_text(words).1
+  (try rest.words().first()).trim_chars(punctuation).to_float()
+}
+
+// Returns A and B, if the text has them as in "from A to B" or "between A and B".
+fn pair_in(text: Str, before: Str, between: Str) -> (F64, F64)? {
+  first = try number_after(text, " {before} ")
+  (first, try number_after(text, " {before} {first} {between} "))
+}
+
+// Returns the values of a trend, but for those that were taken for spikes.
+fn Session.values_in(self, trend: Event) -> List<F64> {
+  spikes = @teller.tale.readings().spikes[..]
+  var values = List<F64>()
+  for at in trend.first..=trend.last {
+    if not spikes.any(spike => spike.reading == at or spike.other == at) {
+      values.push(@values[at])
+    }
+  }
+
+  values
+}
+
+// Returns the peaks of a run of spikes, but for those that are told as lone ones.
+fn Session.peaks_in(self, run: Event) -> List<F64> {
+  lone = @teller.tale.events.filter(each => each.kind is :spike | :dip).map(each => each.first)
+  @teller.tale.readings().spikes
+    .filter(spike => run.first <= spike.reading <= run.last and not lone.has(spike.reading))
+    .map(spike => @values[spike.reading])
+}
+
+fn Session.check_move(self, text: Str, slope: Event) {
+  (from, to) = pair_in(text, "from", "to") else return
+  values = @values_in(slope)
+  sign = if slope.kind is :rise | :stairs_up { 1.0 } else { -1.0 }
+  expect values.find(from) is some(at) and values[at + 1..].has(to)
+  expect every last in 0..values.size {
+    values[..last].all(first => sign * (values[last] - first) <= sign * (to - from))
+  }
+}
+
+fn Session.check_quotes(self, sentence: Sentence) {
+  text = sentence.text
+  if text.contains(" readings, from ") {
+    expect number_after(text, "lowest is ") is none
+      or (number_after(text, "lowest is "), number_after(text, "highest is "))
+        == (lowest(@values), highest(@values))
+    return
+  }
+
+  about = sentence.about else return
+  if text.starts_with("Correction") or not (about.kind.is_trend or about.kind is :spike_run) {
+    return
+  }
+
+  own = if about.kind is :spike_run { @peaks_in(about) } else { @values_in(about) }
+  band = (lowest(own), highest(own))
+  if pair_in(text, "between", "and") is some(quoted) { expect quoted == band }
+  for words in ["steady at ", "leveling off at ", "peaking at ", "Every one is "] {
+    if number_after(text, words) is some(only) { expect (only, only) == band }
+  }
+
+  if number_after(text, "lowest is ") is some(low) {
+    expect (low, number_after(text, "highest is ")) == (band.0, band.1)
+  }
+
+  // A plateau's sentence may quote the slope before it.
+  slope = if about.kind is :level { @teller.tale.event_before(about) else about } else { about }
+  @check_move(text, slope)
+}
+
+test "every high, low and move that's quoted is its own stretch's" (turns: Turns, deviation: u8) {
+  set_time_limit(120s)
+  play(turns, deviation, (session, said, _) => {
+    for sentence in said { session.check_quotes(sentence) }
+  })
+}
+
+test "what a high or a low leaves out is a spike, and is told as one" (
+  turns: Turns,
+  deviation: u8,
+) {
+  set_time_limit(120s)
+  play(turns, deviation, (session, said, _) => {
+    if said.is_empty() { return }
+    (values, sieve) = (session.values[..], session.teller.tale.readings())
+    for spike in sieve.spikes {
+      before = sieve.kept.last_where(at => at < spike.reading) else panic("a spike isn't first")
+      after = sieve.kept.first_where(at => at > spike.reading) else panic("a spike comes back")
+      peak = values[spike.reading]
+      expect peak > max(values[before], values[after]) or peak < min(values[before], values[after])
+      expect session.teller.tale.events.any(
+        told => told.kind is :spike | :dip | :spike_run and told.covers(spike.reading)
+      )
+    }
+  })
 }

@@ -52,3 +52,51 @@ pub fn series_of(values: [F64]) -> Series {
 pub fn rows_of(values: [F64], first: Size = 0) -> Text {
   List.filled_by(values.size, at => "{time_of(first + at)},{values[at]}\n").join("")
 }
+
+pub type Length = Int where 1 <= it <= 80
+
+// A part of a made-up graph.
+pub type Stroke =
+  | hold(Length)
+  | slope(Length, i8)
+  | step(i8)
+  | spike(i8)
+  | swing(Length, Length)
+  | spikes(Length, i8, i8)
+  | stairs(Length, i8)
+  | scatter(Length)
+
+// Returns a stroke's values, which begin at `height`, and moves that to where they end.
+pub fn Stroke.values(self, edit height: F64) -> List<F64> {
+  from = height
+  match self {
+    :hold(count) => List.filled(count + 15, from)
+    :slope(count, change) => {
+      height += F64(change)
+      List.filled_by(count, at => from + F64(change) * F64(at + 1) / F64(count))
+    }
+    :step(change) => {
+      height += F64(change)
+      [height]
+    }
+    :spike(change) => [from + F64(change)]
+    :swing(count, period) => wave(3 * count, F64(period % 40 + 4), from, 30.0)
+    :spikes(gap, size, off_beat) => {
+      period = gap % 12 + 8
+      var values = List.filled_by(6 * period, at => if at % period == period - 2 {
+        from + F64(size)
+      } else {
+        from
+      })
+
+      values[4 * period + 2] += F64(off_beat)
+      values
+    }
+    :stairs(rows, change) => {
+      tread = rows % 12 + 4
+      height += 7.0 * F64(change)
+      List.filled_by(7 * tread, at => from + F64(change) * F64(at / tread + 1))
+    }
+    :scatter(count) => noisy(List.filled(count, from), 20.0, count)
+  }
+}

@@ -43,6 +43,12 @@ pub fn Story.spikes_in(self, of: Event) -> List<Size> {
   all[from..end].map(each => each.reading)
 }
 
+// Returns the positions of a run's own peaks, without any that are told as lone spikes.
+pub fn Story.peaks_of(self, run: Event) -> List<Size> {
+  lone = Set.of(@events.filter(each => each.kind is :spike | :dip).map(each => each.first))
+  @spikes_in(run).filter(peak => not lone.has(peak))
+}
+
 pub fn Story.is_ongoing(self, of: Event) -> Bool {
   if of.kind is :spike_run { return not spikes.has_stopped(of, @fitted.reading_count) }
   of.kind.is_trend and of.last + 1 == @fitted.reading_count

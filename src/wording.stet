@@ -162,7 +162,7 @@ pub fn Wording.sentence(self, of: Event) -> Text {
         "{did} from {@time(of.first)} to {@time(of.last)}"
       }
 
-      peaks = @column.extremes(@tale.spikes_in(of))
+      peaks = @column.extremes(@tale.peaks_of(of))
       "{@name()} {when}, {@period(of)} apart, peaking {@quote(:band(peaks))}."
     }
     :spike_run_end => "{@name()} {did}. The last spike was {@reading(of.last)}."
