@@ -11,7 +11,14 @@ const readings_at_once = 10
 
 pub type Question = status | detail(Event?) | whole_story
 
-pub data Sentence { text: Text, about: Event? = none }
+// A correction takes back the events in `corrects`, and is `about` what accounts for them. A
+// plateau's sentence may describe the slope before it too, which is its `lead_in`.
+pub data Sentence {
+  text: Text,
+  about: Event? = none,
+  lead_in: Event? = none,
+  corrects: List<Event> = [],
+}
 
 // The story when she last caught up, and how many readings there were.
 type Mark { events: List<Event> = [], reading_count: Size = 0 }
@@ -39,7 +46,7 @@ pub fn Narrator.tell_news(edit self, column: Series, most: Size = 3) -> List<Sen
   if wrong.is_empty() and fresh.is_empty() { return [] }
 
   sentences = @compose(column, wrong, fresh, most)
-  @remember(sentences)
+  @told = remember(story, @told, sentences)
   sentences
 }
 
@@ -57,11 +64,8 @@ pub fn Narrator.mark_as_heard(edit self, column: Series) {
 // between, so this has to be right either way.
 pub fn Narrator.catch_up(edit self, column: Series) -> List<Sentence> {
   story = @tale.events[..]
-  var wrong = event.overturned(@mark.events, story).map(at => @mark.events[at])
-  for at in event.overturned(@told, story) {
-    if not wrong.any(was => @told[at].continues(was)) { wrong.push(@told[at]) }
-  }
-
+  either = @mark.events + @told
+  wrong = event.overturned(either, story).map(at => either[at])
   var positions = (event.news(@mark.events, story) + event.news(@told, story)).sorted()
   positions.dedup()
   changes = @compose(column, wrong, positions.map(at => story[at]), most: story.size)
@@ -69,8 +73,12 @@ pub fn Narrator.catch_up(edit self, column: Series) -> List<Sentence> {
   progress = @words(column).progress_since(@mark.reading_count)
   is_same = changes.is_empty() and @mark.reading_count < column.readings.size
   closing = Sentence { text: if is_same { "{progress} Its story is the same." } else { progress } }
-  @remember(changes)
-  @mark_as_heard(column)
+  @told = remember(story, either, changes)
+  @mark = Mark {
+    events: remember(story, @mark.events, changes),
+    reading_count: column.readings.size,
+  }
+
   changes + [closing]
 }
 
@@ -85,7 +93,7 @@ pub fn Narrator.answer(edit self, column: Series, question: Question) -> List<Se
       [Sentence { text: words.overview() }] + narrate(words, @tale.events) + @doubt(words)
   }
 
-  @remember(reply)
+  @told = remember(@tale.events, @told, reply)
   news.filter(each => not reply.has(each)) + reply
 }
 
@@ -97,7 +105,15 @@ fn without_lead_in(words: Wording, events: [Event]) -> List<Event> {
 
 fn narrate(words: Wording, events: [Event]) -> List<Sentence> {
   in_order = without_lead_in(words, events).sorted_by(each => each.first)
-  in_order.map(each => Sentence { text: words.sentence(each), about: each })
+  in_order.map(each => Sentence {
+    text: words.sentence(each),
+    about: each,
+    lead_in: words.slope_leading_to(each),
+  })
+}
+
+fn correct(words: Wording, told: [Event], account: Event?) -> Sentence {
+  Sentence { text: words.correction(told, account), about: account, corrects: copy told }
 }
 
 // Admits it, if no trend runs up to the latest reading.
@@ -126,7 +142,7 @@ fn Narrator.detail(self, words: Wording, about: Event?) -> List<Sentence> {
 
   var sentences = List<Sentence>()
   if about is some(told) and not (account is some(now) and now.bears_out(told)) {
-    sentences.push(Sentence { text: words.correction([told], account), about: account })
+    sentences.push(correct(words, [told], account))
   }
 
   if account is some(now) {
@@ -157,19 +173,31 @@ pub fn Narrator.end_of_readings(self, column: Series, about: Event?) -> Size {
   }
 }
 
-// Notes that she now knows the story. An event that wasn't just spoken of is remembered as it was
-// told, so that a correction is measured against what she heard.
-fn Narrator.remember(edit self, spoken: [Sentence]) {
-  var told = copy @tale.events
-  for at in max(told.size - most_unsettled, 0)..told.size {
-    now = told[at]
-    if spoken.any(each => each.about == now) { continue }
-    if @told.last_items(2 * most_unsettled).last_where(was => now.bears_out(was)) is some(was) {
-      told[at] = was
-    }
+// Returns what she knows once she's up to date with the story. An event that wasn't just spoken of
+// is remembered as it was told before, so that a correction is measured against what she heard.
+fn remember(story: [Event], before: [Event], spoken: [Sentence]) -> List<Event> {
+  var told = copy story
+  for at in max(story.size - most_unsettled, 0)..story.size {
+    now = story[at]
+    if spoken.any(each => each.about == now or each.lead_in == now) { continue }
+    parts = before.filter(was => now.bears_out(was))
+    told[at] = parts.last() else continue
+
+    // It may have been told in parts. The others go last, so that the rest lines up with the story.
+    for part in parts { told.push_unique(part) }
   }
 
-  @told = told
+  told
+}
+
+// An event may have been told more than once, as it grew. That takes only one correction.
+fn without_repeats(told: [Event]) -> List<Event> {
+  var distinct = List<Event>()
+  for was in told {
+    if not distinct.any(each => was.continues(each) or each.continues(was)) { distinct.push(was) }
+  }
+
+  distinct
 }
 
 // Corrections come first, and none is left out. Then come the last `most` of the fresh events.
@@ -182,9 +210,10 @@ fn Narrator.compose(
 ) -> List<Sentence> {
   words = @words(column)
   var sentences = List<Sentence>(), covered = List<Event>()
-  for group in wrong.chunks_by(was => @tale.account_of(was)) {
+  in_order = without_repeats(wrong).sorted_by(was => was.last)
+  for group in in_order.chunks_by(was => @tale.account_of(was)) {
     account = @tale.account_of(group[0])
-    sentences.push(Sentence { text: words.correction(group, account), about: account })
+    sentences.push(correct(words, group, account))
     if account is some(now) and now.kind is :spike | :dip { covered.push(now) }
   }
 

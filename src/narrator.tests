@@ -128,7 +128,7 @@ test "a fast swing ends a plateau at once" {
 type Key = status | detail | whole_story | catch_up
 
 // She may be `away` for a stroke, and then nothing is told until it's over.
-data Turn { stroke: Stroke, is_away: Bool, key: Key? }
+data Turn { stroke: Stroke, is_away: Bool = false, key: Key? = none }
 type Turns = List<Turn> where it.size <= 14
 
 type Session { column: Series, teller: Narrator, values: List<F64> = [] }
@@ -269,4 +269,142 @@ test "what a high or a low leaves out is a spike, and is told as one" (
       )
     }
   })
+}
+
+// Returns whether two events are of one kind, and have some readings in common.
+fn is_alike(one: Event, other: Event) -> Bool {
+  one.kind == other.kind and one.first <= other.last and other.first <= one.last
+}
+
+// NOTES.md lets each end move by eight readings.
+fn holds_up(heard: Event, story: [Event]) -> Bool {
+  story.any(
+    now => is_alike(heard, now) and now.first <= heard.first + 8 and now.last >= heard.last - 8
+  )
+}
+
+// Returns the events that a sentence tells her of, going by its words.
+fn Session.told_by(self, sentence: Sentence, beliefs: [Event]) -> List<Event> {
+  about = sentence.about else return []
+  text = sentence.text
+  if text.contains(" readings, from ") or text.contains(" has one reading") { return [] }
+
+  // A correction may only name what accounts for it, which is no use unless she knows of that.
+  if text.starts_with("Correction") and text.contains(" really part of ") {
+    return if beliefs.any(heard => is_alike(heard, about)) { [about] } else { [] }
+  }
+
+  slope = if text.contains("leveling off") { @teller.tale.event_before(about) } else { none }
+  if slope is some(before) { [before, about] } else { [about] }
+}
+
+fn takes_back(sentence: Sentence, heard: Event) -> Bool {
+  sentence.corrects.any(was => is_alike(was, heard))
+    and sentence.text.starts_with("Correction for cpu: the ")
+    and [heard.kind.noun, heard.kind.plural].any(
+      noun => sentence.text.cut_text(" that I reported ").0.contains(noun)
+    )
+}
+
+// Updates what she believes, once she has heard these sentences.
+fn Session.hear(self, said: [Sentence], edit beliefs: List<Event>) {
+  for sentence in said {
+    told = @told_by(sentence, beliefs)
+
+    // A correction may overlap a neighbor that still stands.
+    beliefs.retain(heard => not sentence.corrects.has(heard))
+    beliefs.retain(heard => not takes_back(sentence, heard) or holds_up(heard, @teller.tale.events))
+    for now in told {
+      beliefs.retain(heard => not (holds_up(heard, [now]) and now.covers(heard.middle())))
+      beliefs.push(now)
+    }
+  }
+}
+
+fn check_news(turns: [Turn], deviation: u8) {
+  var beliefs = List<Event>()
+  play(turns, deviation, (session, said, key) => {
+    story = session.teller.tale.events[..]
+    if key is none {
+      for sentence in said.filter(each => each.corrects.is_empty()) {
+        now = sentence.about else continue
+
+        // If a correction takes back a whole stretch, any part that stands has to be told again.
+        if said.any(each => takes_back(each, now)) { continue }
+        expect beliefs.filter(
+          heard => heard.kind == now.kind and now.first <= heard.first and heard.last <= now.last
+        ) == []
+      }
+    }
+
+    session.hear(said, edit beliefs)
+    expect beliefs.filter(heard => not holds_up(heard, story)) == []
+  })
+}
+
+test "all that's overturned gets a correction, and nothing is told twice" (
+  turns: Turns,
+  deviation: u8,
+) {
+  set_time_limit(120s)
+  check_news(turns, deviation)
+}
+
+test "a climb that was told again as it leveled off is corrected if it ended sooner" {
+  strokes = [Stroke.step(0), :step(3), :stairs(1, 3), :stairs(1, 3), :stairs(1, 3), :stairs(7, 15)]
+  check_news(strokes.map(stroke => Turn { stroke }), deviation: 1)
+}
+
+test "two plateaus or rises that were joined are both corrected" {
+  plateaus = [Stroke.stairs(1, -21), :swing(1, 1), :stairs(1, 1), :stairs(77, 2)]
+  rises = [Stroke.swing(5, 33), :swing(11, 46)]
+  strokes = if each(true, false) { plateaus[..] } else { rises[..] }
+  check_news(strokes.map(stroke => Turn { stroke }), deviation: 0)
+}
+
+fn check_catching_up(turns: [Turn], deviation: u8) {
+  // She hears nothing but the answers to c.
+  var beliefs = List<Event>()
+  catching_up = turns.map(turn => Turn {
+    ..turn,
+    key: if turn.key is some(:detail) { :catch_up } else { turn.key },
+  })
+
+  play(
+    catching_up + [Turn { stroke: :step(0), is_away: true, key: :catch_up }],
+    deviation,
+    (session, said, key) => {
+      if key is not some(:catch_up) { return }
+      story = session.teller.tale.events[..]
+      session.hear(said, edit beliefs)
+      expect beliefs.filter(heard => not holds_up(heard, story)) == []
+      expect story.filter(now => not beliefs.any(heard => is_alike(heard, now))) == []
+      if said.size > 1 {
+        expect not said.any(each => each.text.contains("story is the same"))
+      }
+    },
+  )
+}
+
+test "whatever she missed, c leaves nothing out" (turns: Turns, deviation: u8) {
+  set_time_limit(120s)
+  check_catching_up(turns, deviation)
+}
+
+test "c corrects what she last heard from it, though she missed a later version" {
+  fall = [
+    Turn { stroke: :swing(16, 2) },
+    Turn { stroke: :slope(18, -30) },
+    Turn { stroke: :slope(26, 5), key: :catch_up },
+    Turn { stroke: :swing(29, 25), key: :catch_up },
+    Turn { stroke: :slope(1, 19) },
+  ]
+
+  plateau = [
+    Turn { stroke: :stairs(56, -1), key: :catch_up },
+    Turn { stroke: :hold(49), key: :catch_up },
+    Turn { stroke: :stairs(54, -1) },
+  ]
+
+  check_catching_up(if each(true, false) { fall[..] } else { plateau[..] }, deviation: 2)
 }
