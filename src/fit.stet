@@ -301,6 +301,9 @@ fn Fit.set_spike_aside(edit self, first: Size) {
 // If `value` is most of the way back to where the last step began, that step was a spike.
 fn Fit.remove_spike_before(edit self, value: F64) {
   first = @pieces[@last()].first
+
+  // With a spike of its own inside it, it has lasted too long.
+  if @readings.count - @readings.kept[first] > widest_spike { return }
   (_, height) = @peak_from(first)
   if (value - @values[first - 1]).abs() > height.abs() / 3.0 { return }
   @set_spike_aside(first)

@@ -75,6 +75,11 @@ test "an excursion of three readings is two steps" {
   expect fit.outline() == "level step@20 step@23 level" and fit.readings.spikes.is_empty()
 }
 
+test "a spike isn't measured from readings that are then taken for a dip" {
+  fit = fit_of(through([(0, 4.0), (30, 10.0)]) + [-20.0, 22.0, 15.0, -25.0, 20.0])
+  expect fit.readings.spikes.map(spike => spike.reading) == [31]
+}
+
 test "a steep climb isn't a staircase" {
   values = through([(0, 10.0), (30, 10.0), (40, 110.0), (80, 110.0)])
   expect fit_of(noisy(values, each(0.0, 0.2), each(0..5))).outline() == "level rise level"

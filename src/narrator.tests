@@ -259,6 +259,7 @@ test "what a high or a low leaves out is a spike, and is told as one" (
   play(turns, deviation, (session, said, _) => {
     if said.is_empty() { return }
     (values, sieve) = (session.values[..], session.teller.tale.readings())
+    expect sieve.spikes.map(spike => spike.reading).is_sorted()
     for spike in sieve.spikes {
       before = sieve.kept.last_where(at => at < spike.reading) else panic("a spike isn't first")
       after = sieve.kept.first_where(at => at > spike.reading) else panic("a spike comes back")

@@ -44,10 +44,7 @@ pub fn Sieve.set_aside(edit self, first: Size, peak: Size, height: F64) {
     @kept[if peak == first { first + 1 } else { first }]
   }
 
-  spike = Spike { reading: @kept[peak], height, other }
-
-  // A later one may have been set aside from between its readings.
-  @spikes.insert(@spikes.partition_point(each => each.reading < spike.reading), spike)
+  @spikes.push(Spike { reading: @kept[peak], height, other })
   @kept.truncate(first)
 }
 
