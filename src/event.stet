@@ -43,10 +43,16 @@ pub fn Event.bears_out(self, told: Event) -> Bool {
   @continues(told) and @first <= told.first + leeway and @last >= told.last - leeway
 }
 
-// Most of a story is just as it was told, and in the same place. This saves searching for those.
-fn is_at(events: [Event], at: Size, event: Event) -> Bool {
-  events.get(at) is some(other)
-    and (other.kind, other.first, other.last) == (event.kind, event.first, event.last)
+// What tells an event from any other in a story.
+pub data Identity { kind: Kind, first: Size, last: Size }
+
+pub fn Event.identity(self) -> Identity { Identity { kind: @kind, first: @first, last: @last } }
+
+// Returns an event that bears out one that was told. Most of a story is in the same place as when
+// it was told, so looking there first saves a search.
+pub fn bearer(story: [Event], told: Event, usual_place: Size) -> Event? {
+  if story.get(usual_place) is some(now) and now.bears_out(told) { return now }
+  story.last_where(now => now.bears_out(told)).map(now => now)
 }
 
 spec fn is_within(inner: Event, outer: Event, margin: Int) -> Bool {
@@ -75,7 +81,8 @@ pub fn news(told: [Event], story: [Event]) -> List<Size> {
 
   var found = List<Size>()
   for at, now in story {
-    if not is_at(told, at, now) and not told.any(was => now.continues(was)) { found.push(at) }
+    is_in_place = told.get(at) is some(was) and now.continues(was)
+    if not is_in_place and not told.any(was => now.continues(was)) { found.push(at) }
   }
 
   found
@@ -97,7 +104,7 @@ pub fn overturned(told: [Event], story: [Event]) -> List<Size> {
 
   var found = List<Size>()
   for at, was in told {
-    if not is_at(story, at, was) and not story.any(now => now.bears_out(was)) { found.push(at) }
+    if bearer(story, was, at) is none { found.push(at) }
   }
 
   found

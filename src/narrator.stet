@@ -1,11 +1,8 @@
 // Tells one column's story, and remembers what it has told.
-import ./event { Event }
+import ./event { Event, Identity }
 import ./series { Series }
 import ./story { Story }
 import ./wording { Wording }
-
-// How many of a story's last events may still have their ends moved.
-const most_unsettled = 8
 
 const readings_at_once = 10
 
@@ -64,8 +61,8 @@ pub fn Narrator.mark_as_heard(edit self, column: Series) {
 // between, so this has to be right either way.
 pub fn Narrator.catch_up(edit self, column: Series) -> List<Sentence> {
   story = @tale.events[..]
-  either = @mark.events + @told
-  wrong = event.overturned(either, story).map(at => either[at])
+  wrong = event.overturned(@mark.events, story).map(at => @mark.events[at])
+    + event.overturned(@told, story).map(at => @told[at])
   var positions = (event.news(@mark.events, story) + event.news(@told, story)).sorted()
   positions.dedup()
   changes = @compose(column, wrong, positions.map(at => story[at]), most: story.size)
@@ -73,7 +70,7 @@ pub fn Narrator.catch_up(edit self, column: Series) -> List<Sentence> {
   progress = @words(column).progress_since(@mark.reading_count)
   is_same = changes.is_empty() and @mark.reading_count < column.readings.size
   closing = Sentence { text: if is_same { "{progress} Its story is the same." } else { progress } }
-  @told = remember(story, either, changes)
+  @told = remember(story, @told, changes)
   @mark = Mark {
     events: remember(story, @mark.events, changes),
     reading_count: column.readings.size,
@@ -176,18 +173,31 @@ pub fn Narrator.end_of_readings(self, column: Series, about: Event?) -> Size {
 // Returns what she knows once she's up to date with the story. An event that wasn't just spoken of
 // is remembered as it was told before, so that a correction is measured against what she heard.
 fn remember(story: [Event], before: [Event], spoken: [Sentence]) -> List<Event> {
-  var told = copy story
-  for at in max(story.size - most_unsettled, 0)..story.size {
-    now = story[at]
-    if spoken.any(each => each.about == now or each.lead_in == now) { continue }
-    parts = before.filter(was => now.bears_out(was))
-    told[at] = parts.last() else continue
+  var fresh = Set<Identity>()
+  for sentence in spoken {
+    if sentence.about is some(now) { fresh.add(now.identity()) }
+    if sentence.lead_in is some(slope) { fresh.add(slope.identity()) }
+  }
 
-    // It may have been told in parts. The others go last, so that the rest lines up with the story.
-    for part in parts { told.push_unique(part) }
+  var told = List<Event>()
+  for at, now in story {
+    told.push(if fresh.has(now.identity()) { now } else { as_told(now, before, at) })
+  }
+
+  // An event may have been told in parts. The others go last, so the rest lines up with the story.
+  for at, was in before {
+    if told.get(at)?.identity() == was.identity() { continue }
+    now = event.bearer(story, was, at) else continue
+    if not fresh.has(now.identity()) { told.push_unique(was) }
   }
 
   told
+}
+
+// Returns what was told of an event, or else the event itself. It's most likely at `usual_place`.
+fn as_told(now: Event, told: [Event], usual_place: Size) -> Event {
+  if told.get(usual_place) is some(was) and now.bears_out(was) { return was }
+  told.last_where(was => now.bears_out(was)) else now
 }
 
 // An event may have been told more than once, as it grew. That takes only one correction.

@@ -356,6 +356,20 @@ test "a climb that was told again as it leveled off is corrected if it ended soo
   check_news(strokes.map(stroke => Turn { stroke }), deviation: 1)
 }
 
+test "a plateau is corrected by what she heard of it, however long ago" {
+  turns = [
+    Turn { stroke: :stairs(1, 6) },
+    Turn { stroke: :hold(1) },
+    Turn { stroke: :spike(0) },
+    Turn { stroke: :slope(1, 0) },
+    Turn { stroke: :slope(13, 10) },
+    Turn { stroke: :spike(6), key: :status },
+    Turn { stroke: :stairs(4, 18) },
+  ]
+
+  check_news(turns, deviation: 1)
+}
+
 test "two plateaus or rises that were joined are both corrected" {
   plateaus = [Stroke.stairs(1, -21), :swing(1, 1), :stairs(1, 1), :stairs(77, 2)]
   rises = [Stroke.swing(5, 33), :swing(11, 46)]
