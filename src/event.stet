@@ -55,14 +55,24 @@ pub fn bearer(story: [Event], told: Event, usual_place: Size) -> Event? {
   story.last_where(now => now.bears_out(told)).map(now => now)
 }
 
-spec fn is_within(inner: Event, outer: Event, margin: Int) -> Bool {
+pub spec fn is_within(inner: Event, outer: Event, margin: Int) -> Bool {
   inner.kind == outer.kind
     and outer.first - margin <= inner.first
     and inner.last <= outer.last + margin
 }
 
-spec fn overlaps(a: Event, b: Event) -> Bool {
+pub spec fn overlaps(a: Event, b: Event) -> Bool {
   a.kind == b.kind and a.first <= b.last and b.first <= a.last
+}
+
+// Returns whether what was told is still in the story, to within eight readings at each end.
+pub spec fn still_holds(told: Event, story: [Event]) -> Bool {
+  any now in story { overlaps(told, now) and is_within(told, now, 8) }
+}
+
+// Returns whether something of an event's kind was told about some of its readings.
+pub spec fn is_known(now: Event, told: [Event]) -> Bool {
+  any was in told { overlaps(was, now) }
 }
 
 // Returns the positions in `story` of the events that are news to someone who was told these.
@@ -75,9 +85,7 @@ pub fn news(told: [Event], story: [Event]) -> List<Size> {
   }
 
   // Nothing is kept back unless something like it was told of the same readings.
-  claim every at in 0..story.size {
-    result.has(at) or any was in told { overlaps(was, story[at]) }
-  }
+  claim every at in 0..story.size { result.has(at) or is_known(story[at], told) }
 
   var found = List<Size>()
   for at, now in story {
@@ -98,9 +106,7 @@ pub fn overturned(told: [Event], story: [Event]) -> List<Size> {
   }
 
   // What's left uncorrected is still in the story, to within eight readings at each end.
-  claim every at in 0..told.size {
-    result.has(at) or any now in story { overlaps(told[at], now) and is_within(told[at], now, 8) }
-  }
+  claim every at in 0..told.size { result.has(at) or still_holds(told[at], story) }
 
   var found = List<Size>()
   for at, was in told {
