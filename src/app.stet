@@ -63,6 +63,8 @@ pub fn App.note_trouble(edit self, take reason: Text) { @news.note_trouble(reaso
 // Does what happens without a key. Returns true if the bell should ring, as it does once when news
 // has to wait for her to finish reading.
 pub fn App.tick(edit self, now: Duration) -> Bool {
+  claim if not (old @waiting).is_empty() { @worded() == (old self).worded() }
+
   if not @transcript.is_listening() {
     should_ring = not @has_rung and (not @waiting.is_empty() or @news.has_news())
     if should_ring { @has_rung = true }
@@ -72,11 +74,24 @@ pub fn App.tick(edit self, now: Duration) -> Bool {
   // News is worded only when it's about to be shown, so that it isn't stale.
   @has_rung = false
   if @waiting.is_empty() { @waiting = @news.tell_news() }
+  @show_waiting(now)
+  false
+}
+
+// All that has been said, and then all that's waiting to be.
+spec fn App.worded(self) -> [Text] { @transcript.entries + @waiting.map(line => line.text) }
+
+// Shows as much of the waiting news as there's room for.
+fn App.show_waiting(edit self, now: Duration) {
+  // No line is dropped, repeated or put out of order.
+  claim @worded() == (old self).worded()
 
   bottom = @transcript.bottom
   is_rested = now - @written_at >= page_rest
   @transcript.advance(may_turn_page: is_rested)
   while @transcript.is_up_to_date() and not @waiting.is_empty() {
+    invariant @worded() == (old self).worded()
+
     may_turn_page = is_rested and @transcript.bottom == bottom
     if not may_turn_page and not @transcript.has_room_for(@waiting[0].text) { break }
     line = @waiting.remove(0)
@@ -86,10 +101,12 @@ pub fn App.tick(edit self, now: Duration) -> Bool {
   }
 
   if @transcript.bottom != bottom { @written_at = now }
-  false
 }
 
 pub fn App.obey(edit self, command: Command, now: Duration) {
+  // No key loses news that's waiting.
+  claim every line in old @waiting { @worded().has(line.text) }
+
   @written_at = now
   match command {
     :ask(request) => {

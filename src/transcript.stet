@@ -89,6 +89,8 @@ pub fn Transcript.advance(edit self, may_turn_page: Bool) {
 // Adds the answer to a key, and shows it at once. The cursor goes to its first row if she was
 // reading, or if it takes more than a page.
 pub fn Transcript.show_answer(edit self, lines: [Text]) {
+  claim @entries == old @entries + lines
+
   start = if @is_listening() { @bottom } else { @rows.size }
   for line in lines { @add(line) }
   if start >= @rows.size { return }
