@@ -1,9 +1,7 @@
 // Whole sessions with generated data and keys, which check the rules in NOTES.md.
 import time
 import zone
-import ./signals { noisy, rows_of, wave }
-
-type Length = Int where 1 <= it <= 80
+import ./signals { Length, Stroke, noisy, rows_of, wave }
 
 type Action =
   | hold(Length)
@@ -11,6 +9,7 @@ type Action =
   | step(i8)
   | spike(i8)
   | swing(Length, Length)
+  | draw(Stroke)
   | press(Command)
   | resize(Length, Length)
 
@@ -37,6 +36,7 @@ fn Session.values_for(edit self, action: Action) -> List<F64> {
     }
     :spike(change) => [from + F64(change)]
     :swing(count, period) => wave(3 * count, F64(period + 2), from, 30.0)
+    :draw(stroke) => stroke.values(edit @height)
     :press(_) | :resize(_, _) => []
   }
 }

@@ -940,3 +940,35 @@ test "fast teeth and ringing aren't taken for a noisier plateau" {
   var listener = after(values, each(true, false))
   expect listener.story().all(told => told.kind is not :level or told.last <= 62 or told.first > 70)
 }
+
+test "a swing that leaves its band at a somewhat different pace isn't waited for as a drift" {
+  shift = through([(0, 0.0), (12, 120.0), (72, 120.0)])
+  later = wave(72, each(30.0, 60.0, 72.0), 1000.0, 50.0)
+  values = wave(288, 48.0, 1000.0, 50.0) + List.filled_by(72, at => later[at] + shift[at])
+  var listener = Listener.new()
+  expect listener.news_after(noisy(values, 1.0, each(0..3)), 288, is_live: true) != []
+}
+
+test "a square wave that grows by half hasn't stepped" {
+  values = List.filled_by(300, at => Waveform.square.at(at, 20) * if at < 155 { 1.0 } else { 1.5 })
+  var listener = Listener.new()
+  expect listener.news_after(values, 120, is_live: true) == []
+}
+
+test "a change in any column is news, and is there when she catches up" {
+  var room = Newsroom.new(Choices { local_zone: zone.Zone.new_utc() })
+  room.receive(Growth { lines: copy "a,b,c\n{"1,1,1\n".repeat(30)}".bytes }, 0s)
+  _ = room.tell_news()
+  (name, row) = each(("a", "9,1,1\n"), ("b", "1,9,1\n"), ("c", "1,1,9\n"))
+  room.receive(Growth { lines: copy row.bytes }, 0s)
+  step = "{name} stepped up from 1 to 9 at line 32."
+  expect room.has_news() and room.tell_news().map(line => copy line.text) == [step]
+  expect not room.has_news() and room.answer(:catch_up, none).any(line => line.text == step)
+}
+
+test "trouble with the file is news, though the story is the same" {
+  var listener = after(List.filled(30, 1.0), is_live: false)
+  expect not listener.room.has_news()
+  listener.room.note_trouble("it's gone")
+  expect listener.room.has_news()
+}
