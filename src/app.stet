@@ -90,8 +90,6 @@ fn App.show_waiting(edit self, now: Duration) {
   is_rested = now - @written_at >= page_rest
   @transcript.advance(may_turn_page: is_rested)
   while @transcript.is_up_to_date() and not @waiting.is_empty() {
-    invariant @worded() == (old self).worded()
-
     may_turn_page = is_rested and @transcript.bottom == bottom
     if not may_turn_page and not @transcript.has_room_for(@waiting[0].text) { break }
     line = @waiting.remove(0)

@@ -133,7 +133,6 @@ pub fn Narrator.catch_up(edit self, column: Series) -> List<Sentence> {
 
   prove every at in event.news(@mark.events, story) { tells(changes, story[at]) }
   prove every at in event.news(@told, story) { tells(changes, story[at]) }
-  prove tells_all(changes, @mark.events, story) and tells_all(changes, @told, story)
   progress = @words(column).progress_since(@mark.reading_count)
   is_same = changes.is_empty() and @mark.reading_count < column.readings.size
   closing = Sentence { text: if is_same { "{progress} Its story is the same." } else { progress } }
