@@ -18,7 +18,7 @@ pub data Sentence {
 }
 
 spec fn is_same(one: Event?, other: Event) -> Bool {
-  one is some(event_) and event_.identity() == other.identity()
+  one is some(given) and given.identity() == other.identity()
 }
 
 spec fn Sentence.names(self, now: Event) -> Bool { is_same(@about, now) or is_same(@lead_in, now) }
