@@ -40,3 +40,18 @@ test "bad lines are reported less and less often" {
   for _ in 0..8 { expect watch.at(1s, "x") == "" }
   expect watch.at(2s, "x").ends_with("That makes 10 bad lines.")
 }
+
+test "a long outage doesn't put off the warning of the next" {
+  var watch = Watch.new()
+  _ = watch.at(0s, "a")
+  for second in 1..=20 { _ = watch.at(1s * second, "5") }
+  _ = watch.at(1m)
+  expect watch.at(2h, "5") == "Readings of a are arriving again."
+  expect watch.at(2h + 30s) == "No readings of a have arrived for 30 seconds or more."
+}
+
+test "nor does a gap before the file's last row" {
+  var watch = Watch.new()
+  _ = watch.at(0s, "time,a\n09:00:00,1\n09:00:01,1\n09:00:02,1\n17:00:00,1")
+  expect watch.at(30s) == "No readings of a have arrived for 30 seconds or more."
+}
