@@ -55,3 +55,28 @@ test "nor does a gap before the file's last row" {
   _ = watch.at(0s, "time,a\n09:00:00,1\n09:00:01,1\n09:00:02,1\n17:00:00,1")
   expect watch.at(30s) == "No readings of a have arrived for 30 seconds or more."
 }
+
+type Seconds = Int where 1 <= it <= 4000
+type RowCount = Int where 3 <= it <= 12
+
+test "whatever one odd gap it had, a column has stopped after three of its usual gaps" (
+  usual: Seconds,
+  odd: u16,
+  odd_at: u8,
+  count: RowCount,
+  is_live: Bool,
+) {
+  var watch = Watch.new(), written = 0, now = 0s
+  _ = watch.at(now, "time,a")
+  var rows = ""
+  for row in 0..=count {
+    written += if row == 1 + odd_at % count { Int(odd) } else { usual }
+    rows.add("{1_799_488_800 + written},5\n")
+    if is_live { now = 1s * written }
+    if is_live or row == count { _ = watch.at(now, replace(edit rows, "")) }
+  }
+
+  deadline = now + max(30s, 3s * usual)
+  expect watch.at(deadline - 1s) == ""
+  expect watch.at(deadline).starts_with("No readings of a have arrived")
+}
