@@ -52,5 +52,5 @@ The file:
 - A column is left alone until it holds a number. An empty cell, -, NA, N/A, NaN, null and none are gaps. A file that's split at semicolons may use decimal commas.
 - A line is bad if it has the wrong count of cells, unpaired quotes, text in a column of numbers or a number beyond 1e100, whose square the fit couldn't safely hold. The first is reported, and then each time that there are ten times as many.
 - If the first or last kilobyte of what was read has changed, the file counts as replaced, and the story starts over.
-- A column has stopped when it's had no reading for 30 seconds, and for three times its usual gap.
+- A column has stopped when it's had no reading for 30 seconds, and for three times its usual gap. That's the longest but one of its last eight gaps, which at the start are taken from the file's times.
 - Every reading is kept in memory, at about 120 bytes each.

@@ -8,29 +8,45 @@ import ./wording { join_with_and }
 // A column has stalled when it's been silent for this long, and for three of its usual gaps.
 const shortest_stall = 30s
 
+// How many of the latest gaps between readings have a say in what's usual.
+const gaps_kept = 8
+
 // How a column's readings have been arriving. Times are counted from the program's start.
 type Pulse {
   count: Size = 0,
   arrived_at: Duration = 0s,
-  usual_gap: Duration = 0s,
+  gaps: List<Duration> = [],
   is_stalled: Bool = false,
 }
 
-fn Pulse.patience(self) -> Duration { max(shortest_stall, @usual_gap * 3) }
+// The usual gap is the longest but one, since the longest may have been an outage.
+fn Pulse.patience(self) -> Duration {
+  usual_gap = @gaps.sorted().last_items(2).min() else 0s
+  max(shortest_stall, usual_gap * 3)
+}
 
 fn Pulse.observe(edit self, column: Series, now: Duration) {
   if column.readings.size > @count {
     // The file's own times show how slow it is, before any gap has been seen.
-    [.., before, latest] = column.readings[..] else return @arrive(column.readings.size, 0s, now)
-    @arrive(column.readings.size, stamp.elapsed(before.stamp, latest.stamp) else 0s, now)
+    gaps = if @count == 0 { written_gaps(column) } else { @gaps + [now - @arrived_at] }
+    self = Pulse {
+      count: column.readings.size,
+      arrived_at: now,
+      gaps: copy gaps.last_items(gaps_kept),
+    }
   } else {
     @is_stalled = @count > 0 and now - @arrived_at >= @patience()
   }
 }
 
-fn Pulse.arrive(edit self, count: Size, spacing: Duration, now: Duration) {
-  gap = if @count == 0 { spacing } else { now - @arrived_at }
-  self = Pulse { count, arrived_at: now, usual_gap: max(gap, @usual_gap / 2) }
+fn written_gaps(column: Series) -> List<Duration> {
+  latest = column.readings.last_items(gaps_kept + 1)
+  var gaps = List<Duration>()
+  for at in 1..latest.size {
+    if stamp.elapsed(latest[at - 1].stamp, latest[at].stamp) is some(gap) { gaps.push(gap) }
+  }
+
+  gaps
 }
 
 // What's wrong at one moment.
