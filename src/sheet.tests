@@ -64,3 +64,22 @@ test "whatever the file holds, each reading is on the line that it names" (lines
     }
   }
 }
+
+fn time_between(first: Reading, last: Reading) -> Duration? {
+  stamp.elapsed(first.stamp, last.stamp)
+}
+
+// Returns how long a file with these times is said to last.
+fn length_of(times: [Str]) -> Duration? {
+  sheet = sheet_of("time,v\n{times.map(each => "{each},1\n").join("")}")
+  time_between(sheet.series[0].readings[0], sheet.series[0].readings[times.size - 1])
+}
+
+test "a night or a change of the clocks isn't left out of a duration" {
+  expect length_of(["09:00", "17:00", "09:00", "10:00"]) is none
+  expect length_of(["2026-10-25 01:00", "2026-10-25 02:50", "2026-10-25 02:00"]) is none
+}
+
+test "a row that's late at midnight doesn't add a day" {
+  expect length_of(["23:59:50", "00:00:00", "23:59:59", "00:00:10"]) == 20s
+}
