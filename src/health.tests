@@ -87,3 +87,14 @@ test "a file with its newest row first isn't described without a warning" {
     == "The time goes back at line 3. I go by the order of the rows, as if each were later than the last."
   expect watch.at(1s, "2027-01-05,103") == ""
 }
+
+test "she's warned if rows are out of order, and only then" (moves: List<i8>, is_count: Bool) {
+  var watch = Watch.new(), position = 0, said = ""
+  _ = watch.at(0s, "time,a")
+  for move in [i8(0)] + moves {
+    position += move
+    said.add(watch.at(0s, "{if is_count { position } else { 1_799_488_800 + 60 * position }},5"))
+  }
+
+  expect said.count("The time goes back") == (if moves.any(move => move < 0) { 1 } else { 0 })
+}

@@ -83,3 +83,28 @@ test "a night or a change of the clocks isn't left out of a duration" {
 test "a row that's late at midnight doesn't add a day" {
   expect length_of(["23:59:50", "00:00:00", "23:59:59", "00:00:10"]) == 20s
 }
+
+// How much later a row was taken than the one before it. A late one was taken a little earlier.
+type Gap = seconds(u8) | minutes(Minutes) | late
+type Minutes = Int where 0 <= it < 23 * 60
+
+test "a duration is the true one, or isn't given" (start: Minutes, gaps: List<Gap>) {
+  var latest = Moment.epoch() + 23h + 58m + 1m * start, taken = [latest] + List<Moment>()
+  for gap in gaps {
+    if gap is :seconds(count) { latest += 1s * Int(count) }
+    if gap is :minutes(count) { latest += 1m * count }
+    taken.push(if gap is :late { latest - 2s } else { latest })
+  }
+
+  rows = taken.map(moment => "{time.time_of_day(moment)},1\n")
+  sheet = sheet_of("time,v\n{rows.join("")}")
+  for at, reading in sheet.series[0].readings {
+    said = time_between(sheet.series[0].readings[0], reading)
+    expect said is none or said == taken[at] - taken[0]
+
+    // Only a long gap leaves the day in doubt.
+    if gaps[..at].all(gap => gap is not :minutes(721..=1440)) and taken[at] > taken[0] {
+      expect said is not none
+    }
+  }
+}
