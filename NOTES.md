@@ -51,6 +51,8 @@ The file:
 - The first line is a header if it has no number or time in it, or names a time column. Blank lines, lines that begin with # and repeats of the header are skipped.
 - A column is left alone until it holds a number. An empty cell, -, NA, N/A, NaN, null and none are gaps. A file that's split at semicolons may use decimal commas.
 - A line is bad if it has the wrong count of cells, unpaired quotes, text in a column of numbers or a number beyond 1e100, whose square the fit couldn't safely hold. The first is reported, and then each time that there are ten times as many.
+- Rows are taken in the file's order. The first time that the clock goes back by ten seconds or more, or a count that serves as the time goes back at all, I'm told. A stretch across any such place is measured in readings, and not in time.
+- A time of day with no date is the next day's if it's twelve hours or more behind the latest.
 - If the first or last kilobyte of what was read has changed, the file counts as replaced, and the story starts over.
 - A column has stopped when it's had no reading for 30 seconds, and for three times its usual gap. That's the longest but one of its last eight gaps, which at the start are taken from the file's times.
 - Every reading is kept in memory, at about 120 bytes each.

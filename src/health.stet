@@ -1,5 +1,5 @@
-// Speaks up when silence would mislead: the file can't be read, has bad lines or has stopped
-// growing.
+// Speaks up when silence would mislead: the file can't be read, has bad lines, is out of order or
+// has stopped growing.
 import ./series { Series }
 import ./sheet { Sheet }
 import ./stamp { say_duration }
@@ -54,6 +54,7 @@ type State {
   trouble: Text? = none,
   missing: List<Text> = [],
   is_empty: Bool = false,
+  went_back_at: Size? = none,
   stalled: List<Size> = [],
   damage_count: Size = 0,
 }
@@ -77,6 +78,7 @@ pub fn Health.observe(edit self, columns: Sheet, now: Duration) {
   @current = State {
     missing: columns.missing,
     is_empty,
+    went_back_at: columns.timeline.went_back_at,
     stalled,
     damage_count: columns.damage_count,
   }
@@ -103,6 +105,12 @@ fn Health.changes_from(self, was: State, columns: Sheet) -> List<Text> {
   }
 
   if @current.is_empty and not was.is_empty { lines.push("There are no readings yet.") }
+
+  if @current.went_back_at is some(line) and was.went_back_at is none {
+    lines.push(
+      "The time goes back at line {line}. I go by the order of the rows, as if each were later than the last."
+    )
+  }
 
   // A file that's full of bad lines mustn't drown out the story.
   if @is_damage_due(was) and columns.last_damage is some(damage) {

@@ -3,7 +3,7 @@ import csv
 import time
 import zone
 import ./series { Reading, Series, Value }
-import ./stamp { Stamp }
+import ./stamp { Timeline }
 
 const time_names: List<Text> = ["time", "timestamp", "date", "datetime", "epoch", "t", "ts"]
 
@@ -26,7 +26,7 @@ pub type Sheet {
   header: Header? = none,
   layout: Layout? = none,
   line: Size = 0,
-  last_moment: Moment? = none,
+  pub readonly timeline: Timeline = Timeline.new(),
   pub readonly series: List<Series> = [],
   pub readonly missing: List<Text> = [],  // names that were asked for, but aren't in the file
   pub readonly damage_count: Size = 0,
@@ -161,8 +161,7 @@ fn is_header(row: [Text], names: [Text]) -> Bool {
 fn Sheet.add_row(edit self, row: [Text], separator: csv.Separator?) {
   layout = @layout else panic("the first row sets the layout")
   time_text = layout.time_cells.map(at => copy row[at]).join(" ")
-  when = Frozen.of(Stamp.parse(time_text, @line, @last_moment, @choices.local_zone))
-  @last_moment = when.moment else @last_moment
+  when = Frozen.of(@timeline.next(time_text, @line, @choices.local_zone))
 
   var problem: Text? = none
   for index, at in layout.followed {

@@ -5,6 +5,9 @@ import zone
 // Numbers in a time column count as Unix time from September 2001 on. Smaller ones may be anything.
 const first_unix_second = 1_000_000_000
 
+// A row that's less than this far behind the latest was only written late.
+const lateness = 10s
+
 type When =
   | unknown
   | number
@@ -12,14 +15,52 @@ type When =
   | time_of_day(time.TimeOfDay)
   | date_and_time(zone.LocalTime)
 
-// `written` is the time cell as the file has it. `moment` is only for measuring durations.
-pub type Stamp { pub readonly line: Size, written: Text, when: When, pub readonly moment: Moment? }
+// `written` is the time cell as the file has it. `moment` is only for measuring durations, and
+// `setbacks` counts the times that the file's clock had gone back by then.
+pub type Stamp {
+  pub readonly line: Size,
+  written: Text,
+  when: When,
+  moment: Moment?,
+  setbacks: Size = 0,
+}
 
-// Reads a time cell, which is empty if the file has no times. `previous` is the last moment before
-// it, which shows when midnight has passed.
+// Reads a time cell, which is empty if the file has no times. `previous` is the latest moment
+// before it, which shows when midnight has passed.
 pub fn Stamp.parse(cell: Str, line: Size, previous: Moment?, local_zone: zone.Zone) -> Stamp {
   (when, moment) = read_cell(cell, previous, local_zone)
   Stamp { line, written: cell, when, moment }
+}
+
+// Follows a file's clock from row to row. `went_back_at` is the first line where that went back.
+pub type Timeline {
+  latest: Moment? = none,
+  latest_number: F64? = none,
+  setbacks: Size = 0,
+  pub readonly went_back_at: Size? = none,
+}
+
+pub fn Timeline.new() -> Timeline { Timeline {} }
+
+// Reads the time cell of the next row.
+pub fn Timeline.next(edit self, cell: Str, line: Size, local_zone: zone.Zone) -> Stamp {
+  stamp = Stamp.parse(cell, line, @latest, local_zone)
+  var has_gone_back = false
+  if stamp.moment is some(moment) {
+    latest = @latest else moment
+    has_gone_back = latest - moment >= lateness
+    @latest = if has_gone_back { moment } else { max(latest, moment) }
+  } else if cell.to_float() is some(number) {
+    has_gone_back = number < (@latest_number else number)
+    @latest_number = number
+  }
+
+  if has_gone_back {
+    @setbacks += 1
+    @went_back_at = @went_back_at else line
+  }
+
+  Stamp { ..stamp, setbacks: @setbacks }
 }
 
 fn read_cell(cell: Str, previous: Moment?, local_zone: zone.Zone) -> (When, Moment?) {
@@ -63,10 +104,12 @@ fn unix_moment(cell: Str) -> Moment? {
   }
 }
 
-// A time of day that's far behind the last one belongs to the next day.
+// A time of day that's far behind the last one belongs to the next day, and one that's nearly a day
+// ahead is from just before midnight.
 fn nearest_moment(of_day: time.TimeOfDay, previous: Moment) -> Moment {
   same_day = time.date(previous).at(of_day)
-  if previous - same_day > 12h { same_day + 24h } else { same_day }
+  if previous - same_day >= 12h { return same_day + 24h }
+  if same_day - previous > 23h { same_day - 24h } else { same_day }
 }
 
 fn Stamp.date(self) -> time.Date? {
@@ -110,8 +153,10 @@ pub fn Stamp.exact(self) -> Text {
   if @written.is_empty() { "line {@line}" } else { @written }
 }
 
-// Returns how long it is from one stamp to another, if both have times and those are in order.
+// Returns how long it is from one stamp to another, if both have times and those are in order. If
+// the clock went back between them, there's no telling.
 pub fn elapsed(from: Stamp, to: Stamp) -> Duration? {
+  if from.setbacks != to.setbacks { return none }
   duration = (try to.moment) - (try from.moment)
   if duration > 0s { duration } else { none }
 }
