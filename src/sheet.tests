@@ -108,3 +108,14 @@ test "a duration is the true one, or isn't given" (start: Minutes, gaps: List<Ga
     }
   }
 }
+
+test "a column that only looks like the time isn't taken for it" {
+  expect sheet_of("timestamp,uptime,v\n1799488980,00:00:05,7").listed() == "v: 7@1799488980"
+  expect sheet_of("t,timestamp\n21.5,1799488980").listed() == "t: 21.5@1799488980"
+}
+
+test "a date and a time of day make one time, wherever they are" {
+  expect sheet_of("date,host,time,v\n2027-01-09,a,10:03,7").listed() == "v: 7@2027-01-09 10:03"
+  expect sheet_of("time,date,v\n10:03,2027-01-09,7").listed() == "v: 7@2027-01-09 10:03"
+  expect sheet_of("day,time,v\n2027-01-09,10:03,7").listed() == "v: 7@2027-01-09 10:03"
+}
