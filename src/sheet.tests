@@ -119,3 +119,28 @@ test "a date and a time of day make one time, wherever they are" {
   expect sheet_of("time,date,v\n10:03,2027-01-09,7").listed() == "v: 7@2027-01-09 10:03"
   expect sheet_of("day,time,v\n2027-01-09,10:03,7").listed() == "v: 7@2027-01-09 10:03"
 }
+
+table Field | heading: Str | cell: Str {
+  unix      | "timestamp"  | "1799488980"
+  iso       | "datetime"   | "2027-01-09T10:03:00Z"
+  date      | "Date"       | "2027-01-09"
+  clock     | "Time"       | "10:03"
+  uptime    | "uptime"     | "00:00:05"
+  booted    | "booted"     | "2026-12-01T08:00:00Z"
+  host      | "host"       | "a"
+  degrees   | "t"          | "21.5"
+}
+
+test "a file's own time is found, whatever other columns it has and in any order" (
+  others: List<Field>,
+  is_unix: Bool,
+) {
+  var fields = List<Field>()
+  clocks: List<Field> = if is_unix { [:unix] } else { [:date, :clock] }
+  for field in others + clocks + [Field.degrees] { fields.push_unique(field) }
+  header = fields.map(field => field.heading).join(",")
+  sheet = sheet_of("{header}\n{fields.map(field => field.cell).join(",")}")
+  degrees = sheet.series.first_where(column => column.name == "t") else panic("t isn't followed")
+  expect degrees.readings[0].stamp.spoken(stamp.Stamp.parse("", 1, none, zone.Zone.new_utc()))
+    == "10:03 on 9 January 2027"
+}
