@@ -84,24 +84,51 @@ fn Header.find(self, name: Str) -> Size? {
   if 1 <= number <= @names.size { number - 1 } else { none }
 }
 
+fn is_date(cell: Str) -> Bool { time.Date.parse(cell) is not none }
+
+fn is_time_of_day(cell: Str) -> Bool { time.TimeOfDay.parse(cell) is not none }
+
+fn is_date_and_time(cell: Str) -> Bool {
+  stamp.is_unix_time(cell)
+    or (stamp.is_date_or_time(cell) and not is_date(cell) and not is_time_of_day(cell))
+}
+
+// Finds the first column that's named as a time, and whose cell in this row `suits`.
+fn Header.find_time(self, row: [Text], suits: fn(Str) -> Bool) -> Size? {
+  for at, name in @names {
+    if time_names.has(name.lower_ascii()) and suits(row[at]) { return at }
+  }
+
+  none
+}
+
+// A column that's both named as a time and holds one comes before any that's only one of those.
 fn Header.guess_time_cell(self, row: [Text]) -> Size? {
   if row.size < 2 { return none }
   if not @is_in_file and stamp.is_unix_time(row[0]) { return 0 }
-  row.find_where(cell => stamp.is_date_or_time(cell))
-    else @names.find_where(name => time_names.has(name.lower_ascii()))
+  @find_time(row, cell => is_date_and_time(cell))
+    else @find_time(row, cell => is_time_of_day(cell))
+    else @find_time(row, cell => is_date(cell))
+    else row.find_where(cell => stamp.is_date_or_time(cell))
+    else @find_time(row, _ => true)
 }
 
-// A date that's followed by a time of day makes one time.
-fn time_cells_from(first: Size, row: [Text]) -> List<Size> {
-  is_pair = time.Date.parse(row[first]) is not none
-    and row.get(first + 1) is some(next)
-    and time.TimeOfDay.parse(next) is not none
-  if is_pair { [first, first + 1] } else { [first] }
+// A date and a time of day make one time, if the other is beside this cell or is named as a time.
+fn Header.time_cells_with(self, at: Size, row: [Text]) -> List<Size> {
+  if is_date(row[at]) {
+    if row.get(at + 1) is some(next) and is_time_of_day(next) { return [at, at + 1] }
+    if @find_time(row, cell => is_time_of_day(cell)) is some(clock) { return [at, clock] }
+  } else if is_time_of_day(row[at]) {
+    if @find_time(row, cell => is_date(cell)) is some(date) { return [date, at] }
+    if at > 0 and is_date(row[at - 1]) { return [at - 1, at] }
+  }
+
+  [at]
 }
 
 fn Header.layout_for(self, row: [Text], choices: Choices) -> Layout {
   time_cell = if choices.time is some(name) { @find(name) } else { @guess_time_cell(row) }
-  var time_cells: List<Size> = if time_cell is some(at) { time_cells_from(at, row) } else { [] }
+  var time_cells: List<Size> = if time_cell is some(at) { @time_cells_with(at, row) } else { [] }
   var followed = List<Size>()
   for name in choices.columns {
     if @find(name) is some(at) { followed.push_unique(at) }
