@@ -144,3 +144,14 @@ test "a file's own time is found, whatever other columns it has and in any order
   expect degrees.readings[0].stamp.spoken(stamp.Stamp.parse("", 1, none, zone.Zone.new_utc()))
     == "10:03 on 9 January 2027"
 }
+
+fn first_time_in(text: Str) -> Text {
+  sheet = sheet_of(text)
+  first = sheet.series[sheet.series.size - 1].readings[0].stamp
+  first.spoken(first)
+}
+
+test "an afternoon isn't told as the small hours" {
+  expect first_time_in("01:30:00 PM 7") == "13:30"
+  expect first_time_in("2027-01-09 12:30:00 AM 7") == "00:30"
+}
