@@ -155,3 +155,13 @@ test "an afternoon isn't told as the small hours" {
   expect first_time_in("01:30:00 PM 7") == "13:30"
   expect first_time_in("2027-01-09 12:30:00 AM 7") == "00:30"
 }
+
+test "every hour of a twelve-hour clock is told as the same hour of the day" {
+  (hour, date, between) = (each(0..24), each("", "2027-01-09 "), each(" ", ","))
+  half = if hour < 12 { each("AM", "am") } else { each("PM", "pm") }
+  clock = "{((hour + 11) % 12 + 1).zero_pad(2)}:30"
+  expect first_time_in("time{between}half{between}v\n{clock}{between}{half}{between}7")
+    == "{hour.zero_pad(2)}:30"
+  expect first_time_in("{date}{clock} {half} 7") == "{hour.zero_pad(2)}:30"
+  expect first_time_in("time,v\n{date}{clock.trim_prefix("0")} {half},7") == "{hour.zero_pad(2)}:30"
+}
