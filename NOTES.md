@@ -37,7 +37,7 @@ What's said:
 - Of a burst of news, each column tells its corrections and its last three events, and counts the rest. At the start it tells only the last, if there are more than two columns.
 - I last listened when I last caught up in this run, or else at the opening description.
 - Catching up gives the story as it now stands. It doesn't replay a description that was both made and corrected since the last time.
-- Values are quoted as the file wrote them. Times are as the file's clock showed them, to the second, with the date if it isn't the latest reading's. Unix time is said in the local zone. Durations are computed, and say "about" if they're rounded.
+- Values are quoted as the file wrote them. Times are as the file's clock showed them, to the second and in 24 hours, with the date if it isn't the latest reading's. Unix time is said in the local zone. Durations are computed, and say "about" if they're rounded.
 
 The screen:
 - The reading cursor is the terminal's. While it's on the blank row after the text, sentences go on blank rows, and a full page is replaced by a fresh one.

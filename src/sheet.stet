@@ -129,6 +129,12 @@ fn Header.time_cells_with(self, at: Size, row: [Text]) -> List<Size> {
 fn Header.layout_for(self, row: [Text], choices: Choices) -> Layout {
   time_cell = if choices.time is some(name) { @find(name) } else { @guess_time_cell(row) }
   var time_cells: List<Size> = if time_cell is some(at) { @time_cells_with(at, row) } else { [] }
+  if time_cells.last() is some(last)
+      and row.get(last + 1) is some(next)
+      and stamp.is_am_or_pm(next) {
+    time_cells.push(last + 1)
+  }
+
   var followed = List<Size>()
   for name in choices.columns {
     if @find(name) is some(at) { followed.push_unique(at) }

@@ -28,7 +28,7 @@ pub type Stamp {
 // Reads a time cell, which is empty if the file has no times. `previous` is the latest moment
 // before it, which shows when midnight has passed.
 pub fn Stamp.parse(cell: Str, line: Size, previous: Moment?, local_zone: zone.Zone) -> Stamp {
-  (when, moment) = read_cell(cell, previous, local_zone)
+  (when, moment) = read_cell(on_24_hour_clock(cell) else cell, previous, local_zone)
   Stamp { line, written: cell, when, moment }
 }
 
@@ -61,6 +61,20 @@ pub fn Timeline.next(edit self, cell: Str, line: Size, local_zone: zone.Zone) ->
   }
 
   Stamp { ..stamp, setbacks: @setbacks }
+}
+
+pub fn is_am_or_pm(word: Str) -> Bool { word.lower_ascii() is "am" | "pm" }
+
+// Rewrites a time that ends in AM or PM, such as "2027-01-09 1:30 PM".
+fn on_24_hour_clock(cell: Str) -> Text? {
+  (before, some(half)) = cell.cut_last(' ') else return none
+  if not is_am_or_pm(half) { return none }
+  (date_and_hour, some(rest)) = before.cut(':') else return none
+  digits = date_and_hour.cut_last(' ').1 else date_and_hour
+  hour = try digits.to_int()
+  if not (1 <= hour <= 12) { return none }
+  of_day = hour % 12 + (if half.equals_no_case_ascii("pm") { 12 } else { 0 })
+  "{date_and_hour.trim_suffix(digits)}{of_day.zero_pad(2)}:{rest}"
 }
 
 fn read_cell(cell: Str, previous: Moment?, local_zone: zone.Zone) -> (When, Moment?) {
