@@ -165,3 +165,10 @@ test "every hour of a twelve-hour clock is told as the same hour of the day" {
   expect first_time_in("{date}{clock} {half} 7") == "{hour.zero_pad(2)}:30"
   expect first_time_in("time,v\n{date}{clock.trim_prefix("0")} {half},7") == "{hour.zero_pad(2)}:30"
 }
+
+test "a space, comma or semicolon in a cell isn't taken for the separator" {
+  expect sheet_of("response time\n5").listed() == "response time: 5@line 2"
+  expect sheet_of("time|temp, C\n10:00|5").listed() == "temp, C: 5@10:00"
+  expect sheet_of("time,\"cpu; all\"\n10:00,5").listed() == "cpu; all: 5@10:00"
+  expect sheet_of("10:00,5,\"ok; warm\"").listed() == "column 2: 5@10:00"
+}
