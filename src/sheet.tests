@@ -172,3 +172,33 @@ test "a space, comma or semicolon in a cell isn't taken for the separator" {
   expect sheet_of("time,\"cpu; all\"\n10:00,5").listed() == "cpu; all: 5@10:00"
   expect sheet_of("10:00,5,\"ok; warm\"").listed() == "column 2: 5@10:00"
 }
+
+table Mark  | text: Str {
+  tab       | "\t"
+  semicolon | ";"
+  comma     | ","
+  bar       | "|"
+  space     | " "
+}
+
+type ColumnCount = Int where 1 <= it <= 4
+
+test "a file is read as it was written, whatever marks are in its headings" (
+  between: Mark,
+  inside: List<Mark>,
+  count: ColumnCount,
+  is_quoted: Bool,
+) {
+  // Nothing can be inside a cell that's split at spaces, and a lone column has no separator.
+  usable = inside.filter(mark => {
+    between is not :space and (is_quoted or mark is :space or (mark != between and count > 1))
+  })
+
+  names = List.filled_by(count, at => "v{at}{usable.map(mark => "{mark.text}x").join("")}")
+  header =
+    names.map(name => if is_quoted and not usable.is_empty() { "\"{name}\"" } else { copy name })
+  row = List.filled_by(count, at => "{at}").join(between.text)
+  sheet = sheet_of("{header.join(between.text)}\n{row}")
+  expect sheet.listed() == List.filled_by(count, at => "{names[at]}: {at}@line 2").join("; ")
+  expect sheet.damage_count == 0
+}
