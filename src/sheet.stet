@@ -7,6 +7,9 @@ import ./stamp { Timeline }
 
 const time_names: List<Text> = ["time", "timestamp", "date", "datetime", "epoch", "t", "ts"]
 
+// The likeliest comes first.
+const separators: List<csv.Separator> = ['\t', ';', ',', '|']
+
 // Cells that mean "no reading this time", and aren't mistakes.
 const gaps: List<Text> = ["", "-", "na", "n/a", "nan", "null", "none"]
 
@@ -14,7 +17,7 @@ const gaps: List<Text> = ["", "-", "na", "n/a", "nan", "null", "none"]
 pub data Choices { columns: List<Text> = [], time: Text? = none, local_zone: zone.Zone }
 
 // What the first line showed. With no `separator`, cells are split at spaces.
-type Header { separator: csv.Separator?, names: List<Text>, is_in_file: Bool }
+type Header { line: Text, separator: csv.Separator?, names: List<Text>, is_in_file: Bool }
 
 // What the first row of data showed. `followed` has the cell for each series.
 type Layout { time_cells: List<Size>, followed: List<Size> }
@@ -40,11 +43,15 @@ pub fn Sheet.emptied(self) -> Sheet { Sheet.new(copy @choices) }
 
 pub fn Sheet.column_names(self) -> List<Text> { @header?.names else [] }
 
+// A mark between quotes counts only if there's none outside them.
 fn guess_separator(line: Str) -> csv.Separator? {
-  if line.has('\t') { return '\t' }
-  if line.has(';') { return ';' }
-  if line.has(',') { return ',' }
-  if line.has('|') { '|' } else { none }
+  var unquoted = ""
+  for at, part in line.split('"').list() {
+    if at % 2 == 0 { unquoted.add(part) }
+  }
+
+  (separators.first_where(each => unquoted.has(each))
+    else separators.first_where(each => line.has(each))).map(each => each)
 }
 
 // Returns none if the line's quotes don't pair up.
@@ -63,14 +70,33 @@ fn number_in(cell: Str, separator: csv.Separator?) -> F64? {
   if separator == ';' { cell.replace(",", ".").to_float() } else { cell.to_float() }
 }
 
-fn read_header(cells: [Text], separator: csv.Separator?) -> Header {
+// Returns none if the line's quotes don't pair up.
+fn read_header(line: Str, separator: csv.Separator?) -> Header? {
+  cells = try split(line, separator)
   is_in_file = cells.any(cell => time_names.has(cell.lower_ascii()))
     or not cells.any(cell => number_in(cell, separator) is not none or stamp.is_date_or_time(cell))
   names = List.filled_by(cells.size, at => {
     if is_in_file and not cells[at].is_empty() { copy cells[at] } else { "column {at + 1}" }
   })
 
-  Header { separator, names, is_in_file }
+  Header { line, separator, names, is_in_file }
+}
+
+// A heading may have a mark in it that passed for the separator. If the first row shows that, this
+// returns the header as it's split at the right one.
+fn Header.corrected_by(self, row: Str) -> Header? {
+  if split(row, @separator)?.size == @names.size { return none }
+  for separator in separators {
+    (some(header), some(cells)) =
+      (read_header(@line, separator), split(row, separator)) else continue
+    fits =
+      cells.size == header.names.size and cells.any(cell => number_in(cell, separator) is not none)
+
+    // Otherwise any row that was cut short would fit as one column.
+    if fits and (cells.size > 1 or @separator is none) { return header }
+  }
+
+  none
 }
 
 // Finds a column by its name, or else by its number.
@@ -163,10 +189,10 @@ pub fn Sheet.add_line(edit self, bytes: [u8]) {
   line = text.trim_prefix("\u{feff}")
   if line.is_blank() or line.trim_start().starts_with("#") { return }
 
-  separator = if @header is some(header) { header.separator } else { guess_separator(line) }
-  row = split(line, separator) else return @note_damage("its quotes don't pair up")
-  if @header is none { @header = read_header(row, separator) }
-  header = @header else panic("the header was just read")
+  if @header is none { @header = read_header(line, guess_separator(line)) }
+  if @layout is none and @header?.corrected_by(line) is some(better) { @header = better }
+  header = @header else return @note_damage("its quotes don't pair up")
+  row = split(line, header.separator) else return @note_damage("its quotes don't pair up")
 
   // Some programs repeat their header every so often.
   if header.is_in_file and is_header(row, header.names) { return }
@@ -182,7 +208,7 @@ pub fn Sheet.add_line(edit self, bytes: [u8]) {
     @layout = layout
   }
 
-  @add_row(row, separator)
+  @add_row(row, header.separator)
 }
 
 fn is_header(row: [Text], names: [Text]) -> Bool {
