@@ -202,3 +202,9 @@ test "a file is read as it was written, whatever marks are in its headings" (
   expect sheet.listed() == List.filled_by(count, at => "{names[at]}: {at}@line 2").join("; ")
   expect sheet.damage_count == 0
 }
+
+test "a first row with a t for true, or with only gaps, isn't a header" {
+  expect sheet_of("10:00,100,t\n10:01,101,f").listed() == "column 2: 100@10:00, 101@10:01"
+  expect sheet_of("NaN\n5").listed() == "column 1: 5@line 2"
+  expect sheet_of("t,50,99\n1,2,3").listed() == "50: 2@1; 99: 3@1"
+}
