@@ -208,3 +208,28 @@ test "a first row with a t for true, or with only gaps, isn't a header" {
   expect sheet_of("NaN\n5").listed() == "column 1: 5@line 2"
   expect sheet_of("t,50,99\n1,2,3").listed() == "50: 2@1; 99: 3@1"
 }
+
+table Cell | text: Str {
+  number   | "100"
+  yes      | "t"
+  no       | "F"
+  word     | "ok"
+  gap      | "NaN"
+  empty    | ""
+}
+
+test "a row that begins with a time or a number, or has no readings yet, is never a header" (
+  first: u8,
+  cells: List<Cell>,
+) {
+  (start, rest) = match first % 3 {
+    0 => ("10:00", cells)
+    1 => ("7", cells)
+    else => ("N/A", cells.filter(cell => cell is :gap | :empty))
+  }
+
+  sheet = sheet_of("{start}{rest.map(cell => ",{cell.text}").join("")}")
+  expect sheet.column_names().all(name => name.starts_with("column "))
+  expect sheet.series.count(column => not column.readings.is_empty())
+    == rest.count(cell => cell is :number) + (if start == "7" { 1 } else { 0 })
+}
