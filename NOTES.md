@@ -48,7 +48,7 @@ The screen:
 The file:
 - It has to be a regular file, and to exist at the start. It's checked four times a second.
 - A line counts only once its newline has been written.
-- The first line is a header if it has no number or time in it, or names a time column. Blank lines, lines that begin with # and repeats of the header are skipped.
+- The first line is a header if it has no number or time in it and isn't all gaps, or names a time column. A t after a number or a time isn't such a name. Blank lines, lines that begin with # and repeats of the header are skipped.
 - The separator is the first of a tab, a semicolon, a comma and a bar that the first line has, or else spaces, unless the first row fits the header only by another.
 - The time is a column called time, timestamp, date, datetime, epoch, t or ts that holds one, or else the first that holds one, or else the first with such a name. A date and a time of day are joined if they're side by side or have such names.
 - A column is left alone until it holds a number. An empty cell, -, NA, N/A, NaN, null and none are gaps. A file that's split at semicolons may use decimal commas.

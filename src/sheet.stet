@@ -70,11 +70,22 @@ fn number_in(cell: Str, separator: csv.Separator?) -> F64? {
   if separator == ';' { cell.replace(",", ".").to_float() } else { cell.to_float() }
 }
 
+fn are_headings(cells: [Text], separator: csv.Separator?) -> Bool {
+  first_datum = cells.find_where(cell => {
+    number_in(cell, separator) is not none or stamp.is_date_or_time(cell)
+  }) else return not cells.all(cell => gaps.has(cell.lower_ascii()))
+
+  // After a number or a time, a t is likelier to mean true.
+  any at in 0..cells.size {
+    name = cells[at].lower_ascii()
+    time_names.has(name) and (name != "t" or at < first_datum)
+  }
+}
+
 // Returns none if the line's quotes don't pair up.
 fn read_header(line: Str, separator: csv.Separator?) -> Header? {
   cells = try split(line, separator)
-  is_in_file = cells.any(cell => time_names.has(cell.lower_ascii()))
-    or not cells.any(cell => number_in(cell, separator) is not none or stamp.is_date_or_time(cell))
+  is_in_file = are_headings(cells, separator)
   names = List.filled_by(cells.size, at => {
     if is_in_file and not cells[at].is_empty() { copy cells[at] } else { "column {at + 1}" }
   })
