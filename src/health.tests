@@ -98,3 +98,9 @@ test "she's warned if rows are out of order, and only then" (moves: List<i8>, is
 
   expect said.count("The time goes back") == (if moves.any(move => move < 0) { 1 } else { 0 })
 }
+
+test "a column that was asked for isn't passed over in silence" {
+  var watch = Watch.new(["cpu", "mem"])
+  expect watch.at(0s, "cpu,mem\n5,45%") == "There are no numbers in mem yet."
+  expect watch.at(1s, "6,46%") == ""
+}
