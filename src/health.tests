@@ -104,3 +104,28 @@ test "a column that was asked for isn't passed over in silence" {
   expect watch.at(0s, "cpu,mem\n5,45%") == "There are no numbers in mem yet."
   expect watch.at(1s, "6,46%") == ""
 }
+
+type Holding = numbers | words | gaps | absent
+type Holdings = List<Holding> where 1 <= it.size <= 6
+
+test "every column that was asked for has readings, or she's told why not" (columns: Holdings) {
+  asked = List.filled_by(columns.size, at => "c{at}")
+  var watch = Watch.new(asked), header = "other", row = "1"
+  for at, holding in columns {
+    header.add(if holding is :absent { ",x" } else { ",{asked[at]}" })
+    row.add(if holding is :words { ",high" } else if holding is :gaps { ",NA" } else { ",5" })
+  }
+
+  said = watch.at(0s, "{header}\n{row}")
+  if not columns.has(:numbers) {
+    expect said.contains("There are no readings yet.")
+    return
+  }
+
+  for at, holding in columns {
+    is_named = said.split('|').any(line => line.cut_text(" It has ").0.contains(asked[at]))
+    expect is_named == (holding is not :numbers)
+  }
+
+  expect watch.at(1s, row) == ""
+}
