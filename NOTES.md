@@ -51,7 +51,7 @@ The file:
 - The first line is a header if it has no number or time in it and isn't all gaps, or names a time column. A t after a number or a time isn't such a name. Blank lines, lines that begin with # and repeats of the header are skipped.
 - The separator is the first of a tab, a semicolon, a comma and a bar that the first line has, or else spaces, unless the first row fits the header only by another.
 - The time is a column called time, timestamp, date, datetime, epoch, t or ts that holds one, or else the first that holds one, or else the first with such a name. A date and a time of day are joined if they're side by side or have such names.
-- A column is left alone until it holds a number. An empty cell, -, NA, N/A, NaN, null and none are gaps. A file that's split at semicolons may use decimal commas.
+- A column is left alone until it holds a number, and I'm told so if I asked for it. An empty cell, -, NA, N/A, NaN, null and none are gaps. A file that's split at semicolons may use decimal commas.
 - A line is bad if it has the wrong count of cells, unpaired quotes, text in a column of numbers or a number beyond 1e100, whose square the fit couldn't safely hold. The first is reported, and then each time that there are ten times as many.
 - Rows are taken in the file's order. The first time that the clock goes back by ten seconds or more, or a count that serves as the time goes back at all, I'm told. A stretch across any such place is measured in readings, and not in time.
 - A time of day with no date is the next day's if it's twelve hours or more behind the latest.

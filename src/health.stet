@@ -53,6 +53,7 @@ fn written_gaps(column: Series) -> List<Duration> {
 type State {
   trouble: Text? = none,
   missing: List<Text> = [],
+  numberless: List<Text> = [],
   is_empty: Bool = false,
   went_back_at: Size? = none,
   stalled: List<Size> = [],
@@ -77,6 +78,7 @@ pub fn Health.observe(edit self, columns: Sheet, now: Duration) {
   is_empty = columns.series.all(column => column.readings.is_empty())
   @current = State {
     missing: columns.missing,
+    numberless: if is_empty { [] } else { columns.numberless() },
     is_empty,
     went_back_at: columns.timeline.went_back_at,
     stalled,
@@ -102,6 +104,11 @@ fn Health.changes_from(self, was: State, columns: Sheet) -> List<Text> {
     lines.push(
       "The file has no column called {@current.missing.join(" or ")}. It has {join_with_and(columns.column_names())}."
     )
+  }
+
+  numberless = @current.numberless.filter(name => not was.numberless.has(name))
+  if not numberless.is_empty() {
+    lines.push("There are no numbers in {numberless.join(" or ")} yet.")
   }
 
   if @current.is_empty and not was.is_empty { lines.push("There are no readings yet.") }

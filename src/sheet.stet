@@ -43,6 +43,12 @@ pub fn Sheet.emptied(self) -> Sheet { Sheet.new(copy @choices) }
 
 pub fn Sheet.column_names(self) -> List<Text> { @header?.names else [] }
 
+// Returns the columns that were asked for and are in the file, but haven't held a number.
+pub fn Sheet.numberless(self) -> List<Text> {
+  if @choices.columns.is_empty() { return [] }
+  @series.filter_map(column => if column.readings.is_empty() { copy column.name } else { none })
+}
+
 // A mark between quotes counts only if there's none outside them.
 fn guess_separator(line: Str) -> csv.Separator? {
   var unquoted = ""
