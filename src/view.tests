@@ -271,3 +271,14 @@ test "a burst of news is shown a page at a time, and none is lost if she stops t
     expect seen.contains(news)
   }
 }
+
+test "the bell rings again for news that comes after she has caught up" {
+  var screen = Screen.new()
+  screen.feed(List.filled(30, 10.0))
+  _ = screen.press("p")
+  screen.feed(List.filled(30, 50.0))
+  _ = screen.press("c")
+  expect screen.bells == 1
+  screen.feed(List.filled(30, 500.0))
+  expect screen.bells == 2
+}
