@@ -104,3 +104,30 @@ test "whatever the data and the keys, the rules hold" (
   _ = session.app.news.tell_news()
   expect not session.app.news.has_news() and session.app.news.tell_news().is_empty()
 }
+
+type Interruption = jump | press(Command)
+
+test "while she reads, a bell has rung since she last had all the news, if there's more" (
+  steps: List<Interruption>,
+) {
+  var session = Session.new(), bells = 0
+  session.feed(List.filled(30, 10.0))
+  for step in steps.first_items(25) {
+    edit app = session.app
+    if step is :press(command) {
+      app.obey(command, session.now)
+    } else {
+      session.height = 500.0 - session.height
+      rows = rows_of(List.filled(20, session.height), first: session.values.size)
+      session.values.grow_by(20, session.height)
+      app.receive(Growth { lines: rows.into_bytes() }, session.now)
+    }
+
+    if app.tick(session.now) { bells += 1 }
+    if app.transcript.is_listening() or (app.waiting.is_empty() and not app.news.has_news()) {
+      bells = 0
+    } else {
+      expect bells == 1
+    }
+  }
+}
