@@ -66,7 +66,7 @@ pub fn App.tick(edit self, now: Duration) -> Bool {
   claim if not (old @waiting).is_empty() { @worded() == (old self).worded() }
 
   if not @transcript.is_listening() {
-    should_ring = not @has_rung and (not @waiting.is_empty() or @news.has_news())
+    should_ring = not @has_rung and @has_news()
     if should_ring { @has_rung = true }
     return should_ring
   }
@@ -77,6 +77,8 @@ pub fn App.tick(edit self, now: Duration) -> Bool {
   @show_waiting(now)
   false
 }
+
+fn App.has_news(self) -> Bool { not @waiting.is_empty() or @news.has_news() }
 
 // All that has been said, and then all that's waiting to be.
 spec fn App.worded(self) -> [Text] { @transcript.entries + @waiting.map(line => line.text) }
@@ -112,6 +114,7 @@ pub fn App.obey(edit self, command: Command, now: Duration) {
       lines = replace(edit @waiting, []) + answer
       @note_topics(lines)
       @show_answer(lines.map(line => copy line.text))
+      if not @has_news() { @has_rung = false }
     }
     :back => if @asked_from.pop() is some(place) { @transcript.go_to(place) }
     :help => @show_answer(help_lines)
