@@ -64,3 +64,12 @@ test "a folder is refused" {
   io.make_folders("logs")
   expect Follower.new("logs").open() fails io.Error { reason: :is_folder, .. }
 }
+
+test "the last rows of a file that's rotated aren't lost" {
+  var follower = Follower.new("log")
+  _ = follower.after_saving("1\n2\n")
+  io.append_lines("log", "99\n")
+  io.rename("log", "log.1")
+  expect follower.after_saving("3\n") == Growth { lines: bytes_of("99\n") }
+  expect follower.poll() == Growth { lines: bytes_of("3\n"), is_replaced: true }
+}
