@@ -73,3 +73,32 @@ test "the last rows of a file that's rotated aren't lost" {
   expect follower.after_saving("3\n") == Growth { lines: bytes_of("99\n") }
   expect follower.poll() == Growth { lines: bytes_of("3\n"), is_replaced: true }
 }
+
+type Change = write | look | rotate(is_slow: Bool)
+
+test "however a file is written and rotated, each line comes once and in order" (
+  changes: List<Change>,
+) {
+  var follower = Follower.new("log"), written = "first\n", received = List<u8>()
+  received.extend(follower.after_saving(written).lines)
+  for at, change in changes + [Change.look] {
+    if change is :rotate(is_slow) {
+      io.rename("log", "log.old")
+      if is_slow {
+        expect follower.poll() fails io.Error { reason: :missing, .. }
+      }
+    }
+
+    if change is not :look {
+      io.append_lines("log", "{at}\n")
+      written.add("{at}\n")
+    }
+
+    // A file that comes and goes between two looks can't be followed.
+    if change is not :write {
+      for _ in 0..2 { received.extend(follower.poll().lines) }
+    }
+  }
+
+  expect received == bytes_of(written)
+}
