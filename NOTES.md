@@ -55,6 +55,6 @@ The file:
 - A line is bad if it has the wrong count of cells, unpaired quotes, text in a column of numbers or a number beyond 1e100, whose square the fit couldn't safely hold. The first is reported, and then each time that there are ten times as many.
 - Rows are taken in the file's order. The first time that the clock goes back by ten seconds or more, or a count that serves as the time goes back at all, I'm told. A stretch across any such place is measured in readings, and not in time.
 - A time of day with no date is the next day's if it's twelve hours or more behind the latest.
-- If the first or last kilobyte of what was read has changed, the file counts as replaced, and the story starts over.
+- If the first or last kilobyte of what was read has changed, the file counts as replaced, and the story starts over. If the old one was renamed, it's first read to its end.
 - A column has stopped when it's had no reading for 30 seconds, and for three times its usual gap. That's the longest but one of its last eight gaps, which at the start are taken from the file's times.
 - Every reading is kept in memory, at about 120 bytes each.

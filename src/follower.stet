@@ -12,6 +12,7 @@ pub data Growth { lines: List<u8>, is_replaced: Bool = false, has_more: Bool = f
 
 pub type Follower {
   path: Path,
+  last_read: io.File? = none,
   offset: Size = 0,
   head: List<u8> = [],
   tail: List<u8> = [],
@@ -39,17 +40,36 @@ fn Follower.is_continued_by(self, file: io.File) -> Bool {
 // Returns the lines that have been finished since the last call. A failure loses nothing.
 pub fn Follower.poll(edit self) -> Growth {
   file = @open()
-  is_replaced = not @is_continued_by(file)
+  if @is_continued_by(file) {
+    @has_differed = false
+    return @read_on(file)
+  }
 
-  // The file may be partway through being saved again, so give it until the next poll.
-  had_differed = replace(edit @has_differed, is_replaced)
-  if is_replaced and not had_differed { return Growth { lines: [] } }
+  if @has_differed {
+    var fresh = Follower.new(@path)
+    growth = fresh.read_on(file)
+    self = fresh
+    return Growth { lines: growth.lines, is_replaced: true, has_more: growth.has_more }
+  }
 
-  start = if is_replaced { 0 } else { @offset }
-  var piece = List.filled((file.size() - start).clamp(0, piece_bytes), u8(0))
-  piece.truncate(file.read_at(start, edit piece))
+  // The file may be partway through being saved again, so give it until the next poll. If it was
+  // rotated, the one that had its name may have rows left.
+  rest = if @last_read.take() is some(earlier) and @is_continued_by(earlier) {
+    @read_on(earlier)
+  } else {
+    Growth { lines: [] }
+  }
 
-  if is_replaced { self = Follower.new(@path) }
+  @has_differed = not rest.has_more
+  rest
+}
+
+// Reads the next piece of a file that continues what has been read.
+fn Follower.read_on(edit self, take file: io.File) -> Growth {
+  var piece = List.filled((file.size() - @offset).clamp(0, piece_bytes), u8(0))
+  piece.truncate(file.read_at(@offset, edit piece))
+
+  @last_read = file
   @offset += piece.size
   @head.extend(piece.first_items(sample_bytes - @head.size))
   recent = concat([@tail[..], piece.last_items(sample_bytes)])
@@ -63,5 +83,5 @@ pub fn Follower.poll(edit self) -> Growth {
     @unfinished_line.extend(piece)
   }
 
-  Growth { lines, is_replaced, has_more: piece.size == piece_bytes }
+  Growth { lines, has_more: piece.size == piece_bytes }
 }
