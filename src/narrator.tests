@@ -82,6 +82,17 @@ test "regular spikes are told until they're a pattern, and again when they stop"
   ]
 }
 
+test "regular spikes that grow become the pattern, and aren't lone ones for ever" {
+  said = heard(List.filled_by(400, at => {
+    if at % 20 != 19 { 10.0 } else if at < 200 { 80.0 } else { 300.0 }
+  }))
+
+  expect said.last_items(2) == [
+    "Correction for cpu: the lone spikes that I reported from 10:36:30 were really part of a run of regular spikes.",
+    "cpu has been spiking regularly since 10:36:30, about 3 minutes apart, peaking at 300.",
+  ]
+}
+
 test "a lone dip among regular spikes isn't one of their peaks" {
   var values = List.filled_by(200, at => if at % 30 == 20 { 80.0 } else { 10.0 })
   values[155] = -40.0
