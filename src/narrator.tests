@@ -93,6 +93,24 @@ test "regular spikes that grow become the pattern, and aren't lone ones for ever
   ]
 }
 
+// Returns a plateau at 1000 with `count` spikes, which are `beat` apart.
+fn spiking(count: Size, beat: Size, height: Int) -> List<F64> {
+  List.filled_by(count * beat, at => F64(1000 + if at % beat == beat - 2 { height } else { 0 }))
+}
+
+test "spikes that change their size or beat are soon one pattern again, with its own peaks" {
+  set_time_limit(120s)
+  (beat, height) = (each(8, 12, 16, 20, 24, 28, 32, 48), each(30, 60, 100, 190, 210, 900))
+  values = spiking(6, 24, 100) + spiking(12, beat, height)
+  expect heard(values) == heard(values[..values.size - 4 * beat])
+
+  column = series_of(values)
+  var narrator = Narrator.new()
+  narrator.update(column)
+  runs = narrator.answer(column, :status).filter(each => each.text.contains("has been spiking"))
+  expect runs is [only] and only.text.contains(" {1000 + height}")
+}
+
 test "a lone dip among regular spikes isn't one of their peaks" {
   var values = List.filled_by(200, at => if at % 30 == 20 { 80.0 } else { 10.0 })
   values[155] = -40.0
