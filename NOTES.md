@@ -25,7 +25,7 @@ What's said:
 - A stretch that isn't steady is a rise or a fall, however slight, if a straight line accounts for most of it.
 - A jump is called a step at once, and corrected to a spike if it's over within two readings. If the readings after it look like noise, that correction waits until they don't, or there are twenty. Soon after a spike, a jump has to last three readings before it's told.
 - A jump that stands far out of the noise, and at least doubles or halves the value, is a step however large the changes before it were. So is a smaller one that ends a steady stretch, unless it belongs to steps that are being told as one trend. If those changes dwarf it, it's told once it has lasted three readings, and not at all if it doesn't last. It takes about six calm readings after a steep or ragged change to know the noise, and a regular swing has to be seen to have stopped. A jump that comes sooner may be told late, or as a rise or a fall.
-- A swing is called regular after about three repeats, and spikes after four. Regular spikes are then told only if they stop, or one is off the beat or of another size.
+- A swing is called regular after about three repeats, and spikes after four. Regular spikes are then told only if they stop, or one is off the beat or of another size. Four regular ones in a row of another size or beat are a new pattern.
 - "From A to B" in a rise or a fall is its largest move that way. That's from its low to its high, or the reverse, unless those came in the other order. d gives the low and the high.
 - A swing that climbs or falls faster or slower than it did is the same trend. One that levels is "no longer climbing" or "no longer falling".
 - A swing whose middle shifts hasn't stopped. It's told again about two swings later, or four if the shift is slight. One that leaves its band at another pace, or at twice its usual speed, is told as rises and falls until it's recognized again.

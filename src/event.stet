@@ -22,7 +22,8 @@ pub fn Kind.is_cycle(self) -> Bool { self is :cycle | :climbing_cycle | :falling
 
 // `first` and `last` are positions among a column's readings. A step has the readings on each side
 // of it, and a spike has only its peak. `period` is how many readings it takes a cycle, stairs or a
-// run of spikes to repeat. A cycle that `gave_way` is over, but its values hadn't stopped swinging.
+// run of spikes to repeat. A cycle or a run that `gave_way` is over, but its values hadn't
+// stopped swinging or spiking.
 pub data Event { kind: Kind, first: Size, last: Size, period: F64 = 0.0, gave_way: Bool = false }
   where first <= last
 

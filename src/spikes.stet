@@ -32,6 +32,12 @@ fn run_from(spikes: [Spike]) -> Event? {
   if is_regular { Event { kind: :spike_run, first, last, period } } else { none }
 }
 
+// Returns whether these spikes begin another run, which takes the place of this one's next beat.
+fn takes_over(spikes: [Spike], run: Event) -> Bool {
+  run_from(spikes) is not none
+    and spikes[..fewest_in_run].any(spike => is_on_beat(spike.reading - run.last, run.period))
+}
+
 pub fn events_of(spikes: [Spike], reading_count: Size) -> List<Event> {
   var events = List<Event>(), at = 0
   while at < spikes.size {
@@ -46,13 +52,18 @@ pub fn events_of(spikes: [Spike], reading_count: Size) -> List<Event> {
     at += fewest_in_run
     while spikes.get(at) is some(spike) and not has_stopped(run, spike.reading + 3) {
       keeps_beat = is_on_beat(spike.reading - run.last, run.period)
+      if not keeps_beat or not is_like(spike, model) {
+        run.gave_way = takes_over(spikes[at..], run)
+        if run.gave_way { break }
+        events.push(lone(spike))
+      }
+
       if keeps_beat { run.last = spike.reading }
-      if not keeps_beat or not is_like(spike, model) { events.push(lone(spike)) }
       at += 1
     }
 
     events.push(run)
-    if has_stopped(run, reading_count) {
+    if not run.gave_way and has_stopped(run, reading_count) {
       events.push(Event { kind: :spike_run_end, first: run.last, last: run.last })
     }
   }

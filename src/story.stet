@@ -50,7 +50,10 @@ pub fn Story.peaks_of(self, run: Event) -> List<Size> {
 }
 
 pub fn Story.is_ongoing(self, of: Event) -> Bool {
-  if of.kind is :spike_run { return not spikes.has_stopped(of, @fitted.reading_count) }
+  if of.kind is :spike_run {
+    return not of.gave_way and not spikes.has_stopped(of, @fitted.reading_count)
+  }
+
   of.kind.is_trend and of.last + 1 == @fitted.reading_count
 }
 
@@ -75,6 +78,14 @@ fn may_have_stopped(swing: Event) -> Bool { swing.kind.is_cycle() and not swing.
 pub fn Story.account_of(self, told: Event) -> Event? {
   later = @events[@events.partition_point(each => each.last < told.first)..]
   if later.first_where(each => each.continues(told)) is some(same) { return same }
+
+  // A run of spikes that gave way may have lost most of what was told of it to the next.
+  if told.kind is :spike_run
+      and later.first_where(each => each.kind == told.kind and each.first == told.first)
+        is some(run) {
+    return run
+  }
+
   reading = if told.kind.is_trend { told.middle() } else { told.last }
   is_brief = told.count() <= 4
   if is_brief and @spikes_in(Event { ..told, last: told.last + 1 }).first() is some(peak) {
