@@ -111,6 +111,15 @@ test "spikes that change their size or beat are soon one pattern again, with its
   expect runs is [only] and only.text.contains(" {1000 + height}")
 }
 
+test "regular dips are told as dips" {
+  said = heard(List.filled_by(300, at => if at % 30 == 0 and 0 < at <= 150 { 0.0 } else { 100.0 }))
+  expect said.last_items(3) == [
+    "Correction for cpu: the lone dips that I reported from 10:05 were really part of a run of regular dips.",
+    "cpu has been dipping regularly since 10:05, about 5 minutes apart, bottoming out at 0.",
+    "cpu stopped dipping. The last dip was 0 at 10:25.",
+  ]
+}
+
 test "a lone dip among regular spikes isn't one of their peaks" {
   var values = List.filled_by(200, at => if at % 30 == 20 { 80.0 } else { 10.0 })
   values[155] = -40.0
