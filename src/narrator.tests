@@ -310,6 +310,31 @@ test "what a high or a low leaves out is a spike, and is told as one" (
   })
 }
 
+// Returns whether a reading is above the nearest one before it that isn't in a spike.
+fn Session.stands_up(self, reading: Size) -> Bool {
+  before =
+    @teller.tale.readings().kept.last_where(at => at < reading) else panic("a spike isn't first")
+  @values[reading] > @values[before]
+}
+
+test "what's called a spike or a peak goes up, and what's called a dip goes down" (
+  turns: Turns,
+  deviation: u8,
+) {
+  set_time_limit(120s)
+  play(turns, deviation, (session, said, _) => {
+    for sentence in said.filter(each => each.corrects.is_empty()) {
+      about = sentence.about else continue
+      if about.kind.is_trend { continue }
+      if sentence.text.contains(" spik") or sentence.text.contains(" peak") {
+        expect session.stands_up(about.first)
+      }
+
+      if sentence.text.contains(" dip") { expect not session.stands_up(about.first) }
+    }
+  })
+}
+
 // Returns whether two events are of one kind, and have some readings in common.
 fn is_alike(one: Event, other: Event) -> Bool {
   one.kind == other.kind and one.first <= other.last and other.first <= one.last
