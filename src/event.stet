@@ -16,9 +16,13 @@ pub table Kind   | is_trend: Bool | noun: Str                     | plural: Str 
   dip            | false          | "lone dip"                    | "lone dips"
   spike_run      | false          | "run of regular spikes"       | "runs of regular spikes"
   spike_run_end  | false          | "end of the spikes"           | "ends of the spikes"
+  dip_run        | false          | "run of regular dips"         | "runs of regular dips"
+  dip_run_end    | false          | "end of the dips"             | "ends of the dips"
 }
 
 pub fn Kind.is_cycle(self) -> Bool { self is :cycle | :climbing_cycle | :falling_cycle }
+
+pub fn Kind.is_run(self) -> Bool { self is :spike_run | :dip_run }
 
 // `first` and `last` are positions among a column's readings. A step has the readings on each side
 // of it, and a spike has only its peak. `period` is how many readings it takes a cycle, stairs or a

@@ -262,14 +262,14 @@ fn Session.check_quotes(self, sentence: Sentence) {
   }
 
   about = sentence.about else return
-  if text.starts_with("Correction") or not (about.kind.is_trend or about.kind is :spike_run) {
-    return
-  }
+  if text.starts_with("Correction") or not (about.kind.is_trend or about.kind.is_run()) { return }
 
-  own = if about.kind is :spike_run { @peaks_in(about) } else { @values_in(about) }
+  own = if about.kind.is_run() { @peaks_in(about) } else { @values_in(about) }
   band = (lowest(own), highest(own))
   if pair_in(text, "between", "and") is some(quoted) { expect quoted == band }
-  for words in ["steady at ", "leveling off at ", "peaking at ", "Every one is "] {
+  for words in [
+    "steady at ", "leveling off at ", "peaking at ", "bottoming out at ", "Every one is ",
+  ] {
     if number_after(text, words) is some(only) { expect (only, only) == band }
   }
 
@@ -304,7 +304,7 @@ test "what a high or a low leaves out is a spike, and is told as one" (
       peak = values[spike.reading]
       expect peak > max(values[before], values[after]) or peak < min(values[before], values[after])
       expect session.teller.tale.events.any(
-        told => told.kind is :spike | :dip | :spike_run and told.covers(spike.reading)
+        told => told.kind is :spike | :dip | :spike_run | :dip_run and told.covers(spike.reading)
       )
     }
   })

@@ -845,7 +845,7 @@ test "a swing that has plainly changed doesn't go untold for long" (
 
   // To hear of a dip isn't to hear of the change.
   news = listener.feed(values[end..], is_live: true)
-  expect news.any(text => not text.contains("lone") and not text.contains("spik"))
+  expect news.any(text => not ["lone", "spik", "dip"].any(word => text.contains(word)))
 
   // The old swing doesn't take in what came after it.
   expect listener.story().first_where(told => told.kind.is_cycle()) is some(first)

@@ -29,7 +29,8 @@ fn run_from(spikes: [Spike]) -> Event? {
       and is_like(spikes[at], spikes[0])
   }
 
-  if is_regular { Event { kind: :spike_run, first, last, period } } else { none }
+  kind: Kind = if spikes[0].height > 0.0 { :spike_run } else { :dip_run }
+  if is_regular { Event { kind, first, last, period } } else { none }
 }
 
 // Returns whether these spikes begin another run, which takes the place of this one's next beat.
@@ -51,7 +52,8 @@ pub fn events_of(spikes: [Spike], reading_count: Size) -> List<Event> {
     // A spike that's off the beat, or of another size, is still news.
     at += fewest_in_run
     while spikes.get(at) is some(spike) and not has_stopped(run, spike.reading + 3) {
-      keeps_beat = is_on_beat(spike.reading - run.last, run.period)
+      keeps_beat =
+        is_on_beat(spike.reading - run.last, run.period) and spike.height / model.height > 0.0
       if not keeps_beat or not is_like(spike, model) {
         run.gave_way = takes_over(spikes[at..], run)
         if run.gave_way { break }
@@ -64,7 +66,8 @@ pub fn events_of(spikes: [Spike], reading_count: Size) -> List<Event> {
 
     events.push(run)
     if not run.gave_way and has_stopped(run, reading_count) {
-      events.push(Event { kind: :spike_run_end, first: run.last, last: run.last })
+      kind: Kind = if run.kind is :spike_run { :spike_run_end } else { :dip_run_end }
+      events.push(Event { kind, first: run.last, last: run.last })
     }
   }
 

@@ -50,7 +50,7 @@ pub fn Story.peaks_of(self, run: Event) -> List<Size> {
 }
 
 pub fn Story.is_ongoing(self, of: Event) -> Bool {
-  if of.kind is :spike_run {
+  if of.kind.is_run() {
     return not of.gave_way and not spikes.has_stopped(of, @fitted.reading_count)
   }
 
@@ -80,7 +80,7 @@ pub fn Story.account_of(self, told: Event) -> Event? {
   if later.first_where(each => each.continues(told)) is some(same) { return same }
 
   // A run of spikes that gave way may have lost most of what was told of it to the next.
-  if told.kind is :spike_run
+  if told.kind.is_run()
       and later.first_where(each => each.kind == told.kind and each.first == told.first)
         is some(run) {
     return run
@@ -89,7 +89,9 @@ pub fn Story.account_of(self, told: Event) -> Event? {
   reading = if told.kind.is_trend { told.middle() } else { told.last }
   is_brief = told.count() <= 4
   if is_brief and @spikes_in(Event { ..told, last: told.last + 1 }).first() is some(peak) {
-    spike = later.first_where(each => each.kind is :spike | :dip | :spike_run and each.covers(peak))
+    spike = later.first_where(
+      each => (each.kind is :spike | :dip or each.kind.is_run()) and each.covers(peak)
+    )
     if spike is some(found) { return found }
   }
 
@@ -156,7 +158,7 @@ fn events_of(fitted: Fit) -> List<Event> {
   of_spikes = spikes.events_of(fitted.readings.spikes, fitted.reading_count)
   is_spiky = of_spikes.any(each => {
     fitted.reading_count - each.last <= scale.window
-      or (each.kind is :spike_run and not spikes.has_stopped(each, fitted.reading_count))
+      or (each.kind.is_run() and not spikes.has_stopped(each, fitted.reading_count))
   })
 
   // Nor is one that's dwarfed by earlier changes.

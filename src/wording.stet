@@ -130,6 +130,8 @@ table past_tense(kind: Kind) -> Str {
   :dip                                        => "had a lone dip"
   :spike_run                                  => "spiked regularly"
   :spike_run_end                              => "stopped spiking"
+  :dip_run                                    => "dipped regularly"
+  :dip_run_end                                => "stopped dipping"
 }
 
 // What a pattern repeats.
@@ -155,17 +157,24 @@ pub fn Wording.sentence(self, of: Event) -> Text {
     :step_up | :step_down =>
       "{@name()} {did} from {@value(of.first)} to {@value(of.last)} {@at_time(of.last)}."
     :spike | :dip => "{@name()} {did} to {@value(of.first)} {@at_time(of.first)}, and came back to {@value(@after_spike(of))}."
-    :spike_run => {
+    :spike_run | :dip_run => {
+      (doing, reaching) = if of.kind is :spike_run {
+        ("spiking", "peaking")
+      } else {
+        ("dipping", "bottoming out")
+      }
+
       when = if @tale.is_ongoing(of) {
-        "has been spiking regularly since {@time(of.first)}"
+        "has been {doing} regularly since {@time(of.first)}"
       } else {
         "{did} from {@time(of.first)} to {@time(of.last)}"
       }
 
       peaks = @column.extremes(@tale.peaks_of(of))
-      "{@name()} {when}, {@period(of)} apart, peaking {@quote(:band(peaks))}."
+      "{@name()} {when}, {@period(of)} apart, {reaching} {@quote(:band(peaks))}."
     }
     :spike_run_end => "{@name()} {did}. The last spike was {@reading(of.last)}."
+    :dip_run_end => "{@name()} {did}. The last dip was {@reading(of.last)}."
     :level | :aimless | :rise | :fall | :cycle | :climbing_cycle | :falling_cycle | :stairs_up
         | :stairs_down => {
       has_stopped = not of.kind.is_cycle() and @tale.follows_cycle(@slope_leading_to(of) else of)
@@ -256,7 +265,7 @@ pub fn Wording.details(self, of: Event) -> List<Text> {
     line = @column.readings[of.last].stamp.line
     return [
       @sentence(of),
-      "{if of.kind is :spike_run { "The last is" } else { "That's" }} on line {line} of the file.",
+      "{if of.kind.is_run() { "The last is" } else { "That's" }} on line {line} of the file.",
     ]
   }
 
