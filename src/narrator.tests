@@ -144,6 +144,12 @@ test "what isn't steady and has no other shape is said to have no clear trend" {
   ]
 }
 
+test "a flat line after a few wild readings isn't left with no clear trend" {
+  wild = [101, 102, 101, 127, 103, 104, 102, 103, 100, 102, 102, 100, 102, -96, -4, 178, 96]
+  said = heard(wild.map(value => F64(value)) + List.filled(100, 100.0))
+  expect said.last() == "cpu has been steady at 100 since 10:02:50."
+}
+
 test "a slow fall in whole numbers isn't one steady stretch after another" {
   values = through([(0, 10.0), (200, 30.0), (260, 30.0), (460, 10.0)]).map(value => value.round())
   said = heard(values)
