@@ -150,6 +150,21 @@ test "a flat line after a few wild readings isn't left with no clear trend" {
   expect said.last() == "cpu has been steady at 100 since 10:02:50."
 }
 
+test "however few wild readings come before a flat line, it's soon called steady" {
+  set_time_limit(120s)
+  (count, seed) = (each(1..=12), each(0..20))
+  values = noisy(List.filled(20, 100.0), 1.0, seed)
+    + noisy(List.filled(count, 100.0), 60.0, seed)
+    + List.filled(90, 100.0)
+  var column = Series.new("cpu"), narrator = Narrator.new()
+  for value in values {
+    add_reading(edit column, value)
+    narrator.update(column)
+  }
+
+  expect narrator.tale.events.last()?.kind == :level
+}
+
 test "a slow fall in whole numbers isn't one steady stretch after another" {
   values = through([(0, 10.0), (200, 30.0), (260, 30.0), (460, 10.0)]).map(value => value.round())
   said = heard(values)
