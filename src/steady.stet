@@ -101,9 +101,5 @@ pub fn find_start(values: [F64], count: Size) -> Size? {
   earliest = max(values.size - scale.window, 0)
   var start = values.size - calm.size
   while start > earliest and low - margin <= values[start - 1] <= high + margin { start -= 1 }
-  if recent_count <= start <= values.size - count and is_plain_noise(values[start..]) {
-    start
-  } else {
-    none
-  }
+  if 0 < start <= values.size - count and is_plain_noise(values[start..]) { start } else { none }
 }
