@@ -165,6 +165,37 @@ test "however few wild readings come before a flat line, it's soon called steady
   expect narrator.tale.events.last()?.kind == :level
 }
 
+// Returns the whole story, once the values have arrived one at a time.
+fn whole_story(values: [F64]) -> List<Text> {
+  var column = Series.new("cpu"), narrator = Narrator.new()
+  for value in values {
+    add_reading(edit column, value)
+    narrator.update(column)
+  }
+
+  narrator.answer(column, :whole_story).map(each => copy each.text)
+}
+
+test "flat readings before a swing were steady" {
+  swing = [9, 3, 5, 6, 7, 8, 2, 5, 6, 0, 1, 9, 5].map(value => F64(1000 - value))
+  values = List.filled(7, 1000.0) + swing + swing[1..] + swing[1..10] + [993.0, 992.0]
+  expect whole_story(values).filter(text => text.contains("no clear trend")) == []
+}
+
+test "two flat readings between a swing and a climb aren't a swing" {
+  swing = [8, 9, 3, 9, 11, 2, 16, 14]
+  var tenths = List<Int>()
+  for part in [[9, 11, 16, 14][..], swing[..], swing[..], swing[..], [8, 16, 14][..], swing[..]] {
+    tenths.extend(part)
+  }
+
+  tenths.extend([8, 9, 3])
+  for level in [0, 8, 16, 23, 31, 39] { tenths.grow_by(4, level) }
+  tenths.extend([54, 78, 78, 78])
+  values = tenths.map(value => F64(10_000 + value) / 10.0)
+  expect whole_story(values).filter(text => text.contains("swung at")) == []
+}
+
 test "a slow fall in whole numbers isn't one steady stretch after another" {
   values = through([(0, 10.0), (200, 30.0), (260, 30.0), (460, 10.0)]).map(value => value.round())
   said = heard(values)
