@@ -318,6 +318,10 @@ fn Session.check_quotes(self, sentence: Sentence) {
 
   own = if about.kind.is_run() { @peaks_in(about) } else { @values_in(about) }
   band = (lowest(own), highest(own))
+
+  // Only what's steady stands still, and a swing takes time.
+  if about.kind.is_trend and about.kind is not :level { expect band.0 < band.1 }
+  if about.kind.is_cycle() { expect F64(about.count()) >= about.period / 2.0 }
   if pair_in(text, "between", "and") is some(quoted) { expect quoted == band }
   for words in [
     "steady at ", "leveling off at ", "peaking at ", "bottoming out at ", "Every one is ",
@@ -339,6 +343,18 @@ test "every high, low and move that's quoted is its own stretch's" (turns: Turns
   play(turns, deviation, (session, said, _) => {
     for sentence in said { session.check_quotes(sentence) }
   })
+}
+
+test "whatever pattern follows a few flat readings, they're told as what they were" {
+  set_time_limit(120s)
+  (count, seed) = (each(5..10), each(0..40))
+  beat = noisy(List.filled(8 + seed % 7, 995.0), 3.0, seed)
+  var session = Session.new()
+  for value in List.filled(count, 1000.0) + List.filled_by(50, at => beat[at % beat.size]) {
+    session.add(value)
+  }
+
+  for sentence in session.press(:whole_story) { session.check_quotes(sentence) }
 }
 
 test "what a high or a low leaves out is a spike, and is told as one" (
