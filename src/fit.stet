@@ -85,10 +85,24 @@ fn Fit.values_of(self, piece: Size) -> [F64] { @values[@pieces[piece].first..@en
 
 fn Fit.last(self) -> Size { @pieces.size - 1 }
 
+// Returns a piece as it should be told. A later one may have taken the values that gave it its
+// shape, and left it flat, or too short for a swing.
+pub fn Fit.piece_to_tell(self, index: Size) -> Piece {
+  (piece, values) = (@pieces[index], @values_of(index))
+  if piece.shape is :unclear | :level { return piece }
+  if values.all(value => value == values[0]) {
+    shape: Shape = if values.size < fewest_values / 2 { :unclear } else { :level }
+    return Piece { ..piece, shape, mean: values[0], change: 0.0 }
+  }
+
+  is_too_short = piece.shape is :cycle(swing) and F64(values.size) < swing.length() / 2.0
+  if is_too_short { Piece { ..piece, shape: :unclear } } else { piece }
+}
+
 // Returns whether a piece's trend may take in the values from `from` on, which come before it. A
 // level one has to stay steady with them, and they mustn't go against a slope.
 pub fn Fit.may_reach_back(self, index: Size, from: Size) -> Bool {
-  piece = @pieces[index]
+  piece = @piece_to_tell(index)
   if piece.shape is :rise | :fall {
     return scale.setback(@values[from..piece.first], piece.shape is :rise) <= piece.by.visible
   }

@@ -170,7 +170,8 @@ fn events_of(fitted: Fit) -> List<Event> {
 
   // The value after that trend.
   var untaken: Size = 0
-  for index, piece in fitted.pieces[..fitted.pieces.size - held_back] {
+  for index in 0..fitted.pieces.size - held_back {
+    piece = fitted.piece_to_tell(index)
     if piece.begins_with_step {
       kind: Kind = if values[piece.first] > values[piece.first - 1] { :step_up } else { :step_down }
       events.push(Event { kind, first: readings[piece.first - 1], last: readings[piece.first] })
