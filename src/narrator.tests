@@ -196,6 +196,13 @@ test "two flat readings between a swing and a climb aren't a swing" {
   expect whole_story(values).filter(text => text.contains("swung at")) == []
 }
 
+test "a lone spike doesn't come back to something higher" {
+  values = [52, 50, 50, 52, 55, 1818, 919, 630, 11385, 2337].map(value => F64(value))
+  expect whole_story(values)
+      .filter(text => text.contains("spike to 1818") and text.contains("2337"))
+    == []
+}
+
 test "a slow fall in whole numbers isn't one steady stretch after another" {
   values = through([(0, 10.0), (200, 30.0), (260, 30.0), (460, 10.0)]).map(value => value.round())
   said = heard(values)
