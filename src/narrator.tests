@@ -364,25 +364,38 @@ test "whatever pattern follows a few flat readings, they're told as what they we
   for sentence in session.press(:whole_story) { session.check_quotes(sentence) }
 }
 
+fn Session.check_spikes(self) {
+  (values, sieve) = (@values[..], @teller.tale.readings())
+  expect sieve.spikes.map(spike => spike.reading).is_sorted()
+  for spike in sieve.spikes {
+    before = sieve.kept.last_where(at => at < spike.reading) else panic("a spike isn't first")
+    after = sieve.kept.first_where(at => at > spike.reading) else panic("a spike comes back")
+    peak = values[spike.reading]
+    expect peak > max(values[before], values[after]) or peak < min(values[before], values[after])
+    expect @teller.tale.events.any(
+      told => told.kind is :spike | :dip | :spike_run | :dip_run and told.covers(spike.reading)
+    )
+  }
+}
+
 test "what a high or a low leaves out is a spike, and is told as one" (
   turns: Turns,
   deviation: u8,
 ) {
   set_time_limit(120s)
   play(turns, deviation, (session, said, _) => {
-    if said.is_empty() { return }
-    (values, sieve) = (session.values[..], session.teller.tale.readings())
-    expect sieve.spikes.map(spike => spike.reading).is_sorted()
-    for spike in sieve.spikes {
-      before = sieve.kept.last_where(at => at < spike.reading) else panic("a spike isn't first")
-      after = sieve.kept.first_where(at => at > spike.reading) else panic("a spike comes back")
-      peak = values[spike.reading]
-      expect peak > max(values[before], values[after]) or peak < min(values[before], values[after])
-      expect session.teller.tale.events.any(
-        told => told.kind is :spike | :dip | :spike_run | :dip_run and told.covers(spike.reading)
-      )
-    }
+    if not said.is_empty() { session.check_spikes() }
   })
+}
+
+test "so is what's left out of a burst whose sizes have a long tail" {
+  set_time_limit(120s)
+  var session = Session.new()
+  burst = noisy(List.filled(40, 0.0), 2.0, each(0..300)).map(size => (1000.0 * size.exp()).round())
+  for value in noisy(List.filled(40, 50.0), 1.0, 0) + burst {
+    session.add(value)
+    session.check_spikes()
+  }
 }
 
 // Returns whether a reading is above the nearest one before it that isn't in a spike.
