@@ -319,7 +319,13 @@ fn Fit.remove_spike_before(edit self, value: F64) {
   // With a spike of its own inside it, it has lasted too long.
   if @readings.count - @readings.kept[first] > widest_spike { return }
   (_, height) = @peak_from(first)
-  if (value - @values[first - 1]).abs() > height.abs() / 3.0 { return }
+  offset = value - @values[first - 1]
+  if offset.abs() > height.abs() / 3.0 { return }
+
+  // Any spikes just before it would then have come back to `value` too.
+  spikes = @readings.spikes[..]
+  just_before = spikes[spikes.partition_point(each => each.reading < @readings.kept[first - 1])..]
+  if just_before.any(each => offset / each.height > 1.0 / 3.0) { return }
   @set_spike_aside(first)
   _ = @pieces.pop()
 }
