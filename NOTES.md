@@ -3,6 +3,13 @@
 ## Open questions
 - Should a jump out of a plateau wait a reading or two before it's told? It's told at once, as it always was. So a plateau that gets far noisier usually costs one step and its correction, which falls short of rule 8. Waiting would save those two sentences, and make every real step late.
 - Is a count that's nearly always 0 noise? Each lone 1 is told as a spike, since it may be one failure. Rule 8 could be read as asking for silence.
+- Should a noisy value that goes dead flat be news at once? It's a small step beside its noise, so it's told late, and often only as "steady at 0". That takes about 40 readings for a count of about 10 that dies, and 140 for one of about 4. Until then s calls it steady. Telling it sooner would also tell of plateaus that only get calmer.
+- Is a climb that gets far steeper news? It's the same rise, so a creep from 100 to 130 that races on to 2,000 isn't mentioned. Telling it would need a line between a change of pace and the same trend.
+- Is a swing that grows by four fifths, or shrinks by two fifths, news? It isn't told. One that triples, or slows to under half its pace, is nearly always said to have stopped, and costs about ten sentences, which falls short of rule 3.
+- Should a file that keeps only its latest rows be followed as one story? Each save counts as a new file, so the same trend is introduced every time, which falls short of rule 3. Joining them would mean matching rows by their times.
+- Should a file with its newest row first be read backward? I'm warned, but its falls are then told as rises.
+- Should a new header partway through a file start the story over? It counts as one bad line, and if the columns have changed places, their readings go on under the old names.
+- May a correction say "that I reported" of events that a burst only counted? It does, as they count as told. Leaving those out would spare me a correction of something I never heard.
 
 ## Rules that always hold
 1. Every high, low and time that I hear comes from an actual reading, and a high or a low really is one.
@@ -25,9 +32,9 @@ What's said:
 - A stretch that isn't steady is a rise or a fall, however slight, if a straight line accounts for most of it.
 - A jump is called a step at once, and corrected to a spike if it's over within two readings. If the readings after it look like noise, that correction waits until they don't, or there are twenty. Soon after a spike, a jump has to last three readings before it's told.
 - A jump that stands far out of the noise, and at least doubles or halves the value, is a step however large the changes before it were. So is a smaller one that ends a steady stretch, unless it belongs to steps that are being told as one trend. If those changes dwarf it, it's told once it has lasted three readings, and not at all if it doesn't last. It takes about six calm readings after a steep or ragged change to know the noise, and a regular swing has to be seen to have stopped. A jump that comes sooner may be told late, or as a rise or a fall.
-- A swing is called regular after about three repeats, and spikes after four. Regular spikes are then told only if they stop, or one is off the beat or of another size. Four regular ones in a row of another size or beat are a new pattern.
+- A swing is called regular after about three repeats, and spikes or dips after four. Regular spikes are then told only if they stop, or one is off the beat or of another size. Four regular ones in a row of another size or beat are a new pattern.
 - "From A to B" in a rise or a fall is its largest move that way. That's from its low to its high, or the reverse, unless those came in the other order. d gives the low and the high.
-- A swing that climbs or falls faster or slower than it did is the same trend. One that levels is "no longer climbing" or "no longer falling".
+- A rise or a fall that changes its pace is the same trend. So is a swing that climbs or falls faster or slower than it did. A swing that levels is "no longer climbing" or "no longer falling".
 - A swing whose middle shifts hasn't stopped. It's told again about two swings later, or four if the shift is slight. One that leaves its band at another pace, or at twice its usual speed, is told as rises and falls until it's recognized again.
 - A swing that only grows or shrinks isn't news while it still reaches the top and bottom quarters of its band, and stays within half its height of that band.
 - In a swing, a jump is a step if it lands half the swing's height outside its band. So is a lasting one that the swing makes no move like, if it's as large as that height, or two thirds of it in a swing that climbs or falls. One or two readings that stand out by a third of the height are a lone spike, unless the swing's own peaks are as sharp.
@@ -57,4 +64,5 @@ The file:
 - A time of day with no date is the next day's if it's twelve hours or more behind the latest.
 - If the first or last kilobyte of what was read has changed, the file counts as replaced, and the story starts over. If the old one was renamed, it's first read to its end.
 - A column has stopped when it's had no reading for 30 seconds, and for three times its usual gap. That's the longest but one of its last eight gaps, which at the start are taken from the file's times.
-- Every reading is kept in memory, at about 120 bytes each.
+- Values are compared to about 15 digits, and ones under about 1e-150 are too small for a slope to be seen.
+- Every reading is kept in memory, at about 120 bytes each, or 250 in a file with a time and one column.
