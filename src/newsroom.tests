@@ -972,3 +972,43 @@ test "trouble with the file is news, though the story is the same" {
   listener.room.note_trouble("it's gone")
   expect listener.room.has_news()
 }
+
+// The first 50 digits of pi, which pass for a noisy count.
+fn digits() -> List<F64> {
+  "31415926535897932384626433832795028841971693993751".bytes.map(digit => F64(digit - '0'))
+}
+
+test "a count that dies is told by its sixteenth reading, and only once" {
+  (value, is_live) = (each(0.0, 5.0), each(true, false))
+  (values, flat) = (digits() + List.filled(100, value), "v has been steady at {value} since 09:50.")
+  var listener = Listener.new()
+  expect listener.feed(values[..66], is_live).last() == flat
+  expect listener.feed(values[66..], is_live) == []
+  expect listener.ask(:summary)[0] == flat
+  expect listener.ask(:whole_story)[1..]
+    == ["v was steady between 0 and 9 for 49 minutes, until 09:49.", flat]
+  expect not listener.has_heard("no clear trend")
+}
+
+test "a dead count is told when it moves again" {
+  var listener = Listener.new(), is_live = each(true, false)
+  values = digits() + List.filled(30, 0.0) + digits()
+  _ = listener.feed(values[..80], is_live)
+  expect listener.feed(values[80..84], is_live) == ["v stepped up from 0 to 3 at 10:20."]
+  _ = listener.feed(values[84..], is_live)
+  expect listener.ask(:summary)[0] == "v has been steady between 0 and 9 since 10:20."
+  expect listener.ask(:whole_story).has("v was steady at 0 for 29 minutes, until 10:19.")
+}
+
+test "a count that's nearly always 0 hasn't died, and each lone 1 is news" {
+  values = List.filled_by(200, at => if at is 20 | 47 | 110 | 131 { 1.0 } else { 0.0 })
+  var listener = Listener.new()
+  expect listener.feed(values, is_live: true)[1..] == [
+    "v has been steady at 0 since 09:00.",
+    "v stepped up from 0 to 1 at 09:20.",
+    "Correction for v: the step up that I reported at 09:20 was only a lone spike to 1. It came back to 0.",
+    "v had a lone spike to 1 at 09:47, and came back to 0.",
+    "v had a lone spike to 1 at 10:50, and came back to 0.",
+    "v had a lone spike to 1 at 11:11, and came back to 0.",
+  ]
+}
