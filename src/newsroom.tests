@@ -1012,3 +1012,43 @@ test "a count that's nearly always 0 hasn't died, and each lone 1 is news" {
     "v had a lone spike to 1 at 11:11, and came back to 0.",
   ]
 }
+
+// What a steady value is made of. Each changes at well over half of its readings.
+table Noise | middle: F64 | deviation: F64 {
+  units     | 2.0         | 1.5
+  handfuls  | 4.0         | 2.0
+  tens      | 10.0        | 3.0
+  hundreds  | 500.0       | 20.0
+}
+
+// Returns whole numbers, of which none is negative.
+fn Noise.values(self, count: Size, seed: Int) -> List<F64> {
+  noisy(List.filled(count, @middle), @deviation, seed).map(value => max(value.round(), 0.0))
+}
+
+type Standstill = Int where 16 <= it <= 320
+
+test "a steady value that sticks at any number is told, and again when it moves" (
+  noise: Noise,
+  lively: Rows,
+  is_zero: Bool,
+  standstill: Standstill,
+  seed: u16,
+  is_live: Bool,
+) {
+  set_time_limit(120s)
+  stuck = if is_zero { 0.0 } else { noise.middle }
+  before = noise.values(40 + lively, seed) + [noise.middle + 1.0]
+  var listener = Listener.new()
+  _ = listener.feed(before, is_live)
+  news = listener.feed(List.filled(16, stuck), is_live)
+  expect news.any(text => text.contains("has been steady at {stuck} since"))
+  expect listener.feed(List.filled(standstill - 16, stuck), is_live: true) == []
+
+  // Whatever it does next, she hears of it, and the standstill stays as it was.
+  later = [noise.middle + 1.0] + noise.values(60, seed + 1)
+  expect listener.feed(later[..3], is_live: true) != []
+  _ = listener.feed(later[3..], is_live)
+  expect listener.ask(:whole_story).any(text => text.starts_with("v was steady at {stuck} for"))
+  expect listener.story().any(told => told.kind is :level and told.first == before.size)
+}
