@@ -3,7 +3,6 @@
 ## Open questions
 - Should a jump out of a plateau wait a reading or two before it's told? It's told at once, as it always was. So a plateau that gets far noisier usually costs one step and its correction, which falls short of rule 8. Waiting would save those two sentences, and make every real step late.
 - Is a count that's nearly always 0 noise? Each lone 1 is told as a spike, since it may be one failure. Rule 8 could be read as asking for silence.
-- Should a noisy value that goes dead flat be news at once? It's a small step beside its noise, so it's told late, and often only as "steady at 0". That takes about 40 readings for a count of about 10 that dies, and 140 for one of about 4. Until then s calls it steady. Telling it sooner would also tell of plateaus that only get calmer.
 - Is a climb that gets far steeper news? It's the same rise, so a creep from 100 to 130 that races on to 2,000 isn't mentioned. Telling it would need a line between a change of pace and the same trend.
 - Is a swing that grows by four fifths, or shrinks by two fifths, news? It isn't told. One that triples, or slows to under half its pace, is nearly always said to have stopped, and costs about ten sentences, which falls short of rule 3.
 - Should a file that keeps only its latest rows be followed as one story? Each save counts as a new file, so the same trend is introduced every time, which falls short of rule 3. Joining them would mean matching rows by their times.
@@ -29,6 +28,7 @@ What's said:
 - No trend is described before there are eight readings.
 - It takes more to be called steady than to stay so: a score of a half, where README.md's rule asks for a sixth. Straight after another steady stretch, with no step between, it also takes 40 readings.
 - A steady stretch ends where it stops meeting that rule, or where three of eight readings miss its band by more than the band's width. That isn't announced until there's something to say of what follows, which may take 40 readings or more if the movement is slight. Until then s says that it's too early to tell. After a swing, it takes about 32 at most.
+- The first move of a value that had stuck is told as a step, however small. It's a lone spike if it's back at that very number within two readings. For 30 readings after it, the value is taken to be as noisy as it was before it stuck.
 - A stretch that isn't steady is a rise or a fall, however slight, if a straight line accounts for most of it.
 - A jump is called a step at once, and corrected to a spike if it's over within two readings. If the readings after it look like noise, that correction waits until they don't, or there are twenty. Soon after a spike, a jump has to last three readings before it's told.
 - A jump that stands far out of the noise, and at least doubles or halves the value, is a step however large the changes before it were. So is a smaller one that ends a steady stretch, unless it belongs to steps that are being told as one trend. If those changes dwarf it, it's told once it has lasted three readings, and not at all if it doesn't last. It takes about six calm readings after a steep or ragged change to know the noise, and a regular swing has to be seen to have stopped. A jump that comes sooner may be told late, or as a rise or a fall.

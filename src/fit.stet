@@ -5,6 +5,7 @@
 // evidence to change a piece than to keep it. So the fit doesn't flicker between two descriptions
 // that are about as good.
 import ./cycle { Cycle }
+import ./flatline
 import ./line { Cut, Line }
 import ./scale { Scale }
 import ./scatter { Scatter }
@@ -44,7 +45,8 @@ fn Shape.is_pattern(self) -> Bool { self is :cycle(_) | :stairs(_) }
 // A piece lasts until the next one begins. `mean`, `change` and `by` are from when it was last
 // shaped. `is_dwarfed` says that its step is too small to see, and counts only because it lasts.
 // `is_new_rate` says that a cycle is the one before it, which now climbs or falls faster or slower.
-// `gave_way` says that a cycle ended while its values still went up and down.
+// `gave_way` says that a cycle ended while its values still went up and down. `is_flatline` says
+// that a lively plateau has stuck at one number, and that the piece has no other.
 pub data Piece {
   first: Size,
   shape: Shape = :unclear,
@@ -52,6 +54,7 @@ pub data Piece {
   is_dwarfed: Bool = false,
   is_new_rate: Bool = false,
   gave_way: Bool = false,
+  is_flatline: Bool = false,
   mean: F64 = 0.0,
   change: F64 = 0.0,
   by: Scale = Scale {},
@@ -59,6 +62,12 @@ pub data Piece {
 
 // A plateau that the readings have lately left, and the first reading that did.
 type Unrest { plateau: Piece, reading: Size, since: Scatter }
+
+// A plateau as it once was. It `was_left` if another piece had begun after it.
+type Plateau { piece: Piece, was_left: Bool }
+
+// The equal readings that are the latest, and the plateau as it was before they could bend it.
+type Repeats { value: F64 = 0.0, count: Size = 0, plateau: Plateau? = none }
 
 // `values` leaves out the spikes, and `readings.kept` says which reading each of the others is.
 // `reading_count` includes the latest readings, which may be held back in case they're only noise.
@@ -68,6 +77,7 @@ pub type Fit {
   pub readonly pieces: List<Piece> = [Piece { first: 0 }],
   pub readonly reading_count: Size = 0,
   unrest: Unrest? = none,
+  repeats: Repeats = Repeats {},
   last_scale: Scale? = none,
   graph_from: Size = 0,  // the values before this have no say in the scale
   next_full_review: Size = 0,
@@ -108,6 +118,7 @@ pub fn Fit.may_reach_back(self, index: Size, from: Size) -> Bool {
   }
 
   if piece.shape is not :level { return true }
+  if piece.is_flatline { return false }
   start = max(from, piece.first - scale.window)
   end = min(@end_of(index), piece.first + scale.window)
   calm = @values_of(index).first_items(steady.latest_count)
@@ -118,6 +129,58 @@ pub fn Fit.may_reach_back(self, index: Size, from: Size) -> Bool {
 // Takes the next value. `is_latest` is false if more are already waiting.
 pub fn Fit.add(edit self, value: F64, resolution: F64, is_latest: Bool) {
   @reading_count += 1
+  if value != @repeats.value { @repeats = Repeats { value } }
+  @repeats.count += 1
+  if @repeats.plateau is none { @repeats.plateau = @latest_plateau() }
+  @take_in_unless_noise(value, resolution, is_latest)
+  if @repeats.count >= flatline.length { @find_flatline(resolution) }
+}
+
+// Returns the plateau that the values are on, or have left for nothing that's clear yet.
+fn Fit.latest_plateau(self) -> Plateau? {
+  index = try @pieces.find_last_where(each => each.shape is not :unclear)
+  piece = @pieces[index]
+  if piece.shape is not :level or piece.is_flatline { return none }
+  Plateau { piece, was_left: index < @last() }
+}
+
+// Returns how many of the values that have been taken in come before the repeats.
+fn Fit.start_of_repeats(self) -> Size {
+  @readings.kept.partition_point(at => at < @reading_count - @repeats.count)
+}
+
+// If the repeats ended a lively plateau, they're a piece of their own, whatever was made of them.
+fn Fit.find_flatline(edit self, resolution: F64) {
+  (some(plateau), some(by)) = (@repeats.plateau.take(), @last_scale) else return
+  if @after(@last_pattern) > plateau.piece.first { return }
+  before = @values[..@start_of_repeats()]
+  if not flatline.is_news(@repeats.value, before, plateau.piece.first, by) { return }
+  if @unrest.take() is some(unrest) {
+    for each in unrest.since.values[@readings.count - unrest.reading..] { @keep(each) }
+  }
+
+  first = @start_of_repeats()
+  begins_with_step = @pieces.any(each => each.first == first and each.begins_with_step)
+  @drop_pieces_from(if plateau.was_left { first } else { plateau.piece.first })
+  if not plateau.was_left { @pieces.push(plateau.piece) }
+  @pieces.push(Piece {
+    first,
+    shape: :level,
+    begins_with_step,
+    is_flatline: true,
+    mean: @repeats.value,
+    by,
+  })
+
+  if plateau.was_left { @reshape(@last() - 1, by, is_over: true) }
+  @last_scale = @graph_scale(resolution)
+}
+
+fn Fit.drop_pieces_from(edit self, first: Size) {
+  while @pieces.last() is some(last) and last.first >= first { _ = @pieces.pop() }
+}
+
+fn Fit.take_in_unless_noise(edit self, value: F64, resolution: F64, is_latest: Bool) {
   var unrest = @unrest.take() else {
     @unrest = @find_unrest(value)
     return @take_in(value, resolution, is_latest)
@@ -137,7 +200,7 @@ pub fn Fit.add(edit self, value: F64, resolution: F64, is_latest: Bool) {
 
 fn Fit.find_unrest(self, value: F64) -> Unrest? {
   plateau = @pieces[@last()]
-  if plateau.shape is not :level { return none }
+  if plateau.shape is not :level or plateau.is_flatline { return none }
   since = try Scatter.after(@values_of(@last()), value, try @last_scale)
   Unrest { plateau, reading: @readings.count, since }
 }
@@ -145,7 +208,7 @@ fn Fit.find_unrest(self, value: F64) -> Unrest? {
 // Forgets all that was made of some unrest, since it was only noise, and judges by that from now
 // on.
 fn Fit.resume_plateau(edit self, unrest: Unrest, resolution: F64) {
-  while @pieces.last() is some(last) and last.first >= unrest.plateau.first { _ = @pieces.pop() }
+  @drop_pieces_from(unrest.plateau.first)
   @pieces.push(unrest.plateau)
   @readings.rewind(unrest.reading)
   @graph_from = @readings.kept.size
@@ -177,10 +240,28 @@ fn Fit.take_in(edit self, value: F64, resolution: F64, is_latest: Bool) {
   }
 }
 
+// A value that moves again is likely to be as noisy as it was. So a flatline counts as one value
+// until there are enough after it to know.
+fn Fit.graph_scale(self, resolution: F64) -> Scale {
+  from = min(@graph_from, @values.size - fewest_values)
+  for index in reverse 0..@pieces.size {
+    (piece, end) = (@pieces[index], @end_of(index))
+    if @values.size - end >= scale.short_window or piece.first < from + fewest_values { break }
+    if piece.is_flatline {
+      return Scale.of(
+        @values[from..piece.first + 1].last_items(scale.window) + @values[end..],
+        resolution,
+      )
+    }
+  }
+
+  Scale.of(@values[from..], resolution)
+}
+
 // Returns the scale to judge the latest values by. If they're moving, and a far larger change
 // before them is all that hides it, that change is left off the graph from now on.
 fn Fit.rescale(edit self, resolution: F64) -> Scale {
-  by = Scale.of(@values[min(@graph_from, @values.size - fewest_values)..], resolution)
+  by = @graph_scale(resolution)
   (piece, values) = (@pieces[@last()], @values_of(@last()))
   may_be_hidden = not piece.shape.is_pattern() and values.size >= fewest_values and @is_faint(by)
   if not may_be_hidden or steady.find_end(values, by) is none { return by }
@@ -206,7 +287,7 @@ fn Fit.append(edit self, value: F64) {
   }
 
   if @last_scale is some(by) and not @is_next_stair(value) {
-    is_seen = @is_new_jump(value, @least_seen_jump(by))
+    is_seen = @ends_flatline(value) or @is_new_jump(value, @least_seen_jump(by))
     if is_seen or @is_dwarfed_jump(value, by) {
       // In a backlog, the last few values before it haven't been reviewed.
       if @pieces[@last()].shape is :level { _ = @split_at_calm(by) }
@@ -221,6 +302,11 @@ fn Fit.append(edit self, value: F64) {
 fn Fit.keep(edit self, value: F64) {
   @values.push(value)
   @readings.keep_next()
+}
+
+// Any move from a flatline is a jump, however small it is beside the old noise.
+fn Fit.ends_flatline(self, value: F64) -> Bool {
+  @pieces[@last()].is_flatline and value != @values[@values.size - 1]
 }
 
 fn Fit.is_next_stair(self, value: F64) -> Bool {
@@ -320,7 +406,8 @@ fn Fit.remove_spike_before(edit self, value: F64) {
   if @readings.count - @readings.kept[first] > widest_spike { return }
   (_, height) = @peak_from(first)
   offset = value - @values[first - 1]
-  if offset.abs() > height.abs() / 3.0 { return }
+  leeway = if @pieces[@last() - 1].is_flatline { 0.0 } else { height.abs() / 3.0 }
+  if offset.abs() > leeway { return }
 
   // Any spikes just before it would then have come back to `value` too.
   spikes = @readings.spikes[..]
@@ -348,7 +435,7 @@ fn Fit.remove_spike_from_swing(edit self, value: F64) {
 fn Fit.review(edit self, by: Scale) {
   if @pieces[@last()].shape is :cycle(swing) { return @review_cycle(swing, by) }
   if @pieces[@last()].shape is :stairs(_) { return }
-  if not @search_for_cycle(by) { @review_lines(by) }
+  if not @search_for_cycle(by) and not @pieces[@last()].is_flatline { @review_lines(by) }
 }
 
 // Even in a backlog, stairs are followed or looked for at every value.
@@ -605,11 +692,13 @@ fn Fit.split_last(edit self, from: Size, by: Scale) -> Bool {
   true
 }
 
-// A joint is free to move while the piece after it is short, unless it's where a pattern ended.
+// A joint is free to move while the piece after it is short, unless it's where a pattern ended,
+// or at either end of a flatline.
 fn Fit.has_free_joint(self, piece: Size) -> Bool {
   piece > 0
     and @values_of(piece).size <= settling_values
     and not @pieces[piece - 1].shape.is_pattern()
+    and not @pieces[piece - 1..piece + 1].any(each => each.is_flatline)
 }
 
 // Returns where the values begin that have a say in where a piece starts.

@@ -1052,3 +1052,24 @@ test "a steady value that sticks at any number is told, and again when it moves"
   expect listener.ask(:whole_story).any(text => text.starts_with("v was steady at {stuck} for"))
   expect listener.story().any(told => told.kind is :level and told.first == before.size)
 }
+
+test "it's told even if its last few readings passed for a step" {
+  values = Noise.handfuls.values(60, 12321) + [5.0] + List.filled(16, 4.0)
+  var listener = Listener.new()
+  expect listener.feed(values, is_live: true).last() == "v has been steady at 4 since 10:01."
+}
+
+test "it takes changes at half of the last 40 readings" {
+  // Each digit comes twice, and no two that follow one another are the same.
+  var values = digits().filter(digit => digit > 0.0), changes = each(19, 20)
+  values.dedup()
+  values = digits() + values[..20].flat_map(digit => List.filled(2, digit))
+  if changes == 19 { values.grow_by(2, values[values.size - 1]) }
+  var listener = after(values + List.filled(16, 5.0), each(true, false))
+  expect listener.has_heard("steady at 5") == (changes == 20)
+}
+
+test "a value that only flickers in its last digit isn't news when it stands still" {
+  values = noisy(List.filled(1000, each(50.0, 50.5)), 0.5, each(0..5)).map(value => value.round())
+  expect not after(values, is_live: true).has_heard("steady at")
+}

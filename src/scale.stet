@@ -5,7 +5,7 @@ import sorted
 pub const window = 300
 
 // Noise is measured over this many readings too, so that a sudden rise in it is seen soon.
-const short_window = 30
+pub const short_window = 30
 
 pub data Scale {
   resolution: F64 = 0.0,  // the worth of the last digit that the file gives
