@@ -6,13 +6,14 @@ import ./event { Kind }
 import ./scale { highest, lowest }
 import ./signals { noisy, through, wave }
 
-// `heard` has all that has been said, asked for or not.
-type Listener { room: Newsroom, row_count: Size = 0, heard: List<Line> = [] }
+// `heard` has all that has been said, asked for or not. Values are written to this many `places`,
+// or else as briefly as they can be.
+type Listener { room: Newsroom, row_count: Size = 0, heard: List<Line> = [], places: u8? = none }
 
-fn Listener.new() -> Listener {
+fn Listener.new(places: u8? = none) -> Listener {
   var room = Newsroom.new(Choices { local_zone: zone.Zone.new_utc() })
   room.receive(Growth { lines: copy "time,v\n".bytes }, 0s)
-  Listener { room }
+  Listener { room, places }
 }
 
 // Adds the values to the file, a row at a time or all at once, and returns the news.
@@ -21,7 +22,8 @@ fn Listener.feed(edit self, values: [F64], is_live: Bool) -> List<Text> {
   for batch in values.chunks(if is_live { 1 } else { values.size }) {
     var rows = ""
     for value in batch {
-      rows.add("{(9 + @row_count / 60).zero_pad(2)}:{(@row_count % 60).zero_pad(2)},{value}\n")
+      written = if @places is some(places) { value.to_fixed(places) } else { "{value}" }
+      rows.add("{(9 + @row_count / 60).zero_pad(2)}:{(@row_count % 60).zero_pad(2)},{written}\n")
       @row_count += 1
     }
 
@@ -1072,4 +1074,33 @@ test "it takes changes at half of the last 40 readings" {
 test "a value that only flickers in its last digit isn't news when it stands still" {
   values = noisy(List.filled(1000, each(50.0, 50.5)), 0.5, each(0..5)).map(value => value.round())
   expect not after(values, is_live: true).has_heard("steady at")
+}
+
+// Returns a creep from 100 to 130 at 10:40, which then gains this much in each of 60 rows.
+fn creep_then(gain: F64) -> List<F64> {
+  through([(0, 100.0), (100, 130.0), (161, 130.0 + 61.0 * gain)])
+}
+
+test "a creep that races away is climbing faster, once and to every key" {
+  ((gain, top), is_live) = (each((3.0, "310.0"), (31.0, "1990.0")), each(true, false))
+  var listener = Listener.new(places: 1), values = creep_then(gain)
+  expect listener.feed(values[..113], is_live).last() is some(news)
+    and news.starts_with("v has been climbing faster since 10:40, from 130.0 to ")
+  expect listener.feed(values[113..], is_live) == []
+  trend = "v has been climbing faster since 10:40, from 130.0 to {top}."
+  expect listener.ask(:summary)[0] == trend
+  expect listener.ask(:whole_story)[1..]
+    == ["v climbed from 100.0 to 130.0 for 100 minutes, until 10:40.", trend]
+  expect listener.ask(:detail)[0] == "The faster rise in v has 61 readings in 1 hour."
+}
+
+test "so may a fall be falling faster" {
+  var listener = Listener.new(places: 1)
+  _ = listener.feed(creep_then(3.0).map(value => 500.0 - value), each(true, false))
+  expect listener.ask(:summary)[0] == "v has been falling faster since 10:40, from 370.0 to 190.0."
+}
+
+test "a creep that only triples its pace is the same trend" {
+  var listener = Listener.new(places: 1)
+  expect listener.news_after(creep_then(0.9), 101, is_live: true) == []
 }
