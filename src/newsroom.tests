@@ -1104,3 +1104,52 @@ test "a creep that only triples its pace is the same trend" {
   var listener = Listener.new(places: 1)
   expect listener.news_after(creep_then(0.9), 101, is_live: true) == []
 }
+
+type CreepLength = Int where 24 <= it <= 500
+
+// A new pace, as a multiple of the old one.
+table Pace | factor: F64 | is_news: Bool {
+  slower   | 0.5         | false
+  same     | 1.0         | false
+  tripled  | 3.0         | false
+  sixfold  | 6.0         | true
+  tenfold  | 10.0        | true
+  runaway  | 300.0       | true
+}
+
+test "a rise or a fall that gets far faster is told once, and no other change of pace is" (
+  length: CreepLength,
+  pace: Pace,
+  is_up: Bool,
+  has_plateau: Bool,
+  has_noise: Bool,
+  seed: u16,
+  is_live: Bool,
+) {
+  set_time_limit(120s)
+  (start, way) = (if has_plateau { 40 } else { 0 }, if is_up { "climbing" } else { "falling" })
+  corner = start + length
+  truth = List.filled_by(corner + 60, at => {
+    gain = F64(at.clamp(start, corner) - start) + pace.factor * F64(max(at - corner, 0))
+    100_000.0 + if is_up { gain } else { -gain }
+  })
+
+  values = noisy(truth, if has_noise { 0.3 } else { 0.0 }, seed)
+  var listener = Listener.new()
+  _ = listener.feed(values[..corner + 1], is_live)
+  news = listener.feed(values[corner + 1..corner + 13], is_live)
+  expect news.any(text => text.starts_with("v has been {way} faster since")) == pace.is_news
+  expect listener.feed(values[corner + 13..], is_live) == []
+  expect listener.heard.count(line => line.text.contains("faster"))
+    == (if pace.is_news { 1 } else { 0 })
+  expect listener.ask(:summary)[0].contains("{way} faster") == pace.is_news
+  if pace.is_news {
+    expect listener.story() is [.., slow, fast]
+      and slow.last == fast.first
+      and (fast.first - corner).abs() <= 2
+  } else {
+    expect news == []
+  }
+
+  expect listener.said_backward(values) == []
+}
