@@ -5,6 +5,8 @@ pub table Kind   | is_trend: Bool | noun: Str                     | plural: Str 
   aimless        | true           | "stretch with no clear trend" | "stretches with no clear trend"
   rise           | true           | "rise"                        | "rises"
   fall           | true           | "fall"                        | "falls"
+  faster_rise    | true           | "faster rise"                 | "faster rises"
+  faster_fall    | true           | "faster fall"                 | "faster falls"
   cycle          | true           | "regular swing"               | "regular swings"
   climbing_cycle | true           | "climbing swing"              | "climbing swings"
   falling_cycle  | true           | "falling swing"               | "falling swings"
@@ -19,6 +21,10 @@ pub table Kind   | is_trend: Bool | noun: Str                     | plural: Str 
   dip_run        | false          | "run of regular dips"         | "runs of regular dips"
   dip_run_end    | false          | "end of the dips"             | "ends of the dips"
 }
+
+pub fn Kind.is_rise(self) -> Bool { self is :rise | :faster_rise }
+
+pub fn Kind.is_slope(self) -> Bool { self is :rise | :faster_rise | :fall | :faster_fall }
 
 pub fn Kind.is_cycle(self) -> Bool { self is :cycle | :climbing_cycle | :falling_cycle }
 

@@ -10,6 +10,7 @@ import ./line { Cut, Line }
 import ./scale { Scale }
 import ./scatter { Scatter }
 import ./sieve { Sieve }
+import ./speedup
 import ./stairs { Stairs }
 import ./steady
 
@@ -46,7 +47,8 @@ fn Shape.is_pattern(self) -> Bool { self is :cycle(_) | :stairs(_) }
 // shaped. `is_dwarfed` says that its step is too small to see, and counts only because it lasts.
 // `is_new_rate` says that a cycle is the one before it, which now climbs or falls faster or slower.
 // `gave_way` says that a cycle ended while its values still went up and down. `is_flatline` says
-// that a lively plateau has stuck at one number, and that the piece has no other.
+// that a lively plateau has stuck at one number, and that the piece has no other. `is_faster` says
+// that a slope is far steeper than the one that it carries on from.
 pub data Piece {
   first: Size,
   shape: Shape = :unclear,
@@ -55,6 +57,7 @@ pub data Piece {
   is_new_rate: Bool = false,
   gave_way: Bool = false,
   is_flatline: Bool = false,
+  is_faster: Bool = false,
   mean: F64 = 0.0,
   change: F64 = 0.0,
   by: Scale = Scale {},
@@ -435,7 +438,40 @@ fn Fit.remove_spike_from_swing(edit self, value: F64) {
 fn Fit.review(edit self, by: Scale) {
   if @pieces[@last()].shape is :cycle(swing) { return @review_cycle(swing, by) }
   if @pieces[@last()].shape is :stairs(_) { return }
-  if not @search_for_cycle(by) and not @pieces[@last()].is_flatline { @review_lines(by) }
+  if @search_for_cycle(by) or @pieces[@last()].is_flatline { return }
+  @review_lines(by)
+  @split_at_speedup(by)
+}
+
+// Returns the first piece of the rise or the fall that the values end with, if they do.
+fn Fit.start_of_slope(self) -> Size? {
+  var found: Size? = none
+  for index in reverse 0..@pieces.size {
+    piece = @pieces[index]
+    if piece.shape is not :unclear {
+      is_same = found is some(later) and piece.shape == @pieces[later].shape
+      if not is_same and (found is not none or piece.shape is not (:rise | :fall)) { break }
+      found = index
+    }
+
+    if piece.begins_with_step or piece.is_faster { break }
+  }
+
+  found
+}
+
+// Starts a piece where a slope got far faster, in place of any that were made of it since.
+fn Fit.split_at_speedup(edit self, by: Scale) {
+  slope = @pieces[@start_of_slope() else return]
+
+  // With no step between them, a slope begins at the last value of the trend before it.
+  from = if slope.begins_with_step { slope.first } else { max(slope.first - 1, 0) }
+  corner = speedup.find(@values[from..], slope.shape is :rise, by.resolution) else return
+  first = from + corner + 1
+  @drop_pieces_from(first)
+  @pieces.push(Piece { first, shape: slope.shape, is_faster: true })
+  @next_full_review = 0
+  @reshape(@last(), by)
 }
 
 // Even in a backlog, stairs are followed or looked for at every value.
@@ -693,11 +729,12 @@ fn Fit.split_last(edit self, from: Size, by: Scale) -> Bool {
 }
 
 // A joint is free to move while the piece after it is short, unless it's where a pattern ended,
-// or at either end of a flatline.
+// where a slope got faster, or at either end of a flatline.
 fn Fit.has_free_joint(self, piece: Size) -> Bool {
   piece > 0
     and @values_of(piece).size <= settling_values
     and not @pieces[piece - 1].shape.is_pattern()
+    and not @pieces[piece].is_faster
     and not @pieces[piece - 1..piece + 1].any(each => each.is_flatline)
 }
 
@@ -772,7 +809,7 @@ fn Fit.shape_of(self, piece: Size, line: Line, by: Scale, is_over: Bool) -> Shap
   was = @pieces[piece].shape
   is_still_sloping = line.change().abs() >= 0.3 * by.visible
     and was == (if line.slope() > 0.0 { Shape.rise } else { Shape.fall })
-  if is_still_sloping { return was }
+  if is_still_sloping or @pieces[piece].is_faster { return was }
 
   // A short slope has to be plain to see.
   strictness = if line.count < 5.0 and not is_over { 2.0 } else { 1.0 }

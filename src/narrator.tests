@@ -304,7 +304,7 @@ fn Session.peaks_in(self, run: Event) -> List<F64> {
 fn Session.check_move(self, text: Str, slope: Event) {
   (from, to) = pair_in(text, "from", "to") else return
   values = @values_in(slope)
-  sign = if slope.kind is :rise | :stairs_up { 1.0 } else { -1.0 }
+  sign = if slope.kind is :rise | :faster_rise | :stairs_up { 1.0 } else { -1.0 }
   expect values.find(from) is some(at) and values[at + 1..].has(to)
   expect every last in 0..values.size {
     values[..last].all(first => sign * (values[last] - first) <= sign * (to - from))

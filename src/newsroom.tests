@@ -1153,3 +1153,19 @@ test "a rise or a fall that gets far faster is told once, and no other change of
 
   expect listener.said_backward(values) == []
 }
+
+test "a faster rise levels off like any other" {
+  var listener = Listener.new()
+  news = listener.feed(creep_then(3.0) + List.filled(20, 310.0), each(true, false))
+  expect news.last()
+    == "v climbed faster for 1 hour, from 130 to 310, and is now leveling off at 310."
+}
+
+test "what only wanders, or climbs evenly through noise, isn't said to get faster" {
+  set_time_limit(120s)
+  (drift, seed) = (each(0.0, 0.3), each(0..10))
+  var walk = noisy(List.filled(600, drift), 1.0, seed)
+  for at in 1..walk.size { walk[at] += walk[at - 1] }
+  climb = noisy(through([(0, 0.0), (600, 30.0 + 600.0 * drift)]), 2.0, seed)
+  expect not [walk, climb].any(values => after(values, is_live: true).has_heard("faster"))
+}

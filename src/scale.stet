@@ -28,7 +28,7 @@ fn usual(sizes: [F64], wild: Size) -> F64 {
 }
 
 // Returns the sizes of second differences, which leave out any straight trend.
-fn bends(values: [F64], reach: Size) -> List<F64> {
+pub fn bends(values: [F64], reach: Size) -> List<F64> {
   List.filled_by(
     values.size - 2 * reach,
     at => (values[at] - 2.0 * values[at + reach] + values[at + 2 * reach]).abs(),

@@ -98,13 +98,13 @@ pub fn Story.account_of(self, told: Event) -> Event? {
   later.last_where(each => each.kind.is_trend and each.covers(reading)).map(each => each)
 }
 
-fn kind_of(shape: Shape) -> Kind? {
-  match shape {
+fn kind_of(piece: Piece) -> Kind? {
+  match piece.shape {
     :unclear => none
     :level => :level
     :aimless => :aimless
-    :rise => :rise
-    :fall => :fall
+    :rise => if piece.is_faster { :faster_rise } else { :rise }
+    :fall => if piece.is_faster { :faster_fall } else { :fall }
     :cycle(swing) if swing.only_pauses => if swing.slope() > 0.0 {
       :stairs_up
     } else {
@@ -128,7 +128,8 @@ fn period_of(shape: Shape) -> F64 {
 // Returns whether a piece carries on the trend that began with another.
 fn carries_on(piece: Piece, opener: Piece) -> Bool {
   match (opener.shape, piece.shape) {
-    (:rise, :rise) | (:fall, :fall) | (:aimless, :aimless) => true
+    (:rise, :rise) | (:fall, :fall) => not piece.is_faster
+    (:aimless, :aimless) => true
     (:level, :level) => (piece.mean - opener.mean).abs() <= piece.by.visible
     (:cycle(_), :cycle(_)) => piece.is_new_rate
     else => false
@@ -139,10 +140,10 @@ fn carries_on(piece: Piece, opener: Piece) -> Bool {
 // the first of the next. A slope takes any unclear values between, as far as its turning point:
 // the last extreme before they go back by more than `visible`.
 fn joint(values: [F64], last: Size, first: Size, before: Kind, visible: F64) -> Size {
-  if before is not (:rise | :fall) { return last }
+  if not before.is_slope() { return last }
   var turn = last
   for at in last..=first {
-    gain = if before is :rise { values[at] - values[turn] } else { values[turn] - values[at] }
+    gain = if before.is_rise() { values[at] - values[turn] } else { values[turn] - values[at] }
     if gain < -visible { break }
     if gain > 0.0 { turn = at }
   }
@@ -178,7 +179,7 @@ fn events_of(fitted: Fit) -> List<Event> {
       opener = none
     }
 
-    kind = kind_of(piece.shape) else continue
+    kind = kind_of(piece) else continue
     from = replace(edit untaken, fitted.end_of(index))
     var first = readings[piece.first]
     last = readings[untaken - 1]
@@ -192,7 +193,9 @@ fn events_of(fitted: Fit) -> List<Event> {
         continue
       }
 
-      corner = joint(values, from - 1, piece.first, before.kind, earlier.by.visible)
+      // A faster slope's first value is already on its way.
+      farthest = piece.first - if piece.is_faster { 1 } else { 0 }
+      corner = joint(values, from - 1, farthest, before.kind, earlier.by.visible)
       before.last = readings[corner]
       if fitted.may_reach_back(index, corner) { first = readings[corner] }
     }

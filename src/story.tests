@@ -15,8 +15,24 @@ test "trends that meet share the reading at their corner" {
     == "level 0-40, rise 40-80, fall 80-119"
 }
 
-test "a rise that changes its pace is still one rise" {
-  expect story_of(through([(0, 0.0), (50, 50.0), (100, 300.0)])).listed() == "rise 0-99"
+test "a rise that changes its pace is still one rise, unless it gets five times as fast" {
+  expect story_of(through([(0, 0.0), (50, 50.0), (100, 295.0)])).listed() == "rise 0-99"
+  expect story_of(through([(0, 0.0), (50, 250.0), (100, 275.0)])).listed() == "rise 0-99"
+  expect story_of(through([(0, 0.0), (50, 50.0), (100, 300.0)])).listed()
+    == "rise 0-50, faster_rise 50-99"
+}
+
+test "a rise has to have lasted 20 readings, to have a pace to beat" {
+  expect story_of(through([(0, 0.0), (19, 19.0), (49, 169.0)])).listed()
+    == "rise 0-19, faster_rise 19-48"
+  expect story_of(through([(0, 0.0), (18, 18.0), (48, 168.0)])).listed() == "rise 0-47"
+}
+
+test "eight fast moves are a faster rise, which goes on if it slows, and seven aren't" {
+  expect story_of(through([(0, 0.0), (400, 400.0), (408, 480.0), (450, 522.0)])).listed()
+    == "rise 0-400, faster_rise 400-449"
+  expect story_of(through([(0, 0.0), (400, 400.0), (407, 470.0), (450, 513.0)])).listed()
+    == "rise 0-449"
 }
 
 test "a step comes between two trends, and a spike inside one" {

@@ -87,12 +87,12 @@ type Span = move(Move) | band(Extremes)
 fn Wording.span_of(self, trend: Event) -> Span {
   require trend.last < @tale.readings().count <= @column.readings.size
   claim match result {
-    :move(move) => @is_largest(move, trend, is_up: trend.kind is :rise | :stairs_up)
+    :move(move) => @is_largest(move, trend, is_up: trend.kind is :rise | :faster_rise | :stairs_up)
     :band(found) => @are_extremes(found, trend)
   }
 
-  is_up = trend.kind is :rise | :stairs_up
-  if (is_up or trend.kind is :fall | :stairs_down)
+  is_up = trend.kind is :rise | :faster_rise | :stairs_up
+  if (is_up or trend.kind is :fall | :faster_fall | :stairs_down)
       and @column.largest_move(@tale.readings_in(trend), is_up) is some(move) {
     return :move(move)
   }
@@ -121,6 +121,8 @@ table past_tense(kind: Kind) -> Str {
   :aimless                                    => "had no clear trend"
   :rise                                       => "climbed"
   :fall                                       => "fell"
+  :faster_rise                                => "climbed faster"
+  :faster_fall                                => "fell faster"
   :cycle or :climbing_cycle or :falling_cycle => "swung"
   :stairs_up                                  => "climbed in steps"
   :stairs_down                                => "fell in steps"
@@ -146,7 +148,7 @@ pub fn Wording.slope_leading_to(self, trend: Event) -> Event? {
   before = try @tale.event_before(trend)
   is_leveling = trend.kind is :level
     and @tale.is_ongoing(trend)
-    and before.kind is :rise | :fall
+    and before.kind.is_slope()
     and trend.count() <= 2 * before.count()
   if is_leveling { before } else { none }
 }
@@ -175,8 +177,8 @@ pub fn Wording.sentence(self, of: Event) -> Text {
     }
     :spike_run_end => "{@name()} {did}. The last spike was {@reading(of.last)}."
     :dip_run_end => "{@name()} {did}. The last dip was {@reading(of.last)}."
-    :level | :aimless | :rise | :fall | :cycle | :climbing_cycle | :falling_cycle | :stairs_up
-        | :stairs_down => {
+    :level | :aimless | :rise | :fall | :faster_rise | :faster_fall | :cycle | :climbing_cycle
+        | :falling_cycle | :stairs_up | :stairs_down => {
       has_stopped = not of.kind.is_cycle() and @tale.follows_cycle(@slope_leading_to(of) else of)
       clause = if @tale.is_ongoing(of) { @present(of) } else { @past(of) }
       "{@name()} {if has_stopped { "stopped swinging, and " } else { "" }}{clause}{@drift(of)}."
@@ -218,6 +220,8 @@ fn Wording.present(self, of: Event) -> Text {
     :aimless => "has had no clear trend {since}, {@span(of)}"
     :rise => "has been climbing {since}, {@span(of)}"
     :fall => "has been falling {since}, {@span(of)}"
+    :faster_rise => "has been climbing faster {since}, {@span(of)}"
+    :faster_fall => "has been falling faster {since}, {@span(of)}"
     :cycle | :climbing_cycle | :falling_cycle =>
       "has been swinging {@span(of)} {since}, {@period(of)} to a swing"
     :stairs_up => "has been climbing in steps {since}, {@span(of)}, {@period(of)} to a step"
