@@ -1,14 +1,19 @@
 import zone
+import ./rows { Parser }
 
-type Watch { columns: Sheet, health: Health = Health {} }
+type Watch { parser: Parser, columns: Sheet, health: Health = Health {} }
 
 fn Watch.new(take wanted: List<Text> = []) -> Watch {
-  Watch { columns: Sheet.new(sheet.Choices { columns: wanted, local_zone: zone.Zone.new_utc() }) }
+  choices = sheet.Choices { columns: wanted, local_zone: zone.Zone.new_utc() }
+  Watch { parser: Parser.new(choices), columns: Sheet.new(choices) }
 }
 
 // Adds the lines at this time, and returns what's then said.
 fn Watch.at(edit self, now: Duration, text: Str = "") -> Text {
-  for line in text.lines() { @columns.add_line(line) }
+  for line in text.lines() {
+    if @parser.next(line) is some(row) { @columns.add(row) }
+  }
+
   @health.observe(@columns, now)
   @health.tell_news(@columns).join("|")
 }

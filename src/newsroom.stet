@@ -3,6 +3,7 @@ import ./event { Event }
 import ./follower { Growth }
 import ./health { Health }
 import ./narrator { Narrator, Question, Sentence }
+import ./rows { Parser }
 import ./sheet { Choices, Sheet }
 
 // With more columns than this, each is introduced by its latest event alone.
@@ -27,6 +28,7 @@ pub data Line { text: Text, topic: Topic? = none }
 // said. `missed` is for the next catch-up, and has what happened to files that have since been
 // replaced.
 pub type Newsroom {
+  parser: Parser,
   columns: Sheet,
   feed: Health,
   narrators: List<Narrator> = [],
@@ -39,13 +41,15 @@ pub type Newsroom {
 }
 
 pub fn Newsroom.new(take choices: Choices) -> Newsroom {
-  Newsroom { columns: Sheet.new(choices), feed: Health.new() }
+  Newsroom { parser: Parser.new(choices), columns: Sheet.new(choices), feed: Health.new() }
 }
 
 pub fn Newsroom.receive(edit self, growth: Growth, now: Duration) {
   if growth.is_replaced { @start_over() }
   if growth.lines.strip_suffix("\n") is some(lines) {
-    for line in lines.split('\n') { @columns.add_line(line.strip_suffix("\r") else line) }
+    for line in lines.split('\n') {
+      if @parser.next(line.strip_suffix("\r") else line) is some(row) { @columns.add(row) }
+    }
   }
 
   @narrators.grow_to(@columns.series.size, Narrator.new())
@@ -67,6 +71,7 @@ fn Newsroom.start_over(edit self) {
   notices = @tell_news().map(line => copy line.text) + replaced
   missed = @catch_up().map(line => copy line.text) + replaced
   self = Newsroom {
+    parser: @parser.restarted(),
     columns: @columns.emptied(),
     feed: Health.new(),
     edition: @edition + 1,

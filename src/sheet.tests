@@ -1,7 +1,17 @@
-fn sheet_of(text: Str, take columns: List<Text> = [], take time_name: Text? = none) -> Sheet {
-  var sheet = Sheet.new(Choices { columns, time: time_name, local_zone: zone.Zone.new_utc() })
-  for line in text.lines() { sheet.add_line(line) }
+import time
+
+fn sheet_of_lines(lines: [List<u8>], choices: Choices) -> Sheet {
+  var parser = rows.Parser.new(choices), sheet = Sheet.new(choices)
+  for line in lines {
+    if parser.next(line) is some(row) { sheet.add(row) }
+  }
+
   sheet
+}
+
+fn sheet_of(text: Str, take columns: List<Text> = [], take time_name: Text? = none) -> Sheet {
+  choices = Choices { columns, time: time_name, local_zone: zone.Zone.new_utc() }
+  sheet_of_lines(text.lines().map(line => copy line.bytes), choices)
 }
 
 // Lists each column that has readings, as in "cpu: 5@10:00".
@@ -56,8 +66,7 @@ test "damage is counted, and costs only its own cell or line" {
 }
 
 test "whatever the file holds, each reading is on the line that it names" (lines: List<List<u8>>) {
-  var sheet = sheet_of("")
-  for line in lines { sheet.add_line(line) }
+  sheet = sheet_of_lines(lines, Choices { local_zone: zone.Zone.new_utc() })
   for column in sheet.series {
     for reading in column.readings {
       expect lines[reading.stamp.line - 1].contains(reading.written)
@@ -96,8 +105,8 @@ test "a duration is the true one, or isn't given" (start: Minutes, gaps: List<Ga
     taken.push(if gap is :late { latest - 2s } else { latest })
   }
 
-  rows = taken.map(moment => "{time.time_of_day(moment)},1\n")
-  sheet = sheet_of("time,v\n{rows.join("")}")
+  lines = taken.map(moment => "{time.time_of_day(moment)},1\n")
+  sheet = sheet_of("time,v\n{lines.join("")}")
   for at, reading in sheet.series[0].readings {
     said = time_between(sheet.series[0].readings[0], reading)
     expect said is none or said == taken[at] - taken[0]

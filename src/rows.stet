@@ -1,0 +1,218 @@
+// Sorts the lines of a file into its header and its rows, and finds where their times are.
+import csv
+import time
+import ./sheet { Choices }
+import ./stamp
+
+const time_names: List<Text> = ["time", "timestamp", "date", "datetime", "epoch", "t", "ts"]
+
+// The likeliest comes first.
+const separators: List<csv.Separator> = ['\t', ';', ',', '|']
+
+// Cells that mean "no reading this time", and aren't mistakes.
+const gaps: List<Text> = ["", "-", "na", "n/a", "nan", "null", "none"]
+
+// What the first line showed. With no `separator`, cells are split at spaces. It takes a row that
+// fits to show the `time_cells`.
+pub data Header {
+  line: Text,
+  separator: csv.Separator?,
+  names: List<Text>,
+  is_in_file: Bool,
+  time_cells: List<Size>? = none,
+}
+
+// A line that's meant as data, though it may be damaged, and the header that it's under.
+pub data Row { line: Size, text: Text, header: Frozen<Header>? }
+
+// Returns none if the row's quotes don't pair up.
+pub fn Row.cells(self) -> List<Text>? { split(@text, (try @header).separator) }
+
+// A mark between quotes counts only if there's none outside them.
+fn guess_separator(line: Str) -> csv.Separator? {
+  var unquoted = ""
+  for at, part in line.split('"').list() {
+    if at % 2 == 0 { unquoted.add(part) }
+  }
+
+  (separators.first_where(each => unquoted.has(each))
+    else separators.first_where(each => line.has(each))).map(each => each)
+}
+
+// Returns none if the line's quotes don't pair up.
+fn split(line: Str, separator: csv.Separator?) -> List<Text>? {
+  between = separator else return line.words().map(word => copy word)
+  if not line.has('"') { return line.split(between).map(cell => copy cell.trim()) }
+
+  repaired =
+    csv.repair(line, between, csv.Leniency { quotes: :allow_bare, trim_around_quotes: true })
+  rows = csv.rows(repaired, between) catch _ { return none }
+  (try rows.first()).map(cell => copy cell.trim())
+}
+
+// Files that are split at semicolons come from places that write a decimal comma.
+pub fn number_in(cell: Str, separator: csv.Separator?) -> F64? {
+  if separator == ';' { cell.replace(",", ".").to_float() } else { cell.to_float() }
+}
+
+pub fn is_gap(cell: Str) -> Bool { gaps.has(cell.lower_ascii()) }
+
+fn is_datum(cell: Str, separator: csv.Separator?) -> Bool {
+  number_in(cell, separator) is not none or stamp.is_date_or_time(cell)
+}
+
+fn are_headings(cells: [Text], separator: csv.Separator?) -> Bool {
+  first_datum = cells.find_where(cell => is_datum(cell, separator))
+    else return not cells.all(cell => is_gap(cell))
+
+  // After a number or a time, a t is likelier to mean true.
+  any at in 0..cells.size {
+    name = cells[at].lower_ascii()
+    time_names.has(name) and (name != "t" or at < first_datum)
+  }
+}
+
+// Returns none if the line's quotes don't pair up.
+fn read_header(line: Str, separator: csv.Separator?) -> Header? {
+  cells = try split(line, separator)
+  is_in_file = are_headings(cells, separator)
+  names = List.filled_by(cells.size, at => {
+    if is_in_file and not cells[at].is_empty() { copy cells[at] } else { "column {at + 1}" }
+  })
+
+  Header { line, separator, names, is_in_file }
+}
+
+// A heading may have a mark in it that passed for the separator. If the first row shows that, this
+// returns the header as it's split at the right one.
+fn Header.corrected_by(self, row: Str) -> Header? {
+  if split(row, @separator)?.size == @names.size { return none }
+  for separator in separators {
+    (some(header), some(cells)) =
+      (read_header(@line, separator), split(row, separator)) else continue
+    fits =
+      cells.size == header.names.size and cells.any(cell => number_in(cell, separator) is not none)
+
+    // Otherwise any row that was cut short would fit as one column.
+    if fits and (cells.size > 1 or @separator is none) { return header }
+  }
+
+  none
+}
+
+// Finds a column by its name, or else by its number.
+pub fn Header.find(self, name: Str) -> Size? {
+  if (@names.find(name) else @names.find_where(each => each.equals_no_case_ascii(name)))
+      is some(at) {
+    return at
+  }
+
+  number = try name.to_int()
+  if 1 <= number <= @names.size { number - 1 } else { none }
+}
+
+fn is_date(cell: Str) -> Bool { time.Date.parse(cell) is not none }
+
+fn is_time_of_day(cell: Str) -> Bool { time.TimeOfDay.parse(cell) is not none }
+
+fn is_date_and_time(cell: Str) -> Bool {
+  stamp.is_unix_time(cell)
+    or (stamp.is_date_or_time(cell) and not is_date(cell) and not is_time_of_day(cell))
+}
+
+// Finds the first column that's named as a time, and whose cell in this row `suits`.
+fn Header.find_time(self, row: [Text], suits: fn(Str) -> Bool) -> Size? {
+  for at, name in @names {
+    if time_names.has(name.lower_ascii()) and suits(row[at]) { return at }
+  }
+
+  none
+}
+
+// A column that's both named as a time and holds one comes before any that's only one of those.
+fn Header.guess_time_cell(self, row: [Text]) -> Size? {
+  if row.size < 2 { return none }
+  if not @is_in_file and stamp.is_unix_time(row[0]) { return 0 }
+  @find_time(row, cell => is_date_and_time(cell))
+    else @find_time(row, cell => is_time_of_day(cell))
+    else @find_time(row, cell => is_date(cell))
+    else row.find_where(cell => stamp.is_date_or_time(cell))
+    else @find_time(row, _ => true)
+}
+
+// A date and a time of day make one time, if the other is beside this cell or is named as a time.
+fn Header.time_cells_with(self, at: Size, row: [Text]) -> List<Size> {
+  if is_date(row[at]) {
+    if row.get(at + 1) is some(next) and is_time_of_day(next) { return [at, at + 1] }
+    if @find_time(row, cell => is_time_of_day(cell)) is some(clock) { return [at, clock] }
+  } else if is_time_of_day(row[at]) {
+    if @find_time(row, cell => is_date(cell)) is some(date) { return [date, at] }
+    if at > 0 and is_date(row[at - 1]) { return [at - 1, at] }
+  }
+
+  [at]
+}
+
+fn Header.time_cells_for(self, row: [Text], choices: Choices) -> List<Size> {
+  time_cell = if choices.time is some(name) { @find(name) } else { @guess_time_cell(row) }
+  var time_cells = @time_cells_with(time_cell else return [], row)
+  after = time_cells[time_cells.size - 1] + 1
+  if row.get(after) is some(next) and stamp.is_am_or_pm(next) { time_cells.push(after) }
+
+  // A column that was asked for by name is data, even if it looks like the time.
+  is_asked_for = choices.columns.any(name => @find(name) is some(at) and time_cells.has(at))
+  if choices.time is none and is_asked_for { [] } else { time_cells }
+}
+
+fn is_header(row: [Text], names: [Text]) -> Bool {
+  row.size == names.size and every at in 0..row.size {
+    row[at] == names[at] or (row[at].is_empty() and names[at] == "column {at + 1}")
+  }
+}
+
+// Returns whether a line's first cell shows that it's just one more row, which saves splitting it.
+fn Header.is_plainly_followed_by(self, line: Str) -> Bool {
+  first = line.trim_start().cut(@separator else ' ').0.trim()
+  @time_cells is not none and first != @names[0] and is_datum(first, @separator)
+}
+
+// Reads one file from its top. `line` counts its lines so far.
+pub type Parser { choices: Choices, header: Frozen<Header>? = none, line: Size = 0 }
+
+pub fn Parser.new(take choices: Choices) -> Parser { Parser { choices } }
+
+// Returns a parser for another file, with the same choices.
+pub fn Parser.restarted(self) -> Parser { Parser.new(copy @choices) }
+
+// Takes the file's next line, without its line ending, and returns it if it's a row.
+pub fn Parser.next(edit self, bytes: [u8]) -> Row? {
+  @line += 1
+  text = bytes.utf8_lossy()
+  line = text.trim_prefix("\u{feff}")
+  if line.is_blank() or line.trim_start().starts_with("#") { return none }
+
+  if @header is none and read_header(line, guess_separator(line)) is some(first) {
+    @header = Frozen.of(first)
+  }
+
+  if @header is some(header)
+      and header.time_cells is none
+      and header.corrected_by(line) is some(better) {
+    @header = Frozen.of(better)
+  }
+
+  if @header is some(header)
+      and not header.is_plainly_followed_by(line)
+      and split(line, header.separator) is some(cells) {
+    // Some programs repeat their header every so often.
+    if header.is_in_file and is_header(cells, header.names) { return none }
+    if header.time_cells is none and cells.size == header.names.size {
+      @header = Frozen.of(Header {
+        ..copy header.value,
+        time_cells: header.time_cells_for(cells, @choices),
+      })
+    }
+  }
+
+  Row { line: @line, text: line, header: @header }
+}
