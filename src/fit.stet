@@ -23,6 +23,9 @@ const backlog_stride = 4
 // An excursion that's over within this many values is a spike.
 const widest_spike = 2
 
+// How many of the last pieces may yet be revised.
+const revised_pieces = 3
+
 // Once a piece has this many values, where it begins is settled.
 const settling_values = 24
 
@@ -58,6 +61,7 @@ pub data Piece {
   gave_way: Bool = false,
   is_flatline: Bool = false,
   is_faster: Bool = false,
+  slope_start: Size? = none,  // the first piece of its slope, once that's settled
   mean: F64 = 0.0,
   change: F64 = 0.0,
   by: Scale = Scale {},
@@ -452,6 +456,12 @@ fn Fit.start_of_slope(self) -> Size? {
       is_same = found is some(later) and piece.shape == @pieces[later].shape
       if not is_same and (found is not none or piece.shape is not (:rise | :fall)) { break }
       found = index
+
+      // A long slope may have thousands of pieces.
+      is_settled = index + revised_pieces <= @last()
+      if is_settled and piece.slope_start is some(start) and @pieces[start].shape == piece.shape {
+        return start
+      }
     }
 
     if piece.begins_with_step or piece.is_faster { break }
@@ -462,7 +472,9 @@ fn Fit.start_of_slope(self) -> Size? {
 
 // Starts a piece where a slope got far faster, in place of any that were made of it since.
 fn Fit.split_at_speedup(edit self, by: Scale) {
-  slope = @pieces[@start_of_slope() else return]
+  start = @start_of_slope() else return
+  slope = @pieces[start]
+  if @last() - revised_pieces >= start { @pieces[@last() - revised_pieces].slope_start = start }
 
   // With no step between them, a slope begins at the last value of the trend before it.
   from = if slope.begins_with_step { slope.first } else { max(slope.first - 1, 0) }

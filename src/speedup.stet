@@ -40,12 +40,21 @@ pub fn find(values: [F64], is_up: Bool, resolution: F64) -> Size? {
   earliest = max(values.size - 1 - most_moves, shortest_slope - 1)
   heights =
     values[earliest..].map(value => if is_up { value - values[0] } else { values[0] - value })
+  least_bar = (least_factor - 1.0) * heights[0] / F64(earliest)
+
+  // Measuring the noise is slow, and most slopes can be ruled out without it.
+  if every at in fewest_moves..heights.size {
+    heights[at] - heights[at - fewest_moves] < least_bar * F64(fewest_moves)
+  } {
+    return none
+  }
+
   sway = sway_of(values[..earliest + 1].last_items(noise_window), resolution)
 
   // A run has to outpace the noise too, or it would begin with any dip. The steeper it is, the more
   // of that it can afford.
   steepness = (scale.highest(heights) - heights[0]) / F64(most_moves)
-  bar = max((least_factor - 1.0) * heights[0] / F64(earliest), steepness.clamp(sway / 5.0, sway))
+  bar = max(least_bar, steepness.clamp(sway / 5.0, sway))
   (first, last) = fastest_run(heights, bar)
   (corner, moves) = (earliest + first, F64(last - first))
   if last - first < fewest_moves or heights[first] <= 0.0 { return none }
