@@ -1,0 +1,85 @@
+// What she hears of a file on a disk, however that's written and saved.
+import io
+import system { FakeDisk }
+import zone
+import ./follower { Follower }
+import ./newsroom { Newsroom, Request }
+import ./sheet { Choices }
+
+with Fs, Disk, FileInfo, FileControl = FakeDisk.new()
+
+type Listener { file: Follower, room: Newsroom, now: Duration = 0s }
+
+fn Listener.new(take columns: List<Text> = []) -> Listener {
+  choices = Choices { columns, local_zone: zone.Zone.new_utc() }
+  Listener { file: Follower.new("log"), room: Newsroom.new(choices) }
+}
+
+// Looks at the file four times a second, and returns the news.
+fn Listener.wait(edit self, time: Duration) -> List<Text> {
+  var news = List<Text>()
+  for _ in 0..time.ms() / 250 {
+    @now += 250ms
+    @room.receive(@file.poll(), @now)
+    for line in @room.tell_news() { news.push(line.text) }
+  }
+
+  news
+}
+
+fn Listener.after_saving(edit self, contents: [u8]) -> List<Text> {
+  io.save("log", contents)
+  @wait(500ms)
+}
+
+fn Listener.ask(edit self, request: Request) -> List<Text> {
+  @room.answer(request, none).map(line => copy line.text)
+}
+
+// Returns all of a column's readings, such as "5 at 09:00", by pressing r until there are no more.
+fn Listener.readings_of(edit self, name: Str) -> List<Text> {
+  summary = @room.answer(:summary, none)
+  latest = summary.first_where(line => line.text.starts_with("The latest {name} ")) else return []
+  var topic = latest.topic, found = List<Text>()
+  loop {
+    page = @room.answer(:readings, topic)
+    if page.size == 1 { return found }
+    found = page[1..].map(line => copy line.text) + found
+    topic = page[0].topic
+  }
+}
+
+// There's a row a minute from 09:00.
+fn clock(row: Int) -> Text {
+  "{((9 + row / 60) % 24).zero_pad(2)}:{(row % 60).zero_pad(2)}"
+}
+
+// Returns these rows, each with its time and then its `cells`.
+fn rows(from: Int, end: Int, cells: fn(Int) -> Text) -> Text {
+  List.filled_by(end - from, at => "{clock(from + at)},{cells(from + at)}\n").join("")
+}
+
+fn cpu_and_mem() -> Text { "time,cpu,mem\n{rows(0, 40, _ => "20,900")}" }
+
+test "a new header doesn't swap her columns" {
+  var listener = Listener.new(), has_disk = each(false, true)
+  if each(true, false) { _ = listener.after_saving(cpu_and_mem()) }
+  (heading, cell) = if has_disk { (",disk", ",7") } else { ("", "") }
+  news = listener.after_saving(
+    "{cpu_and_mem()}time,mem,cpu{heading}\n{rows(40, 60, _ => "900,20{cell}")}"
+  )
+  expect news.filter(text => text.contains("line") or text.contains("step")) == []
+  summary = listener.ask(:summary)
+  expect summary[0] == "cpu has been steady at 20 since 09:00."
+  expect summary.has("mem has been steady at 900 since 09:00.")
+  expect summary.has("disk has been steady at 7 since 09:40.") == has_disk
+}
+
+test "a line of words is a bad line, unless it names the time and another column" {
+  var listener = Listener.new()
+  _ = listener.after_saving(cpu_and_mem())
+  line = each("ERROR,lost,link", "time,lost,link", "ERROR,mem,cpu", "time,mem,high 5,7")
+  expect listener.after_saving("{cpu_and_mem()}{line}\n09:40,20,900\n") is [only]
+    and only.starts_with("I couldn't use all of line 42: ")
+  expect listener.readings_of("cpu").last() == "20 at 09:40"
+}
