@@ -83,3 +83,57 @@ test "a line of words is a bad line, unless it names the time and another column
     and only.starts_with("I couldn't use all of line 42: ")
   expect listener.readings_of("cpu").last() == "20 at 09:40"
 }
+
+type Name = time | cpu | mem | disk | net
+type RowCount = Int where 0 <= it <= 4
+
+// A header, and how many rows are under it. Its `names` may be in any order, and repeat.
+data Section { names: List<Name>, row_count: RowCount }
+type Sections = List<Section> where it.size <= 6
+
+// Returns each section's headings, which have the time, if there is one, and one of the last's.
+fn headings_of(sections: [Section], has_time: Bool) -> List<List<Name>> {
+  var all = List<List<Name>>(), kept = Name.cpu
+  for section in sections {
+    var names = List<Name>()
+    for name in section.names + [kept, Name.time] {
+      if has_time or name is not :time { names.push_unique(name) }
+    }
+
+    kept = names.first_where(name => name is not :time) else panic("one was kept")
+    all.push(names)
+  }
+
+  all
+}
+
+// Returns a cell that no other column or row has.
+fn Name.cell(self, row: Int) -> Text {
+  if self is :time { clock(row) } else { "{1000 * Int(self) + row}" }
+}
+
+test "whatever its headers do, each reading is under its own column's name" (
+  sections: Sections,
+  has_time: Bool,
+  is_choosy: Bool,
+) {
+  var listener = Listener.new(if is_choosy { ["mem", "cpu"] } else { [] })
+  var text = "", row = 0, written = List<(Name, Text)>()
+  for at, names in headings_of(sections, has_time) {
+    text.add("{names.map(name => copy name.name).join(",")}\n")
+    for _ in 0..sections[at].row_count {
+      text.add("{names.map(name => name.cell(row)).join(",")}\n")
+      when = if has_time { clock(row) } else { "line {text.count("\n")}" }
+      for name in names { written.push((name, "{name.cell(row)} at {when}")) }
+      row += 1
+    }
+
+    expect not listener.after_saving(text).any(news => news.contains("couldn't use"))
+  }
+
+  for name in [Name.cpu, :mem, :disk, :net] {
+    is_followed = not is_choosy or name is :cpu | :mem
+    own = written.filter(((under, _)) => under == name and is_followed)
+    expect listener.readings_of(name.name) == own.map(((_, reading)) => copy reading)
+  }
+}
