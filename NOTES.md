@@ -6,7 +6,6 @@
 - Is a swing that grows by four fifths, or shrinks by two fifths, news? It isn't told. One that triples, or slows to under half its pace, is nearly always said to have stopped, and costs about ten sentences, which falls short of rule 3.
 - Should a file that keeps only its latest rows be followed as one story? Each save counts as a new file, so the same trend is introduced every time, which falls short of rule 3. Joining them would mean matching rows by their times.
 - Should a file with its newest row first be read backward? I'm warned, but its falls are then told as rises.
-- Should a new header partway through a file start the story over? It counts as one bad line, and if the columns have changed places, their readings go on under the old names.
 - May a correction say "that I reported" of events that a burst only counted? It does, as they count as told. Leaving those out would spare me a correction of something I never heard.
 
 ## Rules that always hold
@@ -55,6 +54,7 @@ The file:
 - It has to be a regular file, and to exist at the start. It's checked four times a second.
 - A line counts only once its newline has been written.
 - The first line is a header if it has no number or time in it and isn't all gaps, or names a time column. A t after a number or a time isn't such a name. Blank lines, lines that begin with # and repeats of the header are skipped.
+- A column that a new header leaves out has stopped, like any other that gets no readings. It carries on if a later header has it again. Columns with the same name are matched in their order, and one that I asked for by number keeps the name that it had then.
 - The separator is the first of a tab, a semicolon, a comma and a bar that the first line has, or else spaces, unless the first row fits the header only by another.
 - The time is a column called time, timestamp, date, datetime, epoch, t or ts that holds one, or else the first that holds one, or else the first with such a name. A date and a time of day are joined if they're side by side or have such names.
 - A column is left alone until it holds a number, and I'm told so if I asked for it. An empty cell, -, NA, N/A, NaN, null and none are gaps. A file that's split at semicolons may use decimal commas.

@@ -12,8 +12,8 @@ const separators: List<csv.Separator> = ['\t', ';', ',', '|']
 // Cells that mean "no reading this time", and aren't mistakes.
 const gaps: List<Text> = ["", "-", "na", "n/a", "nan", "null", "none"]
 
-// What the first line showed. With no `separator`, cells are split at spaces. It takes a row that
-// fits to show the `time_cells`.
+// What the first line showed, or a new header after it. With no `separator`, cells are split at
+// spaces. It takes a row that fits to show the `time_cells`.
 pub data Header {
   line: Text,
   separator: csv.Separator?,
@@ -111,6 +111,22 @@ pub fn Header.find(self, name: Str) -> Size? {
   if 1 <= number <= @names.size { number - 1 } else { none }
 }
 
+// What tells a column from the others, wherever it's moved to. `repeat` counts the columns before
+// it that have its name.
+pub data Column { name: Text, repeat: Size }
+
+pub fn Header.column(self, at: Size) -> Column {
+  Column { name: @names[at], repeat: @names[..at].count(name => name == @names[at]) }
+}
+
+pub fn Header.cell_of(self, column: Column) -> Size? {
+  for at, name in @names {
+    if name == column.name and @column(at) == column { return at }
+  }
+
+  none
+}
+
 fn is_date(cell: Str) -> Bool { time.Date.parse(cell) is not none }
 
 fn is_time_of_day(cell: Str) -> Bool { time.TimeOfDay.parse(cell) is not none }
@@ -170,6 +186,25 @@ fn is_header(row: [Text], names: [Text]) -> Bool {
   }
 }
 
+// Returns the line as a new header, if it has no number or time in it, and repeats the names of the
+// time and of another column.
+fn Header.successor(self, line: Str, separator: csv.Separator?, choices: Choices) -> Header? {
+  cells = try split(line, separator)
+  if cells.any(cell => is_datum(cell, separator)) { return none }
+  var next = try read_header(line, separator)
+
+  // Before any row, only its name can show the time.
+  own_time = @time_cells else @time_cells_for(@names, choices)
+  var time_cells = List<Size>()
+  for at in own_time { time_cells.push(try next.cell_of(@column(at))) }
+  shares_another = any at in 0..@names.size {
+    not own_time.has(at) and next.cell_of(@column(at)) is some(cell) and not cells[cell].is_empty()
+  }
+
+  if @time_cells is not none and not time_cells.is_empty() { next.time_cells = time_cells }
+  if shares_another { next } else { none }
+}
+
 // Returns whether a line's first cell shows that it's just one more row, which saves splitting it.
 fn Header.is_plainly_followed_by(self, line: Str) -> Bool {
   first = line.trim_start().cut(@separator else ' ').0.trim()
@@ -201,18 +236,30 @@ pub fn Parser.next(edit self, bytes: [u8]) -> Row? {
     @header = Frozen.of(better)
   }
 
-  if @header is some(header)
-      and not header.is_plainly_followed_by(line)
-      and split(line, header.separator) is some(cells) {
-    // Some programs repeat their header every so often.
-    if header.is_in_file and is_header(cells, header.names) { return none }
-    if header.time_cells is none and cells.size == header.names.size {
-      @header = Frozen.of(Header {
-        ..copy header.value,
-        time_cells: header.time_cells_for(cells, @choices),
-      })
+  if @takes_as_header(line) { none } else { Row { line: @line, text: line, header: @header } }
+}
+
+// Returns whether a line is the header, or a new one. The first that's a row shows where the time
+// is.
+fn Parser.takes_as_header(edit self, line: Str) -> Bool {
+  header = @header else return false
+  if header.is_plainly_followed_by(line) { return false }
+  cells = split(line, header.separator) else return false
+
+  // Some programs repeat their header every so often.
+  if header.is_in_file and is_header(cells, header.names) { return true }
+  if header.is_in_file and not cells.any(cell => is_datum(cell, header.separator)) {
+    // A lone column shows no separator, so its successor may be the first to have one.
+    for separator in [header.separator, guess_separator(line) else header.separator] {
+      @header = Frozen.of(header.successor(line, separator, @choices) else continue)
+      return true
     }
   }
 
-  Row { line: @line, text: line, header: @header }
+  if header.time_cells is none and cells.size == header.names.size {
+    time_cells = header.time_cells_for(cells, @choices)
+    @header = Frozen.of(Header { ..copy header.value, time_cells })
+  }
+
+  false
 }

@@ -1,20 +1,22 @@
 // Turns the rows of a file into columns of readings.
 import zone
-import ./rows { Header, Row, is_gap, number_in }
+import ./rows { Column, Header, Row, is_gap, number_in }
 import ./series { Reading, Series, Value }
 import ./stamp { Timeline }
 
 // What the command line asked for. With no `columns`, every column of numbers is followed.
 pub data Choices { columns: List<Text> = [], time: Text? = none, local_zone: zone.Zone }
 
-// Where a row's cells go. `followed` has the cell for each series.
-type Layout { names: List<Text>, time_cells: List<Size>, followed: List<Size> }
+// Where the cells go, in a row whose header has these `names`. `cells` has the one for each series,
+// unless the header leaves that out.
+type Layout { names: List<Text>, time_cells: List<Size>, cells: List<Size?> }
 
 pub data Damage { line: Size, reason: Text }
 
 pub type Sheet {
   choices: Choices,
   layout: Layout? = none,
+  followed: List<Column> = [],  // one for each series
   pub readonly timeline: Timeline = Timeline.new(),
   pub readonly series: List<Series> = [],
   pub readonly missing: List<Text> = [],  // names that were asked for, but aren't in the file
@@ -35,23 +37,26 @@ pub fn Sheet.numberless(self) -> List<Text> {
   @series.filter_map(column => if column.readings.is_empty() { copy column.name } else { none })
 }
 
+// Finds the cell of each series, and starts one for each new column. What was asked for by number
+// keeps the name that it had then.
 fn Sheet.lay_out(edit self, header: Header) {
   time_cells = header.time_cells else panic("a row that fits shows where the time is")
-  var followed = List<Size>()
-  for name in @choices.columns {
-    if header.find(name) is some(at) { followed.push_unique(at) }
-  }
-
-  if @choices.columns.is_empty() {
-    for at in 0..header.names.size {
-      if not time_cells.has(at) { followed.push(at) }
-    }
-  }
-
-  @series = followed.map(at => Series.new(header.names[at]))
   asked = @choices.columns + (if @choices.time is some(name) { [name] } else { [] })
-  @missing = asked.filter(name => header.find(name) is none)
-  @layout = Layout { names: header.names, time_cells, followed }
+  sought = if @layout is none { asked } else { copy @missing }
+  wanted = if @choices.columns.is_empty() {
+    List.filled_by(header.names.size, at => Size(at)).filter(at => not time_cells.has(at))
+  } else {
+    sought.filter(name => @choices.columns.has(name)).filter_map(name => header.find(name))
+  }
+
+  for at in wanted { @followed.push_unique(header.column(at)) }
+  for column in @followed[@series.size..] { @series.push(Series.new(column.name)) }
+  @missing = sought.filter(name => header.find(name) is none)
+  @layout = Layout {
+    names: header.names,
+    time_cells,
+    cells: @followed.map(column => header.cell_of(column)),
+  }
 }
 
 fn Sheet.note_damage(edit self, row: Row, take reason: Text) {
@@ -69,13 +74,14 @@ pub fn Sheet.add(edit self, row: Row) {
     )
   }
 
-  if @layout is none { @lay_out(header.value) }
-  layout = @layout else panic("the first row sets the layout")
+  if not (@layout is some(last) and last.names == header.names) { @lay_out(header.value) }
+  layout = @layout else panic("it has just been laid out")
   time_text = layout.time_cells.map(at => copy cells[at]).join(" ")
   when = Frozen.of(@timeline.next(time_text, row.line, @choices.local_zone))
 
   var problem: Text? = none
-  for index, at in layout.followed {
+  for index, cell in layout.cells {
+    at = cell else continue
     edit column = @series[index]
     if number_in(cells[at], header.separator) is some(number) {
       if Value.of(number) is some(value) {

@@ -242,3 +242,26 @@ test "a row that begins with a time or a number, or has no readings yet, is neve
   expect sheet.series.count(column => not column.readings.is_empty())
     == rest.count(cell => cell is :number) + (if start == "7" { 1 } else { 0 })
 }
+
+test "a new header is followed by name, though a column was asked for by number" {
+  text = "time,a,b\n10:00,1,2\nb,c,time,a\n3,4,10:01,5"
+  expect sheet_of(text, ["2"], "1").listed() == "a: 1@10:00, 5@10:01"
+  expect sheet_of(text, ["c", "d"]).listed() == "c: 4@10:01"
+  expect sheet_of(text, ["c", "d"]).missing == ["d"]
+}
+
+test "columns with one name, or with none, keep their order under a new header" {
+  expect sheet_of("time,v,v\n10:00,1,2\nv,time,v\n3,10:01,4").listed()
+    == "v: 1@10:00, 3@10:01; v: 2@10:00, 4@10:01"
+  expect sheet_of(",a,b\n10:00,1,2\n,b,a\n10:01,3,4").listed()
+    == "a: 1@10:00, 4@10:01; b: 2@10:00, 3@10:01"
+  expect sheet_of(",a\n1,2\n,oops\n3,4").column_names() == ["column 1", "a"]
+}
+
+test "a new header needs both the date and the time, and may have another separator" {
+  text = "date,time,v\n2027-01-09,10:00,1\n"
+  expect sheet_of("{text}v;time;date\n2,5;10:01;2027-01-09").listed()
+    == "v: 1@2027-01-09 10:00, 2,5@2027-01-09 10:01"
+  expect sheet_of("{text}time,v").damage_count == 1
+  expect sheet_of("{text}no date or time for v").damage_count == 1
+}
