@@ -137,3 +137,23 @@ test "whatever its headers do, each reading is under its own column's name" (
     expect listener.readings_of(name.name) == own.map(((_, reading)) => copy reading)
   }
 }
+
+const bottom_up = "The newest row is first, so I'm reading from the bottom up."
+
+// Returns a price for each day of December up to this one, with the newest first.
+fn prices(last_day: Int) -> Text {
+  days = List.filled_by(last_day, at => last_day - at)
+  "date,price\n{days.map(day => "2026-12-{day.zero_pad(2)},{100 + 5 * day}\n").join("")}"
+}
+
+test "a price that rose isn't called falling because its newest row is first" {
+  var listener = Listener.new()
+  expect listener.after_saving(prices(30)) is [notice, _overview, trend]
+    and notice == bottom_up
+    and trend == "price has been climbing since 1 December, from 105 to 250."
+  expect listener.after_saving(prices(31)) + listener.wait(5s) == []
+  expect listener.ask(:summary) == [
+    "price has been climbing since 1 December, from 105 to 255.",
+    "The latest price is 255 on 31 December.",
+  ]
+}
