@@ -1,6 +1,7 @@
 // What she hears of a file on a disk, however that's written and saved.
 import io
 import system { FakeDisk }
+import time
 import zone
 import ./follower { Follower }
 import ./newsroom { Newsroom, Request }
@@ -156,4 +157,115 @@ test "a price that rose isn't called falling because its newest row is first" {
     "price has been climbing since 1 December, from 105 to 255.",
     "The latest price is 255 on 31 December.",
   ]
+}
+
+// How a file writes its times, and how far apart they are. They begin just before midnight.
+table Clockface | gap: Duration {
+  days          | 24h
+  hours         | 1h
+  seconds       | 1s
+  iso           | 5m
+  unix          | 2s
+}
+
+fn Clockface.stamp(self, tick: Int) -> Text {
+  moment = Moment.from_seconds(1_799_539_200) + @gap * (tick - 2)
+  match self {
+    :days => "{time.date(moment)}"
+    :hours | :seconds => "{time.time_of_day(moment)}"
+    :iso => time.format(moment)
+    :unix => "{moment.seconds()}"
+  }
+}
+
+// A file's rows, with the oldest first. Each has its position for a value, and `per_tick` of them
+// share a time.
+type PerTick = Int where 1 <= it <= 2
+data History { face: Clockface, per_tick: PerTick }
+
+fn History.rows(self, from: Int, end: Int) -> List<Text> {
+  List.filled_by(end - from, at => "{@face.stamp((from + at) / @per_tick)},{from + at}\n")
+}
+
+// The same rows, as r reads them.
+fn History.readings(self, from: Int, end: Int) -> List<Text> {
+  List.filled_by(end - from, at => "{from + at} at {@face.stamp((from + at) / @per_tick)}")
+}
+
+fn file_of(lines: [Text]) -> Text { "time,v\n{lines.join("")}" }
+
+// How a file is saved. One that's rewritten may be seen empty, or cut off at any byte.
+type Saving = renamed | rewritten | empty_first | cut_first(u8)
+
+fn Listener.hears_of(edit self, saving: Saving, text: Str) -> List<Text> {
+  if saving is :renamed { return @after_saving(text) }
+  cut = match saving {
+    :cut_first(share) => text.size * share / 256
+    :empty_first => 0
+    else => text.size
+  }
+
+  file = io.open_to_write("log")
+  file.resize(0)
+  file.add(text.bytes[..cut])
+  news = if cut < text.size { @wait(500ms) } else { List<Text>() }
+  file.add(text.bytes[cut..])
+  news + @wait(500ms)
+}
+
+// Leaves out what's said of the column's own story.
+fn about_the_file(news: [Text]) -> List<Text> {
+  news.filter(text => not text.starts_with("v ") and not text.starts_with("Correction"))
+}
+
+type OpeningCount = Int where 3 <= it <= 40
+
+test "a file with its newest row first is read in order, and each row added on top once" (
+  history: History,
+  opening: OpeningCount,
+  saves: List<(RowCount, Saving)>,
+) {
+  var listener = Listener.new(), count: Int = opening
+  expect about_the_file(listener.after_saving(file_of(history.rows(0, count).reversed())))
+    == [bottom_up]
+  for (added, saving) in saves.first_items(8) {
+    count += added
+    expect about_the_file(listener.hears_of(saving, file_of(history.rows(0, count).reversed())))
+      == []
+  }
+
+  expect listener.readings_of("v") == history.readings(0, count)
+}
+
+const replaced = "The file was replaced, so I'm starting over."
+
+type Edit = drop_oldest | drop_newest | change_one | add_below | turn_over
+
+test "any other change starts it over" (
+  history: History,
+  edit_made: Edit,
+  added: RowCount,
+  saving: Saving,
+) {
+  var listener = Listener.new()
+  _ = listener.after_saving(file_of(history.rows(1, 20).reversed()))
+  (from, end) = match edit_made {
+    :drop_oldest => (2, 20 + added)
+    :drop_newest => (1, 19)
+    :add_below => (0, 20 + added)
+    :change_one | :turn_over => (1, 20 + added)
+  }
+
+  var text = file_of(
+    if edit_made is :turn_over {
+      history.rows(from, end)
+    } else {
+      history.rows(from, end).reversed()
+    }
+  )
+  if edit_made is :change_one { text = text.replace(",9\n", ",9.0\n") }
+  news = listener.hears_of(saving, text) + listener.wait(2s)
+  expect news.has(replaced)
+  expect listener.readings_of("v").map(each => each.replace("9.0 ", "9 "))
+    == history.readings(from, end)
 }
