@@ -5,7 +5,7 @@
 - Is a count that's nearly always 0 noise? Each lone 1 is told as a spike, since it may be one failure. Rule 8 could be read as asking for silence.
 - Is a swing that grows by four fifths, or shrinks by two fifths, news? It isn't told. One that triples, or slows to under half its pace, is nearly always said to have stopped, and costs about ten sentences, which falls short of rule 3.
 - Should a file that keeps only its latest rows be followed as one story? Each save counts as a new file, so the same trend is introduced every time, which falls short of rule 3. Joining them would mean matching rows by their times.
-- Should a file with its newest row first be read backward? I'm warned, but its falls are then told as rises.
+- Should a file with its newest row first carry on if it also drops its oldest? It starts over at each save, since the ticket says that any other change does. That introduces the same trend each time, which falls short of rule 3.
 - May a correction say "that I reported" of events that a burst only counted? It does, as they count as told. Leaving those out would spare me a correction of something I never heard.
 
 ## Rules that always hold
@@ -59,9 +59,10 @@ The file:
 - The time is a column called time, timestamp, date, datetime, epoch, t or ts that holds one, or else the first that holds one, or else the first with such a name. A date and a time of day are joined if they're side by side or have such names.
 - A column is left alone until it holds a number, and I'm told so if I asked for it. An empty cell, -, NA, N/A, NaN, null and none are gaps. A file that's split at semicolons may use decimal commas.
 - A line is bad if it has the wrong count of cells, unpaired quotes, text in a column of numbers or a number beyond 1e100, whose square the fit couldn't safely hold. The first is reported, and then each time that there are ten times as many.
-- Rows are taken in the file's order. The first time that the clock goes back by ten seconds or more, or a count that serves as the time goes back at all, I'm told. A stretch across any such place is measured in readings, and not in time.
+- Unless the newest is first, rows are taken in the file's order. The first time that the clock goes back by ten seconds or more, or a count that serves as the time goes back at all, I'm told. A stretch across any such place is measured in readings, and not in time.
 - A time of day with no date is the next day's if it's twelve hours or more behind the latest.
 - If the first or last kilobyte of what was read has changed, the file counts as replaced, and the story starts over. If the old one was renamed, it's first read to its end.
+- A line's number is the one that it had when it was read. d says so, once a save may have moved it.
 - A column has stopped when it's had no reading for 30 seconds, and for three times its usual gap. That's the longest but one of its last eight gaps, which at the start are taken from the file's times.
 - Values are compared to about 15 digits, and ones under about 1e-150 are too small for a slope to be seen.
 - Every reading is kept in memory, at about 120 bytes each, or 250 in a file with a time and one column.

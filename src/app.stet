@@ -58,6 +58,8 @@ pub fn App.resize(edit self, width: Size, height: Height) { @transcript.resize(w
 
 pub fn App.receive(edit self, growth: Growth, now: Duration) { @news.receive(growth, now) }
 
+pub fn App.is_behind(self) -> Bool { @news.is_behind }
+
 pub fn App.note_trouble(edit self, take reason: Text) { @news.note_trouble(reason) }
 
 // Does what happens without a key. Returns true if the bell should ring, as it does once when news

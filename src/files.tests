@@ -269,3 +269,52 @@ test "any other change starts it over" (
   expect listener.readings_of("v").map(each => each.replace("9.0 ", "9 "))
     == history.readings(from, end)
 }
+
+test "only three or more dates or clock times that never go forward are read from the bottom up" {
+  (times, is_reversed) = each(
+    ("10:02 10:01 10:00", true),
+    ("10:01 10:01 soon 10:00", true),
+    ("10:01 10:00", false),
+    ("10:00 10:00 10:00", false),
+    ("10:03 10:02 10:01 10:04", false),
+    ("3 2 1", false),
+  )
+
+  var listener = Listener.new()
+  news = listener.after_saving(file_of(times.words().map(each => "{each},5\n")))
+  expect news.has(bottom_up) == is_reversed
+}
+
+test "rows that go back as they're added below get the warning" {
+  var listener = Listener.new()
+  _ = listener.after_saving("time,v\n10:03,1\n")
+  expect listener.after_saving("time,v\n10:03,1\n10:02,2\n10:01,3\n") is [only]
+    and only.starts_with("The time goes back at line 3.")
+}
+
+test "from the bottom up, each row is still under its own header and on its own line" {
+  var listener = Listener.new()
+  news = listener.after_saving("time,a,b\n10:03,4,40\n10:02\n10:01,2,20\ntime,b,a\n10:00,10,1\n")
+  expect news.has("I couldn't use all of line 3: it has 1 cell, not 3.")
+  expect listener.readings_of("a") == ["1 at 10:00", "2 at 10:01", "4 at 10:03"]
+}
+
+test "d doesn't say that a reading is on a line that it has been moved from" {
+  var listener = Listener.new()
+  lines = rows(0, 32, row => if row == 30 { "80" } else { "10" }).lines().map(line => "{line}\n")
+  _ = listener.after_saving(file_of(lines[..30].reversed()))
+  _ = listener.after_saving(file_of(lines[..31].reversed()))
+  expect listener.ask(:detail)[1] == "That was on line 2 when I read it."
+}
+
+test "a long file is read from the bottom up a part at a time, and may grow meanwhile" {
+  set_time_limit(120s)
+  note = "x".repeat(10_000)
+  lines = List.filled_by(401, row => "{clock(row)},{row},{note}\n")
+  var listener = Listener.new()
+  io.save("log", "time,v,note\n{lines[..400].reversed().join("")}")
+  expect listener.wait(1s) == ["It's a long file, so this may take a moment.", bottom_up]
+  io.save("log", "time,v,note\n{lines.reversed().join("")}")
+  expect about_the_file(listener.wait(5s)) == []
+  expect listener.readings_of("v") == List.filled_by(401, row => "{row} at {clock(row)}")
+}

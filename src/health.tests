@@ -86,7 +86,7 @@ test "whatever one odd gap it had, a column has stopped after three of its usual
   expect watch.at(deadline).starts_with("No readings of a have arrived")
 }
 
-test "a file with its newest row first isn't described without a warning" {
+test "rows that are taken with the newest first aren't described without a warning" {
   var watch = Watch.new()
   expect watch.at(0s, "date,price\n2027-01-08,100\n2027-01-07,101\n2027-01-06,102")
     == "The time goes back at line 3. I go by the order of the rows, as if each were later than the last."

@@ -38,7 +38,7 @@ fn poll(edit file: Follower, edit app: App) -> Bool {
   }
 
   app.receive(growth, ui.elapsed())
-  growth.has_more
+  app.is_behind()
 }
 
 // Takes over the terminal, runs the view until it ends, and then puts the terminal back.

@@ -2,8 +2,8 @@
 import ./event { Event }
 import ./follower { Growth }
 import ./health { Health }
+import ./intake { Intake }
 import ./narrator { Narrator, Question, Sentence }
-import ./rows { Parser }
 import ./sheet { Choices, Sheet }
 
 // With more columns than this, each is introduced by its latest event alone.
@@ -28,38 +28,39 @@ pub data Line { text: Text, topic: Topic? = none }
 // said. `missed` is for the next catch-up, and has what happened to files that have since been
 // replaced.
 pub type Newsroom {
-  parser: Parser,
+  intake: Intake,
   columns: Sheet,
   feed: Health,
   narrators: List<Narrator> = [],
   notices: List<Text> = [],
   missed: List<Text> = [],
   edition: Size = 0,
-  is_behind: Bool = true,
+  pub readonly is_behind: Bool = true,
   has_introduced: Bool = false,
   has_warned_of_wait: Bool = false,
 }
 
 pub fn Newsroom.new(take choices: Choices) -> Newsroom {
-  Newsroom { parser: Parser.new(choices), columns: Sheet.new(choices), feed: Health.new() }
+  Newsroom { intake: Intake.new(choices), columns: Sheet.new(choices), feed: Health.new() }
 }
 
 pub fn Newsroom.receive(edit self, growth: Growth, now: Duration) {
-  if growth.is_replaced { @start_over() }
-  if growth.lines.strip_suffix("\n") is some(lines) {
-    for line in lines.split('\n') {
-      if @parser.next(line.strip_suffix("\r") else line) is some(row) { @columns.add(row) }
-    }
+  delivery = @intake.receive(growth, now)
+  if delivery.starts_over { @start_over() }
+  if delivery.begins_at_bottom {
+    @notices.push("The newest row is first, so I'm reading from the bottom up.")
   }
 
+  if delivery.has_moved { @columns.note_move() }
+  for row in delivery.rows { @columns.add(row) }
   @narrators.grow_to(@columns.series.size, Narrator.new())
   for at, column in @columns.series { @narrators[at].update(column) }
-  if growth.has_more and not @has_introduced and not @has_warned_of_wait {
+  if delivery.has_more and not @has_introduced and not @has_warned_of_wait {
     @notices.push("It's a long file, so this may take a moment.")
     @has_warned_of_wait = true
   }
 
-  @is_behind = growth.has_more
+  @is_behind = delivery.has_more
   if not @is_behind { @feed.observe(@columns, now) }
 }
 
@@ -71,7 +72,7 @@ fn Newsroom.start_over(edit self) {
   notices = @tell_news().map(line => copy line.text) + replaced
   missed = @catch_up().map(line => copy line.text) + replaced
   self = Newsroom {
-    parser: @parser.restarted(),
+    intake: @intake,
     columns: @columns.emptied(),
     feed: Health.new(),
     edition: @edition + 1,

@@ -28,6 +28,13 @@ pub data Row { line: Size, text: Text, header: Frozen<Header>? }
 // Returns none if the row's quotes don't pair up.
 pub fn Row.cells(self) -> List<Text>? { split(@text, (try @header).separator) }
 
+// Returns the row's time as it's written, if it fits its header.
+pub fn Row.time(self) -> Text? {
+  (header, cells) = (try @header, try @cells())
+  if cells.size != header.names.size { return none }
+  (try header.time_cells).map(at => copy cells[at]).join(" ")
+}
+
 // A mark between quotes counts only if there's none outside them.
 fn guess_separator(line: Str) -> csv.Separator? {
   var unquoted = ""
@@ -216,8 +223,8 @@ pub type Parser { choices: Choices, header: Frozen<Header>? = none, line: Size =
 
 pub fn Parser.new(take choices: Choices) -> Parser { Parser { choices } }
 
-// Returns a parser for another file, with the same choices.
-pub fn Parser.restarted(self) -> Parser { Parser.new(copy @choices) }
+// Returns whether a row has shown that there's no time column.
+pub fn Parser.lacks_time(self) -> Bool { @header?.time_cells is some(cells) and cells.is_empty() }
 
 // Takes the file's next line, without its line ending, and returns it if it's a row.
 pub fn Parser.next(edit self, bytes: [u8]) -> Row? {

@@ -15,7 +15,12 @@ pub fn Reading.resolution(self) -> F64 {
   F64(10).pow((exponent else 0.0) - F64(places))
 }
 
-pub type Series { pub readonly name: Text, pub readonly readings: List<Reading> = [] }
+// If it `has_moved`, its readings may no longer be on the lines that they were read from.
+pub type Series {
+  pub readonly name: Text,
+  pub readonly readings: List<Reading> = [],
+  pub readonly has_moved: Bool = false,
+}
   // A reading never changes, so whatever has been quoted stays true.
   claim every method {
     @readings.size >= (old @readings).size
@@ -25,6 +30,8 @@ pub type Series { pub readonly name: Text, pub readonly readings: List<Reading> 
 pub fn Series.new(name: Str) -> Series { Series { name } }
 
 pub fn Series.add(edit self, take reading: Reading) { @readings.push(reading) }
+
+pub fn Series.note_move(edit self) { @has_moved = true }
 
 // The positions of a lowest and a highest reading.
 pub data Extremes { low: Size, high: Size }

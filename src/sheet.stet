@@ -59,6 +59,10 @@ fn Sheet.lay_out(edit self, header: Header) {
   }
 }
 
+pub fn Sheet.note_move(edit self) {
+  for edit column in @series { column.note_move() }
+}
+
 fn Sheet.note_damage(edit self, row: Row, take reason: Text) {
   @damage_count += 1
   @last_damage = Damage { line: row.line, reason }

@@ -63,6 +63,33 @@ pub fn Timeline.next(edit self, cell: Str, line: Size, local_zone: zone.Zone) ->
   Stamp { ..stamp, setbacks: @setbacks }
 }
 
+// Which way the dates or clock times of a file's rows go, from its top. It `may_go_back` until one
+// goes forward, or is only a count.
+pub type Order {
+  previous: Moment? = none,
+  count: Size = 0,
+  has_gone_back: Bool = false,
+  pub readonly may_go_back: Bool = true,
+}
+
+pub fn Order.new() -> Order { Order {} }
+
+// Reads the time cell of the next row. One that holds no time has no say.
+pub fn Order.add(edit self, cell: Str, local_zone: zone.Zone) {
+  stamp = Stamp.parse(cell, 0, @previous, local_zone)
+  if stamp.when is :number { @may_go_back = false }
+  var moment = stamp.moment else return
+  previous = @previous else moment
+
+  // A time of day has gone the shorter way round the clock.
+  if stamp.when is :time_of_day(_) and moment - previous > 12h { moment -= 24h }
+  if moment > previous { @may_go_back = false }
+  if moment < previous { @has_gone_back = true }
+  (@previous, @count) = (moment, @count + 1)
+}
+
+pub fn Order.is_newest_first(self) -> Bool { @may_go_back and @has_gone_back and @count >= 3 }
+
 pub fn is_am_or_pm(word: Str) -> Bool { word.lower_ascii() is "am" | "pm" }
 
 // Rewrites a time that ends in AM or PM, such as "2027-01-09 1:30 PM".

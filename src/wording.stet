@@ -267,10 +267,13 @@ pub fn Wording.no_trend(self) -> Text { "It's too early to tell where {@name()} 
 pub fn Wording.details(self, of: Event) -> List<Text> {
   if not of.kind.is_trend {
     line = @column.readings[of.last].stamp.line
-    return [
-      @sentence(of),
-      "{if of.kind.is_run() { "The last is" } else { "That's" }} on line {line} of the file.",
-    ]
+    place = if @column.has_moved {
+      "{if of.kind.is_run() { "The last" } else { "That" }} was on line {line} when I read it."
+    } else {
+      "{if of.kind.is_run() { "The last is" } else { "That's" }} on line {line} of the file."
+    }
+
+    return [@sentence(of), place]
   }
 
   is_ongoing = @tale.is_ongoing(of)

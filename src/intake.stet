@@ -1,0 +1,153 @@
+// Decides which of a file's rows are new, and in what order they're read, however it's saved.
+// README.md gives the rules.
+import xxh
+import zone
+import ./follower { Growth }
+import ./rows { Parser, Row }
+import ./sheet { Choices }
+import ./stamp { Order }
+
+// How long a file that may be partway through being saved is given to finish.
+const time_to_save = 2s
+
+// Rows that were held back are handed on this much at a time, so that keys still work.
+const portion_bytes = 1 << 20
+
+// The rows that the story goes on with. If it `starts_over`, they're the first of a new one.
+// `has_moved` says that earlier rows may now be on other lines.
+pub data Delivery {
+  rows: List<Row> = [],
+  starts_over: Bool = false,
+  begins_at_bottom: Bool = false,
+  has_moved: Bool = false,
+  has_more: Bool = false,
+}
+
+// Stands for a row and the header that it's under.
+type Fingerprint = u64
+
+fn fingerprint(row: Row) -> Fingerprint {
+  heading = if row.header is some(header) and header.is_in_file { header.line[..] } else { "" }
+  xxh.xxh64(row.text, seed: xxh.xxh64(heading))
+}
+
+// The file as it was last saved. `held` has its rows from the top, but for any that were read top
+// down, and `prints` has their fingerprints.
+type Version {
+  parser: Parser,
+  order: Order = Order.new(),
+  held: List<Row> = [],
+  prints: List<Fingerprint> = [],
+}
+
+fn Version.may_be_newest_first(self) -> Bool { @order.may_go_back and not @parser.lacks_time() }
+
+fn Version.add(edit self, lines: [u8], local_zone: zone.Zone) {
+  for line in (lines.strip_suffix("\n") else return).split('\n') {
+    row = @parser.next(line.strip_suffix("\r") else line) else continue
+    if @may_be_newest_first() and row.time() is some(cell) { @order.add(cell, local_zone) }
+    @prints.push(fingerprint(row))
+    @held.push(row)
+  }
+}
+
+type Course = undecided | top_down | bottom_up
+
+// What a version is to the story so far. If it `goes_on`, it has this many new rows.
+type Verdict = goes_on(Size) | too_soon | differs
+
+// `taken` has the story's rows in the order that they're read, and `queue` has any that are yet to
+// be handed on. While there's a `deadline`, the version hasn't been found to go on with them.
+pub type Intake {
+  choices: Choices,
+  version: Version,
+  course: Course = :undecided,
+  taken: List<Fingerprint> = [],
+  queue: Deque<Row> = Deque(),
+  deadline: Duration? = none,
+}
+
+pub fn Intake.new(take choices: Choices) -> Intake {
+  Intake { version: Version { parser: Parser.new(choices) }, choices }
+}
+
+pub fn Intake.receive(edit self, growth: Growth, now: Duration) -> Delivery {
+  if growth.is_replaced { @version = Version { parser: Parser.new(@choices) } }
+  held_before = @version.held.size
+  @version.add(growth.lines, @choices.local_zone)
+  has_grown = @version.held.size > held_before
+
+  // The time that it takes to read a long file doesn't count against it.
+  has_changed = growth.is_replaced or (@course is :bottom_up and has_grown)
+  starts_clock = if @deadline is none { has_changed } else { growth.has_more }
+  if starts_clock { @deadline = now + time_to_save }
+
+  var delivery = Delivery {}
+  if @deadline is some(deadline) and @queue.is_empty() {
+    match @compare(growth.has_more) {
+      :goes_on(count) => {
+        @take_new_rows(count)
+        (@deadline, delivery.has_moved) = (none, true)
+      }
+      :too_soon if now < deadline or has_grown => {}
+      :too_soon | :differs => {
+        (@course, @taken, @deadline) = (:undecided, [], none)
+        delivery.starts_over = true
+      }
+    }
+  }
+
+  if @deadline is none and @course is not :bottom_up {
+    if @course is :undecided { @course = @version.course(growth.has_more) }
+    if @course is not :undecided { @take_new_rows(@version.held.size) }
+    delivery.begins_at_bottom = @course is :bottom_up
+  }
+
+  delivery.rows = @next_portion()
+  delivery.has_more = growth.has_more or not @queue.is_empty()
+  delivery
+}
+
+// It takes the whole file to show that its newest row is first.
+fn Version.course(self, has_more: Bool) -> Course {
+  if not @may_be_newest_first() { return :top_down }
+  if has_more or @held.is_empty() { return :undecided }
+  if @order.is_newest_first() { :bottom_up } else { :top_down }
+}
+
+fn Intake.compare(self, has_more: Bool) -> Verdict {
+  if @course is not :bottom_up { return :differs }
+  if has_more { return :too_soon }
+  prints = @version.prints[..]
+  if prints.last_items(@taken.size).reversed() == @taken {
+    return :goes_on(prints.size - @taken.size)
+  }
+
+  // A save is complete once it has got to the oldest row.
+  if @version.may_be_newest_first() and not prints.has(@taken[0]) { :too_soon } else { :differs }
+}
+
+// Queues the rows at the version's newest end. A file that's read from the bottom up keeps its
+// rows, since it starts over with them if more are added below.
+fn Intake.take_new_rows(edit self, count: Size) {
+  edit version = @version
+  if @course is :bottom_up {
+    @taken.append(version.prints[..count].reversed())
+    for row in reverse version.held[..count] { @queue.push_back(row) }
+  } else {
+    @taken.extend(version.prints.last_items(count))
+    fresh = version.held.split_off(version.held.size - count)
+    for row in take fresh { @queue.push_back(row) }
+    (version.held, version.prints) = ([], [])
+  }
+}
+
+fn Intake.next_portion(edit self) -> List<Row> {
+  var portion = List<Row>(), size = 0
+  while size < portion_bytes and @queue.pop_front() is some(row) {
+    size += row.text.size
+    portion.push(row)
+  }
+
+  portion
+}
