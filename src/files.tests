@@ -318,3 +318,16 @@ test "a long file is read from the bottom up a part at a time, and may grow mean
   expect about_the_file(listener.wait(5s)) == []
   expect listener.readings_of("v") == List.filled_by(401, row => "{row} at {clock(row)}")
 }
+
+// Returns a file with these rows of a climb.
+fn climb(from: Int, end: Int) -> Text { "time,v\n{rows(from, end, row => "{100 + 2 * row}")}" }
+
+test "a file that keeps only its latest rows is one story" {
+  var listener = Listener.new(), saving = each(Saving.renamed, Saving.rewritten)
+  _ = listener.after_saving(climb(0, 60))
+  expect listener.hears_of(saving, climb(1, 61)) == []
+  expect listener.hears_of(saving, climb(2, 62)) == []
+  expect listener.hears_of(:empty_first, climb(3, 63)) == []
+  expect listener.ask(:summary)[0] == "v has been climbing since 09:00, from 100 to 224."
+  expect listener.hears_of(saving, climb(200, 260))[0] == replaced
+}
