@@ -331,3 +331,30 @@ test "a file that keeps only its latest rows is one story" {
   expect listener.ask(:summary)[0] == "v has been climbing since 09:00, from 100 to 224."
   expect listener.hears_of(saving, climb(200, 260))[0] == replaced
 }
+
+// A save adds some rows, and keeps some share of all that came before them, or none.
+data Save { added: RowCount, kept: u8?, saving: Saving }
+
+test "whatever a save keeps, each row counts once, and only a gap starts the story over" (
+  history: History,
+  has_header: Bool,
+  saves: List<Save>,
+) {
+  var listener = Listener.new(), story_from = 0, count = 12
+  (header, name) = if has_header { ("time,v\n", "v") } else { ("", "column 2") }
+  _ = listener.after_saving("{header}{history.rows(0, count).join("")}")
+  for save in saves.first_items(10) {
+    from = if save.kept is some(share) {
+      count - 1 - (count - story_from) * share / 256
+    } else {
+      count
+    }
+
+    count += save.added + if save.kept is none { 1 } else { 0 }
+    news = listener.hears_of(save.saving, "{header}{history.rows(from, count).join("")}")
+    if save.kept is none { story_from = from }
+    expect about_the_file(news.map(text => text.replace(name, "v")))
+      == (if save.kept is none { [replaced] } else { List<Text>() })
+    expect listener.readings_of(name) == history.readings(story_from, count)
+  }
+}
