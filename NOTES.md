@@ -4,7 +4,6 @@
 - Should a jump out of a plateau wait a reading or two before it's told? It's told at once, as it always was. So a plateau that gets far noisier usually costs one step and its correction, which falls short of rule 8. Waiting would save those two sentences, and make every real step late.
 - Is a count that's nearly always 0 noise? Each lone 1 is told as a spike, since it may be one failure. Rule 8 could be read as asking for silence.
 - Is a swing that grows by four fifths, or shrinks by two fifths, news? It isn't told. One that triples, or slows to under half its pace, is nearly always said to have stopped, and costs about ten sentences, which falls short of rule 3.
-- Should a file that keeps only its latest rows be followed as one story? Each save counts as a new file, so the same trend is introduced every time, which falls short of rule 3. Joining them would mean matching rows by their times.
 - Should a file with its newest row first carry on if it also drops its oldest? It starts over at each save, since the ticket says that any other change does. That introduces the same trend each time, which falls short of rule 3.
 - May a correction say "that I reported" of events that a burst only counted? It does, as they count as told. Leaving those out would spare me a correction of something I never heard.
 
@@ -61,8 +60,8 @@ The file:
 - A line is bad if it has the wrong count of cells, unpaired quotes, text in a column of numbers or a number beyond 1e100, whose square the fit couldn't safely hold. The first is reported, and then each time that there are ten times as many.
 - Unless the newest is first, rows are taken in the file's order. The first time that the clock goes back by ten seconds or more, or a count that serves as the time goes back at all, I'm told. A stretch across any such place is measured in readings, and not in time.
 - A time of day with no date is the next day's if it's twelve hours or more behind the latest.
-- If the first or last kilobyte of what was read has changed, the file counts as replaced, and the story starts over. If the old one was renamed, it's first read to its end.
+- If the first or last kilobyte of what was read has changed, the file counts as saved anew, and the story starts over unless README.md says that it carries on. A change that's only between those isn't seen. If the old one was renamed, it's first read to its end.
 - A line's number is the one that it had when it was read. d says so, once a save may have moved it.
 - A column has stopped when it's had no reading for 30 seconds, and for three times its usual gap. That's the longest but one of its last eight gaps, which at the start are taken from the file's times.
 - Values are compared to about 15 digits, and ones under about 1e-150 are too small for a slope to be seen.
-- Every reading is kept in memory, at about 120 bytes each, or 250 in a file with a time and one column.
+- Every reading is kept in memory, at about 120 bytes each, or 260 in a file with a time and one column. A file with its newest row first keeps its text too.

@@ -358,3 +358,52 @@ test "whatever a save keeps, each row counts once, and only a gap starts the sto
     expect listener.readings_of(name) == history.readings(story_from, count)
   }
 }
+
+test "any other replacement starts over at once" {
+  (before, after) = each(
+    ("v\n1\n2\n3\n", "v\n2\n3\n4\n"),
+    ("time,v\n,1\n,2\n,3\n", "time,v\n,2\n,3\n,4\n"),
+    (climb(0, 60), climb(1, 61).replace("time,v", "time,w")),
+    (climb(0, 60), climb(1, 61).replace(",160\n", ",161\n")),
+    (climb(0, 60), climb(1, 61).replace("09:59", "09:58")),
+    (climb(0, 60), "time,v\n09:59,218\n09:58,216\n"),
+  )
+
+  var listener = Listener.new()
+  _ = listener.after_saving(before)
+  expect listener.after_saving(after).first() == replaced
+}
+
+test "a file that stays empty, or cut short, starts over after two seconds" {
+  var listener = Listener.new()
+  _ = listener.after_saving(climb(0, 60))
+  expect listener.after_saving(each("", "time,v\n", climb(10, 30))) + listener.wait(1750ms) == []
+  expect listener.wait(250ms).first() == replaced
+}
+
+test "a save may change its comments and its line endings, and a bad line counts once" {
+  var listener = Listener.new()
+  _ = listener.after_saving("# at 10:02\ntime,v\n10:00,1\noops\n10:02,2\n")
+  expect listener.after_saving("# at 10:03\r\ntime,v\r\noops\r\n10:02,2\r\n10:03,3\r\n") == []
+  expect listener.ask(:summary)[0] == "I couldn't use all of line 4: it has 1 cell, not 2."
+  expect listener.readings_of("v") == ["1 at 10:00", "2 at 10:02", "3 at 10:03"]
+}
+
+test "a file whose header had changed carries on under the new one" {
+  var listener = Listener.new(["2"])
+  _ = listener.after_saving("time,a,b\n10:00,1,10\ntime,b,a\n10:01,20,2\n")
+  expect listener.after_saving("time,b,a\n10:01,20,2\n10:02,30,3\n") == []
+  expect listener.readings_of("a") == ["1 at 10:00", "2 at 10:01", "3 at 10:02"]
+}
+
+test "a long file carries on too, though it's read in pieces" {
+  set_time_limit(120s)
+  note = "x".repeat(10_000)
+  var listener = Listener.new()
+  for from in 0..3 {
+    io.save("log", "time,v,note\n{rows(from, from + 1200, row => "{row},{note}")}")
+    expect not listener.wait(5s).has(replaced)
+  }
+
+  expect listener.readings_of("v") == List.filled_by(1202, row => "{row} at {clock(row)}")
+}

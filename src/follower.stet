@@ -69,6 +69,9 @@ fn Follower.read_on(edit self, take file: io.File) -> Growth {
   var piece = List.filled((file.size() - @offset).clamp(0, piece_bytes), u8(0))
   piece.truncate(file.read_at(@offset, edit piece))
 
+  // It may have been rewritten since it was checked, and then this is part of another file.
+  if not piece.is_empty() and not @is_continued_by(file) { return Growth { lines: [] } }
+
   @last_read = file
   @offset += piece.size
   @head.extend(piece.first_items(sample_bytes - @head.size))

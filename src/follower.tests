@@ -102,3 +102,10 @@ test "however a file is written and rotated, each line comes once and in order" 
 
   expect received == bytes_of(written)
 }
+
+test "a file that's rewritten just after it was checked gives no piece of the new one" {
+  var follower = Follower.new("log")
+  _ = follower.after_saving("1\n2\n")
+  io.save("log", "2\n300\n")
+  expect follower.read_on(io.open("log")) == Growth { lines: [] }
+}

@@ -3,7 +3,8 @@
 import xxh
 import zone
 import ./follower { Growth }
-import ./rows { Parser, Row }
+import ./overlap
+import ./rows { Parser, Row, is_gap }
 import ./sheet { Choices }
 import ./stamp { Order }
 
@@ -56,8 +57,9 @@ type Course = undecided | top_down | bottom_up
 // What a version is to the story so far. If it `goes_on`, it has this many new rows.
 type Verdict = goes_on(Size) | too_soon | differs
 
-// `taken` has the story's rows in the order that they're read, and `queue` has any that are yet to
-// be handed on. While there's a `deadline`, the version hasn't been found to go on with them.
+// `taken` has the story's rows in the order that they're read, unless they have no times, and
+// `queue` has any that are yet to be handed on. While there's a `deadline`, the version hasn't been
+// found to go on with them.
 pub type Intake {
   choices: Choices,
   version: Version,
@@ -116,7 +118,23 @@ fn Version.course(self, has_more: Bool) -> Course {
 }
 
 fn Intake.compare(self, has_more: Bool) -> Verdict {
-  if @course is not :bottom_up { return :differs }
+  if @taken.is_empty() { return :differs }
+  if @course is :bottom_up { @compare_bottom_up(has_more) } else { @compare_top_down(has_more) }
+}
+
+fn Intake.compare_top_down(self, has_more: Bool) -> Verdict {
+  // A file that's been turned over begins with the last row too, but the rest aren't new.
+  if @version.order.only_goes_back() { return :differs }
+  (shared, is_inside) = overlap.find(@taken, @version.prints)
+  if is_inside and (has_more or shared == 0) { return :too_soon }
+
+  // With no time, a row may only be the same by chance.
+  has_time =
+    @version.held[..shared].any(row => row.time() is some(cell) and not is_gap(cell.trim()))
+  if has_time { :goes_on(@version.prints.size - shared) } else { :differs }
+}
+
+fn Intake.compare_bottom_up(self, has_more: Bool) -> Verdict {
   if has_more { return :too_soon }
   prints = @version.prints[..]
   if prints.last_items(@taken.size).reversed() == @taken {
@@ -135,7 +153,7 @@ fn Intake.take_new_rows(edit self, count: Size) {
     @taken.append(version.prints[..count].reversed())
     for row in reverse version.held[..count] { @queue.push_back(row) }
   } else {
-    @taken.extend(version.prints.last_items(count))
+    if not version.parser.lacks_time() { @taken.extend(version.prints.last_items(count)) }
     fresh = version.held.split_off(version.held.size - count)
     for row in take fresh { @queue.push_back(row) }
     (version.held, version.prints) = ([], [])

@@ -237,6 +237,7 @@ test "c covers a file that has since been replaced" {
   screen.feed(List.filled(30, 10.0))
   screen.feed([80.0])
   screen.app.receive(Growth { lines: [], is_replaced: true }, screen.now)
+  screen.app.receive(Growth { lines: [] }, screen.now + 2s)
   screen.wait(1s)
   expect screen.ask("c")[1..] == [
     "cpu stepped up from 10 to 80 at 10:05.",
