@@ -1169,3 +1169,14 @@ test "what only wanders, or climbs evenly through noise, isn't said to get faste
   climb = noisy(through([(0, 0.0), (600, 30.0 + 600.0 * drift)]), 2.0, seed)
   expect not [walk, climb].any(values => after(values, is_live: true).has_heard("faster"))
 }
+
+test "a swing that triples has left its usual swing, and isn't said to have stopped" {
+  var listener = Listener.new(places: 1)
+  _ = listener.feed(wave(192, 24.0, 100.0, 20.0) + wave(144, 24.0, 100.0, 60.0), each(true, false))
+  expect listener.ask(:summary)[0].starts_with("v has been swinging between 40.0 and 160.0 since ")
+  expect listener.ask(:summary)[0].ends_with(", about 24 minutes to a swing.")
+  expect not listener.has_heard("stopped")
+  expect listener.heard.all(
+    line => not line.text.contains("left") or line.text.starts_with("v left its usual swing, and ")
+  )
+}
