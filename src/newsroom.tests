@@ -1180,3 +1180,30 @@ test "a swing that triples has left its usual swing, and isn't said to have stop
     line => not line.text.contains("left") or line.text.starts_with("v left its usual swing, and ")
   )
 }
+
+// How much higher and faster a swing gets.
+table Resizing | height: F64 | speed: F64 {
+  triples      | 3.0         | 1.0
+  shrinks      | 0.25        | 1.0
+  slows        | 1.0         | 0.4
+  hurries      | 1.0         | 2.5
+  rolls        | 4.0         | 0.3
+}
+
+test "a swing that goes on, at any height or pace, is never said to have stopped" (
+  period: Rows,
+  phase: Rows,
+  resizing: Resizing,
+  deviation: Deviation,
+  seed: u16,
+) {
+  set_time_limit(120s)
+  end = 6 * period + phase
+  truth = List.filled_by(end + 5 * period, at => {
+    turns = (F64(min(at, end)) + resizing.speed * F64(max(at - end, 0))) / F64(period)
+    1000.0 + 50.0 * (if at < end { 1.0 } else { resizing.height }) * (tau * turns).sin()
+  })
+
+  listener = after(noisy(truth, F64(deviation), seed), is_live: true)
+  expect not listener.has_heard("stopped swinging")
+}
