@@ -42,7 +42,7 @@ test "rises and falls that turn out to be a cycle are corrected, and then it's q
 
 test "the end of a cycle is told" {
   said = heard(noisy(wave(300, 20.0, 50.0, 20.0) + List.filled(60, 50.0), 0.0, 0))
-  expect said[said.size - 1].starts_with("cpu stopped swinging, and has been steady")
+  expect said[said.size - 1].starts_with("cpu left its usual swing, and has been steady")
 }
 
 test "a plateau that was really a slow rise is corrected" {

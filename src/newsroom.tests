@@ -432,7 +432,7 @@ test "memory that leaks is one trend" {
 
 test "a fast swing that grows isn't said to have stopped" {
   var listener = after(drifting(70, 10.0, 20.0, 0.5), each(true, false))
-  expect not listener.has_heard("stopped swinging")
+  expect not listener.has_heard("left its usual swing")
   expect listener.ask(:summary)[0]
     == "v has been swinging between 84 and 151 since 09:00, about 10 minutes to a swing, and climbing overall."
 }
@@ -440,7 +440,7 @@ test "a fast swing that grows isn't said to have stopped" {
 test "growing traffic that stops swinging is told" {
   var listener = Listener.new(), is_live = each(true, false)
   values = growing_traffic()[..192] + List.filled(108, 148.0)
-  expect listener.feed(values[..241], is_live).any(text => text.contains("stopped swinging"))
+  expect listener.feed(values[..241], is_live).any(text => text.contains("left its usual swing"))
   _ = listener.feed(values[241..], is_live)
   expect listener.ask(:summary)[0].contains("has been steady at 148")
 }
@@ -508,7 +508,7 @@ test "a swing that grows is told once, and again only when it changes" (
     and told.text.ends_with("and {way} overall.")
 
   news = listener.feed(values[end..], is_live)
-  expect listener.has_heard("stopped swinging") == (change is :stops)
+  expect listener.has_heard("left its usual swing") == (change is :stops)
   match change {
     :stops => {}
     :stops_growing => expect news is [only] and only.ends_with("and no longer {way}.")
@@ -529,7 +529,7 @@ test "teeth or a square wave that stop at their middle have stopped swinging" {
     List.filled_by(8 * period, at => form.at(at + phase, period) + growth * F64(at) / F64(period))
   values = noisy(swings + List.filled(3 * period, 8.0 * growth), 0.0, 0)
   var listener = after(values, each(true, false))
-  expect listener.ask(:summary)[0].starts_with("v stopped swinging, and has been steady")
+  expect listener.ask(:summary)[0].starts_with("v left its usual swing, and has been steady")
 }
 
 test "a swing that climbs faster is the same trend" {
@@ -770,7 +770,7 @@ test "a swing that jumps above its band to another pace is told at once" {
     "v stepped up from 92 to 160 at 11:24.",
     "v has been swinging between 131 and 189 since 11:24, about 10 minutes to a swing.",
   ]
-  expect not listener.has_heard("stopped swinging")
+  expect not listener.has_heard("left its usual swing")
 }
 
 test "one that gets there without a jump is told by its fifth reading" {
@@ -781,7 +781,7 @@ test "one that gets there without a jump is told by its fifth reading" {
   _ = listener.feed(values[end + 5..], is_live: true)
   expect listener.ask(:whole_story)[1].starts_with("v swung between 70 and 130,")
   expect listener.ask(:summary)[0].ends_with("about 10 minutes to a swing.")
-  expect not listener.has_heard("stopped swinging")
+  expect not listener.has_heard("left its usual swing")
 }
 
 test "lone dips don't hide that a swing has stopped" {
@@ -791,7 +791,7 @@ test "lone dips don't hide that a swing has stopped" {
   expect listener.news_after(values[..124], 104, is_live: true) == [
     "v had a lone dip to -9 at 10:44, and came back to 50.",
     "v had a lone dip to -35 at 10:57, and came back to 50.",
-    "v stopped swinging, and has been steady at 50 since 10:47.",
+    "v left its usual swing, and has been steady at 50 since 10:47.",
   ]
   expect listener.feed(values[124..], is_live: true) == []
 }
@@ -801,7 +801,7 @@ test "teeth that give way to a climb have stopped, and a later dip isn't one of 
   values = teeth + List.filled_by(33, at => F64(140 + 10 * (at / 11))) + [70.0]
   var listener = Listener.new()
   expect listener.news_after(values[..175], 150, is_live: true)
-    == ["v stopped swinging, and has been climbing since 11:32, from 140 to 160."]
+    == ["v left its usual swing, and has been climbing since 11:32, from 140 to 160."]
   _ = listener.feed(values[175..] + List.filled(60, 160.0), is_live: true)
   expect listener.has_heard("was only a lone dip to 70.")
   expect listener.ask(:whole_story)[1].starts_with("v swung between 72 and 140,")
@@ -867,7 +867,7 @@ test "regular spikes don't put off the news that a swing is over" {
   pulses = List.filled_by(30, at => if at % 6 < 4 { 830.0 } else { 930.0 })
   var listener = Listener.new()
   news = listener.news_after(swings + [920.0, 890.0, 960.0, 930.0] + pulses, 90, is_live: true)
-  expect news.any(text => text.starts_with("v stopped swinging"))
+  expect news.any(text => text.starts_with("v left its usual swing"))
 }
 
 test "a swing that a step ends doesn't keep the readings that had left its band" {

@@ -179,9 +179,10 @@ pub fn Wording.sentence(self, of: Event) -> Text {
     :dip_run_end => "{@name()} {did}. The last dip was {@reading(of.last)}."
     :level | :aimless | :rise | :fall | :faster_rise | :faster_fall | :cycle | :climbing_cycle
         | :falling_cycle | :stairs_up | :stairs_down => {
-      has_stopped = not of.kind.is_cycle() and @tale.follows_cycle(@slope_leading_to(of) else of)
+      // It's too soon to tell whether it has stopped, or only swings higher or slower.
+      has_left = not of.kind.is_cycle() and @tale.follows_cycle(@slope_leading_to(of) else of)
       clause = if @tale.is_ongoing(of) { @present(of) } else { @past(of) }
-      "{@name()} {if has_stopped { "stopped swinging, and " } else { "" }}{clause}{@drift(of)}."
+      "{@name()} {if has_left { "left its usual swing, and " } else { "" }}{clause}{@drift(of)}."
     }
   }
 }
