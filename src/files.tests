@@ -407,3 +407,23 @@ test "a long file carries on too, though it's read in pieces" {
 
   expect listener.readings_of("v") == List.filled_by(1202, row => "{row} at {clock(row)}")
 }
+
+const not_utf8 = "I can't read this file, since it's UTF-16. Save it as UTF-8."
+
+// Returns ASCII text in UTF-16, after a byte order mark.
+fn utf16(text: Str, is_big_endian: Bool) -> List<u8> {
+  var bytes = List<u8>()
+  for unit in [u16(0xfeff)] + text.bytes.map(byte => u16(byte)) {
+    if is_big_endian { bytes.put_be16(unit) } else { bytes.put_le16(unit) }
+  }
+
+  bytes
+}
+
+test "a UTF-16 file isn't said to have no readings" {
+  var listener = Listener.new(), text = "time,v\n{rows(0, 20, row => "{row}")}"
+  expect listener.after_saving(utf16(text, each(true, false))) + listener.wait(1m) == [not_utf8]
+  expect listener.ask(:summary) == [not_utf8]
+  expect listener.after_saving(text).last() == "v has been climbing since 09:00, from 0 to 19."
+  expect not listener.ask(:summary).has(not_utf8)
+}
