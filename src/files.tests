@@ -427,3 +427,19 @@ test "a UTF-16 file isn't said to have no readings" {
   expect listener.after_saving(text).last() == "v has been climbing since 09:00, from 0 to 19."
   expect not listener.ask(:summary).has(not_utf8)
 }
+
+test "whatever a UTF-16 file holds, and whatever it replaces, she's told why it isn't read" (
+  body: List<u8>,
+  is_big_endian: Bool,
+  earlier: Bool?,
+  request: Request,
+) {
+  var listener = Listener.new()
+  if earlier is some(has_rows) {
+    _ = listener.after_saving(if has_rows { climb(0, 20) } else { "" })
+  }
+
+  news = listener.after_saving(utf16("", is_big_endian) + body) + listener.wait(5s)
+  expect about_the_file(news).filter(text => text != replaced) == [not_utf8]
+  expect listener.ask(request).has(not_utf8)
+}
