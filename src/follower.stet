@@ -8,7 +8,13 @@ const piece_bytes = 1 << 20
 const sample_bytes = 1024
 
 // `lines` has only whole lines. If `is_replaced`, they're from the start of a different file.
-pub data Growth { lines: List<u8>, is_replaced: Bool = false, has_more: Bool = false }
+// `is_utf16` says that the file has been seen to begin with that encoding's byte order mark.
+pub data Growth {
+  lines: List<u8>,
+  is_replaced: Bool = false,
+  has_more: Bool = false,
+  is_utf16: Bool = false,
+}
 
 pub type Follower {
   path: Path,
@@ -47,9 +53,10 @@ pub fn Follower.poll(edit self) -> Growth {
 
   if @has_differed {
     var fresh = Follower.new(@path)
-    growth = fresh.read_on(file)
+    var growth = fresh.read_on(file)
     self = fresh
-    return Growth { lines: growth.lines, is_replaced: true, has_more: growth.has_more }
+    growth.is_replaced = true
+    return growth
   }
 
   // The file may be partway through being saved again, so give it until the next poll. If it was
@@ -86,5 +93,6 @@ fn Follower.read_on(edit self, take file: io.File) -> Growth {
     @unfinished_line.extend(piece)
   }
 
-  Growth { lines, has_more: piece.size == piece_bytes }
+  is_utf16 = @head.be16(0) is some(0xfeff | 0xfffe)
+  Growth { lines, has_more: piece.size == piece_bytes, is_utf16 }
 }

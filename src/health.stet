@@ -49,9 +49,12 @@ fn written_gaps(column: Series) -> List<Duration> {
   gaps
 }
 
+// Why the file can't be read.
+type Trouble = failed(Text) | utf16
+
 // What's wrong at one moment.
 type State {
-  trouble: Text? = none,
+  trouble: Trouble? = none,
   missing: List<Text> = [],
   numberless: List<Text> = [],
   is_empty: Bool = false,
@@ -64,7 +67,9 @@ pub type Health { pulses: List<Pulse> = [], current: State = State {}, told: Sta
 
 pub fn Health.new() -> Health { Health {} }
 
-pub fn Health.note_trouble(edit self, take reason: Text) { @current.trouble = reason }
+pub fn Health.note_trouble(edit self, take reason: Text) { @current.trouble = :failed(reason) }
+
+pub fn Health.note_utf16(edit self) { @current = State { trouble: :utf16 } }
 
 // Looks at the sheet after the file has been read to its end.
 pub fn Health.observe(edit self, columns: Sheet, now: Duration) {
@@ -95,7 +100,8 @@ fn Health.changes_from(self, was: State, columns: Sheet) -> List<Text> {
   var lines = List<Text>()
   if @current.trouble != was.trouble {
     lines.push(match @current.trouble {
-      some(reason) => "I can't read the file: {reason}. I'll keep trying."
+      some(:utf16) => "I can't read this file, since it's UTF-16. Save it as UTF-8."
+      some(:failed(reason)) => "I can't read the file: {reason}. I'll keep trying."
       none => "I can read the file again."
     })
   }

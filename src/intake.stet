@@ -39,6 +39,7 @@ type Version {
   order: Order = Order.new(),
   held: List<Row> = [],
   prints: List<Fingerprint> = [],
+  is_utf16: Bool = false,
 }
 
 fn Version.may_be_newest_first(self) -> Bool { @order.may_go_back and not @parser.lacks_time() }
@@ -73,10 +74,13 @@ pub fn Intake.new(take choices: Choices) -> Intake {
   Intake { version: Version { parser: Parser.new(choices) }, choices }
 }
 
+pub fn Intake.is_utf16(self) -> Bool { @version.is_utf16 }
+
 pub fn Intake.receive(edit self, growth: Growth, now: Duration) -> Delivery {
   if growth.is_replaced { @version = Version { parser: Parser.new(@choices) } }
   held_before = @version.held.size
-  @version.add(growth.lines, @choices.local_zone)
+  if growth.is_utf16 { @version.is_utf16 = true }
+  if not @version.is_utf16 { @version.add(growth.lines, @choices.local_zone) }
   has_grown = @version.held.size > held_before
 
   // The time that it takes to read a long file doesn't count against it.
@@ -118,7 +122,7 @@ fn Version.course(self, has_more: Bool) -> Course {
 }
 
 fn Intake.compare(self, has_more: Bool) -> Verdict {
-  if @taken.is_empty() { return :differs }
+  if @taken.is_empty() or @version.is_utf16 { return :differs }
   if @course is :bottom_up { @compare_bottom_up(has_more) } else { @compare_top_down(has_more) }
 }
 

@@ -61,7 +61,11 @@ pub fn Newsroom.receive(edit self, growth: Growth, now: Duration) {
   }
 
   @is_behind = delivery.has_more
-  if not @is_behind { @feed.observe(@columns, now) }
+  if @intake.is_utf16() {
+    @feed.note_utf16()
+  } else if not @is_behind {
+    @feed.observe(@columns, now)
+  }
 }
 
 pub fn Newsroom.note_trouble(edit self, take reason: Text) { @feed.note_trouble(reason) }
@@ -139,7 +143,14 @@ pub fn Newsroom.answer(edit self, request: Request, topic: Topic?) -> List<Line>
   }
 
   if live.is_empty() and (request is not :catch_up or @missed.is_empty()) {
-    return @tell_news() + [Line { text: "There's nothing to describe yet." }]
+    reasons: List<Text> = if @intake.is_utf16() {
+      @feed.summary(@columns)
+    } else {
+      ["There's nothing to describe yet."]
+    }
+
+    return @tell_news().filter(line => not reasons.has(line.text))
+      + reasons.map(text => Line { text })
   }
 
   is_stale = topic is some(earlier) and earlier.edition != @edition
