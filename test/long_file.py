@@ -51,6 +51,13 @@ def hear(text, keys=b""):
     return output.decode()
 
 
+def save(header, rows):
+    with open("log.new", "w") as file:
+        file.write(header)
+        file.writelines(rows)
+    os.rename("log.new", "log.csv")
+
+
 try:
     opening = hear("flat has been steady")
     assert "tide has been swinging" in opening and "about 2 hours to a swing" in opening, opening
@@ -65,6 +72,16 @@ try:
     hear("walk, readings", b"r")
     hear("Press Space for more.", b"w")
     hear("Listening.", b"\x1b[F")
+
+    # It's saved without its oldest row, and then with its newest first.
+    with open("log.csv") as file:
+        header, _oldest, *rows = file.readlines()
+    save(header, rows + [row(row_count + 1, 500, walk + 5000)])
+    assert "starting over" not in hear("walk stepped up")
+    save(header, reversed(rows))
+    assert "reading from the bottom up" in hear(f"walk has {row_count:,} readings")
+    save(header, reversed(rows + [row(row_count + 1, 500, walk + 5000)]))
+    assert "starting over" not in hear("walk stepped up")
 
     # A log is rotated.
     os.rename("log.csv", "log.csv.1")
