@@ -1,10 +1,8 @@
 # Notes
 
 ## Open questions
-- Should a jump out of a plateau wait a reading or two before it's told? It's told at once, as it always was. So a plateau that gets far noisier usually costs one step and its correction, which falls short of rule 8. Waiting would save those two sentences, and make every real step late.
-- Is a count that's nearly always 0 noise? Each lone 1 is told as a spike, since it may be one failure. Rule 8 could be read as asking for silence.
 - Should a file with its newest row first carry on if it also drops its oldest? It starts over at each save, since the ticket says that any other change does. That introduces the same trend each time, which falls short of rule 3.
-- May a correction say "that I reported" of events that a burst only counted? It does, as they count as told. Leaving those out would spare me a correction of something I never heard.
+- Should it take more than 16 equal readings for a value that often stands still anyway? A count of about a half does that by chance about once in 12,000 readings, and is then told as stuck, and as moving again, which falls short of rule 8. Only a value that flickers in its last digit is let off, as README.md says.
 
 ## Rules that always hold
 1. Every high, low and time that I hear comes from an actual reading, and a high or a low really is one.
@@ -14,15 +12,16 @@
 5. Nothing that changed is lost while I read or am away.
 6. Silence means that the story is the same. If the file can't be read, or stops growing, I'm told.
 7. A stretch that plainly climbs, falls, steps or swings is never called steady, in news, a correction or the answer to a key. README.md says where the line is drawn.
-8. Noise alone isn't news.
+8. Noise alone isn't news. A jump out of a plateau is told at once, so one step and its correction don't count against that. A lone 1 in a count that's nearly always 0 isn't noise.
 9. If I hear that a value went from A to B, it was at A first.
+10. Each row counts once, and under its own column's name, however the file is saved.
 
 ## Other rules
 What's said:
 - A change has to stand out from the noise, and from the range of the last 300 readings, as it would on a moving graph. But if readings aren't steady, and are dwarfed by an earlier change, they're judged as if the graph began with them. A plateau that only gets noisier is still the same plateau.
 - Readings are fitted as if they were evenly spaced. Their times are used only in the wording.
 - No trend is described before there are eight readings.
-- It takes more to be called steady than to stay so: a score of a half, where README.md's rule asks for a sixth. Straight after another steady stretch, with no step between, it also takes 40 readings.
+- It takes more to be called steady than to stay so: a score of a half, where README.md's rule asks for a sixth. Straight after another steady stretch, with no step between, it also takes 40 readings, unless the value has stuck.
 - A steady stretch ends where it stops meeting that rule, or where three of eight readings miss its band by more than the band's width. That isn't announced until there's something to say of what follows, which may take 40 readings or more if the movement is slight. Until then s says that it's too early to tell. After a swing, it takes about 32 at most.
 - The first move of a value that had stuck is told as a step, however small. It's a lone spike if it's back at that very number within two readings. For 30 readings after it, the value is taken to be as noisy as it was before it stuck.
 - A stretch that isn't steady is a rise or a fall, however slight, if a straight line accounts for most of it.
@@ -37,7 +36,7 @@ What's said:
 - Steps that are told as one trend take in the flat readings before the first, unless those are a long plateau. If they stop, they end at the last. After a jump that doesn't belong to a pattern, the pattern has to be recognized again.
 - A trend's high and low leave out spikes, and a whole column's include them. The peaks of regular spikes leave out any that are told as lone ones.
 - The ends of a trend may move by up to eight readings without a correction. Its high and low are as of when they were said.
-- Of a burst of news, each column tells its corrections and its last three events, and counts the rest. At the start it tells only the last, if there are more than two columns.
+- Of a burst of news, each column tells its corrections and its last three events, and counts the rest. Those count as reported, so a correction may name them. At the start it tells only the last, if there are more than two columns.
 - I last listened when I last caught up in this run, or else at the opening description.
 - Catching up gives the story as it now stands. It doesn't replay a description that was both made and corrected since the last time.
 - Values are quoted as the file wrote them. Times are as the file's clock showed them, to the second and in 24 hours, with the date if it isn't the latest reading's. Unix time is said in the local zone. Durations are computed, and say "about" if they're rounded.
