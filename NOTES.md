@@ -1,8 +1,8 @@
 # Notes
 
 ## Open questions
-- Should a file with its newest row first carry on if it also drops its oldest? It starts over at each save, since the ticket says that any other change does. That introduces the same trend each time, which falls short of rule 3.
-- Should it take more than 16 equal readings for a value that often stands still anyway? A count of about a half does that by chance about once in 12,000 readings, and is then told as stuck, and as moving again, which falls short of rule 8. Only a value that flickers in its last digit is let off, as README.md says.
+- Should a file that's sorted by host carry on when it's exported again, with new rows in the middle? It starts over, like any save that doesn't begin with the last rows that were read. Each row still counts once, but the same trends are introduced each time, which falls short of rule 3.
+- Should a file of over a megabyte be fitted the same way with no options as it is with --by or --only? With none, the fit also takes stock at the end of each megabyte, as it always has. That can shift what's told near those places, so rule 11 is exact only for a group whose own rows come to less.
 
 ## Rules that always hold
 1. Every high, low and time that I hear comes from an actual reading, and a high or a low really is one.
@@ -14,7 +14,9 @@
 7. A stretch that plainly climbs, falls, steps or swings is never called steady, in news, a correction or the answer to a key. README.md says where the line is drawn.
 8. Noise alone isn't news. A jump out of a plateau is told at once, so one step and its correction don't count against that. A lone 1 in a count that's nearly always 0 isn't noise.
 9. If I hear that a value went from A to B, it was at A first.
-10. Each row counts once, and under its own column's name, however the file is saved.
+10. Each kept row counts once, in its own group and under its own column's name, across new headers and however the file is saved.
+11. However the rows are mixed, s and w tell each group's story as they would from a file of its rows alone, but for names, dates and line numbers.
+12. A host that died yesterday doesn't sound current. With or without groups, a time's date is left out only if it's the latest date of any reading in any story.
 
 ## Other rules
 What's said:
@@ -23,6 +25,7 @@ What's said:
 - No trend is described before there are eight readings.
 - It takes more to be called steady than to stay so: a score of a half, where README.md's rule asks for a sixth. Straight after another steady stretch, with no step between, it also takes 40 readings, unless the value has stuck.
 - A steady stretch ends where it stops meeting that rule, or where three of eight readings miss its band by more than the band's width. That isn't announced until there's something to say of what follows, which may take 40 readings or more if the movement is slight. Until then s says that it's too early to tell. After a swing, it takes about 32 at most.
+- Sixteen equal readings are enough to be stuck, even for a value that often stands still. The rare false alarm doesn't count against rule 8.
 - The first move of a value that had stuck is told as a step, however small. It's a lone spike if it's back at that very number within two readings. For 30 readings after it, the value is taken to be as noisy as it was before it stuck.
 - A stretch that isn't steady is a rise or a fall, however slight, if a straight line accounts for most of it.
 - A jump is called a step at once, and corrected to a spike if it's over within two readings. If the readings after it look like noise, that correction waits until they don't, or there are twenty. Soon after a spike, a jump has to last three readings before it's told.
@@ -39,7 +42,24 @@ What's said:
 - Of a burst of news, each column tells its corrections and its last three events, and counts the rest. Those count as reported, so a correction may name them. At the start it tells only the last, if there are more than two columns.
 - I last listened when I last caught up in this run, or else at the opening description.
 - Catching up gives the story as it now stands. It doesn't replay a description that was both made and corrected since the last time.
-- Values are quoted as the file wrote them. Times are as the file's clock showed them, to the second and in 24 hours, with the date if it isn't the latest reading's. Unix time is said in the local zone. Durations are computed, and say "about" if they're rounded.
+- Values are quoted as the file wrote them. Times are as the file's clock showed them, to the second and in 24 hours. The year is left out if it's that of the latest date. Unix time is said in the local zone. Durations are computed, and say "about" if they're rounded.
+
+Groups, and rows that are left out:
+- --by and --only find a column as the other options do. One that's given by number keeps the name that it had then, under a new header, and in a save that begins with a header that has been seen.
+- The grouping column isn't followed or taken for the time, even if I ask for that. A column that --only names may be either.
+- Cells are matched without their quotes or the spaces around them. NA and - are groups like any other, and `--only note=` keeps the rows whose note is empty.
+- A line with the wrong count of cells or unpaired quotes is bad even with --only, since there's no telling whose it is. Nothing else is said of a row that's ignored, or whose group is past the first 200.
+- Under a new header that leaves out the grouping column, each row is a bad line. Under one that leaves out a column that --only names, each is ignored, so I hear that readings have stopped.
+- A value counts as seen once any row has it, even one that another --only leaves out.
+- The file has one time column, which its first row shows, whatever group that's in. Whether a save carries on also goes by all the rows, kept or not.
+- Which way a file is read goes by the kept rows of every group, even past the first 200. If no row is kept, it goes by the rest. A time that's only a count, in any group, has it read from the top.
+- I'm told only of the first place where the time goes back, in whichever group.
+- Text in a column is a bad line only once that group has had a number there.
+- A story is a column of a group that has had a reading. One with no new event counts as the same for c, which says "All 8 stories are the same." if none has changed.
+- Readings stop or resume together if they're found to at the same look at the file, or while I'm reading.
+- If there come to be more than 200 groups after the opening, the next c says so too.
+- After an opening that describes no story, Tab, d, r, w and g begin with the first. A story that I asked about before the opening still has its news told.
+- When the story starts over, so do the groups, the values that no row has and the warning of mixing.
 
 The screen:
 - The reading cursor is the terminal's. While it's on the blank row after the text, sentences go on blank rows, and a full page is replaced by a fresh one.
@@ -56,8 +76,9 @@ The file:
 - The time is a column called time, timestamp, date, datetime, epoch, t or ts that holds one, or else the first that holds one, or else the first with such a name. A date and a time of day are joined if they're side by side or have such names.
 - A column is left alone until it holds a number, and I'm told so if I asked for it. An empty cell, -, NA, N/A, NaN, null and none are gaps. A file that's split at semicolons may use decimal commas.
 - A line is bad if it has the wrong count of cells, unpaired quotes, text in a column of numbers or a number beyond 1e100, whose square the fit couldn't safely hold. The first is reported, and then each time that there are ten times as many.
-- Unless the newest is first, rows are taken in the file's order. The first time that the clock goes back by ten seconds or more, or a count that serves as the time goes back at all, I'm told. A stretch across any such place is measured in readings, and not in time.
-- A time of day with no date is the next day's if it's twelve hours or more behind the latest.
+- Unless the newest is first, rows are taken in the file's order. The first time that a group's clock goes back by ten seconds or more, or a count that serves as the time goes back at all, I'm told. A stretch across any such place is measured in readings, and not in time.
+- A time of day with no date is the next day's if it's twelve hours or more behind its group's latest.
+- A file with its newest row first carries on if it also drops its oldest, like any that keeps only its latest.
 - If the first or last kilobyte of what was read has changed, the file counts as saved anew, and the story starts over unless README.md says that it carries on. A change that's only between those isn't seen. If the old one was renamed, it's first read to its end.
 - A line's number is the one that it had when it was read. d says so, once a save may have moved it.
 - A column has stopped when it's had no reading for 30 seconds, and for three times its usual gap. That's the longest but one of its last eight gaps, which at the start are taken from the file's times.
