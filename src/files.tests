@@ -239,7 +239,7 @@ test "a file with its newest row first is read in order, and each row added on t
 
 const replaced = "The file was replaced, so I'm starting over."
 
-type Edit = drop_oldest | drop_newest | change_one | add_below | turn_over
+type Edit = drop_newest | change_one | add_below | turn_over | turn_latest_over
 
 test "any other change starts it over" (
   history: History,
@@ -250,14 +250,14 @@ test "any other change starts it over" (
   var listener = Listener.new()
   _ = listener.after_saving(file_of(history.rows(1, 20).reversed()))
   (from, end) = match edit_made {
-    :drop_oldest => (2, 20 + added)
     :drop_newest => (1, 19)
     :add_below => (0, 20 + added)
     :change_one | :turn_over => (1, 20 + added)
+    :turn_latest_over => (18 - added, 20)
   }
 
   var text = file_of(
-    if edit_made is :turn_over {
+    if edit_made is :turn_over | :turn_latest_over {
       history.rows(from, end)
     } else {
       history.rows(from, end).reversed()
@@ -359,6 +359,36 @@ test "whatever a save keeps, each row counts once, and only a gap starts the sto
   }
 }
 
+test "a file with its newest row first carries on when it drops its oldest" {
+  var listener = Listener.new()
+  _ = listener.after_saving(prices(30))
+  expect listener.after_saving(prices(31).replace("2026-12-01,105\n", "")) + listener.wait(5s) == []
+  expect listener.ask(:summary)[0] == "price has been climbing since 1 December, from 105 to 255."
+}
+
+test "whatever such a save keeps, each row counts once" (
+  history: History,
+  saves: List<(RowCount, u8, Saving)>,
+) {
+  var listener = Listener.new(), count = 12
+  _ = listener.after_saving(file_of(history.rows(0, count).reversed()))
+  for (added, kept, saving) in saves.first_items(10) {
+    from = count - 1 - count * kept / 256
+    count += added
+    news = listener.hears_of(saving, file_of(history.rows(from, count).reversed()))
+    expect about_the_file(news + listener.wait(2s)) == []
+    expect listener.readings_of("v") == history.readings(0, count)
+  }
+}
+
+test "it starts over if it shares no row with the story" {
+  var listener = Listener.new(), history = History { face: :iso, per_tick: 1 }
+  _ = listener.after_saving(file_of(history.rows(0, 12).reversed()))
+  news = listener.after_saving(file_of(history.rows(12, 20).reversed())) + listener.wait(2s)
+  expect about_the_file(news) == [replaced, bottom_up]
+  expect listener.readings_of("v") == history.readings(12, 20)
+}
+
 test "any other replacement starts over at once" {
   (before, after) = each(
     ("v\n1\n2\n3\n", "v\n2\n3\n4\n"),
@@ -367,6 +397,7 @@ test "any other replacement starts over at once" {
     (climb(0, 60), climb(1, 61).replace(",160\n", ",161\n")),
     (climb(0, 60), climb(1, 61).replace("09:59", "09:58")),
     (climb(0, 60), "time,v\n09:59,218\n09:58,216\n"),
+    ("time,v\n09:00,1\n09:01,2\n09:01,3\n", "time,v\n09:01,3\n09:01,2\n"),
   )
 
   var listener = Listener.new()

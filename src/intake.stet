@@ -127,26 +127,41 @@ fn Intake.compare(self, has_more: Bool) -> Verdict {
 }
 
 fn Intake.compare_top_down(self, has_more: Bool) -> Verdict {
-  // A file that's been turned over begins with the last row too, but the rest aren't new.
+  // A file whose newest row is now first may begin with the last row, but the rest aren't new.
   if @version.order.only_goes_back() { return :differs }
   (shared, is_inside) = overlap.find(@taken, @version.prints)
   if is_inside and (has_more or shared == 0) { return :too_soon }
 
-  // With no time, a row may only be the same by chance.
-  has_time =
-    @version.held[..shared].any(row => row.time() is some(cell) and not is_gap(cell.trim()))
-  if has_time { :goes_on(@version.prints.size - shared) } else { :differs }
+  if not @goes_on_from(@version.held[..shared], @version.prints) { return :differs }
+  :goes_on(@version.prints.size - shared)
 }
 
 fn Intake.compare_bottom_up(self, has_more: Bool) -> Verdict {
   if has_more { return :too_soon }
-  prints = @version.prints[..]
-  if prints.last_items(@taken.size).reversed() == @taken {
-    return :goes_on(prints.size - @taken.size)
+
+  // A save that's unfinished looks like one that has dropped its oldest rows. It has the same new
+  // ones, and is compared again as it grows.
+  prints = @version.prints.reversed()
+  (shared, _) = overlap.find(@taken, prints)
+  if @goes_on_from(@version.held.last_items(shared), prints) {
+    return :goes_on(prints.size - shared)
   }
 
   // A save is complete once it has got to the oldest row.
   if @version.may_be_newest_first() and not prints.has(@taken[0]) { :too_soon } else { :differs }
+}
+
+// Returns whether the rows that a version shares with the end of the story show that it goes on.
+// `prints` has all of its rows, in the order that they'd be read.
+fn Intake.goes_on_from(self, shared: [Row], prints: [Fingerprint]) -> Bool {
+  // With no time, a row may only be the same by chance.
+  if not shared.any(row => row.time() is some(cell) and not is_gap(cell.trim())) { return false }
+
+  // A file that's been turned over shares the last row too, and then has the one before it.
+  is_turned_over = prints[..shared.size].all(print => print == prints[0])
+    and prints.get(shared.size) is some(next)
+    and @taken[..@taken.size - shared.size].last() == next
+  not is_turned_over
 }
 
 // Queues the rows at the version's newest end. A file that's read from the bottom up keeps its
