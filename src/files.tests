@@ -439,6 +439,35 @@ test "a long file carries on too, though it's read in pieces" {
   expect listener.readings_of("v") == List.filled_by(1202, row => "{row} at {clock(row)}")
 }
 
+test "a column that died yesterday doesn't sound current" {
+  var listener = Listener.new(), text = "time,a,b\n2026-12-31 09:00,1,2\n"
+  _ = listener.after_saving(text)
+  expect listener.ask(:summary).has("The latest a is 1 at 09:00.")
+  _ = listener.after_saving("{text}2027-01-01 08:00,,3\n")
+  expect listener.ask(:summary).filter(line => line.starts_with("The latest"))
+    == ["The latest a is 1 at 09:00 on 31 December 2026.", "The latest b is 3 at 08:00."]
+}
+
+type Day = Int where 1 <= it <= 4
+
+test "only the latest date of any reading is left out, whatever order the rows are in" (
+  days: List<(Day, Bool, Bool)>,
+) {
+  var listener = Listener.new(), text = "time,a,b\n2027-01-01 08:00,1,1\n", a = 1, b = 1, today = 1
+  for (day, has_a, has_b) in [(Day(1), true, true)] + days {
+    text.add("2027-01-0{day} 09:00,{if has_a { "1" } else { "" }},{if has_b { "1" } else { "" }}\n")
+    if has_a { a = day }
+    if has_b { b = day }
+    today = max(today, max(a, b))
+  }
+
+  _ = listener.after_saving(text)
+  for (name, day) in [("a", a), ("b", b)] {
+    date = if day == today { "" } else { " on {day} January" }
+    expect listener.ask(:summary).has("The latest {name} is 1 at 09:00{date}.")
+  }
+}
+
 const not_utf8 = "I can't read this file, since it's UTF-16. Save it as UTF-8."
 
 // Returns ASCII text in UTF-16, after a byte order mark.

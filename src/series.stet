@@ -1,5 +1,6 @@
 // One column's readings. Sentences quote these by their text in the file, and never quote a number
 // that was computed.
+import time
 import ./stamp { Stamp }
 
 // The fit adds up squares, which have to stay finite.
@@ -15,11 +16,13 @@ pub fn Reading.resolution(self) -> F64 {
   F64(10).pow((exponent else 0.0) - F64(places))
 }
 
-// If it `has_moved`, its readings may no longer be on the lines that they were read from.
+// If it `has_moved`, its readings may no longer be on the lines that they were read from. `today`
+// is the latest date of any reading, in this series or another.
 pub type Series {
   pub readonly name: Text,
   pub readonly readings: List<Reading> = [],
   pub readonly has_moved: Bool = false,
+  pub readonly today: time.Date? = none,
 }
   // A reading never changes, so whatever has been quoted stays true.
   claim every method {
@@ -27,11 +30,13 @@ pub type Series {
       and identical(@readings[..(old @readings).size], (old @readings)[..])
   }
 
-pub fn Series.new(name: Str) -> Series { Series { name } }
+pub fn Series.new(name: Str, today: time.Date? = none) -> Series { Series { name, today } }
 
 pub fn Series.add(edit self, take reading: Reading) { @readings.push(reading) }
 
 pub fn Series.note_move(edit self) { @has_moved = true }
+
+pub fn Series.note_today(edit self, today: time.Date) { @today = today }
 
 // The positions of a lowest and a highest reading.
 pub data Extremes { low: Size, high: Size }

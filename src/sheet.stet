@@ -1,4 +1,5 @@
 // Turns the rows of a file into columns of readings.
+import time
 import zone
 import ./rows { Column, Header, Row, is_gap, number_in }
 import ./series { Reading, Series, Value }
@@ -19,6 +20,7 @@ pub type Sheet {
   followed: List<Column> = [],  // one for each series
   pub readonly timeline: Timeline = Timeline.new(),
   pub readonly series: List<Series> = [],
+  pub readonly today: time.Date? = none,  // the latest date of any reading
   pub readonly missing: List<Text> = [],  // names that were asked for, but aren't in the file
   pub readonly damage_count: Size = 0,
   pub readonly last_damage: Damage? = none,
@@ -50,7 +52,7 @@ fn Sheet.lay_out(edit self, header: Header) {
   }
 
   for at in wanted { @followed.push_unique(header.column(at)) }
-  for column in @followed[@series.size..] { @series.push(Series.new(column.name)) }
+  for column in @followed[@series.size..] { @series.push(Series.new(column.name, @today)) }
   @missing = sought.filter(name => header.find(name) is none)
   @layout = Layout {
     names: header.names,
@@ -61,6 +63,13 @@ fn Sheet.lay_out(edit self, header: Header) {
 
 pub fn Sheet.note_move(edit self) {
   for edit column in @series { column.note_move() }
+}
+
+// Call this with the date of each reading.
+fn Sheet.note_date(edit self, date: time.Date) {
+  if @today is some(latest) and date <= latest { return }
+  @today = date
+  for edit column in @series { column.note_today(date) }
 }
 
 fn Sheet.note_damage(edit self, row: Row, take reason: Text) {
@@ -83,13 +92,14 @@ pub fn Sheet.add(edit self, row: Row) {
   time_text = layout.time_cells.map(at => copy cells[at]).join(" ")
   when = Frozen.of(@timeline.next(time_text, row.line, @choices.local_zone))
 
-  var problem: Text? = none
+  var problem: Text? = none, has_reading = false
   for index, cell in layout.cells {
     at = cell else continue
     edit column = @series[index]
     if number_in(cells[at], header.separator) is some(number) {
       if Value.of(number) is some(value) {
         column.add(Reading { value, written: cells[at], stamp: when })
+        has_reading = true
       } else {
         problem = "its {column.name} is too large"
       }
@@ -99,5 +109,6 @@ pub fn Sheet.add(edit self, row: Row) {
     }
   }
 
+  if has_reading and when.date() is some(date) { @note_date(date) }
   if problem is some(reason) { @note_damage(row, reason) }
 }

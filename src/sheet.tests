@@ -1,5 +1,3 @@
-import time
-
 fn sheet_of_lines(lines: [List<u8>], choices: Choices) -> Sheet {
   var parser = rows.Parser.new(choices), sheet = Sheet.new(choices)
   for line in lines {
@@ -150,14 +148,13 @@ test "a file's own time is found, whatever other columns it has and in any order
   header = fields.map(field => field.heading).join(",")
   sheet = sheet_of("{header}\n{fields.map(field => field.cell).join(",")}")
   degrees = sheet.series.first_where(column => column.name == "t") else panic("t isn't followed")
-  expect degrees.readings[0].stamp.spoken(stamp.Stamp.parse("", 1, none, zone.Zone.new_utc()))
-    == "10:03 on 9 January 2027"
+  expect degrees.readings[0].stamp.spoken(none) == "10:03 on 9 January 2027"
 }
 
 fn first_time_in(text: Str) -> Text {
   sheet = sheet_of(text)
   first = sheet.series[sheet.series.size - 1].readings[0].stamp
-  first.spoken(first)
+  first.spoken(first.date())
 }
 
 test "an afternoon isn't told as the small hours" {

@@ -39,6 +39,7 @@ pub fn add_reading(edit column: Series, number: F64) {
   at = column.readings.size
   when = Stamp.parse(time_of(at), at + 2, none, zone.Zone.new_utc())
   value = Value.of(number) else panic("it's out of range")
+  if when.date() is some(date) { column.note_today(date) }
   column.add(Reading { value, written: "{number}", stamp: Frozen.of(when) })
 }
 

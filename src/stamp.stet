@@ -155,7 +155,7 @@ fn nearest_moment(of_day: time.TimeOfDay, previous: Moment) -> Moment {
   if same_day - previous > 23h { same_day - 24h } else { same_day }
 }
 
-fn Stamp.date(self) -> time.Date? {
+pub fn Stamp.date(self) -> time.Date? {
   match @when {
     :date(date) => date
     :date_and_time(local) => local.date
@@ -173,9 +173,8 @@ fn say_time(of_day: time.TimeOfDay) -> Text {
   if of_day.second == 0 { minute } else { "{minute}:{of_day.second.zero_pad(2)}" }
 }
 
-// Says the time briefly, as in "10:03". The day and the year are left out if they're `latest`'s.
-pub fn Stamp.spoken(self, latest: Stamp) -> Text {
-  today = latest.date()
+// Says the time briefly, as in "10:03". The day and the year are left out if they're `today`'s.
+pub fn Stamp.spoken(self, today: time.Date?) -> Text {
   match @when {
     :unknown => "line {@line}"
     :number => "time {@written}"
@@ -187,8 +186,8 @@ pub fn Stamp.spoken(self, latest: Stamp) -> Text {
 }
 
 // The same, as in "at 10:03" or "on 9 January".
-pub fn Stamp.spoken_at(self, latest: Stamp) -> Text {
-  "{if @when is :date(_) { "on" } else { "at" }} {@spoken(latest)}"
+pub fn Stamp.spoken_at(self, today: time.Date?) -> Text {
+  "{if @when is :date(_) { "on" } else { "at" }} {@spoken(today)}"
 }
 
 // The time exactly as the file has it, or else the line.

@@ -2,7 +2,7 @@ fn stamp(cell: Str, previous: Moment? = none) -> Stamp {
   Stamp.parse(cell, 7, previous, zone.Zone.new_utc())
 }
 
-fn said(cell: Str) -> Text { stamp(cell).spoken_at(stamp("2027-01-09T12:00:00Z")) }
+fn said(cell: Str) -> Text { stamp(cell).spoken_at(stamp("2027-01-09T12:00:00Z").date()) }
 
 test "a time is said as the file's clock showed it, with the day only if that's another" {
   expect said("2027-01-09T10:03:00+05:00") == "at 10:03"
@@ -42,5 +42,5 @@ test "a duration says when it's rounded" {
 }
 
 test "any cell makes a stamp that can be said" (cell: Text) {
-  expect not stamp(cell).spoken(stamp(cell)).is_empty()
+  expect not stamp(cell).spoken(stamp(cell).date()).is_empty()
 }

@@ -16,11 +16,11 @@ fn Wording.latest(self) -> Size { @column.readings.size - 1 }
 fn Wording.value(self, reading: Size) -> Str { @column.readings[reading].written }
 
 fn Wording.time(self, reading: Size) -> Text {
-  @column.readings[reading].stamp.spoken(@column.readings[@latest()].stamp)
+  @column.readings[reading].stamp.spoken(@column.today)
 }
 
 fn Wording.at_time(self, reading: Size) -> Text {
-  @column.readings[reading].stamp.spoken_at(@column.readings[@latest()].stamp)
+  @column.readings[reading].stamp.spoken_at(@column.today)
 }
 
 fn Wording.elapsed(self, of: Event) -> Duration? {
