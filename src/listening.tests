@@ -1,0 +1,79 @@
+// Someone who follows a file on a disk, for the tests of several modules.
+import io
+import zone
+import ./follower { Follower }
+import ./newsroom { Newsroom, Request }
+import ./sheet { Choices }
+
+pub const bottom_up = "The newest row is first, so I'm reading from the bottom up."
+pub const replaced = "The file was replaced, so I'm starting over."
+
+pub type Listener { file: Follower, pub room: Newsroom, now: Duration = 0s }
+
+pub fn Listener.new(take columns: List<Text> = []) -> Listener {
+  choices = Choices { columns, local_zone: zone.Zone.new_utc() }
+  Listener { file: Follower.new("log"), room: Newsroom.new(choices) }
+}
+
+// Looks at the file four times a second, and returns the news.
+pub fn Listener.wait(edit self, time: Duration) -> List<Text> {
+  var news = List<Text>()
+  for _ in 0..time.ms() / 250 {
+    @now += 250ms
+    @room.receive(@file.poll(), @now)
+    for line in @room.tell_news() { news.push(line.text) }
+  }
+
+  news
+}
+
+pub fn Listener.after_saving(edit self, contents: [u8]) -> List<Text> {
+  io.save("log", contents)
+  @wait(500ms)
+}
+
+pub fn Listener.ask(edit self, request: Request) -> List<Text> {
+  @room.answer(request, none).map(line => copy line.text)
+}
+
+// Returns all of a column's readings, such as "5 at 09:00", by pressing r until there are no more.
+pub fn Listener.readings_of(edit self, name: Str) -> List<Text> {
+  summary = @room.answer(:summary, none)
+  latest = summary.first_where(line => line.text.starts_with("The latest {name} ")) else return []
+  var topic = latest.topic, found = List<Text>()
+  loop {
+    page = @room.answer(:readings, topic)
+    if page.size == 1 { return found }
+    found = page[1..].map(line => copy line.text) + found
+    topic = page[0].topic
+  }
+}
+
+// There's a row a minute from 09:00.
+pub fn clock(row: Int) -> Text {
+  "{((9 + row / 60) % 24).zero_pad(2)}:{(row % 60).zero_pad(2)}"
+}
+
+// Returns these rows, each with its time and then its `cells`.
+pub fn rows(from: Int, end: Int, cells: fn(Int) -> Text) -> Text {
+  List.filled_by(end - from, at => "{clock(from + at)},{cells(from + at)}\n").join("")
+}
+
+// How a file is saved. One that's rewritten may be seen empty, or cut off at any byte.
+pub type Saving = renamed | rewritten | empty_first | cut_first(u8)
+
+pub fn Listener.hears_of(edit self, saving: Saving, text: Str) -> List<Text> {
+  if saving is :renamed { return @after_saving(text) }
+  cut = match saving {
+    :cut_first(share) => text.size * share / 256
+    :empty_first => 0
+    else => text.size
+  }
+
+  file = io.open_to_write("log")
+  file.resize(0)
+  file.add(text.bytes[..cut])
+  news = if cut < text.size { @wait(500ms) } else { List<Text>() }
+  file.add(text.bytes[cut..])
+  news + @wait(500ms)
+}
