@@ -57,6 +57,7 @@ type State {
   trouble: Trouble? = none,
   missing: List<Text> = [],
   numberless: List<Text> = [],
+  unmet: List<Size> = [],
   is_empty: Bool = false,
   went_back_at: Size? = none,
   stalled: List<Size> = [],
@@ -84,6 +85,9 @@ pub fn Health.observe(edit self, columns: Sheet, now: Duration) {
   @current = State {
     missing: columns.missing,
     numberless: if is_empty { [] } else { columns.numberless() },
+    unmet: columns.unmet.filter(
+      at => not columns.missing.has(columns.selection.only[at].pick.asked)
+    ),
     is_empty,
     went_back_at: columns.timeline.went_back_at,
     stalled,
@@ -93,6 +97,18 @@ pub fn Health.observe(edit self, columns: Sheet, now: Duration) {
 
 fn names(columns: Sheet, positions: [Size]) -> Text {
   join_with_and(positions.map(at => copy columns.series[at].name))
+}
+
+// Says that no row meets these filters of the sheet's selection.
+fn say_unmet(columns: Sheet, filters: [Size]) -> List<Text> {
+  var lines = List<Text>()
+  for at in filters {
+    (name, value) = (columns.selection.only[at].pick.name(), columns.selection.only[at].value)
+    cell = if value.is_empty() { "an empty {name}" } else { "{name} {value}" }
+    lines.push_unique("No row has {cell} yet.")
+  }
+
+  lines
 }
 
 // Says how things now differ from `was`.
@@ -117,6 +133,7 @@ fn Health.changes_from(self, was: State, columns: Sheet) -> List<Text> {
     lines.push("There are no numbers in {numberless.join(" or ")} yet.")
   }
 
+  lines.append(say_unmet(columns, @current.unmet.filter(at => not was.unmet.has(at))))
   if @current.is_empty and not was.is_empty { lines.push("There are no readings yet.") }
 
   if @current.went_back_at is some(line) and was.went_back_at is none {
@@ -168,5 +185,12 @@ pub fn Health.tell_news(edit self, columns: Sheet) -> List<Text> {
   lines
 }
 
-// Returns everything that's wrong now, whether or not it's been told.
-pub fn Health.summary(self, columns: Sheet) -> List<Text> { @changes_from(State {}, columns) }
+// Returns everything that's wrong now, whether or not it's been told, but for `unmet_values`.
+pub fn Health.summary(self, columns: Sheet) -> List<Text> {
+  @changes_from(State { unmet: @current.unmet }, columns)
+}
+
+// Names the values that --only asked for, and that no row has.
+pub fn Health.unmet_values(self, columns: Sheet) -> List<Text> {
+  say_unmet(columns, @current.unmet)
+}

@@ -33,10 +33,11 @@ fn fingerprint(row: Row) -> Fingerprint {
 }
 
 // The file as it was last saved. `held` has its rows from the top, but for any that were read top
-// down, and `prints` has their fingerprints.
+// down, and `prints` has their fingerprints. `order` is that of the rows that are kept.
 type Version {
   parser: Parser,
   order: Order = Order.new(),
+  ignored_order: Order = Order.new(),
   held: List<Row> = [],
   prints: List<Fingerprint> = [],
   is_utf16: Bool = false,
@@ -47,7 +48,11 @@ fn Version.may_be_newest_first(self) -> Bool { @order.may_go_back and not @parse
 fn Version.add(edit self, lines: [u8], local_zone: zone.Zone) {
   for line in (lines.strip_suffix("\n") else return).split('\n') {
     row = @parser.next(line.strip_suffix("\r") else line) else continue
-    if @may_be_newest_first() and row.time() is some(cell) { @order.add(cell, local_zone) }
+    if @may_be_newest_first() and row.timing() is some(timing) {
+      edit order = if timing.is_kept { @order } else { @ignored_order }
+      order.add(timing.time, local_zone)
+    }
+
     @prints.push(fingerprint(row))
     @held.push(row)
   }
@@ -77,7 +82,10 @@ pub fn Intake.new(take choices: Choices) -> Intake {
 pub fn Intake.is_utf16(self) -> Bool { @version.is_utf16 }
 
 pub fn Intake.receive(edit self, growth: Growth, now: Duration) -> Delivery {
-  if growth.is_replaced { @version = Version { parser: Parser.new(@choices) } }
+  if growth.is_replaced {
+    @version = Version { parser: @version.parser.for_next_save() }
+  }
+
   held_before = @version.held.size
   if growth.is_utf16 { @version.is_utf16 = true }
   if not @version.is_utf16 { @version.add(growth.lines, @choices.local_zone) }
@@ -118,7 +126,10 @@ pub fn Intake.receive(edit self, growth: Growth, now: Duration) -> Delivery {
 fn Version.course(self, has_more: Bool) -> Course {
   if not @may_be_newest_first() { return :top_down }
   if has_more or @held.is_empty() { return :undecided }
-  if @order.is_newest_first() { :bottom_up } else { :top_down }
+
+  // Otherwise each save would start over, while she waits for the first row that's kept.
+  order = if @order.is_empty() { @ignored_order } else { @order }
+  if order.is_newest_first() { :bottom_up } else { :top_down }
 }
 
 fn Intake.compare(self, has_more: Bool) -> Verdict {
@@ -155,7 +166,9 @@ fn Intake.compare_bottom_up(self, has_more: Bool) -> Verdict {
 // `prints` has all of its rows, in the order that they'd be read.
 fn Intake.goes_on_from(self, shared: [Row], prints: [Fingerprint]) -> Bool {
   // With no time, a row may only be the same by chance.
-  if not shared.any(row => row.time() is some(cell) and not is_gap(cell.trim())) { return false }
+  if not shared.any(row => row.timing() is some(timing) and not is_gap(timing.time.trim())) {
+    return false
+  }
 
   // A file that's been turned over shares the last row too, and then has the one before it.
   is_turned_over = prints[..shared.size].all(print => print == prints[0])

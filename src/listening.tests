@@ -10,8 +10,18 @@ pub const replaced = "The file was replaced, so I'm starting over."
 
 pub type Listener { file: Follower, pub room: Newsroom, now: Duration = 0s }
 
-pub fn Listener.new(take columns: List<Text> = []) -> Listener {
-  choices = Choices { columns, local_zone: zone.Zone.new_utc() }
+fn pair_in(option: Str) -> (Text, Text) {
+  (column, some(value)) = option.cut('=') else panic("it has no value")
+  (column, value)
+}
+
+pub fn Listener.new(take columns: List<Text> = [], only: [Str] = []) -> Listener {
+  choices = Choices {
+    columns,
+    only: only.map(each => pair_in(each)),
+    local_zone: zone.Zone.new_utc(),
+  }
+
   Listener { file: Follower.new("log"), room: Newsroom.new(choices) }
 }
 
@@ -77,3 +87,12 @@ pub fn Listener.hears_of(edit self, saving: Saving, text: Str) -> List<Text> {
   file.add(text.bytes[cut..])
   news + @wait(500ms)
 }
+
+// Returns these minutes of two hosts' rows. web is flat, and db climbs.
+pub fn host_rows(from: Int = 0, end: Int = 40) -> List<Text> {
+  List
+    .filled_by(end - from, at => from + at)
+    .flat_map(row => ["{clock(row)},web,20\n"] + ["{clock(row)},db,{30 + row}\n"])
+}
+
+pub fn hosts(lines: [Text] = host_rows()) -> Text { "time,host,cpu\n{lines.join("")}" }

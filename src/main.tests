@@ -103,3 +103,13 @@ test "it says so if there's no terminal or no file" with scenarios {
     expect result.exit_code == 1 and result.stderr.contains(message)
   })
 }
+
+test "--only needs a column and a value" with scenarios {
+  with_log(() => {
+    result = run_command("log.csv --only host")
+    expect result.exit_code == 2 and result.stderr.contains("--only")
+    program = start_command("log.csv --only cpu=10 --only cpu=a=b", has_terminal: true)
+    expect comes_to_show(program, "No row has cpu a=b yet.")
+    expect comes_to_show(program, "cpu has been steady at 10 since 10:00.")
+  })
+}

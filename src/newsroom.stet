@@ -142,11 +142,12 @@ pub fn Newsroom.answer(edit self, request: Request, topic: Topic?) -> List<Line>
     return @tell_news() + [Line { text: "I haven't read to the end of the file yet." }]
   }
 
+  left_out = if request is :summary { @feed.unmet_values(@columns) } else { List<Text>() }
   if live.is_empty() and (request is not :catch_up or @missed.is_empty()) {
     reasons: List<Text> = if @intake.is_utf16() {
       @feed.summary(@columns)
     } else {
-      ["There's nothing to describe yet."]
+      left_out + ["There's nothing to describe yet."]
     }
 
     return @tell_news().filter(line => not reasons.has(line.text))
@@ -162,7 +163,7 @@ pub fn Newsroom.answer(edit self, request: Request, topic: Topic?) -> List<Line>
       [Line { text: "Since you last caught up:" }] + @catch_up() + warnings
     }
     :summary => {
-      var lines = @feed.summary(@columns).map(text => Line { text })
+      var lines = (@feed.summary(@columns) + left_out).map(text => Line { text })
       for at in live { lines.append(@ask(at, :status)) }
       lines
     }

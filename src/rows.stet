@@ -1,6 +1,7 @@
 // Sorts the lines of a file into its header and its rows, and finds where their times are.
 import csv
 import time
+import ./selection { Selection }
 import ./sheet { Choices }
 import ./stamp
 
@@ -20,6 +21,7 @@ pub data Header {
   names: List<Text>,
   is_in_file: Bool,
   time_cells: List<Size>? = none,
+  selection: Selection = Selection {},
 }
 
 // A line that's meant as data, though it may be damaged, and the header that it's under.
@@ -28,11 +30,17 @@ pub data Row { line: Size, text: Text, header: Frozen<Header>? }
 // Returns none if the row's quotes don't pair up.
 pub fn Row.cells(self) -> List<Text>? { split(@text, (try @header).separator) }
 
-// Returns the row's time as it's written, if it fits its header.
-pub fn Row.time(self) -> Text? {
+// A row's time as it's written, and whether the row is kept.
+pub data Timing { time: Text, is_kept: Bool }
+
+// Returns none if the row doesn't fit its header.
+pub fn Row.timing(self) -> Timing? {
   (header, cells) = (try @header, try @cells())
   if cells.size != header.names.size { return none }
-  (try header.time_cells).map(at => copy cells[at]).join(" ")
+  Timing {
+    time: (try header.time_cells).map(at => copy cells[at]).join(" "),
+    is_kept: header.selection.keeps(cells),
+  }
 }
 
 // A mark between quotes counts only if there's none outside them.
@@ -218,10 +226,28 @@ fn Header.is_plainly_followed_by(self, line: Str) -> Bool {
   @time_cells is not none and first != @names[0] and is_datum(first, @separator)
 }
 
-// Reads one file from its top. `line` counts its lines so far.
-pub type Parser { choices: Choices, header: Frozen<Header>? = none, line: Size = 0 }
+// Reads one file from its top. `line` counts its lines so far. `inherited` is the selection under
+// the header before this one, and `seen` has it under every header so far, by their names.
+pub type Parser {
+  choices: Choices,
+  header: Frozen<Header>? = none,
+  line: Size = 0,
+  inherited: Selection? = none,
+  seen: Map<List<Text>, Selection> = Map(),
+}
 
 pub fn Parser.new(take choices: Choices) -> Parser { Parser { choices } }
+
+// Returns a parser for the file's next save. That may begin with a later header, in which a column
+// that was asked for by number has moved.
+pub fn Parser.for_next_save(self) -> Parser { Parser { choices: copy @choices, seen: copy @seen } }
+
+fn Parser.adopt(edit self, take header: Header) {
+  earlier = @inherited else @seen.get(header.names) else Selection.new(@choices)
+  selection = earlier.under(header)
+  @seen[header.names] = selection
+  @header = Frozen.of(Header { ..header, selection })
+}
 
 // Returns whether a row has shown that there's no time column.
 pub fn Parser.lacks_time(self) -> Bool { @header?.time_cells is some(cells) and cells.is_empty() }
@@ -233,14 +259,12 @@ pub fn Parser.next(edit self, bytes: [u8]) -> Row? {
   line = text.trim_prefix("\u{feff}")
   if line.is_blank() or line.trim_start().starts_with("#") { return none }
 
-  if @header is none and read_header(line, guess_separator(line)) is some(first) {
-    @header = Frozen.of(first)
-  }
+  if @header is none and read_header(line, guess_separator(line)) is some(first) { @adopt(first) }
 
   if @header is some(header)
       and header.time_cells is none
       and header.corrected_by(line) is some(better) {
-    @header = Frozen.of(better)
+    @adopt(better)
   }
 
   if @takes_as_header(line) { none } else { Row { line: @line, text: line, header: @header } }
@@ -258,7 +282,9 @@ fn Parser.takes_as_header(edit self, line: Str) -> Bool {
   if header.is_in_file and not cells.any(cell => is_datum(cell, header.separator)) {
     // A lone column shows no separator, so its successor may be the first to have one.
     for separator in [header.separator, guess_separator(line) else header.separator] {
-      @header = Frozen.of(header.successor(line, separator, @choices) else continue)
+      next = header.successor(line, separator, @choices) else continue
+      @inherited = header.selection
+      @adopt(next)
       return true
     }
   }

@@ -2,11 +2,18 @@
 import time
 import zone
 import ./rows { Column, Header, Row, is_gap, number_in }
+import ./selection { Selection }
 import ./series { Reading, Series, Value }
 import ./stamp { Timeline }
 
-// What the command line asked for. With no `columns`, every column of numbers is followed.
-pub data Choices { columns: List<Text> = [], time: Text? = none, local_zone: zone.Zone }
+// What the command line asked for. With no `columns`, every column of numbers is followed. `only`
+// has pairs of a column and a value.
+pub data Choices {
+  columns: List<Text> = [],
+  time: Text? = none,
+  only: List<(Text, Text)> = [],
+  local_zone: zone.Zone,
+}
 
 // Where the cells go, in a row whose header has these `names`. `cells` has the one for each series,
 // unless the header leaves that out.
@@ -17,7 +24,9 @@ pub data Damage { line: Size, reason: Text }
 pub type Sheet {
   choices: Choices,
   layout: Layout? = none,
-  followed: List<Column> = [],  // one for each series
+  followed: List<Column> = [],        // one for each series
+  pub readonly selection: Selection,  // under the latest header
+  pub readonly unmet: List<Size>,     // the selection's filters that no row has met
   pub readonly timeline: Timeline = Timeline.new(),
   pub readonly series: List<Series> = [],
   pub readonly today: time.Date? = none,  // the latest date of any reading
@@ -26,7 +35,10 @@ pub type Sheet {
   pub readonly last_damage: Damage? = none,
 }
 
-pub fn Sheet.new(take choices: Choices) -> Sheet { Sheet { choices } }
+pub fn Sheet.new(take choices: Choices) -> Sheet {
+  unmet = List.filled_by(choices.only.size, at => Size(at))
+  Sheet { selection: Selection.new(choices), unmet, choices }
+}
 
 // Returns an empty sheet with the same choices.
 pub fn Sheet.emptied(self) -> Sheet { Sheet.new(copy @choices) }
@@ -43,7 +55,8 @@ pub fn Sheet.numberless(self) -> List<Text> {
 // keeps the name that it had then.
 fn Sheet.lay_out(edit self, header: Header) {
   time_cells = header.time_cells else panic("a row that fits shows where the time is")
-  asked = @choices.columns + (if @choices.time is some(name) { [name] } else { [] })
+  var asked = @choices.columns + (if @choices.time is some(name) { [name] } else { [] })
+  for name in @selection.asked() { asked.push_unique(name) }
   sought = if @layout is none { asked } else { copy @missing }
   wanted = if @choices.columns.is_empty() {
     List.filled_by(header.names.size, at => Size(at)).filter(at => not time_cells.has(at))
@@ -54,6 +67,7 @@ fn Sheet.lay_out(edit self, header: Header) {
   for at in wanted { @followed.push_unique(header.column(at)) }
   for column in @followed[@series.size..] { @series.push(Series.new(column.name, @today)) }
   @missing = sought.filter(name => header.find(name) is none)
+  @selection = header.selection
   @layout = Layout {
     names: header.names,
     time_cells,
@@ -88,6 +102,9 @@ pub fn Sheet.add(edit self, row: Row) {
   }
 
   if not (@layout is some(last) and last.names == header.names) { @lay_out(header.value) }
+  @unmet.retain(at => not header.selection.only[at].is_met_by(cells))
+  if not header.selection.keeps(cells) { return }
+
   layout = @layout else panic("it has just been laid out")
   time_text = layout.time_cells.map(at => copy cells[at]).join(" ")
   when = Frozen.of(@timeline.next(time_text, row.line, @choices.local_zone))

@@ -88,6 +88,8 @@ pub fn Order.add(edit self, cell: Str, local_zone: zone.Zone) {
   (@previous, @count) = (moment, @count + 1)
 }
 
+pub fn Order.is_empty(self) -> Bool { @previous is none }
+
 pub fn Order.only_goes_back(self) -> Bool { @may_go_back and @has_gone_back }
 
 pub fn Order.is_newest_first(self) -> Bool { @only_goes_back() and @count >= 3 }

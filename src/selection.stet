@@ -1,0 +1,40 @@
+// Decides which rows are kept, as --only asks.
+import ./rows { Column, Header }
+import ./sheet { Choices }
+
+// A column that an option names. Once a header has had it, it's that `column` under every later
+// one. `cell` is where the present header has it.
+pub data Pick { asked: Text, column: Column? = none, cell: Size? = none }
+
+fn Pick.under(self, header: Header) -> Pick {
+  column = @column else header.column(header.find(@asked) else return self)
+  Pick { asked: @asked, column, cell: header.cell_of(column) }
+}
+
+pub fn Pick.name(self) -> Text {
+  @column?.name else (if @asked.to_int() is none { @asked } else { "column {@asked}" })
+}
+
+pub data Filter { pick: Pick, value: Text }
+
+pub fn Filter.is_met_by(self, cells: [Text]) -> Bool {
+  @pick.cell is some(at) and cells[at] == @value
+}
+
+pub data Selection { only: List<Filter> = [] }
+
+pub fn Selection.new(choices: Choices) -> Selection {
+  Selection { only: choices.only.map(((asked, value)) => Filter { pick: Pick { asked }, value }) }
+}
+
+// Returns the columns as the command line named them.
+pub fn Selection.asked(self) -> List<Text> { @only.map(each => copy each.pick.asked) }
+
+pub fn Selection.under(self, header: Header) -> Selection {
+  Selection { only: @only.map(each => Filter { pick: each.pick.under(header), value: each.value }) }
+}
+
+// Returns whether a row has one of the values that were given, in each column that was named.
+pub fn Selection.keeps(self, cells: [Text]) -> Bool {
+  @only.all(named => @only.any(each => each.pick.cell == named.pick.cell and each.is_met_by(cells)))
+}
