@@ -76,8 +76,8 @@ pub fn Health.note_utf16(edit self) { @current = State { trouble: :utf16 } }
 pub fn Health.observe(edit self, columns: Sheet, now: Duration) {
   @pulses.grow_to(columns.series.size, Pulse {})
   var stalled = List<Size>()
-  for at, column in columns.series {
-    @pulses[at].observe(column, now)
+  for at in columns.stories() {
+    @pulses[at].observe(columns.series[at], now)
     if @pulses[at].is_stalled { stalled.push(at) }
   }
 
@@ -89,7 +89,7 @@ pub fn Health.observe(edit self, columns: Sheet, now: Duration) {
       at => not columns.missing.has(columns.selection.only[at].pick.asked)
     ),
     is_empty,
-    went_back_at: columns.timeline.went_back_at,
+    went_back_at: columns.went_back_at,
     stalled,
     damage_count: columns.damage_count,
   }

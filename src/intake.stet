@@ -48,9 +48,9 @@ fn Version.may_be_newest_first(self) -> Bool { @order.may_go_back and not @parse
 fn Version.add(edit self, lines: [u8], local_zone: zone.Zone) {
   for line in (lines.strip_suffix("\n") else return).split('\n') {
     row = @parser.next(line.strip_suffix("\r") else line) else continue
-    if @may_be_newest_first() and row.timing() is some(timing) {
+    if @may_be_newest_first() and row.timing() is some(timing) and timing.group is some(group) {
       edit order = if timing.is_kept { @order } else { @ignored_order }
-      order.add(timing.time, local_zone)
+      order.add(group, timing.time, local_zone)
     }
 
     @prints.push(fingerprint(row))

@@ -15,9 +15,14 @@ fn pair_in(option: Str) -> (Text, Text) {
   (column, value)
 }
 
-pub fn Listener.new(take columns: List<Text> = [], only: [Str] = []) -> Listener {
+pub fn Listener.new(
+  take columns: List<Text> = [],
+  take by: Text? = none,
+  only: [Str] = [],
+) -> Listener {
   choices = Choices {
     columns,
+    by,
     only: only.map(each => pair_in(each)),
     local_zone: zone.Zone.new_utc(),
   }
@@ -96,3 +101,5 @@ pub fn host_rows(from: Int = 0, end: Int = 40) -> List<Text> {
 }
 
 pub fn hosts(lines: [Text] = host_rows()) -> Text { "time,host,cpu\n{lines.join("")}" }
+
+pub fn rows_of_host(name: Str) -> List<Text> { host_rows().filter(row => row.contains(name)) }

@@ -18,11 +18,16 @@ data Options {
   file: cli.File,
   columns: List<Text>,       // the names or numbers of the columns to follow, if not all of them
   time: Text?,               // the column that holds the time, if it isn't found by itself
+  by: Text?,                 // the column whose cells divide the rows into groups, such as hosts
   only: List<(Text, Text)>,  // keep only the rows that have this value, or another that's given
 }
 
 Options is cli.Cli {
-  file as "FILE", columns as "COLUMN", time as "--time COLUMN", only as "--only COLUMN=VALUE"
+  file as "FILE",
+  columns as "COLUMN",
+  time as "--time COLUMN",
+  by as "--by COLUMN",
+  only as "--only COLUMN=VALUE"
 }
 
 const poll_interval = 250ms
@@ -67,7 +72,14 @@ fn main() -> u8 {
   var file = Follower.new(options.file.path())
   _ = file.open() catch e { return io.report(1, "sparkline: {e}") }
 
-  choices = Choices { columns: options.columns, time: options.time, only: options.only, local_zone }
+  choices = Choices {
+    columns: options.columns,
+    time: options.time,
+    by: options.by,
+    only: options.only,
+    local_zone,
+  }
+
   var app = App.new(options.file.text(), choices)
   ending = run_on_screen(edit file, edit app) catch e {
     return io.report(1, "sparkline: can't use the terminal: {e}")

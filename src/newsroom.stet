@@ -85,13 +85,6 @@ fn Newsroom.start_over(edit self) {
   }
 }
 
-// Returns the positions of the columns that have any readings.
-fn Newsroom.live_columns(self) -> List<Size> {
-  List
-    .filled_by(@narrators.size, at => Size(at))
-    .filter(at => not @columns.series[at].readings.is_empty())
-}
-
 fn Newsroom.lines_about(self, column: Size, sentences: [Sentence]) -> List<Line> {
   sentences.map(each => Line {
     text: each.text,
@@ -115,7 +108,7 @@ pub fn Newsroom.tell_news(edit self) -> List<Line> {
   // Part of a backlog would be old news.
   if @is_behind { return lines }
 
-  live = @live_columns()
+  live = @columns.stories()
   for at in live {
     column = @columns.series[at]
     most = if live.size <= few_columns { 3 } else { 1 }
@@ -137,7 +130,7 @@ pub fn Newsroom.tell_news(edit self) -> List<Line> {
 
 // Answers a key. `topic` is that of the line under the cursor, or else of the last that was said.
 pub fn Newsroom.answer(edit self, request: Request, topic: Topic?) -> List<Line> {
-  live = @live_columns()
+  live = @columns.stories()
   if @is_behind {
     return @tell_news() + [Line { text: "I haven't read to the end of the file yet." }]
   }
@@ -186,7 +179,7 @@ fn neighbor(live: [Size], topic: Topic?, distance: Int) -> Size {
 
 fn Newsroom.catch_up(edit self) -> List<Line> {
   var lines = replace(edit @missed, []).map(text => Line { text })
-  for at in @live_columns() {
+  for at in @columns.stories() {
     sentences = @narrators[at].catch_up(@columns.series[at])
     lines.append(@lines_about(at, sentences))
   }

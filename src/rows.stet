@@ -30,8 +30,8 @@ pub data Row { line: Size, text: Text, header: Frozen<Header>? }
 // Returns none if the row's quotes don't pair up.
 pub fn Row.cells(self) -> List<Text>? { split(@text, (try @header).separator) }
 
-// A row's time as it's written, and whether the row is kept.
-pub data Timing { time: Text, is_kept: Bool }
+// A row's time as it's written, its group if it has one, and whether it's kept.
+pub data Timing { time: Text, group: Text?, is_kept: Bool }
 
 // Returns none if the row doesn't fit its header.
 pub fn Row.timing(self) -> Timing? {
@@ -39,6 +39,7 @@ pub fn Row.timing(self) -> Timing? {
   if cells.size != header.names.size { return none }
   Timing {
     time: (try header.time_cells).map(at => copy cells[at]).join(" "),
+    group: header.selection.group_of(cells),
     is_kept: header.selection.keeps(cells),
   }
 }
@@ -154,6 +155,7 @@ fn is_date_and_time(cell: Str) -> Bool {
 // Finds the first column that's named as a time, and whose cell in this row `suits`.
 fn Header.find_time(self, row: [Text], suits: fn(Str) -> Bool) -> Size? {
   for at, name in @names {
+    if at == @selection.group_cell() { continue }
     if time_names.has(name.lower_ascii()) and suits(row[at]) { return at }
   }
 
@@ -184,8 +186,16 @@ fn Header.time_cells_with(self, at: Size, row: [Text]) -> List<Size> {
   [at]
 }
 
-fn Header.time_cells_for(self, row: [Text], choices: Choices) -> List<Size> {
-  time_cell = if choices.time is some(name) { @find(name) } else { @guess_time_cell(row) }
+fn Header.time_cells_for(self, cells: [Text], choices: Choices) -> List<Size> {
+  // The grouping column is no part of the time, whatever it holds.
+  group_cell = @selection.group_cell()
+  row = List.filled_by(cells.size, at => if at == group_cell { "" } else { copy cells[at] })
+  time_cell = if choices.time is some(name) and (group_cell is none or @find(name) != group_cell) {
+    @find(name)
+  } else {
+    @guess_time_cell(row)
+  }
+
   var time_cells = @time_cells_with(time_cell else return [], row)
   after = time_cells[time_cells.size - 1] + 1
   if row.get(after) is some(next) and stamp.is_am_or_pm(next) { time_cells.push(after) }
@@ -246,7 +256,10 @@ fn Parser.adopt(edit self, take header: Header) {
   earlier = @inherited else @seen.get(header.names) else Selection.new(@choices)
   selection = earlier.under(header)
   @seen[header.names] = selection
-  @header = Frozen.of(Header { ..header, selection })
+
+  // A number that was past the last header's end may now name what was the time.
+  time_cells = header.time_cells.map(cells => cells.filter(at => at != selection.group_cell()))
+  @header = Frozen.of(Header { ..header, time_cells, selection })
 }
 
 // Returns whether a row has shown that there's no time column.

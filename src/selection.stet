@@ -1,4 +1,4 @@
-// Decides which rows are kept, as --only asks.
+// Decides which rows are kept, as --only asks, and which group each is in, as --by does.
 import ./rows { Column, Header }
 import ./sheet { Choices }
 
@@ -21,20 +21,38 @@ pub fn Filter.is_met_by(self, cells: [Text]) -> Bool {
   @pick.cell is some(at) and cells[at] == @value
 }
 
-pub data Selection { only: List<Filter> = [] }
+pub data Selection { by: Pick? = none, only: List<Filter> = [] }
 
 pub fn Selection.new(choices: Choices) -> Selection {
-  Selection { only: choices.only.map(((asked, value)) => Filter { pick: Pick { asked }, value }) }
+  Selection {
+    by: choices.by.map(asked => Pick { asked }),
+    only: choices.only.map(((asked, value)) => Filter { pick: Pick { asked }, value }),
+  }
 }
 
 // Returns the columns as the command line named them.
-pub fn Selection.asked(self) -> List<Text> { @only.map(each => copy each.pick.asked) }
+pub fn Selection.asked(self) -> List<Text> {
+  (if @by is some(by) { [by.asked] } else { List<Text>() })
+    + @only.map(each => copy each.pick.asked)
+}
 
 pub fn Selection.under(self, header: Header) -> Selection {
-  Selection { only: @only.map(each => Filter { pick: each.pick.under(header), value: each.value }) }
+  Selection {
+    by: @by.map(by => by.under(header)),
+    only: @only.map(each => Filter { pick: each.pick.under(header), value: each.value }),
+  }
 }
 
 // Returns whether a row has one of the values that were given, in each column that was named.
 pub fn Selection.keeps(self, cells: [Text]) -> Bool {
   @only.all(named => @only.any(each => each.pick.cell == named.pick.cell and each.is_met_by(cells)))
+}
+
+pub fn Selection.group_cell(self) -> Size? { (try @by).cell }
+
+// Returns a row's group, which is empty without --by. It's none if the row lacks one.
+pub fn Selection.group_of(self, cells: [Text]) -> Text? {
+  by = @by else return ""
+  cell = cells[try by.cell]
+  if cell.is_empty() { none } else { cell }
 }

@@ -1,6 +1,6 @@
 // What she hears when --only leaves rows out.
 import system { FakeDisk }
-import ./listening { Listener, bottom_up, clock, host_rows, hosts }
+import ./listening { Listener, bottom_up, clock, host_rows, hosts, rows_of_host }
 
 with Fs, Disk, FileInfo, FileControl = FakeDisk.new()
 
@@ -67,8 +67,7 @@ test "a save carries on though it shares only rows that are ignored" {
 }
 
 test "the rows that are kept decide which way the file is read" {
-  (web, db) =
-    (host_rows().filter(row => row.contains("web")), host_rows().filter(row => row.contains("db")))
+  (web, db) = (rows_of_host("web"), rows_of_host("db"))
   var listener = Listener.new(only: ["host=db"])
   if each(true, false) {
     expect listener.after_saving(hosts(web + db.reversed())) == [bottom_up] + db_alone

@@ -1,22 +1,23 @@
-// Turns the rows of a file into columns of readings.
+// Turns the rows of a file into a series of readings for each column of each group.
 import time
 import zone
+import ./group { Group }
 import ./rows { Column, Header, Row, is_gap, number_in }
 import ./selection { Selection }
 import ./series { Reading, Series, Value }
-import ./stamp { Timeline }
 
 // What the command line asked for. With no `columns`, every column of numbers is followed. `only`
 // has pairs of a column and a value.
 pub data Choices {
   columns: List<Text> = [],
   time: Text? = none,
+  by: Text? = none,
   only: List<(Text, Text)> = [],
   local_zone: zone.Zone,
 }
 
-// Where the cells go, in a row whose header has these `names`. `cells` has the one for each series,
-// unless the header leaves that out.
+// Where the cells go, in a row whose header has these `names`. `cells` has the one for each column
+// that's followed, unless the header leaves that out.
 type Layout { names: List<Text>, time_cells: List<Size>, cells: List<Size?> }
 
 pub data Damage { line: Size, reason: Text }
@@ -24,10 +25,12 @@ pub data Damage { line: Size, reason: Text }
 pub type Sheet {
   choices: Choices,
   layout: Layout? = none,
-  followed: List<Column> = [],        // one for each series
-  pub readonly selection: Selection,  // under the latest header
-  pub readonly unmet: List<Size>,     // the selection's filters that no row has met
-  pub readonly timeline: Timeline = Timeline.new(),
+  followed: List<Column> = [],
+  places: Map<Text, Size> = Map(),          // of the groups, by their cells
+  pub readonly selection: Selection,        // under the latest header
+  pub readonly unmet: List<Size>,           // the selection's filters that no row has met
+  pub readonly groups: List<Group> = [],    // in the order that they were first read
+  pub readonly went_back_at: Size? = none,  // the first line where a group's time did
   pub readonly series: List<Series> = [],
   pub readonly today: time.Date? = none,  // the latest date of any reading
   pub readonly missing: List<Text> = [],  // names that were asked for, but aren't in the file
@@ -48,11 +51,30 @@ pub fn Sheet.column_names(self) -> List<Text> { @layout?.names else [] }
 // Returns the columns that were asked for and are in the file, but haven't held a number.
 pub fn Sheet.numberless(self) -> List<Text> {
   if @choices.columns.is_empty() { return [] }
-  @series.filter_map(column => if column.readings.is_empty() { copy column.name } else { none })
+  var names = List<Text>()
+  for index, column in @followed {
+    if not @groups.any(group => @story_of(group, index) is not none) { names.push(column.name) }
+  }
+
+  names
 }
 
-// Finds the cell of each series, and starts one for each new column. What was asked for by number
-// keeps the name that it had then.
+// Returns the name of the grouping column, if --by gave one.
+pub fn Sheet.group_column(self) -> Text? { (try @selection.by).name() }
+
+// Returns the position of a group's series for one of the followed columns, if it has readings.
+pub fn Sheet.story_of(self, group: Group, column: Size) -> Size? {
+  at = try group.series.get(column)
+  if @series[at].readings.is_empty() { none } else { at }
+}
+
+// Returns the positions of the series that have any readings, a group at a time.
+pub fn Sheet.stories(self) -> List<Size> {
+  @groups.flat_map(group => group.series.filter(at => not @series[at].readings.is_empty()))
+}
+
+// Finds the cell of each column that's followed, and takes on any new one. What was asked for by
+// number keeps the name that it had then.
 fn Sheet.lay_out(edit self, header: Header) {
   time_cells = header.time_cells else panic("a row that fits shows where the time is")
   var asked = @choices.columns + (if @choices.time is some(name) { [name] } else { [] })
@@ -65,7 +87,9 @@ fn Sheet.lay_out(edit self, header: Header) {
   }
 
   for at in wanted { @followed.push_unique(header.column(at)) }
-  for column in @followed[@series.size..] { @series.push(Series.new(column.name, @today)) }
+
+  // No group has a series until the grouping column is found, so this moves none.
+  @followed.retain(column => column != header.selection.by?.column)
   @missing = sought.filter(name => header.find(name) is none)
   @selection = header.selection
   @layout = Layout {
@@ -103,26 +127,48 @@ pub fn Sheet.add(edit self, row: Row) {
 
   if not (@layout is some(last) and last.names == header.names) { @lay_out(header.value) }
   @unmet.retain(at => not header.selection.only[at].is_met_by(cells))
-  if not header.selection.keeps(cells) { return }
+  lacks_column = header.selection.by is some(by) and @missing.has(by.asked)
+  if lacks_column or not header.selection.keeps(cells) { return }
 
+  cell = header.selection.group_of(cells)
+    else return @note_damage(row, "it has no {@group_column() else panic("it's grouped")}")
+  @add_readings(@place_of(cell, header.value), row, cells, header.value)
+}
+
+// Returns the position of a group, which is started if it's new, and has a series for each column.
+fn Sheet.place_of(edit self, cell: Str, header: Header) -> Size {
+  place = copy @places.get_or_insert(cell, @groups.size)
+  if place == @groups.size { @groups.push(Group.new(cell, header)) }
+  edit group = @groups[place]
+  for column in @followed[group.series.size..] {
+    group.series.push(@series.size)
+    @series.push(Series.new(group.story_name(column.name), @today))
+  }
+
+  place
+}
+
+fn Sheet.add_readings(edit self, place: Size, row: Row, cells: [Text], header: Header) {
   layout = @layout else panic("it has just been laid out")
+  edit group = @groups[place]
   time_text = layout.time_cells.map(at => copy cells[at]).join(" ")
-  when = Frozen.of(@timeline.next(time_text, row.line, @choices.local_zone))
+  when = Frozen.of(group.timeline.next(time_text, row.line, @choices.local_zone))
+  @went_back_at = @went_back_at else group.timeline.went_back_at
 
   var problem: Text? = none, has_reading = false
   for index, cell in layout.cells {
     at = cell else continue
-    edit column = @series[index]
+    edit column = @series[group.series[index]]
     if number_in(cells[at], header.separator) is some(number) {
       if Value.of(number) is some(value) {
         column.add(Reading { value, written: cells[at], stamp: when })
         has_reading = true
       } else {
-        problem = "its {column.name} is too large"
+        problem = "its {header.names[at]} is too large"
       }
     } else if not column.readings.is_empty() and not is_gap(cells[at]) {
       // A column that has never held a number is just text.
-      problem = "its {column.name} isn't a number"
+      problem = "its {header.names[at]} isn't a number"
     }
   }
 

@@ -16,7 +16,7 @@ type When =
   | date_and_time(zone.LocalTime)
 
 // `written` is the time cell as the file has it. `moment` is only for measuring durations, and
-// `setbacks` counts the times that the file's clock had gone back by then.
+// `setbacks` counts the times that its group's clock had gone back by then.
 pub type Stamp {
   pub readonly line: Size,
   written: Text,
@@ -32,7 +32,7 @@ pub fn Stamp.parse(cell: Str, line: Size, previous: Moment?, local_zone: zone.Zo
   Stamp { line, written: cell, when, moment }
 }
 
-// Follows a file's clock from row to row. `went_back_at` is the first line where that went back.
+// Follows a group's clock from row to row. `went_back_at` is the first line where that went back.
 pub type Timeline {
   latest: Moment? = none,
   latest_number: F64? = none,
@@ -63,36 +63,38 @@ pub fn Timeline.next(edit self, cell: Str, line: Size, local_zone: zone.Zone) ->
   Stamp { ..stamp, setbacks: @setbacks }
 }
 
-// Which way the dates or clock times of a file's rows go, from its top. It `may_go_back` until one
-// goes forward, or is only a count.
-pub type Order {
-  previous: Moment? = none,
-  count: Size = 0,
-  has_gone_back: Bool = false,
-  pub readonly may_go_back: Bool = true,
-}
+// One group's dates or clock times so far.
+type Run { previous: Moment, count: Size = 0, has_gone_back: Bool = false }
+
+// Which way the dates or clock times of a file's rows go, from its top and within each group. It
+// `may_go_back` until one goes forward, or is only a count.
+pub type Order { runs: Map<Text, Run> = Map(), pub readonly may_go_back: Bool = true }
 
 pub fn Order.new() -> Order { Order {} }
 
 // Reads the time cell of the next row. One that holds no time has no say.
-pub fn Order.add(edit self, cell: Str, local_zone: zone.Zone) {
-  stamp = Stamp.parse(cell, 0, @previous, local_zone)
+pub fn Order.add(edit self, group: Str, cell: Str, local_zone: zone.Zone) {
+  stamp = Stamp.parse(cell, 0, @runs.get(group)?.previous, local_zone)
   if stamp.when is :number { @may_go_back = false }
   var moment = stamp.moment else return
-  previous = @previous else moment
+  edit run = @runs.get_or_insert(group, Run { previous: moment })
 
   // A time of day has gone the shorter way round the clock.
-  if stamp.when is :time_of_day(_) and moment - previous > 12h { moment -= 24h }
-  if moment > previous { @may_go_back = false }
-  if moment < previous { @has_gone_back = true }
-  (@previous, @count) = (moment, @count + 1)
+  if stamp.when is :time_of_day(_) and moment - run.previous > 12h { moment -= 24h }
+  if moment > run.previous { @may_go_back = false }
+  if moment < run.previous { run.has_gone_back = true }
+  (run.previous, run.count) = (moment, run.count + 1)
 }
 
-pub fn Order.is_empty(self) -> Bool { @previous is none }
+pub fn Order.is_empty(self) -> Bool { @runs.is_empty() }
 
-pub fn Order.only_goes_back(self) -> Bool { @may_go_back and @has_gone_back }
+pub fn Order.only_goes_back(self) -> Bool {
+  @may_go_back and @runs.any((_, run) => run.has_gone_back)
+}
 
-pub fn Order.is_newest_first(self) -> Bool { @only_goes_back() and @count >= 3 }
+pub fn Order.is_newest_first(self) -> Bool {
+  @may_go_back and @runs.any((_, run) => run.has_gone_back and run.count >= 3)
+}
 
 pub fn is_am_or_pm(word: Str) -> Bool { word.lower_ascii() is "am" | "pm" }
 

@@ -1,0 +1,145 @@
+// What she hears of each group's story, with --by.
+import system { FakeDisk }
+import ./listening { Listener, bottom_up, clock, host_rows, hosts, rows_of_host }
+
+with Fs, Disk, FileInfo, FileControl = FakeDisk.new()
+
+const two_stories: List<Text> = [
+  "web cpu has 40 readings, from 09:00 to 09:39. Every one is 20.",
+  "web cpu has been steady at 20 since 09:00.",
+  "db cpu has 40 readings, from 09:00 to 09:39. The lowest is 30 at 09:00, and the highest is 69 at 09:39.",
+  "db cpu has been climbing since 09:00, from 30 to 69.",
+]
+
+test "each host has its own story, whether the rows are mixed, sorted by host or newest first" {
+  var listener = Listener.new(by: each("host", "2"))
+  lines = if each(true, false) { host_rows() } else { rows_of_host("web") + rows_of_host("db") }
+  if each(true, false) {
+    expect listener.after_saving(hosts(lines)) == two_stories
+  } else {
+    expect listener.after_saving(hosts(lines.reversed())) == [bottom_up] + two_stories
+  }
+}
+
+// Returns the sentences of s that give each story's latest reading.
+fn Listener.latest(edit self) -> List<Text> {
+  @ask(:summary).filter_map(text => text.strip_prefix("The latest ").map(rest => copy rest))
+}
+
+test "groups come in the order first read, each with its columns, and are matched exactly" {
+  var listener = Listener.new(by: "id")
+  _ = listener.after_saving("id,a,b\nx,,1\n7,2,3\nX,4,\nid,c,a\n07,5,\nx,6,7\n")
+  expect listener.latest().map(text => copy text.cut_text(" is ").0)
+    == ["x a", "x b", "x c", "id 7 a", "id 7 b", "X a", "id 07 c"]
+}
+
+test "the grouping column isn't followed, even if she asks" {
+  var listener = Listener.new(["v", "id"], by: "id")
+  expect not listener.after_saving("id,v\n1,5\n").any(text => text.contains("no numbers"))
+  expect listener.latest() == ["id 1 v is 5 at line 2."]
+}
+
+test "nor is it taken for the time" {
+  (by, text, latest) = each(
+    (
+      "date",
+      "date,time,v\n2027-01-08,10:00,5\n2027-01-09,10:00,6\n",
+      "2027-01-08 v is 5 at 10:00.",
+    ),
+    ("t", "t,v\n3,5\n", "t 3 v is 5 at line 2."),
+    ("shift", "shift,when,v\n08:00,10:00,5\n", "08:00 v is 5 at 10:00."),
+    ("1", "1799488980,5\n", "column 1 1799488980 column 2 is 5 at line 1."),
+    ("3", "time,v\n10:00,4\nv,w,time\n5,,10:01\n", "10:01 v is 5 at line 4."),
+  )
+
+  var listener = Listener.new(by: by)
+  _ = listener.after_saving(text)
+  expect listener.latest()[0] == latest
+}
+
+test "a missing grouping column is told, and nothing is described" {
+  var listener = Listener.new(by: "zone")
+  expect listener.after_saving(hosts()) == [
+    "The file has no column called zone. It has time, host and cpu.",
+    "There are no readings yet.",
+  ]
+}
+
+test "--only picks the rows that are grouped" {
+  lines = List.filled_by(40, row => {
+    ["web,cpu,20"[..], "web,mem,900", "db,cpu,{30 + row}", "db,mem,500", ",mem,1"]
+      .map(cells => "{clock(row)},{cells}\n")
+      .join("")
+  })
+
+  var listener = Listener.new(by: "host", only: ["metric=cpu"])
+  _ = listener.after_saving("time,host,metric,value\n{lines.join("")}")
+  expect listener.ask(:summary) == [
+    "web value has been steady at 20 since 09:00.",
+    "The latest web value is 20 at 09:39.",
+    "db value has been climbing since 09:00, from 30 to 69.",
+    "The latest db value is 69 at 09:39.",
+  ]
+}
+
+test "groups carry on under a new header, and each has its own clock" {
+  var listener = Listener.new(by: each("host", "2")), text = hosts()
+  _ = listener.after_saving(text)
+  text.add("time,cpu,host\n09:40,70,db\n09:41,3,\n09:42,7,NA\n")
+  expect listener.after_saving(text) == ["I couldn't use all of line 84: it has no host."]
+  expect listener.ask(:summary).has("db cpu has been climbing since 09:00, from 30 to 70.")
+  expect listener.latest()
+    == ["web cpu is 20 at 09:39.", "db cpu is 70 at 09:40.", "NA cpu is 7 at 09:42."]
+  text.add("09:40,20,web\n")
+  expect listener.after_saving(text) == []
+  expect listener.after_saving("{text}09:30,20,web\n") is [only]
+    and only.starts_with("The time goes back at line 87.")
+}
+
+test "under a header with no grouping column, each row is a bad line" {
+  var listener = Listener.new(by: each("host", "2"))
+  expect listener.after_saving("{hosts()}time,cpu\n09:40,5\n")[0]
+    == "I couldn't use all of line 83: it has no host."
+}
+
+test "each group passes midnight for itself" {
+  evening = List.filled_by(20, row => "{clock(890 + row)},web,5\n")
+  morning = List.filled_by(20, row => "{clock(120 + row)},db,5\n")
+  var listener = Listener.new(by: "host")
+  news = listener.after_saving(hosts(List.filled_by(20, row => evening[row] + morning[row])))
+  expect not news.any(text => text.contains("goes back"))
+  expect listener.ask(:detail)[0] == "The steady stretch in web cpu has 20 readings in 19 minutes."
+}
+
+test "it's read from the bottom up if some group's times go back, and none's go forward" {
+  (cells, is_reversed) = each(
+    ("10:02,a 10:01,a 10:00,a 10:05,b 10:04,b 10:09,c", true),
+    ("10:02,a 10:01,a 10:00,a 09:04,b 09:05,b", false),
+    ("10:03,a 10:02,b 10:01,a 10:00,b", false),
+    ("10:03,a 10:02,a 10:01,b 10:01,b 10:01,b", false),
+  )
+
+  var listener = Listener.new(by: "host")
+  news = listener.after_saving(hosts(cells.words().map(each => "{each},5\n")))
+  expect news.has(bottom_up) == is_reversed
+}
+
+test "a host that died yesterday doesn't sound current" {
+  lines = rows_of_host("db").map(row => "2027-01-08 {row}")
+    + rows_of_host("web").map(row => "2027-01-09 {row}")
+  var listener = Listener.new(by: "host")
+  _ = listener.after_saving(hosts(lines + ["2027-01-10 09:00,cache,NA\n"]))
+  expect listener.latest() == ["db cpu is 69 at 09:39 on 8 January.", "web cpu is 20 at 09:39."]
+}
+
+test "a host that stops is told, though another goes on" {
+  var listener = Listener.new(by: "host"), news = List<Text>()
+  var text = hosts(host_rows().map(row => "09:00:{row[3..]}"))
+  _ = listener.after_saving(text)
+  for second in 40..75 {
+    text.add("09:0{second / 60}:{(second % 60).zero_pad(2)},web,20\n")
+    news.append(listener.after_saving(text) + listener.wait(500ms))
+  }
+
+  expect news == ["No readings of db cpu have arrived for 30 seconds or more."]
+}
