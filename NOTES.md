@@ -45,7 +45,7 @@ What's said:
 - Values are quoted as the file wrote them. Times are as the file's clock showed them, to the second and in 24 hours. The year is left out if it's that of the latest date. Unix time is said in the local zone. Durations are computed, and say "about" if they're rounded.
 
 Groups, and rows that are left out:
-- --by and --only find a column as the other options do. One that's given by number keeps the name that it had then, under a new header, and in a save that begins with a header that has been seen.
+- --by and --only find a column as the other options do. One that's given by number keeps the name that it had then, under a new header, and in any later save whose first header has that name. A save that's grouped by another column starts over.
 - The grouping column isn't followed or taken for the time, even if I ask for that. A column that --only names may be either.
 - Cells are matched without their quotes or the spaces around them. NA and - are groups like any other, and `--only note=` keeps the rows whose note is empty.
 - A line with the wrong count of cells or unpaired quotes is bad even with --only, since there's no telling whose it is. Nothing else is said of a row that's ignored, or whose group is past the first 200.

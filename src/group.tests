@@ -1,6 +1,6 @@
 // What she hears of each group's story, with --by.
 import system { FakeDisk }
-import ./listening { Listener, bottom_up, clock, host_rows, hosts, rows_of_host }
+import ./listening { Listener, bottom_up, clock, host_rows, hosts, replaced, rows_of_host }
 
 with Fs, Disk, FileInfo, FileControl = FakeDisk.new()
 
@@ -94,6 +94,21 @@ test "groups carry on under a new header, and each has its own clock" {
   expect listener.after_saving(text) == []
   expect listener.after_saving("{text}09:30,20,web\n") is [only]
     and only.starts_with("The time goes back at line 87.")
+}
+
+test "a new header on top of a newest-first file doesn't change the grouping column" {
+  var listener = Listener.new(by: "2"), text = hosts(host_rows().reversed())
+  _ = listener.after_saving(text)
+  expect listener.after_saving("time,cpu,host\n09:40,70,db\n{text}") == []
+  expect listener.latest() == ["web cpu is 20 at 09:39.", "db cpu is 70 at 09:40."]
+}
+
+test "a save that lacks the grouping column is a new story, and its number is looked up again" {
+  var listener = Listener.new(by: "2"), text = hosts(host_rows().reversed())
+  _ = listener.after_saving(text)
+  news = listener.after_saving("time,zone,cpu\n09:40,east,70\n{each("", text[..])}")
+  expect (news + listener.wait(2s)).has(replaced)
+  expect listener.latest() == ["east cpu is 70 at 09:40."]
 }
 
 test "under a header with no grouping column, each row is a bad line" {

@@ -24,12 +24,18 @@ pub data Delivery {
   has_more: Bool = false,
 }
 
-// Stands for a row and the header that it's under.
+// Stands for a row, the header that it's under and the column that it's grouped by.
 type Fingerprint = u64
 
 fn fingerprint(row: Row) -> Fingerprint {
   heading = if row.header is some(header) and header.is_in_file { header.line[..] } else { "" }
-  xxh.xxh64(row.text, seed: xxh.xxh64(heading))
+  grouping = if row.header?.selection.by?.column is some(column) {
+    xxh.xxh64(column.name)
+  } else {
+    0
+  }
+
+  xxh.xxh64(row.text, seed: xxh.xxh64(heading, seed: grouping))
 }
 
 // The file as it was last saved. `held` has its rows from the top, but for any that were read top

@@ -237,25 +237,31 @@ fn Header.is_plainly_followed_by(self, line: Str) -> Bool {
 }
 
 // Reads one file from its top. `line` counts its lines so far. `inherited` is the selection under
-// the header before this one, and `seen` has it under every header so far, by their names.
+// the header before this one, and `last_saved` is the one that the file's last save ended with.
 pub type Parser {
   choices: Choices,
   header: Frozen<Header>? = none,
   line: Size = 0,
   inherited: Selection? = none,
-  seen: Map<List<Text>, Selection> = Map(),
+  last_saved: Selection,
 }
 
-pub fn Parser.new(take choices: Choices) -> Parser { Parser { choices } }
+pub fn Parser.new(take choices: Choices) -> Parser {
+  Parser { last_saved: Selection.new(choices), choices }
+}
 
-// Returns a parser for the file's next save. That may begin with a later header, in which a column
+// Returns a parser for the file's next save. That may begin with another header, in which a column
 // that was asked for by number has moved.
-pub fn Parser.for_next_save(self) -> Parser { Parser { choices: copy @choices, seen: copy @seen } }
+pub fn Parser.for_next_save(self) -> Parser {
+  Parser { choices: copy @choices, last_saved: copy (@header?.selection else @last_saved) }
+}
 
 fn Parser.adopt(edit self, take header: Header) {
-  earlier = @inherited else @seen.get(header.names) else Selection.new(@choices)
-  selection = earlier.under(header)
-  @seen[header.names] = selection
+  selection = if @inherited is some(earlier) {
+    earlier.under(header, is_first: false)
+  } else {
+    @last_saved.under(header, is_first: true)
+  }
 
   // A number that was past the last header's end may now name what was the time.
   time_cells = header.time_cells.map(cells => cells.filter(at => at != selection.group_cell()))

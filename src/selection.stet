@@ -6,9 +6,14 @@ import ./sheet { Choices }
 // one. `cell` is where the present header has it.
 pub data Pick { asked: Text, column: Column? = none, cell: Size? = none }
 
-fn Pick.under(self, header: Header) -> Pick {
-  column = @column else header.column(header.find(@asked) else return self)
-  Pick { asked: @asked, column, cell: header.cell_of(column) }
+fn Pick.under(self, header: Header, is_first: Bool) -> Pick {
+  if @column is some(column) {
+    cell = header.cell_of(column)
+    if cell is not none or not is_first { return Pick { asked: @asked, column, cell } }
+  }
+
+  cell = header.find(@asked)
+  Pick { asked: @asked, column: cell.map(at => header.column(at)), cell }
 }
 
 pub fn Pick.name(self) -> Text {
@@ -36,10 +41,11 @@ pub fn Selection.asked(self) -> List<Text> {
     + @only.map(each => copy each.pick.asked)
 }
 
-pub fn Selection.under(self, header: Header) -> Selection {
+// Finds the columns in a header. If that `is_first` in its file, any that it lacks are sought anew.
+pub fn Selection.under(self, header: Header, is_first: Bool) -> Selection {
   Selection {
-    by: @by.map(by => by.under(header)),
-    only: @only.map(each => Filter { pick: each.pick.under(header), value: each.value }),
+    by: @by.map(by => by.under(header, is_first)),
+    only: @only.map(each => Filter { pick: each.pick.under(header, is_first), value: each.value }),
   }
 }
 
