@@ -1,13 +1,20 @@
 // The rows that have one cell in the grouping column. Without --by, all that are kept are one
 // group.
 import ./rows { Header, number_in }
-import ./stamp { Timeline }
+import ./stamp { Stamp, Timeline }
 
-// `cell` is empty if there's no grouping column. `series` has a position in the sheet's series for
+// `cell` is empty if there's no grouping column, and `first` is the time of the group's first row.
+// `series` has a position in the sheet's series for
 // each column that's followed.
-pub data Group { cell: Text, label: Text, timeline: Timeline, series: List<Size> = [] }
+pub data Group {
+  cell: Text,
+  label: Text,
+  first: Stamp,
+  timeline: Timeline,
+  series: List<Size> = [],
+}
 
-pub fn Group.new(cell: Str, header: Header) -> Group {
+pub fn Group.new(cell: Str, header: Header, take first: Stamp) -> Group {
   // A number alone could be taken for a reading.
   label = if header.selection.by is some(by) and number_in(cell, header.separator) is not none {
     "{by.name()} {cell}"
@@ -15,7 +22,7 @@ pub fn Group.new(cell: Str, header: Header) -> Group {
     copy cell
   }
 
-  Group { cell, label, timeline: Timeline.new() }
+  Group { cell, label, first, timeline: Timeline.new() }
 }
 
 // Returns what the group's story of a column is called, such as "web cpu" or "sensor 7 temp".

@@ -5,6 +5,7 @@ import ./listening { Listener, bottom_up, clock, host_rows, hosts, replaced, row
 with Fs, Disk, FileInfo, FileControl = FakeDisk.new()
 
 const two_stories: List<Text> = [
+  "There are 2 groups by host: web and db.",
   "web cpu has 40 readings, from 09:00 to 09:39. Every one is 20.",
   "web cpu has been steady at 20 since 09:00.",
   "db cpu has 40 readings, from 09:00 to 09:39. The lowest is 30 at 09:00, and the highest is 69 at 09:39.",
@@ -86,7 +87,8 @@ test "groups carry on under a new header, and each has its own clock" {
   var listener = Listener.new(by: each("host", "2")), text = hosts()
   _ = listener.after_saving(text)
   text.add("time,cpu,host\n09:40,70,db\n09:41,3,\n09:42,7,NA\n")
-  expect listener.after_saving(text) == ["I couldn't use all of line 84: it has no host."]
+  expect listener.after_saving(text)
+    == ["I couldn't use all of line 84: it has no host.", "There's a new host, NA, at 09:42."]
   expect listener.ask(:summary).has("db cpu has been climbing since 09:00, from 30 to 70.")
   expect listener.latest()
     == ["web cpu is 20 at 09:39.", "db cpu is 70 at 09:40.", "NA cpu is 7 at 09:42."]

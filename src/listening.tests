@@ -103,3 +103,17 @@ pub fn host_rows(from: Int = 0, end: Int = 40) -> List<Text> {
 pub fn hosts(lines: [Text] = host_rows()) -> Text { "time,host,cpu\n{lines.join("")}" }
 
 pub fn rows_of_host(name: Str) -> List<Text> { host_rows().filter(row => row.contains(name)) }
+
+// Returns these minutes of rows for `count` sensors. Each reads ten times its number, but the third
+// reads 80, and the fifth reads 90 from 09:40.
+pub fn sensors(count: Size, minutes: Size = 40) -> Text {
+  var text = "time,sensor,temp\n"
+  for row in 0..minutes {
+    for id in 1..=count {
+      temp = if id == 3 { 80 } else if id == 5 and row >= 40 { 90 } else { 10 * id }
+      text.add("{clock(row)},{id},{temp}\n")
+    }
+  }
+
+  text
+}

@@ -4,6 +4,7 @@ import ./follower { Growth }
 import ./health { Health }
 import ./intake { Intake }
 import ./narrator { Narrator, Question, Sentence }
+import ./roster { Remark, Roster }
 import ./sheet { Choices, Sheet }
 
 // With more columns than this, each is introduced by its latest event alone.
@@ -26,7 +27,7 @@ pub data Line { text: Text, topic: Topic? = none }
 
 // There's a narrator for each of the sheet's series. `notices` are lines that are waiting to be
 // said. `missed` is for the next catch-up, and has what happened to files that have since been
-// replaced.
+// replaced. There's a `register` once the opening has been said.
 pub type Newsroom {
   intake: Intake,
   columns: Sheet,
@@ -36,13 +37,15 @@ pub type Newsroom {
   missed: List<Text> = [],
   edition: Size = 0,
   pub readonly is_behind: Bool = true,
-  has_introduced: Bool = false,
+  register: Roster? = none,
   has_warned_of_wait: Bool = false,
 }
 
 pub fn Newsroom.new(take choices: Choices) -> Newsroom {
   Newsroom { intake: Intake.new(choices), columns: Sheet.new(choices), feed: Health.new() }
 }
+
+fn Newsroom.has_introduced(self) -> Bool { @register is not none }
 
 pub fn Newsroom.receive(edit self, growth: Growth, now: Duration) {
   delivery = @intake.receive(growth, now)
@@ -55,7 +58,7 @@ pub fn Newsroom.receive(edit self, growth: Growth, now: Duration) {
   for row in delivery.rows { @columns.add(row) }
   @narrators.grow_to(@columns.series.size, Narrator.new())
   for at, column in @columns.series { @narrators[at].update(column) }
-  if delivery.has_more and not @has_introduced and not @has_warned_of_wait {
+  if delivery.has_more and not @has_introduced() and not @has_warned_of_wait {
     @notices.push("It's a long file, so this may take a moment.")
     @has_warned_of_wait = true
   }
@@ -92,13 +95,29 @@ fn Newsroom.lines_about(self, column: Size, sentences: [Sentence]) -> List<Line>
   })
 }
 
+fn Newsroom.lines_of(self, remarks: [Remark]) -> List<Line> {
+  remarks.map(each => Line {
+    text: each.text,
+    topic: each.story.map(column => Topic { edition: @edition, column }),
+  })
+}
+
 pub fn Newsroom.has_news(self) -> Bool {
-  not @notices.is_empty() or @feed.has_news(@columns) or @narrators.any(each => each.has_news())
+  not @notices.is_empty()
+    or (@register is some(groups) and groups.has_news(@columns))
+    or @feed.has_news(@columns)
+    or @narrators.any(each => each.has_news())
 }
 
 fn Newsroom.tell_notices(edit self) -> List<Line> {
   notices = replace(edit @notices, []) + @feed.tell_news(@columns)
-  notices.map(text => Line { text })
+  var lines = notices.map(text => Line { text })
+  if not @is_behind and edit @register is some(groups) {
+    arrivals = groups.tell_news(@columns)
+    lines.append(@lines_of(arrivals))
+  }
+
+  lines
 }
 
 // Returns what there is to say without being asked, which then counts as told.
@@ -108,23 +127,31 @@ pub fn Newsroom.tell_news(edit self) -> List<Line> {
   // Part of a backlog would be old news.
   if @is_behind { return lines }
 
-  live = @columns.stories()
-  for at in live {
-    column = @columns.series[at]
-    most = if live.size <= few_columns { 3 } else { 1 }
-    edit teller = @narrators[at]
-    sentences = if @has_introduced {
-      teller.tell_news(column)
-    } else {
-      teller.introduce(column, most)
-    }
-
-    // She's there when the program starts, but may not be when the file is replaced.
-    if not @has_introduced and @edition == 0 { teller.mark_as_heard(column) }
+  if not @has_introduced() { return lines + @introduce() }
+  for at in @columns.stories() {
+    sentences = @narrators[at].tell_news(@columns.series[at])
     lines.append(@lines_about(at, sentences))
   }
 
-  if not live.is_empty() { @has_introduced = true }
+  lines
+}
+
+// Returns the opening, once there's a story to tell.
+fn Newsroom.introduce(edit self) -> List<Line> {
+  live = @columns.stories()
+  if live.is_empty() { return [] }
+  @register = Roster.new(@columns)
+  var lines = roster.opening(@columns).map(text => Line { text })
+  for at in live {
+    column = @columns.series[at]
+    edit teller = @narrators[at]
+    sentences = teller.introduce(column, most: if live.size <= few_columns { 3 } else { 1 })
+
+    // She's there when the program starts, but may not be when the file is replaced.
+    if @edition == 0 { teller.mark_as_heard(column) }
+    lines.append(@lines_about(at, sentences))
+  }
+
   lines
 }
 
@@ -135,7 +162,12 @@ pub fn Newsroom.answer(edit self, request: Request, topic: Topic?) -> List<Line>
     return @tell_news() + [Line { text: "I haven't read to the end of the file yet." }]
   }
 
-  left_out = if request is :summary { @feed.unmet_values(@columns) } else { List<Text>() }
+  left_out = if request is :summary {
+    @feed.unmet_values(@columns) + roster.overflow(@columns)
+  } else {
+    List<Text>()
+  }
+
   if live.is_empty() and (request is not :catch_up or @missed.is_empty()) {
     reasons: List<Text> = if @intake.is_utf16() {
       @feed.summary(@columns)
@@ -179,6 +211,11 @@ fn neighbor(live: [Size], topic: Topic?, distance: Int) -> Size {
 
 fn Newsroom.catch_up(edit self) -> List<Line> {
   var lines = replace(edit @missed, []).map(text => Line { text })
+  if edit @register is some(groups) {
+    arrivals = groups.catch_up(@columns)
+    lines.append(@lines_of(arrivals))
+  }
+
   for at in @columns.stories() {
     sentences = @narrators[at].catch_up(@columns.series[at])
     lines.append(@lines_about(at, sentences))

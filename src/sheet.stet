@@ -5,6 +5,9 @@ import ./group { Group }
 import ./rows { Column, Header, Row, is_gap, number_in }
 import ./selection { Selection }
 import ./series { Reading, Series, Value }
+import ./stamp { Stamp }
+
+pub const most_groups = 200
 
 // What the command line asked for. With no `columns`, every column of numbers is followed. `only`
 // has pairs of a column and a value.
@@ -26,11 +29,12 @@ pub type Sheet {
   choices: Choices,
   layout: Layout? = none,
   followed: List<Column> = [],
-  places: Map<Text, Size> = Map(),          // of the groups, by their cells
-  pub readonly selection: Selection,        // under the latest header
-  pub readonly unmet: List<Size>,           // the selection's filters that no row has met
-  pub readonly groups: List<Group> = [],    // in the order that they were first read
-  pub readonly went_back_at: Size? = none,  // the first line where a group's time did
+  places: Map<Text, Size> = Map(),             // of the groups, by their cells
+  pub readonly selection: Selection,           // under the latest header
+  pub readonly unmet: List<Size>,              // the selection's filters that no row has met
+  pub readonly groups: List<Group> = [],       // in the order that they were first read
+  pub readonly has_more_groups: Bool = false,  // than are followed
+  pub readonly went_back_at: Size? = none,     // the first line where a group's time did
   pub readonly series: List<Series> = [],
   pub readonly today: time.Date? = none,  // the latest date of any reading
   pub readonly missing: List<Text> = [],  // names that were asked for, but aren't in the file
@@ -68,10 +72,12 @@ pub fn Sheet.story_of(self, group: Group, column: Size) -> Size? {
   if @series[at].readings.is_empty() { none } else { at }
 }
 
-// Returns the positions of the series that have any readings, a group at a time.
-pub fn Sheet.stories(self) -> List<Size> {
-  @groups.flat_map(group => group.series.filter(at => not @series[at].readings.is_empty()))
+// Returns the positions of a group's series that have any readings.
+pub fn Sheet.stories_of(self, group: Group) -> List<Size> {
+  group.series.filter(at => not @series[at].readings.is_empty())
 }
+
+pub fn Sheet.stories(self) -> List<Size> { @groups.flat_map(group => @stories_of(group)) }
 
 // Finds the cell of each column that's followed, and takes on any new one. What was asked for by
 // number keeps the name that it had then.
@@ -132,26 +138,35 @@ pub fn Sheet.add(edit self, row: Row) {
 
   cell = header.selection.group_of(cells)
     else return @note_damage(row, "it has no {@group_column() else panic("it's grouped")}")
-  @add_readings(@place_of(cell, header.value), row, cells, header.value)
+  if not @places.has(cell) { @start_group(cell, row, cells, header.value) }
+  if @places.get(cell) is some(place) { @add_readings(place, row, cells, header.value) }
 }
 
-// Returns the position of a group, which is started if it's new, and has a series for each column.
-fn Sheet.place_of(edit self, cell: Str, header: Header) -> Size {
-  place = copy @places.get_or_insert(cell, @groups.size)
-  if place == @groups.size { @groups.push(Group.new(cell, header)) }
+fn Sheet.time_in(self, cells: [Text]) -> Text {
+  layout = @layout else panic("it has just been laid out")
+  layout.time_cells.map(at => copy cells[at]).join(" ")
+}
+
+fn Sheet.start_group(edit self, cell: Str, row: Row, cells: [Text], header: Header) {
+  if @groups.size == most_groups {
+    @has_more_groups = true
+    return
+  }
+
+  first = Stamp.parse(@time_in(cells), row.line, none, @choices.local_zone)
+  @places[cell] = @groups.size
+  @groups.push(Group.new(cell, header, first))
+}
+
+fn Sheet.add_readings(edit self, place: Size, row: Row, cells: [Text], header: Header) {
+  layout = @layout else panic("it has just been laid out")
+  time_text = @time_in(cells)
   edit group = @groups[place]
   for column in @followed[group.series.size..] {
     group.series.push(@series.size)
     @series.push(Series.new(group.story_name(column.name), @today))
   }
 
-  place
-}
-
-fn Sheet.add_readings(edit self, place: Size, row: Row, cells: [Text], header: Header) {
-  layout = @layout else panic("it has just been laid out")
-  edit group = @groups[place]
-  time_text = layout.time_cells.map(at => copy cells[at]).join(" ")
   when = Frozen.of(group.timeline.next(time_text, row.line, @choices.local_zone))
   @went_back_at = @went_back_at else group.timeline.went_back_at
 

@@ -1,5 +1,3 @@
-import ./stamp
-
 fn sheet_of_lines(lines: [List<u8>], choices: Choices) -> Sheet {
   var parser = rows.Parser.new(choices), sheet = Sheet.new(choices)
   for line in lines {

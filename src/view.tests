@@ -1,5 +1,6 @@
 import zone
 import ./follower { Growth }
+import ./listening { clock, hosts }
 import ./sheet { Choices }
 import ./signals { rows_of, through }
 
@@ -12,8 +13,8 @@ type Screen {
   now: Duration = 0s,
 }
 
-fn Screen.new(rows: Size = 24) -> Screen {
-  app = App.new("log", Choices { local_zone: zone.Zone.new_utc() })
+fn Screen.new(rows: Size = 24, take by: Text? = none) -> Screen {
+  app = App.new("log", Choices { by, local_zone: zone.Zone.new_utc() })
   var screen = Screen { app, session: ui.Session.new((120, rows)) }
   _ = screen.frame()
   screen.wait(1s)
@@ -282,4 +283,33 @@ test "the bell rings again for news that comes after she has caught up" {
   expect screen.bells == 1
   screen.feed(List.filled(30, 500.0))
   expect screen.bells == 2
+}
+
+test "a new host waits while she's paused, with one bell, and c tells of it" {
+  var screen = Screen.new(by: "host")
+  screen.write(hosts())
+  _ = screen.press("p")
+  before = screen.frame().text()
+  for row in 40..60 {
+    when = clock(row)
+    screen.write(
+      "{when},web,{if row < 45 { 20 } else { 80 }}\n{when},db,{30 + row}\n{when},cache,5\n"
+    )
+    expect screen.frame().text() == before and screen.bells == 1
+  }
+
+  expect screen.ask("c") == [
+    "Since you last caught up:",
+    "There's a new host, cache, at 09:40.",
+    "web cpu stepped up from 20 to 80 at 09:45.",
+    "web cpu has been steady at 80 since 09:45.",
+    "web cpu has gone from 20 at 09:39 to 80 at 09:59.",
+    "db cpu has gone from 69 at 09:39 to 89 at 09:59. Its story is the same.",
+    "cache cpu has been steady at 5 since 09:40.",
+    "The latest cache cpu is 5 at 09:59.",
+  ]
+  expect screen.ask("jw")[0].starts_with("cache cpu has 20 readings")
+  _ = screen.press("p")
+  screen.wait(5s)
+  expect screen.last_said(1) == ["Listening."]
 }

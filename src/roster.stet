@@ -1,0 +1,60 @@
+// What's said of the groups themselves: how many there are, and which are new.
+import ./sheet { Sheet, most_groups }
+import ./wording { join_with_and }
+
+// The opening names the groups if there are no more than this.
+const most_named = 10
+
+// `story` is the position of the series that keys are about, while the cursor is on this sentence.
+pub data Remark { text: Text, story: Size? = none }
+
+// How many groups she has been told of, and how many there were when she last caught up. Any that
+// aren't followed count as one more.
+pub type Roster { announced: Size, caught_up: Size }
+
+fn count_of(columns: Sheet) -> Size {
+  columns.groups.size + if columns.has_more_groups { 1 } else { 0 }
+}
+
+// Returns a roster for someone who has just heard the opening.
+pub fn Roster.new(columns: Sheet) -> Roster {
+  Roster { announced: count_of(columns), caught_up: count_of(columns) }
+}
+
+// Says so, if there are groups that aren't followed.
+pub fn overflow(columns: Sheet) -> List<Text> {
+  by = columns.group_column() else return []
+  if not columns.has_more_groups { return [] }
+  [
+    "There are more than {most_groups} groups by {by}, so I'm following only the first {most_groups}.",
+  ]
+}
+
+pub fn opening(columns: Sheet) -> List<Text> {
+  by = columns.group_column() else return []
+  if columns.has_more_groups { return overflow(columns) }
+  count = columns.groups.size
+  counted = if count == 1 { "There's 1 group by {by}" } else { "There are {count} groups by {by}" }
+  if count > most_named { return ["{counted}."] }
+  ["{counted}: {join_with_and(columns.groups.map(each => copy each.cell))}."]
+}
+
+// Tells of the groups that came after the first `known`.
+fn arrivals(columns: Sheet, known: Size) -> List<Remark> {
+  by = columns.group_column() else return []
+  if known == count_of(columns) { return [] }
+  columns.groups[known..].map(each => Remark {
+    text: "There's a new {by}, {each.cell}, {each.first.spoken_at(columns.today)}.",
+    story: columns.stories_of(each).first().map(at => at),
+  }) + overflow(columns).map(text => Remark { text })
+}
+
+pub fn Roster.has_news(self, columns: Sheet) -> Bool { @announced < count_of(columns) }
+
+pub fn Roster.tell_news(edit self, columns: Sheet) -> List<Remark> {
+  arrivals(columns, replace(edit @announced, count_of(columns)))
+}
+
+pub fn Roster.catch_up(edit self, columns: Sheet) -> List<Remark> {
+  arrivals(columns, replace(edit self, Roster.new(columns)).caught_up)
+}
