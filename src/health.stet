@@ -1,5 +1,6 @@
 // Speaks up when silence would mislead: the file can't be read, has bad lines, is out of order or
 // has stopped growing.
+import ./roster
 import ./series { Series }
 import ./sheet { Sheet }
 import ./stamp { say_duration }
@@ -96,6 +97,7 @@ pub fn Health.observe(edit self, columns: Sheet, now: Duration) {
 }
 
 fn names(columns: Sheet, positions: [Size]) -> Text {
+  if roster.is_crowd(columns, positions.size) { return "{positions.size.with_commas()} stories" }
   join_with_and(positions.map(at => copy columns.series[at].name))
 }
 

@@ -60,7 +60,9 @@ type Mark { events: List<Event> = [], reading_count: Size = 0 }
 // Every method has to be given the same series, after `update` has seen all of it.
 pub type Narrator { tale: Story, told: List<Event> = [], mark: Mark = Mark {} }
   // New readings never count as told, and no other key than c counts as catching up.
-  claim every method except [tell_news, introduce, answer, catch_up] { identical(@told, old @told) }
+  claim every method except [tell_news, introduce, introduce_quietly, answer, catch_up] {
+    identical(@told, old @told)
+  }
   claim every method except [catch_up, mark_as_heard] { identical(@mark, old @mark) }
 
 pub fn Narrator.new() -> Narrator { Narrator { tale: Story.new() } }
@@ -110,19 +112,37 @@ pub fn Narrator.introduce(edit self, column: Series, most: Size) -> List<Sentenc
   [Sentence { text: @words(column).overview() }] + @tell_news(column, most)
 }
 
+// Counts the story so far as reported, without telling it. If she has already asked about it, this
+// returns what has changed since.
+pub fn Narrator.introduce_quietly(edit self, column: Series) -> List<Sentence> {
+  claim corrects_all(result, old @told, @tale.events)
+  claim if (old @told).is_empty() { result.is_empty() }
+  claim not @has_news()
+
+  has_asked = not @told.is_empty()
+  news = @tell_news(column)
+  if has_asked { news } else { [] }
+}
+
 // Takes it that she has heard all that's been told, so that the next catch-up starts from here.
 pub fn Narrator.mark_as_heard(edit self, column: Series) {
   @mark = Mark { events: @told, reading_count: column.readings.size }
 }
 
 // Returns all that has changed since the last call. She may or may not have heard what was said in
-// between, so this has to be right either way.
+// between, so this has to be right either way. The last sentence only says how far the value has
+// got.
 pub fn Narrator.catch_up(edit self, column: Series) -> List<Sentence> {
   claim corrects_all(result, old @mark.events, @tale.events)
   claim tells_all(result, old @mark.events, @tale.events)
   claim corrects_all(result, old @told, @tale.events)
   claim tells_all(result, old @told, @tale.events)
   claim is_up_to_date(@mark.events, @tale.events) and is_up_to_date(@told, @tale.events)
+
+  // An answer of one sentence may be left out, since there was nothing to correct or to tell.
+  claim if result.size == 1 {
+    result[0].about is none and result[0].lead_in is none and result[0].corrects.is_empty()
+  }
 
   story = @tale.events[..]
   wrong = event.overturned(@mark.events, story).map(at => @mark.events[at])

@@ -11,8 +11,15 @@ import ./sheet { Choices, Sheet }
 const few_columns = 2
 
 // What a line is about. `edition` counts the times that the file had been replaced, and `column` is
-// a position in the sheet's series. In a list of readings, `listed_from` is the first of them.
-pub type Topic { edition: Size, column: Size, about: Event? = none, listed_from: Size? = none }
+// a position in the sheet's series. In a list of readings, `listed_from` is the first of them. A
+// line that `is_before` its column hasn't told it, so Tab goes to that column and not past it.
+pub type Topic {
+  edition: Size,
+  column: Size,
+  about: Event? = none,
+  listed_from: Size? = none,
+  is_before: Bool = false,
+}
 
 pub type Request =
   | catch_up
@@ -142,10 +149,20 @@ fn Newsroom.introduce(edit self) -> List<Line> {
   if live.is_empty() { return [] }
   @register = Roster.new(@columns)
   var lines = roster.opening(@columns).map(text => Line { text })
+  is_brief = roster.is_crowd(@columns, live.size)
+  if is_brief {
+    topic = Topic { edition: @edition, column: live[0], is_before: true }
+    lines.push(Line { text: "Press g to compare them, or s to hear each.", topic })
+  }
+
   for at in live {
     column = @columns.series[at]
     edit teller = @narrators[at]
-    sentences = teller.introduce(column, most: if live.size <= few_columns { 3 } else { 1 })
+    sentences = if is_brief {
+      teller.introduce_quietly(column)
+    } else {
+      teller.introduce(column, most: if live.size <= few_columns { 3 } else { 1 })
+    }
 
     // She's there when the program starts, but may not be when the file is replaced.
     if @edition == 0 { teller.mark_as_heard(column) }
@@ -192,7 +209,8 @@ pub fn Newsroom.answer(edit self, request: Request, topic: Topic?) -> List<Line>
       for at in live { lines.append(@ask(at, :status)) }
       lines
     }
-    :next_column => @ask(neighbor(live, current, 1), :status)
+    :next_column =>
+      @ask(neighbor(live, current, if current?.is_before == true { 0 } else { 1 }), :status)
     :previous_column => @ask(neighbor(live, current, -1), :status)
     :whole_story => @ask(neighbor(live, current, 0), :whole_story)
     :detail | :readings if is_stale => [Line { text: "That was before the file was replaced." }]
@@ -216,12 +234,26 @@ fn Newsroom.catch_up(edit self) -> List<Line> {
     lines.append(@lines_of(arrivals))
   }
 
-  for at in @columns.stories() {
+  live = @columns.stories()
+  var untold: Size = 0
+  for at in live {
     sentences = @narrators[at].catch_up(@columns.series[at])
-    lines.append(@lines_about(at, sentences))
+    is_same = sentences.size == 1
+    if is_same and roster.is_crowd(@columns, live.size) {
+      untold += 1
+    } else {
+      lines.append(@lines_about(at, sentences))
+    }
   }
 
+  if untold > 0 { lines.push(Line { text: say_same(untold, live.size) }) }
   lines
+}
+
+fn say_same(count: Size, story_count: Size) -> Text {
+  if count == story_count { return "All {count.with_commas()} stories are the same." }
+  if count == 1 { return "The other story is the same." }
+  "The other {count.with_commas()} stories are the same."
 }
 
 fn Newsroom.ask(edit self, column: Size, question: Question) -> List<Line> {
@@ -235,5 +267,5 @@ fn Newsroom.list_readings(self, topic: Topic) -> List<Line> {
   column = @columns.series[topic.column]
   end = topic.listed_from else teller.end_of_readings(column, topic.about)
   (texts, from) = teller.readings_before(column, end)
-  texts.map(text => Line { text, topic: Topic { ..topic, listed_from: from } })
+  texts.map(text => Line { text, topic: Topic { ..topic, listed_from: from, is_before: false } })
 }

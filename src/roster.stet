@@ -5,6 +5,13 @@ import ./wording { join_with_and }
 // The opening names the groups if there are no more than this.
 const most_named = 10
 
+// With --by, more stories than this are counted where fewer would each be told.
+const most_told = 6
+
+pub fn is_crowd(columns: Sheet, story_count: Size) -> Bool {
+  columns.group_column() is not none and story_count > most_told
+}
+
 // `story` is the position of the series that keys are about, while the cursor is on this sentence.
 pub data Remark { text: Text, story: Size? = none }
 

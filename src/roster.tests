@@ -1,6 +1,7 @@
 // What she hears of the groups themselves.
 import system { FakeDisk }
-import ./listening { Listener, hosts, replaced, sensors }
+import ./follower { Growth }
+import ./listening { Listener, clock, hosts, replaced, sensors }
 
 with Fs, Disk, FileInfo, FileControl = FakeDisk.new()
 
@@ -54,4 +55,88 @@ test "only the first 200 groups are followed, which is told once, and by s" {
   summary = listener.ask(:summary)
   expect summary[0] == too_many and summary.last() == "The latest sensor 200 temp is 6 at 09:02."
   expect listener.ask(:catch_up).has(too_many) and not listener.ask(:catch_up).has(too_many)
+}
+
+test "with more than six stories, the opening describes none, and c counts those that are the same" {
+  var listener = Listener.new(by: "sensor")
+  var step = "sensor 5 temp stepped up from 50 to 90 at 09:40."
+  expect listener.after_saving(sensors(8)) == [
+    "There are 8 groups by sensor: 1, 2, 3, 4, 5, 6, 7 and 8.",
+    "Press g to compare them, or s to hear each.",
+  ]
+
+  news = [step, "sensor 5 temp has been steady at 90 since 09:40."]
+  expect listener.after_saving(sensors(8, minutes: 60)) == news
+  expect listener.ask(:catch_up)[1..]
+    == news[..] + [
+      "sensor 5 temp has gone from 50 at 09:39 to 90 at 09:59.",
+      "The other 7 stories are the same.",
+    ]
+  expect listener.ask(:catch_up)[1..] == ["All 8 stories are the same."]
+  expect listener.ask(:summary).size == 16
+}
+
+test "it takes --by, and seven stories that have readings" {
+  (by, row, is_brief) = each<(Text?, Text, Bool)>(
+    ("id", "x,1,2,3,4,5,6,7", true),
+    ("id", "x,1,2,3,4,5,6,", false),
+    (none, "x,1,2,3,4,5,6,7", false),
+  )
+
+  var listener = Listener.new(by: by)
+  opening = listener.after_saving("id,a,b,c,d,e,f,g\n{row}\n")
+  expect opening.any(text => text.contains("has one reading")) == not is_brief
+  expect listener.ask(:catch_up).any(text => text.contains("no new readings")) == not is_brief
+  expect listener.wait(31s)[0].contains(" of 7 stories ") == is_brief
+}
+
+test "c says when just one story is the same, and doesn't count none" {
+  var listener = Listener.new(by: "id"), text = "id,a,b,c,d,e,f,g\n{"x,1,1,1,1,1,1,1\n".repeat(30)}"
+  (last, ending) = each(
+    ("1", "The other story is the same."),
+    ("9", "x g has gone from 1 at line 31 to 9 at line 32."),
+  )
+  _ = listener.after_saving(text)
+  _ = listener.after_saving("{text}x,9,9,9,9,9,9,{last}\n")
+  expect listener.ask(:catch_up).last() == ending
+}
+
+test "what the opening left out counts as reported, so it's corrected" {
+  var listener = Listener.new(by: "sensor"), text = sensors(8, minutes: 41)
+  _ = listener.after_saving(text)
+  expect listener.after_saving("{text}09:41,5,50\n") is [only]
+    and only.starts_with("Correction for sensor 5 temp: the step up")
+}
+
+test "a short opening doesn't swallow the correction of what she had already asked" {
+  var listener = Listener.new(by: "sensor")
+  listener.room.receive(Growth { lines: sensors(8, minutes: 41).into_bytes() }, 0s)
+  expect listener.ask(:summary).has("sensor 5 temp stepped up from 50 to 90 at 09:40.")
+  listener.room.receive(Growth { lines: copy "09:41,5,50\n".bytes }, 0s)
+  expect listener.room.tell_news() is [_groups, _hint, correction]
+    and correction.text.starts_with("Correction for sensor 5 temp")
+}
+
+// Returns a row for each of these sensors, this many seconds after 09:00.
+fn second_of(ids: Size, second: Size) -> Text {
+  List
+    .filled_by(ids, at => "{clock(second / 60)}:{(second % 60).zero_pad(2)},{at + 1},5\n")
+    .join("")
+}
+
+test "more than six that stop or resume together are counted" {
+  var listener = Listener.new(by: "sensor")
+  text = "time,sensor,temp\n{List.filled_by(40, second => second_of(8, second)).join("")}"
+  _ = listener.after_saving(text)
+  expect listener.wait(35s) == ["No readings of 8 stories have arrived for 30 seconds or more."]
+  (count, named) = each(
+    (7, "7 stories"),
+    (
+      6,
+      "sensor 1 temp, sensor 2 temp, sensor 3 temp, sensor 4 temp, sensor 5 temp and sensor 6 temp",
+    ),
+  )
+
+  expect listener.after_saving(text + second_of(count, 75))
+    == ["Readings of {named} are arriving again."]
 }

@@ -1,6 +1,6 @@
 import zone
 import ./follower { Growth }
-import ./listening { clock, hosts }
+import ./listening { clock, hosts, sensors }
 import ./sheet { Choices }
 import ./signals { rows_of, through }
 
@@ -312,4 +312,13 @@ test "a new host waits while she's paused, with one bell, and c tells of it" {
   _ = screen.press("p")
   screen.wait(5s)
   expect screen.last_said(1) == ["Listening."]
+}
+
+test "after a short opening, the keys begin with the first story" {
+  var screen = Screen.new(rows: 60, by: "sensor")
+  if each(false, true) { screen.write("sensor,v\n1,1\n") }
+  screen.app.receive(Growth { lines: sensors(8).into_bytes(), is_replaced: true }, screen.now)
+  screen.wait(5s)
+  (keys, id) = each(("\t", 1), ("\t\t", 2), ("\x1b[Z", 8), ("w", 1), ("d", 1), ("r\t", 2))
+  expect screen.ask(keys).last()?.contains("sensor {id} temp") == true
 }
