@@ -26,6 +26,7 @@ const help_lines: List<Text> = [
   "d or Enter gives detail on the sentence at the cursor, or else the last one.",
   "r reads its exact readings. Press r again for earlier ones.",
   "w tells its column's whole story.",
+  "g compares the groups in that column, if you started with --by.",
   "Up and Down read earlier sentences. News waits while you read.",
   "Page Up and Page Down, or b and Space, turn pages. Home goes to the start.",
   "Backspace returns to the sentence that you asked about.",

@@ -29,6 +29,7 @@ pub type Request =
   | detail
   | readings
   | whole_story
+  | comparison
 
 pub data Line { text: Text, topic: Topic? = none }
 
@@ -213,6 +214,7 @@ pub fn Newsroom.answer(edit self, request: Request, topic: Topic?) -> List<Line>
       @ask(neighbor(live, current, if current?.is_before == true { 0 } else { 1 }), :status)
     :previous_column => @ask(neighbor(live, current, -1), :status)
     :whole_story => @ask(neighbor(live, current, 0), :whole_story)
+    :comparison => @lines_of(roster.comparison(@columns, neighbor(live, current, 0)))
     :detail | :readings if is_stale => [Line { text: "That was before the file was replaced." }]
     :detail => @ask(neighbor(live, current, 0), :detail(current?.about))
     :readings => @list_readings(current else Topic { edition: @edition, column: live[0] })

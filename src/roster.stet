@@ -1,4 +1,5 @@
-// What's said of the groups themselves: how many there are, and which are new.
+// What's said of the groups themselves: how many there are, which are new and how they compare.
+import ./series { Value }
 import ./sheet { Sheet, most_groups }
 import ./wording { join_with_and }
 
@@ -64,4 +65,47 @@ pub fn Roster.tell_news(edit self, columns: Sheet) -> List<Remark> {
 
 pub fn Roster.catch_up(edit self, columns: Sheet) -> List<Remark> {
   arrivals(columns, replace(edit self, Roster.new(columns)).caught_up)
+}
+
+// Returns the positions of the values, with the highest first.
+fn ranking(values: [Value]) -> List<Size> {
+  // Each is there once.
+  claim result.size == values.size and every at in 0..values.size { result.has(at) }
+  claim every at in result { at < values.size }
+
+  // None comes after a lower one, and equal ones keep their order.
+  claim every later in 0..result.size {
+    every earlier in 0..later {
+      (first, second) = (result[earlier], result[later])
+      values[first] > values[second] or (values[first] == values[second] and first < second)
+    }
+  }
+
+  var ranked = List<Size>()
+  for at, value in values {
+    ranked.insert(ranked.find_where(other => values[other] < value) else ranked.size, at)
+  }
+
+  ranked
+}
+
+// Gives each group's latest reading, in the same column as one of the sheet's series.
+pub fn comparison(columns: Sheet, story: Size) -> List<Remark> {
+  by = columns.group_column() else return [Remark { text: "There are no groups to compare." }]
+  column = columns.column_of(story)
+  var remarks = List<Remark>(), values = List<Value>()
+  for each in columns.groups {
+    at = columns.story_of(each, column) else continue
+    latest = columns.series[at].readings.last() else panic("a story has readings")
+    text = "{each.label} is {latest.written} {latest.stamp.spoken_at(columns.today)}."
+    remarks.push(Remark { text, story: at })
+    values.push(latest.value)
+  }
+
+  heading = Remark {
+    text: "The latest {columns.followed[column].name} by {by}, highest first:",
+    story,
+  }
+
+  [heading] + ranking(values).map(at => copy remarks[at])
 }

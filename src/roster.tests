@@ -140,3 +140,41 @@ test "more than six that stop or resume together are counted" {
   expect listener.after_saving(text + second_of(count, 75))
     == ["Readings of {named} are arriving again."]
 }
+
+test "g lists the highest first, and ties in the groups' order" {
+  var listener = Listener.new(by: "sensor")
+  _ = listener.after_saving(sensors(8))
+  expect listener.ask(:comparison)[..4] == [
+    "The latest temp by sensor, highest first:",
+    "sensor 3 is 80 at 09:39.",
+    "sensor 8 is 80 at 09:39.",
+    "sensor 7 is 70 at 09:39.",
+  ]
+}
+
+test "g lists the first 200 groups, and no other" {
+  var listener = Listener.new(by: "sensor")
+  _ = listener.after_saving(sensors(201))
+  expect listener.ask(:comparison)[1..].filter_map(text => text.words().get(1)?.to_int()).sorted()
+    == List.filled_by(200, at => at + 1)
+}
+
+test "g goes by values and not their text, dates an old one, and leaves out a group with none" {
+  var listener = Listener.new(by: "host")
+  _ = listener.after_saving(hosts([
+    "2027-01-08 09:39,db,1e1\n2027-01-09 09:00,a,-0\n2027-01-09 09:00,b,0\n2027-01-09 09:00,c,NA\n",
+    "2027-01-09 09:00,web,99\n2027-01-09 09:01,web,9.50\n2027-01-09 09:02,web,\n",
+  ]))
+  expect listener.ask(:comparison)[1..] == [
+    "db is 1e1 at 09:39 on 8 January.",
+    "web is 9.50 at 09:01.",
+    "a is -0 at 09:00.",
+    "b is 0 at 09:00.",
+  ]
+}
+
+test "without --by, g has nothing to compare" {
+  var listener = Listener.new()
+  _ = listener.after_saving(hosts())
+  expect listener.ask(:comparison) == ["There are no groups to compare."]
+}

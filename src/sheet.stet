@@ -28,7 +28,7 @@ pub data Damage { line: Size, reason: Text }
 pub type Sheet {
   choices: Choices,
   layout: Layout? = none,
-  followed: List<Column> = [],
+  pub readonly followed: List<Column> = [],
   places: Map<Text, Size> = Map(),             // of the groups, by their cells
   pub readonly selection: Selection,           // under the latest header
   pub readonly unmet: List<Size>,              // the selection's filters that no row has met
@@ -70,6 +70,15 @@ pub fn Sheet.group_column(self) -> Text? { (try @selection.by).name() }
 pub fn Sheet.story_of(self, group: Group, column: Size) -> Size? {
   at = try group.series.get(column)
   if @series[at].readings.is_empty() { none } else { at }
+}
+
+// Returns which of the followed columns a series is of.
+pub fn Sheet.column_of(self, story: Size) -> Size {
+  for group in @groups {
+    if group.series.find(story) is some(column) { return column }
+  }
+
+  panic("every series is in a group")
 }
 
 // Returns the positions of a group's series that have any readings.

@@ -15,6 +15,7 @@ table command_for(key: tui.Key) -> Command? {
   :char('d') or :enter     => :ask(:detail)
   :char('r')               => :ask(:readings)
   :char('w')               => :ask(:whole_story)
+  :char('g')               => :ask(:comparison)
   :backspace               => :back
   :char('h') or :char('?') => :help
   :char('p')               => :pause

@@ -77,6 +77,7 @@ test "h lists the keys, and q quits" {
   var screen = Screen.new()
   _ = screen.press("h")
   expect screen.frame().text().contains("Up and Down")
+  expect screen.frame().text().contains("g compares the groups")
   _ = screen.press("q")
   expect screen.session.has_quit()
 }
@@ -321,4 +322,26 @@ test "after a short opening, the keys begin with the first story" {
   screen.wait(5s)
   (keys, id) = each(("\t", 1), ("\t\t", 2), ("\x1b[Z", 8), ("w", 1), ("d", 1), ("r\t", 2))
   expect screen.ask(keys).last()?.contains("sensor {id} temp") == true
+}
+
+test "on one of g's sentences, d, r and w are about that group" {
+  var screen = Screen.new(by: "host")
+  screen.write(hosts())
+  expect screen.ask("g")
+    == ["The latest cpu by host, highest first:", "db is 69 at 09:39.", "web is 20 at 09:39."]
+  (up, name) = each(("kk", "db cpu"), ("k", "web cpu"))
+  _ = screen.press(up)
+  expect screen.ask(each("d", "r", "w"))[0].contains(name)
+}
+
+test "g compares the column that w would tell" {
+  var screen = Screen.new(by: "host")
+  screen.write("host,cpu,mem\nweb,1,9\ndb,2,8\n")
+  expect screen.ask("g")[..2] == ["The latest mem by host, highest first:", "web is 9 at line 2."]
+  expect screen.ask("g")[0] == "The latest mem by host, highest first:"
+  _ = screen.press("\x1b[Z")
+  expect screen.ask("g")[..2] == ["The latest cpu by host, highest first:", "db is 2 at line 3."]
+
+  // From an earlier sentence, the cursor goes to the heading, which keeps that sentence's column.
+  expect screen.press("\x1b[Hjjj").starts_with("web mem") and screen.press("gg").contains(" mem ")
 }
