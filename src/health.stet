@@ -61,6 +61,7 @@ type State {
   unmet: List<Size> = [],
   is_empty: Bool = false,
   went_back_at: Size? = none,
+  mixed_in: Text? = none,
   stalled: List<Size> = [],
   damage_count: Size = 0,
 }
@@ -91,6 +92,7 @@ pub fn Health.observe(edit self, columns: Sheet, now: Duration) {
     ),
     is_empty,
     went_back_at: columns.went_back_at,
+    mixed_in: columns.mixture.found_in,
     stalled,
     damage_count: columns.damage_count,
   }
@@ -144,6 +146,12 @@ fn Health.changes_from(self, was: State, columns: Sheet) -> List<Text> {
     )
   }
 
+  if @current.mixed_in is some(name) and was.mixed_in is none {
+    lines.push(
+      "Rows with the same time differ in {name}, so I may be mixing stories. Try --by or --only."
+    )
+  }
+
   // A file that's full of bad lines mustn't drown out the story.
   if @is_damage_due(was) and columns.last_damage is some(damage) {
     total = if @current.damage_count > 1 {
@@ -187,9 +195,10 @@ pub fn Health.tell_news(edit self, columns: Sheet) -> List<Text> {
   lines
 }
 
-// Returns everything that's wrong now, whether or not it's been told, but for `unmet_values`.
+// Returns everything that's wrong now, whether or not it's been told, but for `unmet_values` and
+// the hint about mixing.
 pub fn Health.summary(self, columns: Sheet) -> List<Text> {
-  @changes_from(State { unmet: @current.unmet }, columns)
+  @changes_from(State { unmet: @current.unmet, mixed_in: @current.mixed_in }, columns)
 }
 
 // Names the values that --only asked for, and that no row has.

@@ -2,6 +2,7 @@
 import time
 import zone
 import ./group { Group }
+import ./mixing { Entry, Mixing }
 import ./rows { Column, Header, Row, is_gap, number_in }
 import ./selection { Selection }
 import ./series { Reading, Series, Value }
@@ -34,7 +35,8 @@ pub type Sheet {
   pub readonly unmet: List<Size>,              // the selection's filters that no row has met
   pub readonly groups: List<Group> = [],       // in the order that they were first read
   pub readonly has_more_groups: Bool = false,  // than are followed
-  pub readonly went_back_at: Size? = none,     // the first line where a group's time did
+  pub readonly mixture: Mixing = Mixing.new(),
+  pub readonly went_back_at: Size? = none,  // the first line where a group's time did
   pub readonly series: List<Series> = [],
   pub readonly today: time.Date? = none,  // the latest date of any reading
   pub readonly missing: List<Text> = [],  // names that were asked for, but aren't in the file
@@ -107,6 +109,7 @@ fn Sheet.lay_out(edit self, header: Header) {
   @followed.retain(column => column != header.selection.by?.column)
   @missing = sought.filter(name => header.find(name) is none)
   @selection = header.selection
+  @mixture.lay_out(header, time_cells)
   @layout = Layout {
     names: header.names,
     time_cells,
@@ -148,7 +151,9 @@ pub fn Sheet.add(edit self, row: Row) {
   cell = header.selection.group_of(cells)
     else return @note_damage(row, "it has no {@group_column() else panic("it's grouped")}")
   if not @places.has(cell) { @start_group(cell, row, cells, header.value) }
-  if @places.get(cell) is some(place) { @add_readings(place, row, cells, header.value) }
+  place = @places.get(cell) else return
+  when = @add_readings(place, row, cells, header.value)
+  @mixture.add(place, Entry { header, cells, when })
 }
 
 fn Sheet.time_in(self, cells: [Text]) -> Text {
@@ -167,7 +172,14 @@ fn Sheet.start_group(edit self, cell: Str, row: Row, cells: [Text], header: Head
   @groups.push(Group.new(cell, header, first))
 }
 
-fn Sheet.add_readings(edit self, place: Size, row: Row, cells: [Text], header: Header) {
+// Returns the row's time.
+fn Sheet.add_readings(
+  edit self,
+  place: Size,
+  row: Row,
+  cells: [Text],
+  header: Header,
+) -> Frozen<Stamp> {
   layout = @layout else panic("it has just been laid out")
   time_text = @time_in(cells)
   edit group = @groups[place]
@@ -198,4 +210,5 @@ fn Sheet.add_readings(edit self, place: Size, row: Row, cells: [Text], header: H
 
   if has_reading and when.date() is some(date) { @note_date(date) }
   if problem is some(reason) { @note_damage(row, reason) }
+  when
 }

@@ -19,9 +19,9 @@ type When =
 // `setbacks` counts the times that its group's clock had gone back by then.
 pub type Stamp {
   pub readonly line: Size,
-  written: Text,
+  pub readonly written: Text,
   when: When,
-  moment: Moment?,
+  pub readonly moment: Moment?,
   setbacks: Size = 0,
 }
 
