@@ -1,6 +1,9 @@
 // What she hears of each group's story, with --by.
+import random
 import system { FakeDisk }
-import ./listening { Listener, bottom_up, clock, host_rows, hosts, replaced, rows_of_host }
+import ./follower { Growth }
+import ./listening { Listener, Saving, bottom_up, clock, host_rows, hosts, replaced, rows_of_host }
+import ./signals { Stroke, noisy }
 
 with Fs, Disk, FileInfo, FileControl = FakeDisk.new()
 
@@ -159,4 +162,136 @@ test "a host that stops is told, though another goes on" {
   }
 
   expect news == ["No readings of db cpu have arrived for 30 seconds or more."]
+}
+
+type Host = web | db | cache
+
+// Returns what s and w say of the story with this name, as if it were called cpu.
+fn Listener.story_of(edit self, name: Str) -> List<Text> {
+  summary = @room.answer(:summary, none).filter(line => line.text.contains(name))
+  whole = @room.answer(:whole_story, (summary.last() else return []).topic)
+  (summary + whole).map(line => line.text.replace(name, "cpu"))
+}
+
+// One host's graph, whose rows are `gap` minutes apart from the minute `start`.
+type Strokes = List<Stroke> where it.size <= 4
+data Graph { strokes: Strokes, start: u16, gap: u8 }
+
+fn Graph.rows(self, host: Host) -> List<Text> {
+  var height = 0.0, values = List<F64>()
+  for stroke in @strokes { values.append(stroke.values(edit height)) }
+  values = noisy(values, 1.0, @start)
+  List.filled_by(values.size, at => "{clock(@start + at * (@gap + 1))},{host},{values[at]}\n")
+}
+
+// Adds the rows to the file. It's read in pieces if it `has_more`.
+fn Listener.hear(edit self, lines: Str, has_more: Bool = false) {
+  @room.receive(Growth { lines: copy lines.bytes, has_more }, 0s)
+  _ = @room.tell_news()
+}
+
+test "however the rows are mixed, each group is told as it would be alone" (
+  graphs: (Graph, Graph, Graph),
+  seed: u16,
+  batch: u8,
+) {
+  set_time_limit(120s)
+  own = [graphs.0.rows(:web), graphs.1.rows(:db), graphs.2.rows(:cache)]
+  var rng = random.new(u64(seed)), turns = List<Host>(), taken = [0; 3]
+  for host in Host.all { turns.grow_by(own[Int(host)].size, host) }
+  if seed % 4 != 0 { rng.shuffle(edit turns) }
+
+  // Each batch of rows arrives at once, but the shared file is read a row at a time.
+  var grouped = Listener.new(by: "host"), picked = Listener.new(only: ["host=db"])
+  var alone = Host.all.map(_ => Listener.new())
+  grouped.hear(hosts([]))
+  picked.hear(hosts([]))
+  for edit listener in alone { listener.hear(hosts([])) }
+  for arrivals in turns.chunks(4 * batch + 1) {
+    var gained: List<Text> = ["", "", ""]
+    for host in arrivals {
+      row = own[Int(host)][taken[Int(host)]]
+      taken[Int(host)] += 1
+      gained[Int(host)].add(row)
+      grouped.hear(row, has_more: true)
+      picked.hear(row, has_more: true)
+    }
+
+    grouped.hear("")
+    picked.hear("")
+    for at, lines in gained { alone[at].hear(lines) }
+  }
+
+  for host in Host.all {
+    story = alone[Int(host)].story_of("cpu")
+    expect grouped.story_of("{host} cpu") == story
+    if host is :db { expect picked.story_of("cpu") == story }
+  }
+}
+
+test "where a long file's pieces end has no say in a group's story" {
+  seed = each(0..10)
+  var walk = noisy(List.filled(400, 0.0), 1.0, seed)
+  for at in 1..walk.size { walk[at] += walk[at - 1] }
+  lines = List.filled_by(walk.size, at => "{clock(at)},db,{walk[at].to_fixed(2)}\n")
+  var alone = Listener.new(), is_grouped = each(true, false)
+  var mixed = if is_grouped { Listener.new(by: "host") } else { Listener.new(only: ["host=db"]) }
+  alone.hear(hosts(lines))
+  mixed.hear(hosts([]), has_more: true)
+  for piece in lines.chunks(7) { mixed.hear(piece.join(""), has_more: true) }
+  mixed.hear("09:00,web,20\n")
+  expect mixed.story_of(if is_grouped { "db cpu" } else { "cpu" }) == alone.story_of("cpu")
+}
+
+test "c has the last reading of a file that was replaced while it was being read" {
+  var listener = Listener.new(by: "host")
+  listener.hear(hosts(), has_more: true)
+  listener.room.receive(Growth { lines: copy "host,v\nmail,1\n".bytes, is_replaced: true }, 0s)
+  expect listener.ask(:catch_up).has("db cpu has been climbing since 09:00, from 30 to 69.")
+}
+
+// A save adds a row for each of these hosts, maybe under a new header, and keeps some share of the
+// rows before them.
+type Arrivals = List<Host> where it.size <= 5
+data Save { added: Arrivals, swaps_columns: Bool, kept: u8, saving: Saving }
+
+// Writes rows, each of which has its number for a value, and says if its header is swapped.
+fn file_with(lines: [(Int, Host, Bool)]) -> Text {
+  var text = ""
+  for at, (row, host, is_swapped) in lines {
+    if at == 0 or is_swapped != lines[at - 1].2 {
+      text.add(if is_swapped { "time,cpu,host\n" } else { "time,host,cpu\n" })
+    }
+
+    text.add(if is_swapped { "{clock(row)},{row},{host}\n" } else { "{clock(row)},{host},{row}\n" })
+  }
+
+  text
+}
+
+test "each kept row counts once, in its own group, across new headers and saves" (
+  saves: List<Save>,
+  is_by_number: Bool,
+  is_choosy: Bool,
+  is_newest_first: Bool,
+) {
+  column = if is_by_number { "2" } else { "host" }
+  only: List<Text> = if is_choosy { ["{column}=web", "host=db"] } else { [] }
+  var listener = Listener.new(by: column, only: only.map(option => option[..]))
+  var lines = List.filled_by(3, row => (Int(row), Host.web, false)), is_swapped = false
+  for save in [Save { added: [], swaps_columns: false, kept: 255, saving: :renamed }][..]
+      + saves.first_items(8) {
+    from = lines.size - 1 - lines.size * save.kept / 256
+    if save.swaps_columns { is_swapped = not is_swapped }
+    for host in save.added { lines.push((lines.size, host, is_swapped)) }
+    text = file_with(if is_newest_first { lines[from..].reversed() } else { copy lines[from..] })
+    news = listener.hears_of(save.saving, text) + listener.wait(2s)
+    expect not news.any(said => said == replaced or said.contains(" line "))
+  }
+
+  for host in Host.all {
+    is_kept = not is_choosy or host is not :cache
+    expect listener.readings_of("{host} cpu")
+      == lines.filter(line => line.1 == host and is_kept).map(line => "{line.0} at {clock(line.0)}")
+  }
 }

@@ -67,7 +67,9 @@ pub type Narrator { tale: Story, told: List<Event> = [], mark: Mark = Mark {} }
 
 pub fn Narrator.new() -> Narrator { Narrator { tale: Story.new() } }
 
-pub fn Narrator.update(edit self, column: Series) { @tale.update(column) }
+pub fn Narrator.update(edit self, column: Series, has_more: Bool = false) {
+  @tale.update(column, has_more)
+}
 
 fn Narrator.words(self, column: Series) -> Wording { Wording { column, tale: @tale } }
 

@@ -64,8 +64,9 @@ pub fn Newsroom.receive(edit self, growth: Growth, now: Duration) {
 
   if delivery.has_moved { @columns.note_move() }
   for row in delivery.rows { @columns.add(row) }
-  @narrators.grow_to(@columns.series.size, Narrator.new())
-  for at, column in @columns.series { @narrators[at].update(column) }
+
+  // Where a piece of the file ends depends on the other groups' rows, so it mustn't sway the fit.
+  @update_narrators(has_more: delivery.has_more and not @columns.selection.is_empty())
   if delivery.has_more and not @has_introduced() and not @has_warned_of_wait {
     @notices.push("It's a long file, so this may take a moment.")
     @has_warned_of_wait = true
@@ -79,10 +80,16 @@ pub fn Newsroom.receive(edit self, growth: Growth, now: Duration) {
   }
 }
 
+fn Newsroom.update_narrators(edit self, has_more: Bool) {
+  @narrators.grow_to(@columns.series.size, Narrator.new())
+  for at, column in @columns.series { @narrators[at].update(column, has_more) }
+}
+
 pub fn Newsroom.note_trouble(edit self, take reason: Text) { @feed.note_trouble(reason) }
 
 fn Newsroom.start_over(edit self) {
   // What happened at the end of the old file is still told.
+  @update_narrators(has_more: false)
   replaced: List<Text> = ["The file was replaced, so I'm starting over."]
   notices = @tell_news().map(line => copy line.text) + replaced
   missed = @catch_up().map(line => copy line.text) + replaced

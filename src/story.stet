@@ -16,17 +16,18 @@ pub type Story {
 
 pub fn Story.new() -> Story { Story { fitted: Fit.new() } }
 
-// Takes the readings that have been added to the series since the last call.
-pub fn Story.update(edit self, column: Series) {
-  from = @fitted.reading_count
-  if from == column.readings.size { return }
-  for at in from..column.readings.size {
+// Takes the readings that have been added to the series since the last call. If the file
+// `has_more`, the last of them waits, since it may or may not be the latest.
+pub fn Story.update(edit self, column: Series, has_more: Bool = false) {
+  (from, end) = (@fitted.reading_count, column.readings.size - if has_more { 1 } else { 0 })
+  if from >= end { return }
+  for at in from..end {
     reading = column.readings[at]
     @resolution = min(@resolution, reading.resolution())
     @fitted.add(reading.value, @resolution, is_latest: at == column.readings.size - 1)
   }
 
-  @events = events_of(@fitted)
+  if not has_more { @events = events_of(@fitted) }
 }
 
 // Which readings are in trends, and which are spikes.
