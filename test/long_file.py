@@ -35,7 +35,11 @@ with open("log.csv", "w") as file:
 
 keyboard, terminal = pty.openpty()
 fcntl.ioctl(terminal, termios.TIOCSWINSZ, struct.pack("4H", 40, 200, 0, 0))
-program = subprocess.Popen([os.environ["PROGRAM"], "log.csv"], stdin=terminal, stdout=terminal)
+
+
+def follow(*options):
+    command = [os.environ["PROGRAM"], "log.csv", *options]
+    return subprocess.Popen(command, stdin=terminal, stdout=terminal)
 
 
 def hear(text, keys=b""):
@@ -58,6 +62,7 @@ def save(header, rows):
     os.rename("log.new", "log.csv")
 
 
+program = follow()
 try:
     opening = hear("flat has been steady")
     assert "tide has been swinging" in opening and "about 2 hours to a swing" in opening, opening
@@ -91,5 +96,30 @@ try:
 
     os.write(keyboard, b"q")
     assert program.wait(timeout=30) == 0
+
+    # There's one host more than are followed, and the last that's followed reads the highest.
+    seconds = row_count // 201
+    rows = [
+        f"{start + datetime.timedelta(seconds=second)},h{host},{10 * host + random.gauss(0, 1):.1f}\n"
+        for second in range(seconds)
+        for host in range(1, 202)
+    ]
+    save("time,host,cpu\n", rows)
+    program = follow("--by", "host")
+    assert "more than 200 groups by host" in hear("Press g to compare them")
+    with open("log.csv", "a") as file:
+        file.write(f"{start + datetime.timedelta(seconds=seconds)},h7,5000\n")
+    hear("h7 cpu stepped up")
+    hear("The other 199 stories are the same.", b"c")
+    ranked = hear("h199 is ", b"g")
+    assert ranked.index("h7 is 5000") < ranked.index("h200 is ") < ranked.index("h199 is "), ranked
+    hear(f"h200 cpu has {seconds:,} readings", b"jjw")
+    hear("The latest h1 cpu", b"s")
+    os.write(keyboard, b"q")
+    assert program.wait(timeout=30) == 0
+
+    save("time,host,cpu\n", reversed(rows))
+    program = follow("--only", "host=h201")
+    assert "reading from the bottom up" in hear(f"cpu has {seconds:,} readings")
 finally:
     program.kill()
