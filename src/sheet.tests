@@ -262,3 +262,9 @@ test "a new header needs both the date and the time, and may have another separa
   expect sheet_of("{text}time,v").damage_count == 1
   expect sheet_of("{text}no date or time for v").damage_count == 1
 }
+
+test "the time is found as usual if --time names the grouping column" {
+  choices = Choices { time: "id", by: each("id", "1"), local_zone: zone.Zone.new_utc() }
+  lines = "id,time,v\n7,10:00,5".lines().map(line => copy line.bytes)
+  expect sheet_of_lines(lines, choices).listed() == "id 7 v: 5@10:00"
+}
