@@ -39,7 +39,7 @@ What's said:
 - Steps that are told as one trend take in the flat readings before the first, unless those are a long plateau. If they stop, they end at the last. After a jump that doesn't belong to a pattern, the pattern has to be recognized again.
 - A trend's high and low leave out spikes, and a whole column's include them. The peaks of regular spikes leave out any that are told as lone ones.
 - The ends of a trend may move by up to eight readings without a correction. Its high and low are as of when they were said.
-- Of a burst of news, each column tells its corrections and its last three events, and counts the rest. Those count as reported, so a correction may name them. At the start it tells only the last, if there are more than two columns.
+- Of a burst of news, each story tells its corrections and its last three events, and counts the rest. Those count as reported, so a correction may name them. At the start it tells only the last, if there are more than two stories.
 - I last listened when I last caught up in this run, or else at the opening description.
 - Catching up gives the story as it now stands. It doesn't replay a description that was both made and corrected since the last time.
 - Values are quoted as the file wrote them. Times are as the file's clock showed them, to the second and in 24 hours. The year is left out if it's that of the latest date. Unix time is said in the local zone. Durations are computed, and say "about" if they're rounded.
