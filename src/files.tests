@@ -290,17 +290,23 @@ test "a file with its newest row first carries on when it drops its oldest" {
   expect listener.ask(:summary)[0] == "price has been climbing since 1 December, from 105 to 255."
 }
 
+const stopped = "No readings of v have arrived for 30 seconds or more."
+
 test "whatever such a save keeps, each row counts once" (
   history: History,
   saves: List<(RowCount, u8, Saving)>,
 ) {
   var listener = Listener.new(), count = 12
   _ = listener.after_saving(file_of(history.rows(0, count).reversed()))
+  var grew_at = listener.now
   for (added, kept, saving) in saves.first_items(10) {
     from = count - 1 - count * kept / 256
     count += added
-    news = listener.hears_of(saving, file_of(history.rows(from, count).reversed()))
-    expect about_the_file(news + listener.wait(2s)) == []
+    var news = listener.hears_of(saving, file_of(history.rows(from, count).reversed()))
+    if added > 0 { grew_at = listener.now }
+    news.append(listener.wait(2s))
+    has_stopped = listener.now - grew_at >= 30s and history.face is :seconds | :unix
+    expect about_the_file(news) == (if has_stopped { [stopped] } else { List<Text>() })
     expect listener.readings_of("v") == history.readings(0, count)
   }
 }

@@ -8,7 +8,7 @@ import ./sheet { Choices }
 pub const bottom_up = "The newest row is first, so I'm reading from the bottom up."
 pub const replaced = "The file was replaced, so I'm starting over."
 
-pub type Listener { file: Follower, pub room: Newsroom, now: Duration = 0s }
+pub type Listener { file: Follower, pub room: Newsroom, pub readonly now: Duration = 0s }
 
 fn pair_in(option: Str) -> (Text, Text) {
   (column, some(value)) = option.cut('=') else panic("it has no value")
