@@ -1,8 +1,8 @@
 # Notes
 
 ## Open questions
-- Should a file that's sorted by host carry on when it's exported again, with new rows in the middle? It starts over, like any save that doesn't begin with the last rows that were read. Each row still counts once, but the same trends are introduced each time, which falls short of rule 3.
-- Should a file of over a megabyte be fitted the same way with no options as it is with --by or --only? With none, the fit also takes stock at the end of each megabyte, as it always has. That can shift what's told near those places, so rule 11 is exact only for a group whose own rows come to less.
+- Should units be converted, so that a column can go from 900ms to 1.2s? By its number alone 1.2s would be the lower, which breaks rule 1. So for now a cell in another unit than its story's makes a bad line, and g ranks each unit apart.
+- Should rule 13 outrank "headers and the splitting of lines are as today"? For now it doesn't. So a first line such as `web,45%` is a header, like `when,1m`, and a unit after a space is a cell of its own in a file that's split at spaces. README.md lists these limits.
 
 ## Rules that always hold
 1. Every high, low and time that I hear comes from an actual reading, and a high or a low really is one.
@@ -15,8 +15,9 @@
 8. Noise alone isn't news. A jump out of a plateau is told at once, so one step and its correction don't count against that. A lone 1 in a count that's nearly always 0 isn't noise.
 9. If I hear that a value went from A to B, it was at A first.
 10. Each kept row counts once, in its own group and under its own column's name, across new headers and however the file is saved.
-11. However the rows are mixed, s and w tell each group's story as they would from a file of its rows alone, but for names, dates and line numbers.
+11. However the rows are mixed, s and w tell each group's story as they would from a file of its rows alone, but for names, dates and line numbers. That holds however many rows it has, and a long file is told the same way with or without --by and --only.
 12. A host that died yesterday doesn't sound current. With or without groups, a time's date is left out only if it's the latest date of any reading in any story.
+13. If I put one unit after every number in a column, its story is the same, but for how values are quoted.
 
 ## Other rules
 What's said:
@@ -42,7 +43,7 @@ What's said:
 - Of a burst of news, each story tells its corrections and its last three events, and counts the rest. Those count as reported, so a correction may name them. At the start it tells only the last, if there are more than two stories.
 - I last listened when I last caught up in this run, or else at the opening description.
 - Catching up gives the story as it now stands. It doesn't replay a description that was both made and corrected since the last time.
-- Values are quoted as the file wrote them. Times are as the file's clock showed them, to the second and in 24 hours. The year is left out if it's that of the latest date. Unix time is said in the local zone. Durations are computed, and say "about" if they're rounded.
+- Values are quoted as the file wrote them, unit and all. Times are as the file's clock showed them, to the second and in 24 hours. The year is left out if it's that of the latest date. Unix time is said in the local zone. Durations are computed, and say "about" if they're rounded.
 
 Groups, and rows that are left out:
 - --by and --only find a column as the other options do. One that's given by number keeps the name that it had then, under a new header, and in any later save whose first header has that name. A save that's grouped by another column starts over.
@@ -54,7 +55,8 @@ Groups, and rows that are left out:
 - The file has one time column, which its first row shows, whatever group that's in. Whether a save carries on also goes by all the rows, kept or not.
 - Which way a file is read goes by the kept rows of every group, even past the first 200. If no row is kept, it goes by the rest. A time that's only a count, in any group, has it read from the top.
 - I'm told only of the first place where the time goes back, in whichever group.
-- Text in a column is a bad line only once that group has had a number there.
+- Text in a column is a bad line only once that group has had a number there. Each group may have its own unit.
+- A group is named with its column, as in "sensor 7", only if its cell is a plain number. 5xx and 2b are names.
 - A story is a column of a group that has had a reading. One with no new event counts as the same for c, which says "All 8 stories are the same." if none has changed.
 - Readings stop or resume together if they're found to at the same look at the file, or while I'm reading.
 - If there come to be more than 200 groups after the opening, the next c says so too.
@@ -70,12 +72,12 @@ The screen:
 The file:
 - It has to be a regular file, and to exist at the start. It's checked four times a second.
 - A line counts only once its newline has been written.
-- The first line is a header if it has no number or time in it and isn't all gaps, or names a time column. A t after a number or a time isn't such a name. Blank lines, lines that begin with # and repeats of the header are skipped.
+- The first line is a header if it has no plain number or time in it, and is neither all gaps nor all numbers, or if it names a time column. A plain number has no unit, and no commas for thousands. A t after a number or a time isn't such a name. Blank lines, lines that begin with # and repeats of the header are skipped.
 - A column that a new header leaves out has stopped, like any other that gets no readings. It carries on if a later header has it again. Columns with the same name are matched in their order, and one that I asked for by number keeps the name that it had then.
 - The separator is the first of a tab, a semicolon, a comma and a bar that the first line has, or else spaces, unless the first row fits the header only by another.
 - The time is a column called time, timestamp, date, datetime, epoch, t or ts that holds one, or else the first that holds one, or else the first with such a name. A date and a time of day are joined if they're side by side or have such names.
 - A column is left alone until it holds a number, and I'm told so if I asked for it. An empty cell, -, NA, N/A, NaN, null and none are gaps. A file that's split at semicolons may use decimal commas.
-- A line is bad if it has the wrong count of cells, unpaired quotes, text in a column of numbers or a number beyond 1e100, whose square the fit couldn't safely hold. The first is reported, and then each time that there are ten times as many.
+- A line is bad if it has the wrong count of cells, unpaired quotes, text in a column of numbers, a unit that isn't its story's or a number beyond 1e100, whose square the fit couldn't safely hold. The first is reported, and then each time that there are ten times as many.
 - Unless the newest is first, rows are taken in the file's order. The first time that a group's clock goes back by ten seconds or more, or a count that serves as the time goes back at all, I'm told. A stretch across any such place is measured in readings, and not in time.
 - A time of day with no date is the next day's if it's twelve hours or more behind its group's latest.
 - A file with its newest row first carries on if it also drops its oldest, like any that keeps only its latest.
