@@ -3,7 +3,7 @@ import random
 import system { FakeDisk }
 import ./follower { Growth }
 import ./listening { Listener, Saving, bottom_up, clock, host_rows, hosts, replaced, rows_of_host }
-import ./signals { Stroke, noisy }
+import ./signals { Stroke, noisy, time_of }
 
 with Fs, Disk, FileInfo, FileControl = FakeDisk.new()
 
@@ -241,6 +241,22 @@ test "where a long file's pieces end has no say in a group's story" {
   for piece in lines.chunks(7) { mixed.hear(piece.join(""), has_more: true) }
   mixed.hear("09:00,web,20\n")
   expect mixed.story_of(if is_grouped { "db cpu" } else { "cpu" }) == alone.story_of("cpu")
+}
+
+test "a long file is told the same way with no options, and whatever else its rows hold" {
+  set_time_limit(120s)
+  var walk = noisy(List.filled(600, 0.0), 1.0, each(0..6))
+  for at in 1..walk.size { walk[at] += walk[at - 1] }
+  lines = List.filled_by(walk.size, at => "{time_of(at)},web,{walk[at].to_fixed(2)},")
+  var short = Listener.new()
+  _ = short.after_saving("time,host,cpu,note\n{lines.join("\n")}\n")
+  story = short.story_of("cpu")
+
+  note = "{"x".repeat(30_000)}\n"
+  var plain = Listener.new(), picked = Listener.new(only: ["host=web"])
+  _ = plain.after_saving("time,host,cpu,note\n{lines.join(note)}{note}") + plain.wait(5s)
+  _ = picked.wait(5s)
+  expect not story.is_empty() and plain.story_of("cpu") == story and picked.story_of("cpu") == story
 }
 
 test "c has the last reading of a file that was replaced while it was being read" {

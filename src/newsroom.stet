@@ -66,7 +66,7 @@ pub fn Newsroom.receive(edit self, growth: Growth, now: Duration) {
   for row in delivery.rows { @columns.add(row) }
 
   // Where a piece of the file ends depends on the other groups' rows, so it mustn't sway the fit.
-  @update_narrators(has_more: delivery.has_more and not @columns.selection.is_empty())
+  @update_narrators(has_more: delivery.has_more)
   if delivery.has_more and not @has_introduced() and not @has_warned_of_wait {
     @notices.push("It's a long file, so this may take a moment.")
     @has_warned_of_wait = true

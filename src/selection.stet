@@ -35,8 +35,6 @@ pub fn Selection.new(choices: Choices) -> Selection {
   }
 }
 
-pub fn Selection.is_empty(self) -> Bool { @by is none and @only.is_empty() }
-
 // Returns the columns as the command line named them.
 pub fn Selection.asked(self) -> List<Text> {
   (if @by is some(by) { [by.asked] } else { List<Text>() })
