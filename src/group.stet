@@ -1,6 +1,6 @@
 // The rows that have one cell in the grouping column. Without --by, all that are kept are one
 // group.
-import ./rows { Header, number_in }
+import ./rows { Header, is_plain_number }
 import ./stamp { Stamp, Timeline }
 
 // `cell` is empty if there's no grouping column, and `first` is the time of the group's first row.
@@ -16,7 +16,7 @@ pub data Group {
 
 pub fn Group.new(cell: Str, header: Header, take first: Stamp) -> Group {
   // A number alone could be taken for a reading.
-  label = if header.selection.by is some(by) and number_in(cell, header.separator) is not none {
+  label = if header.selection.by is some(by) and is_plain_number(cell, header.separator) {
     "{by.name()} {cell}"
   } else {
     copy cell

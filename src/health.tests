@@ -106,8 +106,8 @@ test "she's warned if rows are out of order, and only then" (moves: List<i8>, is
 
 test "a column that was asked for isn't passed over in silence" {
   var watch = Watch.new(["cpu", "mem"])
-  expect watch.at(0s, "cpu,mem\n5,45%") == "There are no numbers in mem yet."
-  expect watch.at(1s, "6,46%") == ""
+  expect watch.at(0s, "cpu,mem\n5,about 45%") == "There are no numbers in mem yet."
+  expect watch.at(1s, "6,about 46%") == ""
 }
 
 type Holding = numbers | words | gaps | absent

@@ -1,6 +1,7 @@
 // Sorts the lines of a file into its header and its rows, and finds where their times are.
 import csv
 import time
+import ./numeral { Numeral }
 import ./selection { Selection }
 import ./sheet { Choices }
 import ./stamp
@@ -67,14 +68,21 @@ fn split(line: Str, separator: csv.Separator?) -> List<Text>? {
 }
 
 // Files that are split at semicolons come from places that write a decimal comma.
-pub fn number_in(cell: Str, separator: csv.Separator?) -> F64? {
-  if separator == ';' { cell.replace(",", ".").to_float() } else { cell.to_float() }
+fn has_decimal_comma(separator: csv.Separator?) -> Bool { separator == ';' }
+
+pub fn number_in(cell: Str, separator: csv.Separator?) -> Numeral? {
+  numeral.parse(cell, has_decimal_comma(separator))
+}
+
+// A number with a unit may be a name, as 5m and 5xx are. A plain one isn't.
+pub fn is_plain_number(cell: Str, separator: csv.Separator?) -> Bool {
+  numeral.plain_value(cell, has_decimal_comma(separator)) is not none
 }
 
 pub fn is_gap(cell: Str) -> Bool { gaps.has(cell.lower_ascii()) }
 
 fn is_datum(cell: Str, separator: csv.Separator?) -> Bool {
-  number_in(cell, separator) is not none or stamp.is_date_or_time(cell)
+  is_plain_number(cell, separator) or stamp.is_date_or_time(cell)
 }
 
 fn are_headings(cells: [Text], separator: csv.Separator?) -> Bool {
@@ -106,8 +114,7 @@ fn Header.corrected_by(self, row: Str) -> Header? {
   for separator in separators {
     (some(header), some(cells)) =
       (read_header(@line, separator), split(row, separator)) else continue
-    fits =
-      cells.size == header.names.size and cells.any(cell => number_in(cell, separator) is not none)
+    fits = cells.size == header.names.size and cells.any(cell => is_plain_number(cell, separator))
 
     // Otherwise any row that was cut short would fit as one column.
     if fits and (cells.size > 1 or @separator is none) { return header }

@@ -6,15 +6,8 @@ import ./stamp { Stamp }
 // The fit adds up squares, which have to stay finite.
 pub type Value = F64 where -1e100 <= it <= 1e100
 
-pub data Reading { value: Value, written: Text, stamp: Frozen<Stamp> }
-
-// Returns the worth of the last digit that was written, such as 0.01 for 3.25.
-pub fn Reading.resolution(self) -> F64 {
-  digits = @written[..@written.find_in(ascii_set("eE")) else @written.size]
-  places = if digits.find_in(ascii_set(".,")) is some(point) { digits.size - point - 1 } else { 0 }
-  exponent = if digits.size < @written.size { @written[digits.size + 1..].to_float() } else { none }
-  F64(10).pow((exponent else 0.0) - F64(places))
-}
+// `resolution` is the worth of the last digit that was written.
+pub data Reading { value: Value, resolution: F64, written: Text, stamp: Frozen<Stamp> }
 
 // If it `has_moved`, its readings may no longer be on the lines that they were read from. `today`
 // is the latest date of any reading, in this series or another.

@@ -1,8 +1,15 @@
 import zone
+import ./numeral
 
 fn reading(written: Str) -> Reading {
-  value = Value.of(written.to_float() else panic("not a number")) else panic("out of range")
-  Reading { value, written, stamp: Frozen.of(Stamp.parse("", 1, none, zone.Zone.new_utc())) }
+  number = numeral.parse(written, has_decimal_comma: false) else panic("not a number")
+  value = Value.of(number.value) else panic("out of range")
+  Reading {
+    value,
+    resolution: number.resolution,
+    written,
+    stamp: Frozen.of(Stamp.parse("", 1, none, zone.Zone.new_utc())),
+  }
 }
 
 test "the extremes are the first of any that tie, among the readings asked about" {
@@ -18,10 +25,4 @@ test "the largest move is in order, even if the extremes aren't" {
   expect series.largest_move([0, 1, 2, 3, 4], is_up: true) == Move { from: 2, to: 3 }
   expect series.largest_move([0, 1, 2, 3, 4], is_up: false) == Move { from: 1, to: 2 }
   expect series.largest_move([1, 3, 4], is_up: true) is none
-}
-
-test "a reading's resolution is its last digit" {
-  expect reading("20").resolution() == 1.0
-  expect reading("3.25").resolution() == 0.01
-  expect reading("1.5e3").resolution() == 100.0
 }

@@ -196,8 +196,14 @@ fn Sheet.add_readings(
     at = cell else continue
     edit column = @series[group.series[index]]
     if number_in(cells[at], header.separator) is some(number) {
-      if Value.of(number) is some(value) {
-        column.add(Reading { value, written: cells[at], stamp: when })
+      if Value.of(number.value) is some(value) {
+        column.add(Reading {
+          value,
+          resolution: number.resolution,
+          written: cells[at],
+          stamp: when,
+        })
+
         has_reading = true
       } else {
         problem = "its {header.names[at]} is too large"

@@ -3,6 +3,7 @@ import math { tau }
 import random
 import time
 import zone
+import ./numeral
 import ./series { Reading, Series, Value }
 import ./stamp { Stamp }
 
@@ -40,7 +41,10 @@ pub fn add_reading(edit column: Series, number: F64) {
   when = Stamp.parse(time_of(at), at + 2, none, zone.Zone.new_utc())
   value = Value.of(number) else panic("it's out of range")
   if when.date() is some(date) { column.note_today(date) }
-  column.add(Reading { value, written: "{number}", stamp: Frozen.of(when) })
+  written = "{number}"
+  resolution =
+    numeral.parse(written, has_decimal_comma: false)?.resolution else panic("not a number")
+  column.add(Reading { value, resolution, written, stamp: Frozen.of(when) })
 }
 
 pub fn series_of(values: [F64]) -> Series {

@@ -23,7 +23,7 @@ pub fn Story.update(edit self, column: Series, has_more: Bool = false) {
   if from >= end { return }
   for at in from..end {
     reading = column.readings[at]
-    @resolution = min(@resolution, reading.resolution())
+    @resolution = min(@resolution, reading.resolution)
     @fitted.add(reading.value, @resolution, is_latest: at == column.readings.size - 1)
   }
 

@@ -1,0 +1,112 @@
+// What she hears of numbers that are written with a unit.
+import system { FakeDisk }
+import ./listening { Listener, clock, rows }
+import ./signals { Stroke, noisy }
+
+with Fs, Disk, FileInfo, FileControl = FakeDisk.new()
+
+fn disk_file() -> Text { "time,disk\n{rows(0, 40, row => "{40 + row}%")}" }
+
+fn opening_of(contents: Str) -> List<Text> {
+  var listener = Listener.new()
+  listener.after_saving(contents)
+}
+
+test "a percentage is read, and quoted as it was written" {
+  var listener = Listener.new()
+  expect listener.after_saving(disk_file()) == [
+    "disk has 40 readings, from 09:00 to 09:39. The lowest is 40% at 09:00, and the highest is 79% at 09:39.",
+    "disk has been climbing since 09:00, from 40% to 79%.",
+  ]
+  expect listener.ask(:readings).last() == "79% at 09:39"
+}
+
+test "each column has its own unit" {
+  lines = rows(0, 40, row => "{if row < 20 { 12 } else { 48 }}.5ms,{row - 10} °C,3MB/s")
+  var listener = Listener.new()
+  _ = listener.after_saving("time,latency,temp,rate\n{lines}")
+  expect listener.ask(:whole_story).has("latency stepped up from 12.5ms to 48.5ms at 09:20.")
+  summary = listener.ask(:summary)
+  expect summary.has("temp has been climbing since 09:00, from -10 °C to 29 °C.")
+  expect summary.has("rate has been steady at 3MB/s since 09:00.")
+}
+
+// Returns a row for each of the first 30 days of December.
+fn days(cell: fn(Int) -> Text) -> Text {
+  List.filled_by(30, day => "2026-12-{(day + 1).zero_pad(2)},{cell(day)}\n").join("")
+}
+
+test "money may go below nothing" {
+  lines = days(day => "{if day > 10 { "-" } else { "" }}£{(100 - 10 * day).abs()}")
+  expect opening_of("date,profit\n{lines}")[1..]
+    == ["profit has been falling since 1 December, from £100 to -£190."]
+}
+
+test "a cell that can't be used is still a bad line" {
+  var listener = Listener.new(), text = disk_file()
+  _ = listener.after_saving(text)
+  text.add("09:40,about 80%\n")
+  expect listener.after_saving(text) == ["I couldn't use all of line 42: its disk isn't a number."]
+  text.add("09:41,\"8,1%\"\n09:42,80%\n")
+  _ = listener.after_saving(text)
+  summary = listener.ask(:summary)
+  expect summary.has(
+    "I couldn't use all of line 43: its disk isn't a number. That makes 2 bad lines."
+  )
+  expect summary.has("The latest disk is 80% at 09:42.")
+  _ = listener.after_saving("{text}09:43,1e200%\n")
+  expect listener.ask(:summary)[0].contains("line 45: its disk is too large.")
+}
+
+test "groups are compared by their numbers, and not as text" {
+  lines = List.filled_by(40, row => "{clock(row)},web,9%\n{clock(row)},db,{40 + row}%\n")
+  var listener = Listener.new(by: "host")
+  _ = listener.after_saving("time,host,disk\n{lines.join("")}")
+  expect listener.ask(:comparison)[1..] == ["db is 79% at 09:39.", "web is 9% at 09:39."]
+}
+
+test "a group whose name could be a number with a unit keeps that name" {
+  var listener = Listener.new(by: "status")
+  expect listener.after_saving("status,count\n5xx,3\n")
+    .has("5xx count has one reading, 3 at line 2.")
+}
+
+test "numbers with units aren't taken for a sign of mixed stories" {
+  expect not opening_of("time,disk\n09:00,40%\n09:00,41%\n").any(text => text.contains("mixing"))
+}
+
+type Strokes = List<Stroke> where it.size <= 3
+
+table Unit | text: Str {
+  percent  | "%"
+  energy   | "keV"
+  degrees  | " °C"
+  rate     | " MB/s"
+}
+
+// Returns all that's said of these values, by the keys too, with `unit` after each.
+fn all_said_of(values: [F64], places: Size, unit: Str) -> List<Text> {
+  var listener = Listener.new(), text = "time,v\n", said = List<Text>()
+  for row, value in values {
+    text.add("{clock(row)},{value.to_fixed(places)}{unit}\n")
+    if row % 25 == 0 { said.append(listener.after_saving(text)) }
+  }
+
+  said.append(listener.after_saving(text))
+  said + listener.ask(:summary) + listener.ask(:whole_story) + listener.ask(:catch_up)
+}
+
+test "a unit after every number changes only how values are quoted" (
+  strokes: Strokes,
+  unit: Unit,
+  seed: u16,
+) {
+  set_time_limit(120s)
+  var height = 50.0, values = List<F64>()
+  for stroke in strokes { values.append(stroke.values(edit height)) }
+
+  // Slight noise makes the last digit flicker, which only its resolution tells from a change.
+  values = noisy(values, if seed % 2 == 0 { 0.25 } else { 2.0 }, seed)
+  said = all_said_of(values, seed % 3, unit.text)
+  expect said.map(text => text.replace(unit.text, "")) == all_said_of(values, seed % 3, "")
+}
