@@ -85,7 +85,12 @@ fn is_datum(cell: Str, separator: csv.Separator?) -> Bool {
   is_plain_number(cell, separator) or stamp.is_date_or_time(cell)
 }
 
+fn are_numbers(cells: [Text], separator: csv.Separator?) -> Bool {
+  cells.all(cell => number_in(cell, separator) is not none)
+}
+
 fn are_headings(cells: [Text], separator: csv.Separator?) -> Bool {
+  if are_numbers(cells, separator) { return false }
   first_datum = cells.find_where(cell => is_datum(cell, separator))
     else return not cells.all(cell => is_gap(cell))
 
@@ -111,10 +116,17 @@ fn read_header(line: Str, separator: csv.Separator?) -> Header? {
 // returns the header as it's split at the right one.
 fn Header.corrected_by(self, row: Str) -> Header? {
   if split(row, @separator)?.size == @names.size { return none }
+
+  // A plain number is the better evidence.
+  @split_to_fit(row, is_plain_number)
+    else @split_to_fit(row, (cell, separator) => number_in(cell, separator) is not none)
+}
+
+fn Header.split_to_fit(self, row: Str, is_number: fn(Str, csv.Separator?) -> Bool) -> Header? {
   for separator in separators {
     (some(header), some(cells)) =
       (read_header(@line, separator), split(row, separator)) else continue
-    fits = cells.size == header.names.size and cells.any(cell => is_plain_number(cell, separator))
+    fits = cells.size == header.names.size and cells.any(cell => is_number(cell, separator))
 
     // Otherwise any row that was cut short would fit as one column.
     if fits and (cells.size > 1 or @separator is none) { return header }
@@ -218,11 +230,15 @@ fn is_header(row: [Text], names: [Text]) -> Bool {
   }
 }
 
-// Returns the line as a new header, if it has no number or time in it, and repeats the names of the
-// time and of another column.
+fn may_be_new_header(cells: [Text], separator: csv.Separator?) -> Bool {
+  not cells.any(cell => is_datum(cell, separator)) and not are_numbers(cells, separator)
+}
+
+// Returns the line as a new header, if it may be one, and repeats the names of the time and of
+// another column.
 fn Header.successor(self, line: Str, separator: csv.Separator?, choices: Choices) -> Header? {
   cells = try split(line, separator)
-  if cells.any(cell => is_datum(cell, separator)) { return none }
+  if not may_be_new_header(cells, separator) { return none }
   var next = try read_header(line, separator)
 
   // Before any row, only its name can show the time.
@@ -305,7 +321,7 @@ fn Parser.takes_as_header(edit self, line: Str) -> Bool {
 
   // Some programs repeat their header every so often.
   if header.is_in_file and is_header(cells, header.names) { return true }
-  if header.is_in_file and not cells.any(cell => is_datum(cell, header.separator)) {
+  if header.is_in_file and may_be_new_header(cells, header.separator) {
     // A lone column shows no separator, so its successor may be the first to have one.
     for separator in [header.separator, guess_separator(line) else header.separator] {
       next = header.successor(line, separator, @choices) else continue

@@ -268,3 +268,25 @@ test "the time is found as usual if --time names the grouping column" {
   lines = "id,time,v\n7,10:00,5".lines().map(line => copy line.bytes)
   expect sheet_of_lines(lines, choices).listed() == "id 7 v: 5@10:00"
 }
+
+test "a first line with units in it is a row only if it's all numbers, or has a plain one or a time" {
+  expect sheet_of("45%,$3").listed() == "column 1: 45%@line 1; column 2: $3@line 1"
+  expect sheet_of("web,7,45%").listed() == "column 2: 7@line 1; column 3: 45%@line 1"
+  expect sheet_of("10:00,45%").listed() == "column 2: 45%@10:00"
+  expect sheet_of("{each("host", "")},1m,5m\nweb,2,3").listed() == "1m: 2@line 2; 5m: 3@line 2"
+}
+
+test "a new header may have names that look like units, but a line of numbers isn't one" {
+  expect sheet_of("time,1m\n10:00,1\ntime,5m,1m\n10:01,2,3").listed()
+    == "1m: 1@10:00, 3@10:01; 5m: 2@10:01"
+  expect sheet_of(",a\n1%,2%\n3%,4%").listed()
+    == "column 1: 1%@line 2, 3%@line 3; a: 2%@line 2, 4%@line 3"
+  expect sheet_of("a,5m\n4m,5m").listed() == "a: 4m@line 2; 5m: 5m@line 2"
+}
+
+test "a first row with units shows the separator, as a plain one would" {
+  expect sheet_of("response time\n5ms").listed() == "response time: 5ms@line 2"
+  expect sheet_of("temp\n-10 °C\n-9 °C").listed() == "temp: -10 °C@line 2, -9 °C@line 3"
+  expect sheet_of("time|temp, C\n10:00|5°").listed() == "temp, C: 5°@10:00"
+  expect sheet_of("10:00 5 ms").listed() == "column 2: 5@10:00"
+}

@@ -58,6 +58,17 @@ test "a cell that can't be used is still a bad line" {
   expect listener.ask(:summary)[0].contains("line 45: its disk is too large.")
 }
 
+test "a heading may look like a number with a unit" {
+  opening = opening_of("when,1m,5m\n{rows(0, 40, _ => "2,3")}")
+  expect opening.has("1m has been steady at 2 since 09:00.")
+  expect opening.has("5m has been steady at 3 since 09:00.")
+}
+
+test "a first line of nothing but numbers is a row" {
+  expect opening_of(List.filled_by(40, row => "{40 + row}%\n").join(""))[1..]
+    == ["column 1 has been climbing since line 1, from 40% to 79%."]
+}
+
 test "groups are compared by their numbers, and not as text" {
   lines = List.filled_by(40, row => "{clock(row)},web,9%\n{clock(row)},db,{40 + row}%\n")
   var listener = Listener.new(by: "host")
