@@ -21,12 +21,26 @@ fn resolution_of(number: Str) -> F64 {
   F64(10).pow((exponent else 0.0) - F64(places))
 }
 
+// Returns a number without its commas, if they mark thousands.
+fn without_commas(number: Str) -> Text? {
+  from = if number.get(0) is some('-' | '+') { 1 } else { 0 }
+  end = number.bytes.skip(from, ascii_set("0123456789,"))
+  parts = number[from..end].split(',').list()
+  marks_thousands = 1 <= parts[0].size <= 3
+    and not parts[0].starts_with("0")
+    and parts[1..].all(part => part.size == 3)
+    and not number[end..].has(',')
+  if marks_thousands { number.replace(",", "") } else { none }
+}
+
 fn from_digits(digits: Str, unit: Str, has_decimal_comma: Bool) -> Numeral? {
-  Numeral {
-    value: try plain_value(digits, has_decimal_comma),
-    resolution: resolution_of(digits),
-    unit,
+  if has_decimal_comma or not digits.has(',') {
+    value = try plain_value(digits, has_decimal_comma)
+    return Numeral { value, resolution: resolution_of(digits), unit }
   }
+
+  plain = try without_commas(digits)
+  Numeral { value: try plain.to_float(), resolution: resolution_of(plain), unit }
 }
 
 fn with_unit_after(cell: Str, has_decimal_comma: Bool) -> Numeral? {

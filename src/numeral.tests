@@ -30,6 +30,31 @@ test "nothing else is a number" {
   expect value_of(each("10:00", "10:00 PM", "2027-01-09", "2027-01-09T10:00Z")) is none
 }
 
+test "commas may mark thousands, in threes" {
+  (cell, value) = each(
+    ("1,200", 1200.0),
+    ("+999,000,001", 999000001.0),
+    ("-12,345.5 kg", -12345.5),
+    ("$1,200", 1200.0),
+    ("-€1,200.25", -1200.25),
+  )
+
+  expect value_of(cell) == value
+  expect value_of(each("8,1%", "1,20", "1,2000", "1234,567", "0,200", "-$01,200", ",200")) is none
+  expect value_of(each("1,", "1,,200", "1,200,30", "1.200,5", "1,200.000,1", "1e1,000")) is none
+}
+
+test "any whole number is read back from its thousands" (number: i32) {
+  expect parse(Int(number).with_commas(), has_decimal_comma: false) is some(found)
+    and (found.value, found.resolution) == (F64(number), 1.0)
+}
+
+test "a decimal comma never marks thousands" {
+  expect parse(each("1,200", "1,200 m", "€1,200"), has_decimal_comma: true) is some(found)
+    and (found.value, found.resolution) == (1.2, 0.001)
+  expect parse(each("1,200,000", "1,200.5", "1.200,5"), has_decimal_comma: true) is none
+}
+
 test "a number's resolution is its last digit" {
   (cell, resolution) = each(("20", 1.0), ("3.25", 0.01), ("1.5e3", 100.0), ("-$3.25", 0.01))
   expect parse(cell, has_decimal_comma: false)?.resolution == resolution

@@ -290,3 +290,15 @@ test "a first row with units shows the separator, as a plain one would" {
   expect sheet_of("time|temp, C\n10:00|5°").listed() == "temp, C: 5°@10:00"
   expect sheet_of("10:00 5 ms").listed() == "column 2: 5@10:00"
 }
+
+test "a lone column's commas mark thousands, unless it was already read with decimal commas" {
+  (text, value) = each(
+    ("sales\n1,200", 1200.0),
+    ("depth\n1,200 m", 1200.0),
+    ("monthly sales\n$1,200", 1200.0),
+    ("water level\n1,200", 1.2),
+    ("water level\n1,5m", 1.5),
+  )
+
+  expect sheet_of(text).series[0].readings[0].value == value
+}

@@ -36,6 +36,18 @@ fn days(cell: fn(Int) -> Text) -> Text {
   List.filled_by(30, day => "2026-12-{(day + 1).zero_pad(2)},{cell(day)}\n").join("")
 }
 
+test "money may have commas" {
+  lines = days(day => "\"${(900 + 20 * day).with_commas()}\"")
+  expect opening_of("date,sales\n{lines}")[1..]
+    == ["sales has been climbing since 1 December, from $900 to $1,480."]
+}
+
+test "in a file that's split at semicolons, a comma is still a decimal comma" {
+  lines = List.filled_by(40, row => "{clock(row)};1,{200 + 10 * row} m\n").join("")
+  expect opening_of("time;level\n{lines}09:40;1.6 m\n")[1..]
+    == ["level has been climbing since 09:00, from 1,200 m to 1.6 m."]
+}
+
 test "money may go below nothing" {
   lines = days(day => "{if day > 10 { "-" } else { "" }}£{(100 - 10 * day).abs()}")
   expect opening_of("date,profit\n{lines}")[1..]
