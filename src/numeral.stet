@@ -3,6 +3,9 @@ import unicode
 
 const currencies: List<Text> = ["$", "€", "£"]
 
+// A number that has one of these is in thousands, or more, of one that has no unit.
+const multipliers: List<Text> = ["k", "K", "M", "G", "T"]
+
 // In characters.
 const longest_unit = 6
 
@@ -70,4 +73,19 @@ pub fn parse(cell: Str, has_decimal_comma: Bool) -> Numeral? {
   // Most text is ruled out by its first character.
   if cell.get(0) is some('a'..='z' | 'A'..='Z') { return none }
   with_unit_after(cell, has_decimal_comma) else with_currency_before(cell, has_decimal_comma)
+}
+
+// Makes one unit of day and days, but not of m and ms.
+pub fn singular(unit: Str) -> Str {
+  if unit.char_count() > 3 { unit.trim_suffix("s") } else { unit }
+}
+
+// Returns whether numbers in these units can be compared as they stand. Either may be empty.
+pub fn are_comparable(one: Str, other: Str) -> Bool {
+  if one == other { return true }
+  if one.is_empty() or other.is_empty() {
+    return not multipliers.has(one) and not multipliers.has(other)
+  }
+
+  singular(one) == singular(other)
 }

@@ -3,6 +3,7 @@ import time
 import zone
 import ./group { Group }
 import ./mixing { Entry, Mixing }
+import ./numeral
 import ./rows { Column, Header, Row, is_gap, number_in }
 import ./selection { Selection }
 import ./series { Reading, Series, Value }
@@ -172,6 +173,10 @@ fn Sheet.start_group(edit self, cell: Str, row: Row, cells: [Text], header: Head
   @groups.push(Group.new(cell, header, first))
 }
 
+fn say_unit(unit: Str) -> Str {
+  if unit.is_empty() { "plain numbers" } else { unit }
+}
+
 // Returns the row's time.
 fn Sheet.add_readings(
   edit self,
@@ -196,14 +201,13 @@ fn Sheet.add_readings(
     at = cell else continue
     edit column = @series[group.series[index]]
     if number_in(cells[at], header.separator) is some(number) {
-      if Value.of(number.value) is some(value) {
-        column.add(Reading {
-          value,
-          resolution: number.resolution,
-          written: cells[at],
-          stamp: when,
-        })
-
+      if not column.readings.is_empty() and not numeral.are_comparable(number.unit, column.unit) {
+        // Otherwise 1.2s would be told as lower than 900ms.
+        problem =
+          "its {header.names[at]} is in {say_unit(number.unit)}, not {say_unit(column.unit)}"
+      } else if Value.of(number.value) is some(value) {
+        reading = Reading { value, resolution: number.resolution, written: cells[at], stamp: when }
+        column.add(reading, number.unit)
         has_reading = true
       } else {
         problem = "its {header.names[at]} is too large"

@@ -70,6 +70,51 @@ test "a cell that can't be used is still a bad line" {
   expect listener.ask(:summary)[0].contains("line 45: its disk is too large.")
 }
 
+test "a number in another unit is a bad line, and never a false low" {
+  (usual, odd, reason) = each(
+    ("900ms", "1.2s", "in s, not ms"),
+    ("900ms", "2m", "in m, not ms"),
+    ("900Mb", "200MB", "in MB, not Mb"),
+    ("$900", "£800", "in £, not $"),
+    ("900", "1.2k", "in k, not plain numbers"),
+    ("1.2K", "900", "in plain numbers, not K"),
+  )
+
+  expect opening_of("time,v\n{rows(0, 40, row => if row == 30 { odd } else { usual })}") == [
+    "I couldn't use all of line 32: its v is {reason}.",
+    "v has 39 readings, from 09:00 to 09:39. Every one is {usual}.",
+    "v has been steady at {usual} since 09:00.",
+  ]
+}
+
+test "a unit may be left off, set apart or made plural" {
+  cells = each(["1"[..], "2%", "3", "4 %"], ["1 day"[..], "2 days", "3days", "4"])
+  expect opening_of("time,v\n{rows(0, 4, row => cells[row])}")[0]
+    == "v has 4 readings, from 09:00 to 09:03. The lowest is {cells[0]} at 09:00, and the highest is {cells[3]} at 09:03."
+}
+
+// `worth` is how many bytes one is.
+table Bulk | text: Str | worth: Int {
+  bare     | ""        | 1
+  kilo     | "K"       | 1000
+  mega     | "M"       | 1_000_000
+}
+
+test "whatever units a column mixes, its high and low are those of the amounts that were read" (
+  cells: List<(u8, Bulk)>,
+) {
+  var listener = Listener.new()
+  texts = cells.map(((count, bulk)) => "{count}{bulk.text}")
+  opening = listener.after_saving("time,v\n{rows(0, cells.size, row => texts[row])}")
+  amounts = Map.of(cells, ((count, bulk)) => ("{count}{bulk.text}", count * bulk.worth))
+  taken = listener.readings_of("v").sorted_by(text => amounts[text.cut(' ').0])
+  expect (taken.size < cells.size) == opening.any(text => text.starts_with("I couldn't use"))
+  if opening.first_where(text => text.contains("The lowest is")) is some(overview) {
+    expect overview.contains("lowest is {taken[0].cut(' ').0} at")
+    expect overview.contains("highest is {taken[taken.size - 1].cut(' ').0} at")
+  }
+}
+
 test "a heading may look like a number with a unit" {
   opening = opening_of("when,1m,5m\n{rows(0, 40, _ => "2,3")}")
   expect opening.has("1m has been steady at 2 since 09:00.")
