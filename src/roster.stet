@@ -1,4 +1,5 @@
 // What's said of the groups themselves: how many there are, which are new and how they compare.
+import ./numeral
 import ./series { Value }
 import ./sheet { Sheet, most_groups }
 import ./wording { join_with_and }
@@ -89,23 +90,38 @@ fn ranking(values: [Value]) -> List<Size> {
   ranked
 }
 
+// A group's latest reading, and the unit of its story.
+data Standing { remark: Remark, value: Value, unit: Text }
+
+fn highest_first(standings: [Standing]) -> List<Remark> {
+  ranking(standings.map(each => each.value)).map(at => copy standings[at].remark)
+}
+
 // Gives each group's latest reading, in the same column as one of the sheet's series.
 pub fn comparison(columns: Sheet, story: Size) -> List<Remark> {
   by = columns.group_column() else return [Remark { text: "There are no groups to compare." }]
   column = columns.column_of(story)
-  var remarks = List<Remark>(), values = List<Value>()
+  var standings = List<Standing>()
   for each in columns.groups {
     at = columns.story_of(each, column) else continue
     latest = columns.series[at].readings.last() else panic("a story has readings")
     text = "{each.label} is {latest.written} {latest.stamp.spoken_at(columns.today)}."
-    remarks.push(Remark { text, story: at })
-    values.push(latest.value)
+    remark = Remark { text, story: at }
+    standings.push(Standing { remark, value: latest.value, unit: columns.series[at].unit })
   }
 
-  heading = Remark {
-    text: "The latest {columns.followed[column].name} by {by}, highest first:",
-    story,
+  heading = "The latest {columns.followed[column].name} by {by}"
+  if standings.all(one => standings.all(other => numeral.are_comparable(one.unit, other.unit))) {
+    return [Remark { text: "{heading}, highest first:", story }] + highest_first(standings)
   }
 
-  [heading] + ranking(values).map(at => copy remarks[at])
+  // 900MB mustn't be called higher than 2GB.
+  var remarks: List<Remark> = [
+    Remark { text: "{heading}, a unit at a time, highest first in each:", story },
+  ]
+  for _, alike in standings.group_by(each => copy numeral.singular(each.unit)) {
+    remarks.append(highest_first(alike))
+  }
+
+  remarks
 }

@@ -133,6 +133,31 @@ test "groups are compared by their numbers, and not as text" {
   expect listener.ask(:comparison)[1..] == ["db is 79% at 09:39.", "web is 9% at 09:39."]
 }
 
+test "each group may have its own unit, and g ranks each unit apart" {
+  var listener = Listener.new(by: "host")
+  opening = listener.after_saving("host,disk\nweb,800MB\ndb,2GB\nmail,900 MB\nlog,3GB\nnew,0\n")
+  expect not opening.any(text => text.starts_with("I couldn't use"))
+  expect listener.ask(:comparison) == [
+    "The latest disk by host, a unit at a time, highest first in each:",
+    "mail is 900 MB at line 4.",
+    "web is 800MB at line 2.",
+    "log is 3GB at line 5.",
+    "db is 2GB at line 3.",
+    "new is 0 at line 6.",
+  ]
+}
+
+test "g ranks a group that leaves the unit off among the rest" {
+  var listener = Listener.new(by: "host")
+  _ = listener.after_saving("host,disk\nweb,9%\ndb,50\nmail,70%\n")
+  expect listener.ask(:comparison) == [
+    "The latest disk by host, highest first:",
+    "mail is 70% at line 4.",
+    "db is 50 at line 3.",
+    "web is 9% at line 2.",
+  ]
+}
+
 test "a group whose name could be a number with a unit keeps that name" {
   var listener = Listener.new(by: "status")
   expect listener.after_saving("status,count\n5xx,3\n")
