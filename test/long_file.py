@@ -97,6 +97,17 @@ try:
     os.write(keyboard, b"q")
     assert program.wait(timeout=30) == 0
 
+    # Every number has a unit.
+    rows = [
+        f'{start + datetime.timedelta(seconds=second)},-3.5 °C,"£{900 + second:,}"\n'
+        for second in range(row_count)
+    ]
+    save("time,temp,sales\n", rows)
+    program = follow()
+    assert "temp has been steady at -3.5 °C" in hear(f"from £900 to £{899 + row_count:,}.")
+    os.write(keyboard, b"q")
+    assert program.wait(timeout=30) == 0
+
     # There's one host more than are followed, and the last that's followed reads the highest.
     seconds = row_count // 201
     rows = [
