@@ -2,7 +2,7 @@
 
 ## Open questions
 - Should units be converted, so that a column can go from 900ms to 1.2s? By its number alone 1.2s would be the lower, which breaks rule 1. So for now a cell in another unit than its story's makes a bad line, and g ranks each unit apart.
-- Should rule 13 outrank "headers and the splitting of lines are as today"? For now it doesn't. So a first line such as `web,45%` is a header, like `when,1m`, and a unit after a space is a cell of its own in a file that's split at spaces. README.md lists these limits.
+- Should rule 13 outrank "headers and the splitting of lines are as today"? For now it doesn't. So a first line such as `web,45%` is a header, like `when,1m`, and a unit after a space is a cell of its own in a file that's split at spaces. A lone column under a heading is usually such a file, and keeps its quotes, so `"$1,200"` isn't read there. README.md lists these limits.
 
 ## Rules that always hold
 1. Every high, low and time that I hear comes from an actual reading, and a high or a low really is one.
@@ -76,7 +76,7 @@ The file:
 - A column that a new header leaves out has stopped, like any other that gets no readings. It carries on if a later header has it again. Columns with the same name are matched in their order, and one that I asked for by number keeps the name that it had then.
 - The separator is the first of a tab, a semicolon, a comma and a bar that the first line has, or else spaces, unless the first row fits the header only by another.
 - The time is a column called time, timestamp, date, datetime, epoch, t or ts that holds one, or else the first that holds one, or else the first with such a name. A date and a time of day are joined if they're side by side or have such names.
-- A column is left alone until it holds a number, and I'm told so if I asked for it. An empty cell, -, NA, N/A, NaN, null and none are gaps. A file that's split at semicolons may use decimal commas.
+- A column is left alone until it holds a number, and I'm told so if I asked for it. An empty cell, -, NA, N/A, NaN, null and none are gaps. A file that's split at semicolons may use decimal commas, and has none for thousands.
 - A line is bad if it has the wrong count of cells, unpaired quotes, text in a column of numbers, a unit that isn't its story's or a number beyond 1e100, whose square the fit couldn't safely hold. The first is reported, and then each time that there are ten times as many.
 - Unless the newest is first, rows are taken in the file's order. The first time that a group's clock goes back by ten seconds or more, or a count that serves as the time goes back at all, I'm told. A stretch across any such place is measured in readings, and not in time.
 - A time of day with no date is the next day's if it's twelve hours or more behind its group's latest.
@@ -85,4 +85,4 @@ The file:
 - A line's number is the one that it had when it was read. d says so, once a save may have moved it.
 - A column has stopped when it's had no reading for 30 seconds, and for three times its usual gap. That's the longest but one of its last eight gaps, which at the start are taken from the file's times.
 - Values are compared to about 15 digits, and ones under about 1e-150 are too small for a slope to be seen.
-- Every reading is kept in memory, at about 120 bytes each, or 260 in a file with a time and one column. A file with its newest row first keeps its text too.
+- Every reading is kept in memory, at about 130 bytes each, or 270 in a file with a time and one column. A file with its newest row first keeps its text too.
