@@ -61,3 +61,85 @@ test "there's no such warning with no time's name, or with times that are a coun
 
   expect opening_of(contents) is [_overview, trend] and trend.starts_with("v has been climbing")
 }
+
+table Dating | heading: Str | text: Str {
+  undated    | ""           | ""
+  spaced     | ""           | "2027-01-09 "
+  joined     | ""           | "2027-01-09T"
+  apart      | "day,"       | "2027-01-09,"
+}
+
+type Hour = Int where 0 <= it < 24
+type Half = capitals | small | unspaced
+
+// A way to write a time of day. Only one that has its `half` of the day may be `whole_hours`.
+data Style { is_padded: Bool, has_seconds: Bool, half: Half?, whole_hours: Bool }
+
+fn Style.write(self, hour: Int, minute: Int) -> Text {
+  number = if @half is none { hour } else { (hour + 11) % 12 + 1 }
+  digits = number.zero_pad(if @is_padded { 2 } else { 1 })
+  clock = "{digits}:{minute.zero_pad(2)}{if @has_seconds { ":00" } else { "" }}"
+  half = @half else return clock
+  letters = if hour < 12 { "AM" } else { "PM" }
+  shown = if @whole_hours and minute == 0 { digits } else { clock }
+  match half {
+    :capitals => "{shown} {letters}"
+    :small => "{shown} {letters.lower_ascii()}"
+    :unspaced => "{shown}{letters}"
+  }
+}
+
+test "however a clock time is written, and under any heading, the story is the same" (
+  style: Style,
+  dating: Dating,
+  start: Hour,
+  is_newest_first: Bool,
+) {
+  heading = each("time", "when", "")
+  said = [style, Style { is_padded: true, has_seconds: false, half: none, whole_hours: false }].map(
+    each => {
+      var lines = List.filled_by(12, row => {
+        "{dating.text}{each.write(min(start, 21) + row / 4, row % 4 * 15)},{40 + row}\n"
+      })
+
+      if is_newest_first { lines.reverse() }
+      header = if heading.is_empty() { "" } else { "{dating.heading}{heading},v\n" }
+      opening_of("{header}{lines.join("")}")
+    }
+  )
+
+  expect said[0] == said[1] and said[0].last()?.ends_with("from 40 to 51.") == true
+}
+
+// What a column with a time's name may hold.
+type Form = clock | count | slashes | month | zulu | unit | word | gap
+
+fn Form.write(self, row: Int) -> Text {
+  match self {
+    :clock => "10:{row.zero_pad(2)}"
+    :count => "{row}"
+    :slashes => "12/{row + 1}/2026"
+    :month => "{2000 + row}-12"
+    :zulu => "10:{row.zero_pad(2)}:00Z"
+    :unit => "{row}ms"
+    :word => "noon"
+    :gap => ""
+  }
+}
+
+test "if a column has a time's name, she hears times, or else is told once why not" {
+  set_time_limit(120s)
+  name = each("time", "Date", "ts")
+  (earlier, later) = (each(Form.all), each(Form.all))
+  columns = each(List<Text>(), ["v"], [name, "v"])
+  var listener = Listener.new(columns), text = "{name},v\n", said = List<Text>()
+  for row in 0..24 {
+    text.add("{(if row < 12 { earlier } else { later }).write(row)},{40 + row}\n")
+    if row % 12 == 11 {
+      said.append(listener.after_saving(text) + listener.ask(:summary))
+      has_heard_lines = said.any(each => each.starts_with("The latest v") and each.contains("line"))
+      expect said.count(each => each.starts_with(name) and each.contains(" giving the times"))
+        == (if has_heard_lines { 1 } else { 0 })
+    }
+  }
+}
