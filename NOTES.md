@@ -18,6 +18,7 @@
 11. However the rows are mixed, s and w tell each group's story as they would from a file of its rows alone, but for names, dates and line numbers. That holds however many rows it has, and a long file is told the same way with or without --by and --only.
 12. A host that died yesterday doesn't sound current. With or without groups, a time's date is left out only if it's the latest date of any reading in any story.
 13. If I put one unit after every number in a column, its story is the same, but for how values are quoted.
+14. If a column has a time's name, I hear times, or I'm told why not.
 
 ## Other rules
 What's said:
@@ -72,10 +73,11 @@ The screen:
 The file:
 - It has to be a regular file, and to exist at the start. It's checked four times a second.
 - A line counts only once its newline has been written.
-- The first line is a header if it has no plain number or time in it, and is neither all gaps nor all numbers, or if it names a time column. A plain number has no unit, and no commas for thousands. A t after a number or a time isn't such a name. Blank lines, lines that begin with # and repeats of the header are skipped.
+- The first line is a header if it has no plain number or time in it, and is neither all gaps nor all numbers, or if it names a time column. A plain number has no unit, and no commas for thousands. An hour alone, such as 9am, doesn't count as a time there. A t after a number or a time isn't such a name. Blank lines, lines that begin with # and repeats of the header are skipped.
 - A column that a new header leaves out has stopped, like any other that gets no readings. It carries on if a later header has it again. Columns with the same name are matched in their order, and one that I asked for by number keeps the name that it had then.
 - The separator is the first of a tab, a semicolon, a comma and a bar that the first line has, or else spaces, unless the first row fits the header only by another.
-- The time is a column called time, timestamp, date, datetime, epoch, t or ts that holds one, or else the first that holds one, or else the first with such a name. A date and a time of day are joined if they're side by side or have such names.
+- The time is a column called time, timestamp, date, datetime, epoch, t or ts that holds one, or else the first that holds one, or else the first with such a name. A date and a time of day are joined if they're side by side or have such names. If I name that column among those to follow, it's still the time if it holds a date or a clock time, and otherwise it's data.
+- No key repeats the warning that a column isn't giving the times. It's given even if that column is followed as data, or is the grouping column.
 - A column is left alone until it holds a number, and I'm told so if I asked for it. An empty cell, -, NA, N/A, NaN, null and none are gaps. A file that's split at semicolons may use decimal commas, and has none for thousands.
 - A line is bad if it has the wrong count of cells, unpaired quotes, text in a column of numbers, a unit that isn't its story's or a number beyond 1e100, whose square the fit couldn't safely hold. The first is reported, and then each time that there are ten times as many.
 - Unless the newest is first, rows are taken in the file's order. The first time that a group's clock goes back by ten seconds or more, or a count that serves as the time goes back at all, I'm told. A stretch across any such place is measured in readings, and not in time.

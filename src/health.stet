@@ -1,5 +1,5 @@
-// Speaks up when silence would mislead: the file can't be read, has bad lines, is out of order or
-// has stopped growing.
+// Speaks up when silence would mislead: the file can't be read, has bad lines, has no times, is
+// out of order or has stopped growing.
 import ./roster
 import ./series { Series }
 import ./sheet { Sheet }
@@ -11,6 +11,9 @@ const shortest_stall = 30s
 
 // How many of the latest gaps between readings have a say in what's usual.
 const gaps_kept = 8
+
+// A story has lost its times once this many readings in a row have had none.
+const most_untimed = 8
 
 // How a column's readings have been arriving. Times are counted from the program's start.
 type Pulse {
@@ -53,6 +56,21 @@ fn written_gaps(column: Series) -> List<Duration> {
 // Why the file can't be read.
 type Trouble = failed(Text) | utf16
 
+// A column that isn't giving some story its times. It `has_stopped` if it did before.
+type Untimed { column: Text, has_stopped: Bool }
+
+fn find_untimed(columns: Sheet) -> Untimed? {
+  column = try columns.time_column()
+  for at in columns.stories() {
+    readings = columns.series[at].readings[..]
+    if not readings.last_items(most_untimed).any(each => each.stamp.has_time()) {
+      return Untimed { column, has_stopped: readings.any(each => each.stamp.has_time()) }
+    }
+  }
+
+  none
+}
+
 // What's wrong at one moment.
 type State {
   trouble: Trouble? = none,
@@ -60,6 +78,7 @@ type State {
   numberless: List<Text> = [],
   unmet: List<Size> = [],
   is_empty: Bool = false,
+  untimed: Untimed? = none,
   went_back_at: Size? = none,
   mixed_in: Text? = none,
   stalled: List<Size> = [],
@@ -91,6 +110,7 @@ pub fn Health.observe(edit self, columns: Sheet, now: Duration) {
       at => not columns.missing.has(columns.selection.only[at].pick.asked)
     ),
     is_empty,
+    untimed: @current.untimed else find_untimed(columns),
     went_back_at: columns.went_back_at,
     mixed_in: columns.mixture.found_in,
     stalled,
@@ -139,6 +159,16 @@ fn Health.changes_from(self, was: State, columns: Sheet) -> List<Text> {
 
   lines.append(say_unmet(columns, @current.unmet.filter(at => not was.unmet.has(at))))
   if @current.is_empty and not was.is_empty { lines.push("There are no readings yet.") }
+
+  if @current.untimed is some(Untimed { column, has_stopped }) and was.untimed is none {
+    lines.push(
+      if has_stopped {
+        "{column} has stopped giving the times, so I speak of lines."
+      } else {
+        "{column} isn't giving the times, so rows are taken in the file's order."
+      }
+    )
+  }
 
   if @current.went_back_at is some(line) and was.went_back_at is none {
     lines.push(
@@ -196,9 +226,10 @@ pub fn Health.tell_news(edit self, columns: Sheet) -> List<Text> {
 }
 
 // Returns everything that's wrong now, whether or not it's been told, but for `unmet_values` and
-// the hint about mixing.
+// what's told only once.
 pub fn Health.summary(self, columns: Sheet) -> List<Text> {
-  @changes_from(State { unmet: @current.unmet, mixed_in: @current.mixed_in }, columns)
+  known = State { unmet: @current.unmet, untimed: @current.untimed, mixed_in: @current.mixed_in }
+  @changes_from(known, columns)
 }
 
 // Names the values that --only asked for, and that no row has.

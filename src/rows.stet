@@ -4,7 +4,7 @@ import time
 import ./numeral { Numeral }
 import ./selection { Selection }
 import ./sheet { Choices }
-import ./stamp
+import ./stamp { is_time_of_day }
 
 const time_names: List<Text> = ["time", "timestamp", "date", "datetime", "epoch", "t", "ts"]
 
@@ -81,8 +81,12 @@ pub fn is_plain_number(cell: Str, separator: csv.Separator?) -> Bool {
 
 pub fn is_gap(cell: Str) -> Bool { gaps.has(cell.lower_ascii()) }
 
+pub fn is_time_name(name: Str) -> Bool { time_names.has(name.lower_ascii()) }
+
+// An hour alone, such as 9am, may be a name too.
 fn is_datum(cell: Str, separator: csv.Separator?) -> Bool {
-  is_plain_number(cell, separator) or stamp.is_date_or_time(cell)
+  is_plain_number(cell, separator)
+    or (stamp.is_date_or_time(cell) and number_in(cell, separator) is none)
 }
 
 fn are_numbers(cells: [Text], separator: csv.Separator?) -> Bool {
@@ -164,8 +168,6 @@ pub fn Header.cell_of(self, column: Column) -> Size? {
 
 fn is_date(cell: Str) -> Bool { time.Date.parse(cell) is not none }
 
-fn is_time_of_day(cell: Str) -> Bool { time.TimeOfDay.parse(cell) is not none }
-
 fn is_date_and_time(cell: Str) -> Bool {
   stamp.is_unix_time(cell)
     or (stamp.is_date_or_time(cell) and not is_date(cell) and not is_time_of_day(cell))
@@ -175,7 +177,7 @@ fn is_date_and_time(cell: Str) -> Bool {
 fn Header.find_time(self, row: [Text], suits: fn(Str) -> Bool) -> Size? {
   for at, name in @names {
     if at == @selection.group_cell() { continue }
-    if time_names.has(name.lower_ascii()) and suits(row[at]) { return at }
+    if is_time_name(name) and suits(row[at]) { return at }
   }
 
   none
@@ -219,8 +221,11 @@ fn Header.time_cells_for(self, cells: [Text], choices: Choices) -> List<Size> {
   after = time_cells[time_cells.size - 1] + 1
   if row.get(after) is some(next) and stamp.is_am_or_pm(next) { time_cells.push(after) }
 
-  // A column that was asked for by name is data, even if it looks like the time.
-  is_asked_for = choices.columns.any(name => @find(name) is some(at) and time_cells.has(at))
+  // A column that was asked for by name is data, unless it holds a date or a clock time.
+  is_asked_for = choices.columns.any(name => {
+    @find(name) is some(at) and time_cells.has(at) and not stamp.is_date_or_time(row[at])
+  })
+
   if choices.time is none and is_asked_for { [] } else { time_cells }
 }
 

@@ -4,7 +4,7 @@ import zone
 import ./group { Group }
 import ./mixing { Entry, Mixing }
 import ./numeral
-import ./rows { Column, Header, Row, is_gap, number_in }
+import ./rows { Column, Header, Row, is_gap, is_time_name, number_in }
 import ./selection { Selection }
 import ./series { Reading, Series, Value }
 import ./stamp { Stamp }
@@ -64,6 +64,13 @@ pub fn Sheet.numberless(self) -> List<Text> {
   }
 
   names
+}
+
+// Returns the name of the column that holds the times, or else of one that sounds as if it does.
+pub fn Sheet.time_column(self) -> Text? {
+  layout = try @layout
+  at = layout.time_cells.first() else layout.names.find_where(name => is_time_name(name))
+  layout.names[try at]
 }
 
 // Returns the name of the grouping column, if --by gave one.

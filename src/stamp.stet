@@ -98,16 +98,20 @@ pub fn Order.is_newest_first(self) -> Bool {
 
 pub fn is_am_or_pm(word: Str) -> Bool { word.lower_ascii() is "am" | "pm" }
 
-// Rewrites a time that ends in AM or PM, such as "2027-01-09 1:30 PM".
+// Rewrites a time that has a one-digit hour, or ends in AM or PM, such as "2027-01-09 1:30 PM".
 fn on_24_hour_clock(cell: Str) -> Text? {
-  (before, some(half)) = cell.cut_last(' ') else return none
-  if not is_am_or_pm(half) { return none }
-  (date_and_hour, some(rest)) = before.cut(':') else return none
-  digits = date_and_hour.cut_last(' ').1 else date_and_hour
-  hour = try digits.to_int()
-  if not (1 <= hour <= 12) { return none }
-  of_day = hour % 12 + (if half.equals_no_case_ascii("pm") { 12 } else { 0 })
-  "{date_and_hour.trim_suffix(digits)}{of_day.zero_pad(2)}:{rest}"
+  half = cell.last_bytes(2)
+  has_half = is_am_or_pm(half)
+  (front, rest) = (if has_half { cell.trim_suffix(half).trim_end() } else { cell }).cut(':')
+  digits = front.cut_last(' ').1 else front.cut_last('T').1 else front
+  if not has_half and (digits.size != 1 or rest is none) { return none }
+  var hour = try digits.to_int()
+  if has_half {
+    if not (1 <= hour <= 12) { return none }
+    hour = hour % 12 + (if half.equals_no_case_ascii("pm") { 12 } else { 0 })
+  }
+
+  "{front.trim_suffix(digits)}{hour.zero_pad(2)}:{rest else "00"}"
 }
 
 fn read_cell(cell: Str, previous: Moment?, local_zone: zone.Zone) -> (When, Moment?) {
@@ -126,10 +130,14 @@ fn read_cell(cell: Str, previous: Moment?, local_zone: zone.Zone) -> (When, Mome
   (:date_and_time(local), parsed.moment() else local.date.at(local.time))
 }
 
+pub fn is_time_of_day(cell: Str) -> Bool {
+  time.TimeOfDay.parse(on_24_hour_clock(cell) else cell) is not none
+}
+
 // Returns whether a cell is a date or a time, whatever its column is called.
 pub fn is_date_or_time(cell: Str) -> Bool {
   cell.to_float() is none
-    and (time.TimeOfDay.parse(cell) is not none or zone.parse_iso8601(cell) is not none)
+    and (is_time_of_day(cell) or zone.parse_iso8601(on_24_hour_clock(cell) else cell) is not none)
 }
 
 pub fn is_unix_time(cell: Str) -> Bool { unix_moment(cell) is not none }
@@ -158,6 +166,8 @@ fn nearest_moment(of_day: time.TimeOfDay, previous: Moment) -> Moment {
   if previous - same_day >= 12h { return same_day + 24h }
   if same_day - previous > 23h { same_day - 24h } else { same_day }
 }
+
+pub fn Stamp.has_time(self) -> Bool { @when is not :unknown }
 
 pub fn Stamp.date(self) -> time.Date? {
   match @when {

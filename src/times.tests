@@ -40,6 +40,17 @@ test "such a time is joined to its date, and shows that a first line is a row" {
     == ["column 2 has been climbing since 09:00, from 40% to 79%."]
 }
 
+test "an hour alone may be a heading" {
+  expect opening_of("city,9am,3pm\nRome,12,19\n")
+    == ["9am has one reading, 12 at line 2.", "3pm has one reading, 19 at line 2."]
+}
+
+test "naming the time among the columns doesn't lose the times" {
+  var listener = Listener.new(["time", "v"])
+  lines = climb(true, (minute, value) => "09:{minute},{value}")
+  expect listener.after_saving("time,v\n{lines}").last() == climbing[1]
+}
+
 fn in_file_order(name: Str) -> Text {
   "{name} isn't giving the times, so rows are taken in the file's order."
 }
