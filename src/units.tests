@@ -93,6 +93,31 @@ test "a unit may be left off, set apart or made plural" {
     == "v has 4 readings, from 09:00 to 09:03. The lowest is {cells[0]} at 09:00, and the highest is {cells[3]} at 09:03."
 }
 
+test "a unit after plain numbers, or a plain number after a unit, is a bad line" {
+  sizes = rows(0, 40, row => if row < 20 { "{600 + 20 * row}" } else { "{F64(row - 10) / 10.0}kB" })
+  expect opening_of("time,v\n{sizes}")[..2] == [
+    "I couldn't use all of line 41: its v is in kB, not plain numbers. That makes 20 bad lines.",
+    "v has 20 readings, from 09:00 to 09:19. The lowest is 600 at 09:00, and the highest is 980 at 09:19.",
+  ]
+  expect opening_of("time,v\n{rows(0, 40, row => "{600 + 10 * row}m")}09:40,1\n")[0]
+    == "I couldn't use all of line 42: its v is in plain numbers, not m."
+}
+
+test "a plain 0 goes with any unit" {
+  sizes = rows(0, 40, row => if row == 0 { "0" } else { "{4 * row}K" })
+  expect opening_of("time,v\n{sizes}")[1..] == ["v has been climbing since 09:00, from 0 to 156K."]
+}
+
+test "under a lone heading, a comma that could mark thousands does" {
+  quote = each("", "\"")
+  sales = List.filled_by(40, row => "{quote}{(1200 - 20 * row).with_commas()}{quote}\n")
+  expect opening_of("Total sales\n{sales.join("")}")[1..]
+    == ["Total sales has been falling since line 2, from 1,200 to 420."]
+  levels = List.filled_by(40, row => "{1 + row / 10},{row % 10}\n")
+  expect opening_of("water level\n{levels.join("")}")[1..]
+    == ["water level has been climbing since line 2, from 1,0 to 4,9."]
+}
+
 // `worth` is how many bytes one is.
 table Bulk | text: Str | worth: Int {
   bare     | ""        | 1
