@@ -118,11 +118,14 @@ test "under a lone heading, a comma that could mark thousands does" {
     == ["water level has been climbing since line 2, from 1,0 to 4,9."]
 }
 
-// `worth` is how many bytes one is.
+// `worth` is how many thousandths of a plain 1 it is.
 table Bulk | text: Str | worth: Int {
-  bare     | ""        | 1
-  kilo     | "K"       | 1000
-  mega     | "M"       | 1_000_000
+  bare     | ""        | 1000
+  milli    | "m"       | 1
+  kilo     | "K"       | 1_000_000
+  kilobyte | "kB"      | 1_000_000
+  kibi     | "Ki"      | 1_024_000
+  mega     | "M"       | 1_000_000_000
 }
 
 test "whatever units a column mixes, its high and low are those of the amounts that were read" (
@@ -138,6 +141,37 @@ test "whatever units a column mixes, its high and low are those of the amounts t
     expect overview.contains("lowest is {taken[0].cut(' ').0} at")
     expect overview.contains("highest is {taken[taken.size - 1].cut(' ').0} at")
   }
+}
+
+test "whatever units the groups have, g puts a lower amount first only if it says so" (
+  cells: List<(u8, Bulk)>,
+) {
+  groups = cells.first_items(20)
+  if groups.is_empty() { return }
+  lines = List.filled_by(groups.size, at => "h{at},{groups[at].0}{groups[at].1.text}\n")
+  var listener = Listener.new(by: "host")
+  _ = listener.after_saving("host,v\n{lines.join("")}")
+  answer = listener.ask(:comparison)
+  ranked = answer[1..].map(text => groups[text[1..].cut(' ').0.to_int() else panic("it's no host")])
+  units = Set.of(groups.filter(each => each != (0, :bare)).map(each => each.1))
+  expect ranked.size == groups.size and answer[0].contains("a unit at a time") == (units.size > 1)
+  expect units.size > 1 or ranked.map(((count, bulk)) => -(count * bulk.worth)).is_sorted()
+}
+
+test "a lone column's whole amounts are read as they were written, under any heading" (
+  amounts: List<i32>,
+  is_quoted: Bool,
+) {
+  heading = each("sales", "Total sales", "Total sales this year")
+  quote = if is_quoted { "\"" } else { "" }
+  texts = amounts.map(amount => Int(amount).with_commas())
+  opening = opening_of("{heading}\n{texts.map(text => "{quote}{text}{quote}\n").join("")}")
+  (some(low), some(high)) = (amounts.min(), amounts.max()) else return
+  expect opening[0].starts_with(
+    "{heading} has {if amounts.size == 1 { "one" } else { "{amounts.size}" }} reading"
+  )
+  expect low == high or opening[0].contains("lowest is {Int(low).with_commas()} at")
+  expect low == high or opening[0].contains("highest is {Int(high).with_commas()} at")
 }
 
 test "a heading may look like a number with a unit" {
