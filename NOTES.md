@@ -1,8 +1,7 @@
 # Notes
 
 ## Open questions
-- Should units be converted, so that a column can go from 900ms to 1.2s? By its number alone 1.2s would be the lower, which breaks rule 1. So for now a cell in another unit than its story's makes a bad line, and g ranks each unit apart.
-- Should rule 13 outrank "headers and the splitting of lines are as today"? For now it doesn't. So a first line such as `web,45%` is a header, like `when,1m`, and a unit after a space is a cell of its own in a file that's split at spaces. A lone column under a heading is usually such a file, and keeps its quotes, so `"$1,200"` isn't read there. README.md lists these limits.
+- In a lone column that began with a decimal comma, such as `1,5`, could a later `1,625` mark thousands? For now it can't, since it would be told as a high of 1625, against rule 1.
 
 ## Rules that always hold
 1. Every high, low and time that I hear comes from an actual reading, and a high or a low really is one.
@@ -17,7 +16,7 @@
 10. Each kept row counts once, in its own group and under its own column's name, across new headers and however the file is saved.
 11. However the rows are mixed, s and w tell each group's story as they would from a file of its rows alone, but for names, dates and line numbers. That holds however many rows it has, and a long file is told the same way with or without --by and --only.
 12. A host that died yesterday doesn't sound current. With or without groups, a time's date is left out only if it's the latest date of any reading in any story.
-13. If I put one unit after every number in a column, its story is the same, but for how values are quoted.
+13. If I put one unit after every number in a column, its story is the same, but for how values are quoted. That yields to how headers and lines are read, within README.md's limits.
 14. If a column has a time's name, I hear times, or I'm told why not.
 
 ## Other rules
@@ -56,7 +55,7 @@ Groups, and rows that are left out:
 - The file has one time column, which its first row shows, whatever group that's in. Whether a save carries on also goes by all the rows, kept or not.
 - Which way a file is read goes by the kept rows of every group, even past the first 200. If no row is kept, it goes by the rest. A time that's only a count, in any group, has it read from the top.
 - I'm told only of the first place where the time goes back, in whichever group.
-- Text in a column is a bad line only once that group has had a number there. Each group may have its own unit.
+- Text in a column is a bad line only once that group has had a number there. Each group may have its own unit. If g ranks units apart, a group that has had only plain zeros goes with any plain numbers, or else with the last unit.
 - A group is named with its column, as in "sensor 7", only if its cell is a plain number. 5xx and 2b are names.
 - A story is a column of a group that has had a reading. One with no new event counts as the same for c, which says "All 8 stories are the same." if none has changed.
 - Readings stop or resume together if they're found to at the same look at the file, or while I'm reading.

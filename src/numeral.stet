@@ -3,9 +3,6 @@ import unicode
 
 const currencies: List<Text> = ["$", "€", "£"]
 
-// A number that has one of these is in thousands, or more, of one that has no unit.
-const multipliers: List<Text> = ["k", "K", "M", "G", "T"]
-
 // In characters.
 const longest_unit = 6
 
@@ -80,12 +77,5 @@ pub fn singular(unit: Str) -> Str {
   if unit.char_count() > 3 { unit.trim_suffix("s") } else { unit }
 }
 
-// Returns whether numbers in these units can be compared as they stand. Either may be empty.
-pub fn are_comparable(one: Str, other: Str) -> Bool {
-  if one == other { return true }
-  if one.is_empty() or other.is_empty() {
-    return not multipliers.has(one) and not multipliers.has(other)
-  }
-
-  singular(one) == singular(other)
-}
+// Having no unit counts as a unit, but a plain 0 goes with any.
+pub fn is_plain_zero(cell: Str) -> Bool { plain_value(cell, has_decimal_comma: true) == 0.0 }

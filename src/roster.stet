@@ -90,8 +90,8 @@ fn ranking(values: [Value]) -> List<Size> {
   ranked
 }
 
-// A group's latest reading, and the unit of its story.
-data Standing { remark: Remark, value: Value, unit: Text }
+// A group's latest reading, and the unit of its story, unless that has had only plain zeros.
+data Standing { remark: Remark, value: Value, unit: Text? }
 
 fn highest_first(standings: [Standing]) -> List<Remark> {
   ranking(standings.map(each => each.value)).map(at => copy standings[at].remark)
@@ -101,17 +101,19 @@ fn highest_first(standings: [Standing]) -> List<Remark> {
 pub fn comparison(columns: Sheet, story: Size) -> List<Remark> {
   by = columns.group_column() else return [Remark { text: "There are no groups to compare." }]
   column = columns.column_of(story)
-  var standings = List<Standing>()
+  var standings = List<Standing>(), units = List<Text>()
   for each in columns.groups {
     at = columns.story_of(each, column) else continue
     latest = columns.series[at].readings.last() else panic("a story has readings")
     text = "{each.label} is {latest.written} {latest.stamp.spoken_at(columns.today)}."
     remark = Remark { text, story: at }
-    standings.push(Standing { remark, value: latest.value, unit: columns.series[at].unit })
+    unit = columns.series[at].unit.map(written => copy numeral.singular(written))
+    if unit is some(own) and not numeral.is_plain_zero(latest.written) { units.push_unique(own) }
+    standings.push(Standing { remark, value: latest.value, unit })
   }
 
   heading = "The latest {columns.followed[column].name} by {by}"
-  if standings.all(one => standings.all(other => numeral.are_comparable(one.unit, other.unit))) {
+  if units.size <= 1 {
     return [Remark { text: "{heading}, highest first:", story }] + highest_first(standings)
   }
 
@@ -119,7 +121,8 @@ pub fn comparison(columns: Sheet, story: Size) -> List<Remark> {
   var remarks: List<Remark> = [
     Remark { text: "{heading}, a unit at a time, highest first in each:", story },
   ]
-  for _, alike in standings.group_by(each => copy numeral.singular(each.unit)) {
+  for_zeros = if units.has("") { "" } else { units[units.size - 1][..] }
+  for _, alike in standings.group_by(each => copy (each.unit else for_zeros)) {
     remarks.append(highest_first(alike))
   }
 

@@ -56,9 +56,19 @@ fn guess_separator(line: Str) -> csv.Separator? {
     else separators.first_where(each => line.has(each))).map(each => each)
 }
 
+// Quotes stay, but for those around a lone word, such as "1,200".
+fn split_at_spaces(line: Str) -> List<Text> {
+  words = line.words().map(word => copy word)
+  if words is [word] and word.strip_prefix("\"")?.strip_suffix("\"") is some(inside) {
+    return [inside]
+  }
+
+  words
+}
+
 // Returns none if the line's quotes don't pair up.
 fn split(line: Str, separator: csv.Separator?) -> List<Text>? {
-  between = separator else return line.words().map(word => copy word)
+  between = separator else return split_at_spaces(line)
   if not line.has('"') { return line.split(between).map(cell => copy cell.trim()) }
 
   repaired =
@@ -121,9 +131,13 @@ fn read_header(line: Str, separator: csv.Separator?) -> Header? {
 fn Header.corrected_by(self, row: Str) -> Header? {
   if split(row, @separator)?.size == @names.size { return none }
 
-  // A plain number is the better evidence.
-  @split_to_fit(row, is_plain_number)
-    else @split_to_fit(row, (cell, separator) => number_in(cell, separator) is not none)
+  // A plain number is the better evidence. But a heading that has no mark can only be of a lone
+  // column, in which 1,200 mustn't be read with a decimal comma.
+  if @separator is not none and @split_to_fit(row, is_plain_number) is some(header) {
+    return header
+  }
+
+  @split_to_fit(row, (cell, separator) => number_in(cell, separator) is not none)
 }
 
 fn Header.split_to_fit(self, row: Str, is_number: fn(Str, csv.Separator?) -> Bool) -> Header? {

@@ -10,12 +10,12 @@ pub type Value = F64 where -1e100 <= it <= 1e100
 pub data Reading { value: Value, resolution: F64, written: Text, stamp: Frozen<Stamp> }
 
 // If it `has_moved`, its readings may no longer be on the lines that they were read from. `today`
-// is the latest date of any reading, in this series or another. `unit` is the first that any
-// reading has had.
+// is the latest date of any reading, in this series or another. `unit` is that of the first
+// reading that wasn't a plain 0, and is empty for a plain number.
 pub type Series {
   pub readonly name: Text,
   pub readonly readings: List<Reading> = [],
-  pub readonly unit: Text = "",
+  pub readonly unit: Text? = none,
   pub readonly has_moved: Bool = false,
   pub readonly today: time.Date? = none,
 }
@@ -27,8 +27,8 @@ pub type Series {
 
 pub fn Series.new(name: Str, today: time.Date? = none) -> Series { Series { name, today } }
 
-pub fn Series.add(edit self, take reading: Reading, unit: Str = "") {
-  if @unit.is_empty() { @unit.add(unit) }
+pub fn Series.add(edit self, take reading: Reading, unit: Str? = none) {
+  if @unit is none { @unit = unit }
   @readings.push(reading)
 }
 

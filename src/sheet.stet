@@ -3,7 +3,7 @@ import time
 import zone
 import ./group { Group }
 import ./mixing { Entry, Mixing }
-import ./numeral
+import ./numeral { is_plain_zero, singular }
 import ./rows { Column, Header, Row, is_gap, is_time_name, number_in }
 import ./selection { Selection }
 import ./series { Reading, Series, Value }
@@ -208,13 +208,13 @@ fn Sheet.add_readings(
     at = cell else continue
     edit column = @series[group.series[index]]
     if number_in(cells[at], header.separator) is some(number) {
-      if not column.readings.is_empty() and not numeral.are_comparable(number.unit, column.unit) {
+      is_zero = number.value == 0.0 and is_plain_zero(cells[at])
+      if column.unit is some(usual) and not is_zero and singular(number.unit) != singular(usual) {
         // Otherwise 1.2s would be told as lower than 900ms.
-        problem =
-          "its {header.names[at]} is in {say_unit(number.unit)}, not {say_unit(column.unit)}"
+        problem = "its {header.names[at]} is in {say_unit(number.unit)}, not {say_unit(usual)}"
       } else if Value.of(number.value) is some(value) {
         reading = Reading { value, resolution: number.resolution, written: cells[at], stamp: when }
-        column.add(reading, number.unit)
+        column.add(reading, if is_zero { none } else { number.unit })
         has_reading = true
       } else {
         problem = "its {header.names[at]} is too large"

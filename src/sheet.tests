@@ -291,14 +291,17 @@ test "a first row with units shows the separator, as a plain one would" {
   expect sheet_of("10:00 5 ms").listed() == "column 2: 5@10:00"
 }
 
-test "a lone column's commas mark thousands, unless it was already read with decimal commas" {
+test "a lone column's commas mark thousands, unless its first can't" {
   (text, value) = each(
     ("sales\n1,200", 1200.0),
     ("depth\n1,200 m", 1200.0),
     ("monthly sales\n$1,200", 1200.0),
-    ("water level\n1,200", 1.2),
+    ("water level\n1,200", 1200.0),
+    ("water level\n0,200", 0.2),
     ("water level\n1,5m", 1.5),
   )
 
   expect sheet_of(text).series[0].readings[0].value == value
+  expect sheet_of("water level\n1,5\n1,625").series[0].readings[1].value == 1.625
+  expect sheet_of("water level\n1,625\n1,5").damage_count == 1
 }

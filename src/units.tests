@@ -87,8 +87,8 @@ test "a number in another unit is a bad line, and never a false low" {
   ]
 }
 
-test "a unit may be left off, set apart or made plural" {
-  cells = each(["1"[..], "2%", "3", "4 %"], ["1 day"[..], "2 days", "3days", "4"])
+test "a unit may be left off a 0, set apart or made plural" {
+  cells = each(["0"[..], "2%", "0.0", "4 %"], ["1 day"[..], "2 days", "3days", "4 day"])
   expect opening_of("time,v\n{rows(0, 4, row => cells[row])}")[0]
     == "v has 4 readings, from 09:00 to 09:03. The lowest is {cells[0]} at 09:00, and the highest is {cells[3]} at 09:03."
 }
@@ -206,14 +206,23 @@ test "each group may have its own unit, and g ranks each unit apart" {
   ]
 }
 
-test "g ranks a group that leaves the unit off among the rest" {
-  var listener = Listener.new(by: "host")
-  _ = listener.after_saving("host,disk\nweb,9%\ndb,50\nmail,70%\n")
+test "g ranks plain numbers apart from a unit, but a plain 0 among any" {
+  var listener = Listener.new(by: "host"), text = "host,disk\nweb,9%\ndb,50\nmail,70%\n"
+  _ = listener.after_saving(text)
+  expect listener.ask(:comparison) == [
+    "The latest disk by host, a unit at a time, highest first in each:",
+    "mail is 70% at line 4.",
+    "web is 9% at line 2.",
+    "db is 50 at line 3.",
+  ]
+
+  _ = listener.after_saving("{text}db,0\nlog,-1%\n")
   expect listener.ask(:comparison) == [
     "The latest disk by host, highest first:",
     "mail is 70% at line 4.",
-    "db is 50 at line 3.",
     "web is 9% at line 2.",
+    "db is 0 at line 5.",
+    "log is -1% at line 6.",
   ]
 }
 
