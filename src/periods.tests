@@ -1,0 +1,54 @@
+// What she hears of how long a pattern takes to repeat.
+import system { FakeDisk }
+import time
+import ./listening { Listener }
+import ./signals { wave }
+
+with Fs, Disk, FileInfo, FileControl = FakeDisk.new()
+
+// Returns the answers to s and d, for a file whose rows are this many `minutes` after 09:00 on 9
+// January 2027.
+fn said_of(values: [F64], minutes: fn(Int) -> Int) -> Text {
+  lines = List.filled_by(values.size, row => {
+    "{time.format(Moment.from_seconds(1_799_485_200) + 1m * minutes(row))},{values[row].to_fixed(1)}\n"
+  })
+
+  var listener = Listener.new()
+  _ = listener.after_saving("time,v\n{lines.join("")}")
+  (listener.ask(:summary) + listener.ask(:detail)).join(" ")
+}
+
+// The logger runs for eight hours a day.
+fn by_day(row: Int) -> Int { row / 480 * 1440 + row % 480 }
+
+test "a night with no rows doesn't stretch a pattern" {
+  spikes = List.filled_by(960, row => if row % 10 == 5 { 300.0 } else { 10.0 })
+  expect said_of(spikes, by_day).contains(", about 10 minutes apart,")
+  expect said_of(wave(960, 60.0, 100.0, 30.0), by_day).contains(", about 1 hour to a swing.")
+  stairs = List.filled_by(960, row => F64(1000 + 50 * (row / 10)))
+  expect said_of(stairs, by_day).contains(", about 10 minutes to a step.")
+}
+
+test "a week of weekdays alone takes seven days" {
+  values = List.filled_by(90, row => [100.0, 120.0, 140.0, 120.0, 80.0][row % 5])
+  expect said_of(values, row => 1440 * (row / 5 * 7 + row % 5)).contains("about 7 days to a swing")
+}
+
+test "so does one whose weekends are dips" {
+  values = List.filled_by(123, row => [100.0, 102.0, 104.0, 106.0, 108.0, 20.0, 20.0][row % 7])
+  said = said_of(values, row => 1440 * row)
+  expect said.contains("It's about 18 swings, of about 7 days each.")
+}
+
+test "spikes are as far apart as most of them are, and not as the first four" {
+  values = List.filled_by(600, row => {
+    if row > 0 and (if row <= 40 { row % 10 == 0 } else { row % 12 == 4 }) { 300.0 } else { 10.0 }
+  })
+
+  expect said_of(values, row => row).contains(", about 12 minutes apart,")
+}
+
+test "a swing isn't twice as long as it takes to repeat" {
+  values = List.filled_by(300, row => [50.0, 74.0, 12.0, 88.0, 26.0][row % 5])
+  expect said_of(values, row => row).contains("It's about 60 swings, of about 5 minutes each.")
+}
