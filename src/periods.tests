@@ -1,4 +1,5 @@
 // What she hears of how long a pattern takes to repeat.
+import math { tau }
 import system { FakeDisk }
 import time
 import ./listening { Listener }
@@ -51,4 +52,62 @@ test "spikes are as far apart as most of them are, and not as the first four" {
 test "a swing isn't twice as long as it takes to repeat" {
   values = List.filled_by(300, row => [50.0, 74.0, 12.0, 88.0, 26.0][row % 5])
   expect said_of(values, row => row).contains("It's about 60 swings, of about 5 minutes each.")
+}
+
+type Pattern = spikes | swing | teeth | spiky_swing | stairs
+type Period = Int where 12 <= it <= 50
+
+// Returns the value after this many repeats and rows.
+fn Pattern.at(self, repeats: Int, row: Int, period: Int) -> F64 {
+  swing = 100.0 + 30.0 * (tau * F64(row) / F64(period)).sin()
+  match self {
+    :spikes => if row == 9 { 300.0 } else { 10.0 }
+    :swing => swing
+    :teeth => 100.0 + 60.0 * F64(row) / F64(period)
+    :spiky_swing => if row == 9 { 900.0 } else { swing }
+    :stairs => F64(1000 + 50 * repeats)
+  }
+}
+
+// Returns each length that's given in these sentences, in minutes.
+fn lengths_in(said: Str) -> List<Int> {
+  words = said.words().list()
+  var lengths = List<Int>()
+  for at in 2..words.size {
+    if words[at] is not ("apart," | "to" | "each.") { continue }
+    minutes = match words[at - 1].trim_suffix("s") {
+      "minute" => 1
+      "hour" => 60
+      "day" => 1440
+      else => continue
+    }
+
+    lengths.push(minutes * (words[at - 2].to_int() else panic("a length has a count")))
+  }
+
+  lengths
+}
+
+// The logger is off for some `minutes`, before a row.
+data Outage { row: u16, minutes: u16 }
+type Outages = List<Outage> where it.size <= 4
+
+test "whatever gaps the rows have, a pattern's length is what most of its repeats took" (
+  pattern: Pattern,
+  period: Period,
+  starts_faster: Bool,
+  outages: Outages,
+) {
+  set_time_limit(120s)
+  var values = List<F64>()
+  for repeats in 0..40 {
+    rows = if starts_faster and repeats < 5 { period - period / 8 } else { period }
+    for row in 0..rows { values.push(pattern.at(repeats, row, rows)) }
+  }
+
+  lengths = lengths_in(said_of(values, row => {
+    row + outages.sum(each => if row >= each.row % values.size { Int(each.minutes) } else { 0 })
+  }))
+
+  expect not lengths.is_empty() and lengths.all(length => (length - period).abs() <= period / 25)
 }
