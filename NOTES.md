@@ -4,7 +4,7 @@
 - In a lone column that began with a decimal comma, such as `1,5`, could a later `1,625` mark thousands? For now it can't, since it would be told as a high of 1625, against rule 1.
 
 ## Rules that always hold
-1. Every high, low and time that I hear comes from an actual reading, and a high or a low really is one.
+1. Every high, low and time that I hear comes from an actual reading, and a high or a low really is one. A pattern's length is borne out by the readings and their times.
 2. Text never changes beneath my reading cursor.
 3. I'm not told twice about a trend or a pattern that hasn't changed, and never that it stopped while it goes on. When it does change, I'm told.
 4. When new data overturns something that I was told, I'm told so plainly.

@@ -7,10 +7,14 @@ part cycle_end, cycle_search
 
 import ./drift { Course, Middles }
 import ./line { Line }
+import ./repeat
 import ./scale { Scale, highest, lowest, setback }
 
 // A turn in the middle is looked for in this many of the latest swings, and then in all of them.
 const recent_swings = 16
+
+// A swing that was found among points is checked for up to this many shorter ones inside it.
+const most_hidden = 16
 
 // `grain` is how many values make a point, and `period` and `longest_half` are in points. `low` and
 // `high` are offsets from `middle`, whose positions count values from the start of the cycle. So
@@ -146,6 +150,33 @@ fn flips_of(points: [F64], low: F64, high: F64) -> List<Size> {
 fn swing(flips: [Size], last: Size) -> F64 { F64(flips[last] - flips[last - 2]) }
 
 fn is_near(length: F64, period: F64) -> Bool { (length - period).abs() <= max(period * 0.2, 1.0) }
+
+// Returns how many values most of its swings took. Its own length is only that of the first few.
+pub fn Cycle.usual_length(self, values: [F64]) -> F64 {
+  if values.size < 2 * @whole_length() { return @length() }
+  if @hidden_length(values.last_items(4 * @whole_length())) is some(length) { return length }
+  flips = flips_of(points_of(@middle.offsets(values), @grain), @low, @high)
+  swings = repeat.between(flips, apart: 2).filter(each => each.is_about(@period))
+  if swings.is_empty() { return @length() }
+
+  // The flips of a jagged swing depend on where its points begin, so they may be wrong.
+  length = repeat.usual_readings(swings) * F64(@grain)
+  if misfit(values, length) <= misfit(values, @length()) { length } else { @length() }
+}
+
+// Points may repeat only once in several of their values' repeats. If they do, this returns how
+// many values one of those takes.
+fn Cycle.hidden_length(self, values: [F64]) -> F64? {
+  most = min(2.0 * misfit(values, @length()) + @height() / 100.0, misfit(values, 1.0) / 4.0)
+  for share in reverse 2..=min(@whole_length() / 2, most_hidden) {
+    if misfit(values, @length() / F64(share)) < most { return (@length() / F64(share)).round() }
+  }
+
+  none
+}
+
+// Returns how far the values are from repeating at this length, whatever their drift.
+fn misfit(values: [F64], length: F64) -> F64 { mean(mismatches(values, whole(length))) }
 
 // Returns whether a point is about where the point one swing before it was.
 fn Cycle.echoes(self, points: [F64], at: Size) -> Bool {

@@ -98,7 +98,7 @@ pub fn Fit.new() -> Fit { Fit {} }
 
 pub fn Fit.end_of(self, piece: Size) -> Size { @pieces.get(piece + 1)?.first else @values.size }
 
-fn Fit.values_of(self, piece: Size) -> [F64] { @values[@pieces[piece].first..@end_of(piece)] }
+pub fn Fit.values_of(self, piece: Size) -> [F64] { @values[@pieces[piece].first..@end_of(piece)] }
 
 fn Fit.last(self) -> Size { @pieces.size - 1 }
 

@@ -30,6 +30,16 @@ test "a night with no rows doesn't stretch a pattern" {
   expect said_of(stairs, by_day).contains(", about 10 minutes to a step.")
 }
 
+test "nor does one among its first few repeats" {
+  night = each(1..200)
+  said = said_of(wave(200, 60.0, 100.0, 30.0), row => if row < night { row } else { row + 900 })
+  expect said.contains(", about 1 hour to a swing.")
+}
+
+test "times that are coarser than the rows still give its length" {
+  expect said_of(wave(601, 15.0, 100.0, 30.0), row => row / 6).contains("about 150 seconds to a")
+}
+
 test "a week of weekdays alone takes seven days" {
   values = List.filled_by(90, row => [100.0, 120.0, 140.0, 120.0, 80.0][row % 5])
   expect said_of(values, row => 1440 * (row / 5 * 7 + row % 5)).contains("about 7 days to a swing")

@@ -3,6 +3,7 @@
 //
 // A *tread* is the values between two steps. It begins with the first that's past halfway.
 import ./line { Line }
+import ./repeat { Repeat }
 import ./scale { Scale }
 
 // Fewer steps are evenly spaced by chance too often.
@@ -23,7 +24,7 @@ const lenient = 1.75
 const level_count = 32
 
 // `height` and `spacing` are the means of `count` steps, and `landing` is where the last tread
-// begins. A method has to be given the values that `find` was, and any that have come since.
+// begins. `expects` and `follow` have to be given the values that `find` was, and any since.
 pub type Stairs { pub readonly height: F64, pub readonly spacing: F64, count: Size, landing: Size }
 
 data Tread { first: Size, level: F64, wobble: F64 }
@@ -114,6 +115,19 @@ pub fn find(values: [F64], earliest: Size, by: Scale) -> (Stairs, Size)? {
   // A long plateau before them stays one.
   is_plateau = F64(first_step - bottom.first) > lenient * stairs.spacing
   (stairs, if is_plateau { first_step - 1 } else { bottom.first })
+}
+
+// Returns the waits from each step to the next, among any of the stairs' values.
+pub fn Stairs.waits(self, values: [F64]) -> List<Repeat> {
+  var landings = List<Size>(), end = last_tread(values, 0, @height).first
+  while end > 0 {
+    landings.push(end)
+    end = last_tread(values[..end], 0, @height).first
+  }
+
+  // What a later piece has left of them may be too short to show a wait.
+  waits = repeat.between(landings.reversed()).filter(each => each.is_about(@spacing))
+  if waits.is_empty() { repeat.throughout(values.size, @spacing) } else { waits }
 }
 
 // Returns whether a jump to `value` could be the next step.

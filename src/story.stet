@@ -1,6 +1,7 @@
 // A column's story: the pieces of its fit, joined into the events that a person would name.
 import ./event { Event, Kind }
 import ./fit { Fit, Piece, Shape }
+import ./repeat { Repeat }
 import ./scale
 import ./series { Series }
 import ./sieve { Sieve }
@@ -48,6 +49,33 @@ pub fn Story.spikes_in(self, of: Event) -> List<Size> {
 pub fn Story.peaks_of(self, run: Event) -> List<Size> {
   lone = Set.of(@events.filter(each => each.kind is :spike | :dip).map(each => each.first))
   @spikes_in(run).filter(peak => not lone.has(peak))
+}
+
+// Returns the readings that each repeat of a pattern began and ended with.
+pub fn Story.repeats_of(self, pattern: Event) -> List<Repeat> {
+  if pattern.kind.is_run() {
+    return repeat.between(@peaks_of(pattern)).filter(each => each.is_about(pattern.period))
+  }
+
+  (pieces, readings) = (@fitted.pieces[..], @readings().kept[..])
+  var repeats = List<Repeat>()
+  from = pieces.partition_point(each => readings[each.first] < pattern.first)
+  for index in from..pieces.partition_point(each => readings[each.first] <= pattern.last) {
+    own = readings[pieces[index].first..]
+    for each in repeats_in(@fitted.values_of(index), pieces[index].shape) {
+      repeats.push(Repeat { ..each, first: own[each.first], last: own[each.last] })
+    }
+  }
+
+  repeats
+}
+
+fn repeats_in(values: [F64], shape: Shape) -> List<Repeat> {
+  match shape {
+    :cycle(swing) => repeat.throughout(values.size, swing.usual_length(values))
+    :stairs(flight) => flight.waits(values)
+    else => []
+  }
 }
 
 pub fn Story.is_ongoing(self, of: Event) -> Bool {

@@ -3,6 +3,7 @@
 // A value or a time gets into a sentence only by the position of its reading, and is never
 // computed.
 import ./event { Event, Kind }
+import ./repeat
 import ./series { Extremes, Move, Series }
 import ./stamp { say_duration }
 import ./story { Story }
@@ -36,12 +37,11 @@ fn count_readings(count: Int) -> Text {
 }
 
 fn Wording.period(self, of: Event) -> Text {
-  if @elapsed(of) is some(duration)
-      and Duration.from_float_seconds(duration.float_seconds() * of.period / F64(of.count() - 1))
-        is some(period) {
+  repeats = @tale.repeats_of(of)
+  if @elapsed(of) is not none and repeat.usual_time(repeats, @column) is some(period) {
     say_duration(period, is_estimate: true)
   } else {
-    "about {of.period.to_fixed(0)} readings"
+    "about {repeat.usual_readings(repeats).to_fixed(0)} readings"
   }
 }
 
@@ -292,9 +292,8 @@ pub fn Wording.details(self, of: Event) -> List<Text> {
   }
 
   if repeat_noun(of.kind) is some(noun) {
-    lines.push(
-      "It's about {(F64(of.count()) / of.period).to_fixed(0)} {noun}s, of {@period(of)} each."
-    )
+    repeats = F64(of.count()) / repeat.usual_readings(@tale.repeats_of(of))
+    lines.push("It's about {repeats.to_fixed(0)} {noun}s, of {@period(of)} each.")
   }
 
   lines
