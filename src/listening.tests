@@ -1,7 +1,7 @@
 // Someone who follows a file on a disk, for the tests of several modules.
 import io
 import zone
-import ./follower { Follower }
+import ./follower { Follower, Growth }
 import ./newsroom { Newsroom, Request }
 import ./sheet { Choices }
 
@@ -45,6 +45,21 @@ pub fn Listener.wait(edit self, time: Duration) -> List<Text> {
 pub fn Listener.after_saving(edit self, contents: [u8]) -> List<Text> {
   io.save("log", contents)
   @wait(500ms)
+}
+
+// A sentence of news, and the row that had just been added.
+pub data Heard { row: Size, text: Text }
+
+// Adds a row at a time for each of these cells, with no file, and returns the news.
+pub fn Listener.hears_live(edit self, header: Str, cells: [Text]) -> List<Heard> {
+  var news = List<Heard>()
+  for row, cell in cells {
+    lines = "{if row == 0 { "{header}\n" } else { "" }}{clock(row)},{cell}\n"
+    @room.receive(Growth { lines: lines.into_bytes() }, @now)
+    for line in @room.tell_news() { news.push(Heard { row, text: line.text }) }
+  }
+
+  news
 }
 
 pub fn Listener.ask(edit self, request: Request) -> List<Text> {
