@@ -1,4 +1,5 @@
 // What she hears of a value that moves now and then, and stands still in between.
+import random
 import system { FakeDisk }
 import ./listening { Listener, rows }
 
@@ -24,4 +25,99 @@ test "live, it's told once, and again when it stops" {
     "disk climbed for about 8 hours, from 40% to 49%, and is now leveling off at 49%.",
   ]
   expect news[2].row <= 320 and 600 <= news[3].row <= 720
+}
+
+type Wait = Int where 8 <= it <= 320
+type MoveCount = Int where 5 <= it <= 9
+
+// How far a wait may be from the usual, as a percentage.
+type Jitter = Int where 0 <= it <= 15
+
+// Moves are of one unit of the last digit, unless they're `mixed`. Some `flicker` as they're made.
+type Moves = plain | flicker | mixed
+
+test "five moves one way are one climb or fall, whatever their wait, until they stop" (
+  wait: Wait,
+  jitter: Jitter,
+  count: MoveCount,
+  moves: Moves,
+  lowest: u16,
+  has_tenths: Bool,
+  is_up: Bool,
+  seed: u16,
+) {
+  set_time_limit(120s)
+  var rng = random.new(u64(seed)), gains = List.filled(1 + rng.below(2 * wait), 0)
+  var landings = List<Size>(), gain = 0
+  for move in 0..count {
+    (before, spread) = (gain, wait * jitter / 100)
+    gain += if moves is :mixed and move % 2 == 1 { 2 + rng.below(2) } else { 1 }
+    if moves is :flicker { gains.extend([gain, before]) }
+    landings.push(gains.size)
+    gains.grow_by(wait - spread + rng.below(2 * spread + 1), gain)
+  }
+
+  end = gains.size
+  gains.grow_by(2 * wait + 50, gain)
+  cells = gains.map(each => {
+    units = 10 + Int(lowest) + if is_up { each } else { gain - each }
+    if has_tenths { "{units / 10}.{units % 10}" } else { "{units}" }
+  })
+
+  // She knows of it by the fifth move, and then hears nothing while it goes on.
+  var listener = Listener.new()
+  way = if is_up { "has been climbing" } else { "has been falling" }
+  news = listener.hears_live("time,v", cells[..end])
+  expect news.any(each => each.text.contains(way)) and news.all(each => each.row <= landings[4] + 3)
+  expect moves is :mixed or news.count(each => each.text.starts_with("Correction")) <= 1
+  span = "from {cells[0]} to {cells[end - 1]}"
+  expect listener.ask(:whole_story).last() is some(trend)
+    and trend.contains(way)
+    and trend.contains(span)
+
+  var latecomer = Listener.new()
+  opening = latecomer.after_saving("time,v\n{rows(0, cells.size, row => copy cells[row])}")
+  expect opening.count(text => text.contains(span)) == 1
+  expect opening.last() is some(text)
+    and (text.contains("leveling off") or text.contains("been steady"))
+}
+
+test "a value that keeps moving one way isn't left as steady, even at uneven waits" (
+  waits: [Wait; 12],
+  is_up: Bool,
+) {
+  set_time_limit(120s)
+  var cells = List<Text>()
+  for at, wait in waits {
+    cells.grow_by(wait + 100, "{if is_up { 40 + at } else { 60 - at }}")
+  }
+
+  var listener = Listener.new()
+  _ = listener.after_saving("time,v\n{rows(0, cells.size, row => copy cells[row])}")
+  story = listener.ask(:whole_story)[1..].filter(text => not text.contains("steady at"))
+  expect story.any(text => text.contains(if is_up { " climb" } else { " f" }))
+  expect story.count(text => text.contains("steady")) <= 2
+}
+
+fn disk(count: Size) -> List<Text> { List.filled_by(count, row => "{40 + row / 60}") }
+
+test "a slow climb doesn't hide a jump, a way back or a sudden slope" {
+  (later, words, wait) = each(
+    (List.filled(60, 90), "stepped up from 46 to 90", 0),
+    (List.filled(60, 40), "stepped down from 46 to 40", 0),
+    (List.filled_by(60, row => 45 - row), "has been falling", 8),
+    (List.filled_by(60, row => 47 + row), "has been climbing faster", 16),
+  )
+
+  var listener = Listener.new()
+  news = listener.hears_live("time,v", disk(400) + later.map(cell => "{cell}"))
+  expect news.first_where(each => each.row >= 400) is some(next)
+    and next.text.contains(words)
+    and next.row <= 400 + wait
+}
+
+test "one move after a climb and a long plateau doesn't make the plateau part of it" {
+  cells = List.filled_by(1000, row => "{40 + min(row / 5, 9) + row / 600}")
+  var listener = Listener.new()
+  expect listener.hears_live("time,v", cells).all(each => each.row < 100)
 }
