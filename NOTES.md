@@ -10,7 +10,7 @@
 4. When new data overturns something that I was told, I'm told so plainly.
 5. Nothing that changed is lost while I read or am away.
 6. Silence means that the story is the same. If the file can't be read, or stops growing, I'm told.
-7. A stretch that plainly climbs, falls, steps or swings is never called steady, in news, a correction or the answer to a key. README.md says where the line is drawn.
+7. A stretch that plainly climbs, falls, steps or swings is never called steady, in news, a correction or the answer to a key. A value that keeps moving one way is never left as steady. README.md says where the line is drawn.
 8. Noise alone isn't news. A jump out of a plateau is told at once, so one step and its correction don't count against that. A lone 1 in a count that's nearly always 0 isn't noise.
 9. If I hear that a value went from A to B, it was at A first.
 10. Each kept row counts once, in its own group and under its own column's name, across new headers and however the file is saved.
@@ -30,7 +30,7 @@ What's said:
 - The first move of a value that had stuck is told as a step, however small. It's a lone spike if it's back at that very number within two readings. For 30 readings after it, the value is taken to be as noisy as it was before it stuck.
 - A stretch that isn't steady is a rise or a fall, however slight, if a straight line accounts for most of it.
 - A jump is called a step at once, and corrected to a spike if it's over within two readings. If the readings after it look like noise, that correction waits until they don't, or there are twenty. Soon after a spike, a jump has to last three readings before it's told.
-- A jump that stands far out of the noise, and at least doubles or halves the value, is a step however large the changes before it were. So is a smaller one that ends a steady stretch, unless it belongs to steps that are being told as one trend. If those changes dwarf it, it's told once it has lasted three readings, and not at all if it doesn't last. It takes about six calm readings after a steep or ragged change to know the noise, and a regular swing has to be seen to have stopped. A jump that comes sooner may be told late, or as a rise or a fall.
+- A jump that stands far out of the noise, and at least doubles or halves the value, is a step however large the changes before it were. So is a smaller one that ends a steady stretch, unless it belongs to steps or moves that are being told as one trend. If those changes dwarf it, it's told once it has lasted three readings, and not at all if it doesn't last. It takes about six calm readings after a steep or ragged change to know the noise, and a regular swing has to be seen to have stopped. A jump that comes sooner may be told late, or as a rise or a fall.
 - A swing is called regular after about three repeats, and spikes or dips after four. Regular spikes are then told only if they stop, or one is off the beat or of another size. Four regular ones in a row of another size or beat are a new pattern.
 - "From A to B" in a rise or a fall is its largest move that way. That's from its low to its high, or the reverse, unless those came in the other order. d gives the low and the high.
 - A rise or a fall that changes its pace is the same trend, unless it gets far faster, as README.md says. So is a swing that climbs or falls faster or slower than it did. A swing that levels is "no longer climbing" or "no longer falling".
@@ -38,6 +38,7 @@ What's said:
 - A swing that only grows or shrinks isn't news while it still reaches the top and bottom quarters of its band, and stays within half its height of that band.
 - In a swing, a jump is a step if it lands half the swing's height outside its band. So is a lasting one that the swing makes no move like, if it's as large as that height, or two thirds of it in a swing that climbs or falls. One or two readings that stand out by a third of the height are a lone spike, unless the swing's own peaks are as sharp.
 - Steps that are told as one trend take in the flat readings before the first, unless those are a long plateau. If they stop, they end at the last. After a jump that doesn't belong to a pattern, the pattern has to be recognized again.
+- A value that moves now and then has been climbing or falling since the reading before its first move, if it was steady until then. If it stops, that ends at its last move.
 - A trend's high and low leave out spikes, and a whole column's include them. The peaks of regular spikes leave out any that are told as lone ones.
 - The ends of a trend may move by up to eight readings without a correction. Its high and low are as of when they were said.
 - Of a burst of news, each story tells its corrections and its last three events, and counts the rest. Those count as reported, so a correction may name them. At the start it tells only the last, if there are more than two stories.

@@ -4,6 +4,7 @@
 // Unless a pattern takes their place, only the last three pieces are revised. It takes more
 // evidence to change a piece than to keep it. So the fit doesn't flicker between two descriptions
 // that are about as good.
+import ./creep { Creep }
 import ./cycle { Cycle }
 import ./flatline
 import ./line { Cut, Line }
@@ -51,7 +52,8 @@ fn Shape.is_pattern(self) -> Bool { self is :cycle(_) | :stairs(_) }
 // `is_new_rate` says that a cycle is the one before it, which now climbs or falls faster or slower.
 // `gave_way` says that a cycle ended while its values still went up and down. `is_flatline` says
 // that a lively plateau has stuck at one number, and that the piece has no other. `is_faster` says
-// that a slope is far steeper than the one that it carries on from.
+// that a slope is far steeper than the one that it carries on from. A slope that creeps has the
+// position of its `last_move`.
 pub data Piece {
   first: Size,
   shape: Shape = :unclear,
@@ -61,6 +63,7 @@ pub data Piece {
   gave_way: Bool = false,
   is_flatline: Bool = false,
   is_faster: Bool = false,
+  last_move: Size? = none,
   slope_start: Size? = none,  // the first piece of its slope, once that's settled
   mean: F64 = 0.0,
   change: F64 = 0.0,
@@ -85,6 +88,7 @@ pub type Fit {
   pub readonly reading_count: Size = 0,
   unrest: Unrest? = none,
   repeats: Repeats = Repeats {},
+  creeps: [Creep; 2] = [Creep.new(is_up: true), Creep.new(is_up: false)],
   last_scale: Scale? = none,
   graph_from: Size = 0,  // the values before this have no say in the scale
   next_full_review: Size = 0,
@@ -152,8 +156,10 @@ fn Fit.latest_plateau(self) -> Plateau? {
 }
 
 // Returns how many of the values that have been taken in come before the repeats.
-fn Fit.start_of_repeats(self) -> Size {
-  @readings.kept.partition_point(at => at < @reading_count - @repeats.count)
+fn Fit.start_of_repeats(self) -> Size { @values_before(@reading_count - @repeats.count) }
+
+fn Fit.values_before(self, reading: Int) -> Size {
+  @readings.kept.partition_point(at => at < reading)
 }
 
 // If the repeats ended a lively plateau, they're a piece of their own, whatever was made of them.
@@ -236,7 +242,11 @@ fn Fit.take_in(edit self, value: F64, resolution: F64, is_latest: Bool) {
     for each in early { @append(each) }
   }
 
-  if not @may_be_in_spike() { @follow_stairs() }
+  if not @may_be_in_spike() {
+    if @creep() is none { @follow_stairs() }
+    @follow_creeps()
+  }
+
   is_due =
     is_latest or @values.size % backlog_stride == 0 or @values_of(@last()).size == widest_spike + 1
   if is_due and @values.size >= fewest_values and not @may_be_in_spike() {
@@ -303,6 +313,10 @@ fn Fit.append(edit self, value: F64) {
     }
   }
 
+  if @last_scale is some(by) {
+    for edit each in @creeps { each.add(value, @readings.count, by) }
+  }
+
   @keep(value)
 }
 
@@ -317,6 +331,7 @@ fn Fit.ends_flatline(self, value: F64) -> Bool {
 }
 
 fn Fit.is_next_stair(self, value: F64) -> Bool {
+  if @creep() is some(moves) { return moves.expects(value) }
   @pieces[@last()].shape is :stairs(flight) and flight.expects(@values, value)
 }
 
@@ -443,8 +458,92 @@ fn Fit.review(edit self, by: Scale) {
   if @pieces[@last()].shape is :cycle(swing) { return @review_cycle(swing, by) }
   if @pieces[@last()].shape is :stairs(_) { return }
   if @search_for_cycle(by) or @pieces[@last()].is_flatline { return }
-  @review_lines(by)
+  if @creep() is none {
+    @review_lines(by)
+    @find_slow_creep(by)
+  }
+
   @split_at_speedup(by)
+}
+
+fn slope_of(moves: Creep) -> Shape {
+  if moves.is_up { :rise } else { :fall }
+}
+
+// Returns the moves of the last piece, if that's a slope that creeps.
+fn Fit.creep(self) -> read Creep? {
+  piece = @pieces[@last()]
+  if piece.last_move is none { return none }
+  @creeps.first_where(each => piece.shape == slope_of(each))
+}
+
+// Even in a backlog, creeps are followed or looked for at every value. One that has stopped ends at
+// its last move, and one that no longer stands still is left to the lines.
+fn Fit.follow_creeps(edit self) {
+  by = @last_scale else return
+  if @creep() is some(moves) and @pieces[@last()].last_move is some(at) {
+    if moves.goes_on() {
+      if moves.has_just_moved() {
+        @pieces[@last()].last_move = @values_before(moves.course().last_move)
+      }
+
+      return
+    }
+
+    if moves.is_still() and at + 1 < @values.size {
+      @begin_lines(Piece { first: at + 1 }, by)
+    } else {
+      @pieces[@last()].last_move = none
+    }
+  }
+
+  if @creeps.first_where(each => each.has_just_moved() and each.is_sure()) is some(moves) {
+    @begin_creep(copy moves, by)
+  }
+}
+
+// A slow creep begins as soon as lines show it, or they'd take that back at the next wait. One that
+// has only paused needn't wait for them.
+fn Fit.find_slow_creep(edit self, by: Scale) {
+  moves = @creeps.first_where(each => each.is_slow() and each.goes_on()) else return
+  is_shown = @pieces_from(@values_before(moves.course().last_move) - 1)
+    .any(each => each.shape is :aimless or each.shape == slope_of(moves))
+  if is_shown or moves.has_kept_on() { @begin_creep(copy moves, by) }
+}
+
+// Returns the piece that has the value at this position, and those after it.
+fn Fit.pieces_from(self, at: Size) -> [Piece] {
+  @pieces[@pieces.partition_point(each => each.first <= at) - 1..]
+}
+
+// Makes one slope of the values since a creep's first move, unless that was in or out of a pattern.
+fn Fit.begin_creep(edit self, moves: Creep, by: Scale) {
+  (course, shape) = (moves.course(), slope_of(moves))
+  first = @values_before(course.first_move)
+  since = @pieces_from(first)
+  if @after(@last_pattern) >= first or since.any(each => each.is_faster) { return }
+  is_slope =
+    since.all(each => each.shape == shape and not (each.begins_with_step and each.first >= first))
+  if is_slope and not moves.defies_lines() { return }
+
+  // It takes in the readings before its first move, unless they're a plateau.
+  @drop_pieces_from(first)
+  before = @pieces[@last()]
+  is_plateau = before.shape is :level and first - before.first >= fewest_values
+  if before.shape != shape and (is_plateau or before.first < @values_before(course.start)) {
+    @pieces.push(Piece { first })
+    @reshape(@last() - 1, by, is_over: true)
+  }
+
+  piece = @pieces[@last()]
+  @pieces[@last()] = Piece {
+    ..piece,
+    shape,
+    is_flatline: false,
+    last_move: if moves.defies_lines() { @values_before(course.last_move) } else { none },
+    change: @values[@values.size - 1] - @values[piece.first],
+    by,
+  }
 }
 
 // Returns the first piece of the rise or the fall that the values end with, if they do.
@@ -547,7 +646,7 @@ fn Fit.search_for_cycle(edit self, by: Scale) -> Bool {
         and cycle.find(@values.last_items(room), min(length, room), by) is some((swing, start)) {
       // Stairs may turn out to be part of a swing, but other steps mustn't hide where they ended.
       first = count - room + start
-      if not swing.only_pauses or first >= @after(@last_pattern) {
+      if not @is_creep(swing) and (not swing.only_pauses or first >= @after(@last_pattern)) {
         @begin_cycle(swing, first)
         return true
       }
@@ -557,6 +656,12 @@ fn Fit.search_for_cycle(edit self, by: Scale) -> Bool {
   }
 
   false
+}
+
+// Returns whether what repeats is only the moves of a creep.
+fn Fit.is_creep(self, swing: Cycle) -> Bool {
+  @creep() is some(moves)
+    and (swing.only_pauses or swing.whole_length() <= 2 * moves.longest_wait())
 }
 
 // Returns where the values after a piece begin, if there is one.
@@ -740,12 +845,13 @@ fn Fit.split_last(edit self, from: Size, by: Scale) -> Bool {
   true
 }
 
-// A joint is free to move while the piece after it is short, unless it's where a pattern ended,
-// where a slope got faster, or at either end of a flatline.
+// A joint is free to move while the piece after it is short, unless it's where a pattern or a creep
+// ended, where a slope got faster, or at either end of a flatline.
 fn Fit.has_free_joint(self, piece: Size) -> Bool {
   piece > 0
     and @values_of(piece).size <= settling_values
     and not @pieces[piece - 1].shape.is_pattern()
+    and @pieces[piece - 1].last_move is none
     and not @pieces[piece].is_faster
     and not @pieces[piece - 1..piece + 1].any(each => each.is_flatline)
 }
@@ -870,6 +976,7 @@ fn Fit.unsteady_shape(self, piece: Size, line: Line, by: Scale) -> Shape {
   }
 
   if was is :aimless { return :aimless }
+  if @creeps.any(each => each.may_be_moving(by)) { return :unclear }
 
   // Noise that only missed being plain by chance will soon be found steady.
   wait = if steady.holds(values, by) { 2 * usual_wait } else { usual_wait }
