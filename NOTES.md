@@ -7,7 +7,7 @@
 1. Every high, low and time that I hear comes from an actual reading, and a high or a low really is one. A pattern's length is borne out by the readings and their times.
 2. Text never changes beneath my reading cursor.
 3. I'm not told twice about a trend or a pattern that hasn't changed, and never that it stopped while it goes on. When it does change, I'm told.
-4. When new data overturns something that I was told, I'm told so plainly.
+4. When new data overturns something that I was told, I'm told so plainly. A step that has been undone is never left standing.
 5. Nothing that changed is lost while I read or am away.
 6. Silence means that the story is the same. If the file can't be read, or stops growing, I'm told.
 7. A stretch that plainly climbs, falls, steps or swings is never called steady, in news, a correction or the answer to a key. A value that keeps moving one way is never left as steady. README.md says where the line is drawn.
@@ -29,7 +29,7 @@ What's said:
 - Sixteen equal readings are enough to be stuck, even for a value that often stands still. The rare false alarm doesn't count against rule 8.
 - The first move of a value that had stuck is told as a step, however small. It's a lone spike if it's back at that very number within two readings. For 30 readings after it, the value is taken to be as noisy as it was before it stuck.
 - A stretch that isn't steady is a rise or a fall, however slight, if a straight line accounts for most of it.
-- A jump is called a step at once, and corrected to a spike if it's over within two readings. If the readings after it look like noise, that correction waits until they don't, or there are twenty. Soon after a spike, a jump has to last three readings before it's told.
+- A jump is called a step at once, and corrected to a spike if it's over within two readings. If those are on both sides of where it began, such as 0 and 200 from 100, I hear each step and the way back instead. If the readings after it look like noise, that correction waits until they don't, or there are twenty. Soon after a spike, a jump has to last three readings before it's told.
 - A jump that stands far out of the noise, and at least doubles or halves the value, is a step however large the changes before it were. So is a smaller one that ends a steady stretch, unless it belongs to steps or moves that are being told as one trend. If those changes dwarf it, it's told once it has lasted three readings, and not at all if it doesn't last. It takes about six calm readings after a steep or ragged change to know the noise, and a regular swing has to be seen to have stopped. A jump that comes sooner may be told late, or as a rise or a fall.
 - A swing is called regular after about three repeats, and spikes or dips after four. Regular spikes are then told only if they stop, or one is off the beat or of another size. Four regular ones in a row of another size or beat are a new pattern.
 - "From A to B" in a rise or a fall is its largest move that way. That's from its low to its high, or the reverse, unless those came in the other order. d gives the low and the high.

@@ -14,6 +14,7 @@ import ./sieve { Sieve }
 import ./speedup
 import ./stairs { Stairs }
 import ./steady
+import ./way_back
 
 // Nothing is said about fewer values than this, and no run of fewer is called level.
 pub const fewest_values = 8
@@ -26,6 +27,9 @@ const widest_spike = 2
 
 // How many of the last pieces may yet be revised.
 const revised_pieces = 3
+
+// How many of the last pieces may have a step that the values come back from.
+const remembered_pieces = 6
 
 // Once a piece has this many values, where it begins is settled.
 const settling_values = 24
@@ -48,7 +52,7 @@ pub type Shape = unclear | level | aimless | rise | fall | cycle(Cycle) | stairs
 fn Shape.is_pattern(self) -> Bool { self is :cycle(_) | :stairs(_) }
 
 // A piece lasts until the next one begins. `mean`, `change` and `by` are from when it was last
-// shaped. `is_dwarfed` says that its step is too small to see, and counts only because it lasts.
+// shaped. `is_dwarfed` says that its step wasn't seen as a jump, and counts only because it lasts.
 // `is_new_rate` says that a cycle is the one before it, which now climbs or falls faster or slower.
 // `gave_way` says that a cycle ended while its values still went up and down. `is_flatline` says
 // that a lively plateau has stuck at one number, and that the piece has no other. `is_faster` says
@@ -247,14 +251,58 @@ fn Fit.take_in(edit self, value: F64, resolution: F64, is_latest: Bool) {
     @follow_creeps()
   }
 
-  is_due =
-    is_latest or @values.size % backlog_stride == 0 or @values_of(@last()).size == widest_spike + 1
+  is_due = is_latest
+    or @values.size % backlog_stride == 0
+    or @values_of(@last()).size == widest_spike + 1
+    or @find_way_back() is not none
   if is_due and @values.size >= fewest_values and not @may_be_in_spike() {
     by = @rescale(resolution)
     @last_scale = by
     if @values_of(@last()).size == widest_spike + 1 { @trim_cycle_before_step(by) }
     @review(by)
+    while @find_way_back() is some(first) { @step_back(first, by) }
   }
+}
+
+// Returns where the values came back from a step, if the last step or slope still leaves them
+// elsewhere. They may be back where a step began, or on a plateau before that.
+fn Fit.find_way_back(self) -> Size? {
+  earliest = max(@pieces.size - remembered_pieces, (@last_pattern else 0) + 1)
+  if earliest > @last() { return none }
+  step = earliest + (try @pieces[earliest..].find_last_where(each => each.begins_with_step))
+  slope = @pieces[step..].find_last_where(each => each.shape is :rise | :fall)
+  from = if slope is some(later) { @end_of(step + later) - 1 } else { @pieces[step].first }
+  (away, by) = (@values[from], try @last_scale)
+  for index in reverse earliest..=step {
+    (before, after) = (@pieces[index - 1], @pieces[index])
+    if before.shape is not :level and not after.begins_with_step { continue }
+    home = if before.shape is :level { before.mean } else { @values[after.first - 1] }
+    chance = if before.is_flatline { 0.0 } else { 3.0 * before.by.noise }
+    is_away = (away - home).abs() > max(chance, (@values[after.first] - home).abs() / 8.0)
+      and not by.is_rounding(away, home)
+    if is_away and way_back.find(@values[from..], home, by) is some(at) { return from + at }
+  }
+
+  none
+}
+
+// The way back is a step, unless it shows that the last one was only a spike.
+fn Fit.step_back(edit self, first: Size, by: Scale) {
+  @drop_pieces_from(first)
+  (count, since) = (@pieces.size, copy @values[first..])
+  has_spiked_since = @readings.count - @readings.kept[first - 1] > since.size + 1
+  if not has_spiked_since {
+    @readings.rewind(@readings.kept[first])
+    @values.truncate(first)
+    if @may_be_in_spike() { @remove_spike_before(since[0]) }
+    for value in since { @keep(value) }
+    if @pieces.size < count { return }
+  }
+
+  @pieces.push(Piece { first, begins_with_step: true, is_dwarfed: true })
+  @next_full_review = 0
+  @reshape(@last() - 1, by, is_over: true)
+  @reshape(@last(), by)
 }
 
 // A value that moves again is likely to be as noisy as it was. So a flatline counts as one value
