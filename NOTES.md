@@ -11,7 +11,7 @@
 5. Nothing that changed is lost while I read or am away.
 6. Silence means that the story is the same. If the file can't be read, or stops growing, I'm told.
 7. A stretch that plainly climbs, falls, steps or swings is never called steady, in news, a correction or the answer to a key. A value that keeps moving one way is never left as steady. README.md says where the line is drawn.
-8. Noise alone isn't news. A jump out of a plateau is told at once, so one step and its correction don't count against that. A lone 1 in a count that's nearly always 0 isn't noise.
+8. Noise alone isn't news. A jump out of a plateau is told at once, so one step and its correction don't count against that. Nor does what's said of a flicker before README.md's rule knows it for noise. A lone 1 in a count that's nearly always 0 isn't noise.
 9. If I hear that a value went from A to B, it was at A first.
 10. Each kept row counts once, in its own group and under its own column's name, across new headers and however the file is saved.
 11. However the rows are mixed, s and w tell each group's story as they would from a file of its rows alone, but for names, dates and line numbers. That holds however many rows it has, and a long file is told the same way with or without --by and --only.

@@ -7,6 +7,7 @@
 import ./creep { Creep }
 import ./cycle { Cycle }
 import ./flatline
+import ./flicker { Flicker }
 import ./line { Cut, Line }
 import ./scale { Scale }
 import ./scatter { Scatter }
@@ -93,6 +94,7 @@ pub type Fit {
   unrest: Unrest? = none,
   repeats: Repeats = Repeats {},
   creeps: [Creep; 2] = [Creep.new(is_up: true), Creep.new(is_up: false)],
+  flicks: Flicker = Flicker.new(),
   last_scale: Scale? = none,
   graph_from: Size = 0,  // the values before this have no say in the scale
   next_full_review: Size = 0,
@@ -149,6 +151,70 @@ pub fn Fit.add(edit self, value: F64, resolution: F64, is_latest: Bool) {
   if @repeats.plateau is none { @repeats.plateau = @latest_plateau() }
   @take_in_unless_noise(value, resolution, is_latest)
   if @repeats.count >= flatline.length { @find_flatline(resolution) }
+  match @flicks.add(value, @last_scale) {
+    some(:begun(count)) => @take_in_flicker(@reading_count - count, resolution)
+    some(:died) => @forget_flicker(resolution)
+    none => {}
+  }
+}
+
+// The readings from this one on are only noise. They're a plateau, in place of whatever was made of
+// them.
+fn Fit.take_in_flicker(edit self, reading: Size, resolution: F64) {
+  first = @start_of_flicker(reading)
+  if first == @values.size or not @has_mistaken_flicker(first) { return }
+  from = @readings.kept[first]
+  begins_with_step = @has_step_at(first)
+  @drop_pieces_from(first)
+  @last_pattern = @pieces.find_last_where(each => each.shape.is_pattern())
+  @last_cycle = @pieces.find_last_where(each => each.shape is :cycle(_))
+  (@unrest, @repeats.plateau, @next_full_review) = (none, none, 0)
+  @graph_from = min(@graph_from, first)
+  @readings.rewind(from)
+  @values.truncate(first)
+  for value in copy @flicks.latest.last_items(@reading_count - from) { @keep(value) }
+
+  by = @graph_scale(resolution)
+  @last_scale = by
+  is_same_plateau = not begins_with_step
+    and @pieces.last() is some(before)
+    and before.shape is :level
+    and not before.is_flatline
+    and steady.holds(@values_of(@last()), by)
+  if not is_same_plateau {
+    @pieces.push(Piece { first, shape: :level, begins_with_step })
+  }
+
+  @reshape(@last(), by)
+}
+
+// Returns the first value from this reading on that's after any flatline, or any earlier pattern.
+fn Fit.start_of_flicker(self, reading: Size) -> Size {
+  start = @values_before(reading)
+  for index in reverse 0..@pieces.size {
+    (piece, end) = (@pieces[index], @end_of(index))
+    if end <= start { break }
+    if piece.is_flatline or (piece.shape.is_pattern() and piece.first < start) { return end }
+  }
+
+  start
+}
+
+// Returns whether a flicker from this value on has been taken for anything else. One that's part of
+// a longer trend, and has shown no jump, is left to that. So is any that's on a slope.
+fn Fit.has_mistaken_flicker(self, first: Size) -> Bool {
+  since = @pieces_from(first)
+  is_whole = since[0].first == first
+  if not is_whole and since[0].shape is :rise | :fall { return false }
+  @reading_count - @readings.kept[first] > @values.size - first
+    or since[1..].any(each => each.begins_with_step or each.shape.is_pattern())
+    or (is_whole and since.any(each => each.shape is not :level))
+}
+
+// A flicker that has died no longer counts as noise, so a lone flick is a spike again.
+fn Fit.forget_flicker(edit self, resolution: F64) {
+  @graph_from = max(@graph_from, @values.size - flicker.enough)
+  @last_scale = @graph_scale(resolution)
 }
 
 // Returns the plateau that the values are on, or have left for nothing that's clear yet.
@@ -177,7 +243,7 @@ fn Fit.find_flatline(edit self, resolution: F64) {
   }
 
   first = @start_of_repeats()
-  begins_with_step = @pieces.any(each => each.first == first and each.begins_with_step)
+  begins_with_step = @has_step_at(first)
   @drop_pieces_from(if plateau.was_left { first } else { plateau.piece.first })
   if not plateau.was_left { @pieces.push(plateau.piece) }
   @pieces.push(Piece {
@@ -190,7 +256,12 @@ fn Fit.find_flatline(edit self, resolution: F64) {
   })
 
   if plateau.was_left { @reshape(@last() - 1, by, is_over: true) }
+  @flicks = Flicker.new()
   @last_scale = @graph_scale(resolution)
+}
+
+fn Fit.has_step_at(self, first: Size) -> Bool {
+  @pieces.any(each => each.first == first and each.begins_with_step)
 }
 
 fn Fit.drop_pieces_from(edit self, first: Size) {
@@ -217,7 +288,7 @@ fn Fit.take_in_unless_noise(edit self, value: F64, resolution: F64, is_latest: B
 
 fn Fit.find_unrest(self, value: F64) -> Unrest? {
   plateau = @pieces[@last()]
-  if plateau.shape is not :level or plateau.is_flatline { return none }
+  if plateau.shape is not :level or plateau.is_flatline or @is_flick(value) { return none }
   since = try Scatter.after(@values_of(@last()), value, try @last_scale)
   Unrest { plateau, reading: @readings.count, since }
 }
@@ -242,7 +313,12 @@ fn Fit.take_in(edit self, value: F64, resolution: F64, is_latest: Bool) {
   if @last_scale is none {
     // Now that there's a scale, look again for jumps among the first values.
     early = copy @values
-    self = Fit { reading_count: early.size, last_scale: Scale.of(early, resolution) }
+    self = Fit {
+      reading_count: early.size,
+      flicks: copy @flicks,
+      last_scale: Scale.of(early, resolution),
+    }
+
     for each in early { @append(each) }
   }
 
@@ -280,6 +356,7 @@ fn Fit.find_way_back(self) -> Size? {
     chance = if before.is_flatline { 0.0 } else { 3.0 * before.by.noise }
     is_away = (away - home).abs() > max(chance, (@values[after.first] - home).abs() / 8.0)
       and not by.is_rounding(away, home)
+      and not @flicks.has([away, home])
     if is_away and way_back.find(@values[from..], home, by) is some(at) { return from + at }
   }
 
@@ -351,7 +428,7 @@ fn Fit.append(edit self, value: F64) {
     @remove_spike_from_swing(value)
   }
 
-  if @last_scale is some(by) and not @is_next_stair(value) {
+  if @last_scale is some(by) and not @is_next_stair(value) and not @is_flick(value) {
     is_seen = @ends_flatline(value) or @is_new_jump(value, @least_seen_jump(by))
     if is_seen or @is_dwarfed_jump(value, by) {
       // In a backlog, the last few values before it haven't been reviewed.
@@ -376,6 +453,10 @@ fn Fit.keep(edit self, value: F64) {
 // Any move from a flatline is a jump, however small it is beside the old noise.
 fn Fit.ends_flatline(self, value: F64) -> Bool {
   @pieces[@last()].is_flatline and value != @values[@values.size - 1]
+}
+
+fn Fit.is_flick(self, value: F64) -> Bool {
+  @values.last() is some(before) and @flicks.has([before, value])
 }
 
 fn Fit.is_next_stair(self, value: F64) -> Bool {
@@ -692,9 +773,14 @@ fn Fit.search_for_cycle(edit self, by: Scale) -> Bool {
     stride = length / 16
     if count / stride != previous / stride
         and cycle.find(@values.last_items(room), min(length, room), by) is some((swing, start)) {
-      // Stairs may turn out to be part of a swing, but other steps mustn't hide where they ended.
       first = count - room + start
-      if not @is_creep(swing) and (not swing.only_pauses or first >= @after(@last_pattern)) {
+
+      // Among the few numbers of a flicker, a few repeats come by chance.
+      is_chance = count - first < flicker.enough and @flicks.has(@values[first..])
+
+      // Stairs may turn out to be part of a swing, but other steps mustn't hide where they ended.
+      hides_stairs = swing.only_pauses and first < @after(@last_pattern)
+      if not (is_chance or hides_stairs or @is_creep(swing)) {
         @begin_cycle(swing, first)
         return true
       }
@@ -941,6 +1027,7 @@ fn Fit.move_joint(edit self, piece: Size, by: Scale) {
 fn Fit.has_step(self, index: Size, cut: Cut, by: Scale) -> Bool {
   piece = @pieces[index]
   if piece.is_dwarfed { return true }
+  if @flicks.has(@values[piece.first - 1..piece.first + 1]) { return false }
   change = @values[piece.first] - @values[piece.first - 1]
   height = if (change > 0.0) == (cut.gap() > 0.0) {
     min(change.abs(), cut.gap().abs())

@@ -5,7 +5,9 @@ import ./sieve { Spike }
 // Three spikes are evenly spaced by chance too often.
 const fewest_in_run = 4
 
-fn is_on_beat(gap: Int, period: F64) -> Bool { (F64(gap) - period).abs() <= max(period * 0.2, 1.0) }
+pub fn is_on_beat(gap: Int, period: F64) -> Bool {
+  (F64(gap) - period).abs() <= max(period * 0.2, 1.0)
+}
 
 fn is_like(spike: Spike, other: Spike) -> Bool { 0.5 <= spike.height / other.height <= 2.0 }
 
