@@ -1,5 +1,12 @@
 # Reviews
 
+## What has been mended since
+The reviews below are as they were written. The ticket "A filling disk is called steady, and other false stories" mended these:
+- **The first review:** bugs 1, 2 and 4. Of its gaps, a lone column's thousands, a number with no unit, and a first plain `0`. Dates that aren't ISO are still passed over, but with a warning under a time's name.
+- **The second review:** bugs 1, 2, 3 and 8, and the flicker in bug 5. The forms in bug 4 still aren't read, but they get that warning too, which a heading such as month doesn't.
+
+The first review's bugs 3, 5, 6 and 7 are open. So are the second's bugs 6 and 7, the lopsided noise in its bug 5, and the other gaps.
+
 ## 9 January 2027, at a76ef7e
 I ran the built program on a terminal, with about 130 small files: forms of numbers, units, times, headers and separators, and files that were doubled, cut short, deleted, rotated, linked, rolled or saved newest first. I also fed it 32 shapes a row at a time, and 17 shapes of 450,000 rows, and tried pausing, reading, resizing and tiny windows. Nothing panicked, no wait was over about 7 seconds, and no text moved under the cursor.
 
