@@ -1,7 +1,7 @@
 # Notes
 
 ## Open questions
-- In a lone column that began with a decimal comma, such as `1,5`, could a later `1,625` mark thousands? For now it can't, since it would be told as a high of 1625, against rule 1.
+None.
 
 ## Rules that always hold
 1. Every high, low and time that I hear comes from an actual reading, and a high or a low really is one. A pattern's length is borne out by the readings and their times.
