@@ -1,6 +1,7 @@
 // What she hears of a value that flickers between two numbers.
 import random
 import system { FakeDisk }
+import ./follower { Growth }
 import ./listening { Listener, rows }
 
 with Fs, Disk, FileInfo, FileControl = FakeDisk.new()
@@ -124,4 +125,87 @@ test "a pattern of two numbers isn't a flicker" (low: Width, high: Width) {
   _ = listener.hears_live("time,v", cells_of(values))
   expect listener.ask(:whole_story)
     .any(text => text.contains("regularly") or text.contains("swing"))
+}
+
+// The rest of this file is about how a flicker begins and ends.
+
+// An uptime check's 120 draws for each of twenty seeds, as digits in base 4. A draw is 0 if it's
+// under 0.2, 1 if it's under 0.3, and 2 if it's under 0.5.
+const check_draws: List<Text> = [
+  "f9eebf7dffbf8bfb7cef2db37e2f3fffeed0f8fffedfffbfcef71ec33fcf",
+  "3daf0ecb7c3e61a564fcf2fefbff1e3fafe83f8ffdfe7cfffe3ceafe13ff",
+  "f0fefcaff90abf48fcfffbcfbbfbefe6cdefff9fcfccd73d7b23331c38c2",
+  "7bc35eecffcf8effbbc1eeebfffcffdf4f387cceff8c2c3bebfffb6fcb3c",
+  "482fdd07fcbfcfc8feffee2c37ac9dbbc1f623ff1fbf48b80e4e40c273ee",
+  "fff2fc9f17ccc35f7f7fd80b3aeaccf3b033faf3f32fbe80f0f9fa32cff2",
+  "f93bb7ef3dfe3e0df7bfff2ecf3887ccbea32edffbfb8db039b6f68aefee",
+  "8ce320b1fecd0b3ec1eb9f7fdcb23fefefb3fdb2031b2ff6bc16d2bffcff",
+  "731dea311b873bbbf0e3fdb33ff0f3f526bc8f78e26ad03bfc0becdcff38",
+  "a33cf2ec4ffb1f8573ca2ccf430baccf3c7cf72fcbebce9a333ede7aecd3",
+  "edfce7cf9ef3fc0ebb8f18bfcecc3e9708fea3a2ef7fcaaf8b8302eaefef",
+  "bef3f23cff0c12bfb9ff94eef1ee3d2f10ce3325fb6f35e437aef0f4f3f8",
+  "bc27ff2333ac3cf22cc3ae8ffaf1bf3b6b331b25bb38f1e43fcbf7b7c77f",
+  "7f11cd6f13fff7bea8fff3876e2523ef0fcbf7b3f7fb9313f283272b2bed",
+  "3f5fbb1e7cf321eefcf0f27cc4ccbeac9f0f3ebd8e62f7901d7defffafef",
+  "cccff6d5fdf68efefb03f6c0bece6ee8f8afd3cac3efd0bafeff3ac7bebe",
+  "aab728ef7f2d67af4ff4a3ceeee06bebff403cfcd0f08b80fc60b7e4fd89",
+  "fdfc2defb3cfdfe3b3f23bbdfe73f3ebd3a7e3cfbf841ffccfe0dd1eafbd",
+  "38aa5eff5f7f537ffe2cf1ea3fbf00f7fff3ec9b2e3cc3ef8faebc3f4fff",
+  "ffb4592b47be3edff7f8cca2efd2346eb1f0f2418fcf2fff73d3cb7ff7a3",
+]
+
+// The share of checks that fail, and the highest draw that does.
+table Share | draw: Int {
+  fifth     | 0
+  third     | 1
+  half      | 2
+}
+
+fn checks(share: Share, seed: Int) -> List<Int> {
+  check_draws[seed].bytes.flat_map(digit => {
+    pair = Int(digit.to_digit(16) else panic("it's hex"))
+    [pair / 4, pair % 4].map(draw => if draw <= share.draw { 0 } else { 1 })
+  })
+}
+
+fn healthy(count: Size) -> List<Int> { List.filled(count, 1) }
+
+// Adds these rows at once, with nothing said of them yet.
+fn Listener.misses(edit self, values: [Int], from: Size, end: Size) {
+  lines = "{if from == 0 { "time,v\n" } else { "" }}{rows(from, end, row => "{values[row]}")}"
+  @room.receive(Growth { lines: lines.into_bytes() }, @now)
+}
+
+fn Listener.hears(edit self, values: [Int], from: Size, end: Size) -> List<Text> {
+  @misses(values, from, end)
+  @room.tell_news().map(line => copy line.text)
+}
+
+// Returns someone who heard the opening on this many rows, and was away for the rest.
+fn away_after(count: Size, values: [Int]) -> Listener {
+  var listener = Listener.new()
+  _ = listener.hears(values, 0, count)
+  listener.misses(values, count, values.size)
+  listener
+}
+
+// Returns what c tells, without its heading or how far the value has got.
+fn Listener.changes(edit self) -> List<Text> {
+  answer = @ask(:catch_up)
+  copy answer[1..answer.size - 1]
+}
+
+test "a service that recovers is told by its fortieth good check" {
+  values = healthy(120) + checks(:third, 1)[..60] + healthy(120)
+  recovery = "v has been steady at 1 since 11:58."
+  expect news_from(160, values[..218]) == [recovery] and news_from(218, values) == []
+
+  var listener = away_after(120, values)
+  expect listener.changes().last() == recovery and listener.ask(:summary)[0] == recovery
+}
+
+test "however many of its checks had failed, c and s tell that it has recovered" {
+  var listener = away_after(120, healthy(120) + checks(each(Share.all), each(0..20)) + healthy(120))
+  expect listener.changes() != []
+  expect listener.ask(:summary)[0].starts_with("v has been steady at 1 since ")
 }
