@@ -2,7 +2,7 @@
 import random
 import system { FakeDisk }
 import ./follower { Growth }
-import ./listening { Listener, rows }
+import ./listening { Listener, clock, rows }
 
 with Fs, Disk, FileInfo, FileControl = FakeDisk.new()
 
@@ -208,4 +208,89 @@ test "however many of its checks had failed, c and s tell that it has recovered"
   var listener = away_after(120, healthy(120) + checks(each(Share.all), each(0..20)) + healthy(120))
   expect listener.changes() != []
   expect listener.ask(:summary)[0].starts_with("v has been steady at 1 since ")
+}
+
+// A flicker between `usual` and `other`. It may have a third number, as far the other way.
+data Flicks { usual: Int, other: Int, values: List<Int> }
+
+// From a fifth to a half of its readings are flicks, as are its first and its last. It never has
+// eight alike in a row, so there's no doubt of where it begins and ends. It's never too narrow to
+// matter, and is drawn again unless the rule knows it for noise.
+fn Flicks.draw(edit rng: random.Rng) -> Flicks {
+  usual = rng.below(15) - 7
+  gap = (1 + rng.below(3) * rng.below(2000)) * (2 * rng.below(2) - 1)
+  (share, has_third) = (0.2 + 0.3 * rng.float(), rng.below(4) == 0)
+  var values: List<Int> = [usual + gap]
+  for _ in 0..100 + rng.below(100) {
+    flick = if has_third and rng.below(2) == 0 { usual - gap } else { usual + gap }
+    is_flick = if values.last_items(7) == [usual; 7] {
+      true
+    } else {
+      rng.float() < share and values.last_items(7) != [flick; 7]
+    }
+
+    values.push(if is_flick { flick } else { usual })
+  }
+
+  values.extend([usual, usual + gap])
+  var watch = Flicker.new()
+  for value in values { _ = watch.add(F64(value), Scale { resolution: 1.0 }) }
+  if watch.has([F64(usual)]) {
+    Flicks { usual, other: usual + gap, values }
+  } else {
+    Flicks.draw(edit rng)
+  }
+}
+
+// Adds a row at a time, presses c after the row before `key`, and returns all that's said.
+fn Listener.follows(edit self, values: [Int], from: Size, end: Size, key: Int = 0) -> List<Text> {
+  var said = List<Text>()
+  for row in from..end {
+    said.append(@hears(values, row, row + 1))
+    if row + 1 == key { said.append(@changes()) }
+  }
+
+  said
+}
+
+// Returns whether the text tells of this steady stretch, since within eight readings of `row`.
+fn tells_since(text: Str, band: Str, row: Int) -> Bool {
+  any near in max(row - 8, 0)..=row + 8 { text == "v has been steady {band} since {clock(near)}." }
+}
+
+test "any flicker that gives way to any number is told by its fortieth reading, and only once" {
+  set_time_limit(120s)
+  var rng = random.new(u64(each(0..150)))
+  Flicks { usual, other, values: noise } = Flicks.draw(edit rng)
+  still = [usual, usual, other, 2 * other - usual, 50_000][rng.below(5)]
+  before = List.filled(60 * rng.below(3), usual) + noise + if still == other { [usual] } else { [] }
+  (values, end) = (before + List.filled(100, still), before.size)
+
+  var listener = Listener.new()
+  _ = listener.hears(values, 0, end)
+  said = listener.follows(values, end, end + 40, key: end + rng.below(80))
+  expect said.any(text => tells_since(text, "at {still}", end))
+  expect listener.follows(values, end + 40, values.size) == []
+
+  var absentee = away_after(end, values[..end + 40])
+  trend = "v has been steady at {still} since {clock(end)}."
+  expect absentee.changes().last() == trend and absentee.ask(:summary)[0] == trend
+}
+
+test "so is a short one, though a key was last told that it went on" {
+  values = healthy(each(0, 120)) + checks(:third, 1)[..27] + healthy(40)
+  var listener = away_after(values.size - 1, values)
+  expect listener.changes().last() == "v has been steady at 1 since {clock(values.size - 40)}."
+}
+
+test "lone spikes don't hide that a flicker has ended" {
+  spike = each(0, 900)
+  values = checks(:third, 1)[..58] + healthy(39) + [spike, 1]
+  expect news_from(58, values).last() == "v has been steady at 1 since 09:58."
+}
+
+test "the end of a flicker that's too narrow to matter is no news" {
+  noise = checks(:third, 1)[..58].map(check => 1000 + 5 * check)
+  expect news_from(120, List.filled(30, 0) + List.filled(30, 1005) + noise + List.filled(60, 1005))
+    == []
 }
