@@ -30,12 +30,28 @@ pub fn Kind.is_cycle(self) -> Bool { self is :cycle | :climbing_cycle | :falling
 
 pub fn Kind.is_run(self) -> Bool { self is :spike_run | :dip_run }
 
+// What sets a steady stretch apart. One that's `flat` is at one number, and so is one that has
+// `stilled` after a flicker.
+pub type Texture = plain | flat | stilled
+
+// Returns whether a steady stretch is another than the one that was told, even in the same place.
+table has_changed(told: Texture, now: Texture) -> Bool {
+  :plain | :stilled => true
+  _      | _        => false
+}
+
 // `first` and `last` are positions among a column's readings. A step has the readings on each side
 // of it, and a spike has only its peak. `period` is how many readings it takes a cycle, stairs or a
 // run of spikes to repeat. A cycle or a run that `gave_way` is over, but its values hadn't
 // stopped swinging or spiking.
-pub data Event { kind: Kind, first: Size, last: Size, period: F64 = 0.0, gave_way: Bool = false }
-  where first <= last
+pub data Event {
+  kind: Kind,
+  first: Size,
+  last: Size,
+  period: F64 = 0.0,
+  gave_way: Bool = false,
+  texture: Texture = :plain,
+} where first <= last
 
 pub fn Event.middle(self) -> Size { (@first + @last) / 2 }
 
@@ -46,8 +62,12 @@ pub fn Event.count(self) -> Int { @last - @first + 1 }
 // The ends of a trend are estimates, which may move by this many readings without a correction.
 const leeway = 8
 
+pub fn Event.is_like(self, told: Event) -> Bool {
+  @kind == told.kind and not has_changed(told.texture, @texture)
+}
+
 // Returns whether this is the same event as one that was told, though its ends may have moved.
-pub fn Event.continues(self, told: Event) -> Bool { @kind == told.kind and @covers(told.middle()) }
+pub fn Event.continues(self, told: Event) -> Bool { @is_like(told) and @covers(told.middle()) }
 
 // Returns whether what was told of an event is still a fair description of this one.
 pub fn Event.bears_out(self, told: Event) -> Bool {
@@ -68,6 +88,7 @@ pub fn bearer(story: [Event], told: Event, usual_place: Size) -> Event? {
 
 pub spec fn is_within(inner: Event, outer: Event, margin: Int) -> Bool {
   inner.kind == outer.kind
+    and not has_changed(inner.texture, outer.texture)
     and outer.first - margin <= inner.first
     and inner.last <= outer.last + margin
 }
@@ -81,9 +102,11 @@ pub spec fn still_holds(told: Event, story: [Event]) -> Bool {
   any now in story { overlaps(told, now) and is_within(told, now, 8) }
 }
 
-// Returns whether something of an event's kind was told about some of its readings.
+// Returns whether something like an event was told about some of its readings.
 pub spec fn is_known(now: Event, told: [Event]) -> Bool {
-  any was in told { overlaps(was, now) }
+  any was in told {
+    overlaps(was, now) and not has_changed(was.texture, now.texture)
+  }
 }
 
 // Returns the positions in `story` of the events that are news to someone who was told these.

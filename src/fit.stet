@@ -6,6 +6,7 @@
 // that are about as good.
 import ./creep { Creep }
 import ./cycle { Cycle }
+import ./event { Texture }
 import ./flatline
 import ./flicker { Flicker }
 import ./line { Cut, Line }
@@ -58,7 +59,8 @@ fn Shape.is_pattern(self) -> Bool { self is :cycle(_) | :stairs(_) }
 // `gave_way` says that a cycle ended while its values still went up and down. `is_flatline` says
 // that a lively plateau has stuck at one number, and that the piece has no other. `is_faster` says
 // that a slope is far steeper than the one that it carries on from. A slope that creeps has the
-// position of its `last_move`.
+// position of its `last_move`. A plateau whose `texture` isn't plain stands apart from the
+// one before it, though no line would show that.
 pub data Piece {
   first: Size,
   shape: Shape = :unclear,
@@ -68,6 +70,7 @@ pub data Piece {
   gave_way: Bool = false,
   is_flatline: Bool = false,
   is_faster: Bool = false,
+  texture: Texture = :plain,
   last_move: Size? = none,
   slope_start: Size? = none,  // the first piece of its slope, once that's settled
   mean: F64 = 0.0,
@@ -95,6 +98,7 @@ pub type Fit {
   repeats: Repeats = Repeats {},
   creeps: [Creep; 2] = [Creep.new(is_up: true), Creep.new(is_up: false)],
   flicks: Flicker = Flicker.new(),
+  last_flick: Size? = none,  // a reading, until its flicker has given way to one number
   last_scale: Scale? = none,
   graph_from: Size = 0,  // the values before this have no say in the scale
   next_full_review: Size = 0,
@@ -112,12 +116,17 @@ pub fn Fit.values_of(self, piece: Size) -> [F64] { @values[@pieces[piece].first.
 
 fn Fit.last(self) -> Size { @pieces.size - 1 }
 
+// Returns whether the readings from `first` to `last` are all one number, but for spikes.
+pub fn Fit.is_still(self, first: Size, last: Size) -> Bool {
+  is_flat(@values[@values_before(first)..@values_before(last + 1)])
+}
+
 // Returns a piece as it should be told. A later one may have taken the values that gave it its
 // shape, and left it flat, or too short for a swing.
 pub fn Fit.piece_to_tell(self, index: Size) -> Piece {
   (piece, values) = (@pieces[index], @values_of(index))
   if piece.shape is :unclear | :level { return piece }
-  if values.all(value => value == values[0]) {
+  if is_flat(values) {
     shape: Shape = if values.size < fewest_values / 2 { :unclear } else { :level }
     return Piece { ..piece, shape, mean: values[0], change: 0.0 }
   }
@@ -135,7 +144,7 @@ pub fn Fit.may_reach_back(self, index: Size, from: Size) -> Bool {
   }
 
   if piece.shape is not :level { return true }
-  if piece.is_flatline { return false }
+  if piece.is_flatline or piece.texture is not :plain { return false }
   start = max(from, piece.first - scale.window)
   end = min(@end_of(index), piece.first + scale.window)
   calm = @values_of(index).first_items(steady.latest_count)
@@ -152,10 +161,16 @@ pub fn Fit.add(edit self, value: F64, resolution: F64, is_latest: Bool) {
   @take_in_unless_noise(value, resolution, is_latest)
   if @repeats.count >= flatline.length { @find_flatline(resolution) }
   match @flicks.add(value, @last_scale) {
-    some(:begun(count)) => @take_in_flicker(@reading_count - count, resolution)
+    some(:begun(count)) => {
+      @take_in_flicker(@reading_count - count, resolution)
+      @last_flick = @reading_count - @repeats.count
+    }
+    some(:flicked) => @last_flick = @reading_count - 1
     some(:died) => @forget_flicker(resolution)
     none => {}
   }
+
+  if @last_flick is not none { @find_end_of_flicker(resolution) }
 }
 
 // The readings from this one on are only noise. They're a plateau, in place of whatever was made of
@@ -188,13 +203,15 @@ fn Fit.take_in_flicker(edit self, reading: Size, resolution: F64) {
   @reshape(@last(), by)
 }
 
-// Returns the first value from this reading on that's after any flatline, or any earlier pattern.
+// Returns the first value from this reading on that's after any flatline, or any earlier pattern,
+// and leaves the start of any plateau that stands apart.
 fn Fit.start_of_flicker(self, reading: Size) -> Size {
   start = @values_before(reading)
   for index in reverse 0..@pieces.size {
     (piece, end) = (@pieces[index], @end_of(index))
     if end <= start { break }
     if piece.is_flatline or (piece.shape.is_pattern() and piece.first < start) { return end }
+    if piece.texture is not :plain { return max(start, piece.first + 1) }
   }
 
   start
@@ -216,6 +233,51 @@ fn Fit.forget_flicker(edit self, resolution: F64) {
   @graph_from = max(@graph_from, @values.size - flicker.enough)
   @last_scale = @graph_scale(resolution)
 }
+
+// Returns whether the story has the last flicker going on as far as this value.
+fn Fit.is_flickering_at(self, at: Size) -> Bool {
+  flick = @last_flick else return false
+  @pieces_from(@values_before(flick))[1..].all(each => {
+    each.first > at or (each.shape is :level | :unclear | :aimless and not each.begins_with_step)
+  })
+}
+
+// This goes by the whole graph, even if the scale has since left some of it off.
+fn Fit.is_flicker_narrow(self, resolution: F64) -> Bool {
+  steady.is_narrow(@flicks.numbers, Scale.of(@values, resolution))
+}
+
+// Returns whether a piece is a slope that goes farther than the last flicker could take it.
+fn Fit.outgrows_flicker(self, piece: Size) -> Bool {
+  @pieces[piece].shape is :rise | :fall
+    and scale.range(@values_of(piece)) > scale.range(@flicks.numbers)
+}
+
+// If the last flicker has given way to one number, that's a plateau of its own. A pattern or a
+// longer slope may only have paused, so it's left to end by its own rule.
+fn Fit.find_end_of_flicker(edit self, resolution: F64) {
+  latest = @values.last_items(flicker.enough)
+  if latest.size < flicker.enough or not is_flat(latest) or not @flicks.is_quiet() { return }
+  if @pieces[@last()].shape.is_pattern() or @outgrows_flicker(@last()) { return }
+  still = latest[0]
+  first = max(1 + (@values.find_last_where(value => value != still) else -1), @after(@last_pattern))
+  is_news = first > 0 and @is_flickering_at(first - 1) and not @is_flicker_narrow(resolution)
+  @last_flick = none
+  if not is_news { return }
+
+  (begins_with_step, was_apart) = (@has_step_at(first), @pieces[@last()].first >= first)
+  @drop_pieces_from(first)
+  (before, by) = (@last(), @graph_scale(resolution))
+  @pieces.push(Piece { first, shape: :level, begins_with_step, texture: :stilled, mean: still, by })
+
+  // The standstill may have tilted the line through the flicker, or kept it from being steady.
+  if not was_apart and @pieces[before].shape is :unclear | :rise | :fall {
+    @pieces[before].shape = :level
+    @reshape(before, @pieces[before].by, is_over: true)
+  }
+}
+
+fn is_flat(values: [F64]) -> Bool { values.all(value => value == values[0]) }
 
 // Returns the plateau that the values are on, or have left for nothing that's clear yet.
 fn Fit.latest_plateau(self) -> Plateau? {
@@ -256,7 +318,7 @@ fn Fit.find_flatline(edit self, resolution: F64) {
   })
 
   if plateau.was_left { @reshape(@last() - 1, by, is_over: true) }
-  @flicks = Flicker.new()
+  (@flicks, @last_flick) = (Flicker.new(), none)
   @last_scale = @graph_scale(resolution)
 }
 

@@ -16,32 +16,50 @@ const farthest_back = 60
 // It has died once fewer of the last readings than this are away from its usual number.
 const fewest_flicks = 2
 
-// `numbers` is empty unless a flicker is known to be noise.
-pub type Flicker { pub readonly latest: List<F64> = [], numbers: List<F64> = [] }
+// `numbers` are those of the last flicker that was known to be noise, and `is_known` says that it
+// still is.
+pub type Flicker {
+  pub readonly latest: List<F64> = [],
+  pub readonly numbers: List<F64> = [],
+  is_known: Bool = false,
+}
 
-// One that has `begun` has lasted this many readings. One that has `died` stays at its own numbers.
-pub type Change = begun(Size) | died
+// One that has `begun` has lasted this many readings. One that has `flicked` has just moved among
+// its numbers, and one that has `died` stays at them.
+pub type Change = begun(Size) | flicked | died
 
 pub fn Flicker.new() -> Flicker { Flicker {} }
 
 // Returns whether any move among these values is known to be noise.
-pub fn Flicker.has(self, values: [F64]) -> Bool { values.all(value => @numbers.has(value)) }
+pub fn Flicker.has(self, values: [F64]) -> Bool {
+  @is_known and values.all(value => @numbers.has(value))
+}
 
 pub fn Flicker.add(edit self, value: F64, by: Scale?) -> Change? {
   if @latest.size == 2 * farthest_back { @latest = copy @latest.last_items(farthest_back) }
   @latest.push(value)
   if @latest.size < enough { return none }
   values = @latest.last_items(enough)
-  if @numbers.is_empty() {
+  if not @is_known {
     @numbers = try noise_in(values, try by)
+    @is_known = true
     recent = @latest.last_items(farthest_back)
     other = recent.find_last_where(each => not @numbers.has(each)) else -1
     return :begun(recent.size - other - 1)
   }
 
-  if count_flicks(values, @numbers) >= fewest_flicks { return none }
-  numbers = replace(edit @numbers, [])
-  if values.all(each => numbers.has(each)) { :died } else { none }
+  if not @is_quiet() {
+    move = values.last_items(2)
+    return if move[0] != move[1] and @has(move) { :flicked } else { none }
+  }
+
+  @is_known = false
+  if values.all(each => @numbers.has(each)) { :died } else { none }
+}
+
+// Returns whether the latest readings have too few flicks for the last flicker to be going on.
+pub fn Flicker.is_quiet(self) -> Bool {
+  count_flicks(@latest.last_items(enough), @numbers) < fewest_flicks
 }
 
 // Counts the values that are one of these numbers, but not the commonest.

@@ -235,9 +235,16 @@ fn events_of(fitted: Fit) -> List<Event> {
       last,
       period: period_of(piece.shape),
       gave_way: piece.gave_way,
+      texture: if kind is :level { piece.texture } else { :plain },
     })
 
     opener = piece
+  }
+
+  for edit each in events {
+    if each.kind is :level and each.texture is :plain and fitted.is_still(each.first, each.last) {
+      each.texture = :flat
+    }
   }
 
   events.append(of_spikes)

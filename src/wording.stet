@@ -319,11 +319,13 @@ pub fn Wording.correction(self, told: [Event], account: Event?) -> Text {
   truth = match account {
     none => "{if told.size == 1 { "doesn't" } else { "don't" }} hold up against newer readings"
     some(now) if now.kind is :spike | :dip => "{were} only a {now.kind.noun} to {@value(now.first)}. It came back to {@value(@after_spike(now))}"
-    some(now) if told.size == 1 and now.kind == first.kind => if @tale.is_ongoing(now) {
+    some(now) if told.size == 1 and now.is_like(first) => if @tale.is_ongoing(now) {
       "began later, {@at_time(now.first)}"
     } else {
       "lasted only from {@time(now.first)} to {@time(now.last)}"
     }
+    some(now) if told.size == 1 and now.kind == first.kind =>
+      "was really part of another {now.kind.noun}"
     some(now) => "{were} really part of a {now.kind.noun}"
   }
 
