@@ -294,3 +294,63 @@ test "the end of a flicker that's too narrow to matter is no news" {
   expect news_from(120, List.filled(30, 0) + List.filled(30, 1005) + noise + List.filled(60, 1005))
     == []
 }
+
+// Two hours of a check that always passed, and two of one that fails half the time.
+fn failing(seed: Int) -> List<Int> {
+  healthy(120) + bits_of(seed)[..120].map(bit => if bit { 1 } else { 0 })
+}
+
+test "a service that begins to fail half its checks has changed, to every key" {
+  seed = each(0..4)
+  onset = if seed == 0 { 122 } else { 120 }
+  trend = "v has been steady between 0 and 1 since {clock(onset)}."
+  var listener = away_after(120, failing(seed))
+  expect listener.changes() == [trend] and listener.ask(:summary)[0] == trend
+  expect listener.ask(:whole_story)[1..]
+    == ["v was steady at 1 for about 2 hours, until {clock(onset - 1)}.", trend]
+}
+
+test "live, that's told once within the hour, and is the last that's heard" {
+  (values, trend) = (failing(each(0..4)), "between 0 and 1")
+  var listener = Listener.new()
+  said = listener.follows(values, 0, 180)
+  expect said.find_where(text => tells_since(text, trend, 120)) == said.size - 1
+  expect listener.ask(:whole_story).filter(text => has_jump(text)) == []
+  expect listener.follows(values, 180, 240) == []
+}
+
+test "the opening tells when a flicker began" {
+  values = List.filled(600, 12) + bits_of(0)[..120].map(bit => if bit { 5000 } else { 12 })
+  var listener = Listener.new()
+  expect listener.hears(values, 0, 720)[1..] == [
+    "v was steady at 12 for about 10 hours, until 18:59.",
+    "v has been steady between 12 and 5000 since 19:00.",
+  ]
+}
+
+test "c tells of a flicker that came and went while she was away" {
+  var listener = away_after(120, healthy(120) + checks(:third, 1)[..60] + healthy(120))
+  expect listener.changes() == [
+    "v was steady between 0 and 1 for 57 minutes, until 11:57.",
+    "v has been steady at 1 since 11:58.",
+  ]
+}
+
+test "however many of its checks fail, c doesn't say that the story is the same" {
+  var listener = away_after(120, healthy(120) + checks(each(Share.all), each(0..20)))
+  expect listener.changes() != []
+}
+
+test "lone spikes before a flicker stay lone spikes" {
+  calm = List.filled_by(120, at => if at is 20 | 47 | 90 { 1 } else { 0 })
+  var listener = away_after(120, calm + failing(0)[120..])
+  expect listener.changes() == ["v has been steady between 0 and 1 since 11:00."]
+  expect listener.ask(:whole_story).count(text => text.contains("lone spike")) == 3
+}
+
+test "a flicker in the last digit of a value that stood still is no news" {
+  cells = failing(0).map(bit => copy (if bit == 1 { "20.1" } else { "20.0" }))
+  var listener = Listener.new()
+  news = listener.hears_live("time,v", List.filled(120, copy "20.0") + cells[120..])
+  expect news.filter(each => each.row >= 120) == []
+}
