@@ -354,3 +354,92 @@ test "a flicker in the last digit of a value that stood still is no news" {
   news = listener.hears_live("time,v", List.filled(120, copy "20.0") + cells[120..])
   expect news.filter(each => each.row >= 120) == []
 }
+
+// Returns values that end by standing at `still` for 40 readings or more. They may have lone
+// spikes, and may have come there by a step, a slope, a swing or a flicker, or have stuck.
+fn draw_standstill(edit rng: random.Rng, still: Int, flick: Int) -> List<Int> {
+  var calm = List.filled(40 + rng.below(3) * rng.below(100), still)
+  if calm.size > 60 {
+    calm[calm.size - 17 - rng.below(20)] = [still, flick, 90_000][rng.below(3)]
+  }
+
+  gap = flick - still
+  past = match rng.below(6) {
+    0 => List<Int>()
+    1 => List.filled(60, still + 5 * gap)
+    2 => List.filled_by(60, at => still + (at - 60) * gap)
+    3 => List.filled_by(80, at => still + 3 * gap * (at % 8 - 4).abs())
+    4 => checks(:third, 1)[..58].map(check => if check == 1 { still } else { flick })
+    else => List.filled_by(60, at => still + gap * (1 + at % 2 * 5 + rng.below(5)))
+  }
+
+  past + calm
+}
+
+test "any value that stood still and then flickers is told, and not again as that goes on" {
+  set_time_limit(120s)
+  var rng = random.new(u64(each(0..150)))
+  Flicks { usual, other, values: noise } = Flicks.draw(edit rng)
+  before = draw_standstill(edit rng, usual, other)
+  (values, onset) = (before + noise + noise, before.size)
+  band = "between {noise.min() else usual} and {noise.max() else usual}"
+
+  // She may hear it before it's known, with the band that it had then.
+  var listener = Listener.new()
+  _ = listener.hears(values, 0, onset)
+  said = listener.follows(values, onset, onset + noise.size)
+  expect said.any(text => text.starts_with("v has been steady between "))
+  expect listener.follows(values, onset + noise.size, values.size) == []
+
+  // One that's known late may be told from later than it began.
+  var absentee = away_after(onset, values)
+  trend = absentee.changes().last() else panic("the story is the same")
+  expect absentee.ask(:summary)[0] == trend
+  expect any row in onset..onset + max(noise.size - 120, 0) + 1 { tells_since(trend, band, row) }
+}
+
+test "a far spike in a flicker's first readings neither hides it nor widens it" {
+  noise = failing(each(0..4))[120..]
+  var listener = away_after(120, healthy(120) + noise[..12] + [900] + noise[12..])
+  expect listener.changes() is [trend, spike]
+    and tells_since(trend, "between 0 and 1", 120)
+    and spike.starts_with("v had a lone spike to 900 at 11:12")
+}
+
+test "a flicker after regular dips is told from about where it began" {
+  dips = List.filled_by(303, at => if at % 10 == 9 { 0 } else { 1 })
+  var listener = away_after(303, dips + failing(each(0..4))[120..])
+  expect listener.changes().any(text => tells_since(text, "between 0 and 1", 303))
+}
+
+test "a value that had stuck, however briefly, doesn't hide a flicker" {
+  lively = flicks(30, 1).flat_map(bit => [bit, 1 - bit]) + [0]
+  dips = checks(:third, 1)[..27]
+  var listener = away_after(81, lively + healthy(20) + dips + dips)
+  expect listener.changes() == ["v has been steady between 0 and 1 since 10:21."]
+}
+
+test "a flicker that was told before it was known isn't told again" {
+  news = news_from(60, List.filled(60, 9) + flicks(100, each(0..5)))
+  expect news.any(text => text.contains("has been steady between 0 and 1"))
+  expect news.count(text => text == "v has been steady between 0 and 1 since 10:00.") <= 1
+}
+
+test "a flicker that's forgotten and then known again is the same stretch" {
+  noise = checks(:third, 1)[..58]
+  values = healthy(120) + noise + healthy(20) + [0] + healthy(25) + noise
+  expect news_from(160, values).filter(text => text.contains("has been steady")) == []
+  var listener = away_after(120, values)
+  expect listener.changes() == ["v has been steady between 0 and 1 since 11:00."]
+}
+
+test "a flicker isn't news if it's too narrow to matter, or follows other noise" {
+  noise = failing(0)[120..]
+  (before, later) = each(
+    (List.filled(30, 0) + List.filled(90, 1000), noise.map(bit => 1000 + 5 * bit)),
+    (noise.map(bit => 50 + bit), noise.reversed().map(bit => 45 + 10 * bit)),
+  )
+
+  var listener = away_after(120, before + later)
+  expect listener.changes() == []
+}
