@@ -18,16 +18,17 @@ None.
 12. A host that died yesterday doesn't sound current. With or without groups, a time's date is left out only if it's the latest date of any reading in any story.
 13. If I put one unit after every number in a column, its story is the same, but for how values are quoted. That yields to how headers and lines are read, within README.md's limits.
 14. If a column has a time's name, I hear times, or I'm told why not.
-15. If a flicker ends, I'm told, even if I was away. A flicker that only goes on isn't told again.
+15. If a value that stood still begins to flicker, or a flicker ends, I'm told, even if I was away. A flicker that only goes on isn't told again.
 
 ## Other rules
 What's said:
-- A change has to stand out from the noise, and from the range of the last 300 readings, as it would on a moving graph. But if readings aren't steady, and are dwarfed by an earlier change, they're judged as if the graph began with them. A plateau that only gets noisier is still the same plateau.
+- A change has to stand out from the noise, and from the range of the last 300 readings, as it would on a moving graph. But if readings aren't steady, and are dwarfed by an earlier change, they're judged as if the graph began with them. A plateau that only gets noisier is still the same plateau, unless it had stood still and now flickers.
 - Readings are fitted as if they were evenly spaced. Their times are used only in the wording.
 - No trend is described before there are eight readings.
-- It takes more to be called steady than to stay so: a score of a half, where README.md's rule asks for a sixth. Straight after another steady stretch, with no step between, it also takes 40 readings, unless the value has stuck, or a flicker has ended.
+- It takes more to be called steady than to stay so: a score of a half, where README.md's rule asks for a sixth. Straight after another steady stretch, with no step between, it also takes 40 readings, unless the value has stuck, or a flicker has begun or ended.
 - A steady stretch ends where it stops meeting that rule, or where three of eight readings miss its band by more than the band's width. That isn't announced until there's something to say of what follows, which may take 40 readings or more if the movement is slight. Until then s says that it's too early to tell. After a swing, it takes about 32 at most.
 - Sixteen equal readings are enough to be stuck, even for a value that often stands still. The rare false alarm doesn't count against rule 8.
+- A step from a standstill into a flicker stands only if the old number is outside the flicker's band. A reading in that flicker stays a lone spike only if it misses the band by more than the band's width.
 - The first move of a value that had stuck is told as a step, however small. It's a lone spike if it's back at that very number within two readings. For 30 readings after it, the value is taken to be as noisy as it was before it stuck.
 - A stretch that isn't steady is a rise or a fall, however slight, if a straight line accounts for most of it.
 - A jump is called a step at once, and corrected to a spike if it's over within two readings. If those are on both sides of where it began, such as 0 and 200 from 100, I hear each step and the way back instead. If the readings after it look like noise, that correction waits until they don't, or there are twenty. Soon after a spike, a jump has to last three readings before it's told.

@@ -31,13 +31,14 @@ pub fn Kind.is_cycle(self) -> Bool { self is :cycle | :climbing_cycle | :falling
 pub fn Kind.is_run(self) -> Bool { self is :spike_run | :dip_run }
 
 // What sets a steady stretch apart. One that's `flat` is at one number, and so is one that has
-// `stilled` after a flicker.
-pub type Texture = plain | flat | stilled
+// `stilled` after a flicker. A `flicker` has this texture only if it ended a standstill.
+pub type Texture = plain | flat | flicker | stilled
 
 // Returns whether a steady stretch is another than the one that was told, even in the same place.
 table has_changed(told: Texture, now: Texture) -> Bool {
-  :plain | :stilled => true
-  _      | _        => false
+  :flat or :stilled  | :flicker => true
+  :plain or :flicker | :stilled => true
+  _                  | _        => false
 }
 
 // `first` and `last` are positions among a column's readings. A step has the readings on each side

@@ -12,7 +12,7 @@ import ./flicker { Flicker }
 import ./line { Cut, Line }
 import ./scale { Scale }
 import ./scatter { Scatter }
-import ./sieve { Sieve }
+import ./sieve { Sieve, widest_spike }
 import ./speedup
 import ./stairs { Stairs }
 import ./steady
@@ -23,9 +23,6 @@ pub const fewest_values = 8
 
 // While there's a backlog, the fit is reviewed once in this many values.
 const backlog_stride = 4
-
-// An excursion that's over within this many values is a spike.
-const widest_spike = 2
 
 // How many of the last pieces may yet be revised.
 const revised_pieces = 3
@@ -162,7 +159,11 @@ pub fn Fit.add(edit self, value: F64, resolution: F64, is_latest: Bool) {
   if @repeats.count >= flatline.length { @find_flatline(resolution) }
   match @flicks.add(value, @last_scale) {
     some(:begun(count)) => {
-      @take_in_flicker(@reading_count - count, resolution)
+      match @find_onset(resolution) {
+        some(onset) => @begin_flicker(onset, resolution)
+        none => @take_in_flicker(@reading_count - count, resolution)
+      }
+
       @last_flick = @reading_count - @repeats.count
     }
     some(:flicked) => @last_flick = @reading_count - 1
@@ -178,19 +179,9 @@ pub fn Fit.add(edit self, value: F64, resolution: F64, is_latest: Bool) {
 fn Fit.take_in_flicker(edit self, reading: Size, resolution: F64) {
   first = @start_of_flicker(reading)
   if first == @values.size or not @has_mistaken_flicker(first) { return }
-  from = @readings.kept[first]
   begins_with_step = @has_step_at(first)
   @drop_pieces_from(first)
-  @last_pattern = @pieces.find_last_where(each => each.shape.is_pattern())
-  @last_cycle = @pieces.find_last_where(each => each.shape is :cycle(_))
-  (@unrest, @repeats.plateau, @next_full_review) = (none, none, 0)
-  @graph_from = min(@graph_from, first)
-  @readings.rewind(from)
-  @values.truncate(first)
-  for value in copy @flicks.latest.last_items(@reading_count - from) { @keep(value) }
-
-  by = @graph_scale(resolution)
-  @last_scale = by
+  by = @sort_as_flicker(@readings.kept[first], resolution)
   is_same_plateau = not begins_with_step
     and @pieces.last() is some(before)
     and before.shape is :level
@@ -201,6 +192,79 @@ fn Fit.take_in_flicker(edit self, reading: Size, resolution: F64) {
   }
 
   @reshape(@last(), by)
+}
+
+// Sorts the readings from this one on again, once their pieces have been dropped. Only one that's
+// far from the flicker is a spike. Returns the scale that they give.
+fn Fit.sort_as_flicker(edit self, reading: Size, resolution: F64) -> Scale {
+  @last_pattern = @pieces.find_last_where(each => each.shape.is_pattern())
+  @last_cycle = @pieces.find_last_where(each => each.shape is :cycle(_))
+  (@unrest, @repeats.plateau, @next_full_review) = (none, none, 0)
+  @readings.rewind(reading)
+  @values.truncate(@readings.kept.size)
+  @graph_from = min(@graph_from, @values.size)
+  (latest, numbers) =
+    (copy @flicks.latest.last_items(@reading_count - reading), copy @flicks.numbers)
+  for part in latest.chunks_by(value => numbers.has(value)) {
+    for value in part { @keep(value) }
+    is_far = not steady.strays(numbers, part, Scale { resolution }).is_empty()
+    if is_far { @set_spike_aside(@values.size - part.size) }
+  }
+
+  by = @graph_scale(resolution)
+  @last_scale = by
+  by
+}
+
+// Returns the number that the value had stood at before this reading, if it had. It takes less to
+// have stuck, unless a step has told of the move.
+fn Fit.standstill_before(self, reading: Size, by: Scale) -> F64? {
+  latest = @pieces[@last() - if @may_be_in_spike() { 1 } else { 0 }]
+  if latest.is_flatline { return latest.mean }
+  if not (flicker.enough <= reading <= @readings.count) { return none }
+  values = @values[@values_before(reading - flicker.enough)..@values_before(reading)]
+  still = try values.last()
+
+  // A lone spike is still among the values if earlier changes dwarf it.
+  is_still = values.count(value => value != still) <= steady.most_strays
+    and values.all(value => value == still or not by.is_rounding(value, still))
+  if is_still { still } else { none }
+}
+
+// Where a flicker left a standstill at the number `still`. `calm` is a value that's well before
+// that, and so isn't in anything that was made of the flicker.
+type Onset { reading: Size, still: F64, calm: Size }
+
+// Returns where the flicker that has just become known ended a standstill, if that's news. It's at
+// the flick that had the longest wait, or the latest of those.
+fn Fit.find_onset(self, resolution: F64) -> Onset? {
+  by = try @last_scale
+  var found: Onset? = none, longest = -1
+  for count in 1..=min(@flicks.latest.size, flicker.farthest_onset) {
+    reading = @reading_count - count
+    still = @standstill_before(reading, by) else continue
+    wait = @flicks.wait_before(count, still) else continue
+    if wait <= longest { continue }
+    longest = wait
+    found = Onset { reading, still, calm: @values_before(reading - flicker.long_wait) }
+  }
+
+  onset = try found
+  is_old = @is_flickering_at(onset.calm) or @pieces_from(onset.calm)[0].shape.is_pattern()
+  if is_old or @is_flicker_narrow(resolution) { none } else { onset }
+}
+
+// Makes a plateau of a flicker, which stands apart from the standstill before it. A step to it
+// stands only if it's to one side of that.
+fn Fit.begin_flicker(edit self, onset: Onset, resolution: F64) {
+  first = @values_before(onset.reading)
+  is_beside = not (scale.lowest(@flicks.numbers) <= onset.still <= scale.highest(@flicks.numbers))
+  begins_with_step = is_beside and @has_step_at(first)
+  @drop_pieces_from(onset.calm + 1)
+  by = @sort_as_flicker(@readings.start_of(onset.reading), resolution)
+  mean = Line.through(@values[first..]).mean
+  @pieces.push(Piece { first, shape: :level, begins_with_step, texture: :flicker, mean, by })
+  @reshape(@last() - 1, @pieces[@last() - 1].by, is_over: true)
 }
 
 // Returns the first value from this reading on that's after any flatline, or any earlier pattern,
@@ -299,7 +363,9 @@ fn Fit.find_flatline(edit self, resolution: F64) {
   (some(plateau), some(by)) = (@repeats.plateau.take(), @last_scale) else return
   if @after(@last_pattern) > plateau.piece.first { return }
   before = @values[..@start_of_repeats()]
-  if not flatline.is_news(@repeats.value, before, plateau.piece.first, by) { return }
+  is_news = flatline.is_news(@repeats.value, before, plateau.piece.first, by)
+    or (plateau.piece.texture is :flicker and @has_stuck_beside_flicker(before))
+  if not is_news { return }
   if @unrest.take() is some(unrest) {
     for each in unrest.since.values[@readings.count - unrest.reading..] { @keep(each) }
   }
@@ -320,6 +386,16 @@ fn Fit.find_flatline(edit self, resolution: F64) {
   if plateau.was_left { @reshape(@last() - 1, by, is_over: true) }
   (@flicks, @last_flick) = (Flicker.new(), none)
   @last_scale = @graph_scale(resolution)
+}
+
+// Returns whether a flicker in these values has just stuck at a number that isn't one of its own,
+// with no step. However seldom it had changed, that's no chance.
+fn Fit.has_stuck_beside_flicker(self, before: [F64]) -> Bool {
+  @repeats.count == flatline.length
+    and @flicks.has(before.last_items(fewest_values))
+    and not @flicks.has([@repeats.value])
+    and @pieces_from(before.size - 1)
+      .all(each => each.first < before.size or not each.begins_with_step)
 }
 
 fn Fit.has_step_at(self, first: Size) -> Bool {
@@ -648,13 +724,19 @@ fn Fit.remove_spike_from_swing(edit self, value: F64) {
 fn Fit.review(edit self, by: Scale) {
   if @pieces[@last()].shape is :cycle(swing) { return @review_cycle(swing, by) }
   if @pieces[@last()].shape is :stairs(_) { return }
-  if @search_for_cycle(by) or @pieces[@last()].is_flatline { return }
+  if @search_for_cycle(by) or @pieces[@last()].is_flatline or @is_young_flicker() { return }
   if @creep() is none {
     @review_lines(by)
     @find_slow_creep(by)
   }
 
   @split_at_speedup(by)
+}
+
+// Until a flicker's own plateau is as long as it took to know it, a shape in that may be chance.
+fn Fit.is_young_flicker(self) -> Bool {
+  values = @values_of(@last())
+  @pieces[@last()].texture is :flicker and values.size < flicker.enough and @flicks.has(values)
 }
 
 fn slope_of(moves: Creep) -> Shape {
@@ -1042,13 +1124,14 @@ fn Fit.split_last(edit self, from: Size, by: Scale) -> Bool {
 }
 
 // A joint is free to move while the piece after it is short, unless it's where a pattern or a creep
-// ended, where a slope got faster, or at either end of a flatline.
+// ended, where a slope got faster, where a flicker began, or at either end of a flatline.
 fn Fit.has_free_joint(self, piece: Size) -> Bool {
   piece > 0
     and @values_of(piece).size <= settling_values
     and not @pieces[piece - 1].shape.is_pattern()
     and @pieces[piece - 1].last_move is none
     and not @pieces[piece].is_faster
+    and @pieces[piece].texture is :plain
     and not @pieces[piece - 1..piece + 1].any(each => each.is_flatline)
 }
 

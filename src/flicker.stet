@@ -4,6 +4,7 @@
 // Until that's known, each flick may be set aside as a spike. What's left then seems to have no
 // noise, so the next flick stands out just as far. So this looks at the readings as they came.
 import ./scale { Scale }
+import ./sieve { widest_spike }
 import ./spikes
 import ./steady
 
@@ -12,6 +13,16 @@ pub const enough = 40
 
 // A flicker is taken to have begun at most this many readings before it's known.
 const farthest_back = 60
+
+// One that ends a standstill is looked for farther back, where a long wait may show its start.
+pub const farthest_onset = 120
+pub const long_wait = 16
+
+// An onset is followed by at least half of the changes that it takes to know a flicker.
+const fewest_changes = 5
+
+// This many of the latest readings are kept.
+const memory = farthest_onset + long_wait
 
 // It has died once fewer of the last readings than this are away from its usual number.
 const fewest_flicks = 2
@@ -36,7 +47,7 @@ pub fn Flicker.has(self, values: [F64]) -> Bool {
 }
 
 pub fn Flicker.add(edit self, value: F64, by: Scale?) -> Change? {
-  if @latest.size == 2 * farthest_back { @latest = copy @latest.last_items(farthest_back) }
+  if @latest.size == 2 * memory { @latest = copy @latest.last_items(memory) }
   @latest.push(value)
   if @latest.size < enough { return none }
   values = @latest.last_items(enough)
@@ -60,6 +71,31 @@ pub fn Flicker.add(edit self, value: F64, by: Scale?) -> Change? {
 // Returns whether the latest readings have too few flicks for the last flicker to be going on.
 pub fn Flicker.is_quiet(self) -> Bool {
   count_flicks(@latest.last_items(enough), @numbers) < fewest_flicks
+}
+
+// Returns how long a wait the last `count` readings follow, up to `long_wait`, if they may be a
+// flicker that has left the number `still`.
+pub fn Flicker.wait_before(self, count: Size, still: F64) -> Int? {
+  (before, since) = (@latest[..@latest.size - count], @latest.last_items(count))
+  if not @is_flick(since[0], still) or not @lasts_through(since, still) { return none }
+  flick = before.last_items(long_wait).reversed().find_where(each => @is_flick(each, still))
+  wait = flick else long_wait
+
+  // A short wait among the readings that showed the flicker is only part of it.
+  if count < enough and 2 * wait < long_wait { none } else { wait }
+}
+
+fn Flicker.is_flick(self, value: F64, still: F64) -> Bool { value != still and @numbers.has(value) }
+
+// Returns whether these readings are all one flicker, but for spikes. An outage that's long over
+// stays one.
+fn Flicker.lasts_through(self, values: [F64], still: F64) -> Bool {
+  runs = values.chunks_by(value => value)
+  has_outage = runs.any(run => run.size >= long_wait and run[0] != still)
+  parts = values.chunks_by(value => @numbers.has(value))
+  runs.size > fewest_changes
+    and not (has_outage and values.size > farthest_back)
+    and parts.all(part => @has(part) or part.size <= widest_spike)
 }
 
 // Counts the values that are one of these numbers, but not the commonest.

@@ -1,5 +1,8 @@
 // Sorts a column's readings, by their positions, into those that make up its trends and its spikes.
 
+// An excursion that's over within this many values is a spike.
+pub const widest_spike = 2
+
 // `reading` is a spike's peak, and it may have one other. A dip's `height` is negative.
 pub data Spike { reading: Size, height: F64, other: Size? = none }
 
@@ -55,6 +58,12 @@ pub fn Sieve.rewind(edit self, to: Size) {
   @kept.truncate(@kept.partition_point(at => at < to))
   @spikes.retain(spike => min(spike.reading, spike.other else spike.reading) < to)
   @count = to
+}
+
+// Returns the first reading of the spike that has this one, or else this one.
+pub fn Sieve.start_of(self, at: Size) -> Size {
+  spike = @spikes.last_where(each => each.reading == at or each.other == at) else return at
+  min(spike.reading, spike.other else at)
 }
 
 // Returns the readings from `first` to `last` that aren't in a spike.

@@ -108,8 +108,9 @@ pub fn Story.account_of(self, told: Event) -> Event? {
   later = @events[@events.partition_point(each => each.last < told.first)..]
   if later.first_where(each => each.continues(told)) is some(same) { return same }
 
-  // A run of spikes that gave way may have lost most of what was told of it to the next.
-  if told.kind.is_run()
+  // A run of spikes that gave way may have lost most of what was told of it to the next. So may a
+  // flicker, to a standstill.
+  if (told.kind.is_run() or told.texture is :flicker)
       and later.first_where(each => each.kind == told.kind and each.first == told.first)
         is some(run) {
     return run
