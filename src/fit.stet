@@ -159,11 +159,7 @@ pub fn Fit.add(edit self, value: F64, resolution: F64, is_latest: Bool) {
   if @repeats.count >= flatline.length { @find_flatline(resolution) }
   match @flicks.add(value, @last_scale) {
     some(:begun(count)) => {
-      match @find_onset(resolution) {
-        some(onset) => @begin_flicker(onset, resolution)
-        none => @take_in_flicker(@reading_count - count, resolution)
-      }
-
+      @place_flicker(@reading_count - count, resolution)
       @last_flick = @reading_count - @repeats.count
     }
     some(:flicked) => @last_flick = @reading_count - 1
@@ -172,6 +168,15 @@ pub fn Fit.add(edit self, value: F64, resolution: F64, is_latest: Bool) {
   }
 
   if @last_flick is not none { @find_end_of_flicker(resolution) }
+}
+
+// Finds a place in the story for a flicker that's now known, and has lasted since this reading.
+fn Fit.place_flicker(edit self, reading: Size, resolution: F64) {
+  onset = @find_onset(resolution) else return @take_in_flicker(reading, resolution)
+  match @find_passage(onset, resolution) {
+    some(from) => @take_in_passage(from, onset, resolution)
+    none => @begin_flicker(onset, resolution)
+  }
 }
 
 // The readings from this one on are only noise. They're a plateau, in place of whatever was made of
@@ -254,6 +259,34 @@ fn Fit.find_onset(self, resolution: F64) -> Onset? {
   if is_old or @is_flicker_narrow(resolution) { none } else { onset }
 }
 
+// A coarse value that moves slowly flickers each time that it passes from one number to the next.
+// That's what this flicker is if the value rested at the number before the standstill, and came
+// from there with no step. Returns the last value at that number, if so.
+fn Fit.find_passage(self, onset: Onset, resolution: F64) -> Size? {
+  [low, high] = @flicks.numbers[..] else return none
+  earlier = @values[..onset.calm]
+  at = try earlier.find_last_where(value => value != onset.still)
+  (previous, next) = (earlier[at], if onset.still == low { high } else { low })
+  runs = earlier[..at + 1].last_items(scale.window).chunks_by(value => value)
+  rest = try runs.find_last_where(run => run[0] == previous and run.size >= flicker.long_wait)
+  is_passage = @flicks.has([onset.still])
+    and ((next - onset.still) - (onset.still - previous)).abs() <= resolution / 2.0
+    and runs[rest..].all(run => run[0] == previous or run[0] == onset.still)
+    and not @has_step_at(at + 1)
+    and @after(@last_pattern) <= at
+  if is_passage { at } else { none }
+}
+
+// Makes one slope of the piece that has the value at `from`, the standstill and the flicker.
+fn Fit.take_in_passage(edit self, from: Size, onset: Onset, resolution: F64) {
+  shape: Shape = if onset.still > @values[from] { :rise } else { :fall }
+  @drop_pieces_from(from + 1)
+  by = @sort_as_flicker(@readings.start_of(onset.reading), resolution)
+  change = Line.through(@values_of(@last())).change()
+  edit piece = @pieces[@last()]
+  piece = Piece { ..piece, shape, is_flatline: false, texture: :plain, last_move: none, change, by }
+}
+
 // Makes a plateau of a flicker, which stands apart from the standstill before it. A step to it
 // stands only if it's to one side of that.
 fn Fit.begin_flicker(edit self, onset: Onset, resolution: F64) {
@@ -311,10 +344,10 @@ fn Fit.is_flicker_narrow(self, resolution: F64) -> Bool {
   steady.is_narrow(@flicks.numbers, Scale.of(@values, resolution))
 }
 
-// Returns whether a piece is a slope that goes farther than the last flicker could take it.
-fn Fit.outgrows_flicker(self, piece: Size) -> Bool {
-  @pieces[piece].shape is :rise | :fall
-    and scale.range(@values_of(piece)) > scale.range(@flicks.numbers)
+// Returns whether the last piece is a slope that goes farther than the last flicker could take it.
+fn Fit.outgrows_flicker(self) -> Bool {
+  @pieces[@last()].shape is :rise | :fall
+    and scale.range(@values_of(@last())) > scale.range(@flicks.numbers)
 }
 
 // If the last flicker has given way to one number, that's a plateau of its own. A pattern or a
@@ -322,10 +355,12 @@ fn Fit.outgrows_flicker(self, piece: Size) -> Bool {
 fn Fit.find_end_of_flicker(edit self, resolution: F64) {
   latest = @values.last_items(flicker.enough)
   if latest.size < flicker.enough or not is_flat(latest) or not @flicks.is_quiet() { return }
-  if @pieces[@last()].shape.is_pattern() or @outgrows_flicker(@last()) { return }
+  if @pieces[@last()].shape.is_pattern() { return }
   still = latest[0]
   first = max(1 + (@values.find_last_where(value => value != still) else -1), @after(@last_pattern))
-  is_news = first > 0 and @is_flickering_at(first - 1) and not @is_flicker_narrow(resolution)
+  is_news = first > 0
+    and @is_flickering_at(first - 1)
+    and not (@outgrows_flicker() or @is_flicker_narrow(resolution))
   @last_flick = none
   if not is_news { return }
 

@@ -443,3 +443,26 @@ test "a flicker isn't news if it's too narrow to matter, or follows other noise"
   var listener = away_after(120, before + later)
   expect listener.changes() == []
 }
+
+test "a slow climb or fall that flickers from each number to the next isn't only steady stretches" {
+  (way, word) = each((1, "has been climbing since"), (-1, "has been falling since"))
+  seed = each(0..4)
+  readings = List.filled_by(3, level => {
+    List.filled([100, 100, 170][level], level)
+      + failing((seed + level) % 4)[120..180].map(bit => level + bit)
+  })
+
+  values = readings.flatten().map(level => 50 + 5 * way * level)
+  expect news_from(260, values[..320]).any(text => text.contains(word))
+  var listener = away_after(100, values)
+  changes = listener.changes()
+  expect changes.any(text => text.contains("from 50 to "))
+  expect changes.filter(text => text.contains("has been steady")) == []
+}
+
+test "a flicker is no slope after a step, or after one that came back to where it began" {
+  above = checks(:third, 1)[..58].map(check => 2 - check)
+  values = each(List.filled(60, 2), healthy(2) + above) + failing(each(0..4))[60..]
+  var listener = away_after(120, values)
+  expect listener.changes() is [trend] and tells_since(trend, "between 0 and 1", 120)
+}
