@@ -76,9 +76,11 @@ pub fn Event.bears_out(self, told: Event) -> Bool {
 }
 
 // What tells an event from any other in a story.
-pub data Identity { kind: Kind, first: Size, last: Size }
+pub data Identity { kind: Kind, first: Size, last: Size, texture: Texture }
 
-pub fn Event.identity(self) -> Identity { Identity { kind: @kind, first: @first, last: @last } }
+pub fn Event.identity(self) -> Identity {
+  Identity { kind: @kind, first: @first, last: @last, texture: @texture }
+}
 
 // Returns an event that bears out one that was told. Most of a story is in the same place as when
 // it was told, so looking there first saves a search.
