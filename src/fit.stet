@@ -236,6 +236,12 @@ fn Fit.standstill_before(self, reading: Size, by: Scale) -> F64? {
   if is_still { still } else { none }
 }
 
+// Returns whether the value was at `still` for a long wait before this reading, but for spikes.
+fn Fit.has_rested_at(self, still: F64, reading: Size) -> Bool {
+  values = @values[@values_before(reading - flicker.long_wait)..@values_before(reading)]
+  reading >= flicker.long_wait and values.all(value => value == still)
+}
+
 // Where a flicker left a standstill at the number `still`. `calm` is a value that's well before
 // that, and so isn't in anything that was made of the flicker.
 type Onset { reading: Size, still: F64, calm: Size }
@@ -247,7 +253,14 @@ fn Fit.find_onset(self, resolution: F64) -> Onset? {
   var found: Onset? = none, longest = -1
   for count in 1..=min(@flicks.latest.size, flicker.farthest_onset) {
     reading = @reading_count - count
-    still = @standstill_before(reading, by) else continue
+
+    // A flicker's first flicks may have passed for the last lone spikes of its standstill.
+    still = if found is some(later) and @has_rested_at(later.still, reading) {
+      later.still
+    } else {
+      @standstill_before(reading, by) else continue
+    }
+
     wait = @flicks.wait_before(count, still) else continue
     if wait <= longest { continue }
     longest = wait

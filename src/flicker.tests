@@ -91,6 +91,15 @@ test "a plateau that begins to flicker is left with no step or spike" (calm: u8,
   expect listener.ask(:whole_story).filter(text => has_jump(text)) == []
 }
 
+test "nor is a short one, whose first flicks pass for lone spikes in a standstill" {
+  var listener = Listener.new()
+  _ = listener.hears_live("time,v", cells_of(List.filled(24, 0) + flicks(150, 98)))
+  expect listener.ask(:whole_story)[1..] == [
+    "v was steady at 0 for 24 minutes, until 09:24.",
+    "v has been steady between 0 and 1 since 09:25.",
+  ]
+}
+
 test "a step into a flicker stands" {
   var listener = Listener.new()
   _ = listener.hears_live("time,v", cells_of(List.filled(60, 9) + flicks(100, each(0..5))))
