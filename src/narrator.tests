@@ -428,7 +428,7 @@ fn is_alike(one: Event, other: Event) -> Bool {
   one.kind == other.kind and one.first <= other.last and other.first <= one.last
 }
 
-// NOTES.md lets each end move by eight readings.
+// README.md lets each end move by eight readings.
 fn holds_up(heard: Event, story: [Event]) -> Bool {
   story.any(
     now => is_alike(heard, now) and now.first <= heard.first + 8 and now.last >= heard.last - 8
