@@ -1,7 +1,7 @@
 // What she hears of a value that moves now and then, and stands still in between.
 import random
 import system { FakeDisk }
-import ./listening { Listener, rows }
+import ./listening { Listener, opening_of, rows }
 
 with Fs, Disk, FileInfo, FileControl = FakeDisk.new()
 
@@ -17,14 +17,14 @@ test "a disk that gains a point now and then is one climb, to the opening, s and
 }
 
 test "live, it's told once, and again when it stops" {
-  var listener = Listener.new()
-  news = listener.hears_live("time,disk", List.filled_by(1000, row => "{min(40 + row / 60, 49)}%"))
-  expect news[1..].map(each => copy each.text) == [
+  var listener = Listener.new(header: "time,disk")
+  cells = List.filled_by(1000, row => "{min(40 + row / 60, 49)}%")
+  expect listener.feed(cells, is_live: true)[1..] == [
     "disk has been steady at 40% since 09:00.",
     "disk has been climbing since 09:59, from 40% to 42%.",
     "disk climbed for about 8 hours, from 40% to 49%, and is now leveling off at 49%.",
   ]
-  expect news[2].row <= 320 and 600 <= news[3].row <= 720
+  expect listener.heard[2].row <= 320 and 600 <= listener.heard[3].row <= 720
 }
 
 type Wait = Int where 8 <= it <= 320
@@ -67,16 +67,16 @@ test "five moves one way are one climb or fall, whatever their wait, until they 
   // She knows of it by the fifth move, and then hears nothing while it goes on.
   var listener = Listener.new()
   way = if is_up { "has been climbing" } else { "has been falling" }
-  news = listener.hears_live("time,v", cells[..end])
-  expect news.any(each => each.text.contains(way)) and news.all(each => each.row <= landings[4] + 3)
-  expect moves is :mixed or news.count(each => each.text.starts_with("Correction")) <= 1
+  news = listener.feed(cells[..end], is_live: true)
+  expect news.any(text => text.contains(way))
+  expect listener.heard.all(each => each.row <= landings[4] + 3)
+  expect moves is :mixed or news.count(text => text.starts_with("Correction")) <= 1
   span = "from {cells[0]} to {cells[end - 1]}"
   expect listener.ask(:whole_story).last() is some(trend)
     and trend.contains(way)
     and trend.contains(span)
 
-  var latecomer = Listener.new()
-  opening = latecomer.after_saving("time,v\n{rows(0, cells.size, row => copy cells[row])}")
+  opening = opening_of("time,v\n{rows(0, cells.size, row => copy cells[row])}")
   expect opening.count(text => text.contains(span)) == 1
   expect opening.last() is some(text)
     and (text.contains("leveling off") or text.contains("been steady"))
@@ -99,7 +99,7 @@ test "a value that keeps moving one way isn't left as steady, even at uneven wai
   expect story.count(text => text.contains("steady")) <= 2
 }
 
-fn disk(count: Size) -> List<Text> { List.filled_by(count, row => "{40 + row / 60}") }
+fn disk(count: Size) -> List<Int> { List.filled_by(count, row => 40 + row / 60) }
 
 test "a slow climb doesn't hide a jump, a way back or a sudden slope" {
   (later, words, wait) = each(
@@ -110,8 +110,8 @@ test "a slow climb doesn't hide a jump, a way back or a sudden slope" {
   )
 
   var listener = Listener.new()
-  news = listener.hears_live("time,v", disk(400) + later.map(cell => "{cell}"))
-  expect news.first_where(each => each.row >= 400) is some(next)
+  _ = listener.feed(disk(400) + later, is_live: true)
+  expect listener.heard.first_where(each => each.row >= 400) is some(next)
     and next.text.contains(words)
     and next.row <= 400 + wait
 }
@@ -119,5 +119,5 @@ test "a slow climb doesn't hide a jump, a way back or a sudden slope" {
 test "one move after a climb and a long plateau doesn't make the plateau part of it" {
   cells = List.filled_by(1000, row => "{40 + min(row / 5, 9) + row / 600}")
   var listener = Listener.new()
-  expect listener.hears_live("time,v", cells).all(each => each.row < 100)
+  expect listener.feed(cells, is_live: true, from: 100) == []
 }

@@ -1,8 +1,7 @@
 // What she hears of a value that flickers between two numbers.
 import random
 import system { FakeDisk }
-import ./follower { Growth }
-import ./listening { Listener, clock, rows }
+import ./listening { Listener, away_after, clock, opening_of, rows }
 
 with Fs, Disk, FileInfo, FileControl = FakeDisk.new()
 
@@ -29,12 +28,9 @@ fn check_flicker(bits: [Bool], low: Str, high: Str) {
   cells = bits.map(bit => copy (if bit { high } else { low }))
   trend = "v has been steady between {low} and {high} since 09:00."
   var listener = Listener.new()
-  expect listener.hears_live("time,v", cells).filter(each => each.row >= 60) == []
+  expect listener.feed(cells, is_live: true, from: 60) == []
   expect listener.ask(:whole_story)[1..] == [trend]
-
-  var latecomer = Listener.new()
-  expect latecomer.after_saving("time,v\n{rows(0, cells.size, row => copy cells[row])}")[1..]
-    == [trend]
+  expect opening_of("time,v\n{rows(0, cells.size, row => copy cells[row])}")[1..] == [trend]
 }
 
 test "a thermometer that flickers between two halves is one steady stretch" {
@@ -57,17 +53,8 @@ fn tosses(count: Size, seed: Int) -> List<Bool> {
   bits
 }
 
-fn cells_of(values: [Int]) -> List<Text> { values.map(value => "{value}") }
-
 fn flicks(count: Size, seed: Int) -> List<Int> {
   tosses(count, seed).map(bit => if bit { 1 } else { 0 })
-}
-
-// Returns the news from this row on.
-fn news_from(row: Size, values: [Int]) -> List<Text> {
-  var listener = Listener.new()
-  news = listener.hears_live("time,v", cells_of(values))
-  news.filter(each => each.row >= row).map(each => copy each.text)
 }
 
 test "so is any flicker between two numbers, however far apart" (low: i8, gap: u8, seed: Seed) {
@@ -78,7 +65,9 @@ test "so is any flicker between two numbers, however far apart" (low: i8, gap: u
 test "so is one among three that are evenly spaced" {
   seed = each(0..10)
   (ups, downs) = (flicks(200, seed), flicks(200, seed + 10))
-  expect news_from(60, List.filled_by(200, at => 20 + 5 * (ups[at] - downs[at]))) == []
+  expect Listener.new()
+      .feed(List.filled_by(200, at => 20 + 5 * (ups[at] - downs[at])), is_live: true, from: 60)
+    == []
 }
 
 fn has_jump(text: Str) -> Bool { ["step", "spik", "dip"].any(word => text.contains(word)) }
@@ -86,14 +75,15 @@ fn has_jump(text: Str) -> Bool { ["step", "spik", "dip"].any(word => text.contai
 test "a plateau that begins to flicker is left with no step or spike" (calm: u8, seed: Seed) {
   set_time_limit(120s)
   var listener = Listener.new()
-  news = listener.hears_live("time,v", cells_of(List.filled(calm, 0) + flicks(150, seed)))
-  expect news.filter(each => each.row >= Int(calm) + 60 and has_jump(each.text)) == []
+  news =
+    listener.feed(List.filled(calm, 0) + flicks(150, seed), is_live: true, from: Int(calm) + 60)
+  expect news.filter(text => has_jump(text)) == []
   expect listener.ask(:whole_story).filter(text => has_jump(text)) == []
 }
 
 test "nor is a short one, whose first flicks pass for lone spikes in a standstill" {
   var listener = Listener.new()
-  _ = listener.hears_live("time,v", cells_of(List.filled(24, 0) + flicks(150, 98)))
+  _ = listener.feed(List.filled(24, 0) + flicks(150, 98), is_live: true)
   expect listener.ask(:whole_story)[1..] == [
     "v was steady at 0 for 24 minutes, until 09:24.",
     "v has been steady between 0 and 1 since 09:25.",
@@ -102,27 +92,31 @@ test "nor is a short one, whose first flicks pass for lone spikes in a standstil
 
 test "a step into a flicker stands" {
   var listener = Listener.new()
-  _ = listener.hears_live("time,v", cells_of(List.filled(60, 9) + flicks(100, each(0..5))))
+  _ = listener.feed(List.filled(60, 9) + flicks(100, each(0..5)), is_live: true)
   story = listener.ask(:whole_story)[1..]
   expect story.size == 3 and story[1].starts_with("v stepped down from 9 to ")
   expect story[2] == "v has been steady between 0 and 1 since 10:00."
 }
 
 test "a jump out of a flicker is told at once" {
-  news = news_from(100, flicks(100, each(0..5)) + [9])
+  news = Listener.new().feed(flicks(100, each(0..5)) + [9], is_live: true, from: 100)
   expect news.size == 1 and news[0].ends_with(" to 9 at 10:40.")
 }
 
 test "a flicker that sticks is told, and has no jumps once it has moved for 60 readings" {
   values =
     flicks(30, 1).flat_map(bit => [bit, 1 - bit]) + List.filled(40, 0) + flicks(200, each(0..5))
-  expect news_from(60, values[..100]).any(text => text.starts_with("v has been steady at 0 since"))
-  expect news_from(160, values).filter(text => has_jump(text)) == []
+  expect Listener.new()
+    .feed(values[..100], is_live: true, from: 60)
+    .any(text => text.starts_with("v has been steady at 0 since"))
+  expect Listener.new().feed(values, is_live: true, from: 160).filter(text => has_jump(text)) == []
 }
 
 test "once a flicker has died, a lone 1 is told again" {
   values = flicks(100, each(0..5)) + List.filled(50, 0) + [1] + List.filled(5, 0)
-  expect news_from(150, values).any(text => text.contains("lone spike to 1"))
+  expect Listener.new()
+    .feed(values, is_live: true, from: 150)
+    .any(text => text.contains("lone spike to 1"))
 }
 
 type Width = Int where 1 <= it <= 8
@@ -131,7 +125,7 @@ test "a pattern of two numbers isn't a flicker" (low: Width, high: Width) {
   set_time_limit(120s)
   values = List.filled_by(120, at => if at % (low + high) < low { 0 } else { 1 })
   var listener = Listener.new()
-  _ = listener.hears_live("time,v", cells_of(values))
+  _ = listener.feed(values, is_live: true)
   expect listener.ask(:whole_story)
     .any(text => text.contains("regularly") or text.contains("swing"))
 }
@@ -179,25 +173,6 @@ fn checks(share: Share, seed: Int) -> List<Int> {
 
 fn healthy(count: Size) -> List<Int> { List.filled(count, 1) }
 
-// Adds these rows at once, with nothing said of them yet.
-fn Listener.misses(edit self, values: [Int], from: Size, end: Size) {
-  lines = "{if from == 0 { "time,v\n" } else { "" }}{rows(from, end, row => "{values[row]}")}"
-  @room.receive(Growth { lines: lines.into_bytes() }, @now)
-}
-
-fn Listener.hears(edit self, values: [Int], from: Size, end: Size) -> List<Text> {
-  @misses(values, from, end)
-  @room.tell_news().map(line => copy line.text)
-}
-
-// Returns someone who heard the opening on this many rows, and was away for the rest.
-fn away_after(count: Size, values: [Int]) -> Listener {
-  var listener = Listener.new()
-  _ = listener.hears(values, 0, count)
-  listener.misses(values, count, values.size)
-  listener
-}
-
 // Returns what c tells, without its heading or how far the value has got.
 fn Listener.changes(edit self) -> List<Text> {
   answer = @ask(:catch_up)
@@ -207,7 +182,8 @@ fn Listener.changes(edit self) -> List<Text> {
 test "a service that recovers is told by its fortieth good check" {
   values = healthy(120) + checks(:third, 1)[..60] + healthy(120)
   recovery = "v has been steady at 1 since 11:58."
-  expect news_from(160, values[..218]) == [recovery] and news_from(218, values) == []
+  expect Listener.new().feed(values[..218], is_live: true, from: 160) == [recovery]
+    and Listener.new().feed(values, is_live: true, from: 218) == []
 
   var listener = away_after(120, values)
   expect listener.changes().last() == recovery and listener.ask(:summary)[0] == recovery
@@ -251,17 +227,6 @@ fn Flicks.draw(edit rng: random.Rng) -> Flicks {
   }
 }
 
-// Adds a row at a time, presses c after the row before `key`, and returns all that's said.
-fn Listener.follows(edit self, values: [Int], from: Size, end: Size, key: Int = 0) -> List<Text> {
-  var said = List<Text>()
-  for row in from..end {
-    said.append(@hears(values, row, row + 1))
-    if row + 1 == key { said.append(@changes()) }
-  }
-
-  said
-}
-
 // Returns whether the text tells of this steady stretch, since within eight readings of `row`.
 fn tells_since(text: Str, band: Str, row: Int) -> Bool {
   any near in max(row - 8, 0)..=row + 8 { text == "v has been steady {band} since {clock(near)}." }
@@ -276,10 +241,15 @@ test "any flicker that gives way to any number is told by its fortieth reading, 
   (values, end) = (before + List.filled(100, still), before.size)
 
   var listener = Listener.new()
-  _ = listener.hears(values, 0, end)
-  said = listener.follows(values, end, end + 40, key: end + rng.below(80))
+  _ = listener.feed(values[..end], is_live: false)
+  var said = List<Text>(), key = end + rng.below(80)
+  for row in end..end + 40 {
+    said.append(listener.feed([values[row]], is_live: true))
+    if row + 1 == key { said.append(listener.changes()) }
+  }
+
   expect said.any(text => tells_since(text, "at {still}", end))
-  expect listener.follows(values, end + 40, values.size) == []
+  expect listener.feed(values[end + 40..], is_live: true) == []
 
   var absentee = away_after(end, values[..end + 40])
   trend = "v has been steady at {still} since {clock(end)}."
@@ -295,13 +265,17 @@ test "so is a short one, though a key was last told that it went on" {
 test "lone spikes don't hide that a flicker has ended" {
   spike = each(0, 900)
   values = checks(:third, 1)[..58] + healthy(39) + [spike, 1]
-  expect news_from(58, values).last() == "v has been steady at 1 since 09:58."
+  expect Listener.new().feed(values, is_live: true, from: 58).last()
+    == "v has been steady at 1 since 09:58."
 }
 
 test "the end of a flicker that's too narrow to matter is no news" {
   noise = checks(:third, 1)[..58].map(check => 1000 + 5 * check)
-  expect news_from(120, List.filled(30, 0) + List.filled(30, 1005) + noise + List.filled(60, 1005))
-    == []
+  expect Listener.new().feed(
+    List.filled(30, 0) + List.filled(30, 1005) + noise + List.filled(60, 1005),
+    is_live: true,
+    from: 120,
+  ) == []
 }
 
 // Two hours of a check that always passed, and two of one that fails half the time.
@@ -322,16 +296,16 @@ test "a service that begins to fail half its checks has changed, to every key" {
 test "live, that's told once within the hour, and is the last that's heard" {
   (values, trend) = (failing(each(0..4)), "between 0 and 1")
   var listener = Listener.new()
-  said = listener.follows(values, 0, 180)
+  said = listener.feed(values[..180], is_live: true)
   expect said.find_where(text => tells_since(text, trend, 120)) == said.size - 1
   expect listener.ask(:whole_story).filter(text => has_jump(text)) == []
-  expect listener.follows(values, 180, 240) == []
+  expect listener.feed(values[180..240], is_live: true) == []
 }
 
 test "the opening tells when a flicker began" {
   values = List.filled(600, 12) + bits_of(0)[..120].map(bit => if bit { 5000 } else { 12 })
   var listener = Listener.new()
-  expect listener.hears(values, 0, 720)[1..] == [
+  expect listener.feed(values[..720], is_live: false)[1..] == [
     "v was steady at 12 for about 10 hours, until 18:59.",
     "v has been steady between 12 and 5000 since 19:00.",
   ]
@@ -360,8 +334,7 @@ test "lone spikes before a flicker stay lone spikes" {
 test "a flicker in the last digit of a value that stood still is no news" {
   cells = failing(0).map(bit => copy (if bit == 1 { "20.1" } else { "20.0" }))
   var listener = Listener.new()
-  news = listener.hears_live("time,v", List.filled(120, copy "20.0") + cells[120..])
-  expect news.filter(each => each.row >= 120) == []
+  expect listener.feed(List.filled(120, copy "20.0") + cells[120..], is_live: true, from: 120) == []
 }
 
 // Returns values that end by standing at `still` for 40 readings or more. They may have lone
@@ -395,10 +368,10 @@ test "any value that stood still and then flickers is told, and not again as tha
 
   // She may hear it before it's known, with the band that it had then.
   var listener = Listener.new()
-  _ = listener.hears(values, 0, onset)
-  said = listener.follows(values, onset, onset + noise.size)
+  _ = listener.feed(values[..onset], is_live: false)
+  said = listener.feed(values[onset..onset + noise.size], is_live: true)
   expect said.any(text => text.starts_with("v has been steady between "))
-  expect listener.follows(values, onset + noise.size, values.size) == []
+  expect listener.feed(values[onset + noise.size..], is_live: true) == []
 
   // One that's known late may be told from later than it began.
   var absentee = away_after(onset, values)
@@ -429,7 +402,7 @@ test "a value that had stuck, however briefly, doesn't hide a flicker" {
 }
 
 test "a flicker that was told before it was known isn't told again" {
-  news = news_from(60, List.filled(60, 9) + flicks(100, each(0..5)))
+  news = Listener.new().feed(List.filled(60, 9) + flicks(100, each(0..5)), is_live: true, from: 60)
   expect news.any(text => text.contains("has been steady between 0 and 1"))
   expect news.count(text => text == "v has been steady between 0 and 1 since 10:00.") <= 1
 }
@@ -437,7 +410,10 @@ test "a flicker that was told before it was known isn't told again" {
 test "a flicker that's forgotten and then known again is the same stretch" {
   noise = checks(:third, 1)[..58]
   values = healthy(120) + noise + healthy(20) + [0] + healthy(25) + noise
-  expect news_from(160, values).filter(text => text.contains("has been steady")) == []
+  expect Listener.new()
+      .feed(values, is_live: true, from: 160)
+      .filter(text => text.contains("has been steady"))
+    == []
   var listener = away_after(120, values)
   expect listener.changes() == ["v has been steady between 0 and 1 since 11:00."]
 }
@@ -462,7 +438,9 @@ test "a slow climb or fall that flickers from each number to the next isn't only
   })
 
   values = readings.flatten().map(level => 50 + 5 * way * level)
-  expect news_from(260, values[..320]).any(text => text.contains(word))
+  expect Listener.new()
+    .feed(values[..320], is_live: true, from: 260)
+    .any(text => text.contains(word))
   var listener = away_after(100, values)
   changes = listener.changes()
   expect changes.any(text => text.contains("from 50 to "))

@@ -184,12 +184,6 @@ fn Graph.rows(self, host: Host) -> List<Text> {
   List.filled_by(values.size, at => "{clock(@start + at * (@gap + 1))},{host},{values[at]}\n")
 }
 
-// Adds the rows to the file. It's read in pieces if it `has_more`.
-fn Listener.hear(edit self, lines: Str, has_more: Bool = false) {
-  @room.receive(Growth { lines: copy lines.bytes, has_more }, 0s)
-  _ = @room.tell_news()
-}
-
 test "however the rows are mixed, each group is told as it would be alone" (
   graphs: (Graph, Graph, Graph),
   seed: u16,
@@ -204,22 +198,22 @@ test "however the rows are mixed, each group is told as it would be alone" (
   // Each batch of rows arrives at once, but the shared file is read a row at a time.
   var grouped = Listener.new(by: "host"), picked = Listener.new(only: ["host=db"])
   var alone = Host.all.map(_ => Listener.new())
-  grouped.hear(hosts([]))
-  picked.hear(hosts([]))
-  for edit listener in alone { listener.hear(hosts([])) }
+  _ = grouped.hear(hosts([]))
+  _ = picked.hear(hosts([]))
+  for edit listener in alone { _ = listener.hear(hosts([])) }
   for arrivals in turns.chunks(4 * batch + 1) {
     var gained: List<Text> = ["", "", ""]
     for host in arrivals {
       row = own[Int(host)][taken[Int(host)]]
       taken[Int(host)] += 1
       gained[Int(host)].add(row)
-      grouped.hear(row, has_more: true)
-      picked.hear(row, has_more: true)
+      _ = grouped.hear(row, has_more: true)
+      _ = picked.hear(row, has_more: true)
     }
 
-    grouped.hear("")
-    picked.hear("")
-    for at, lines in gained { alone[at].hear(lines) }
+    _ = grouped.hear("")
+    _ = picked.hear("")
+    for at, lines in gained { _ = alone[at].hear(lines) }
   }
 
   for host in Host.all {
@@ -236,10 +230,10 @@ test "where a long file's pieces end has no say in a group's story" {
   lines = List.filled_by(walk.size, at => "{clock(at)},db,{walk[at].to_fixed(2)}\n")
   var alone = Listener.new(), is_grouped = each(true, false)
   var mixed = if is_grouped { Listener.new(by: "host") } else { Listener.new(only: ["host=db"]) }
-  alone.hear(hosts(lines))
-  mixed.hear(hosts([]), has_more: true)
-  for piece in lines.chunks(7) { mixed.hear(piece.join(""), has_more: true) }
-  mixed.hear("09:00,web,20\n")
+  _ = alone.hear(hosts(lines))
+  _ = mixed.hear(hosts([]), has_more: true)
+  for piece in lines.chunks(7) { _ = mixed.hear(piece.join(""), has_more: true) }
+  _ = mixed.hear("09:00,web,20\n")
   expect mixed.story_of(if is_grouped { "db cpu" } else { "cpu" }) == alone.story_of("cpu")
 }
 
@@ -261,7 +255,7 @@ test "a long file is told the same way with no options, and whatever else its ro
 
 test "c has the last reading of a file that was replaced while it was being read" {
   var listener = Listener.new(by: "host")
-  listener.hear(hosts(), has_more: true)
+  _ = listener.hear(hosts(), has_more: true)
   listener.room.receive(Growth { lines: copy "host,v\nmail,1\n".bytes, is_replaced: true }, 0s)
   expect listener.ask(:catch_up).has("db cpu has been climbing since 09:00, from 30 to 69.")
 }

@@ -1,14 +1,28 @@
-// Someone who follows a file on a disk, for the tests of several modules.
+// Someone who follows a file, for the tests of several modules. The file is on a disk if the test
+// saves it. Otherwise she's handed its lines, and the test needs no disk.
 import io
 import zone
+import ./event { Event }
 import ./follower { Follower, Growth }
-import ./newsroom { Newsroom, Request }
+import ./newsroom { Line, Newsroom, Request }
 import ./sheet { Choices }
 
 pub const bottom_up = "The newest row is first, so I'm reading from the bottom up."
 pub const replaced = "The file was replaced, so I'm starting over."
 
-pub type Listener { file: Follower, pub room: Newsroom, pub readonly now: Duration = 0s }
+// A sentence, and the first of the rows that `feed` had last added.
+pub data Heard { row: Size, text: Text, about: Event? }
+
+// `heard` has all that has been said, asked for or not. `feed` writes `header` above its first row.
+pub type Listener {
+  file: Follower,
+  header: Text,
+  row_count: Size = 0,
+  batch_start: Size = 0,
+  pub room: Newsroom,
+  pub readonly now: Duration = 0s,
+  pub readonly heard: List<Heard> = [],
+}
 
 fn pair_in(option: Str) -> (Text, Text) {
   (column, some(value)) = option.cut('=') else panic("it has no value")
@@ -19,6 +33,7 @@ pub fn Listener.new(
   take columns: List<Text> = [],
   take by: Text? = none,
   only: [Str] = [],
+  header: Str = "time,v",
 ) -> Listener {
   choices = Choices {
     columns,
@@ -27,7 +42,20 @@ pub fn Listener.new(
     local_zone: zone.Zone.new_utc(),
   }
 
-  Listener { file: Follower.new("log"), room: Newsroom.new(choices) }
+  Listener { file: Follower.new("log"), header, room: Newsroom.new(choices) }
+}
+
+fn Listener.listen_to(edit self, lines: [Line]) -> List<Text> {
+  for line in lines {
+    @heard.push(Heard { row: @batch_start, text: line.text, about: line.topic?.about })
+  }
+
+  lines.map(line => copy line.text)
+}
+
+pub fn Listener.news(edit self) -> List<Text> {
+  lines = @room.tell_news()
+  @listen_to(lines)
 }
 
 // Looks at the file four times a second, and returns the news.
@@ -36,7 +64,7 @@ pub fn Listener.wait(edit self, time: Duration) -> List<Text> {
   for _ in 0..time.ms() / 250 {
     @now += 250ms
     @room.receive(@file.poll(), @now)
-    for line in @room.tell_news() { news.push(line.text) }
+    news.append(@news())
   }
 
   news
@@ -47,23 +75,78 @@ pub fn Listener.after_saving(edit self, contents: [u8]) -> List<Text> {
   @wait(500ms)
 }
 
-// A sentence of news, and the row that had just been added.
-pub data Heard { row: Size, text: Text }
+// Returns what's first said of a file on the disk.
+pub fn opening_of(contents: Str) -> List<Text> {
+  var listener = Listener.new()
+  listener.after_saving(contents)
+}
 
-// Adds a row at a time for each of these cells, with no file, and returns the news.
-pub fn Listener.hears_live(edit self, header: Str, cells: [Text]) -> List<Heard> {
-  var news = List<Heard>()
-  for row, cell in cells {
-    lines = "{if row == 0 { "{header}\n" } else { "" }}{clock(row)},{cell}\n"
-    @room.receive(Growth { lines: lines.into_bytes() }, @now)
-    for line in @room.tell_news() { news.push(Heard { row, text: line.text }) }
+// Adds lines to the file, with nothing said of them yet. It's read in pieces if it `has_more`.
+pub fn Listener.miss(edit self, lines: Str, has_more: Bool = false) {
+  @room.receive(Growth { lines: copy lines.bytes, has_more }, @now)
+}
+
+// Adds lines to the file, and returns the news.
+pub fn Listener.hear(edit self, lines: Str, has_more: Bool = false) -> List<Text> {
+  @miss(lines, has_more)
+  @news()
+}
+
+fn Listener.next_rows<T: Shown>(edit self, values: [T]) -> Text {
+  first = @row_count
+  (@batch_start, @row_count) = (first, first + values.size)
+  heading = if first == 0 { "{@header}\n" } else { "" }
+  "{heading}{rows(first, @row_count, row => "{values[row - first]}")}"
+}
+
+// Adds a row for each value, one at a time or all at once. Returns the news from the row `from` on.
+// Rows that are added at once count as the first of them.
+pub fn Listener.feed<T: Shown>(
+  edit self,
+  values: [T],
+  is_live: Bool,
+  from: Size = 0,
+) -> List<Text> {
+  var news = List<Text>()
+  for batch in values.chunks(if is_live { 1 } else { values.size }) {
+    lines = @next_rows(batch)
+    said = @hear(lines)
+    if @batch_start >= from { news.append(said) }
   }
 
   news
 }
 
+// Returns someone who has heard the values, and has pressed s and w.
+pub fn after(values: [F64], is_live: Bool) -> Listener {
+  var listener = Listener.new()
+  _ = listener.feed(values, is_live)
+  _ = listener.ask(:summary)
+  _ = listener.ask(:whole_story)
+  listener
+}
+
+// Returns someone who heard the opening on this many rows, and was away for the rest.
+pub fn away_after(count: Size, values: [Int]) -> Listener {
+  var listener = Listener.new()
+  _ = listener.feed(values[..count], is_live: false)
+  lines = listener.next_rows(values[count..])
+  listener.miss(lines)
+  listener
+}
+
 pub fn Listener.ask(edit self, request: Request) -> List<Text> {
-  @room.answer(request, none).map(line => copy line.text)
+  lines = @room.answer(request, none)
+  @listen_to(lines)
+}
+
+pub fn Listener.has_heard(self, words: Str) -> Bool {
+  @heard.any(line => line.text.contains(words))
+}
+
+// Returns the events that w tells.
+pub fn Listener.story(edit self) -> List<Event> {
+  @room.answer(:whole_story, none).filter_map(line => line.topic?.about)
 }
 
 // Returns all of a column's readings, such as "5 at 09:00", by pressing r until there are no more.

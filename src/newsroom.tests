@@ -1,63 +1,15 @@
 // What she hears of whole files, which have the column v and a row a minute from 09:00.
 import math { tau }
 import random
-import zone
 import ./event { Kind }
+import ./listening { Listener, after }
 import ./scale { highest, lowest }
-import ./signals { noisy, through, wave }
-
-// `heard` has all that has been said, asked for or not. Values are written to this many `places`,
-// or else as briefly as they can be.
-type Listener { room: Newsroom, row_count: Size = 0, heard: List<Line> = [], places: u8? = none }
-
-fn Listener.new(places: u8? = none) -> Listener {
-  var room = Newsroom.new(Choices { local_zone: zone.Zone.new_utc() })
-  room.receive(Growth { lines: copy "time,v\n".bytes }, 0s)
-  Listener { room, places }
-}
-
-// Adds the values to the file, a row at a time or all at once, and returns the news.
-fn Listener.feed(edit self, values: [F64], is_live: Bool) -> List<Text> {
-  before = @heard.size
-  for batch in values.chunks(if is_live { 1 } else { values.size }) {
-    var rows = ""
-    for value in batch {
-      written = if @places is some(places) { value.to_fixed(places) } else { "{value}" }
-      rows.add("{(9 + @row_count / 60).zero_pad(2)}:{(@row_count % 60).zero_pad(2)},{written}\n")
-      @row_count += 1
-    }
-
-    @room.receive(Growth { lines: rows.into_bytes() }, 0s)
-    @heard.append(@room.tell_news())
-  }
-
-  @heard[before..].map(line => copy line.text)
-}
-
-fn Listener.ask(edit self, request: Request) -> List<Text> {
-  answer = @room.answer(request, none)
-  @heard.extend(answer)
-  answer.map(line => copy line.text)
-}
-
-// Returns a listener who has heard the values, and has pressed s and w.
-fn after(values: [F64], is_live: Bool) -> Listener {
-  var listener = Listener.new()
-  _ = listener.feed(values, is_live)
-  _ = listener.ask(:summary)
-  _ = listener.ask(:whole_story)
-  listener
-}
+import ./signals { in_tenths, noisy, through, wave }
 
 fn Listener.said_of_steadiness(self) -> List<Text> {
   @heard
     .map(line => copy line.text)
     .filter(text => text.contains("steady") or text.contains("leveling off"))
-}
-
-// Returns the events that w tells.
-fn Listener.story(edit self) -> List<Event> {
-  @room.answer(:whole_story, none).filter_map(line => line.topic?.about)
 }
 
 fn leak() -> List<F64> {
@@ -198,7 +150,7 @@ test "what plainly climbs, falls, steps or swings is never called steady" (
   for request in [Request.whole_story, :detail, :catch_up] { _ = listener.ask(request) }
   var untrue = List<Text>()
   for line in listener.heard {
-    if line.topic?.about is some(told) and told.kind is :level and told.last > earlier.size + 3 {
+    if line.about is some(told) and told.kind is :level and told.last > earlier.size + 3 {
       // It takes three readings to tell the start of a movement from a spike.
       covered = truth[max(told.first, earlier.size)..told.last - 2]
       if highest(covered) - lowest(covered) > 50.0 { untrue.push(line.text) }
@@ -233,7 +185,7 @@ test "a lasting jump that doubles or halves the value is a step, whatever came b
   // It's told by its third reading, and isn't taken back.
   var listener = Listener.new()
   _ = listener.feed(values[..step.last + 3], is_live)
-  expect listener.heard.any(line => line.topic?.about == step)
+  expect listener.heard.any(line => line.about == step)
   _ = listener.feed(values[step.last + 3..], is_live)
   expect listener.story().has(step)
 }
@@ -344,7 +296,7 @@ fn quoted_move(text: Str) -> (F64, F64)? {
 fn Listener.said_backward(self, values: [F64]) -> List<Text> {
   var untrue = List<Text>()
   for line in @heard {
-    about = line.topic?.about else continue
+    about = line.about else continue
     (from, to) = quoted_move(line.text) else continue
 
     // A plateau's sentence quotes the slope before it.
@@ -369,24 +321,11 @@ test "a value that's said to go from A to B was at A first, however it wanders" 
   expect after(values, is_live).said_backward(values) == []
 }
 
-// Feeds the values, and returns the news from `quiet_from` on. That's nothing if it isn't live.
-fn Listener.news_after(edit self, values: [F64], quiet_from: Size, is_live: Bool) -> List<Text> {
-  if not is_live {
-    _ = @feed(values, is_live)
-    return []
-  }
-
-  _ = @feed(values[..quiet_from], is_live)
-  @feed(values[quiet_from..], is_live)
-}
-
-fn Listener.has_heard(self, words: Str) -> Bool { @heard.any(line => line.text.contains(words)) }
-
 fn growing_traffic() -> List<F64> { drifting(300, 24.0, 30.0, 0.25) }
 
 test "traffic that swings as it grows is one trend, to every key" {
   var listener = Listener.new()
-  expect listener.news_after(growing_traffic(), 121, each(true, false)) == []
+  expect listener.feed(growing_traffic(), each(true, false), from: 121) == []
   expect listener.has_heard("and climbing overall.")
   trend = "v has been swinging between 74 and 204 since 09:00, about 24 minutes to a swing, and climbing overall."
   expect listener.ask(:summary)[0] == trend
@@ -406,7 +345,7 @@ test "its pieces are put right in one correction, and c tells just the trend" {
 
 test "it's one trend with noise too" {
   var listener = Listener.new()
-  expect listener.news_after(noisy(growing_traffic(), 2.0, each(0..5)), 121, each(true, false))
+  expect listener.feed(noisy(growing_traffic(), 2.0, each(0..5)), each(true, false), from: 121)
     == []
   expect listener.ask(:whole_story) is [_overview, trend]
     and trend.ends_with("since 09:00, about 24 minutes to a swing, and climbing overall.")
@@ -425,7 +364,7 @@ test "a swing may fall overall, and a level one is worded as ever" {
 test "memory that leaks is one trend" {
   var listener = Listener.new()
   values = List.filled_by(300, at => F64(200 + 10 * (at % 20) + 2 * at))
-  expect listener.news_after(values, 106, each(true, false)) == []
+  expect listener.feed(values, each(true, false), from: 106) == []
   expect listener.ask(:summary)[0]
     == "v has been swinging between 200 and 988 since 09:00, about 20 minutes to a swing, and climbing overall."
 }
@@ -448,7 +387,7 @@ test "growing traffic that stops swinging is told" {
 test "traffic that stops growing is told once" {
   var listener = Listener.new(), is_live = each(true, false)
   values = growing_traffic()[..144] + drifting(156, 24.0, 30.0, 0.0).map(value => value + 36.0)
-  news = listener.news_after(values, 121, is_live)
+  news = listener.feed(values, is_live, from: 121)
   status = listener.ask(:summary)[0]
   expect status.starts_with("v has been swinging between 106 and 166 since 11:2")
     and status.ends_with("about 24 minutes to a swing, and no longer climbing.")
@@ -503,7 +442,7 @@ test "a swing that grows is told once, and again only when it changes" (
   values = noisy(truth, F64(deviation), seed)
   (way, other_way) = if is_up { ("climbing", "falling") } else { ("falling", "climbing") }
   var listener = Listener.new()
-  expect listener.news_after(values[..end], 5 * period, is_live) == []
+  expect listener.feed(values[..end], is_live, from: 5 * period) == []
   expect listener.heard.filter(line => line.text.contains("has been swinging")) is [told]
     and told.text.ends_with("and {way} overall.")
 
@@ -535,13 +474,13 @@ test "teeth or a square wave that stop at their middle have stopped swinging" {
 test "a swing that climbs faster is the same trend" {
   values = growing_traffic() + drifting(200, 24.0, -30.0, 0.75).map(value => value + 75.0)
   var listener = Listener.new()
-  expect listener.news_after(values, 121, each(true, false)) == []
+  expect listener.feed(values, each(true, false), from: 121) == []
   expect listener.story() is [only] and only.kind is :climbing_cycle
 }
 
 test "a drift that's too slight to see at first is put right once it shows" {
   var listener = Listener.new()
-  news = listener.news_after(drifting(800, 24.0, 30.0, 0.01), 121, is_live: true)
+  news = listener.feed(drifting(800, 24.0, 30.0, 0.01), is_live: true, from: 121)
   expect news is [correction, trend]
     and correction.ends_with(
       "the regular swing that I reported from 09:00 was really part of a climbing swing."
@@ -559,7 +498,7 @@ test "a swing whose middle shifts is told again, and hasn't stopped" {
   shift = through([(0, 0.0), (200, 0.0), (206, 40.0), (400, 40.0)])
   swing = drifting(400, 24.0, 30.0, each(0.0, 0.25))
   var listener = Listener.new()
-  news = listener.news_after(List.filled_by(400, at => swing[at] + shift[at]), 121, is_live: true)
+  news = listener.feed(List.filled_by(400, at => swing[at] + shift[at]), is_live: true, from: 121)
   expect news is [only] and only.starts_with("v has been swinging")
 }
 
@@ -575,7 +514,7 @@ fn disk(count: Size) -> List<F64> { List.filled_by(count, at => F64(1000 + 50 * 
 
 test "a disk that fills in steps is one trend, to every key" {
   var listener = Listener.new(), is_live = each(true, false)
-  expect listener.news_after(disk(300), 56, is_live) == []
+  expect listener.feed(disk(300), is_live, from: 56) == []
   expect listener.heard.count(line => line.text.starts_with("Correction"))
     == (if is_live { 1 } else { 0 })
   trend = "v has been climbing in steps since 09:00, from 1000 to 2450, about 10 minutes to a step."
@@ -589,7 +528,7 @@ test "a disk that fills in steps is one trend, to every key" {
 
 test "steps are one trend with noise too" {
   var listener = Listener.new()
-  expect listener.news_after(noisy(disk(300), 2.0, each(0..5)), 56, each(true, false)) == []
+  expect listener.feed(noisy(disk(300), 2.0, each(0..5)), each(true, false), from: 56) == []
   expect listener.ask(:whole_story) is [_overview, trend]
     and trend.starts_with("v has been climbing in steps since 09:00, from ")
     and trend.ends_with(", about 10 minutes to a step.")
@@ -653,7 +592,7 @@ test "even steps are told once, and again only when they change" (
   values = noisy(truth, F64(deviation), seed)
   (way, other_way) = if is_up { ("climbing", "falling") } else { ("falling", "climbing") }
   var listener = Listener.new()
-  expect listener.news_after(values[..end], fifth_step + 4, is_live) == []
+  expect listener.feed(values[..end], is_live, from: fifth_step + 4) == []
   expect listener.heard.count(line => line.text.contains("has been {way} in steps since")) == 1
 
   news = listener.feed(values[end..], is_live)
@@ -687,7 +626,7 @@ test "a plateau before stairs stays one, and a slope after them isn't more of th
 test "a step that's caught halfway is one of the stairs" {
   var listener = Listener.new(), values = disk(200)
   values[each(30, 120)] -= each(10.0, 25.0, 40.0)
-  expect listener.news_after(values, 56, each(true, false)) == []
+  expect listener.feed(values, each(true, false), from: 56) == []
   expect listener.story() is [only] and only.kind is :stairs_up
 }
 
@@ -720,7 +659,7 @@ test "a job that takes a while fills the disk in steps too" {
   })
 
   var listener = Listener.new(), is_live = each(true, false)
-  expect listener.news_after(noisy(values, 0.5, 0), 7 * period, is_live) == []
+  expect listener.feed(noisy(values, 0.5, 0), is_live, from: 7 * period) == []
   expect listener.ask(:summary)[0].starts_with("v has been climbing in steps since 09:0")
   news = listener.feed(List.filled(3 * period, 1750.0), is_live)
   expect news.last()?.starts_with("v has been steady") == true
@@ -743,7 +682,7 @@ test "a swing that slows down is told again, and hasn't stopped" {
   slower = drifting(400, 30.0, 30.0, drift)
   values = noisy(drifting(200, 20.0, 30.0, drift) + slower[200..], deviation, each(0..5))
   var listener = Listener.new()
-  expect listener.news_after(values, 121, is_live: true) is [only]
+  expect listener.feed(values, is_live: true, from: 121) is [only]
     and only.starts_with("v has been swinging")
 }
 
@@ -777,7 +716,7 @@ test "one that gets there without a jump is told by its fifth reading" {
   end = each(146, 150, 154, 158)
   values = noisy(wave(end, 24.0, 100.0, 30.0) + wave(60, 10.0, 160.0, 30.0), 0.0, 0)
   var listener = Listener.new()
-  expect listener.news_after(values[..end + 5], end, is_live: true) != []
+  expect listener.feed(values[..end + 5], is_live: true, from: end) != []
   _ = listener.feed(values[end + 5..], is_live: true)
   expect listener.ask(:whole_story)[1].starts_with("v swung between 70 and 130,")
   expect listener.ask(:summary)[0].ends_with("about 10 minutes to a swing.")
@@ -788,7 +727,7 @@ test "lone dips don't hide that a swing has stopped" {
   swings = wave(104, 26.0, 50.0, 45.0).map(value => value.round())
   values = swings + [-9.0] + List.filled(12, 50.0) + [-35.0] + List.filled(100, 50.0)
   var listener = Listener.new()
-  expect listener.news_after(values[..124], 104, is_live: true) == [
+  expect listener.feed(values[..124], is_live: true, from: 104) == [
     "v had a lone dip to -9 at 10:44, and came back to 50.",
     "v had a lone dip to -35 at 10:57, and came back to 50.",
     "v left its usual swing, and has been steady at 50 since 10:47.",
@@ -800,7 +739,7 @@ test "teeth that give way to a climb have stopped, and a later dip isn't one of 
   teeth = List.filled_by(150, at => F64(130 - 2 * (at % 30)))
   values = teeth + List.filled_by(33, at => F64(140 + 10 * (at / 11))) + [70.0]
   var listener = Listener.new()
-  expect listener.news_after(values[..175], 150, is_live: true)
+  expect listener.feed(values[..175], is_live: true, from: 150)
     == ["v left its usual swing, and has been climbing since 11:32, from 140 to 160."]
   _ = listener.feed(values[175..] + List.filled(60, 160.0), is_live: true)
   expect listener.has_heard("was only a lone dip to 70.")
@@ -858,7 +797,7 @@ test "a swing that shifts without a jump is told again in under three swings" {
   shift = through([(0, 0.0), (200, 0.0), (206, 70.0), (272, 70.0)])
   swing = drifting(272, 24.0, 30.0, each(0.0, 0.25))
   var listener = Listener.new()
-  news = listener.news_after(List.filled_by(272, at => swing[at] + shift[at]), 121, is_live: true)
+  news = listener.feed(List.filled_by(272, at => swing[at] + shift[at]), is_live: true, from: 121)
   expect news is [only] and only.starts_with("v has been swinging")
 }
 
@@ -866,7 +805,7 @@ test "regular spikes don't put off the news that a swing is over" {
   swings = List.filled_by(90, at => 1000.0 - Waveform.square.at(at + 5, 15))
   pulses = List.filled_by(30, at => if at % 6 < 4 { 830.0 } else { 930.0 })
   var listener = Listener.new()
-  news = listener.news_after(swings + [920.0, 890.0, 960.0, 930.0] + pulses, 90, is_live: true)
+  news = listener.feed(swings + [920.0, 890.0, 960.0, 930.0] + pulses, is_live: true, from: 90)
   expect news.any(text => text.starts_with("v left its usual swing"))
 }
 
@@ -894,7 +833,7 @@ test "a plateau that gets far noisier costs about one step and its correction" {
   var counts = List<Size>(), whole_plateaus = 0
   for seed in 0..100 {
     var listener = Listener.new()
-    counts.push(listener.news_after(noisier(deviation, seed), 100, is_live: true).size)
+    counts.push(listener.feed(noisier(deviation, seed), is_live: true, from: 100).size)
     if listener.story() is [only] and only.kind is :level { whole_plateaus += 1 }
   }
 
@@ -904,7 +843,7 @@ test "a plateau that gets far noisier costs about one step and its correction" {
 
 test "nothing more is said of it, and it's one steady stretch" {
   var listener = Listener.new()
-  expect listener.news_after(noisier(12.0, 2), 100, is_live: true) == [
+  expect listener.feed(noisier(12.0, 2), is_live: true, from: 100) == [
     "v stepped up from 50 to 81 at 10:40.",
     "Correction for v: the step up that I reported at 10:40 was really part of a steady stretch.",
   ]
@@ -916,7 +855,7 @@ test "nothing more is said of it, and it's one steady stretch" {
 test "a plateau that gets far calmer isn't news" {
   var listener = Listener.new()
   values = noisier(12.0, each(0..5)).reversed()
-  expect listener.news_after(values, 100, is_live: true) == []
+  expect listener.feed(values, is_live: true, from: 100) == []
 }
 
 test "a step isn't held back with the noise" {
@@ -948,24 +887,23 @@ test "a swing that leaves its band at a somewhat different pace isn't waited for
   later = wave(72, each(30.0, 60.0, 72.0), 1000.0, 50.0)
   values = wave(288, 48.0, 1000.0, 50.0) + List.filled_by(72, at => later[at] + shift[at])
   var listener = Listener.new()
-  expect listener.news_after(noisy(values, 1.0, each(0..3)), 288, is_live: true) != []
+  expect listener.feed(noisy(values, 1.0, each(0..3)), is_live: true, from: 288) != []
 }
 
 test "a square wave that grows by half hasn't stepped" {
   values = List.filled_by(300, at => Waveform.square.at(at, 20) * if at < 155 { 1.0 } else { 1.5 })
   var listener = Listener.new()
-  expect listener.news_after(values, 120, is_live: true) == []
+  expect listener.feed(values, is_live: true, from: 120) == []
 }
 
 test "a change in any column is news, and is there when she catches up" {
-  var room = Newsroom.new(Choices { local_zone: zone.Zone.new_utc() })
-  room.receive(Growth { lines: copy "a,b,c\n{"1,1,1\n".repeat(30)}".bytes }, 0s)
-  _ = room.tell_news()
+  var listener = Listener.new()
+  _ = listener.hear("a,b,c\n{"1,1,1\n".repeat(30)}")
   (name, row) = each(("a", "9,1,1\n"), ("b", "1,9,1\n"), ("c", "1,1,9\n"))
-  room.receive(Growth { lines: copy row.bytes }, 0s)
+  listener.miss(row)
   step = "{name} stepped up from 1 to 9 at line 32."
-  expect room.has_news() and room.tell_news().map(line => copy line.text) == [step]
-  expect not room.has_news() and room.answer(:catch_up, none).any(line => line.text == step)
+  expect listener.room.has_news() and listener.news() == [step]
+  expect not listener.room.has_news() and listener.ask(:catch_up).has(step)
 }
 
 test "trouble with the file is news, though the story is the same" {
@@ -1083,7 +1021,7 @@ fn creep_then(gain: F64) -> List<F64> {
 
 test "a creep that races away is climbing faster, once and to every key" {
   ((gain, top), is_live) = (each((3.0, "310.0"), (31.0, "1990.0")), each(true, false))
-  var listener = Listener.new(places: 1), values = creep_then(gain)
+  var listener = Listener.new(), values = in_tenths(creep_then(gain))
   expect listener.feed(values[..113], is_live).last() is some(news)
     and news.starts_with("v has been climbing faster since 10:40, from 130.0 to ")
   expect listener.feed(values[113..], is_live) == []
@@ -1095,14 +1033,14 @@ test "a creep that races away is climbing faster, once and to every key" {
 }
 
 test "so may a fall be falling faster" {
-  var listener = Listener.new(places: 1)
-  _ = listener.feed(creep_then(3.0).map(value => 500.0 - value), each(true, false))
+  var listener = Listener.new()
+  _ = listener.feed(in_tenths(creep_then(3.0).map(value => 500.0 - value)), each(true, false))
   expect listener.ask(:summary)[0] == "v has been falling faster since 10:40, from 370.0 to 190.0."
 }
 
 test "a creep that only triples its pace is the same trend" {
-  var listener = Listener.new(places: 1)
-  expect listener.news_after(creep_then(0.9), 101, is_live: true) == []
+  var listener = Listener.new()
+  expect listener.feed(in_tenths(creep_then(0.9)), is_live: true, from: 101) == []
 }
 
 type CreepLength = Int where 24 <= it <= 500
@@ -1171,8 +1109,9 @@ test "what only wanders, or climbs evenly through noise, isn't said to get faste
 }
 
 test "a swing that triples has left its usual swing, and isn't said to have stopped" {
-  var listener = Listener.new(places: 1)
-  _ = listener.feed(wave(192, 24.0, 100.0, 20.0) + wave(144, 24.0, 100.0, 60.0), each(true, false))
+  var listener = Listener.new()
+  values = wave(192, 24.0, 100.0, 20.0) + wave(144, 24.0, 100.0, 60.0)
+  _ = listener.feed(in_tenths(values), each(true, false))
   expect listener.ask(:summary)[0].starts_with("v has been swinging between 40.0 and 160.0 since ")
   expect listener.ask(:summary)[0].ends_with(", about 24 minutes to a swing.")
   expect not listener.has_heard("stopped")

@@ -1,6 +1,5 @@
 // What she hears of the groups themselves.
 import system { FakeDisk }
-import ./follower { Growth }
 import ./listening { Listener, clock, hosts, replaced, sensors }
 
 with Fs, Disk, FileInfo, FileControl = FakeDisk.new()
@@ -110,11 +109,10 @@ test "what the opening left out counts as reported, so it's corrected" {
 
 test "a short opening doesn't swallow the correction of what she had already asked" {
   var listener = Listener.new(by: "sensor")
-  listener.room.receive(Growth { lines: sensors(8, minutes: 41).into_bytes() }, 0s)
+  listener.miss(sensors(8, minutes: 41))
   expect listener.ask(:summary).has("sensor 5 temp stepped up from 50 to 90 at 09:40.")
-  listener.room.receive(Growth { lines: copy "09:41,5,50\n".bytes }, 0s)
-  expect listener.room.tell_news() is [_groups, _hint, correction]
-    and correction.text.starts_with("Correction for sensor 5 temp")
+  expect listener.hear("09:41,5,50\n") is [_groups, _hint, correction]
+    and correction.starts_with("Correction for sensor 5 temp")
 }
 
 // Returns a row for each of these sensors, this many seconds after 09:00.

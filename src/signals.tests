@@ -26,6 +26,8 @@ pub fn noisy(values: [F64], deviation: F64, seed: Int) -> List<F64> {
   values.map(value => ((value + deviation * rng.normal()) * 100.0).round() / 100.0)
 }
 
+pub fn in_tenths(values: [F64]) -> List<Text> { values.map(value => value.to_fixed(1)) }
+
 // A sine wave that starts at its middle.
 pub fn wave(count: Size, period: F64, middle: F64, height: F64) -> List<F64> {
   List.filled_by(count, at => middle + height * (tau * F64(at) / period).sin())

@@ -1,6 +1,6 @@
 // What she hears of the times, however they're written.
 import system { FakeDisk }
-import ./listening { Listener, bottom_up }
+import ./listening { Listener, bottom_up, opening_of }
 
 with Fs, Disk, FileInfo, FileControl = FakeDisk.new()
 
@@ -8,11 +8,6 @@ with Fs, Disk, FileInfo, FileControl = FakeDisk.new()
 fn climb(is_newest_first: Bool, row: fn(Text, Int) -> Text) -> Text {
   lines = List.filled_by(40, minute => "{row(minute.zero_pad(2), 40 + minute)}\n")
   (if is_newest_first { lines.reversed() } else { lines }).join("")
-}
-
-fn opening_of(contents: Str) -> List<Text> {
-  var listener = Listener.new()
-  listener.after_saving(contents)
 }
 
 const climbing: List<Text> = [

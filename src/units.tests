@@ -1,16 +1,11 @@
 // What she hears of numbers that are written with a unit.
 import system { FakeDisk }
-import ./listening { Listener, clock, rows }
+import ./listening { Listener, clock, opening_of, rows }
 import ./signals { Stroke, noisy }
 
 with Fs, Disk, FileInfo, FileControl = FakeDisk.new()
 
 fn disk_file() -> Text { "time,disk\n{rows(0, 40, row => "{40 + row}%")}" }
-
-fn opening_of(contents: Str) -> List<Text> {
-  var listener = Listener.new()
-  listener.after_saving(contents)
-}
 
 test "a percentage is read, and quoted as it was written" {
   var listener = Listener.new()
