@@ -215,3 +215,35 @@ pub fn sensors(count: Size, minutes: Size = 40) -> Text {
 
   text
 }
+
+const punctuation = ascii_set(",.")
+
+// Returns A and B, if a sentence says that a value went "from A to B".
+fn quoted_move(text: Str) -> (F64, F64)? {
+  words = (try text.cut_text(" from ").1).words().list()
+  [from, "to", to, ..] = words[..] else return none
+  (try from.to_float(), try to.trim_chars(punctuation).to_float())
+}
+
+// Returns the sentences whose move didn't happen in that order, or didn't go the way that they say.
+pub fn Listener.said_backward(self, values: [F64]) -> List<Text> {
+  var untrue = List<Text>()
+  for line in @heard {
+    about = line.about else continue
+    (from, to) = quoted_move(line.text) else continue
+
+    // A plateau's sentence quotes the slope before it.
+    stretch = values[(if about.kind is :level { 0 } else { about.first })..about.last + 1]
+    is_in_order = stretch.find(from) is some(at) and stretch[at + 1..].has(to)
+    is_up = line.text.contains(" climb") or line.text.contains(" up ")
+    if not is_in_order or is_up != (from < to) { untrue.push(line.text) }
+  }
+
+  untrue
+}
+
+pub fn Listener.said_of_steadiness(self) -> List<Text> {
+  @heard
+    .map(line => copy line.text)
+    .filter(text => text.contains("steady") or text.contains("leveling off"))
+}

@@ -107,3 +107,45 @@ pub fn Stroke.values(self, edit height: F64) -> List<F64> {
     :scatter(count) => noisy(List.filled(count, from), 20.0, count)
   }
 }
+
+pub type Rows = Int where 12 <= it <= 60
+pub type Deviation = Int where 0 <= it <= 2
+
+// Returns whole numbers that swing about a middle, which moves by `drift` in each row.
+pub fn drifting(count: Size, period: F64, height: F64, drift: F64) -> List<F64> {
+  swing = wave(count, period, 100.0, height)
+  List.filled_by(count, at => (swing[at] + drift * F64(at)).round_half_even())
+}
+
+pub type Waveform = sine | teeth | square
+
+// Returns the value of a swing that's 100 high, at some point in one of its repeats.
+pub fn Waveform.at(self, row: Int, period: Rows) -> F64 {
+  phase = F64(row % period) / F64(period)
+  match self {
+    :sine => 50.0 * (tau * phase).sin()
+    :teeth => 100.0 * phase - 50.0
+    :square => if phase < 0.5 { 50.0 } else { -50.0 }
+  }
+}
+
+// Returns 100, an outage at 5000 and 100 again, which is `later` from 11:00 on.
+pub fn latency(later: F64) -> List<F64> {
+  List.filled(40, 100.0)
+    + List.filled(10, 5000.0)
+    + List.filled(70, 100.0)
+    + List.filled(110, later)
+}
+
+// A change that's far larger than any movement.
+pub type Upheaval = outage | ragged_outage | pile_up | slow_recovery
+
+// Returns the values of a plateau at `usual`, and then of the upheaval.
+pub fn Upheaval.values(self, usual: F64, rows: Size) -> List<F64> {
+  List.filled(20, usual) + match self {
+    :outage => List.filled(rows, 20_000.0)
+    :ragged_outage => noisy(List.filled(rows, 20_000.0), 2000.0, 0)
+    :pile_up => through([(0, usual), (rows, 20_000.0)])
+    :slow_recovery => through([(0, 20_000.0), (rows, usual)])
+  }
+}
