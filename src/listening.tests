@@ -140,6 +140,12 @@ pub fn Listener.ask(edit self, request: Request) -> List<Text> {
   @listen_to(lines)
 }
 
+// Returns what c tells, without its heading or how far the value has got.
+pub fn Listener.changes(edit self) -> List<Text> {
+  answer = @ask(:catch_up)
+  copy answer[1..answer.size - 1]
+}
+
 pub fn Listener.has_heard(self, words: Str) -> Bool {
   @heard.any(line => line.text.contains(words))
 }
