@@ -1,17 +1,10 @@
 // Whole sessions with generated data and keys, which check the rules in NOTES.md.
 import time
 import zone
-import ./signals { Length, Stroke, noisy, rows_of, wave }
+import ./signals { Length, Strokes, draw, noisy, rows_of, wave }
 
-type Action =
-  | hold(Length)
-  | slope(Length, i8)
-  | step(i8)
-  | spike(i8)
-  | swing(Length, Length)
-  | draw(Stroke)
-  | press(Command)
-  | resize(Length, Length)
+// A `swing` may be faster than a stroke's, or far slower.
+type Action = draw(Strokes) | swing(Length, Length) | press(Command) | resize(Length, Length)
 
 type Session { app: App, values: List<F64> = [], height: F64 = 0.0, now: Duration = 0s }
 
@@ -23,20 +16,9 @@ fn Session.new() -> Session {
 
 // Returns the values that an action adds.
 fn Session.values_for(edit self, action: Action) -> List<F64> {
-  from = @height
   match action {
-    :hold(count) => List.filled(count, from)
-    :slope(count, change) => {
-      @height += F64(change)
-      List.filled_by(count, at => from + F64(change) * F64(at + 1) / F64(count))
-    }
-    :step(change) => {
-      @height += F64(change)
-      [@height]
-    }
-    :spike(change) => [from + F64(change)]
-    :swing(count, period) => wave(3 * count, F64(period + 2), from, 30.0)
-    :draw(stroke) => stroke.values(edit @height)
+    :draw(strokes) => draw(strokes, edit @height)
+    :swing(count, period) => wave(3 * count, F64(period + 2), @height, 30.0)
     :press(_) | :resize(_, _) => []
   }
 }

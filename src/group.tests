@@ -3,7 +3,7 @@ import random
 import system { FakeDisk }
 import ./follower { Growth }
 import ./listening { Listener, Saving, bottom_up, clock, host_rows, hosts, replaced, rows_of_host }
-import ./signals { Stroke, noisy, time_of }
+import ./signals { Strokes, draw, noisy, time_of }
 
 with Fs, Disk, FileInfo, FileControl = FakeDisk.new()
 
@@ -174,13 +174,11 @@ fn Listener.story_of(edit self, name: Str) -> List<Text> {
 }
 
 // One host's graph, whose rows are `gap` minutes apart from the minute `start`.
-type Strokes = List<Stroke> where it.size <= 4
 data Graph { strokes: Strokes, start: u16, gap: u8 }
 
 fn Graph.rows(self, host: Host) -> List<Text> {
-  var height = 0.0, values = List<F64>()
-  for stroke in @strokes { values.append(stroke.values(edit height)) }
-  values = noisy(values, 1.0, @start)
+  var height = 0.0
+  values = noisy(draw(@strokes, edit height), 1.0, @start)
   List.filled_by(values.size, at => "{clock(@start + at * (@gap + 1))},{host},{values[at]}\n")
 }
 

@@ -149,3 +149,12 @@ pub fn Upheaval.values(self, usual: F64, rows: Size) -> List<F64> {
     :slow_recovery => through([(0, 20_000.0), (rows, usual)])
   }
 }
+
+pub type Strokes = List<Stroke> where it.size <= 4
+
+// The same, for one stroke after another.
+pub fn draw(strokes: [Stroke], edit height: F64) -> List<F64> {
+  var values = List<F64>()
+  for stroke in strokes { values.append(stroke.values(edit height)) }
+  values
+}

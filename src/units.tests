@@ -1,7 +1,7 @@
 // What she hears of numbers that are written with a unit.
 import system { FakeDisk }
 import ./listening { Listener, clock, opening_of, rows }
-import ./signals { Stroke, noisy }
+import ./signals { Strokes, draw, noisy }
 
 with Fs, Disk, FileInfo, FileControl = FakeDisk.new()
 
@@ -231,8 +231,6 @@ test "numbers with units aren't taken for a sign of mixed stories" {
   expect not opening_of("time,disk\n09:00,40%\n09:00,41%\n").any(text => text.contains("mixing"))
 }
 
-type Strokes = List<Stroke> where it.size <= 3
-
 table Unit | text: Str {
   percent  | "%"
   energy   | "keV"
@@ -258,11 +256,10 @@ test "a unit after every number changes only how values are quoted" (
   seed: u16,
 ) {
   set_time_limit(120s)
-  var height = 50.0, values = List<F64>()
-  for stroke in strokes { values.append(stroke.values(edit height)) }
+  var height = 50.0
 
   // Slight noise makes the last digit flicker, which only its resolution tells from a change.
-  values = noisy(values, if seed % 2 == 0 { 0.25 } else { 2.0 }, seed)
+  values = noisy(draw(strokes, edit height), if seed % 2 == 0 { 0.25 } else { 2.0 }, seed)
   said = all_said_of(values, seed % 3, unit.text)
   expect said.map(text => text.replace(unit.text, "")) == all_said_of(values, seed % 3, "")
 }
