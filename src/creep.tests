@@ -121,3 +121,28 @@ test "one move after a climb and a long plateau doesn't make the plateau part of
   var listener = Listener.new()
   expect listener.feed(cells, is_live: true, from: 100) == []
 }
+
+test "a battery that drains slowly and is then charged is a fall and a climb" {
+  charge = List.filled_by(400, row => 100 - row / 20) + List.filled_by(19, row => 82 + row)
+  var listener = Listener.new(header: "time,battery")
+  _ = listener.feed((charge + List.filled(40, 100)).map(level => "{level}%"), is_live: false)
+  expect listener.ask(:whole_story)[1..] == [
+    "battery was steady at 100% for 19 minutes, until 09:19.",
+    "battery fell from 100% to 81% for about 6 hours, until 15:39.",
+    "battery climbed from 81% to 100% for 19 minutes, until 15:58.",
+    "battery has been steady at 100% since 15:58.",
+  ]
+}
+
+test "a disk that's cleared and fills again is two climbs, with a step between" {
+  cells = List.filled_by(600, row => "{(if row < 300 { 40 } else { 10 }) + row % 300 / 30}%")
+  var listener = Listener.new(header: "time,disk")
+  _ = listener.feed(cells, is_live: false)
+  expect listener.ask(:whole_story)[1..] == [
+    "disk was steady at 40% for 29 minutes, until 09:29.",
+    "disk climbed from 40% to 49% for about 5 hours, until 13:59.",
+    "disk stepped down from 49% to 10% at 14:00.",
+    "disk was steady at 10% for 29 minutes, until 14:29.",
+    "disk has been climbing since 14:29, from 10% to 19%.",
+  ]
+}

@@ -1,7 +1,7 @@
 // What she hears of a value that flickers between two numbers. flicker_start.tests and
 // flicker_end.tests have how that begins and ends.
 import system { FakeDisk }
-import ./flickering { Seed, bits_of, flicks, tosses }
+import ./flickering { Seed, bits_of, even_checks, flicks, tosses }
 import ./listening { Listener, opening_of, rows }
 
 with Fs, Disk, FileInfo, FileControl = FakeDisk.new()
@@ -48,4 +48,14 @@ test "a pattern of two numbers isn't a flicker" (low: Width, high: Width) {
   _ = listener.feed(values, is_live: true)
   expect listener.ask(:whole_story)
     .any(text => text.contains("regularly") or text.contains("swing"))
+}
+
+test "a step from one flicker to another stands" {
+  var listener = Listener.new()
+  _ = listener.feed(even_checks(0) + even_checks(1).map(bit => bit + 10), is_live: false)
+  expect listener.ask(:whole_story)[1..] == [
+    "v was steady between 0 and 1 for about 2 hours, until 10:59.",
+    "v stepped up from 0 to 10 at 11:00.",
+    "v has been steady between 10 and 11 since 11:00.",
+  ]
 }

@@ -1,9 +1,10 @@
 // What she hears when a value that stood still begins to flicker.
 import random
 import ./flickering {
-  Flicks, Seed, Share, bits_of, checks, failing, flicks, has_jump, healthy, tells_since,
+  Flicks, Seed, Share, bits_of, checks, even_checks, failing, flicks, has_jump, healthy,
+  tells_since,
 }
-import ./listening { Listener, away_after, clock }
+import ./listening { Listener, away_after, clock, rows }
 
 test "a service that begins to fail half its checks has changed, to every key" {
   seed = each(0..4)
@@ -33,6 +34,29 @@ test "the opening tells when a flicker began" {
   ]
 }
 
+test "a service that fails, recovers and fails again has four stretches" {
+  var listener = Listener.new(header: "time,up")
+  _ = listener.feed(failing(0) + failing(1), is_live: false)
+  expect listener.ask(:whole_story)[1..] == [
+    "up was steady at 1 for about 2 hours, until 11:01.",
+    "up was steady between 0 and 1 for 117 minutes, until 12:59.",
+    "up was steady at 1 for about 2 hours, until 14:59.",
+    "up has been steady between 0 and 1 since 15:00.",
+  ]
+}
+
+test "a host that begins to fail is told apart from one that doesn't" {
+  db = failing(1)
+  var listener = Listener.new(by: "host")
+  _ = listener.hear("time,host,up\n{rows(0, 240, row => "web,1\n{clock(row)},db,{db[row]}")}")
+  expect listener.ask(:summary) == [
+    "web up has been steady at 1 since 09:00.",
+    "The latest web up is 1 at 12:59.",
+    "db up has been steady between 0 and 1 since 11:00.",
+    "The latest db up is 0 at 12:59.",
+  ]
+}
+
 test "however many of its checks fail, c doesn't say that the story is the same" {
   var listener = away_after(120, healthy(120) + checks(each(Share.all), each(0..20)))
   expect listener.changes() != []
@@ -40,7 +64,7 @@ test "however many of its checks fail, c doesn't say that the story is the same"
 
 test "lone spikes before a flicker stay lone spikes" {
   calm = List.filled_by(120, at => if at is 20 | 47 | 90 { 1 } else { 0 })
-  var listener = away_after(120, calm + failing(0)[120..])
+  var listener = away_after(120, calm + even_checks(0))
   expect listener.changes() == ["v has been steady between 0 and 1 since 11:00."]
   expect listener.ask(:whole_story).count(text => text.contains("lone spike")) == 3
 }
@@ -95,7 +119,7 @@ test "any value that stood still and then flickers is told, and not again as tha
 }
 
 test "a far spike in a flicker's first readings neither hides it nor widens it" {
-  noise = failing(each(0..4))[120..]
+  noise = even_checks(each(0..4))
   var listener = away_after(120, healthy(120) + noise[..12] + [900] + noise[12..])
   expect listener.changes() is [trend, spike]
     and tells_since(trend, "between 0 and 1", 120)
@@ -104,7 +128,7 @@ test "a far spike in a flicker's first readings neither hides it nor widens it" 
 
 test "a flicker after regular dips is told from about where it began" {
   dips = List.filled_by(303, at => if at % 10 == 9 { 0 } else { 1 })
-  var listener = away_after(303, dips + failing(each(0..4))[120..])
+  var listener = away_after(303, dips + even_checks(each(0..4)))
   expect listener.changes().any(text => tells_since(text, "between 0 and 1", 303))
 }
 
@@ -133,7 +157,7 @@ test "a flicker that's forgotten and then known again is the same stretch" {
 }
 
 test "a flicker isn't news if it's too narrow to matter, or follows other noise" {
-  noise = failing(0)[120..]
+  noise = even_checks(0)
   (before, later) = each(
     (List.filled(30, 0) + List.filled(90, 1000), noise.map(bit => 1000 + 5 * bit)),
     (noise.map(bit => 50 + bit), noise.reversed().map(bit => 45 + 10 * bit)),

@@ -84,10 +84,13 @@ pub fn checks(share: Share, seed: Int) -> List<Int> {
 
 pub fn healthy(count: Size) -> List<Int> { List.filled(count, 1) }
 
-// Two hours of a check that always passed, and two of one that fails half the time.
-pub fn failing(seed: Int) -> List<Int> {
-  healthy(120) + bits_of(seed)[..120].map(bit => if bit { 1 } else { 0 })
+// Two hours of a check that fails half the time.
+pub fn even_checks(seed: Int) -> List<Int> {
+  bits_of(seed)[..120].map(bit => if bit { 1 } else { 0 })
 }
+
+// The same, after two hours in which it always passed.
+pub fn failing(seed: Int) -> List<Int> { healthy(120) + even_checks(seed) }
 
 // A flicker between `usual` and `other`. It may have a third number, as far the other way.
 pub data Flicks { usual: Int, other: Int, values: List<Int> }

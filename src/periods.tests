@@ -40,6 +40,20 @@ test "times that are coarser than the rows still give its length" {
   expect said_of(wave(601, 15.0, 100.0, 30.0), row => row / 6).contains("about 150 seconds to a")
 }
 
+test "a daily swing takes a day, and says on which it began" {
+  visits = wave(336, 24.0, 100.0, 50.0).map(value => value.round_half_even())
+  lines = List.filled_by(visits.size, row => {
+    "2027-01-{(1 + row / 24).zero_pad(2)} {(row % 24).zero_pad(2)}:00,{visits[row]}\n"
+  })
+
+  var listener = Listener.new()
+  _ = listener.hear("time,visits\n{lines.join("")}")
+  expect listener.ask(:summary) == [
+    "visits has been swinging between 50 and 150 since 00:00 on 1 January, about 1 day to a swing.",
+    "The latest visits is 87 at 23:00.",
+  ]
+}
+
 test "a week of weekdays alone takes seven days" {
   values = List.filled_by(90, row => [100.0, 120.0, 140.0, 120.0, 80.0][row % 5])
   expect said_of(values, row => 1440 * (row / 5 * 7 + row % 5)).contains("about 7 days to a swing")

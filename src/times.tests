@@ -59,6 +59,21 @@ test "she's told once, before the story, if the dates can't be read" {
   expect not (later + listener.ask(:summary) + listener.ask(:catch_up)).has(in_file_order("date"))
 }
 
+test "times that stop are told at the eighth reading without one, and only then" {
+  var listener = Listener.new()
+  _ = listener.feed(List.filled(40, 20), is_live: false)
+  for row in 1..=18 {
+    news = listener.hear("soon,20\n")
+    if row == 8 {
+      expect news == ["time has stopped giving the times, so I speak of lines."]
+    } else {
+      expect news == []
+    }
+  }
+
+  expect listener.ask(:summary).last() == "The latest v is 20 at line 59."
+}
+
 test "there's no such warning with no time's name, or with times that are a count" {
   contents = each(
     "v\n{climb(false, (_, value) => "{value}")}",
