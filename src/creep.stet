@@ -68,13 +68,13 @@ fn Creep.follow(edit self, by: Scale) {
   if @has_left_treads() { @treads.clear() }
 }
 
-// The last digit may flicker for a while, as the value passes from one number to the next. But a
+// The last digit may slip back for a while, as the value passes from one number to the next. But a
 // value that misses its tread at more than an eighth of its readings isn't standing still.
 fn Creep.has_left_treads(self) -> Bool {
   top = @treads[@treads.size - 1]
   wait = if @treads is [.., below, _] { top.first - below.first } else { 0 }
-  is_flicker = top.is_small and @treads is [.., below, _] and @latest == below.height
-  (not is_flicker and (@is_still() or @away > 2 * lasting))
+  has_slipped_back = top.is_small and @treads is [.., below, _] and @latest == below.height
+  (not has_slipped_back and (@is_still() or @away > 2 * lasting))
     or top.misses > max(wait, @count - top.first) / 8 + lasting
 }
 
@@ -161,10 +161,10 @@ pub fn Creep.expects(self, value: F64) -> Bool {
 }
 
 // The readings at which it began to stand still, made its first move and made its last.
-pub data Course { start: Size, first_move: Size, last_move: Size }
+pub data Milestones { start: Size, first_move: Size, last_move: Size }
 
-pub fn Creep.course(self) -> Course {
-  Course {
+pub fn Creep.milestones(self) -> Milestones {
+  Milestones {
     start: @treads[@bottom].first,
     first_move: @treads[@bottom + 1].first,
     last_move: @treads[@treads.size - 1].first,

@@ -1,9 +1,10 @@
 // Divides values into straight pieces, cycles and stairs as they arrive, and sets lone spikes
 // aside.
 //
-// Unless a pattern takes their place, only the last three pieces are revised. It takes more
-// evidence to change a piece than to keep it. So the fit doesn't flicker between two descriptions
-// that are about as good.
+// Fitting lines revises only the last three pieces. But any number may be replaced by a pattern, a
+// creep, a speedup, a flicker, a standstill, a plateau that only got noisier, or the way back from
+// a step. It takes more evidence to change a piece than to keep it. So the fit doesn't waver
+// between two descriptions that are about as good.
 import ./creep { Creep }
 import ./cycle { Cycle }
 import ./event { Texture }
@@ -24,7 +25,7 @@ pub const fewest_values = 8
 // While there's a backlog, the fit is reviewed once in this many values.
 const backlog_stride = 4
 
-// How many of the last pieces may yet be revised.
+// How many of the last pieces may yet be revised by fitting lines.
 const revised_pieces = 3
 
 // How many of the last pieces may have a step that the values come back from.
@@ -805,7 +806,7 @@ fn Fit.follow_creeps(edit self) {
   if @creep() is some(moves) and @pieces[@last()].last_move is some(at) {
     if moves.goes_on() {
       if moves.has_just_moved() {
-        @pieces[@last()].last_move = @values_before(moves.course().last_move)
+        @pieces[@last()].last_move = @values_before(moves.milestones().last_move)
       }
 
       return
@@ -827,7 +828,7 @@ fn Fit.follow_creeps(edit self) {
 // has only paused needn't wait for them.
 fn Fit.find_slow_creep(edit self, by: Scale) {
   moves = @creeps.first_where(each => each.is_slow() and each.goes_on()) else return
-  is_shown = @pieces_from(@values_before(moves.course().last_move) - 1)
+  is_shown = @pieces_from(@values_before(moves.milestones().last_move) - 1)
     .any(each => each.shape is :aimless or each.shape == slope_of(moves))
   if is_shown or moves.has_kept_on() { @begin_creep(copy moves, by) }
 }
@@ -839,8 +840,8 @@ fn Fit.pieces_from(self, at: Size) -> [Piece] {
 
 // Makes one slope of the values since a creep's first move, unless that was in or out of a pattern.
 fn Fit.begin_creep(edit self, moves: Creep, by: Scale) {
-  (course, shape) = (moves.course(), slope_of(moves))
-  first = @values_before(course.first_move)
+  (milestones, shape) = (moves.milestones(), slope_of(moves))
+  first = @values_before(milestones.first_move)
   since = @pieces_from(first)
   if @after(@last_pattern) >= first or since.any(each => each.is_faster) { return }
   is_slope =
@@ -851,7 +852,7 @@ fn Fit.begin_creep(edit self, moves: Creep, by: Scale) {
   @drop_pieces_from(first)
   before = @pieces[@last()]
   is_plateau = before.shape is :level and first - before.first >= fewest_values
-  if before.shape != shape and (is_plateau or before.first < @values_before(course.start)) {
+  if before.shape != shape and (is_plateau or before.first < @values_before(milestones.start)) {
     @pieces.push(Piece { first })
     @reshape(@last() - 1, by, is_over: true)
   }
@@ -861,7 +862,7 @@ fn Fit.begin_creep(edit self, moves: Creep, by: Scale) {
     ..piece,
     shape,
     is_flatline: false,
-    last_move: if moves.defies_lines() { @values_before(course.last_move) } else { none },
+    last_move: if moves.defies_lines() { @values_before(milestones.last_move) } else { none },
     change: @values[@values.size - 1] - @values[piece.first],
     by,
   }

@@ -22,7 +22,7 @@ fn count_changes(values: [F64], from: Size) -> Int {
 }
 
 // A value that's mostly one number, but for its last digit, often stays there by chance.
-fn only_flickers(plateau: [F64], usual: F64, by: Scale) -> Bool {
+fn is_mostly_at(plateau: [F64], usual: F64, by: Scale) -> Bool {
   2 * plateau.count(value => value == usual) > plateau.size
     and plateau.all(value => by.is_rounding(value, usual))
 }
@@ -35,5 +35,5 @@ pub fn is_news(stuck_at: F64, values: [F64], first: Size, by: Scale) -> Bool {
   2 * count_changes(values, 0) >= lookback
     and 2 * count_changes(values, first) >= plateau.size
     and not steady.is_narrow(plateau, by)
-    and not only_flickers(plateau, stuck_at, by)
+    and not is_mostly_at(plateau, stuck_at, by)
 }

@@ -1,5 +1,5 @@
-// Tells when a value that flickers between neighboring numbers is only noise. README.md gives the
-// rule.
+// Tells when a value that flickers among two or three numbers is only noise. They may be any
+// distance apart. README.md gives the rule.
 //
 // Until that's known, each flick may be set aside as a spike. What's left then seems to have no
 // noise, so the next flick stands out just as far. So this looks at the readings as they came.

@@ -64,7 +64,8 @@ fn Version.add(edit self, lines: [u8], local_zone: zone.Zone) {
   }
 }
 
-type Course = undecided | top_down | bottom_up
+// Which way the file's rows are read.
+type Direction = undecided | top_down | bottom_up
 
 // What a version is to the story so far. If it `goes_on`, it has this many new rows.
 type Verdict = goes_on(Size) | too_soon | differs
@@ -75,7 +76,7 @@ type Verdict = goes_on(Size) | too_soon | differs
 pub type Intake {
   choices: Choices,
   version: Version,
-  course: Course = :undecided,
+  direction: Direction = :undecided,
   taken: List<Fingerprint> = [],
   queue: Deque<Row> = Deque(),
   deadline: Duration? = none,
@@ -98,7 +99,7 @@ pub fn Intake.receive(edit self, growth: Growth, now: Duration) -> Delivery {
   has_grown = @version.held.size > held_before
 
   // The time that it takes to read a long file doesn't count against it.
-  has_changed = growth.is_replaced or (@course is :bottom_up and has_grown)
+  has_changed = growth.is_replaced or (@direction is :bottom_up and has_grown)
   starts_clock = if @deadline is none { has_changed } else { growth.has_more }
   if starts_clock { @deadline = now + time_to_save }
 
@@ -111,16 +112,16 @@ pub fn Intake.receive(edit self, growth: Growth, now: Duration) -> Delivery {
       }
       :too_soon if now < deadline or has_grown => {}
       :too_soon | :differs => {
-        (@course, @taken, @deadline) = (:undecided, [], none)
+        (@direction, @taken, @deadline) = (:undecided, [], none)
         delivery.starts_over = true
       }
     }
   }
 
-  if @deadline is none and @course is not :bottom_up {
-    if @course is :undecided { @course = @version.course(growth.has_more) }
-    if @course is not :undecided { @take_new_rows(@version.held.size) }
-    delivery.begins_at_bottom = @course is :bottom_up
+  if @deadline is none and @direction is not :bottom_up {
+    if @direction is :undecided { @direction = @version.direction(growth.has_more) }
+    if @direction is not :undecided { @take_new_rows(@version.held.size) }
+    delivery.begins_at_bottom = @direction is :bottom_up
   }
 
   delivery.rows = @next_portion()
@@ -129,7 +130,7 @@ pub fn Intake.receive(edit self, growth: Growth, now: Duration) -> Delivery {
 }
 
 // It takes the whole file to show that its newest row is first.
-fn Version.course(self, has_more: Bool) -> Course {
+fn Version.direction(self, has_more: Bool) -> Direction {
   if not @may_be_newest_first() { return :top_down }
   if has_more or @held.is_empty() { return :undecided }
 
@@ -140,7 +141,7 @@ fn Version.course(self, has_more: Bool) -> Course {
 
 fn Intake.compare(self, has_more: Bool) -> Verdict {
   if @taken.is_empty() or @version.is_utf16 { return :differs }
-  if @course is :bottom_up { @compare_bottom_up(has_more) } else { @compare_top_down(has_more) }
+  if @direction is :bottom_up { @compare_bottom_up(has_more) } else { @compare_top_down(has_more) }
 }
 
 fn Intake.compare_top_down(self, has_more: Bool) -> Verdict {
@@ -187,7 +188,7 @@ fn Intake.goes_on_from(self, shared: [Row], prints: [Fingerprint]) -> Bool {
 // rows, since it starts over with them if more are added below.
 fn Intake.take_new_rows(edit self, count: Size) {
   edit version = @version
-  if @course is :bottom_up {
+  if @direction is :bottom_up {
     @taken.append(version.prints[..count].reversed())
     for row in reverse version.held[..count] { @queue.push_back(row) }
   } else {

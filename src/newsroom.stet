@@ -247,6 +247,9 @@ fn Newsroom.catch_up(edit self) -> List<Line> {
   var untold: Size = 0
   for at in live {
     sentences = @narrators[at].catch_up(@columns.series[at])
+
+    // The last sentence only says how far the value has got, and any before it is a change. So if
+    // it's alone, nothing is lost by leaving it out, as `Narrator.catch_up` claims.
     is_same = sentences.size == 1
     if is_same and roster.is_crowd(@columns, live.size) {
       untold += 1
