@@ -1,6 +1,7 @@
 // A column's story: the pieces of its fit, joined into the events that a person would name.
 import ./event { Event, Kind }
-import ./fit { Fit, Piece, Shape }
+import ./fit/fit { Fit }
+import ./fit/piece { Piece, Shape }
 import ./repeat { Repeat }
 import ./scale
 import ./series { Series }
@@ -133,8 +134,8 @@ fn kind_of(piece: Piece) -> Kind? {
     :unclear => none
     :level => :level
     :aimless => :aimless
-    :rise => if piece.is_faster { :faster_rise } else { :rise }
-    :fall => if piece.is_faster { :faster_fall } else { :fall }
+    :rise => if piece.origin is :speedup { :faster_rise } else { :rise }
+    :fall => if piece.origin is :speedup { :faster_fall } else { :fall }
     :cycle(swing) if swing.only_pauses => if swing.slope() > 0.0 {
       :stairs_up
     } else {
@@ -158,10 +159,10 @@ fn period_of(shape: Shape) -> F64 {
 // Returns whether a piece carries on the trend that began with another.
 fn carries_on(piece: Piece, opener: Piece) -> Bool {
   match (opener.shape, piece.shape) {
-    (:rise, :rise) | (:fall, :fall) => not piece.is_faster
+    (:rise, :rise) | (:fall, :fall) => piece.origin is not :speedup
     (:aimless, :aimless) => true
     (:level, :level) => (piece.mean - opener.mean).abs() <= piece.by.visible
-    (:cycle(_), :cycle(_)) => piece.is_new_rate
+    (:cycle(_), :cycle(_)) => piece.origin is :new_rate
     else => false
   }
 }
@@ -193,7 +194,7 @@ fn events_of(fitted: Fit) -> List<Event> {
   })
 
   // Nor is one that's dwarfed by earlier changes.
-  has_to_last = is_spiky or fitted.pieces[fitted.pieces.size - 1].is_dwarfed
+  has_to_last = is_spiky or fitted.pieces[fitted.pieces.size - 1].step is some(:dwarfed)
   held_back = if has_to_last and fitted.may_be_in_spike() { 1 } else { 0 }
 
   // The first piece of the trend that `events` ends with, if it ends with one.
@@ -203,7 +204,7 @@ fn events_of(fitted: Fit) -> List<Event> {
   var untaken: Size = 0
   for index in 0..fitted.pieces.size - held_back {
     piece = fitted.piece_to_tell(index)
-    if piece.begins_with_step {
+    if piece.begins_with_step() {
       kind: Kind = if values[piece.first] > values[piece.first - 1] { :step_up } else { :step_down }
       events.push(Event { kind, first: readings[piece.first - 1], last: readings[piece.first] })
       opener = none
@@ -219,12 +220,12 @@ fn events_of(fitted: Fit) -> List<Event> {
       // A plateau has to be steady as a whole, and a slope only across the gap.
       reach = if piece.shape is :level { earlier.first } else { from }
       if carries_on(piece, earlier) and fitted.may_reach_back(index, reach) {
-        (before.last, before.gave_way) = (last, piece.gave_way)
+        (before.last, before.gave_way) = (last, piece.ending is :gave_way)
         continue
       }
 
       // A faster slope's first value is already on its way.
-      farthest = piece.first - if piece.is_faster { 1 } else { 0 }
+      farthest = piece.first - if piece.origin is :speedup { 1 } else { 0 }
       corner = joint(values, from - 1, farthest, before.kind, earlier.by.visible)
       before.last = readings[corner]
       if fitted.may_reach_back(index, corner) { first = readings[corner] }
@@ -235,8 +236,12 @@ fn events_of(fitted: Fit) -> List<Event> {
       first,
       last,
       period: period_of(piece.shape),
-      gave_way: piece.gave_way,
-      texture: if kind is :level { piece.texture } else { :plain },
+      gave_way: piece.ending is :gave_way,
+      texture: match piece.origin {
+        :flicker if kind is :level => :flicker
+        :standstill(:after_flicker) if kind is :level => :stilled
+        else => :plain
+      },
     })
 
     opener = piece

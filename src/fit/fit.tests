@@ -1,4 +1,4 @@
-import ./signals { noisy, through, wave }
+import ../signals { noisy, through, wave }
 
 fn fit_of(values: [F64], is_live: Bool = true) -> Fit {
   var fit = Fit.new()
@@ -10,7 +10,7 @@ fn fit_of(values: [F64], is_live: Bool = true) -> Fit {
 fn Fit.outline(self) -> Text {
   var names = List<Text>()
   for piece in @pieces {
-    if piece.begins_with_step { names.push("step@{@readings.kept[piece.first]}") }
+    if piece.begins_with_step() { names.push("step@{@readings.kept[piece.first]}") }
     match piece.shape {
       :unclear => {}
       :cycle(swing) => names.push("cycle/{swing.whole_length()}")

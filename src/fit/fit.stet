@@ -5,19 +5,19 @@
 // creep, a speedup, a flicker, a standstill, a plateau that only got noisier, or the way back from
 // a step. It takes more evidence to change a piece than to keep it. So the fit doesn't waver
 // between two descriptions that are about as good.
-import ./creep { Creep }
-import ./cycle { Cycle }
-import ./event { Texture }
-import ./flatline
-import ./flicker { Flicker }
-import ./line { Cut, Line }
-import ./scale { Scale }
-import ./scatter { Scatter }
-import ./sieve { Sieve, widest_spike }
-import ./speedup
-import ./stairs { Stairs }
-import ./steady
-import ./way_back
+import ../creep { Creep }
+import ../cycle { Cycle }
+import ../flatline
+import ../flicker { Flicker }
+import ../line { Cut, Line }
+import ../scale { Scale }
+import ../scatter { Scatter }
+import ../sieve { Sieve, widest_spike }
+import ../speedup
+import ../stairs { Stairs }
+import ../steady
+import ../way_back
+import ./piece { Origin, Piece, Shape, Step }
 
 // Nothing is said about fewer values than this, and no run of fewer is called level.
 pub const fewest_values = 8
@@ -43,38 +43,6 @@ const dwarfing = 45.0
 
 // A piece that isn't plainly anything is left unclear until it has this many values.
 const patience = 5 * fewest_values
-
-// A piece is `unclear` while it's too short to tell, and `aimless` if it isn't steady and has no
-// other shape.
-pub type Shape = unclear | level | aimless | rise | fall | cycle(Cycle) | stairs(Stairs)
-
-// A pattern repeats, and isn't judged as a line.
-fn Shape.is_pattern(self) -> Bool { self is :cycle(_) | :stairs(_) }
-
-// A piece lasts until the next one begins. `mean`, `change` and `by` are from when it was last
-// shaped. `is_dwarfed` says that its step wasn't seen as a jump, and counts only because it lasts.
-// `is_new_rate` says that a cycle is the one before it, which now climbs or falls faster or slower.
-// `gave_way` says that a cycle ended while its values still went up and down. `is_flatline` says
-// that a lively plateau has stuck at one number, and that the piece has no other. `is_faster` says
-// that a slope is far steeper than the one that it carries on from. A slope that creeps has the
-// position of its `last_move`. A plateau whose `texture` isn't plain stands apart from the
-// one before it, though no line would show that.
-pub data Piece {
-  first: Size,
-  shape: Shape = :unclear,
-  begins_with_step: Bool = false,
-  is_dwarfed: Bool = false,
-  is_new_rate: Bool = false,
-  gave_way: Bool = false,
-  is_flatline: Bool = false,
-  is_faster: Bool = false,
-  texture: Texture = :plain,
-  last_move: Size? = none,
-  slope_start: Size? = none,  // the first piece of its slope, once that's settled
-  mean: F64 = 0.0,
-  change: F64 = 0.0,
-  by: Scale = Scale {},
-}
 
 // A plateau that the readings have lately left, and the first reading that did.
 type Unrest { plateau: Piece, reading: Size, since: Scatter }
@@ -142,7 +110,7 @@ pub fn Fit.may_reach_back(self, index: Size, from: Size) -> Bool {
   }
 
   if piece.shape is not :level { return true }
-  if piece.is_flatline or piece.texture is not :plain { return false }
+  if piece.origin is :standstill(_) | :flicker { return false }
   start = max(from, piece.first - scale.window)
   end = min(@end_of(index), piece.first + scale.window)
   calm = @values_of(index).first_items(steady.latest_count)
@@ -185,17 +153,15 @@ fn Fit.place_flicker(edit self, reading: Size, resolution: F64) {
 fn Fit.take_in_flicker(edit self, reading: Size, resolution: F64) {
   first = @start_of_flicker(reading)
   if first == @values.size or not @has_mistaken_flicker(first) { return }
-  begins_with_step = @has_step_at(first)
+  step = @step_at(first)
   @drop_pieces_from(first)
   by = @sort_as_flicker(@readings.kept[first], resolution)
-  is_same_plateau = not begins_with_step
+  is_same_plateau = step is none
     and @pieces.last() is some(before)
     and before.shape is :level
-    and not before.is_flatline
+    and not before.is_stuck()
     and steady.holds(@values_of(@last()), by)
-  if not is_same_plateau {
-    @pieces.push(Piece { first, shape: :level, begins_with_step })
-  }
+  if not is_same_plateau { @pieces.push(Piece { first, shape: :level, step }) }
 
   @reshape(@last(), by)
 }
@@ -226,7 +192,7 @@ fn Fit.sort_as_flicker(edit self, reading: Size, resolution: F64) -> Scale {
 // have stuck, unless a step has told of the move.
 fn Fit.standstill_before(self, reading: Size, by: Scale) -> F64? {
   latest = @pieces[@last() - if @may_be_in_spike() { 1 } else { 0 }]
-  if latest.is_flatline { return latest.mean }
+  if latest.is_stuck() { return latest.mean }
   if not (flicker.enough <= reading <= @readings.count) { return none }
   values = @values[@values_before(reading - flicker.enough)..@values_before(reading)]
   still = try values.last()
@@ -286,7 +252,7 @@ fn Fit.find_passage(self, onset: Onset, resolution: F64) -> Size? {
   is_passage = @flicks.has([onset.still])
     and ((next - onset.still) - (onset.still - previous)).abs() <= resolution / 2.0
     and runs[rest..].all(run => run[0] == previous or run[0] == onset.still)
-    and not @has_step_at(at + 1)
+    and @step_at(at + 1) is none
     and @after(@last_pattern) <= at
   if is_passage { at } else { none }
 }
@@ -298,7 +264,8 @@ fn Fit.take_in_passage(edit self, from: Size, onset: Onset, resolution: F64) {
   by = @sort_as_flicker(@readings.start_of(onset.reading), resolution)
   change = Line.through(@values_of(@last())).change()
   edit piece = @pieces[@last()]
-  piece = Piece { ..piece, shape, is_flatline: false, texture: :plain, last_move: none, change, by }
+  piece = Piece { ..piece, shape, ending: :plain, change, by }
+  if piece.origin is :standstill(_) | :flicker { piece.origin = :fitted }
 }
 
 // Makes a plateau of a flicker, which stands apart from the standstill before it. A step to it
@@ -306,11 +273,11 @@ fn Fit.take_in_passage(edit self, from: Size, onset: Onset, resolution: F64) {
 fn Fit.begin_flicker(edit self, onset: Onset, resolution: F64) {
   first = @values_before(onset.reading)
   is_beside = not (scale.lowest(@flicks.numbers) <= onset.still <= scale.highest(@flicks.numbers))
-  begins_with_step = is_beside and @has_step_at(first)
+  step = if is_beside { @step_at(first) } else { none }
   @drop_pieces_from(onset.calm + 1)
   by = @sort_as_flicker(@readings.start_of(onset.reading), resolution)
   mean = Line.through(@values[first..]).mean
-  @pieces.push(Piece { first, shape: :level, begins_with_step, texture: :flicker, mean, by })
+  @pieces.push(Piece { first, shape: :level, step, origin: :flicker, mean, by })
   @reshape(@last() - 1, @pieces[@last() - 1].by, is_over: true)
 }
 
@@ -321,8 +288,8 @@ fn Fit.start_of_flicker(self, reading: Size) -> Size {
   for index in reverse 0..@pieces.size {
     (piece, end) = (@pieces[index], @end_of(index))
     if end <= start { break }
-    if piece.is_flatline or (piece.shape.is_pattern() and piece.first < start) { return end }
-    if piece.texture is not :plain { return max(start, piece.first + 1) }
+    if piece.is_stuck() or (piece.shape.is_pattern() and piece.first < start) { return end }
+    if piece.is_marked() { return max(start, piece.first + 1) }
   }
 
   start
@@ -335,7 +302,7 @@ fn Fit.has_mistaken_flicker(self, first: Size) -> Bool {
   is_whole = since[0].first == first
   if not is_whole and since[0].shape is :rise | :fall { return false }
   @reading_count - @readings.kept[first] > @values.size - first
-    or since[1..].any(each => each.begins_with_step or each.shape.is_pattern())
+    or since[1..].any(each => each.begins_with_step() or each.shape.is_pattern())
     or (is_whole and since.any(each => each.shape is not :level))
 }
 
@@ -349,7 +316,7 @@ fn Fit.forget_flicker(edit self, resolution: F64) {
 fn Fit.is_flickering_at(self, at: Size) -> Bool {
   flick = @last_flick else return false
   @pieces_from(@values_before(flick))[1..].all(each => {
-    each.first > at or (each.shape is :level | :unclear | :aimless and not each.begins_with_step)
+    each.first > at or (each.shape is :level | :unclear | :aimless and not each.begins_with_step())
   })
 }
 
@@ -378,10 +345,17 @@ fn Fit.find_end_of_flicker(edit self, resolution: F64) {
   @last_flick = none
   if not is_news { return }
 
-  (begins_with_step, was_apart) = (@has_step_at(first), @pieces[@last()].first >= first)
+  (step, was_apart) = (@step_at(first), @pieces[@last()].first >= first)
   @drop_pieces_from(first)
   (before, by) = (@last(), @graph_scale(resolution))
-  @pieces.push(Piece { first, shape: :level, begins_with_step, texture: :stilled, mean: still, by })
+  @pieces.push(Piece {
+    first,
+    shape: :level,
+    step,
+    origin: :standstill(:after_flicker),
+    mean: still,
+    by,
+  })
 
   // The standstill may have tilted the line through the flicker, or kept it from being steady.
   if not was_apart and @pieces[before].shape is :unclear | :rise | :fall {
@@ -396,7 +370,7 @@ fn is_flat(values: [F64]) -> Bool { values.all(value => value == values[0]) }
 fn Fit.latest_plateau(self) -> Plateau? {
   index = try @pieces.find_last_where(each => each.shape is not :unclear)
   piece = @pieces[index]
-  if piece.shape is not :level or piece.is_flatline { return none }
+  if piece.shape is not :level or piece.is_stuck() { return none }
   Plateau { piece, was_left: index < @last() }
 }
 
@@ -413,21 +387,21 @@ fn Fit.find_flatline(edit self, resolution: F64) {
   if @after(@last_pattern) > plateau.piece.first { return }
   before = @values[..@start_of_repeats()]
   is_news = flatline.is_news(@repeats.value, before, plateau.piece.first, by)
-    or (plateau.piece.texture is :flicker and @has_stuck_beside_flicker(before))
+    or (plateau.piece.origin is :flicker and @has_stuck_beside_flicker(before))
   if not is_news { return }
   if @unrest.take() is some(unrest) {
     for each in unrest.since.values[@readings.count - unrest.reading..] { @keep(each) }
   }
 
   first = @start_of_repeats()
-  begins_with_step = @has_step_at(first)
+  step = @step_at(first)
   @drop_pieces_from(if plateau.was_left { first } else { plateau.piece.first })
   if not plateau.was_left { @pieces.push(plateau.piece) }
   @pieces.push(Piece {
     first,
     shape: :level,
-    begins_with_step,
-    is_flatline: true,
+    step,
+    origin: :standstill(:stuck),
     mean: @repeats.value,
     by,
   })
@@ -444,11 +418,17 @@ fn Fit.has_stuck_beside_flicker(self, before: [F64]) -> Bool {
     and @flicks.has(before.last_items(fewest_values))
     and not @flicks.has([@repeats.value])
     and @pieces_from(before.size - 1)
-      .all(each => each.first < before.size or not each.begins_with_step)
+      .all(each => each.first < before.size or not each.begins_with_step())
 }
 
-fn Fit.has_step_at(self, first: Size) -> Bool {
-  @pieces.any(each => each.first == first and each.begins_with_step)
+// Returns the step for a piece that's to begin at this value, in place of any that does now.
+fn Fit.step_at(self, first: Size) -> Step? {
+  later = @pieces[@pieces.partition_point(each => each.first < first)..]
+  if later.first() is some(piece) and piece.first == first and piece.begins_with_step() {
+    :seen
+  } else {
+    none
+  }
 }
 
 fn Fit.drop_pieces_from(edit self, first: Size) {
@@ -475,7 +455,7 @@ fn Fit.take_in_unless_noise(edit self, value: F64, resolution: F64, is_latest: B
 
 fn Fit.find_unrest(self, value: F64) -> Unrest? {
   plateau = @pieces[@last()]
-  if plateau.shape is not :level or plateau.is_flatline or @is_flick(value) { return none }
+  if plateau.shape is not :level or plateau.is_stuck() or @is_flick(value) { return none }
   since = try Scatter.after(@values_of(@last()), value, try @last_scale)
   Unrest { plateau, reading: @readings.count, since }
 }
@@ -532,15 +512,15 @@ fn Fit.take_in(edit self, value: F64, resolution: F64, is_latest: Bool) {
 fn Fit.find_way_back(self) -> Size? {
   earliest = max(@pieces.size - remembered_pieces, (@last_pattern else 0) + 1)
   if earliest > @last() { return none }
-  step = earliest + (try @pieces[earliest..].find_last_where(each => each.begins_with_step))
+  step = earliest + (try @pieces[earliest..].find_last_where(each => each.begins_with_step()))
   slope = @pieces[step..].find_last_where(each => each.shape is :rise | :fall)
   from = if slope is some(later) { @end_of(step + later) - 1 } else { @pieces[step].first }
   (away, by) = (@values[from], try @last_scale)
   for index in reverse earliest..=step {
     (before, after) = (@pieces[index - 1], @pieces[index])
-    if before.shape is not :level and not after.begins_with_step { continue }
+    if before.shape is not :level and not after.begins_with_step() { continue }
     home = if before.shape is :level { before.mean } else { @values[after.first - 1] }
-    chance = if before.is_flatline { 0.0 } else { 3.0 * before.by.noise }
+    chance = if before.is_stuck() { 0.0 } else { 3.0 * before.by.noise }
     is_away = (away - home).abs() > max(chance, (@values[after.first] - home).abs() / 8.0)
       and not by.is_rounding(away, home)
       and not @flicks.has([away, home])
@@ -563,7 +543,7 @@ fn Fit.step_back(edit self, first: Size, by: Scale) {
     if @pieces.size < count { return }
   }
 
-  @pieces.push(Piece { first, begins_with_step: true, is_dwarfed: true })
+  @pieces.push(Piece { first, step: :dwarfed })
   @next_full_review = 0
   @reshape(@last() - 1, by, is_over: true)
   @reshape(@last(), by)
@@ -576,7 +556,7 @@ fn Fit.graph_scale(self, resolution: F64) -> Scale {
   for index in reverse 0..@pieces.size {
     (piece, end) = (@pieces[index], @end_of(index))
     if @values.size - end >= scale.short_window or piece.first < from + fewest_values { break }
-    if piece.is_flatline {
+    if piece.is_stuck() {
       return Scale.of(
         @values[from..piece.first + 1].last_items(scale.window) + @values[end..],
         resolution,
@@ -606,7 +586,7 @@ fn Fit.rescale(edit self, resolution: F64) -> Scale {
 // A jump counts as a step at once, as it would look on a graph, until the values come back.
 fn Fit.append(edit self, value: F64) {
   if @may_be_in_spike() {
-    if @pieces[@last()].is_dwarfed {
+    if @pieces[@last()].step is some(:dwarfed) {
       @test_dwarfed_step(value)
     } else {
       @remove_spike_before(value)
@@ -621,7 +601,7 @@ fn Fit.append(edit self, value: F64) {
       // In a backlog, the last few values before it haven't been reviewed.
       if @pieces[@last()].shape is :level { _ = @split_at_calm(by) }
       if @pieces[@last()].shape is :unclear { @reshape(@last(), by, is_over: true) }
-      @pieces.push(Piece { first: @values.size, begins_with_step: true, is_dwarfed: not is_seen })
+      @pieces.push(Piece { first: @values.size, step: if is_seen { :seen } else { :dwarfed } })
     }
   }
 
@@ -639,7 +619,7 @@ fn Fit.keep(edit self, value: F64) {
 
 // Any move from a flatline is a jump, however small it is beside the old noise.
 fn Fit.ends_flatline(self, value: F64) -> Bool {
-  @pieces[@last()].is_flatline and value != @values[@values.size - 1]
+  @pieces[@last()].is_stuck() and value != @values[@values.size - 1]
 }
 
 fn Fit.is_flick(self, value: F64) -> Bool {
@@ -663,7 +643,7 @@ fn Fit.least_seen_jump(self, by: Scale) -> F64 {
 
 // Returns whether the last step is so recent that the values may yet come back.
 pub fn Fit.may_be_in_spike(self) -> Bool {
-  @pieces[@last()].begins_with_step and @values_of(@last()).size <= widest_spike
+  @pieces[@last()].begins_with_step() and @values_of(@last()).size <= widest_spike
 }
 
 fn Fit.is_new_jump(self, value: F64, least: F64) -> Bool {
@@ -744,7 +724,7 @@ fn Fit.remove_spike_before(edit self, value: F64) {
   if @readings.count - @readings.kept[first] > widest_spike { return }
   (_, height) = @peak_from(first)
   offset = value - @values[first - 1]
-  leeway = if @pieces[@last() - 1].is_flatline { 0.0 } else { height.abs() / 3.0 }
+  leeway = if @pieces[@last() - 1].is_stuck() { 0.0 } else { height.abs() / 3.0 }
   if offset.abs() > leeway { return }
 
   // Any spikes just before it would then have come back to `value` too.
@@ -773,7 +753,7 @@ fn Fit.remove_spike_from_swing(edit self, value: F64) {
 fn Fit.review(edit self, by: Scale) {
   if @pieces[@last()].shape is :cycle(swing) { return @review_cycle(swing, by) }
   if @pieces[@last()].shape is :stairs(_) { return }
-  if @search_for_cycle(by) or @pieces[@last()].is_flatline or @is_young_flicker() { return }
+  if @search_for_cycle(by) or @pieces[@last()].is_stuck() or @is_young_flicker() { return }
   if @creep() is none {
     @review_lines(by)
     @find_slow_creep(by)
@@ -785,7 +765,7 @@ fn Fit.review(edit self, by: Scale) {
 // Until a flicker's own plateau is as long as it took to know it, a shape in that may be chance.
 fn Fit.is_young_flicker(self) -> Bool {
   values = @values_of(@last())
-  @pieces[@last()].texture is :flicker and values.size < flicker.enough and @flicks.has(values)
+  @pieces[@last()].origin is :flicker and values.size < flicker.enough and @flicks.has(values)
 }
 
 fn slope_of(moves: Creep) -> Shape {
@@ -795,7 +775,7 @@ fn slope_of(moves: Creep) -> Shape {
 // Returns the moves of the last piece, if that's a slope that creeps.
 fn Fit.creep(self) -> read Creep? {
   piece = @pieces[@last()]
-  if piece.last_move is none { return none }
+  if piece.ending is not :last_move(_) { return none }
   @creeps.first_where(each => piece.shape == slope_of(each))
 }
 
@@ -803,10 +783,10 @@ fn Fit.creep(self) -> read Creep? {
 // its last move, and one that no longer stands still is left to the lines.
 fn Fit.follow_creeps(edit self) {
   by = @last_scale else return
-  if @creep() is some(moves) and @pieces[@last()].last_move is some(at) {
+  if @creep() is some(moves) and @pieces[@last()].ending is :last_move(at) {
     if moves.goes_on() {
       if moves.has_just_moved() {
-        @pieces[@last()].last_move = @values_before(moves.milestones().last_move)
+        @pieces[@last()].ending = :last_move(@values_before(moves.milestones().last_move))
       }
 
       return
@@ -815,7 +795,7 @@ fn Fit.follow_creeps(edit self) {
     if moves.is_still() and at + 1 < @values.size {
       @begin_lines(Piece { first: at + 1 }, by)
     } else {
-      @pieces[@last()].last_move = none
+      @pieces[@last()].ending = :plain
     }
   }
 
@@ -843,9 +823,9 @@ fn Fit.begin_creep(edit self, moves: Creep, by: Scale) {
   (milestones, shape) = (moves.milestones(), slope_of(moves))
   first = @values_before(milestones.first_move)
   since = @pieces_from(first)
-  if @after(@last_pattern) >= first or since.any(each => each.is_faster) { return }
+  if @after(@last_pattern) >= first or since.any(each => each.origin is :speedup) { return }
   is_slope =
-    since.all(each => each.shape == shape and not (each.begins_with_step and each.first >= first))
+    since.all(each => each.shape == shape and not (each.begins_with_step() and each.first >= first))
   if is_slope and not moves.defies_lines() { return }
 
   // It takes in the readings before its first move, unless they're a plateau.
@@ -861,8 +841,12 @@ fn Fit.begin_creep(edit self, moves: Creep, by: Scale) {
   @pieces[@last()] = Piece {
     ..piece,
     shape,
-    is_flatline: false,
-    last_move: if moves.defies_lines() { @values_before(milestones.last_move) } else { none },
+    origin: if piece.is_stuck() { :fitted } else { piece.origin },
+    ending: if moves.defies_lines() {
+      :last_move(@values_before(milestones.last_move))
+    } else {
+      :plain
+    },
     change: @values[@values.size - 1] - @values[piece.first],
     by,
   }
@@ -885,7 +869,7 @@ fn Fit.start_of_slope(self) -> Size? {
       }
     }
 
-    if piece.begins_with_step or piece.is_faster { break }
+    if piece.begins_with_step() or piece.origin is :speedup { break }
   }
 
   found
@@ -898,11 +882,11 @@ fn Fit.split_at_speedup(edit self, by: Scale) {
   if @last() - revised_pieces >= start { @pieces[@last() - revised_pieces].slope_start = start }
 
   // With no step between them, a slope begins at the last value of the trend before it.
-  from = if slope.begins_with_step { slope.first } else { max(slope.first - 1, 0) }
+  from = if slope.begins_with_step() { slope.first } else { max(slope.first - 1, 0) }
   corner = speedup.find(@values[from..], slope.shape is :rise, by.resolution) else return
   first = from + corner + 1
   @drop_pieces_from(first)
-  @pieces.push(Piece { first, shape: slope.shape, is_faster: true })
+  @pieces.push(Piece { first, shape: slope.shape, origin: :speedup })
   @next_full_review = 0
   @reshape(@last(), by)
 }
@@ -917,10 +901,7 @@ fn Fit.follow_stairs(edit self) {
       found = flight.follow(@values)
       @pieces[@last()].shape = :stairs(flight)
       end = found else return
-      @begin_lines(
-        Piece { first: end.at, begins_with_step: end.is_step, is_dwarfed: end.is_step },
-        by,
-      )
+      @begin_lines(Piece { first: end.at, step: if end.is_step { :dwarfed } else { none } }, by)
     }
     else => if stairs.find(@values, @after(@last_pattern), by) is some((flight, start)) {
       @begin_stairs(flight, start)
@@ -930,13 +911,9 @@ fn Fit.follow_stairs(edit self) {
 
 // Replaces everything from `start` on by stairs.
 fn Fit.begin_stairs(edit self, flight: Stairs, start: Size) {
-  var begins_with_step = false
-  while @pieces.last() is some(last) and last.first >= start {
-    begins_with_step = last.first == start and last.begins_with_step
-    _ = @pieces.pop()
-  }
-
-  @push_pattern(Piece { first: start, shape: :stairs(flight), begins_with_step })
+  step = @step_at(start)
+  @drop_pieces_from(start)
+  @push_pattern(Piece { first: start, shape: :stairs(flight), step })
 }
 
 fn Fit.push_pattern(edit self, piece: Piece) {
@@ -1013,7 +990,7 @@ fn Fit.begin_cycle(edit self, swing: Cycle, start: Size) {
   while @pieces.last() is some(last) and last.first >= earliest {
     if last.first <= start {
       if swing.from(last.first - start).is_far_from_any(@values[last.first..start]) { break }
-      (piece.first, piece.begins_with_step) = (last.first, last.begins_with_step)
+      piece = Piece { first: last.first, step: @step_at(last.first) }
     }
 
     _ = @pieces.pop()
@@ -1030,7 +1007,7 @@ fn Fit.review_cycle(edit self, swing: Cycle, by: Scale) {
   found = swing.find_end(@values[first..]) else return @review_drift(swing)
   if found.fate is :in_doubt { return @review_drift(swing) }
   end = first + found.at
-  @pieces[@last()].gave_way = found.fate is :gave_way
+  @pieces[@last()].ending = if found.fate is :gave_way { :gave_way } else { :plain }
 
   // A cycle that has shifted, shrunk or changed its pace runs straight on into another.
   from = max(min(end, @values.size - 7 * length / 2), first)
@@ -1050,12 +1027,12 @@ fn Fit.review_cycle(edit self, swing: Cycle, by: Scale) {
 // A step that has lasted settles any doubt about a cycle before it, which ended where that began.
 fn Fit.trim_cycle_before_step(edit self, by: Scale) {
   last = @last()
-  if last == 0 or not @pieces[last].begins_with_step { return }
+  if last == 0 or not @pieces[last].begins_with_step() { return }
   :cycle(swing) = @pieces[last - 1].shape else return
   found = swing.find_end(@values_of(last - 1)) else return
   end = @pieces[last - 1].first + found.at
   if @pieces[last].first - end <= widest_spike { return }
-  @pieces[last - 1].gave_way = found.fate is not :stopped
+  @pieces[last - 1].ending = if found.fate is :stopped { :plain } else { :gave_way }
   @pieces.insert(last, Piece { first: end })
   @reshape(last, by, is_over: true)
 }
@@ -1071,11 +1048,8 @@ fn Fit.review_drift(edit self, swing: Cycle) {
     return
   }
 
-  @push_cycle(
-    Piece { first: first + turn, is_new_rate: swing.from(turn).leads_to(next) },
-    next,
-    first + turn,
-  )
+  origin: Origin = if swing.from(turn).leads_to(next) { :new_rate } else { :fitted }
+  @push_cycle(Piece { first: first + turn, origin }, next, first + turn)
 }
 
 fn Fit.review_lines(edit self, by: Scale) {
@@ -1163,7 +1137,7 @@ fn Fit.split_last(edit self, from: Size, by: Scale) -> Bool {
   })
 
   @next_full_review = 0
-  @pieces[@last()].begins_with_step = @has_step(@last(), cut, by)
+  @pieces[@last()].step = @step_into(@last(), cut, by)
 
   // Until this turn was found, it pulled on the joint before it.
   if @has_free_joint(@last() - 1) { @move_joint(@last() - 1, by) }
@@ -1173,15 +1147,14 @@ fn Fit.split_last(edit self, from: Size, by: Scale) -> Bool {
 }
 
 // A joint is free to move while the piece after it is short, unless it's where a pattern or a creep
-// ended, where a slope got faster, where a flicker began, or at either end of a flatline.
+// ended, where a slope got faster, where a flicker began or ended, or at either end of a flatline.
 fn Fit.has_free_joint(self, piece: Size) -> Bool {
   piece > 0
     and @values_of(piece).size <= settling_values
     and not @pieces[piece - 1].shape.is_pattern()
-    and @pieces[piece - 1].last_move is none
-    and not @pieces[piece].is_faster
-    and @pieces[piece].texture is :plain
-    and not @pieces[piece - 1..piece + 1].any(each => each.is_flatline)
+    and @pieces[piece - 1].ending is not :last_move(_)
+    and not @pieces[piece - 1].is_stuck()
+    and @pieces[piece].origin is :fitted | :new_rate
 }
 
 // Returns where the values begin that have a say in where a piece starts.
@@ -1194,8 +1167,8 @@ fn Fit.review_last_joint(edit self, by: Scale) {
   last = @last()
   from = @start_of_context(last)
   current = Cut.of(@values[from..], @pieces[last].first - from)
-  @pieces[last].begins_with_step = @has_step(last, current, by)
-  if @pieces[last].begins_with_step or is_worthwhile(current, @values[from..], by, 0.25) {
+  @pieces[last].step = @step_into(last, current, by)
+  if @pieces[last].begins_with_step() or is_worthwhile(current, @values[from..], by, 0.25) {
     @move_joint(last, by)
   } else if not @would_unsettle(last - 1, @values.size, steady.most_strays, by) {
     _ = @pieces.pop()
@@ -1203,7 +1176,7 @@ fn Fit.review_last_joint(edit self, by: Scale) {
 }
 
 fn Fit.move_joint(edit self, piece: Size, by: Scale) {
-  if @pieces[piece].begins_with_step { return }
+  if @pieces[piece].begins_with_step() { return }
   (from, joint, end) = (@start_of_context(piece), @pieces[piece].first, @end_of(piece))
   best = Cut.best(@values[from..end], by.step_cost())
 
@@ -1212,16 +1185,16 @@ fn Fit.move_joint(edit self, piece: Size, by: Scale) {
   if distance == 0 or distance > max((end - joint) / 2, 3) { return }
   if @would_unsettle(piece - 1, from + best.at, most_strays: 0, by) { return }
   @pieces[piece].first = from + best.at
-  @pieces[piece].begins_with_step = @has_step(piece, best, by)
+  @pieces[piece].step = @step_into(piece, best, by)
   if joint - from <= scale.window / 2 { @reshape(piece - 1, by, is_over: true) }
 }
 
-// Returns whether a piece, which is the second line of `cut`, begins with a step. Both the
-// lines and the two readings themselves have to show one.
-fn Fit.has_step(self, index: Size, cut: Cut, by: Scale) -> Bool {
+// Returns the step that a piece begins with, if any, given that it's the second line of `cut`. Both
+// the lines and the two readings themselves have to show one.
+fn Fit.step_into(self, index: Size, cut: Cut, by: Scale) -> Step? {
   piece = @pieces[index]
-  if piece.is_dwarfed { return true }
-  if @flicks.has(@values[piece.first - 1..piece.first + 1]) { return false }
+  if piece.step is some(:dwarfed) { return :dwarfed }
+  if @flicks.has(@values[piece.first - 1..piece.first + 1]) { return none }
   change = @values[piece.first] - @values[piece.first - 1]
   height = if (change > 0.0) == (cut.gap() > 0.0) {
     min(change.abs(), cut.gap().abs())
@@ -1231,12 +1204,14 @@ fn Fit.has_step(self, index: Size, cut: Cut, by: Scale) -> Bool {
 
   steepest = max(cut.left.slope().abs(), cut.right.slope().abs())
   needed = max(by.visible, 3.0 * steepest)
-  if piece.begins_with_step { return height > needed / 2.0 }
+  if piece.begins_with_step() {
+    return if height > needed / 2.0 { :seen } else { none }
+  }
 
   // One of several moves in the same direction is part of a slope.
   is_alone =
     @values.get(piece.first + 1) is some(next) and (next - @values[piece.first]) / change < 0.5
-  is_alone and height > needed and cut.strain() > 2.0 * by.step_cost()
+  if is_alone and height > needed and cut.strain() > 2.0 * by.step_cost() { :seen } else { none }
 }
 
 fn slope_shape(line: Line, by: Scale, strictness: F64) -> Shape? {
@@ -1256,7 +1231,7 @@ fn Fit.shape_of(self, piece: Size, line: Line, by: Scale, is_over: Bool) -> Shap
   was = @pieces[piece].shape
   is_still_sloping = line.change().abs() >= 0.3 * by.visible
     and was == (if line.slope() > 0.0 { Shape.rise } else { Shape.fall })
-  if is_still_sloping or @pieces[piece].is_faster { return was }
+  if is_still_sloping or @pieces[piece].origin is :speedup { return was }
 
   // A short slope has to be plain to see.
   strictness = if line.count < 5.0 and not is_over { 2.0 } else { 1.0 }
@@ -1274,7 +1249,7 @@ fn Fit.is_steady(self, index: Size, by: Scale) -> Bool {
   if piece.shape is :level { return steady.holds(values, by) }
 
   // Otherwise a slow drift could be told as one steady stretch after another.
-  if index > 0 and @pieces[index - 1].shape is :level and not piece.begins_with_step {
+  if index > 0 and @pieces[index - 1].shape is :level and not piece.begins_with_step() {
     return values.size >= patience and steady.is_plain_noise(values)
   }
 
