@@ -30,15 +30,13 @@ pub fn Kind.is_cycle(self) -> Bool { self is :cycle | :climbing_cycle | :falling
 
 pub fn Kind.is_run(self) -> Bool { self is :spike_run | :dip_run }
 
-// What sets a steady stretch apart. One that's `flat` is at one number, and so is one that has
-// `stilled` after a flicker. A `flicker` has this texture only if it ended a standstill.
-pub type Texture = plain | flat | flicker | stilled
+// A steady stretch `is_still` if it's at one number, and not in a band. It `is_marked` if it's a
+// flicker that ended a standstill, or the standstill after a flicker.
+pub data Texture { is_still: Bool = false, is_marked: Bool = false }
 
 // Returns whether a steady stretch is another than the one that was told, even in the same place.
-table has_changed(told: Texture, now: Texture) -> Bool {
-  :flat or :stilled  | :flicker => true
-  :plain or :flicker | :stilled => true
-  _                  | _        => false
+fn has_changed(told: Texture, now: Texture) -> Bool {
+  now.is_marked and now.is_still != told.is_still
 }
 
 // `first` and `last` are positions among a column's readings. A step has the readings on each side
@@ -51,7 +49,7 @@ pub data Event {
   last: Size,
   period: F64 = 0.0,
   gave_way: Bool = false,
-  texture: Texture = :plain,
+  texture: Texture = Texture {},
 } where first <= last
 
 pub fn Event.middle(self) -> Size { (@first + @last) / 2 }
@@ -59,6 +57,8 @@ pub fn Event.middle(self) -> Size { (@first + @last) / 2 }
 pub fn Event.covers(self, reading: Size) -> Bool { @first <= reading <= @last }
 
 pub fn Event.count(self) -> Int { @last - @first + 1 }
+
+pub fn Event.is_marked_flicker(self) -> Bool { @texture.is_marked and not @texture.is_still }
 
 // The ends of a trend are estimates, which may move by this many readings without a correction.
 const leeway = 8

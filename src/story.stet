@@ -1,5 +1,5 @@
 // A column's story: the pieces of its fit, joined into the events that a person would name.
-import ./event { Event, Kind }
+import ./event { Event, Kind, Texture }
 import ./fit/fit { Fit }
 import ./fit/piece { Piece, Shape }
 import ./repeat { Repeat }
@@ -111,7 +111,7 @@ pub fn Story.account_of(self, told: Event) -> Event? {
 
   // A run of spikes that gave way may have lost most of what was told of it to the next. So may a
   // flicker, to a standstill.
-  if (told.kind.is_run() or told.texture is :flicker)
+  if (told.kind.is_run() or told.is_marked_flicker())
       and later.first_where(each => each.kind == told.kind and each.first == told.first)
         is some(run) {
     return run
@@ -182,6 +182,32 @@ fn joint(values: [F64], last: Size, first: Size, before: Kind, visible: F64) -> 
   turn
 }
 
+// A trend that may yet take in more pieces, and the first of those. `first` and `last` are
+// readings.
+type Trend { opener: Piece, kind: Kind, first: Size, last: Size, gave_way: Bool }
+
+// The number that a flicker gave way to is a standstill even if it has wavered since. Any other
+// stretch is one for as long as its readings are equal.
+fn Trend.texture(self, fitted: Fit) -> Texture {
+  if @kind is not :level { return Texture {} }
+  if @opener.is_marked() {
+    return Texture { is_still: @opener.origin is :standstill(_), is_marked: true }
+  }
+
+  Texture { is_still: fitted.is_still(@first, @last) }
+}
+
+fn Trend.event(self, fitted: Fit) -> Event {
+  Event {
+    kind: @kind,
+    first: @first,
+    last: @last,
+    period: period_of(@opener.shape),
+    gave_way: @gave_way,
+    texture: @texture(fitted),
+  }
+}
+
 fn events_of(fitted: Fit) -> List<Event> {
   (values, readings) = (fitted.values[..], fitted.readings.kept[..])
   var events = List<Event>()
@@ -197,62 +223,43 @@ fn events_of(fitted: Fit) -> List<Event> {
   has_to_last = is_spiky or fitted.pieces[fitted.pieces.size - 1].step is some(:dwarfed)
   held_back = if has_to_last and fitted.may_be_in_spike() { 1 } else { 0 }
 
-  // The first piece of the trend that `events` ends with, if it ends with one.
-  var opener: Piece? = none
+  // The trend that comes after `events`, if there is one.
+  var latest: Trend? = none
 
   // The value after that trend.
   var untaken: Size = 0
   for index in 0..fitted.pieces.size - held_back {
     piece = fitted.piece_to_tell(index)
     if piece.begins_with_step() {
+      if latest.take() is some(before) { events.push(before.event(fitted)) }
       kind: Kind = if values[piece.first] > values[piece.first - 1] { :step_up } else { :step_down }
       events.push(Event { kind, first: readings[piece.first - 1], last: readings[piece.first] })
-      opener = none
     }
 
     kind = kind_of(piece) else continue
     from = replace(edit untaken, fitted.end_of(index))
     var first = readings[piece.first]
-    last = readings[untaken - 1]
-    if opener is some(earlier) {
-      edit before = events[events.size - 1]
-
+    (last, gave_way) = (readings[untaken - 1], piece.ending is :gave_way)
+    if edit latest is some(before) {
       // A plateau has to be steady as a whole, and a slope only across the gap.
-      reach = if piece.shape is :level { earlier.first } else { from }
-      if carries_on(piece, earlier) and fitted.may_reach_back(index, reach) {
-        (before.last, before.gave_way) = (last, piece.ending is :gave_way)
+      reach = if piece.shape is :level { before.opener.first } else { from }
+      if carries_on(piece, before.opener) and fitted.may_reach_back(index, reach) {
+        (before.last, before.gave_way) = (last, gave_way)
         continue
       }
 
       // A faster slope's first value is already on its way.
       farthest = piece.first - if piece.origin is :speedup { 1 } else { 0 }
-      corner = joint(values, from - 1, farthest, before.kind, earlier.by.visible)
+      corner = joint(values, from - 1, farthest, before.kind, before.opener.by.visible)
       before.last = readings[corner]
+      events.push(before.event(fitted))
       if fitted.may_reach_back(index, corner) { first = readings[corner] }
     }
 
-    events.push(Event {
-      kind,
-      first,
-      last,
-      period: period_of(piece.shape),
-      gave_way: piece.ending is :gave_way,
-      texture: match piece.origin {
-        :flicker if kind is :level => :flicker
-        :standstill(:after_flicker) if kind is :level => :stilled
-        else => :plain
-      },
-    })
-
-    opener = piece
+    latest = Trend { opener: piece, kind, first, last, gave_way }
   }
 
-  for edit each in events {
-    if each.kind is :level and each.texture is :plain and fitted.is_still(each.first, each.last) {
-      each.texture = :flat
-    }
-  }
-
+  if latest is some(trend) { events.push(trend.event(fitted)) }
   events.append(of_spikes)
   events.sort_by_int(each => each.last)
   events
