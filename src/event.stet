@@ -89,9 +89,19 @@ pub fn bearer(story: [Event], told: Event, usual_place: Size) -> Event? {
   story.last_where(now => now.bears_out(told)).map(now => now)
 }
 
+// The claims make two exceptions. They're stated apart from `has_changed`, which they check.
+pub spec fn has_begun_to_flicker(was: Event, now: Event) -> Bool {
+  was.texture.is_still and now.texture == Texture { is_still: false, is_marked: true }
+}
+
+pub spec fn has_ceased_to_flicker(was: Event, now: Event) -> Bool {
+  not was.texture.is_still and now.texture == Texture { is_still: true, is_marked: true }
+}
+
 pub spec fn is_within(inner: Event, outer: Event, margin: Int) -> Bool {
   inner.kind == outer.kind
-    and not has_changed(inner.texture, outer.texture)
+    and not has_begun_to_flicker(inner, outer)
+    and not has_ceased_to_flicker(inner, outer)
     and outer.first - margin <= inner.first
     and inner.last <= outer.last + margin
 }
@@ -108,7 +118,9 @@ pub spec fn still_holds(told: Event, story: [Event]) -> Bool {
 // Returns whether something like an event was told about some of its readings.
 pub spec fn is_known(now: Event, told: [Event]) -> Bool {
   any was in told {
-    overlaps(was, now) and not has_changed(was.texture, now.texture)
+    overlaps(was, now)
+      and not has_begun_to_flicker(was, now)
+      and not has_ceased_to_flicker(was, now)
   }
 }
 
