@@ -28,16 +28,21 @@ const memory = farthest_onset + long_wait
 const fewest_flicks = 2
 
 // `numbers` are those of the last flicker that was known to be noise, and `is_known` says that it
-// still is.
+// still is. `last_flick` is the reading at which it last moved, until it has given way to one
+// number.
 pub type Flicker {
   pub readonly latest: List<F64> = [],
   pub readonly numbers: List<F64> = [],
+  pub readonly last_flick: Size? = none,
   is_known: Bool = false,
 }
 
-// One that has `begun` has lasted this many readings. One that has `flicked` has just moved among
-// its numbers, and one that has `died` stays at them.
-pub type Change = begun(Size) | flicked | died
+// A flicker that has just become known, and has lasted since the reading `first`. `earlier_flick`
+// is the last of the flicker before it, if that never gave way to one number.
+pub data Finding { first: Size, earlier_flick: Size? }
+
+// One that has `died` stays at its numbers, but seldom moves.
+pub type Change = found(Finding) | died
 
 pub fn Flicker.new() -> Flicker { Flicker {} }
 
@@ -46,7 +51,8 @@ pub fn Flicker.has(self, values: [F64]) -> Bool {
   @is_known and values.all(value => @numbers.has(value))
 }
 
-pub fn Flicker.add(edit self, value: F64, by: Scale?) -> Change? {
+// Takes the value of the reading that's `at` this position.
+pub fn Flicker.add(edit self, value: F64, at: Size, by: Scale?) -> Change? {
   if @latest.size == 2 * memory { @latest = copy @latest.last_items(memory) }
   @latest.push(value)
   if @latest.size < enough { return none }
@@ -55,18 +61,29 @@ pub fn Flicker.add(edit self, value: F64, by: Scale?) -> Change? {
     @numbers = try noise_in(values, try by)
     @is_known = true
     recent = @latest.last_items(farthest_back)
-    other = recent.find_last_where(each => not @numbers.has(each)) else -1
-    return :begun(recent.size - other - 1)
+    first = start_of_run(recent, at, each => @numbers.has(each))
+    flick = start_of_run(recent, at, each => each == value)
+    return :found(Finding { first, earlier_flick: replace(edit @last_flick, flick) })
   }
 
   if not @is_quiet() {
     move = values.last_items(2)
-    return if move[0] != move[1] and @has(move) { :flicked } else { none }
+    if move[0] != move[1] and @has(move) { @last_flick = at }
+    return none
   }
 
   @is_known = false
   if values.all(each => @numbers.has(each)) { :died } else { none }
 }
+
+// Returns the reading from which these values all `belong`, given that the last is `at` this one.
+fn start_of_run(values: [F64], at: Size, belongs: fn(F64) -> Bool) -> Size {
+  other = values.find_last_where(value => not belongs(value)) else -1
+  at + 1 - (values.size - other - 1)
+}
+
+// Call this once the last flicker has given way to one number.
+pub fn Flicker.note_end(edit self) { @last_flick = none }
 
 // Returns whether the latest readings have too few flicks for the last flicker to be going on.
 pub fn Flicker.is_quiet(self) -> Bool {

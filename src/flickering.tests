@@ -116,7 +116,7 @@ pub fn Flicks.draw(edit rng: random.Rng) -> Flicks {
 
   values.extend([usual, usual + gap])
   var watch = Flicker.new()
-  for value in values { _ = watch.add(F64(value), Scale { resolution: 1.0 }) }
+  for at, value in values { _ = watch.add(F64(value), at, Scale { resolution: 1.0 }) }
   if watch.has([F64(usual)]) {
     Flicks { usual, other: usual + gap, values }
   } else {

@@ -8,7 +8,7 @@
 import ../creep { Creep }
 import ../cycle { Cycle }
 import ../flatline
-import ../flicker { Flicker }
+import ../flicker { Finding, Flicker }
 import ../line { Cut, Line }
 import ../scale { Scale }
 import ../scatter { Scatter }
@@ -63,8 +63,7 @@ pub type Fit {
   unrest: Unrest? = none,
   repeats: Repeats = Repeats {},
   creeps: [Creep; 2] = [Creep.new(is_up: true), Creep.new(is_up: false)],
-  flicks: Flicker = Flicker.new(),
-  last_flick: Size? = none,  // a reading, until its flicker has given way to one number
+  flicker: Flicker = Flicker.new(),
   last_scale: Scale? = none,
   graph_from: Size = 0,  // the values before this have no say in the scale
   next_full_review: Size = 0,
@@ -126,22 +125,18 @@ pub fn Fit.add(edit self, value: F64, resolution: F64, is_latest: Bool) {
   if @repeats.plateau is none { @repeats.plateau = @latest_plateau() }
   @take_in_unless_noise(value, resolution, is_latest)
   if @repeats.count >= flatline.length { @find_flatline(resolution) }
-  match @flicks.add(value, @last_scale) {
-    some(:begun(count)) => {
-      @place_flicker(@reading_count - count, resolution)
-      @last_flick = @reading_count - @repeats.count
-    }
-    some(:flicked) => @last_flick = @reading_count - 1
+  match @flicker.add(value, @reading_count - 1, @last_scale) {
+    some(:found(finding)) => @place_flicker(finding, resolution)
     some(:died) => @forget_flicker(resolution)
     none => {}
   }
 
-  if @last_flick is not none { @find_end_of_flicker(resolution) }
+  @find_end_of_flicker(resolution)
 }
 
-// Finds a place in the story for a flicker that's now known, and has lasted since this reading.
-fn Fit.place_flicker(edit self, reading: Size, resolution: F64) {
-  onset = @find_onset(resolution) else return @take_in_flicker(reading, resolution)
+// Finds a place in the story for a flicker that's now known.
+fn Fit.place_flicker(edit self, finding: Finding, resolution: F64) {
+  onset = @find_onset(finding, resolution) else return @take_in_flicker(finding.first, resolution)
   match @find_passage(onset, resolution) {
     some(from) => @take_in_passage(from, onset, resolution)
     none => @begin_flicker(onset, resolution)
@@ -176,7 +171,7 @@ fn Fit.sort_as_flicker(edit self, reading: Size, resolution: F64) -> Scale {
   @values.truncate(@readings.kept.size)
   @graph_from = min(@graph_from, @values.size)
   (latest, numbers) =
-    (copy @flicks.latest.last_items(@reading_count - reading), copy @flicks.numbers)
+    (copy @flicker.latest.last_items(@reading_count - reading), copy @flicker.numbers)
   for part in latest.chunks_by(value => numbers.has(value)) {
     for value in part { @keep(value) }
     is_far = not steady.strays(numbers, part, Scale { resolution }).is_empty()
@@ -215,10 +210,10 @@ type Onset { reading: Size, still: F64, calm: Size }
 
 // Returns where the flicker that has just become known ended a standstill, if that's news. It's at
 // the flick that had the longest wait, or the latest of those.
-fn Fit.find_onset(self, resolution: F64) -> Onset? {
+fn Fit.find_onset(self, finding: Finding, resolution: F64) -> Onset? {
   by = try @last_scale
   var found: Onset? = none, longest = -1
-  for count in 1..=min(@flicks.latest.size, flicker.farthest_onset) {
+  for count in 1..=min(@flicker.latest.size, flicker.farthest_onset) {
     reading = @reading_count - count
 
     // A flicker's first flicks may have passed for the last lone spikes of its standstill.
@@ -228,14 +223,15 @@ fn Fit.find_onset(self, resolution: F64) -> Onset? {
       @standstill_before(reading, by) else continue
     }
 
-    wait = @flicks.wait_before(count, still) else continue
+    wait = @flicker.wait_before(count, still) else continue
     if wait <= longest { continue }
     longest = wait
     found = Onset { reading, still, calm: @values_before(reading - flicker.long_wait) }
   }
 
   onset = try found
-  is_old = @is_flickering_at(onset.calm) or @pieces_from(onset.calm)[0].shape.is_pattern()
+  is_old = (finding.earlier_flick is some(flick) and @carries_flicker(flick, onset.calm))
+    or @pieces_from(onset.calm)[0].shape.is_pattern()
   if is_old or @is_flicker_narrow(resolution) { none } else { onset }
 }
 
@@ -243,13 +239,13 @@ fn Fit.find_onset(self, resolution: F64) -> Onset? {
 // That's what this flicker is if the value rested at the number before the standstill, and came
 // from there with no step. Returns the last value at that number, if so.
 fn Fit.find_passage(self, onset: Onset, resolution: F64) -> Size? {
-  [low, high] = @flicks.numbers[..] else return none
+  [low, high] = @flicker.numbers[..] else return none
   earlier = @values[..onset.calm]
   at = try earlier.find_last_where(value => value != onset.still)
   (previous, next) = (earlier[at], if onset.still == low { high } else { low })
   runs = earlier[..at + 1].last_items(scale.window).chunks_by(value => value)
   rest = try runs.find_last_where(run => run[0] == previous and run.size >= flicker.long_wait)
-  is_passage = @flicks.has([onset.still])
+  is_passage = @flicker.has([onset.still])
     and ((next - onset.still) - (onset.still - previous)).abs() <= resolution / 2.0
     and runs[rest..].all(run => run[0] == previous or run[0] == onset.still)
     and @step_at(at + 1) is none
@@ -272,7 +268,7 @@ fn Fit.take_in_passage(edit self, from: Size, onset: Onset, resolution: F64) {
 // stands only if it's to one side of that.
 fn Fit.begin_flicker(edit self, onset: Onset, resolution: F64) {
   first = @values_before(onset.reading)
-  is_beside = not (scale.lowest(@flicks.numbers) <= onset.still <= scale.highest(@flicks.numbers))
+  is_beside = not (scale.lowest(@flicker.numbers) <= onset.still <= scale.highest(@flicker.numbers))
   step = if is_beside { @step_at(first) } else { none }
   @drop_pieces_from(onset.calm + 1)
   by = @sort_as_flicker(@readings.start_of(onset.reading), resolution)
@@ -312,9 +308,8 @@ fn Fit.forget_flicker(edit self, resolution: F64) {
   @last_scale = @graph_scale(resolution)
 }
 
-// Returns whether the story has the last flicker going on as far as this value.
-fn Fit.is_flickering_at(self, at: Size) -> Bool {
-  flick = @last_flick else return false
+// Returns whether the story has a flicker going on from the reading `flick` as far as this value.
+fn Fit.carries_flicker(self, flick: Size, at: Size) -> Bool {
   @pieces_from(@values_before(flick))[1..].all(each => {
     each.first > at or (each.shape is :level | :unclear | :aimless and not each.begins_with_step())
   })
@@ -322,27 +317,28 @@ fn Fit.is_flickering_at(self, at: Size) -> Bool {
 
 // This goes by the whole graph, even if the scale has since left some of it off.
 fn Fit.is_flicker_narrow(self, resolution: F64) -> Bool {
-  steady.is_narrow(@flicks.numbers, Scale.of(@values, resolution))
+  steady.is_narrow(@flicker.numbers, Scale.of(@values, resolution))
 }
 
 // Returns whether the last piece is a slope that goes farther than the last flicker could take it.
 fn Fit.outgrows_flicker(self) -> Bool {
   @pieces[@last()].shape is :rise | :fall
-    and scale.range(@values_of(@last())) > scale.range(@flicks.numbers)
+    and scale.range(@values_of(@last())) > scale.range(@flicker.numbers)
 }
 
 // If the last flicker has given way to one number, that's a plateau of its own. A pattern or a
 // longer slope may only have paused, so it's left to end by its own rule.
 fn Fit.find_end_of_flicker(edit self, resolution: F64) {
+  flick = @flicker.last_flick else return
   latest = @values.last_items(flicker.enough)
-  if latest.size < flicker.enough or not is_flat(latest) or not @flicks.is_quiet() { return }
+  if latest.size < flicker.enough or not is_flat(latest) or not @flicker.is_quiet() { return }
   if @pieces[@last()].shape.is_pattern() { return }
   still = latest[0]
   first = max(1 + (@values.find_last_where(value => value != still) else -1), @after(@last_pattern))
   is_news = first > 0
-    and @is_flickering_at(first - 1)
+    and @carries_flicker(flick, first - 1)
     and not (@outgrows_flicker() or @is_flicker_narrow(resolution))
-  @last_flick = none
+  @flicker.note_end()
   if not is_news { return }
 
   (step, was_apart) = (@step_at(first), @pieces[@last()].first >= first)
@@ -407,7 +403,7 @@ fn Fit.find_flatline(edit self, resolution: F64) {
   })
 
   if plateau.was_left { @reshape(@last() - 1, by, is_over: true) }
-  (@flicks, @last_flick) = (Flicker.new(), none)
+  @flicker = Flicker.new()
   @last_scale = @graph_scale(resolution)
 }
 
@@ -415,8 +411,8 @@ fn Fit.find_flatline(edit self, resolution: F64) {
 // with no step. However seldom it had changed, that's no chance.
 fn Fit.has_stuck_beside_flicker(self, before: [F64]) -> Bool {
   @repeats.count == flatline.length
-    and @flicks.has(before.last_items(fewest_values))
-    and not @flicks.has([@repeats.value])
+    and @flicker.has(before.last_items(fewest_values))
+    and not @flicker.has([@repeats.value])
     and @pieces_from(before.size - 1)
       .all(each => each.first < before.size or not each.begins_with_step())
 }
@@ -482,7 +478,7 @@ fn Fit.take_in(edit self, value: F64, resolution: F64, is_latest: Bool) {
     early = copy @values
     self = Fit {
       reading_count: early.size,
-      flicks: copy @flicks,
+      flicker: copy @flicker,
       last_scale: Scale.of(early, resolution),
     }
 
@@ -523,7 +519,7 @@ fn Fit.find_way_back(self) -> Size? {
     chance = if before.is_stuck() { 0.0 } else { 3.0 * before.by.noise }
     is_away = (away - home).abs() > max(chance, (@values[after.first] - home).abs() / 8.0)
       and not by.is_rounding(away, home)
-      and not @flicks.has([away, home])
+      and not @flicker.has([away, home])
     if is_away and way_back.find(@values[from..], home, by) is some(at) { return from + at }
   }
 
@@ -623,7 +619,7 @@ fn Fit.ends_flatline(self, value: F64) -> Bool {
 }
 
 fn Fit.is_flick(self, value: F64) -> Bool {
-  @values.last() is some(before) and @flicks.has([before, value])
+  @values.last() is some(before) and @flicker.has([before, value])
 }
 
 fn Fit.is_next_stair(self, value: F64) -> Bool {
@@ -765,7 +761,7 @@ fn Fit.review(edit self, by: Scale) {
 // Until a flicker's own plateau is as long as it took to know it, a shape in that may be chance.
 fn Fit.is_young_flicker(self) -> Bool {
   values = @values_of(@last())
-  @pieces[@last()].origin is :flicker and values.size < flicker.enough and @flicks.has(values)
+  @pieces[@last()].origin is :flicker and values.size < flicker.enough and @flicker.has(values)
 }
 
 fn slope_of(moves: Creep) -> Shape {
@@ -946,7 +942,7 @@ fn Fit.search_for_cycle(edit self, by: Scale) -> Bool {
       first = count - room + start
 
       // Among the few numbers of a flicker, a few repeats come by chance.
-      is_chance = count - first < flicker.enough and @flicks.has(@values[first..])
+      is_chance = count - first < flicker.enough and @flicker.has(@values[first..])
 
       // Stairs may turn out to be part of a swing, but other steps mustn't hide where they ended.
       hides_stairs = swing.only_pauses and first < @after(@last_pattern)
@@ -1194,7 +1190,7 @@ fn Fit.move_joint(edit self, piece: Size, by: Scale) {
 fn Fit.step_into(self, index: Size, cut: Cut, by: Scale) -> Step? {
   piece = @pieces[index]
   if piece.step is some(:dwarfed) { return :dwarfed }
-  if @flicks.has(@values[piece.first - 1..piece.first + 1]) { return none }
+  if @flicker.has(@values[piece.first - 1..piece.first + 1]) { return none }
   change = @values[piece.first] - @values[piece.first - 1]
   height = if (change > 0.0) == (cut.gap() > 0.0) {
     min(change.abs(), cut.gap().abs())
