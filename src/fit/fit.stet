@@ -60,6 +60,7 @@ pub type Fit {
   pub readonly readings: Sieve = Sieve.new(),
   pub readonly pieces: List<Piece> = [Piece { first: 0 }],
   pub readonly reading_count: Size = 0,
+  resolution: F64 = 0.0,  // the worth of the last digit
   unrest: Unrest? = none,
   repeats: Repeats = Repeats {},
   creeps: [Creep; 2] = [Creep.new(is_up: true), Creep.new(is_up: false)],
@@ -119,38 +120,38 @@ pub fn Fit.may_reach_back(self, index: Size, from: Size) -> Bool {
 
 // Takes the next value. `is_latest` is false if more are already waiting.
 pub fn Fit.add(edit self, value: F64, resolution: F64, is_latest: Bool) {
-  @reading_count += 1
+  (@reading_count, @resolution) = (@reading_count + 1, resolution)
   if value != @repeats.value { @repeats = Repeats { value } }
   @repeats.count += 1
   if @repeats.plateau is none { @repeats.plateau = @latest_plateau() }
-  @take_in_unless_noise(value, resolution, is_latest)
-  if @repeats.count >= flatline.length { @find_flatline(resolution) }
+  @take_in_unless_noise(value, is_latest)
+  if @repeats.count >= flatline.length { @find_flatline() }
   match @flicker.add(value, @reading_count - 1, @last_scale) {
-    some(:found(finding)) => @place_flicker(finding, resolution)
-    some(:died) => @forget_flicker(resolution)
+    some(:found(finding)) => @place_flicker(finding)
+    some(:died) => @forget_flicker()
     none => {}
   }
 
-  @find_end_of_flicker(resolution)
+  @find_end_of_flicker()
 }
 
 // Finds a place in the story for a flicker that's now known.
-fn Fit.place_flicker(edit self, finding: Finding, resolution: F64) {
-  onset = @find_onset(finding, resolution) else return @take_in_flicker(finding.first, resolution)
-  match @find_passage(onset, resolution) {
-    some(from) => @take_in_passage(from, onset, resolution)
-    none => @begin_flicker(onset, resolution)
+fn Fit.place_flicker(edit self, finding: Finding) {
+  onset = @find_onset(finding) else return @take_in_flicker(finding.first)
+  match @find_passage(onset) {
+    some(from) => @take_in_passage(from, onset)
+    none => @begin_flicker(onset)
   }
 }
 
 // The readings from this one on are only noise. They're a plateau, in place of whatever was made of
 // them.
-fn Fit.take_in_flicker(edit self, reading: Size, resolution: F64) {
+fn Fit.take_in_flicker(edit self, reading: Size) {
   first = @start_of_flicker(reading)
   if first == @values.size or not @has_mistaken_flicker(first) { return }
   step = @step_at(first)
   @drop_pieces_from(first)
-  by = @sort_as_flicker(@readings.kept[first], resolution)
+  by = @sort_as_flicker(@readings.kept[first])
   is_same_plateau = step is none
     and @pieces.last() is some(before)
     and before.shape is :level
@@ -163,22 +164,21 @@ fn Fit.take_in_flicker(edit self, reading: Size, resolution: F64) {
 
 // Sorts the readings from this one on again, once their pieces have been dropped. Only one that's
 // far from the flicker is a spike. Returns the scale that they give.
-fn Fit.sort_as_flicker(edit self, reading: Size, resolution: F64) -> Scale {
+fn Fit.sort_as_flicker(edit self, reading: Size) -> Scale {
   @last_pattern = @pieces.find_last_where(each => each.shape.is_pattern())
   @last_cycle = @pieces.find_last_where(each => each.shape is :cycle(_))
   (@unrest, @repeats.plateau, @next_full_review) = (none, none, 0)
-  @readings.rewind(reading)
-  @values.truncate(@readings.kept.size)
+  @rewind(reading)
   @graph_from = min(@graph_from, @values.size)
   (latest, numbers) =
     (copy @flicker.latest.last_items(@reading_count - reading), copy @flicker.numbers)
   for part in latest.chunks_by(value => numbers.has(value)) {
-    for value in part { @keep(value) }
-    is_far = not steady.strays(numbers, part, Scale { resolution }).is_empty()
+    @keep_all(part)
+    is_far = not steady.strays(numbers, part, Scale { resolution: @resolution }).is_empty()
     if is_far { @set_spike_aside(@values.size - part.size) }
   }
 
-  by = @graph_scale(resolution)
+  by = @graph_scale()
   @last_scale = by
   by
 }
@@ -210,7 +210,7 @@ type Onset { reading: Size, still: F64, calm: Size }
 
 // Returns where the flicker that has just become known ended a standstill, if that's news. It's at
 // the flick that had the longest wait, or the latest of those.
-fn Fit.find_onset(self, finding: Finding, resolution: F64) -> Onset? {
+fn Fit.find_onset(self, finding: Finding) -> Onset? {
   by = try @last_scale
   var found: Onset? = none, longest = -1
   for count in 1..=min(@flicker.latest.size, flicker.farthest_onset) {
@@ -232,13 +232,13 @@ fn Fit.find_onset(self, finding: Finding, resolution: F64) -> Onset? {
   onset = try found
   is_old = (finding.earlier_flick is some(flick) and @carries_flicker(flick, onset.calm))
     or @pieces_from(onset.calm)[0].shape.is_pattern()
-  if is_old or @is_flicker_narrow(resolution) { none } else { onset }
+  if is_old or @is_flicker_narrow() { none } else { onset }
 }
 
 // A coarse value that moves slowly flickers each time that it passes from one number to the next.
 // That's what this flicker is if the value rested at the number before the standstill, and came
 // from there with no step. Returns the last value at that number, if so.
-fn Fit.find_passage(self, onset: Onset, resolution: F64) -> Size? {
+fn Fit.find_passage(self, onset: Onset) -> Size? {
   [low, high] = @flicker.numbers[..] else return none
   earlier = @values[..onset.calm]
   at = try earlier.find_last_where(value => value != onset.still)
@@ -246,7 +246,7 @@ fn Fit.find_passage(self, onset: Onset, resolution: F64) -> Size? {
   runs = earlier[..at + 1].last_items(scale.window).chunks_by(value => value)
   rest = try runs.find_last_where(run => run[0] == previous and run.size >= flicker.long_wait)
   is_passage = @flicker.has([onset.still])
-    and ((next - onset.still) - (onset.still - previous)).abs() <= resolution / 2.0
+    and ((next - onset.still) - (onset.still - previous)).abs() <= @resolution / 2.0
     and runs[rest..].all(run => run[0] == previous or run[0] == onset.still)
     and @step_at(at + 1) is none
     and @after(@last_pattern) <= at
@@ -254,10 +254,10 @@ fn Fit.find_passage(self, onset: Onset, resolution: F64) -> Size? {
 }
 
 // Makes one slope of the piece that has the value at `from`, the standstill and the flicker.
-fn Fit.take_in_passage(edit self, from: Size, onset: Onset, resolution: F64) {
+fn Fit.take_in_passage(edit self, from: Size, onset: Onset) {
   shape: Shape = if onset.still > @values[from] { :rise } else { :fall }
   @drop_pieces_from(from + 1)
-  by = @sort_as_flicker(@readings.start_of(onset.reading), resolution)
+  by = @sort_as_flicker(@readings.start_of(onset.reading))
   change = Line.through(@values_of(@last())).change()
   edit piece = @pieces[@last()]
   piece = Piece { ..piece, shape, ending: :plain, change, by }
@@ -266,12 +266,12 @@ fn Fit.take_in_passage(edit self, from: Size, onset: Onset, resolution: F64) {
 
 // Makes a plateau of a flicker, which stands apart from the standstill before it. A step to it
 // stands only if it's to one side of that.
-fn Fit.begin_flicker(edit self, onset: Onset, resolution: F64) {
+fn Fit.begin_flicker(edit self, onset: Onset) {
   first = @values_before(onset.reading)
   is_beside = not (scale.lowest(@flicker.numbers) <= onset.still <= scale.highest(@flicker.numbers))
   step = if is_beside { @step_at(first) } else { none }
   @drop_pieces_from(onset.calm + 1)
-  by = @sort_as_flicker(@readings.start_of(onset.reading), resolution)
+  by = @sort_as_flicker(@readings.start_of(onset.reading))
   mean = Line.through(@values[first..]).mean
   @pieces.push(Piece { first, shape: :level, step, origin: :flicker, mean, by })
   @reshape(@last() - 1, @pieces[@last() - 1].by, is_over: true)
@@ -303,9 +303,9 @@ fn Fit.has_mistaken_flicker(self, first: Size) -> Bool {
 }
 
 // A flicker that has died no longer counts as noise, so a lone flick is a spike again.
-fn Fit.forget_flicker(edit self, resolution: F64) {
+fn Fit.forget_flicker(edit self) {
   @graph_from = max(@graph_from, @values.size - flicker.enough)
-  @last_scale = @graph_scale(resolution)
+  @last_scale = @graph_scale()
 }
 
 // Returns whether the story has a flicker going on from the reading `flick` as far as this value.
@@ -316,8 +316,8 @@ fn Fit.carries_flicker(self, flick: Size, at: Size) -> Bool {
 }
 
 // This goes by the whole graph, even if the scale has since left some of it off.
-fn Fit.is_flicker_narrow(self, resolution: F64) -> Bool {
-  steady.is_narrow(@flicker.numbers, Scale.of(@values, resolution))
+fn Fit.is_flicker_narrow(self) -> Bool {
+  steady.is_narrow(@flicker.numbers, Scale.of(@values, @resolution))
 }
 
 // Returns whether the last piece is a slope that goes farther than the last flicker could take it.
@@ -328,7 +328,7 @@ fn Fit.outgrows_flicker(self) -> Bool {
 
 // If the last flicker has given way to one number, that's a plateau of its own. A pattern or a
 // longer slope may only have paused, so it's left to end by its own rule.
-fn Fit.find_end_of_flicker(edit self, resolution: F64) {
+fn Fit.find_end_of_flicker(edit self) {
   flick = @flicker.last_flick else return
   latest = @values.last_items(flicker.enough)
   if latest.size < flicker.enough or not is_flat(latest) or not @flicker.is_quiet() { return }
@@ -337,13 +337,13 @@ fn Fit.find_end_of_flicker(edit self, resolution: F64) {
   first = max(1 + (@values.find_last_where(value => value != still) else -1), @after(@last_pattern))
   is_news = first > 0
     and @carries_flicker(flick, first - 1)
-    and not (@outgrows_flicker() or @is_flicker_narrow(resolution))
+    and not (@outgrows_flicker() or @is_flicker_narrow())
   @flicker.note_end()
   if not is_news { return }
 
   (step, was_apart) = (@step_at(first), @pieces[@last()].first >= first)
   @drop_pieces_from(first)
-  (before, by) = (@last(), @graph_scale(resolution))
+  (before, by) = (@last(), @graph_scale())
   @pieces.push(Piece {
     first,
     shape: :level,
@@ -378,7 +378,7 @@ fn Fit.values_before(self, reading: Int) -> Size {
 }
 
 // If the repeats ended a lively plateau, they're a piece of their own, whatever was made of them.
-fn Fit.find_flatline(edit self, resolution: F64) {
+fn Fit.find_flatline(edit self) {
   (some(plateau), some(by)) = (@repeats.plateau.take(), @last_scale) else return
   if @after(@last_pattern) > plateau.piece.first { return }
   before = @values[..@start_of_repeats()]
@@ -386,7 +386,7 @@ fn Fit.find_flatline(edit self, resolution: F64) {
     or (plateau.piece.origin is :flicker and @has_stuck_beside_flicker(before))
   if not is_news { return }
   if @unrest.take() is some(unrest) {
-    for each in unrest.since.values[@readings.count - unrest.reading..] { @keep(each) }
+    @keep_all(unrest.since.values[@readings.count - unrest.reading..])
   }
 
   first = @start_of_repeats()
@@ -404,7 +404,7 @@ fn Fit.find_flatline(edit self, resolution: F64) {
 
   if plateau.was_left { @reshape(@last() - 1, by, is_over: true) }
   @flicker = Flicker.new()
-  @last_scale = @graph_scale(resolution)
+  @last_scale = @graph_scale()
 }
 
 // Returns whether a flicker in these values has just stuck at a number that isn't one of its own,
@@ -431,18 +431,18 @@ fn Fit.drop_pieces_from(edit self, first: Size) {
   while @pieces.last() is some(last) and last.first >= first { _ = @pieces.pop() }
 }
 
-fn Fit.take_in_unless_noise(edit self, value: F64, resolution: F64, is_latest: Bool) {
+fn Fit.take_in_unless_noise(edit self, value: F64, is_latest: Bool) {
   var unrest = @unrest.take() else {
     @unrest = @find_unrest(value)
-    return @take_in(value, resolution, is_latest)
+    return @take_in(value, is_latest)
   }
 
   verdict = unrest.since.add(value)
   has_pattern = @after(@last_pattern) > unrest.plateau.first
-  if verdict is :noise and not has_pattern { return @resume_plateau(unrest, resolution) }
+  if verdict is :noise and not has_pattern { return @resume_plateau(unrest) }
   if verdict is not :may_be_noise or has_pattern {
     for each in unrest.since.values[@readings.count - unrest.reading..] {
-      @take_in(each, resolution, is_latest)
+      @take_in(each, is_latest)
     }
   }
 
@@ -458,19 +458,18 @@ fn Fit.find_unrest(self, value: F64) -> Unrest? {
 
 // Forgets all that was made of some unrest, since it was only noise, and judges by that from now
 // on.
-fn Fit.resume_plateau(edit self, unrest: Unrest, resolution: F64) {
+fn Fit.resume_plateau(edit self, unrest: Unrest) {
   @drop_pieces_from(unrest.plateau.first)
   @pieces.push(unrest.plateau)
-  @readings.rewind(unrest.reading)
-  @graph_from = @readings.kept.size
-  @values.truncate(@graph_from)
-  for value in unrest.since.values { @keep(value) }
-  by = Scale.of(@values[@graph_from..], resolution)
+  @rewind(unrest.reading)
+  @graph_from = @values.size
+  @keep_all(unrest.since.values)
+  by = Scale.of(@values[@graph_from..], @resolution)
   @last_scale = by
   @pieces[@last()].by = by
 }
 
-fn Fit.take_in(edit self, value: F64, resolution: F64, is_latest: Bool) {
+fn Fit.take_in(edit self, value: F64, is_latest: Bool) {
   @append(value)
   if @readings.count < fewest_values { return }
   if @last_scale is none {
@@ -478,8 +477,9 @@ fn Fit.take_in(edit self, value: F64, resolution: F64, is_latest: Bool) {
     early = copy @values
     self = Fit {
       reading_count: early.size,
+      resolution: @resolution,
       flicker: copy @flicker,
-      last_scale: Scale.of(early, resolution),
+      last_scale: Scale.of(early, @resolution),
     }
 
     for each in early { @append(each) }
@@ -495,7 +495,7 @@ fn Fit.take_in(edit self, value: F64, resolution: F64, is_latest: Bool) {
     or @values_of(@last()).size == widest_spike + 1
     or @find_way_back() is not none
   if is_due and @values.size >= fewest_values and not @may_be_in_spike() {
-    by = @rescale(resolution)
+    by = @rescale()
     @last_scale = by
     if @values_of(@last()).size == widest_spike + 1 { @trim_cycle_before_step(by) }
     @review(by)
@@ -532,10 +532,9 @@ fn Fit.step_back(edit self, first: Size, by: Scale) {
   (count, since) = (@pieces.size, copy @values[first..])
   has_spiked_since = @readings.count - @readings.kept[first - 1] > since.size + 1
   if not has_spiked_since {
-    @readings.rewind(@readings.kept[first])
-    @values.truncate(first)
+    @rewind(@readings.kept[first])
     if @may_be_in_spike() { @remove_spike_before(since[0]) }
-    for value in since { @keep(value) }
+    @keep_all(since)
     if @pieces.size < count { return }
   }
 
@@ -547,7 +546,7 @@ fn Fit.step_back(edit self, first: Size, by: Scale) {
 
 // A value that moves again is likely to be as noisy as it was. So a flatline counts as one value
 // until there are enough after it to know.
-fn Fit.graph_scale(self, resolution: F64) -> Scale {
+fn Fit.graph_scale(self) -> Scale {
   from = min(@graph_from, @values.size - fewest_values)
   for index in reverse 0..@pieces.size {
     (piece, end) = (@pieces[index], @end_of(index))
@@ -555,25 +554,25 @@ fn Fit.graph_scale(self, resolution: F64) -> Scale {
     if piece.is_stuck() {
       return Scale.of(
         @values[from..piece.first + 1].last_items(scale.window) + @values[end..],
-        resolution,
+        @resolution,
       )
     }
   }
 
-  Scale.of(@values[from..], resolution)
+  Scale.of(@values[from..], @resolution)
 }
 
 // Returns the scale to judge the latest values by. If they're moving, and a far larger change
 // before them is all that hides it, that change is left off the graph from now on.
-fn Fit.rescale(edit self, resolution: F64) -> Scale {
-  by = @graph_scale(resolution)
+fn Fit.rescale(edit self) -> Scale {
+  by = @graph_scale()
   (piece, values) = (@pieces[@last()], @values_of(@last()))
   may_be_hidden = not piece.shape.is_pattern() and values.size >= fewest_values and @is_faint(by)
   if not may_be_hidden or steady.find_end(values, by) is none { return by }
 
   // A few small counts often come in clumps by chance.
-  if values.size < 2 * fewest_values and scale.range(values) <= 3.0 * resolution { return by }
-  own = Scale.of(values, resolution)
+  if values.size < 2 * fewest_values and scale.range(values) <= 3.0 * @resolution { return by }
+  own = Scale.of(values, @resolution)
   if by.visible <= dwarfing * own.noise { return by }
   @graph_from = piece.first
   own
@@ -611,6 +610,16 @@ fn Fit.append(edit self, value: F64) {
 fn Fit.keep(edit self, value: F64) {
   @values.push(value)
   @readings.keep_next()
+}
+
+fn Fit.keep_all(edit self, values: [F64]) {
+  for value in values { @keep(value) }
+}
+
+// Forgets the values and the spikes from this reading on, so that they can be kept another way.
+fn Fit.rewind(edit self, reading: Size) {
+  @readings.rewind(reading)
+  @values.truncate(@readings.kept.size)
 }
 
 // Any move from a flatline is a jump, however small it is beside the old noise.
