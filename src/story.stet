@@ -1,5 +1,6 @@
 // A column's story: the pieces of its fit, joined into the events that a person would name.
 import ./event { Event, Kind, Texture }
+import ./fit/draft { Draft }
 import ./fit/fit { Fit }
 import ./fit/piece { Piece, Shape }
 import ./repeat { Repeat }
@@ -21,7 +22,7 @@ pub fn Story.new() -> Story { Story { fitted: Fit.new() } }
 // Takes the readings that have been added to the series since the last call. If the file
 // `has_more`, the last of them waits, since it may or may not be the latest.
 pub fn Story.update(edit self, column: Series, has_more: Bool = false) {
-  (from, end) = (@fitted.reading_count, column.readings.size - if has_more { 1 } else { 0 })
+  (from, end) = (@fitted.draft.reading_count, column.readings.size - if has_more { 1 } else { 0 })
   if from >= end { return }
   for at in from..end {
     reading = column.readings[at]
@@ -29,18 +30,18 @@ pub fn Story.update(edit self, column: Series, has_more: Bool = false) {
     @fitted.add(reading.value, @resolution, is_latest: at == column.readings.size - 1)
   }
 
-  if not has_more { @events = events_of(@fitted) }
+  if not has_more { @events = events_of(@fitted.draft) }
 }
 
 // Which readings are in trends, and which are spikes.
-pub fn Story.readings(self) -> read Sieve { @fitted.readings }
+pub fn Story.readings(self) -> read Sieve { @fitted.draft.readings }
 
 // Returns the positions of an event's readings, without any lone spikes among them.
 pub fn Story.readings_in(self, of: Event) -> [Size] { @readings().between(of.first, of.last) }
 
 // Returns the positions of the peaks of any spikes among an event's readings.
 pub fn Story.spikes_in(self, of: Event) -> List<Size> {
-  all = @fitted.readings.spikes[..]
+  all = @fitted.draft.readings.spikes[..]
   from = all.partition_point(each => each.reading < of.first)
   end = all.partition_point(each => each.reading <= of.last)
   all[from..end].map(each => each.reading)
@@ -58,12 +59,12 @@ pub fn Story.repeats_of(self, pattern: Event) -> List<Repeat> {
     return repeat.between(@peaks_of(pattern)).filter(each => each.is_about(pattern.period))
   }
 
-  (pieces, readings) = (@fitted.pieces[..], @readings().kept[..])
+  (pieces, readings) = (@fitted.draft.pieces[..], @readings().kept[..])
   var repeats = List<Repeat>()
   from = pieces.partition_point(each => readings[each.first] < pattern.first)
   for index in from..pieces.partition_point(each => readings[each.first] <= pattern.last) {
     own = readings[pieces[index].first..]
-    for each in repeats_in(@fitted.values_of(index), pieces[index].shape) {
+    for each in repeats_in(@fitted.draft.values_of(index), pieces[index].shape) {
       repeats.push(Repeat { ..each, first: own[each.first], last: own[each.last] })
     }
   }
@@ -81,10 +82,10 @@ fn repeats_in(values: [F64], shape: Shape) -> List<Repeat> {
 
 pub fn Story.is_ongoing(self, of: Event) -> Bool {
   if of.kind.is_run() {
-    return not of.gave_way and not spikes.has_stopped(of, @fitted.reading_count)
+    return not of.gave_way and not spikes.has_stopped(of, @fitted.draft.reading_count)
   }
 
-  of.kind.is_trend and of.last + 1 == @fitted.reading_count
+  of.kind.is_trend and of.last + 1 == @fitted.draft.reading_count
 }
 
 // Returns the last event that was over when this one began.
@@ -188,62 +189,62 @@ type Trend { opener: Piece, kind: Kind, first: Size, last: Size, gave_way: Bool 
 
 // The number that a flicker gave way to is a standstill even if it has wavered since. Any other
 // stretch is one for as long as its readings are equal.
-fn Trend.texture(self, fitted: Fit) -> Texture {
+fn Trend.texture(self, draft: Draft) -> Texture {
   if @kind is not :level { return Texture {} }
   if @opener.is_marked() {
     return Texture { is_still: @opener.origin is :standstill(_), is_marked: true }
   }
 
-  Texture { is_still: fitted.is_still(@first, @last) }
+  Texture { is_still: draft.is_still(@first, @last) }
 }
 
-fn Trend.event(self, fitted: Fit) -> Event {
+fn Trend.event(self, draft: Draft) -> Event {
   Event {
     kind: @kind,
     first: @first,
     last: @last,
     period: period_of(@opener.shape),
     gave_way: @gave_way,
-    texture: @texture(fitted),
+    texture: @texture(draft),
   }
 }
 
-fn events_of(fitted: Fit) -> List<Event> {
-  (values, readings) = (fitted.values[..], fitted.readings.kept[..])
+fn events_of(draft: Draft) -> List<Event> {
+  (values, readings) = (draft.values[..], draft.readings.kept[..])
   var events = List<Event>()
 
   // Where spikes are common, a jump isn't called a step until it has lasted.
-  of_spikes = spikes.events_of(fitted.readings.spikes, fitted.reading_count)
+  of_spikes = spikes.events_of(draft.readings.spikes, draft.reading_count)
   is_spiky = of_spikes.any(each => {
-    fitted.reading_count - each.last <= scale.window
-      or (each.kind.is_run() and not spikes.has_stopped(each, fitted.reading_count))
+    draft.reading_count - each.last <= scale.window
+      or (each.kind.is_run() and not spikes.has_stopped(each, draft.reading_count))
   })
 
   // Nor is one that's dwarfed by earlier changes.
-  has_to_last = is_spiky or fitted.pieces[fitted.pieces.size - 1].step is some(:dwarfed)
-  held_back = if has_to_last and fitted.may_be_in_spike() { 1 } else { 0 }
+  has_to_last = is_spiky or draft.pieces[draft.pieces.size - 1].step is some(:dwarfed)
+  held_back = if has_to_last and draft.may_be_in_spike() { 1 } else { 0 }
 
   // The trend that comes after `events`, if there is one.
   var latest: Trend? = none
 
   // The value after that trend.
   var untaken: Size = 0
-  for index in 0..fitted.pieces.size - held_back {
-    piece = fitted.piece_to_tell(index)
+  for index in 0..draft.pieces.size - held_back {
+    piece = draft.piece_to_tell(index)
     if piece.begins_with_step() {
-      if latest.take() is some(before) { events.push(before.event(fitted)) }
+      if latest.take() is some(before) { events.push(before.event(draft)) }
       kind: Kind = if values[piece.first] > values[piece.first - 1] { :step_up } else { :step_down }
       events.push(Event { kind, first: readings[piece.first - 1], last: readings[piece.first] })
     }
 
     kind = kind_of(piece) else continue
-    from = replace(edit untaken, fitted.end_of(index))
+    from = replace(edit untaken, draft.end_of(index))
     var first = readings[piece.first]
     (last, gave_way) = (readings[untaken - 1], piece.ending is :gave_way)
     if edit latest is some(before) {
       // A plateau has to be steady as a whole, and a slope only across the gap.
       reach = if piece.shape is :level { before.opener.first } else { from }
-      if carries_on(piece, before.opener) and fitted.may_reach_back(index, reach) {
+      if carries_on(piece, before.opener) and draft.may_reach_back(index, reach) {
         (before.last, before.gave_way) = (last, gave_way)
         continue
       }
@@ -252,14 +253,14 @@ fn events_of(fitted: Fit) -> List<Event> {
       farthest = piece.first - if piece.origin is :speedup { 1 } else { 0 }
       corner = joint(values, from - 1, farthest, before.kind, before.opener.by.visible)
       before.last = readings[corner]
-      events.push(before.event(fitted))
-      if fitted.may_reach_back(index, corner) { first = readings[corner] }
+      events.push(before.event(draft))
+      if draft.may_reach_back(index, corner) { first = readings[corner] }
     }
 
     latest = Trend { opener: piece, kind, first, last, gave_way }
   }
 
-  if latest is some(trend) { events.push(trend.event(fitted)) }
+  if latest is some(trend) { events.push(trend.event(draft)) }
   events.append(of_spikes)
   events.sort_by_int(each => each.last)
   events

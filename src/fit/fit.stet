@@ -5,1304 +5,113 @@
 // creep, a speedup, a flicker, a standstill, a plateau that only got noisier, or the way back from
 // a step. It takes more evidence to change a piece than to keep it. So the fit doesn't waver
 // between two descriptions that are about as good.
-import ../creep { Creep }
-import ../cycle { Cycle }
-import ../flatline
-import ../flicker { Finding, Flicker }
-import ../line { Cut, Line }
+//
+// This module only says in what order those rules get their turn.
 import ../scale { Scale }
-import ../scatter { Scatter }
-import ../sieve { Sieve, widest_spike }
-import ../speedup
-import ../stairs { Stairs }
-import ../steady
-import ../way_back
-import ./piece { Origin, Piece, Shape, Step }
-
-// Nothing is said about fewer values than this, and no run of fewer is called level.
-pub const fewest_values = 8
+import ./draft { Draft, fewest_values }
+import ./standstills { Repeats }
+import ./unrest { Unrest }
 
 // While there's a backlog, the fit is reviewed once in this many values.
 const backlog_stride = 4
 
-// How many of the last pieces may yet be revised by fitting lines.
-const revised_pieces = 3
-
-// How many of the last pieces may have a step that the values come back from.
-const remembered_pieces = 6
-
-// Once a piece has this many values, where it begins is settled.
-const settling_values = 24
-
-// The shortest run of values that's searched for a cycle.
-const shortest_search = 24
-
-// A graph is too coarse for some values if a change has to be this many times their noise to show.
-// With much less, a random walk would keep being looked at more closely.
-const dwarfing = 45.0
-
-// A piece that isn't plainly anything is left unclear until it has this many values.
-const patience = 5 * fewest_values
-
-// A plateau that the readings have lately left, and the first reading that did.
-type Unrest { plateau: Piece, reading: Size, since: Scatter }
-
-// A plateau as it once was. It `was_left` if another piece had begun after it.
-type Plateau { piece: Piece, was_left: Bool }
-
-// The equal readings that are the latest, and the plateau as it was before they could bend it.
-type Repeats { value: F64 = 0.0, count: Size = 0, plateau: Plateau? = none }
-
-// `values` leaves out the spikes, and `readings.kept` says which reading each of the others is.
-// `reading_count` includes the latest readings, which may be held back in case they're only noise.
 pub type Fit {
-  pub readonly values: List<F64> = [],
-  pub readonly readings: Sieve = Sieve.new(),
-  pub readonly pieces: List<Piece> = [Piece { first: 0 }],
-  pub readonly reading_count: Size = 0,
-  resolution: F64 = 0.0,  // the worth of the last digit
+  pub readonly draft: Draft = Draft.new(),
   unrest: Unrest? = none,
-  repeats: Repeats = Repeats {},
-  creeps: [Creep; 2] = [Creep.new(is_up: true), Creep.new(is_up: false)],
-  flicker: Flicker = Flicker.new(),
-  last_scale: Scale? = none,
-  graph_from: Size = 0,  // the values before this have no say in the scale
-  next_full_review: Size = 0,
-  next_drift_review: Size = 0,
-  searched_at: Size = 0,       // how many values there were at the last search for a cycle
-  last_cycle: Size? = none,    // a position in `pieces`
-  last_pattern: Size? = none,  // the same, for a cycle or stairs
+  repeats: Repeats = Repeats.new(),
 }
 
 pub fn Fit.new() -> Fit { Fit {} }
 
-pub fn Fit.end_of(self, piece: Size) -> Size { @pieces.get(piece + 1)?.first else @values.size }
-
-pub fn Fit.values_of(self, piece: Size) -> [F64] { @values[@pieces[piece].first..@end_of(piece)] }
-
-fn Fit.last(self) -> Size { @pieces.size - 1 }
-
-// Returns whether the readings from `first` to `last` are all one number, but for spikes.
-pub fn Fit.is_still(self, first: Size, last: Size) -> Bool {
-  is_flat(@values[@values_before(first)..@values_before(last + 1)])
-}
-
-// Returns a piece as it should be told. A later one may have taken the values that gave it its
-// shape, and left it flat, or too short for a swing.
-pub fn Fit.piece_to_tell(self, index: Size) -> Piece {
-  (piece, values) = (@pieces[index], @values_of(index))
-  if piece.shape is :unclear | :level { return piece }
-  if is_flat(values) {
-    shape: Shape = if values.size < fewest_values / 2 { :unclear } else { :level }
-    return Piece { ..piece, shape, mean: values[0], change: 0.0 }
-  }
-
-  is_too_short = piece.shape is :cycle(swing) and F64(values.size) < swing.length() / 2.0
-  if is_too_short { Piece { ..piece, shape: :unclear } } else { piece }
-}
-
-// Returns whether a piece's trend may take in the values from `from` on, which come before it. A
-// level one has to stay steady with them, and they mustn't go against a slope.
-pub fn Fit.may_reach_back(self, index: Size, from: Size) -> Bool {
-  piece = @piece_to_tell(index)
-  if piece.shape is :rise | :fall {
-    return scale.setback(@values[from..piece.first], piece.shape is :rise) <= piece.by.visible
-  }
-
-  if piece.shape is not :level { return true }
-  if piece.origin is :standstill(_) | :flicker { return false }
-  start = max(from, piece.first - scale.window)
-  end = min(@end_of(index), piece.first + scale.window)
-  calm = @values_of(index).first_items(steady.latest_count)
-  nearest = @values[start..piece.first].last_items(fewest_values)
-  steady.holds(@values[start..end], piece.by) and steady.strays(calm, nearest, piece.by).is_empty()
-}
-
 // Takes the next value. `is_latest` is false if more are already waiting.
 pub fn Fit.add(edit self, value: F64, resolution: F64, is_latest: Bool) {
-  (@reading_count, @resolution) = (@reading_count + 1, resolution)
-  if value != @repeats.value { @repeats = Repeats { value } }
-  @repeats.count += 1
-  if @repeats.plateau is none { @repeats.plateau = @latest_plateau() }
+  @draft.count_reading(resolution)
+  @repeats.add(value, @draft)
   @take_in_unless_noise(value, is_latest)
-  if @repeats.count >= flatline.length { @find_flatline() }
-  match @flicker.add(value, @reading_count - 1, @last_scale) {
-    some(:found(finding)) => @place_flicker(finding)
-    some(:died) => @forget_flicker()
-    none => {}
+
+  // Standstills and flickers go by the readings as they came, even any that are held back.
+  if @repeats.find_stuck_plateau(@draft) is some(plateau) {
+    if @unrest.take() is some(unrest) { @draft.keep_all(unrest.held_back(@draft)) }
+    @repeats.set_apart(edit @draft, plateau)
   }
 
-  @find_end_of_flicker()
-}
-
-// Finds a place in the story for a flicker that's now known.
-fn Fit.place_flicker(edit self, finding: Finding) {
-  onset = @find_onset(finding) else return @take_in_flicker(finding.first)
-  match @find_passage(onset) {
-    some(from) => @take_in_passage(from, onset)
-    none => @begin_flicker(onset)
-  }
-}
-
-// The readings from this one on are only noise. They're a plateau, in place of whatever was made of
-// them.
-fn Fit.take_in_flicker(edit self, reading: Size) {
-  first = @start_of_flicker(reading)
-  if first == @values.size or not @has_mistaken_flicker(first) { return }
-  step = @step_at(first)
-  @drop_pieces_from(first)
-  by = @sort_as_flicker(@readings.kept[first])
-  is_same_plateau = step is none
-    and @pieces.last() is some(before)
-    and before.shape is :level
-    and not before.is_stuck()
-    and steady.holds(@values_of(@last()), by)
-  if not is_same_plateau { @pieces.push(Piece { first, shape: :level, step }) }
-
-  @reshape(@last(), by)
-}
-
-// Sorts the readings from this one on again, once their pieces have been dropped. Only one that's
-// far from the flicker is a spike. Returns the scale that they give.
-fn Fit.sort_as_flicker(edit self, reading: Size) -> Scale {
-  @last_pattern = @pieces.find_last_where(each => each.shape.is_pattern())
-  @last_cycle = @pieces.find_last_where(each => each.shape is :cycle(_))
-  (@unrest, @repeats.plateau, @next_full_review) = (none, none, 0)
-  @rewind(reading)
-  @graph_from = min(@graph_from, @values.size)
-  (latest, numbers) =
-    (copy @flicker.latest.last_items(@reading_count - reading), copy @flicker.numbers)
-  for part in latest.chunks_by(value => numbers.has(value)) {
-    @keep_all(part)
-    is_far = not steady.strays(numbers, part, Scale { resolution: @resolution }).is_empty()
-    if is_far { @set_spike_aside(@values.size - part.size) }
+  is_sorted_again = @draft.follow_flicker(value)
+  if is_sorted_again {
+    @unrest = none
+    @repeats.forget_plateau()
   }
 
-  by = @graph_scale()
-  @last_scale = by
-  by
+  @draft.find_end_of_flicker()
 }
 
-// Returns the number that the value had stood at before this reading, if it had. It takes less to
-// have stuck, unless a step has told of the move.
-fn Fit.standstill_before(self, reading: Size, by: Scale) -> F64? {
-  latest = @pieces[@last() - if @may_be_in_spike() { 1 } else { 0 }]
-  if latest.is_stuck() { return latest.mean }
-  if not (flicker.enough <= reading <= @readings.count) { return none }
-  values = @values[@values_before(reading - flicker.enough)..@values_before(reading)]
-  still = try values.last()
-
-  // A lone spike is still among the values if earlier changes dwarf it.
-  is_still = values.count(value => value != still) <= steady.most_strays
-    and values.all(value => value == still or not by.is_rounding(value, still))
-  if is_still { still } else { none }
-}
-
-// Returns whether the value was at `still` for a long wait before this reading, but for spikes.
-fn Fit.has_rested_at(self, still: F64, reading: Size) -> Bool {
-  values = @values[@values_before(reading - flicker.long_wait)..@values_before(reading)]
-  reading >= flicker.long_wait and values.all(value => value == still)
-}
-
-// Where a flicker left a standstill at the number `still`. `calm` is a value that's well before
-// that, and so isn't in anything that was made of the flicker.
-type Onset { reading: Size, still: F64, calm: Size }
-
-// Returns where the flicker that has just become known ended a standstill, if that's news. It's at
-// the flick that had the longest wait, or the latest of those.
-fn Fit.find_onset(self, finding: Finding) -> Onset? {
-  by = try @last_scale
-  var found: Onset? = none, longest = -1
-  for count in 1..=min(@flicker.latest.size, flicker.farthest_onset) {
-    reading = @reading_count - count
-
-    // A flicker's first flicks may have passed for the last lone spikes of its standstill.
-    still = if found is some(later) and @has_rested_at(later.still, reading) {
-      later.still
-    } else {
-      @standstill_before(reading, by) else continue
-    }
-
-    wait = @flicker.wait_before(count, still) else continue
-    if wait <= longest { continue }
-    longest = wait
-    found = Onset { reading, still, calm: @values_before(reading - flicker.long_wait) }
-  }
-
-  onset = try found
-  is_old = (finding.earlier_flick is some(flick) and @carries_flicker(flick, onset.calm))
-    or @pieces_from(onset.calm)[0].shape.is_pattern()
-  if is_old or @is_flicker_narrow() { none } else { onset }
-}
-
-// A coarse value that moves slowly flickers each time that it passes from one number to the next.
-// That's what this flicker is if the value rested at the number before the standstill, and came
-// from there with no step. Returns the last value at that number, if so.
-fn Fit.find_passage(self, onset: Onset) -> Size? {
-  [low, high] = @flicker.numbers[..] else return none
-  earlier = @values[..onset.calm]
-  at = try earlier.find_last_where(value => value != onset.still)
-  (previous, next) = (earlier[at], if onset.still == low { high } else { low })
-  runs = earlier[..at + 1].last_items(scale.window).chunks_by(value => value)
-  rest = try runs.find_last_where(run => run[0] == previous and run.size >= flicker.long_wait)
-  is_passage = @flicker.has([onset.still])
-    and ((next - onset.still) - (onset.still - previous)).abs() <= @resolution / 2.0
-    and runs[rest..].all(run => run[0] == previous or run[0] == onset.still)
-    and @step_at(at + 1) is none
-    and @after(@last_pattern) <= at
-  if is_passage { at } else { none }
-}
-
-// Makes one slope of the piece that has the value at `from`, the standstill and the flicker.
-fn Fit.take_in_passage(edit self, from: Size, onset: Onset) {
-  shape: Shape = if onset.still > @values[from] { :rise } else { :fall }
-  @drop_pieces_from(from + 1)
-  by = @sort_as_flicker(@readings.start_of(onset.reading))
-  change = Line.through(@values_of(@last())).change()
-  edit piece = @pieces[@last()]
-  piece = Piece { ..piece, shape, ending: :plain, change, by }
-  if piece.origin is :standstill(_) | :flicker { piece.origin = :fitted }
-}
-
-// Makes a plateau of a flicker, which stands apart from the standstill before it. A step to it
-// stands only if it's to one side of that.
-fn Fit.begin_flicker(edit self, onset: Onset) {
-  first = @values_before(onset.reading)
-  is_beside = not (scale.lowest(@flicker.numbers) <= onset.still <= scale.highest(@flicker.numbers))
-  step = if is_beside { @step_at(first) } else { none }
-  @drop_pieces_from(onset.calm + 1)
-  by = @sort_as_flicker(@readings.start_of(onset.reading))
-  mean = Line.through(@values[first..]).mean
-  @pieces.push(Piece { first, shape: :level, step, origin: :flicker, mean, by })
-  @reshape(@last() - 1, @pieces[@last() - 1].by, is_over: true)
-}
-
-// Returns the first value from this reading on that's after any flatline, or any earlier pattern,
-// and leaves the start of any plateau that stands apart.
-fn Fit.start_of_flicker(self, reading: Size) -> Size {
-  start = @values_before(reading)
-  for index in reverse 0..@pieces.size {
-    (piece, end) = (@pieces[index], @end_of(index))
-    if end <= start { break }
-    if piece.is_stuck() or (piece.shape.is_pattern() and piece.first < start) { return end }
-    if piece.is_marked() { return max(start, piece.first + 1) }
-  }
-
-  start
-}
-
-// Returns whether a flicker from this value on has been taken for anything else. One that's part of
-// a longer trend, and has shown no jump, is left to that. So is any that's on a slope.
-fn Fit.has_mistaken_flicker(self, first: Size) -> Bool {
-  since = @pieces_from(first)
-  is_whole = since[0].first == first
-  if not is_whole and since[0].shape is :rise | :fall { return false }
-  @reading_count - @readings.kept[first] > @values.size - first
-    or since[1..].any(each => each.begins_with_step() or each.shape.is_pattern())
-    or (is_whole and since.any(each => each.shape is not :level))
-}
-
-// A flicker that has died no longer counts as noise, so a lone flick is a spike again.
-fn Fit.forget_flicker(edit self) {
-  @graph_from = max(@graph_from, @values.size - flicker.enough)
-  @last_scale = @graph_scale()
-}
-
-// Returns whether the story has a flicker going on from the reading `flick` as far as this value.
-fn Fit.carries_flicker(self, flick: Size, at: Size) -> Bool {
-  @pieces_from(@values_before(flick))[1..].all(each => {
-    each.first > at or (each.shape is :level | :unclear | :aimless and not each.begins_with_step())
-  })
-}
-
-// This goes by the whole graph, even if the scale has since left some of it off.
-fn Fit.is_flicker_narrow(self) -> Bool {
-  steady.is_narrow(@flicker.numbers, Scale.of(@values, @resolution))
-}
-
-// Returns whether the last piece is a slope that goes farther than the last flicker could take it.
-fn Fit.outgrows_flicker(self) -> Bool {
-  @pieces[@last()].shape is :rise | :fall
-    and scale.range(@values_of(@last())) > scale.range(@flicker.numbers)
-}
-
-// If the last flicker has given way to one number, that's a plateau of its own. A pattern or a
-// longer slope may only have paused, so it's left to end by its own rule.
-fn Fit.find_end_of_flicker(edit self) {
-  flick = @flicker.last_flick else return
-  latest = @values.last_items(flicker.enough)
-  if latest.size < flicker.enough or not is_flat(latest) or not @flicker.is_quiet() { return }
-  if @pieces[@last()].shape.is_pattern() { return }
-  still = latest[0]
-  first = max(1 + (@values.find_last_where(value => value != still) else -1), @after(@last_pattern))
-  is_news = first > 0
-    and @carries_flicker(flick, first - 1)
-    and not (@outgrows_flicker() or @is_flicker_narrow())
-  @flicker.note_end()
-  if not is_news { return }
-
-  (step, was_apart) = (@step_at(first), @pieces[@last()].first >= first)
-  @drop_pieces_from(first)
-  (before, by) = (@last(), @graph_scale())
-  @pieces.push(Piece {
-    first,
-    shape: :level,
-    step,
-    origin: :standstill(:after_flicker),
-    mean: still,
-    by,
-  })
-
-  // The standstill may have tilted the line through the flicker, or kept it from being steady.
-  if not was_apart and @pieces[before].shape is :unclear | :rise | :fall {
-    @pieces[before].shape = :level
-    @reshape(before, @pieces[before].by, is_over: true)
-  }
-}
-
-fn is_flat(values: [F64]) -> Bool { values.all(value => value == values[0]) }
-
-// Returns the plateau that the values are on, or have left for nothing that's clear yet.
-fn Fit.latest_plateau(self) -> Plateau? {
-  index = try @pieces.find_last_where(each => each.shape is not :unclear)
-  piece = @pieces[index]
-  if piece.shape is not :level or piece.is_stuck() { return none }
-  Plateau { piece, was_left: index < @last() }
-}
-
-// Returns how many of the values that have been taken in come before the repeats.
-fn Fit.start_of_repeats(self) -> Size { @values_before(@reading_count - @repeats.count) }
-
-fn Fit.values_before(self, reading: Int) -> Size {
-  @readings.kept.partition_point(at => at < reading)
-}
-
-// If the repeats ended a lively plateau, they're a piece of their own, whatever was made of them.
-fn Fit.find_flatline(edit self) {
-  (some(plateau), some(by)) = (@repeats.plateau.take(), @last_scale) else return
-  if @after(@last_pattern) > plateau.piece.first { return }
-  before = @values[..@start_of_repeats()]
-  is_news = flatline.is_news(@repeats.value, before, plateau.piece.first, by)
-    or (plateau.piece.origin is :flicker and @has_stuck_beside_flicker(before))
-  if not is_news { return }
-  if @unrest.take() is some(unrest) {
-    @keep_all(unrest.since.values[@readings.count - unrest.reading..])
-  }
-
-  first = @start_of_repeats()
-  step = @step_at(first)
-  @drop_pieces_from(if plateau.was_left { first } else { plateau.piece.first })
-  if not plateau.was_left { @pieces.push(plateau.piece) }
-  @pieces.push(Piece {
-    first,
-    shape: :level,
-    step,
-    origin: :standstill(:stuck),
-    mean: @repeats.value,
-    by,
-  })
-
-  if plateau.was_left { @reshape(@last() - 1, by, is_over: true) }
-  @flicker = Flicker.new()
-  @last_scale = @graph_scale()
-}
-
-// Returns whether a flicker in these values has just stuck at a number that isn't one of its own,
-// with no step. However seldom it had changed, that's no chance.
-fn Fit.has_stuck_beside_flicker(self, before: [F64]) -> Bool {
-  @repeats.count == flatline.length
-    and @flicker.has(before.last_items(fewest_values))
-    and not @flicker.has([@repeats.value])
-    and @pieces_from(before.size - 1)
-      .all(each => each.first < before.size or not each.begins_with_step())
-}
-
-// Returns the step for a piece that's to begin at this value, in place of any that does now.
-fn Fit.step_at(self, first: Size) -> Step? {
-  later = @pieces[@pieces.partition_point(each => each.first < first)..]
-  if later.first() is some(piece) and piece.first == first and piece.begins_with_step() {
-    :seen
-  } else {
-    none
-  }
-}
-
-fn Fit.drop_pieces_from(edit self, first: Size) {
-  while @pieces.last() is some(last) and last.first >= first { _ = @pieces.pop() }
-}
-
+// Values are held back while they may be a plateau that's only getting noisier.
 fn Fit.take_in_unless_noise(edit self, value: F64, is_latest: Bool) {
   var unrest = @unrest.take() else {
-    @unrest = @find_unrest(value)
+    @unrest = Unrest.find(@draft, value)
     return @take_in(value, is_latest)
   }
 
-  verdict = unrest.since.add(value)
-  has_pattern = @after(@last_pattern) > unrest.plateau.first
-  if verdict is :noise and not has_pattern { return @resume_plateau(unrest) }
+  (verdict, has_pattern) = (unrest.add(value), unrest.has_pattern(@draft))
+  if verdict is :noise and not has_pattern { return unrest.resume_plateau(edit @draft) }
   if verdict is not :may_be_noise or has_pattern {
-    for each in unrest.since.values[@readings.count - unrest.reading..] {
-      @take_in(each, is_latest)
-    }
+    for each in unrest.held_back(@draft) { @take_in(each, is_latest) }
   }
 
   if verdict is :may_be_noise | :has_shape { @unrest = unrest }
 }
 
-fn Fit.find_unrest(self, value: F64) -> Unrest? {
-  plateau = @pieces[@last()]
-  if plateau.shape is not :level or plateau.is_stuck() or @is_flick(value) { return none }
-  since = try Scatter.after(@values_of(@last()), value, try @last_scale)
-  Unrest { plateau, reading: @readings.count, since }
-}
-
-// Forgets all that was made of some unrest, since it was only noise, and judges by that from now
-// on.
-fn Fit.resume_plateau(edit self, unrest: Unrest) {
-  @drop_pieces_from(unrest.plateau.first)
-  @pieces.push(unrest.plateau)
-  @rewind(unrest.reading)
-  @graph_from = @values.size
-  @keep_all(unrest.since.values)
-  by = Scale.of(@values[@graph_from..], @resolution)
-  @last_scale = by
-  @pieces[@last()].by = by
-}
-
 fn Fit.take_in(edit self, value: F64, is_latest: Bool) {
   @append(value)
-  if @readings.count < fewest_values { return }
-  if @last_scale is none {
+  if @draft.readings.count < fewest_values { return }
+  if @draft.last_scale is none {
     // Now that there's a scale, look again for jumps among the first values.
-    early = copy @values
-    self = Fit {
-      reading_count: early.size,
-      resolution: @resolution,
-      flicker: copy @flicker,
-      last_scale: Scale.of(early, @resolution),
-    }
-
+    early = copy @draft.values
+    @draft.last_scale = Scale.of(early, @draft.resolution)
+    @draft.rewind(0)
     for each in early { @append(each) }
   }
 
-  if not @may_be_in_spike() {
-    if @creep() is none { @follow_stairs() }
-    @follow_creeps()
-  }
-
-  is_due = is_latest
-    or @values.size % backlog_stride == 0
-    or @values_of(@last()).size == widest_spike + 1
-    or @find_way_back() is not none
-  if is_due and @values.size >= fewest_values and not @may_be_in_spike() {
-    by = @rescale()
-    @last_scale = by
-    if @values_of(@last()).size == widest_spike + 1 { @trim_cycle_before_step(by) }
-    @review(by)
-    while @find_way_back() is some(first) { @step_back(first, by) }
-  }
+  if @draft.may_be_in_spike() { return }
+  if @draft.creep() is none { @draft.follow_stairs() }
+  @draft.follow_creeps()
+  if @is_review_due(is_latest) { @review() }
 }
 
-// Returns where the values came back from a step, if the last step or slope still leaves them
-// elsewhere. They may be back where a step began, or on a plateau before that.
-fn Fit.find_way_back(self) -> Size? {
-  earliest = max(@pieces.size - remembered_pieces, (@last_pattern else 0) + 1)
-  if earliest > @last() { return none }
-  step = earliest + (try @pieces[earliest..].find_last_where(each => each.begins_with_step()))
-  slope = @pieces[step..].find_last_where(each => each.shape is :rise | :fall)
-  from = if slope is some(later) { @end_of(step + later) - 1 } else { @pieces[step].first }
-  (away, by) = (@values[from], try @last_scale)
-  for index in reverse earliest..=step {
-    (before, after) = (@pieces[index - 1], @pieces[index])
-    if before.shape is not :level and not after.begins_with_step() { continue }
-    home = if before.shape is :level { before.mean } else { @values[after.first - 1] }
-    chance = if before.is_stuck() { 0.0 } else { 3.0 * before.by.noise }
-    is_away = (away - home).abs() > max(chance, (@values[after.first] - home).abs() / 8.0)
-      and not by.is_rounding(away, home)
-      and not @flicker.has([away, home])
-    if is_away and way_back.find(@values[from..], home, by) is some(at) { return from + at }
-  }
-
-  none
-}
-
-// The way back is a step, unless it shows that the last one was only a spike.
-fn Fit.step_back(edit self, first: Size, by: Scale) {
-  @drop_pieces_from(first)
-  (count, since) = (@pieces.size, copy @values[first..])
-  has_spiked_since = @readings.count - @readings.kept[first - 1] > since.size + 1
-  if not has_spiked_since {
-    @rewind(@readings.kept[first])
-    if @may_be_in_spike() { @remove_spike_before(since[0]) }
-    @keep_all(since)
-    if @pieces.size < count { return }
-  }
-
-  @pieces.push(Piece { first, step: :dwarfed })
-  @next_full_review = 0
-  @reshape(@last() - 1, by, is_over: true)
-  @reshape(@last(), by)
-}
-
-// A value that moves again is likely to be as noisy as it was. So a flatline counts as one value
-// until there are enough after it to know.
-fn Fit.graph_scale(self) -> Scale {
-  from = min(@graph_from, @values.size - fewest_values)
-  for index in reverse 0..@pieces.size {
-    (piece, end) = (@pieces[index], @end_of(index))
-    if @values.size - end >= scale.short_window or piece.first < from + fewest_values { break }
-    if piece.is_stuck() {
-      return Scale.of(
-        @values[from..piece.first + 1].last_items(scale.window) + @values[end..],
-        @resolution,
-      )
-    }
-  }
-
-  Scale.of(@values[from..], @resolution)
-}
-
-// Returns the scale to judge the latest values by. If they're moving, and a far larger change
-// before them is all that hides it, that change is left off the graph from now on.
-fn Fit.rescale(edit self) -> Scale {
-  by = @graph_scale()
-  (piece, values) = (@pieces[@last()], @values_of(@last()))
-  may_be_hidden = not piece.shape.is_pattern() and values.size >= fewest_values and @is_faint(by)
-  if not may_be_hidden or steady.find_end(values, by) is none { return by }
-
-  // A few small counts often come in clumps by chance.
-  if values.size < 2 * fewest_values and scale.range(values) <= 3.0 * @resolution { return by }
-  own = Scale.of(values, @resolution)
-  if by.visible <= dwarfing * own.noise { return by }
-  @graph_from = piece.first
-  own
-}
-
-// A jump counts as a step at once, as it would look on a graph, until the values come back.
 fn Fit.append(edit self, value: F64) {
-  if @may_be_in_spike() {
-    if @pieces[@last()].step is some(:dwarfed) {
-      @test_dwarfed_step(value)
-    } else {
-      @remove_spike_before(value)
-    }
-  } else {
-    @remove_spike_from_swing(value)
+  @draft.look_for_jump(value)
+  if @draft.last_scale is some(by) {
+    for edit each in @draft.creeps { each.add(value, @draft.readings.count, by) }
   }
 
-  if @last_scale is some(by) and not @is_next_stair(value) and not @is_flick(value) {
-    is_seen = @ends_flatline(value) or @is_new_jump(value, @least_seen_jump(by))
-    if is_seen or @is_dwarfed_jump(value, by) {
-      // In a backlog, the last few values before it haven't been reviewed.
-      if @pieces[@last()].shape is :level { _ = @split_at_calm(by) }
-      if @pieces[@last()].shape is :unclear { @reshape(@last(), by, is_over: true) }
-      @pieces.push(Piece { first: @values.size, step: if is_seen { :seen } else { :dwarfed } })
-    }
+  @draft.keep(value)
+}
+
+// Even a backlog is reviewed as soon as a step has lasted, or has been undone.
+fn Fit.is_review_due(self, is_latest: Bool) -> Bool {
+  is_due = is_latest
+    or @draft.values.size % backlog_stride == 0
+    or @draft.has_just_outlasted_spike()
+    or @draft.find_way_back() is not none
+  is_due and @draft.values.size >= fewest_values and not @draft.may_be_in_spike()
+}
+
+fn Fit.review(edit self) {
+  by = @draft.rescale()
+  @draft.last_scale = by
+  if @draft.has_just_outlasted_spike() { @draft.trim_cycle_before_step(by) }
+  @review_last_piece(by)
+  while @draft.find_way_back() is some(first) { @draft.step_back(first, by) }
+}
+
+fn Fit.review_last_piece(edit self, by: Scale) {
+  piece = @draft.pieces[@draft.last()]
+  if piece.shape is :cycle(swing) { return @draft.review_cycle(swing, by) }
+  if piece.shape is :stairs(_) or @draft.search_for_cycle(by) { return }
+  if piece.is_stuck() or @draft.is_young_flicker() { return }
+  if @draft.creep() is none {
+    @draft.review_lines(by)
+    @draft.find_slow_creep(by)
   }
 
-  if @last_scale is some(by) {
-    for edit each in @creeps { each.add(value, @readings.count, by) }
-  }
-
-  @keep(value)
-}
-
-fn Fit.keep(edit self, value: F64) {
-  @values.push(value)
-  @readings.keep_next()
-}
-
-fn Fit.keep_all(edit self, values: [F64]) {
-  for value in values { @keep(value) }
-}
-
-// Forgets the values and the spikes from this reading on, so that they can be kept another way.
-fn Fit.rewind(edit self, reading: Size) {
-  @readings.rewind(reading)
-  @values.truncate(@readings.kept.size)
-}
-
-// Any move from a flatline is a jump, however small it is beside the old noise.
-fn Fit.ends_flatline(self, value: F64) -> Bool {
-  @pieces[@last()].is_stuck() and value != @values[@values.size - 1]
-}
-
-fn Fit.is_flick(self, value: F64) -> Bool {
-  @values.last() is some(before) and @flicker.has([before, value])
-}
-
-fn Fit.is_next_stair(self, value: F64) -> Bool {
-  if @creep() is some(moves) { return moves.expects(value) }
-  @pieces[@last()].shape is :stairs(flight) and flight.expects(@values, value)
-}
-
-// A swing that has drifted far is a small part of its graph. And a small jump among stairs may be
-// the first part of a step.
-fn Fit.least_seen_jump(self, by: Scale) -> F64 {
-  match @pieces[@last()].shape {
-    :cycle(swing) if swing.slope() != 0.0 => min(by.jump, swing.height())
-    :stairs(flight) => max(by.jump, 0.75 * flight.height.abs())
-    else => by.jump
-  }
-}
-
-// Returns whether the last step is so recent that the values may yet come back.
-pub fn Fit.may_be_in_spike(self) -> Bool {
-  @pieces[@last()].begins_with_step() and @values_of(@last()).size <= widest_spike
-}
-
-fn Fit.is_new_jump(self, value: F64, least: F64) -> Bool {
-  [.., earlier, before] =
-    @values[..] else return @values.size == 1 and (value - @values[0]).abs() > least
-  move = value - before
-  is_steep_slope = (before - earlier) / move >= 1.0 / 3.0
-  if move.abs() <= least or is_steep_slope { return false }
-
-  piece = @pieces[@last()]
-  if piece.shape is :cycle(swing) { return swing.is_left_by(@values_of(@last()), value) }
-  if not @may_be_in_spike() { return true }
-
-  // A spike that's on its way back hasn't jumped again, unless it passes where it began.
-  base = @values[piece.first - 1]
-  (value > base) != (@values[piece.first] > base)
-}
-
-// Returns whether a jump that's too small to see should be told anyway, if it lasts. It should if
-// it doubles or halves the value, give or take the noise, or if it ends a steady stretch or is
-// unlike any move of a swing.
-fn Fit.is_dwarfed_jump(self, value: F64, by: Scale) -> Bool {
-  shape = @pieces[@last()].shape
-  if shape is :cycle(swing) {
-    if swing.is_jolted_by(@values_of(@last()), value) { return true }
-    if swing.slope() != 0.0 { return false }
-  }
-
-  // A few calm values can make noise look like a leap, which would have stairs told all over again.
-  floor = if shape is :stairs(flight) {
-    min(8.0 * by.noise, flight.height.abs() / 4.0)
-  } else {
-    0.0
-  }
-
-  if not @is_new_jump(value, max(by.leap, floor)) { return false }
-  before = @values[@values.size - 1]
-
-  // A few values may be calm by chance, and then `leap` allows too little for the noise.
-  smaller = min(value.abs(), before.abs())
-  is_twofold = (value - before).abs() + max(by.leap / 2.0, smaller / 20.0) >= smaller
-
-  // The way back from a few stray values isn't a jump.
-  lately = @values.last_items(@values_of(@last()).size.clamp(widest_spike + 1, fewest_values))
-  is_new =
-    lately.all(each => (value - each).abs() > by.leap / 2.0 and not by.is_slight(each, value))
-  is_new and (is_twofold or shape is :level | :stairs(_))
-}
-
-// A dwarfed step is forgotten unless the next values stay near where it landed.
-fn Fit.test_dwarfed_step(edit self, value: F64) {
-  first = @pieces[@last()].first
-  height = @values[first] - @values[first - 1]
-  if (value - @values[first]).abs() <= height.abs() / 2.0 { return }
-  _ = @pieces.pop()
-  if not @pieces[@last()].shape.is_pattern() { @pieces.push(Piece { first }) }
-}
-
-// Returns the position and the height of the peak, if the values from `first` on are a spike.
-fn Fit.peak_from(self, first: Size) -> (Size, F64) {
-  base = @values[first - 1]
-  peak =
-    first + (@values[first..].find_max_by(each => (each - base).abs()) else panic("it's empty"))
-  (peak, @values[peak] - base)
-}
-
-fn Fit.set_spike_aside(edit self, first: Size) {
-  (peak, height) = @peak_from(first)
-  @readings.set_aside(first, peak, height)
-  @values.truncate(first)
-}
-
-// If `value` is most of the way back to where the last step began, that step was a spike.
-fn Fit.remove_spike_before(edit self, value: F64) {
-  first = @pieces[@last()].first
-
-  // With a spike of its own inside it, it has lasted too long.
-  if @readings.count - @readings.kept[first] > widest_spike { return }
-  (_, height) = @peak_from(first)
-  offset = value - @values[first - 1]
-  leeway = if @pieces[@last() - 1].is_stuck() { 0.0 } else { height.abs() / 3.0 }
-  if offset.abs() > leeway { return }
-
-  // Any spikes just before it would then have come back to `value` too.
-  spikes = @readings.spikes[..]
-  just_before = spikes[spikes.partition_point(each => each.reading < @readings.kept[first - 1])..]
-  if just_before.any(each => offset / each.height > 1.0 / 3.0) { return }
-  @set_spike_aside(first)
-  _ = @pieces.pop()
-}
-
-// A spike that was left in a swing could pass for one of its beats, and hide that it has stopped.
-// But a string of them is a faster swing.
-fn Fit.remove_spike_from_swing(edit self, value: F64) {
-  :cycle(swing) = @pieces[@last()].shape else return
-  if @readings.spikes.last() is some(spike) and @readings.count - spike.reading < fewest_values {
-    return
-  }
-
-  for width in 1..=widest_spike {
-    if swing.has_spiked(@values_of(@last()), width, value) {
-      return @set_spike_aside(@values.size - width)
-    }
-  }
-}
-
-fn Fit.review(edit self, by: Scale) {
-  if @pieces[@last()].shape is :cycle(swing) { return @review_cycle(swing, by) }
-  if @pieces[@last()].shape is :stairs(_) { return }
-  if @search_for_cycle(by) or @pieces[@last()].is_stuck() or @is_young_flicker() { return }
-  if @creep() is none {
-    @review_lines(by)
-    @find_slow_creep(by)
-  }
-
-  @split_at_speedup(by)
-}
-
-// Until a flicker's own plateau is as long as it took to know it, a shape in that may be chance.
-fn Fit.is_young_flicker(self) -> Bool {
-  values = @values_of(@last())
-  @pieces[@last()].origin is :flicker and values.size < flicker.enough and @flicker.has(values)
-}
-
-fn slope_of(moves: Creep) -> Shape {
-  if moves.is_up { :rise } else { :fall }
-}
-
-// Returns the moves of the last piece, if that's a slope that creeps.
-fn Fit.creep(self) -> read Creep? {
-  piece = @pieces[@last()]
-  if piece.ending is not :last_move(_) { return none }
-  @creeps.first_where(each => piece.shape == slope_of(each))
-}
-
-// Even in a backlog, creeps are followed or looked for at every value. One that has stopped ends at
-// its last move, and one that no longer stands still is left to the lines.
-fn Fit.follow_creeps(edit self) {
-  by = @last_scale else return
-  if @creep() is some(moves) and @pieces[@last()].ending is :last_move(at) {
-    if moves.goes_on() {
-      if moves.has_just_moved() {
-        @pieces[@last()].ending = :last_move(@values_before(moves.milestones().last_move))
-      }
-
-      return
-    }
-
-    if moves.is_still() and at + 1 < @values.size {
-      @begin_lines(Piece { first: at + 1 }, by)
-    } else {
-      @pieces[@last()].ending = :plain
-    }
-  }
-
-  if @creeps.first_where(each => each.has_just_moved() and each.is_sure()) is some(moves) {
-    @begin_creep(copy moves, by)
-  }
-}
-
-// A slow creep begins as soon as lines show it, or they'd take that back at the next wait. One that
-// has only paused needn't wait for them.
-fn Fit.find_slow_creep(edit self, by: Scale) {
-  moves = @creeps.first_where(each => each.is_slow() and each.goes_on()) else return
-  is_shown = @pieces_from(@values_before(moves.milestones().last_move) - 1)
-    .any(each => each.shape is :aimless or each.shape == slope_of(moves))
-  if is_shown or moves.has_kept_on() { @begin_creep(copy moves, by) }
-}
-
-// Returns the piece that has the value at this position, and those after it.
-fn Fit.pieces_from(self, at: Size) -> [Piece] {
-  @pieces[@pieces.partition_point(each => each.first <= at) - 1..]
-}
-
-// Makes one slope of the values since a creep's first move, unless that was in or out of a pattern.
-fn Fit.begin_creep(edit self, moves: Creep, by: Scale) {
-  (milestones, shape) = (moves.milestones(), slope_of(moves))
-  first = @values_before(milestones.first_move)
-  since = @pieces_from(first)
-  if @after(@last_pattern) >= first or since.any(each => each.origin is :speedup) { return }
-  is_slope =
-    since.all(each => each.shape == shape and not (each.begins_with_step() and each.first >= first))
-  if is_slope and not moves.defies_lines() { return }
-
-  // It takes in the readings before its first move, unless they're a plateau.
-  @drop_pieces_from(first)
-  before = @pieces[@last()]
-  is_plateau = before.shape is :level and first - before.first >= fewest_values
-  if before.shape != shape and (is_plateau or before.first < @values_before(milestones.start)) {
-    @pieces.push(Piece { first })
-    @reshape(@last() - 1, by, is_over: true)
-  }
-
-  piece = @pieces[@last()]
-  @pieces[@last()] = Piece {
-    ..piece,
-    shape,
-    origin: if piece.is_stuck() { :fitted } else { piece.origin },
-    ending: if moves.defies_lines() {
-      :last_move(@values_before(milestones.last_move))
-    } else {
-      :plain
-    },
-    change: @values[@values.size - 1] - @values[piece.first],
-    by,
-  }
-}
-
-// Returns the first piece of the rise or the fall that the values end with, if they do.
-fn Fit.start_of_slope(self) -> Size? {
-  var found: Size? = none
-  for index in reverse 0..@pieces.size {
-    piece = @pieces[index]
-    if piece.shape is not :unclear {
-      is_same = found is some(later) and piece.shape == @pieces[later].shape
-      if not is_same and (found is not none or piece.shape is not (:rise | :fall)) { break }
-      found = index
-
-      // A long slope may have thousands of pieces.
-      is_settled = index + revised_pieces <= @last()
-      if is_settled and piece.slope_start is some(start) and @pieces[start].shape == piece.shape {
-        return start
-      }
-    }
-
-    if piece.begins_with_step() or piece.origin is :speedup { break }
-  }
-
-  found
-}
-
-// Starts a piece where a slope got far faster, in place of any that were made of it since.
-fn Fit.split_at_speedup(edit self, by: Scale) {
-  start = @start_of_slope() else return
-  slope = @pieces[start]
-  if @last() - revised_pieces >= start { @pieces[@last() - revised_pieces].slope_start = start }
-
-  // With no step between them, a slope begins at the last value of the trend before it.
-  from = if slope.begins_with_step() { slope.first } else { max(slope.first - 1, 0) }
-  corner = speedup.find(@values[from..], slope.shape is :rise, by.resolution) else return
-  first = from + corner + 1
-  @drop_pieces_from(first)
-  @pieces.push(Piece { first, shape: slope.shape, origin: :speedup })
-  @next_full_review = 0
-  @reshape(@last(), by)
-}
-
-// Even in a backlog, stairs are followed or looked for at every value.
-fn Fit.follow_stairs(edit self) {
-  by = @last_scale else return
-  match @pieces[@last()].shape {
-    :cycle(_) => {}
-    :stairs(was) => {
-      var flight = was
-      found = flight.follow(@values)
-      @pieces[@last()].shape = :stairs(flight)
-      end = found else return
-      @begin_lines(Piece { first: end.at, step: if end.is_step { :dwarfed } else { none } }, by)
-    }
-    else => if stairs.find(@values, @after(@last_pattern), by) is some((flight, start)) {
-      @begin_stairs(flight, start)
-    }
-  }
-}
-
-// Replaces everything from `start` on by stairs.
-fn Fit.begin_stairs(edit self, flight: Stairs, start: Size) {
-  step = @step_at(start)
-  @drop_pieces_from(start)
-  @push_pattern(Piece { first: start, shape: :stairs(flight), step })
-}
-
-fn Fit.push_pattern(edit self, piece: Piece) {
-  @pieces.push(piece)
-  @last_pattern = @last()
-
-  // What it leaves of a slope may not go that way.
-  if @last() > 0 and @pieces[@last() - 1].shape is :rise | :fall {
-    @reshape(@last() - 1, @pieces[@last() - 1].by, is_over: true)
-  }
-}
-
-// Starts a piece where a pattern ended, and finds any turns in the values since.
-fn Fit.begin_lines(edit self, piece: Piece, by: Scale) {
-  @pieces.push(piece)
-  @next_full_review = 0
-  while @split_last(@pieces[@last()].first, by) {}
-}
-
-// Tries longer and longer runs of the latest values, and the long ones less often.
-fn Fit.search_for_cycle(edit self, by: Scale) -> Bool {
-  count = @values.size
-  previous = replace(edit @searched_at, count)
-  room = count - @after(@last_cycle)
-  var length = shortest_search
-  while room >= shortest_search and length * 2 / 3 < room {
-    stride = length / 16
-    if count / stride != previous / stride
-        and cycle.find(@values.last_items(room), min(length, room), by) is some((swing, start)) {
-      first = count - room + start
-
-      // Among the few numbers of a flicker, a few repeats come by chance.
-      is_chance = count - first < flicker.enough and @flicker.has(@values[first..])
-
-      // Stairs may turn out to be part of a swing, but other steps mustn't hide where they ended.
-      hides_stairs = swing.only_pauses and first < @after(@last_pattern)
-      if not (is_chance or hides_stairs or @is_creep(swing)) {
-        @begin_cycle(swing, first)
-        return true
-      }
-    }
-
-    length += length / 2
-  }
-
-  false
-}
-
-// Returns whether what repeats is only the moves of a creep.
-fn Fit.is_creep(self, swing: Cycle) -> Bool {
-  @creep() is some(moves)
-    and (swing.only_pauses or swing.whole_length() <= 2 * moves.longest_wait())
-}
-
-// Returns where the values after a piece begin, if there is one.
-fn Fit.after(self, piece: Size?) -> Size {
-  if piece is some(index) { @end_of(index) } else { 0 }
-}
-
-// Adds a piece that's a cycle. That was found from `start` on, which may not be where the piece
-// begins.
-fn Fit.push_cycle(edit self, piece: Piece, swing: Cycle, start: Size) {
-  @push_pattern(Piece { ..piece, shape: :cycle(swing.from(piece.first - start)) })
-  @last_cycle = @last()
-  (@next_full_review, @next_drift_review) = (0, 0)
-}
-
-// Replaces everything from about `start` on by one cycle.
-fn Fit.begin_cycle(edit self, swing: Cycle, start: Size) {
-  // A piece that begins just before the cycle is the first part of its first swing, unless it's far
-  // from the band.
-  earliest = max(start - swing.whole_length() / 2, @after(@last_cycle))
-  var piece = Piece { first: start }
-  while @pieces.last() is some(last) and last.first >= earliest {
-    if last.first <= start {
-      if swing.from(last.first - start).is_far_from_any(@values[last.first..start]) { break }
-      piece = Piece { first: last.first, step: @step_at(last.first) }
-    }
-
-    _ = @pieces.pop()
-  }
-
-  @push_cycle(piece, swing, start)
-}
-
-fn Fit.review_cycle(edit self, swing: Cycle, by: Scale) {
-  if @values.size < @next_full_review { return }
-  length = swing.whole_length()
-  @next_full_review = @values.size + length / 16
-  first = @pieces[@last()].first
-  found = swing.find_end(@values[first..]) else return @review_drift(swing)
-  if found.fate is :in_doubt { return @review_drift(swing) }
-  end = first + found.at
-  @pieces[@last()].ending = if found.fate is :gave_way { :gave_way } else { :plain }
-
-  // A cycle that has shifted, shrunk or changed its pace runs straight on into another.
-  from = max(min(end, @values.size - 7 * length / 2), first)
-  if cycle.find(@values[from..], @values.size - from, by) is some((next, start)) {
-    latest = @values.size - 2 * next.whole_length()
-    joint = min(max(end, from + start), latest)
-    return @push_cycle(Piece { first: max(joint, first + 1) }, next, from + start)
-  }
-
-  if found.fate is :gave_way and swing.shifted(@values[first..]) is some(next) {
-    return @push_cycle(Piece { first: end }, next, first)
-  }
-
-  @begin_lines(Piece { first: end }, by)
-}
-
-// A step that has lasted settles any doubt about a cycle before it, which ended where that began.
-fn Fit.trim_cycle_before_step(edit self, by: Scale) {
-  last = @last()
-  if last == 0 or not @pieces[last].begins_with_step() { return }
-  :cycle(swing) = @pieces[last - 1].shape else return
-  found = swing.find_end(@values_of(last - 1)) else return
-  end = @pieces[last - 1].first + found.at
-  if @pieces[last].first - end <= widest_spike { return }
-  @pieces[last - 1].ending = if found.fate is :stopped { :plain } else { :gave_way }
-  @pieces.insert(last, Piece { first: end })
-  @reshape(last, by, is_over: true)
-}
-
-// Follows the middle of a cycle that's going on, and starts another where that turns.
-fn Fit.review_drift(edit self, swing: Cycle) {
-  if @values.size < @next_drift_review { return }
-  @next_drift_review = @values.size + swing.whole_length() / 2
-  first = @pieces[@last()].first
-  if swing.is_on_course(@values[first..]) { return }
-  (turn, next) = swing.find_turn(@values[first..]) else {
-    @pieces[@last()].shape = :cycle(swing.refitted(@values[first..]))
-    return
-  }
-
-  origin: Origin = if swing.from(turn).leads_to(next) { :new_rate } else { :fitted }
-  @push_cycle(Piece { first: first + turn, origin }, next, first + turn)
-}
-
-fn Fit.review_lines(edit self, by: Scale) {
-  first = @pieces[@last()].first
-  length = @values.size - first
-
-  // A long piece is checked at its end each time, and as a whole only when it's grown enough.
-  if length > scale.window {
-    if @split_last(@values.size - scale.window, by) or @split_at_calm(by) { return }
-    if @values.size < @next_full_review { return }
-    @next_full_review = @values.size + length / 16
-  } else if @has_free_joint(@last()) {
-    @review_last_joint(by)
-  }
-
-  if @split_last(@pieces[@last()].first, by) or @split_at_calm(by) { return }
-  @reshape(@last(), by)
-}
-
-// Starts a new piece where the values stop or start being steady, even with no turn to be seen.
-// What was said of the last piece then stays true.
-fn Fit.split_at_calm(edit self, by: Scale) -> Bool {
-  (piece, values) = (@pieces[@last()], @values_of(@last()))
-  found = match piece.shape {
-    :level => steady.find_end(values, by)
-    :aimless => steady.find_start(values, patience)
-    :rise | :fall if @is_faint(by) => steady.find_start(values, patience)
-    else => none
-  }
-
-  @pieces.push(Piece { first: piece.first + (found else return false) })
-  @next_full_review = 0
-  @reshape(@last() - 1, by, is_over: true)
-  @reshape(@last(), by)
-  true
-}
-
-// Returns whether the last piece fits on the graph, and has no slope that would show there.
-fn Fit.is_faint(self, by: Scale) -> Bool {
-  @values_of(@last()).size <= scale.window and @pieces[@last()].change.abs() < by.visible
-}
-
-// Returns whether a level piece would no longer be steady if it ended at `end`, or a slope would
-// turn back.
-fn Fit.would_unsettle(self, piece: Size, end: Size, most_strays: Size, by: Scale) -> Bool {
-  shape = @pieces[piece].shape
-  if shape is :rise | :fall {
-    return scale.setback(@values[min(@end_of(piece), end) - 1..end], shape is :rise) > by.visible
-  }
-
-  if shape is not :level { return false }
-
-  // Its last few values may already be the start of a movement, which would widen its band.
-  own = @values_of(piece)
-  calm = own.first_items(max(own.size - 3, fewest_values / 2)).last_items(steady.latest_count)
-  added = @values[min(@end_of(piece), end)..end]
-  steady.strays(calm, added, by).size > most_strays
-    or not steady.holds(@values[@pieces[piece].first..end].last_items(scale.window), by)
-}
-
-// Returns whether two lines are better than one. `strictness` is 1 to make a cut, and less to keep
-// one.
-fn is_worthwhile(cut: Cut, values: [F64], by: Scale, strictness: F64) -> Bool {
-  gain = Line.through(values).error() - cut.cost(by.step_cost())
-  gain > strictness * by.evidence_needed(cut.error(), F64(values.size))
-    and cut.divergence() >= strictness * by.visible
-}
-
-// Looks for a turn in the values after `from`, and starts a new piece there if there is one.
-fn Fit.split_last(edit self, from: Size, by: Scale) -> Bool {
-  values = @values[from..]
-  if values.size < 4 { return false }
-  cut = Cut.best(values, by.step_cost())
-
-  // If a level piece seems to have tilted, it's likelier that something began at its end.
-  is_tilting =
-    @pieces[@last()].shape is :level and slope_shape(Line.through(values), by, 1.0) is not none
-  if not is_worthwhile(cut, values, by, if is_tilting { 0.5 } else { 1.0 }) { return false }
-
-  // Both parts start from the old shape, so that a slope which only changes pace keeps it.
-  was = @pieces[@last()].shape
-  @pieces.push(Piece {
-    first: from + cut.at,
-    shape: if was is :level | :aimless { :unclear } else { was },
-  })
-
-  @next_full_review = 0
-  @pieces[@last()].step = @step_into(@last(), cut, by)
-
-  // Until this turn was found, it pulled on the joint before it.
-  if @has_free_joint(@last() - 1) { @move_joint(@last() - 1, by) }
-  @reshape(@last() - 1, by, is_over: true)
-  @reshape(@last(), by)
-  true
-}
-
-// A joint is free to move while the piece after it is short, unless it's where a pattern or a creep
-// ended, where a slope got faster, where a flicker began or ended, or at either end of a flatline.
-fn Fit.has_free_joint(self, piece: Size) -> Bool {
-  piece > 0
-    and @values_of(piece).size <= settling_values
-    and not @pieces[piece - 1].shape.is_pattern()
-    and @pieces[piece - 1].ending is not :last_move(_)
-    and not @pieces[piece - 1].is_stuck()
-    and @pieces[piece].origin is :fitted | :new_rate
-}
-
-// Returns where the values begin that have a say in where a piece starts.
-fn Fit.start_of_context(self, piece: Size) -> Size {
-  max(@pieces[piece - 1].first, @pieces[piece].first - scale.window)
-}
-
-// Moves the start of the last piece to where it now fits best, or removes it.
-fn Fit.review_last_joint(edit self, by: Scale) {
-  last = @last()
-  from = @start_of_context(last)
-  current = Cut.of(@values[from..], @pieces[last].first - from)
-  @pieces[last].step = @step_into(last, current, by)
-  if @pieces[last].begins_with_step() or is_worthwhile(current, @values[from..], by, 0.25) {
-    @move_joint(last, by)
-  } else if not @would_unsettle(last - 1, @values.size, steady.most_strays, by) {
-    _ = @pieces.pop()
-  }
-}
-
-fn Fit.move_joint(edit self, piece: Size, by: Scale) {
-  if @pieces[piece].begins_with_step() { return }
-  (from, joint, end) = (@start_of_context(piece), @pieces[piece].first, @end_of(piece))
-  best = Cut.best(@values[from..end], by.step_cost())
-
-  // A far better cut is a second turn, which is left for `split_last` to find.
-  distance = (from + best.at - joint).abs()
-  if distance == 0 or distance > max((end - joint) / 2, 3) { return }
-  if @would_unsettle(piece - 1, from + best.at, most_strays: 0, by) { return }
-  @pieces[piece].first = from + best.at
-  @pieces[piece].step = @step_into(piece, best, by)
-  if joint - from <= scale.window / 2 { @reshape(piece - 1, by, is_over: true) }
-}
-
-// Returns the step that a piece begins with, if any, given that it's the second line of `cut`. Both
-// the lines and the two readings themselves have to show one.
-fn Fit.step_into(self, index: Size, cut: Cut, by: Scale) -> Step? {
-  piece = @pieces[index]
-  if piece.step is some(:dwarfed) { return :dwarfed }
-  if @flicker.has(@values[piece.first - 1..piece.first + 1]) { return none }
-  change = @values[piece.first] - @values[piece.first - 1]
-  height = if (change > 0.0) == (cut.gap() > 0.0) {
-    min(change.abs(), cut.gap().abs())
-  } else {
-    0.0
-  }
-
-  steepest = max(cut.left.slope().abs(), cut.right.slope().abs())
-  needed = max(by.visible, 3.0 * steepest)
-  if piece.begins_with_step() {
-    return if height > needed / 2.0 { :seen } else { none }
-  }
-
-  // One of several moves in the same direction is part of a slope.
-  is_alone =
-    @values.get(piece.first + 1) is some(next) and (next - @values[piece.first]) / change < 0.5
-  if is_alone and height > needed and cut.strain() > 2.0 * by.step_cost() { :seen } else { none }
-}
-
-fn slope_shape(line: Line, by: Scale, strictness: F64) -> Shape? {
-  is_clear = line.change().abs() >= strictness * by.visible
-    and line.explained() > strictness * by.evidence_needed(line.error(), line.count)
-  if not is_clear { none } else if line.slope() > 0.0 { :rise } else { :fall }
-}
-
-// `is_over` says that the piece will get no more values.
-fn Fit.reshape(edit self, piece: Size, by: Scale, is_over: Bool = false) {
-  line = Line.through(@values_of(piece))
-  shape = @shape_of(piece, line, by, is_over)
-  @pieces[piece] = Piece { ..@pieces[piece], shape, mean: line.mean, change: line.change(), by }
-}
-
-fn Fit.shape_of(self, piece: Size, line: Line, by: Scale, is_over: Bool) -> Shape {
-  was = @pieces[piece].shape
-  is_still_sloping = line.change().abs() >= 0.3 * by.visible
-    and was == (if line.slope() > 0.0 { Shape.rise } else { Shape.fall })
-  if is_still_sloping or @pieces[piece].origin is :speedup { return was }
-
-  // A short slope has to be plain to see.
-  strictness = if line.count < 5.0 and not is_over { 2.0 } else { 1.0 }
-  if line.count >= 3.0 and slope_shape(line, by, strictness) is some(shape) { return shape }
-  if line.count < F64(if was is :level { fewest_values / 2 } else { fewest_values }) {
-    return :unclear
-  }
-
-  if not @is_steady(piece, by) { return @unsteady_shape(piece, line, by) }
-  if was is :level | :aimless or is_over or @has_settled(line, by) { :level } else { :unclear }
-}
-
-fn Fit.is_steady(self, index: Size, by: Scale) -> Bool {
-  (piece, values) = (@pieces[index], @values_of(index))
-  if piece.shape is :level { return steady.holds(values, by) }
-
-  // Otherwise a slow drift could be told as one steady stretch after another.
-  if index > 0 and @pieces[index - 1].shape is :level and not piece.begins_with_step() {
-    return values.size >= patience and steady.is_plain_noise(values)
-  }
-
-  // A swing or two can pass for noise, so a few values have to be close together as well.
-  is_enough = values.size >= 2 * fewest_values or index == 0 or scale.range(values) <= by.speck
-  steady.is_narrow(values, by) or (is_enough and steady.is_plain_noise(values))
-}
-
-// Shapes a piece that isn't steady, but has no slope that's large enough to see.
-fn Fit.unsteady_shape(self, piece: Size, line: Line, by: Scale) -> Shape {
-  (was, values) = (@pieces[piece].shape, @values_of(piece))
-
-  // The end of a swing is told along with what follows it, so that can't be left unclear for long,
-  // however many of its readings were spikes.
-  before = @pieces[..piece].last_where(each => each.shape is not :unclear)?.shape
-  (waited, usual_wait) = if before is some(:cycle(_)) {
-    (
-      @readings.kept[@end_of(piece) - 1] - @readings.kept[@pieces[piece].first] + 1,
-      2 * fewest_values,
-    )
-  } else {
-    (values.size, patience)
-  }
-
-  if was is :unclear | :level and waited < usual_wait { return :unclear }
-  if line.explained() > line.error() {
-    return if line.slope() > 0.0 { :rise } else { :fall }
-  }
-
-  if was is :aimless { return :aimless }
-  if @creeps.any(each => each.may_be_moving(by)) { return :unclear }
-
-  // Noise that only missed being plain by chance will soon be found steady.
-  wait = if steady.holds(values, by) { 2 * usual_wait } else { usual_wait }
-  if waited >= wait { :aimless } else { :unclear }
-}
-
-// Returns whether the last piece, which has no clear slope yet, is really level. It may just be too
-// early to tell.
-fn Fit.has_settled(self, line: Line, by: Scale) -> Bool {
-  if line.count >= F64(5 * fewest_values) and slope_shape(line, by, 0.4) is none { return true }
-  if line.count >= F64(scale.window) { return true }
-  if slope_shape(line, by, 0.15) is not none { return false }
-  if @last() == 0 { return line.count >= F64(2 * fewest_values) }
-  if @pieces[@last() - 1].shape is not (:rise | :fall) { return true }
-
-  // After a slope, it has to be plainly flatter than that was.
-  before = Line.through(@values_of(@last() - 1).last_items(scale.window))
-  doubt = by.noise / line.sum_xx().sqrt()
-  line.slope().abs() + 2.0 * doubt <= before.slope().abs() / 2.0
+  @draft.split_at_speedup(by)
 }

@@ -1,13 +1,13 @@
 import ../signals { noisy, through, wave }
 
-fn fit_of(values: [F64], is_live: Bool = true) -> Fit {
+fn fit_of(values: [F64], is_live: Bool = true) -> Draft {
   var fit = Fit.new()
   for at, value in values { fit.add(value, 0.01, is_live or at == values.size - 1) }
-  fit
+  fit.draft
 }
 
 // Lists the steps and shapes in order, without the unclear ones or repeats.
-fn Fit.outline(self) -> Text {
+fn Draft.outline(self) -> Text {
   var names = List<Text>()
   for piece in @pieces {
     if piece.begins_with_step() { names.push("step@{@readings.kept[piece.first]}") }
