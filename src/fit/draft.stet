@@ -2,7 +2,7 @@
 // their noise. The other modules in this folder each revise it by a rule of their own.
 import ../creep { Creep }
 import ../cycle { Cycle }
-import ../flicker { Finding, Flicker }
+import ../flicker { Flicker }
 import ../line { Cut, Line }
 import ../scale { Scale }
 import ../sieve { Sieve, widest_spike }
@@ -102,250 +102,7 @@ pub fn Draft.may_reach_back(self, index: Size, from: Size) -> Bool {
   steady.holds(@values[start..end], piece.by) and steady.strays(calm, nearest, piece.by).is_empty()
 }
 
-// Takes note of the latest reading. Returns whether that showed a flicker, for which the latest
-// readings have been sorted again.
-internal fn Draft.follow_flicker(edit self, value: F64) -> Bool {
-  match @flicker.add(value, @reading_count - 1, @last_scale) {
-    some(:found(finding)) => return @place_flicker(finding)
-    some(:died) => @forget_flicker()
-    none => {}
-  }
-
-  false
-}
-
-// Finds a place in the story for a flicker that's now known. Returns false if it had one already.
-fn Draft.place_flicker(edit self, finding: Finding) -> Bool {
-  onset = @find_onset(finding) else {
-    first = @start_of_flicker(finding.first)
-    is_mistaken = first < @values.size and @has_mistaken_flicker(first)
-    if is_mistaken { @take_in_flicker(first) }
-    return is_mistaken
-  }
-
-  match @find_passage(onset) {
-    some(from) => @take_in_passage(from, onset)
-    none => @begin_flicker(onset)
-  }
-
-  true
-}
-
-// The values from this one on are only noise. They're a plateau, in place of whatever was made of
-// them.
-fn Draft.take_in_flicker(edit self, first: Size) {
-  step = @step_at(first)
-  @drop_pieces_from(first)
-  by = @sort_as_flicker(@readings.kept[first])
-  is_same_plateau = step is none
-    and @pieces.last() is some(before)
-    and before.shape is :level
-    and not before.is_stuck()
-    and steady.holds(@values_of(@last()), by)
-  if not is_same_plateau { @pieces.push(Piece { first, shape: :level, step }) }
-
-  @reshape(@last(), by)
-}
-
-// Sorts the readings from this one on again, once their pieces have been dropped. Only one that's
-// far from the flicker is a spike. Returns the scale that they give.
-fn Draft.sort_as_flicker(edit self, reading: Size) -> Scale {
-  @last_pattern = @pieces.find_last_where(each => each.shape.is_pattern())
-  @last_cycle = @pieces.find_last_where(each => each.shape is :cycle(_))
-  @next_full_review = 0
-  @rewind(reading)
-  @graph_from = min(@graph_from, @values.size)
-  (latest, numbers) =
-    (copy @flicker.latest.last_items(@reading_count - reading), copy @flicker.numbers)
-  for part in latest.chunks_by(value => numbers.has(value)) {
-    @keep_all(part)
-    is_far = not steady.strays(numbers, part, Scale { resolution: @resolution }).is_empty()
-    if is_far { @set_spike_aside(@values.size - part.size) }
-  }
-
-  by = @graph_scale()
-  @last_scale = by
-  by
-}
-
-// Returns the number that the value had stood at before this reading, if it had. It takes less to
-// have stuck, unless a step has told of the move.
-fn Draft.standstill_before(self, reading: Size, by: Scale) -> F64? {
-  latest = @pieces[@last() - if @may_be_in_spike() { 1 } else { 0 }]
-  if latest.is_stuck() { return latest.mean }
-  if not (flicker.enough <= reading <= @readings.count) { return none }
-  values = @values[@values_before(reading - flicker.enough)..@values_before(reading)]
-  still = try values.last()
-
-  // A lone spike is still among the values if earlier changes dwarf it.
-  is_still = values.count(value => value != still) <= steady.most_strays
-    and values.all(value => value == still or not by.is_rounding(value, still))
-  if is_still { still } else { none }
-}
-
-// Returns whether the value was at `still` for a long wait before this reading, but for spikes.
-fn Draft.has_rested_at(self, still: F64, reading: Size) -> Bool {
-  values = @values[@values_before(reading - flicker.long_wait)..@values_before(reading)]
-  reading >= flicker.long_wait and values.all(value => value == still)
-}
-
-// Where a flicker left a standstill at the number `still`. `calm` is a value that's well before
-// that, and so isn't in anything that was made of the flicker.
-type Onset { reading: Size, still: F64, calm: Size }
-
-// Returns where the flicker that has just become known ended a standstill, if that's news. It's at
-// the flick that had the longest wait, or the latest of those.
-fn Draft.find_onset(self, finding: Finding) -> Onset? {
-  by = try @last_scale
-  var found: Onset? = none, longest = -1
-  for count in 1..=min(@flicker.latest.size, flicker.farthest_onset) {
-    reading = @reading_count - count
-
-    // A flicker's first flicks may have passed for the last lone spikes of its standstill.
-    still = if found is some(later) and @has_rested_at(later.still, reading) {
-      later.still
-    } else {
-      @standstill_before(reading, by) else continue
-    }
-
-    wait = @flicker.wait_before(count, still) else continue
-    if wait <= longest { continue }
-    longest = wait
-    found = Onset { reading, still, calm: @values_before(reading - flicker.long_wait) }
-  }
-
-  onset = try found
-  is_old = (finding.earlier_flick is some(flick) and @carries_flicker(flick, onset.calm))
-    or @pieces_from(onset.calm)[0].shape.is_pattern()
-  if is_old or @is_flicker_narrow() { none } else { onset }
-}
-
-// A coarse value that moves slowly flickers each time that it passes from one number to the next.
-// That's what this flicker is if the value rested at the number before the standstill, and came
-// from there with no step. Returns the last value at that number, if so.
-fn Draft.find_passage(self, onset: Onset) -> Size? {
-  [low, high] = @flicker.numbers[..] else return none
-  earlier = @values[..onset.calm]
-  at = try earlier.find_last_where(value => value != onset.still)
-  (previous, next) = (earlier[at], if onset.still == low { high } else { low })
-  runs = earlier[..at + 1].last_items(scale.window).chunks_by(value => value)
-  rest = try runs.find_last_where(run => run[0] == previous and run.size >= flicker.long_wait)
-  is_passage = @flicker.has([onset.still])
-    and ((next - onset.still) - (onset.still - previous)).abs() <= @resolution / 2.0
-    and runs[rest..].all(run => run[0] == previous or run[0] == onset.still)
-    and @step_at(at + 1) is none
-    and @after(@last_pattern) <= at
-  if is_passage { at } else { none }
-}
-
-// Makes one slope of the piece that has the value at `from`, the standstill and the flicker.
-fn Draft.take_in_passage(edit self, from: Size, onset: Onset) {
-  shape: Shape = if onset.still > @values[from] { :rise } else { :fall }
-  @drop_pieces_from(from + 1)
-  by = @sort_as_flicker(@readings.start_of(onset.reading))
-  change = Line.through(@values_of(@last())).change()
-  edit piece = @pieces[@last()]
-  piece = Piece { ..piece, shape, ending: :plain, change, by }
-  if piece.origin is :standstill(_) | :flicker { piece.origin = :fitted }
-}
-
-// Makes a plateau of a flicker, which stands apart from the standstill before it. A step to it
-// stands only if it's to one side of that.
-fn Draft.begin_flicker(edit self, onset: Onset) {
-  first = @values_before(onset.reading)
-  is_beside = not (scale.lowest(@flicker.numbers) <= onset.still <= scale.highest(@flicker.numbers))
-  step = if is_beside { @step_at(first) } else { none }
-  @drop_pieces_from(onset.calm + 1)
-  by = @sort_as_flicker(@readings.start_of(onset.reading))
-  mean = Line.through(@values[first..]).mean
-  @pieces.push(Piece { first, shape: :level, step, origin: :flicker, mean, by })
-  @reshape(@last() - 1, @pieces[@last() - 1].by, is_over: true)
-}
-
-// Returns the first value from this reading on that's after any flatline, or any earlier pattern,
-// and leaves the start of any plateau that stands apart.
-fn Draft.start_of_flicker(self, reading: Size) -> Size {
-  start = @values_before(reading)
-  for index in reverse 0..@pieces.size {
-    (piece, end) = (@pieces[index], @end_of(index))
-    if end <= start { break }
-    if piece.is_stuck() or (piece.shape.is_pattern() and piece.first < start) { return end }
-    if piece.is_marked() { return max(start, piece.first + 1) }
-  }
-
-  start
-}
-
-// Returns whether a flicker from this value on has been taken for anything else. One that's part of
-// a longer trend, and has shown no jump, is left to that. So is any that's on a slope.
-fn Draft.has_mistaken_flicker(self, first: Size) -> Bool {
-  since = @pieces_from(first)
-  is_whole = since[0].first == first
-  if not is_whole and since[0].shape is :rise | :fall { return false }
-  @reading_count - @readings.kept[first] > @values.size - first
-    or since[1..].any(each => each.begins_with_step() or each.shape.is_pattern())
-    or (is_whole and since.any(each => each.shape is not :level))
-}
-
-// A flicker that has died no longer counts as noise, so a lone flick is a spike again.
-fn Draft.forget_flicker(edit self) {
-  @graph_from = max(@graph_from, @values.size - flicker.enough)
-  @last_scale = @graph_scale()
-}
-
-// Returns whether the story has a flicker going on from the reading `flick` as far as this value.
-fn Draft.carries_flicker(self, flick: Size, at: Size) -> Bool {
-  @pieces_from(@values_before(flick))[1..].all(each => {
-    each.first > at or (each.shape is :level | :unclear | :aimless and not each.begins_with_step())
-  })
-}
-
-// This goes by the whole graph, even if the scale has since left some of it off.
-fn Draft.is_flicker_narrow(self) -> Bool {
-  steady.is_narrow(@flicker.numbers, Scale.of(@values, @resolution))
-}
-
-// Returns whether the last piece is a slope that goes farther than the last flicker could take it.
-fn Draft.outgrows_flicker(self) -> Bool {
-  @pieces[@last()].shape is :rise | :fall
-    and scale.range(@values_of(@last())) > scale.range(@flicker.numbers)
-}
-
-// If the last flicker has given way to one number, that's a plateau of its own. A pattern or a
-// longer slope may only have paused, so it's left to end by its own rule.
-internal fn Draft.find_end_of_flicker(edit self) {
-  flick = @flicker.last_flick else return
-  latest = @values.last_items(flicker.enough)
-  if latest.size < flicker.enough or not is_flat(latest) or not @flicker.is_quiet() { return }
-  if @pieces[@last()].shape.is_pattern() { return }
-  still = latest[0]
-  first = max(1 + (@values.find_last_where(value => value != still) else -1), @after(@last_pattern))
-  is_news = first > 0
-    and @carries_flicker(flick, first - 1)
-    and not (@outgrows_flicker() or @is_flicker_narrow())
-  @flicker.note_end()
-  if not is_news { return }
-
-  (step, was_apart) = (@step_at(first), @pieces[@last()].first >= first)
-  @drop_pieces_from(first)
-  (before, by) = (@last(), @graph_scale())
-  @pieces.push(Piece {
-    first,
-    shape: :level,
-    step,
-    origin: :standstill(:after_flicker),
-    mean: still,
-    by,
-  })
-
-  // The standstill may have tilted the line through the flicker, or kept it from being steady.
-  if not was_apart and @pieces[before].shape is :unclear | :rise | :fall {
-    @pieces[before].shape = :level
-    @reshape(before, @pieces[before].by, is_over: true)
-  }
-}
-
-fn is_flat(values: [F64]) -> Bool { values.all(value => value == values[0]) }
+internal fn is_flat(values: [F64]) -> Bool { values.all(value => value == values[0]) }
 
 internal fn Draft.values_before(self, reading: Int) -> Size {
   @readings.kept.partition_point(at => at < reading)
@@ -576,7 +333,7 @@ fn Draft.peak_from(self, first: Size) -> (Size, F64) {
   (peak, @values[peak] - base)
 }
 
-fn Draft.set_spike_aside(edit self, first: Size) {
+internal fn Draft.set_spike_aside(edit self, first: Size) {
   (peak, height) = @peak_from(first)
   @readings.set_aside(first, peak, height)
   @values.truncate(first)
@@ -614,12 +371,6 @@ fn Draft.remove_spike_from_swing(edit self, value: F64) {
       return @set_spike_aside(@values.size - width)
     }
   }
-}
-
-// Until a flicker's own plateau is as long as it took to know it, a shape in that may be chance.
-internal fn Draft.is_young_flicker(self) -> Bool {
-  values = @values_of(@last())
-  @pieces[@last()].origin is :flicker and values.size < flicker.enough and @flicker.has(values)
 }
 
 fn slope_of(moves: Creep) -> Shape {

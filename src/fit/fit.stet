@@ -9,6 +9,7 @@
 // This module only says in what order those rules get their turn.
 import ../scale { Scale }
 import ./draft { Draft, fewest_values }
+import ./flickers
 import ./standstills { Repeats }
 import ./unrest { Unrest }
 
@@ -35,13 +36,13 @@ pub fn Fit.add(edit self, value: F64, resolution: F64, is_latest: Bool) {
     @repeats.set_apart(edit @draft, plateau)
   }
 
-  is_sorted_again = @draft.follow_flicker(value)
+  is_sorted_again = flickers.follow(edit @draft, value)
   if is_sorted_again {
     @unrest = none
     @repeats.forget_plateau()
   }
 
-  @draft.find_end_of_flicker()
+  standstills.end_flicker(edit @draft)
 }
 
 // Values are held back while they may be a plateau that's only getting noisier.
@@ -107,7 +108,7 @@ fn Fit.review_last_piece(edit self, by: Scale) {
   piece = @draft.pieces[@draft.last()]
   if piece.shape is :cycle(swing) { return @draft.review_cycle(swing, by) }
   if piece.shape is :stairs(_) or @draft.search_for_cycle(by) { return }
-  if piece.is_stuck() or @draft.is_young_flicker() { return }
+  if piece.is_stuck() or flickers.is_young(@draft) { return }
   if @draft.creep() is none {
     @draft.review_lines(by)
     @draft.find_slow_creep(by)

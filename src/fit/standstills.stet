@@ -1,9 +1,15 @@
-// Gives a value that has come to stay at one number a plateau of its own. ../flatline.stet has the
-// rule for one that sticks.
+// Gives a value that has come to stay at one number a plateau of its own. It may have stuck, by the
+// rule in ../flatline.stet, or a flicker may have given way to it.
 import ../flatline
 import ../flicker { Flicker }
-import ./draft { Draft, fewest_values }
-import ./piece { Piece }
+import ../scale { Scale }
+import ./draft { Draft, fewest_values, is_flat }
+import ./flickers
+import ./piece { Piece, Standstill, Step }
+
+fn standstill(first: Size, step: Step?, cause: Standstill, number: F64, by: Scale) -> Piece {
+  Piece { first, shape: :level, step, origin: :standstill(cause), mean: number, by }
+}
 
 // A plateau as it once was. It `was_left` if another piece had begun after it.
 type Plateau { piece: Piece, was_left: Bool }
@@ -60,16 +66,45 @@ internal fn Repeats.set_apart(self, edit draft: Draft, plateau: Plateau) {
   step = draft.step_at(first)
   draft.drop_pieces_from(if plateau.was_left { first } else { plateau.piece.first })
   if not plateau.was_left { draft.pieces.push(plateau.piece) }
-  draft.pieces.push(Piece {
-    first,
-    shape: :level,
-    step,
-    origin: :standstill(:stuck),
-    mean: @value,
-    by,
-  })
+  draft.pieces.push(standstill(first, step, :stuck, @value, by))
 
   if plateau.was_left { draft.reshape(draft.last() - 1, by, is_over: true) }
   draft.flicker = Flicker.new()
   draft.last_scale = draft.graph_scale()
+}
+
+// If the last flicker has given way to one number, that's a plateau of its own. A pattern or a
+// longer slope may only have paused, so it's left to end by its own rule.
+internal fn end_flicker(edit draft: Draft) {
+  flick = draft.flicker.last_flick else return
+  latest = draft.values.last_items(flicker.enough)
+  if latest.size < flicker.enough or not is_flat(latest) or not draft.flicker.is_quiet() { return }
+  if draft.pieces[draft.last()].shape.is_pattern() { return }
+  still = latest[0]
+  first = max(
+    1 + (draft.values.find_last_where(value => value != still) else -1),
+    draft.after(draft.last_pattern),
+  )
+  is_news = first > 0
+    and flickers.goes_on_to(draft, flick, first - 1)
+    and not (outgrows_flicker(draft) or flickers.is_narrow(draft))
+  draft.flicker.note_end()
+  if not is_news { return }
+
+  (step, was_apart) = (draft.step_at(first), draft.pieces[draft.last()].first >= first)
+  draft.drop_pieces_from(first)
+  (before, by) = (draft.last(), draft.graph_scale())
+  draft.pieces.push(standstill(first, step, :after_flicker, still, by))
+
+  // The standstill may have tilted the line through the flicker, or kept it from being steady.
+  if not was_apart and draft.pieces[before].shape is :unclear | :rise | :fall {
+    draft.pieces[before].shape = :level
+    draft.reshape(before, draft.pieces[before].by, is_over: true)
+  }
+}
+
+// Returns whether the last piece is a slope that goes farther than the last flicker could take it.
+fn outgrows_flicker(draft: Draft) -> Bool {
+  draft.pieces[draft.last()].shape is :rise | :fall
+    and scale.range(draft.values_of(draft.last())) > scale.range(draft.flicker.numbers)
 }
