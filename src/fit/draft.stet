@@ -9,7 +9,6 @@ import ../sieve { Sieve, widest_spike }
 import ../speedup
 import ../stairs { Stairs }
 import ../steady
-import ../way_back
 import ./piece { Origin, Piece, Shape, Step }
 
 // Nothing is said about fewer values than this, and no run of fewer is called level.
@@ -17,9 +16,6 @@ internal const fewest_values = 8
 
 // How many of the last pieces may yet be revised by fitting lines.
 const revised_pieces = 3
-
-// How many of the last pieces may have a step that the values come back from.
-const remembered_pieces = 6
 
 // Once a piece has this many values, where it begins is settled.
 const settling_values = 24
@@ -122,47 +118,6 @@ internal fn Draft.drop_pieces_from(edit self, first: Size) {
   while @pieces.last() is some(last) and last.first >= first { _ = @pieces.pop() }
 }
 
-// Returns where the values came back from a step, if the last step or slope still leaves them
-// elsewhere. They may be back where a step began, or on a plateau before that.
-internal fn Draft.find_way_back(self) -> Size? {
-  earliest = max(@pieces.size - remembered_pieces, (@last_pattern else 0) + 1)
-  if earliest > @last() { return none }
-  step = earliest + (try @pieces[earliest..].find_last_where(each => each.begins_with_step()))
-  slope = @pieces[step..].find_last_where(each => each.shape is :rise | :fall)
-  from = if slope is some(later) { @end_of(step + later) - 1 } else { @pieces[step].first }
-  (away, by) = (@values[from], try @last_scale)
-  for index in reverse earliest..=step {
-    (before, after) = (@pieces[index - 1], @pieces[index])
-    if before.shape is not :level and not after.begins_with_step() { continue }
-    home = if before.shape is :level { before.mean } else { @values[after.first - 1] }
-    chance = if before.is_stuck() { 0.0 } else { 3.0 * before.by.noise }
-    is_away = (away - home).abs() > max(chance, (@values[after.first] - home).abs() / 8.0)
-      and not by.is_rounding(away, home)
-      and not @flicker.has([away, home])
-    if is_away and way_back.find(@values[from..], home, by) is some(at) { return from + at }
-  }
-
-  none
-}
-
-// The way back is a step, unless it shows that the last one was only a spike.
-internal fn Draft.step_back(edit self, first: Size, by: Scale) {
-  @drop_pieces_from(first)
-  (count, since) = (@pieces.size, copy @values[first..])
-  has_spiked_since = @readings.count - @readings.kept[first - 1] > since.size + 1
-  if not has_spiked_since {
-    @rewind(@readings.kept[first])
-    if @may_be_in_spike() { @remove_spike_before(since[0]) }
-    @keep_all(since)
-    if @pieces.size < count { return }
-  }
-
-  @pieces.push(Piece { first, step: :dwarfed })
-  @next_full_review = 0
-  @reshape(@last() - 1, by, is_over: true)
-  @reshape(@last(), by)
-}
-
 // A value that moves again is likely to be as noisy as it was. So a flatline counts as one value
 // until there are enough after it to know.
 internal fn Draft.graph_scale(self) -> Scale {
@@ -197,29 +152,6 @@ internal fn Draft.rescale(edit self) -> Scale {
   own
 }
 
-// A jump counts as a step at once, as it would look on a graph, until the values come back.
-internal fn Draft.look_for_jump(edit self, value: F64) {
-  if @may_be_in_spike() {
-    if @pieces[@last()].step is some(:dwarfed) {
-      @test_dwarfed_step(value)
-    } else {
-      @remove_spike_before(value)
-    }
-  } else {
-    @remove_spike_from_swing(value)
-  }
-
-  if @last_scale is some(by) and not @is_next_stair(value) and not @is_flick(value) {
-    is_seen = @ends_flatline(value) or @is_new_jump(value, @least_seen_jump(by))
-    if is_seen or @is_dwarfed_jump(value, by) {
-      // In a backlog, the last few values before it haven't been reviewed.
-      if @pieces[@last()].shape is :level { _ = @split_at_calm(by) }
-      if @pieces[@last()].shape is :unclear { @reshape(@last(), by, is_over: true) }
-      @pieces.push(Piece { first: @values.size, step: if is_seen { :seen } else { :dwarfed } })
-    }
-  }
-}
-
 internal fn Draft.keep(edit self, value: F64) {
   @values.push(value)
   @readings.keep_next()
@@ -235,28 +167,8 @@ internal fn Draft.rewind(edit self, reading: Size) {
   @values.truncate(@readings.kept.size)
 }
 
-// Any move from a flatline is a jump, however small it is beside the old noise.
-fn Draft.ends_flatline(self, value: F64) -> Bool {
-  @pieces[@last()].is_stuck() and value != @values[@values.size - 1]
-}
-
 internal fn Draft.is_flick(self, value: F64) -> Bool {
   @values.last() is some(before) and @flicker.has([before, value])
-}
-
-fn Draft.is_next_stair(self, value: F64) -> Bool {
-  if @creep() is some(moves) { return moves.expects(value) }
-  @pieces[@last()].shape is :stairs(flight) and flight.expects(@values, value)
-}
-
-// A swing that has drifted far is a small part of its graph. And a small jump among stairs may be
-// the first part of a step.
-fn Draft.least_seen_jump(self, by: Scale) -> F64 {
-  match @pieces[@last()].shape {
-    :cycle(swing) if swing.slope() != 0.0 => min(by.jump, swing.height())
-    :stairs(flight) => max(by.jump, 0.75 * flight.height.abs())
-    else => by.jump
-  }
 }
 
 // Returns whether the last step is so recent that the values may yet come back.
@@ -269,64 +181,8 @@ internal fn Draft.has_just_outlasted_spike(self) -> Bool {
   @values_of(@last()).size == widest_spike + 1
 }
 
-fn Draft.is_new_jump(self, value: F64, least: F64) -> Bool {
-  [.., earlier, before] =
-    @values[..] else return @values.size == 1 and (value - @values[0]).abs() > least
-  move = value - before
-  is_steep_slope = (before - earlier) / move >= 1.0 / 3.0
-  if move.abs() <= least or is_steep_slope { return false }
-
-  piece = @pieces[@last()]
-  if piece.shape is :cycle(swing) { return swing.is_left_by(@values_of(@last()), value) }
-  if not @may_be_in_spike() { return true }
-
-  // A spike that's on its way back hasn't jumped again, unless it passes where it began.
-  base = @values[piece.first - 1]
-  (value > base) != (@values[piece.first] > base)
-}
-
-// Returns whether a jump that's too small to see should be told anyway, if it lasts. It should if
-// it doubles or halves the value, give or take the noise, or if it ends a steady stretch or is
-// unlike any move of a swing.
-fn Draft.is_dwarfed_jump(self, value: F64, by: Scale) -> Bool {
-  shape = @pieces[@last()].shape
-  if shape is :cycle(swing) {
-    if swing.is_jolted_by(@values_of(@last()), value) { return true }
-    if swing.slope() != 0.0 { return false }
-  }
-
-  // A few calm values can make noise look like a leap, which would have stairs told all over again.
-  floor = if shape is :stairs(flight) {
-    min(8.0 * by.noise, flight.height.abs() / 4.0)
-  } else {
-    0.0
-  }
-
-  if not @is_new_jump(value, max(by.leap, floor)) { return false }
-  before = @values[@values.size - 1]
-
-  // A few values may be calm by chance, and then `leap` allows too little for the noise.
-  smaller = min(value.abs(), before.abs())
-  is_twofold = (value - before).abs() + max(by.leap / 2.0, smaller / 20.0) >= smaller
-
-  // The way back from a few stray values isn't a jump.
-  lately = @values.last_items(@values_of(@last()).size.clamp(widest_spike + 1, fewest_values))
-  is_new =
-    lately.all(each => (value - each).abs() > by.leap / 2.0 and not by.is_slight(each, value))
-  is_new and (is_twofold or shape is :level | :stairs(_))
-}
-
-// A dwarfed step is forgotten unless the next values stay near where it landed.
-fn Draft.test_dwarfed_step(edit self, value: F64) {
-  first = @pieces[@last()].first
-  height = @values[first] - @values[first - 1]
-  if (value - @values[first]).abs() <= height.abs() / 2.0 { return }
-  _ = @pieces.pop()
-  if not @pieces[@last()].shape.is_pattern() { @pieces.push(Piece { first }) }
-}
-
 // Returns the position and the height of the peak, if the values from `first` on are a spike.
-fn Draft.peak_from(self, first: Size) -> (Size, F64) {
+internal fn Draft.peak_from(self, first: Size) -> (Size, F64) {
   base = @values[first - 1]
   peak =
     first + (@values[first..].find_max_by(each => (each - base).abs()) else panic("it's empty"))
@@ -337,40 +193,6 @@ internal fn Draft.set_spike_aside(edit self, first: Size) {
   (peak, height) = @peak_from(first)
   @readings.set_aside(first, peak, height)
   @values.truncate(first)
-}
-
-// If `value` is most of the way back to where the last step began, that step was a spike.
-fn Draft.remove_spike_before(edit self, value: F64) {
-  first = @pieces[@last()].first
-
-  // With a spike of its own inside it, it has lasted too long.
-  if @readings.count - @readings.kept[first] > widest_spike { return }
-  (_, height) = @peak_from(first)
-  offset = value - @values[first - 1]
-  leeway = if @pieces[@last() - 1].is_stuck() { 0.0 } else { height.abs() / 3.0 }
-  if offset.abs() > leeway { return }
-
-  // Any spikes just before it would then have come back to `value` too.
-  spikes = @readings.spikes[..]
-  just_before = spikes[spikes.partition_point(each => each.reading < @readings.kept[first - 1])..]
-  if just_before.any(each => offset / each.height > 1.0 / 3.0) { return }
-  @set_spike_aside(first)
-  _ = @pieces.pop()
-}
-
-// A spike that was left in a swing could pass for one of its beats, and hide that it has stopped.
-// But a string of them is a faster swing.
-fn Draft.remove_spike_from_swing(edit self, value: F64) {
-  :cycle(swing) = @pieces[@last()].shape else return
-  if @readings.spikes.last() is some(spike) and @readings.count - spike.reading < fewest_values {
-    return
-  }
-
-  for width in 1..=widest_spike {
-    if swing.has_spiked(@values_of(@last()), width, value) {
-      return @set_spike_aside(@values.size - width)
-    }
-  }
 }
 
 fn slope_of(moves: Creep) -> Shape {
@@ -676,7 +498,7 @@ internal fn Draft.review_lines(edit self, by: Scale) {
 
 // Starts a new piece where the values stop or start being steady, even with no turn to be seen.
 // What was said of the last piece then stays true.
-fn Draft.split_at_calm(edit self, by: Scale) -> Bool {
+internal fn Draft.split_at_calm(edit self, by: Scale) -> Bool {
   (piece, values) = (@pieces[@last()], @values_of(@last()))
   found = match piece.shape {
     :level => steady.find_end(values, by)

@@ -10,8 +10,10 @@
 import ../scale { Scale }
 import ./draft { Draft, fewest_values }
 import ./flickers
+import ./jumps
 import ./standstills { Repeats }
 import ./unrest { Unrest }
+import ./ways_back
 
 // While there's a backlog, the fit is reviewed once in this many values.
 const backlog_stride = 4
@@ -79,7 +81,7 @@ fn Fit.take_in(edit self, value: F64, is_latest: Bool) {
 }
 
 fn Fit.append(edit self, value: F64) {
-  @draft.look_for_jump(value)
+  jumps.judge(edit @draft, value)
   if @draft.last_scale is some(by) {
     for edit each in @draft.creeps { each.add(value, @draft.readings.count, by) }
   }
@@ -92,7 +94,7 @@ fn Fit.is_review_due(self, is_latest: Bool) -> Bool {
   is_due = is_latest
     or @draft.values.size % backlog_stride == 0
     or @draft.has_just_outlasted_spike()
-    or @draft.find_way_back() is not none
+    or ways_back.find(@draft) is not none
   is_due and @draft.values.size >= fewest_values and not @draft.may_be_in_spike()
 }
 
@@ -101,7 +103,7 @@ fn Fit.review(edit self) {
   @draft.last_scale = by
   if @draft.has_just_outlasted_spike() { @draft.trim_cycle_before_step(by) }
   @review_last_piece(by)
-  while @draft.find_way_back() is some(first) { @draft.step_back(first, by) }
+  while ways_back.find(@draft) is some(first) { ways_back.step_back(edit @draft, first, by) }
 }
 
 fn Fit.review_last_piece(edit self, by: Scale) {
