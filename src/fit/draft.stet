@@ -1,15 +1,13 @@
 // The fit as it now stands: the values, the pieces that they're divided into, and what's known of
 // their noise. The other modules in this folder each revise it by a rule of their own.
 import ../creep { Creep }
-import ../cycle { Cycle }
 import ../flicker { Flicker }
 import ../line { Cut, Line }
 import ../scale { Scale }
 import ../sieve { Sieve, widest_spike }
 import ../speedup
-import ../stairs { Stairs }
 import ../steady
-import ./piece { Origin, Piece, Shape, Step }
+import ./piece { Piece, Shape, Step }
 
 // Nothing is said about fewer values than this, and no run of fewer is called level.
 internal const fewest_values = 8
@@ -19,9 +17,6 @@ const revised_pieces = 3
 
 // Once a piece has this many values, where it begins is settled.
 const settling_values = 24
-
-// The shortest run of values that's searched for a cycle.
-const shortest_search = 24
 
 // A graph is too coarse for some values if a change has to be this many times their noise to show.
 // With much less, a random walk would keep being looked at more closely.
@@ -45,8 +40,6 @@ pub type Draft {
   internal last_scale: Scale? = none,
   internal graph_from: Size = 0,        // the values before this have no say in the scale
   internal next_full_review: Size = 0,  // of the last piece, as a count of values
-  next_drift_review: Size = 0,
-  searched_at: Size = 0,  // how many values there were at the last search for a cycle
 }
 
 pub fn Draft.new() -> Draft { Draft {} }
@@ -318,32 +311,7 @@ internal fn Draft.split_at_speedup(edit self, by: Scale) {
   @reshape(@last(), by)
 }
 
-// Even in a backlog, stairs are followed or looked for at every value.
-internal fn Draft.follow_stairs(edit self) {
-  by = @last_scale else return
-  match @pieces[@last()].shape {
-    :cycle(_) => {}
-    :stairs(was) => {
-      var flight = was
-      found = flight.follow(@values)
-      @pieces[@last()].shape = :stairs(flight)
-      end = found else return
-      @begin_lines(Piece { first: end.at, step: if end.is_step { :dwarfed } else { none } }, by)
-    }
-    else => if stairs.find(@values, @after(@last_pattern), by) is some((flight, start)) {
-      @begin_stairs(flight, start)
-    }
-  }
-}
-
-// Replaces everything from `start` on by stairs.
-fn Draft.begin_stairs(edit self, flight: Stairs, start: Size) {
-  step = @step_at(start)
-  @drop_pieces_from(start)
-  @push_pattern(Piece { first: start, shape: :stairs(flight), step })
-}
-
-fn Draft.push_pattern(edit self, piece: Piece) {
+internal fn Draft.push_pattern(edit self, piece: Piece) {
   @pieces.push(piece)
   @last_pattern = @last()
 
@@ -354,129 +322,15 @@ fn Draft.push_pattern(edit self, piece: Piece) {
 }
 
 // Starts a piece where a pattern ended, and finds any turns in the values since.
-fn Draft.begin_lines(edit self, piece: Piece, by: Scale) {
+internal fn Draft.begin_lines(edit self, piece: Piece, by: Scale) {
   @pieces.push(piece)
   @next_full_review = 0
   while @split_last(@pieces[@last()].first, by) {}
 }
 
-// Tries longer and longer runs of the latest values, and the long ones less often.
-internal fn Draft.search_for_cycle(edit self, by: Scale) -> Bool {
-  count = @values.size
-  previous = replace(edit @searched_at, count)
-  room = count - @after(@last_cycle)
-  var length = shortest_search
-  while room >= shortest_search and length * 2 / 3 < room {
-    stride = length / 16
-    if count / stride != previous / stride
-        and cycle.find(@values.last_items(room), min(length, room), by) is some((swing, start)) {
-      first = count - room + start
-
-      // Among the few numbers of a flicker, a few repeats come by chance.
-      is_chance = count - first < flicker.enough and @flicker.has(@values[first..])
-
-      // Stairs may turn out to be part of a swing, but other steps mustn't hide where they ended.
-      hides_stairs = swing.only_pauses and first < @after(@last_pattern)
-      if not (is_chance or hides_stairs or @is_creep(swing)) {
-        @begin_cycle(swing, first)
-        return true
-      }
-    }
-
-    length += length / 2
-  }
-
-  false
-}
-
-// Returns whether what repeats is only the moves of a creep.
-fn Draft.is_creep(self, swing: Cycle) -> Bool {
-  @creep() is some(moves)
-    and (swing.only_pauses or swing.whole_length() <= 2 * moves.longest_wait())
-}
-
 // Returns where the values after a piece begin, if there is one.
 internal fn Draft.after(self, piece: Size?) -> Size {
   if piece is some(index) { @end_of(index) } else { 0 }
-}
-
-// Adds a piece that's a cycle. That was found from `start` on, which may not be where the piece
-// begins.
-fn Draft.push_cycle(edit self, piece: Piece, swing: Cycle, start: Size) {
-  @push_pattern(Piece { ..piece, shape: :cycle(swing.from(piece.first - start)) })
-  @last_cycle = @last()
-  (@next_full_review, @next_drift_review) = (0, 0)
-}
-
-// Replaces everything from about `start` on by one cycle.
-fn Draft.begin_cycle(edit self, swing: Cycle, start: Size) {
-  // A piece that begins just before the cycle is the first part of its first swing, unless it's far
-  // from the band.
-  earliest = max(start - swing.whole_length() / 2, @after(@last_cycle))
-  var piece = Piece { first: start }
-  while @pieces.last() is some(last) and last.first >= earliest {
-    if last.first <= start {
-      if swing.from(last.first - start).is_far_from_any(@values[last.first..start]) { break }
-      piece = Piece { first: last.first, step: @step_at(last.first) }
-    }
-
-    _ = @pieces.pop()
-  }
-
-  @push_cycle(piece, swing, start)
-}
-
-internal fn Draft.review_cycle(edit self, swing: Cycle, by: Scale) {
-  if @values.size < @next_full_review { return }
-  length = swing.whole_length()
-  @next_full_review = @values.size + length / 16
-  first = @pieces[@last()].first
-  found = swing.find_end(@values[first..]) else return @review_drift(swing)
-  if found.fate is :in_doubt { return @review_drift(swing) }
-  end = first + found.at
-  @pieces[@last()].ending = if found.fate is :gave_way { :gave_way } else { :plain }
-
-  // A cycle that has shifted, shrunk or changed its pace runs straight on into another.
-  from = max(min(end, @values.size - 7 * length / 2), first)
-  if cycle.find(@values[from..], @values.size - from, by) is some((next, start)) {
-    latest = @values.size - 2 * next.whole_length()
-    joint = min(max(end, from + start), latest)
-    return @push_cycle(Piece { first: max(joint, first + 1) }, next, from + start)
-  }
-
-  if found.fate is :gave_way and swing.shifted(@values[first..]) is some(next) {
-    return @push_cycle(Piece { first: end }, next, first)
-  }
-
-  @begin_lines(Piece { first: end }, by)
-}
-
-// A step that has lasted settles any doubt about a cycle before it, which ended where that began.
-internal fn Draft.trim_cycle_before_step(edit self, by: Scale) {
-  last = @last()
-  if last == 0 or not @pieces[last].begins_with_step() { return }
-  :cycle(swing) = @pieces[last - 1].shape else return
-  found = swing.find_end(@values_of(last - 1)) else return
-  end = @pieces[last - 1].first + found.at
-  if @pieces[last].first - end <= widest_spike { return }
-  @pieces[last - 1].ending = if found.fate is :stopped { :plain } else { :gave_way }
-  @pieces.insert(last, Piece { first: end })
-  @reshape(last, by, is_over: true)
-}
-
-// Follows the middle of a cycle that's going on, and starts another where that turns.
-fn Draft.review_drift(edit self, swing: Cycle) {
-  if @values.size < @next_drift_review { return }
-  @next_drift_review = @values.size + swing.whole_length() / 2
-  first = @pieces[@last()].first
-  if swing.is_on_course(@values[first..]) { return }
-  (turn, next) = swing.find_turn(@values[first..]) else {
-    @pieces[@last()].shape = :cycle(swing.refitted(@values[first..]))
-    return
-  }
-
-  origin: Origin = if swing.from(turn).leads_to(next) { :new_rate } else { :fitted }
-  @push_cycle(Piece { first: first + turn, origin }, next, first + turn)
 }
 
 internal fn Draft.review_lines(edit self, by: Scale) {

@@ -8,9 +8,11 @@
 //
 // This module only says in what order those rules get their turn.
 import ../scale { Scale }
+import ./cycles { Schedule }
 import ./draft { Draft, fewest_values }
 import ./flickers
 import ./jumps
+import ./staircases
 import ./standstills { Repeats }
 import ./unrest { Unrest }
 import ./ways_back
@@ -22,6 +24,7 @@ pub type Fit {
   pub readonly draft: Draft = Draft.new(),
   unrest: Unrest? = none,
   repeats: Repeats = Repeats.new(),
+  schedule: Schedule = Schedule.new(),
 }
 
 pub fn Fit.new() -> Fit { Fit {} }
@@ -75,7 +78,7 @@ fn Fit.take_in(edit self, value: F64, is_latest: Bool) {
   }
 
   if @draft.may_be_in_spike() { return }
-  if @draft.creep() is none { @draft.follow_stairs() }
+  if @draft.creep() is none { staircases.follow(edit @draft) }
   @draft.follow_creeps()
   if @is_review_due(is_latest) { @review() }
 }
@@ -101,15 +104,15 @@ fn Fit.is_review_due(self, is_latest: Bool) -> Bool {
 fn Fit.review(edit self) {
   by = @draft.rescale()
   @draft.last_scale = by
-  if @draft.has_just_outlasted_spike() { @draft.trim_cycle_before_step(by) }
+  if @draft.has_just_outlasted_spike() { cycles.trim_before_step(edit @draft, by) }
   @review_last_piece(by)
   while ways_back.find(@draft) is some(first) { ways_back.step_back(edit @draft, first, by) }
 }
 
 fn Fit.review_last_piece(edit self, by: Scale) {
   piece = @draft.pieces[@draft.last()]
-  if piece.shape is :cycle(swing) { return @draft.review_cycle(swing, by) }
-  if piece.shape is :stairs(_) or @draft.search_for_cycle(by) { return }
+  if piece.shape is :cycle(swing) { return cycles.review(edit @draft, edit @schedule, swing, by) }
+  if piece.shape is :stairs(_) or cycles.search(edit @draft, edit @schedule, by) { return }
   if piece.is_stuck() or flickers.is_young(@draft) { return }
   if @draft.creep() is none {
     @draft.review_lines(by)
