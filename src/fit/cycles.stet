@@ -4,6 +4,7 @@ import ../cycle { Cycle }
 import ../flicker
 import ../scale { Scale }
 import ../sieve { widest_spike }
+import ./creeps
 import ./draft { Draft }
 import ./piece { Origin, Piece }
 
@@ -48,7 +49,7 @@ internal fn search(edit draft: Draft, edit schedule: Schedule, by: Scale) -> Boo
 
 // Returns whether what repeats is only the moves of a creep.
 fn is_creep(draft: Draft, swing: Cycle) -> Bool {
-  draft.creep() is some(moves)
+  creeps.current(draft) is some(moves)
     and (swing.only_pauses or swing.whole_length() <= 2 * moves.longest_wait())
 }
 

@@ -5,15 +5,11 @@ import ../flicker { Flicker }
 import ../line { Cut, Line }
 import ../scale { Scale }
 import ../sieve { Sieve, widest_spike }
-import ../speedup
 import ../steady
 import ./piece { Piece, Shape, Step }
 
 // Nothing is said about fewer values than this, and no run of fewer is called level.
 internal const fewest_values = 8
-
-// How many of the last pieces may yet be revised by fitting lines.
-const revised_pieces = 3
 
 // Once a piece has this many values, where it begins is settled.
 const settling_values = 24
@@ -188,127 +184,9 @@ internal fn Draft.set_spike_aside(edit self, first: Size) {
   @values.truncate(first)
 }
 
-fn slope_of(moves: Creep) -> Shape {
-  if moves.is_up { :rise } else { :fall }
-}
-
-// Returns the moves of the last piece, if that's a slope that creeps.
-internal fn Draft.creep(self) -> read Creep? {
-  piece = @pieces[@last()]
-  if piece.ending is not :last_move(_) { return none }
-  @creeps.first_where(each => piece.shape == slope_of(each))
-}
-
-// Even in a backlog, creeps are followed or looked for at every value. One that has stopped ends at
-// its last move, and one that no longer stands still is left to the lines.
-internal fn Draft.follow_creeps(edit self) {
-  by = @last_scale else return
-  if @creep() is some(moves) and @pieces[@last()].ending is :last_move(at) {
-    if moves.goes_on() {
-      if moves.has_just_moved() {
-        @pieces[@last()].ending = :last_move(@values_before(moves.milestones().last_move))
-      }
-
-      return
-    }
-
-    if moves.is_still() and at + 1 < @values.size {
-      @begin_lines(Piece { first: at + 1 }, by)
-    } else {
-      @pieces[@last()].ending = :plain
-    }
-  }
-
-  if @creeps.first_where(each => each.has_just_moved() and each.is_sure()) is some(moves) {
-    @begin_creep(copy moves, by)
-  }
-}
-
-// A slow creep begins as soon as lines show it, or they'd take that back at the next wait. One that
-// has only paused needn't wait for them.
-internal fn Draft.find_slow_creep(edit self, by: Scale) {
-  moves = @creeps.first_where(each => each.is_slow() and each.goes_on()) else return
-  is_shown = @pieces_from(@values_before(moves.milestones().last_move) - 1)
-    .any(each => each.shape is :aimless or each.shape == slope_of(moves))
-  if is_shown or moves.has_kept_on() { @begin_creep(copy moves, by) }
-}
-
 // Returns the piece that has the value at this position, and those after it.
 internal fn Draft.pieces_from(self, at: Size) -> [Piece] {
   @pieces[@pieces.partition_point(each => each.first <= at) - 1..]
-}
-
-// Makes one slope of the values since a creep's first move, unless that was in or out of a pattern.
-fn Draft.begin_creep(edit self, moves: Creep, by: Scale) {
-  (milestones, shape) = (moves.milestones(), slope_of(moves))
-  first = @values_before(milestones.first_move)
-  since = @pieces_from(first)
-  if @after(@last_pattern) >= first or since.any(each => each.origin is :speedup) { return }
-  is_slope =
-    since.all(each => each.shape == shape and not (each.begins_with_step() and each.first >= first))
-  if is_slope and not moves.defies_lines() { return }
-
-  // It takes in the readings before its first move, unless they're a plateau.
-  @drop_pieces_from(first)
-  before = @pieces[@last()]
-  is_plateau = before.shape is :level and first - before.first >= fewest_values
-  if before.shape != shape and (is_plateau or before.first < @values_before(milestones.start)) {
-    @pieces.push(Piece { first })
-    @reshape(@last() - 1, by, is_over: true)
-  }
-
-  piece = @pieces[@last()]
-  @pieces[@last()] = Piece {
-    ..piece,
-    shape,
-    origin: if piece.is_stuck() { :fitted } else { piece.origin },
-    ending: if moves.defies_lines() {
-      :last_move(@values_before(milestones.last_move))
-    } else {
-      :plain
-    },
-    change: @values[@values.size - 1] - @values[piece.first],
-    by,
-  }
-}
-
-// Returns the first piece of the rise or the fall that the values end with, if they do.
-fn Draft.start_of_slope(self) -> Size? {
-  var found: Size? = none
-  for index in reverse 0..@pieces.size {
-    piece = @pieces[index]
-    if piece.shape is not :unclear {
-      is_same = found is some(later) and piece.shape == @pieces[later].shape
-      if not is_same and (found is not none or piece.shape is not (:rise | :fall)) { break }
-      found = index
-
-      // A long slope may have thousands of pieces.
-      is_settled = index + revised_pieces <= @last()
-      if is_settled and piece.slope_start is some(start) and @pieces[start].shape == piece.shape {
-        return start
-      }
-    }
-
-    if piece.begins_with_step() or piece.origin is :speedup { break }
-  }
-
-  found
-}
-
-// Starts a piece where a slope got far faster, in place of any that were made of it since.
-internal fn Draft.split_at_speedup(edit self, by: Scale) {
-  start = @start_of_slope() else return
-  slope = @pieces[start]
-  if @last() - revised_pieces >= start { @pieces[@last() - revised_pieces].slope_start = start }
-
-  // With no step between them, a slope begins at the last value of the trend before it.
-  from = if slope.begins_with_step() { slope.first } else { max(slope.first - 1, 0) }
-  corner = speedup.find(@values[from..], slope.shape is :rise, by.resolution) else return
-  first = from + corner + 1
-  @drop_pieces_from(first)
-  @pieces.push(Piece { first, shape: slope.shape, origin: :speedup })
-  @next_full_review = 0
-  @reshape(@last(), by)
 }
 
 internal fn Draft.push_pattern(edit self, piece: Piece) {

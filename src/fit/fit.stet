@@ -8,10 +8,12 @@
 //
 // This module only says in what order those rules get their turn.
 import ../scale { Scale }
+import ./creeps
 import ./cycles { Schedule }
 import ./draft { Draft, fewest_values }
 import ./flickers
 import ./jumps
+import ./speedups
 import ./staircases
 import ./standstills { Repeats }
 import ./unrest { Unrest }
@@ -78,17 +80,14 @@ fn Fit.take_in(edit self, value: F64, is_latest: Bool) {
   }
 
   if @draft.may_be_in_spike() { return }
-  if @draft.creep() is none { staircases.follow(edit @draft) }
-  @draft.follow_creeps()
+  if creeps.current(@draft) is none { staircases.follow(edit @draft) }
+  creeps.follow(edit @draft)
   if @is_review_due(is_latest) { @review() }
 }
 
 fn Fit.append(edit self, value: F64) {
   jumps.judge(edit @draft, value)
-  if @draft.last_scale is some(by) {
-    for edit each in @draft.creeps { each.add(value, @draft.readings.count, by) }
-  }
-
+  creeps.watch(edit @draft, value)
   @draft.keep(value)
 }
 
@@ -114,10 +113,10 @@ fn Fit.review_last_piece(edit self, by: Scale) {
   if piece.shape is :cycle(swing) { return cycles.review(edit @draft, edit @schedule, swing, by) }
   if piece.shape is :stairs(_) or cycles.search(edit @draft, edit @schedule, by) { return }
   if piece.is_stuck() or flickers.is_young(@draft) { return }
-  if @draft.creep() is none {
+  if creeps.current(@draft) is none {
     @draft.review_lines(by)
-    @draft.find_slow_creep(by)
+    creeps.find_slow(edit @draft, by)
   }
 
-  @draft.split_at_speedup(by)
+  speedups.split(edit @draft, by)
 }

@@ -2,6 +2,7 @@
 // straight back. NOTES.md gives the rules.
 import ../scale { Scale }
 import ../sieve { widest_spike }
+import ./creeps
 import ./draft { Draft, fewest_values }
 import ./piece { Piece }
 
@@ -42,7 +43,7 @@ fn ends_flatline(draft: Draft, value: F64) -> Bool {
 }
 
 fn is_next_stair(draft: Draft, value: F64) -> Bool {
-  if draft.creep() is some(moves) { return moves.expects(value) }
+  if creeps.current(draft) is some(moves) { return moves.expects(value) }
   draft.pieces[draft.last()].shape is :stairs(flight) and flight.expects(draft.values, value)
 }
 
