@@ -3,6 +3,7 @@
 import ../creep { Creep }
 import ../scale { Scale }
 import ./draft { Draft, fewest_values }
+import ./lines
 import ./piece { Piece, Shape }
 
 fn slope_of(moves: Creep) -> Shape {
@@ -37,7 +38,7 @@ internal fn follow(edit draft: Draft) {
     }
 
     if moves.is_still() and at + 1 < draft.values.size {
-      draft.begin_lines(Piece { first: at + 1 }, by)
+      lines.begin(edit draft, Piece { first: at + 1 }, by)
     } else {
       draft.pieces[draft.last()].ending = :plain
     }

@@ -6,6 +6,7 @@ import ../scale { Scale }
 import ../sieve { widest_spike }
 import ./creeps
 import ./draft { Draft }
+import ./lines
 import ./piece { Origin, Piece }
 
 // The shortest run of values that's searched for a cycle.
@@ -108,7 +109,7 @@ internal fn review(edit draft: Draft, edit schedule: Schedule, swing: Cycle, by:
     return push_cycle(edit draft, edit schedule, Piece { first: end }, next, first)
   }
 
-  draft.begin_lines(Piece { first: end }, by)
+  lines.begin(edit draft, Piece { first: end }, by)
 }
 
 // Follows the middle of a cycle that's going on, and starts another where that turns.

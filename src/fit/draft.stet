@@ -2,7 +2,7 @@
 // their noise. The other modules in this folder each revise it by a rule of their own.
 import ../creep { Creep }
 import ../flicker { Flicker }
-import ../line { Cut, Line }
+import ../line { Line }
 import ../scale { Scale }
 import ../sieve { Sieve, widest_spike }
 import ../steady
@@ -11,15 +11,12 @@ import ./piece { Piece, Shape, Step }
 // Nothing is said about fewer values than this, and no run of fewer is called level.
 internal const fewest_values = 8
 
-// Once a piece has this many values, where it begins is settled.
-const settling_values = 24
-
 // A graph is too coarse for some values if a change has to be this many times their noise to show.
 // With much less, a random walk would keep being looked at more closely.
 const dwarfing = 45.0
 
 // A piece that isn't plainly anything is left unclear until it has this many values.
-const patience = 5 * fewest_values
+internal const patience = 5 * fewest_values
 
 // `values` leaves out the spikes, and `readings.kept` says which reading each of the others is.
 // `reading_count` includes the latest readings, which may be held back in case they're only noise.
@@ -199,181 +196,17 @@ internal fn Draft.push_pattern(edit self, piece: Piece) {
   }
 }
 
-// Starts a piece where a pattern ended, and finds any turns in the values since.
-internal fn Draft.begin_lines(edit self, piece: Piece, by: Scale) {
-  @pieces.push(piece)
-  @next_full_review = 0
-  while @split_last(@pieces[@last()].first, by) {}
-}
-
 // Returns where the values after a piece begin, if there is one.
 internal fn Draft.after(self, piece: Size?) -> Size {
   if piece is some(index) { @end_of(index) } else { 0 }
 }
 
-internal fn Draft.review_lines(edit self, by: Scale) {
-  first = @pieces[@last()].first
-  length = @values.size - first
-
-  // A long piece is checked at its end each time, and as a whole only when it's grown enough.
-  if length > scale.window {
-    if @split_last(@values.size - scale.window, by) or @split_at_calm(by) { return }
-    if @values.size < @next_full_review { return }
-    @next_full_review = @values.size + length / 16
-  } else if @has_free_joint(@last()) {
-    @review_last_joint(by)
-  }
-
-  if @split_last(@pieces[@last()].first, by) or @split_at_calm(by) { return }
-  @reshape(@last(), by)
-}
-
-// Starts a new piece where the values stop or start being steady, even with no turn to be seen.
-// What was said of the last piece then stays true.
-internal fn Draft.split_at_calm(edit self, by: Scale) -> Bool {
-  (piece, values) = (@pieces[@last()], @values_of(@last()))
-  found = match piece.shape {
-    :level => steady.find_end(values, by)
-    :aimless => steady.find_start(values, patience)
-    :rise | :fall if @is_faint(by) => steady.find_start(values, patience)
-    else => none
-  }
-
-  @pieces.push(Piece { first: piece.first + (found else return false) })
-  @next_full_review = 0
-  @reshape(@last() - 1, by, is_over: true)
-  @reshape(@last(), by)
-  true
-}
-
 // Returns whether the last piece fits on the graph, and has no slope that would show there.
-fn Draft.is_faint(self, by: Scale) -> Bool {
+internal fn Draft.is_faint(self, by: Scale) -> Bool {
   @values_of(@last()).size <= scale.window and @pieces[@last()].change.abs() < by.visible
 }
 
-// Returns whether a level piece would no longer be steady if it ended at `end`, or a slope would
-// turn back.
-fn Draft.would_unsettle(self, piece: Size, end: Size, most_strays: Size, by: Scale) -> Bool {
-  shape = @pieces[piece].shape
-  if shape is :rise | :fall {
-    return scale.setback(@values[min(@end_of(piece), end) - 1..end], shape is :rise) > by.visible
-  }
-
-  if shape is not :level { return false }
-
-  // Its last few values may already be the start of a movement, which would widen its band.
-  own = @values_of(piece)
-  calm = own.first_items(max(own.size - 3, fewest_values / 2)).last_items(steady.latest_count)
-  added = @values[min(@end_of(piece), end)..end]
-  steady.strays(calm, added, by).size > most_strays
-    or not steady.holds(@values[@pieces[piece].first..end].last_items(scale.window), by)
-}
-
-// Returns whether two lines are better than one. `strictness` is 1 to make a cut, and less to keep
-// one.
-fn is_worthwhile(cut: Cut, values: [F64], by: Scale, strictness: F64) -> Bool {
-  gain = Line.through(values).error() - cut.cost(by.step_cost())
-  gain > strictness * by.evidence_needed(cut.error(), F64(values.size))
-    and cut.divergence() >= strictness * by.visible
-}
-
-// Looks for a turn in the values after `from`, and starts a new piece there if there is one.
-fn Draft.split_last(edit self, from: Size, by: Scale) -> Bool {
-  values = @values[from..]
-  if values.size < 4 { return false }
-  cut = Cut.best(values, by.step_cost())
-
-  // If a level piece seems to have tilted, it's likelier that something began at its end.
-  is_tilting =
-    @pieces[@last()].shape is :level and slope_shape(Line.through(values), by, 1.0) is not none
-  if not is_worthwhile(cut, values, by, if is_tilting { 0.5 } else { 1.0 }) { return false }
-
-  // Both parts start from the old shape, so that a slope which only changes pace keeps it.
-  was = @pieces[@last()].shape
-  @pieces.push(Piece {
-    first: from + cut.at,
-    shape: if was is :level | :aimless { :unclear } else { was },
-  })
-
-  @next_full_review = 0
-  @pieces[@last()].step = @step_into(@last(), cut, by)
-
-  // Until this turn was found, it pulled on the joint before it.
-  if @has_free_joint(@last() - 1) { @move_joint(@last() - 1, by) }
-  @reshape(@last() - 1, by, is_over: true)
-  @reshape(@last(), by)
-  true
-}
-
-// A joint is free to move while the piece after it is short, unless it's where a pattern or a creep
-// ended, where a slope got faster, where a flicker began or ended, or at either end of a flatline.
-fn Draft.has_free_joint(self, piece: Size) -> Bool {
-  piece > 0
-    and @values_of(piece).size <= settling_values
-    and not @pieces[piece - 1].shape.is_pattern()
-    and @pieces[piece - 1].ending is not :last_move(_)
-    and not @pieces[piece - 1].is_stuck()
-    and @pieces[piece].origin is :fitted | :new_rate
-}
-
-// Returns where the values begin that have a say in where a piece starts.
-fn Draft.start_of_context(self, piece: Size) -> Size {
-  max(@pieces[piece - 1].first, @pieces[piece].first - scale.window)
-}
-
-// Moves the start of the last piece to where it now fits best, or removes it.
-fn Draft.review_last_joint(edit self, by: Scale) {
-  last = @last()
-  from = @start_of_context(last)
-  current = Cut.of(@values[from..], @pieces[last].first - from)
-  @pieces[last].step = @step_into(last, current, by)
-  if @pieces[last].begins_with_step() or is_worthwhile(current, @values[from..], by, 0.25) {
-    @move_joint(last, by)
-  } else if not @would_unsettle(last - 1, @values.size, steady.most_strays, by) {
-    _ = @pieces.pop()
-  }
-}
-
-fn Draft.move_joint(edit self, piece: Size, by: Scale) {
-  if @pieces[piece].begins_with_step() { return }
-  (from, joint, end) = (@start_of_context(piece), @pieces[piece].first, @end_of(piece))
-  best = Cut.best(@values[from..end], by.step_cost())
-
-  // A far better cut is a second turn, which is left for `split_last` to find.
-  distance = (from + best.at - joint).abs()
-  if distance == 0 or distance > max((end - joint) / 2, 3) { return }
-  if @would_unsettle(piece - 1, from + best.at, most_strays: 0, by) { return }
-  @pieces[piece].first = from + best.at
-  @pieces[piece].step = @step_into(piece, best, by)
-  if joint - from <= scale.window / 2 { @reshape(piece - 1, by, is_over: true) }
-}
-
-// Returns the step that a piece begins with, if any, given that it's the second line of `cut`. Both
-// the lines and the two readings themselves have to show one.
-fn Draft.step_into(self, index: Size, cut: Cut, by: Scale) -> Step? {
-  piece = @pieces[index]
-  if piece.step is some(:dwarfed) { return :dwarfed }
-  if @flicker.has(@values[piece.first - 1..piece.first + 1]) { return none }
-  change = @values[piece.first] - @values[piece.first - 1]
-  height = if (change > 0.0) == (cut.gap() > 0.0) {
-    min(change.abs(), cut.gap().abs())
-  } else {
-    0.0
-  }
-
-  steepest = max(cut.left.slope().abs(), cut.right.slope().abs())
-  needed = max(by.visible, 3.0 * steepest)
-  if piece.begins_with_step() {
-    return if height > needed / 2.0 { :seen } else { none }
-  }
-
-  // One of several moves in the same direction is part of a slope.
-  is_alone =
-    @values.get(piece.first + 1) is some(next) and (next - @values[piece.first]) / change < 0.5
-  if is_alone and height > needed and cut.strain() > 2.0 * by.step_cost() { :seen } else { none }
-}
-
-fn slope_shape(line: Line, by: Scale, strictness: F64) -> Shape? {
+internal fn slope_shape(line: Line, by: Scale, strictness: F64) -> Shape? {
   is_clear = line.change().abs() >= strictness * by.visible
     and line.explained() > strictness * by.evidence_needed(line.error(), line.count)
   if not is_clear { none } else if line.slope() > 0.0 { :rise } else { :fall }

@@ -13,6 +13,7 @@ import ./cycles { Schedule }
 import ./draft { Draft, fewest_values }
 import ./flickers
 import ./jumps
+import ./lines
 import ./speedups
 import ./staircases
 import ./standstills { Repeats }
@@ -114,7 +115,7 @@ fn Fit.review_last_piece(edit self, by: Scale) {
   if piece.shape is :stairs(_) or cycles.search(edit @draft, edit @schedule, by) { return }
   if piece.is_stuck() or flickers.is_young(@draft) { return }
   if creeps.current(@draft) is none {
-    @draft.review_lines(by)
+    lines.review(edit @draft, by)
     creeps.find_slow(edit @draft, by)
   }
 

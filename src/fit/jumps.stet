@@ -4,6 +4,7 @@ import ../scale { Scale }
 import ../sieve { widest_spike }
 import ./creeps
 import ./draft { Draft, fewest_values }
+import ./lines
 import ./piece { Piece }
 
 // Call this before the value is kept. A jump counts as a step at once, as it would look on a graph.
@@ -24,7 +25,7 @@ internal fn judge(edit draft: Draft, value: F64) {
     is_seen = ends_flatline(draft, value) or is_new_jump(draft, value, least_seen(draft, by))
     if is_seen or is_dwarfed_jump(draft, value, by) {
       // In a backlog, the last few values before it haven't been reviewed.
-      if draft.pieces[draft.last()].shape is :level { _ = draft.split_at_calm(by) }
+      if draft.pieces[draft.last()].shape is :level { _ = lines.split_at_calm(edit draft, by) }
       if draft.pieces[draft.last()].shape is :unclear {
         draft.reshape(draft.last(), by, is_over: true)
       }

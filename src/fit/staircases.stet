@@ -1,6 +1,7 @@
 // Replaces even steps by one piece, and ends that where they stop. ../stairs.stet has the rule.
 import ../stairs { Stairs }
 import ./draft { Draft }
+import ./lines
 import ./piece { Piece }
 
 // Even in a backlog, stairs are followed or looked for at every value.
@@ -13,7 +14,8 @@ internal fn follow(edit draft: Draft) {
       found = flight.follow(draft.values)
       draft.pieces[draft.last()].shape = :stairs(flight)
       end = found else return
-      draft.begin_lines(
+      lines.begin(
+        edit draft,
         Piece { first: end.at, step: if end.is_step { :dwarfed } else { none } },
         by,
       )
