@@ -18,7 +18,7 @@ internal fn watch(edit draft: Draft, value: F64) {
 
 // Returns the moves of the last piece, if that's a slope that creeps.
 internal fn current(draft: Draft) -> read Creep? {
-  piece = draft.pieces[draft.last()]
+  piece = draft.last_piece()
   if piece.ending is not :last_move(_) { return none }
   draft.creeps.first_where(each => piece.shape == slope_of(each))
 }
@@ -27,7 +27,7 @@ internal fn current(draft: Draft) -> read Creep? {
 // its last move, and one that no longer stands still is left to the lines.
 internal fn follow(edit draft: Draft) {
   by = draft.last_scale else return
-  if current(draft) is some(moves) and draft.pieces[draft.last()].ending is :last_move(at) {
+  if current(draft) is some(moves) and draft.last_piece().ending is :last_move(at) {
     if moves.goes_on() {
       if moves.has_just_moved() {
         draft.pieces[draft.last()].ending =
@@ -73,7 +73,7 @@ fn begin(edit draft: Draft, moves: Creep, by: Scale) {
 
   // It takes in the readings before its first move, unless they're a plateau.
   draft.drop_pieces_from(first)
-  before = draft.pieces[draft.last()]
+  before = draft.last_piece()
   is_plateau = before.shape is :level and first - before.first >= fewest_values
   if before.shape != shape
       and (is_plateau or before.first < draft.values_before(milestones.start)) {
@@ -81,7 +81,7 @@ fn begin(edit draft: Draft, moves: Creep, by: Scale) {
     draft.reshape(draft.last() - 1, by, is_over: true)
   }
 
-  piece = draft.pieces[draft.last()]
+  piece = draft.last_piece()
   draft.pieces[draft.last()] = Piece {
     ..piece,
     shape,

@@ -84,7 +84,7 @@ internal fn review(edit draft: Draft, edit schedule: Schedule, swing: Cycle, by:
   if draft.values.size < draft.next_full_review { return }
   length = swing.whole_length()
   draft.next_full_review = draft.values.size + length / 16
-  first = draft.pieces[draft.last()].first
+  first = draft.last_piece().first
   found =
     swing.find_end(draft.values[first..]) else return review_drift(edit draft, edit schedule, swing)
   if found.fate is :in_doubt { return review_drift(edit draft, edit schedule, swing) }
@@ -96,13 +96,8 @@ internal fn review(edit draft: Draft, edit schedule: Schedule, swing: Cycle, by:
   if cycle.find(draft.values[from..], draft.values.size - from, by) is some((next, start)) {
     latest = draft.values.size - 2 * next.whole_length()
     joint = min(max(end, from + start), latest)
-    return push_cycle(
-      edit draft,
-      edit schedule,
-      Piece { first: max(joint, first + 1) },
-      next,
-      from + start,
-    )
+    piece = Piece { first: max(joint, first + 1) }
+    return push_cycle(edit draft, edit schedule, piece, next, from + start)
   }
 
   if found.fate is :gave_way and swing.shifted(draft.values[first..]) is some(next) {
@@ -116,7 +111,7 @@ internal fn review(edit draft: Draft, edit schedule: Schedule, swing: Cycle, by:
 fn review_drift(edit draft: Draft, edit schedule: Schedule, swing: Cycle) {
   if draft.values.size < schedule.next_drift_review { return }
   schedule.next_drift_review = draft.values.size + swing.whole_length() / 2
-  first = draft.pieces[draft.last()].first
+  first = draft.last_piece().first
   if swing.is_on_course(draft.values[first..]) { return }
   (turn, next) = swing.find_turn(draft.values[first..]) else {
     draft.pieces[draft.last()].shape = :cycle(swing.refitted(draft.values[first..]))

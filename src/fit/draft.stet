@@ -89,6 +89,10 @@ pub fn Draft.end_of(self, piece: Size) -> Size { @pieces.get(piece + 1)?.first e
 
 pub fn Draft.values_of(self, piece: Size) -> [F64] { @values[@pieces[piece].first..@end_of(piece)] }
 
+internal fn Draft.last_piece(self) -> read Piece { @pieces[@last()] }
+
+internal fn Draft.last_values(self) -> [F64] { @values_of(@last()) }
+
 // Returns where the values after a piece begin, if there is one.
 internal fn Draft.after(self, piece: Size?) -> Size {
   if piece is some(index) { @end_of(index) } else { 0 }
@@ -101,13 +105,11 @@ internal fn Draft.pieces_from(self, at: Size) -> [Piece] {
 
 // Returns whether the last step is so recent that the values may yet come back.
 pub fn Draft.may_be_in_spike(self) -> Bool {
-  @pieces[@last()].begins_with_step() and @values_of(@last()).size <= widest_spike
+  @last_piece().begins_with_step() and @last_values().size <= widest_spike
 }
 
 // Returns whether the last piece has just become too long to be a spike.
-internal fn Draft.has_just_outlasted_spike(self) -> Bool {
-  @values_of(@last()).size == widest_spike + 1
-}
+internal fn Draft.has_just_outlasted_spike(self) -> Bool { @last_values().size == widest_spike + 1 }
 
 // Returns the step for a piece that's to begin at this value, in place of any that does now. A step
 // that's handed on this way no longer counts as dwarfed.

@@ -27,7 +27,7 @@ internal fn Draft.graph_scale(self) -> Scale {
 // before them is all that hides it, that change is left off the graph from now on.
 internal fn Draft.rescale(edit self) -> Scale {
   by = @graph_scale()
-  (piece, values) = (@pieces[@last()], @values_of(@last()))
+  (piece, values) = (@last_piece(), @last_values())
   may_be_hidden = not piece.shape.is_pattern() and values.size >= fewest_values and @is_faint(by)
   if not may_be_hidden or steady.find_end(values, by) is none { return by }
 
@@ -41,5 +41,5 @@ internal fn Draft.rescale(edit self) -> Scale {
 
 // Returns whether the last piece fits on the graph, and has no slope that would show there.
 internal fn Draft.is_faint(self, by: Scale) -> Bool {
-  @values_of(@last()).size <= scale.window and @pieces[@last()].change.abs() < by.visible
+  @last_values().size <= scale.window and @last_piece().change.abs() < by.visible
 }

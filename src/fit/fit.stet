@@ -110,7 +110,7 @@ fn Fit.review(edit self) {
 }
 
 fn Fit.review_last_piece(edit self, by: Scale) {
-  piece = @draft.pieces[@draft.last()]
+  piece = @draft.last_piece()
   if piece.shape is :cycle(swing) { return cycles.review(edit @draft, edit @schedule, swing, by) }
   if piece.shape is :stairs(_) or cycles.search(edit @draft, edit @schedule, by) { return }
   if piece.is_stuck() or flickers.is_young(@draft) { return }

@@ -65,7 +65,7 @@ fn merge_into_slope(edit draft: Draft, from: Size, start: Onset) {
   shape: Shape = if start.still > draft.values[from] { :rise } else { :fall }
   draft.drop_pieces_from(from + 1)
   by = sort_again(edit draft, draft.readings.start_of(start.reading))
-  change = Line.through(draft.values_of(draft.last())).change()
+  change = Line.through(draft.last_values()).change()
   edit piece = draft.pieces[draft.last()]
   piece = Piece { ..piece, shape, ending: :plain, change, by }
   if piece.origin is :standstill(_) | :flicker { piece.origin = :fitted }
@@ -81,9 +81,8 @@ fn merge_into_plateau(edit draft: Draft, first: Size) {
     and draft.pieces.last() is some(before)
     and before.shape is :level
     and not before.is_stuck()
-    and steady.holds(draft.values_of(draft.last()), by)
+    and steady.holds(draft.last_values(), by)
   if not is_same_plateau { draft.pieces.push(Piece { first, shape: :level, step }) }
-
   draft.reshape(draft.last(), by)
 }
 
@@ -156,8 +155,8 @@ internal fn is_narrow(draft: Draft) -> Bool {
 
 // Until a flicker's own plateau is as long as it took to know it, a shape in that may be chance.
 internal fn is_young(draft: Draft) -> Bool {
-  values = draft.values_of(draft.last())
-  draft.pieces[draft.last()].origin is :flicker
+  values = draft.last_values()
+  draft.last_piece().origin is :flicker
     and values.size < flicker.enough
     and draft.flicker.has(values)
 }

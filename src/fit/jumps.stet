@@ -5,53 +5,51 @@ import ../sieve { widest_spike }
 import ./creeps
 import ./draft { Draft, fewest_values }
 import ./lines
-import ./piece { Piece }
+import ./piece { Piece, Step }
 
-// Call this before the value is kept. A jump counts as a step at once, as it would look on a graph.
+// Call this before the value is kept.
 internal fn judge(edit draft: Draft, value: F64) {
-  if draft.may_be_in_spike() {
-    if draft.pieces[draft.last()].step is some(:dwarfed) {
-      test_dwarfed_step(edit draft, value)
-    } else {
-      remove_spike_before(edit draft, value)
-    }
-  } else {
+  if not draft.may_be_in_spike() {
     remove_spike_from_swing(edit draft, value)
+  } else if draft.last_piece().step is some(:dwarfed) {
+    test_dwarfed_step(edit draft, value)
+  } else {
+    remove_spike_before(edit draft, value)
   }
 
-  if draft.last_scale is some(by)
-      and not is_next_stair(draft, value)
-      and not draft.is_flick(value) {
-    is_seen = ends_flatline(draft, value) or is_new_jump(draft, value, least_seen(draft, by))
-    if is_seen or is_dwarfed_jump(draft, value, by) {
-      // In a backlog, the last few values before it haven't been reviewed.
-      if draft.pieces[draft.last()].shape is :level { _ = lines.split_at_calm(edit draft, by) }
-      if draft.pieces[draft.last()].shape is :unclear {
-        draft.reshape(draft.last(), by, is_over: true)
-      }
+  by = draft.last_scale else return
+  step = step_to(draft, value, by) else return
 
-      draft.pieces.push(Piece {
-        first: draft.values.size,
-        step: if is_seen { :seen } else { :dwarfed },
-      })
-    }
+  // In a backlog, the last few values before it haven't been reviewed.
+  if draft.last_piece().shape is :level { _ = lines.split_at_calm(edit draft, by) }
+  if draft.last_piece().shape is :unclear { draft.reshape(draft.last(), by, is_over: true) }
+  draft.pieces.push(Piece { first: draft.values.size, step })
+}
+
+// A jump counts as a step at once, as it would look on a graph, until the values come back.
+fn step_to(draft: Draft, value: F64, by: Scale) -> Step? {
+  if is_next_stair(draft, value) or draft.is_flick(value) { return none }
+  if ends_flatline(draft, value) or is_new_jump(draft, value, least_seen(draft, by)) {
+    return :seen
   }
+
+  if is_dwarfed_jump(draft, value, by) { :dwarfed } else { none }
 }
 
 // Any move from a flatline is a jump, however small it is beside the old noise.
 fn ends_flatline(draft: Draft, value: F64) -> Bool {
-  draft.pieces[draft.last()].is_stuck() and value != draft.values[draft.values.size - 1]
+  draft.last_piece().is_stuck() and value != draft.values[draft.values.size - 1]
 }
 
 fn is_next_stair(draft: Draft, value: F64) -> Bool {
   if creeps.current(draft) is some(moves) { return moves.expects(value) }
-  draft.pieces[draft.last()].shape is :stairs(flight) and flight.expects(draft.values, value)
+  draft.last_piece().shape is :stairs(flight) and flight.expects(draft.values, value)
 }
 
 // A swing that has drifted far is a small part of its graph. And a small jump among stairs may be
 // the first part of a step.
 fn least_seen(draft: Draft, by: Scale) -> F64 {
-  match draft.pieces[draft.last()].shape {
+  match draft.last_piece().shape {
     :cycle(swing) if swing.slope() != 0.0 => min(by.jump, swing.height())
     :stairs(flight) => max(by.jump, 0.75 * flight.height.abs())
     else => by.jump
@@ -65,10 +63,8 @@ fn is_new_jump(draft: Draft, value: F64, least: F64) -> Bool {
   is_steep_slope = (before - earlier) / move >= 1.0 / 3.0
   if move.abs() <= least or is_steep_slope { return false }
 
-  piece = draft.pieces[draft.last()]
-  if piece.shape is :cycle(swing) {
-    return swing.is_left_by(draft.values_of(draft.last()), value)
-  }
+  piece = draft.last_piece()
+  if piece.shape is :cycle(swing) { return swing.is_left_by(draft.last_values(), value) }
 
   if not draft.may_be_in_spike() { return true }
 
@@ -81,9 +77,9 @@ fn is_new_jump(draft: Draft, value: F64, least: F64) -> Bool {
 // it doubles or halves the value, give or take the noise, or if it ends a steady stretch or is
 // unlike any move of a swing.
 fn is_dwarfed_jump(draft: Draft, value: F64, by: Scale) -> Bool {
-  shape = draft.pieces[draft.last()].shape
+  shape = draft.last_piece().shape
   if shape is :cycle(swing) {
-    if swing.is_jolted_by(draft.values_of(draft.last()), value) { return true }
+    if swing.is_jolted_by(draft.last_values(), value) { return true }
     if swing.slope() != 0.0 { return false }
   }
 
@@ -102,9 +98,7 @@ fn is_dwarfed_jump(draft: Draft, value: F64, by: Scale) -> Bool {
   is_twofold = (value - before).abs() + max(by.leap / 2.0, smaller / 20.0) >= smaller
 
   // The way back from a few stray values isn't a jump.
-  lately = draft.values.last_items(
-    draft.values_of(draft.last()).size.clamp(widest_spike + 1, fewest_values)
-  )
+  lately = draft.values.last_items(draft.last_values().size.clamp(widest_spike + 1, fewest_values))
   is_new =
     lately.all(each => (value - each).abs() > by.leap / 2.0 and not by.is_slight(each, value))
   is_new and (is_twofold or shape is :level | :stairs(_))
@@ -112,16 +106,16 @@ fn is_dwarfed_jump(draft: Draft, value: F64, by: Scale) -> Bool {
 
 // A dwarfed step is forgotten unless the next values stay near where it landed.
 fn test_dwarfed_step(edit draft: Draft, value: F64) {
-  first = draft.pieces[draft.last()].first
+  first = draft.last_piece().first
   height = draft.values[first] - draft.values[first - 1]
   if (value - draft.values[first]).abs() <= height.abs() / 2.0 { return }
   _ = draft.pieces.pop()
-  if not draft.pieces[draft.last()].shape.is_pattern() { draft.pieces.push(Piece { first }) }
+  if not draft.last_piece().shape.is_pattern() { draft.pieces.push(Piece { first }) }
 }
 
 // If `value` is most of the way back to where the last step began, that step was a spike.
 internal fn remove_spike_before(edit draft: Draft, value: F64) {
-  first = draft.pieces[draft.last()].first
+  first = draft.last_piece().first
 
   // With a spike of its own inside it, it has lasted too long.
   if draft.readings.count - draft.readings.kept[first] > widest_spike { return }
@@ -142,14 +136,14 @@ internal fn remove_spike_before(edit draft: Draft, value: F64) {
 // A spike that was left in a swing could pass for one of its beats, and hide that it has stopped.
 // But a string of them is a faster swing.
 fn remove_spike_from_swing(edit draft: Draft, value: F64) {
-  :cycle(swing) = draft.pieces[draft.last()].shape else return
+  :cycle(swing) = draft.last_piece().shape else return
   if draft.readings.spikes.last() is some(spike)
       and draft.readings.count - spike.reading < fewest_values {
     return
   }
 
   for width in 1..=widest_spike {
-    if swing.has_spiked(draft.values_of(draft.last()), width, value) {
+    if swing.has_spiked(draft.last_values(), width, value) {
       return draft.set_spike_aside(draft.values.size - width)
     }
   }

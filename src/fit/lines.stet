@@ -13,11 +13,11 @@ const settling_values = 24
 internal fn begin(edit draft: Draft, piece: Piece, by: Scale) {
   draft.pieces.push(piece)
   draft.next_full_review = 0
-  while split_last(edit draft, draft.pieces[draft.last()].first, by) {}
+  while split_last(edit draft, draft.last_piece().first, by) {}
 }
 
 internal fn review(edit draft: Draft, by: Scale) {
-  first = draft.pieces[draft.last()].first
+  first = draft.last_piece().first
   length = draft.values.size - first
 
   // A long piece is checked at its end each time, and as a whole only when it's grown enough.
@@ -33,7 +33,7 @@ internal fn review(edit draft: Draft, by: Scale) {
     review_last_joint(edit draft, by)
   }
 
-  if split_last(edit draft, draft.pieces[draft.last()].first, by) or split_at_calm(edit draft, by) {
+  if split_last(edit draft, draft.last_piece().first, by) or split_at_calm(edit draft, by) {
     return
   }
 
@@ -47,12 +47,12 @@ fn split_last(edit draft: Draft, from: Size, by: Scale) -> Bool {
   cut = Cut.best(values, by.step_cost())
 
   // If a level piece seems to have tilted, it's likelier that something began at its end.
-  is_tilting = draft.pieces[draft.last()].shape is :level
-    and slope_shape(Line.through(values), by, 1.0) is not none
+  is_tilting =
+    draft.last_piece().shape is :level and slope_shape(Line.through(values), by, 1.0) is not none
   if not is_worthwhile(cut, values, by, if is_tilting { 0.5 } else { 1.0 }) { return false }
 
   // Both parts start from the old shape, so that a slope which only changes pace keeps it.
-  was = draft.pieces[draft.last()].shape
+  was = draft.last_piece().shape
   draft.pieces.push(Piece {
     first: from + cut.at,
     shape: if was is :level | :aimless { :unclear } else { was },
@@ -79,7 +79,7 @@ fn is_worthwhile(cut: Cut, values: [F64], by: Scale, strictness: F64) -> Bool {
 // Starts a new piece where the values stop or start being steady, even with no turn to be seen.
 // What was said of the last piece then stays true.
 internal fn split_at_calm(edit draft: Draft, by: Scale) -> Bool {
-  (piece, values) = (draft.pieces[draft.last()], draft.values_of(draft.last()))
+  (piece, values) = (draft.last_piece(), draft.last_values())
   found = match piece.shape {
     :level => steady.find_end(values, by)
     :aimless => steady.find_start(values, patience)

@@ -2,23 +2,20 @@
 import ../stairs { Stairs }
 import ./draft { Draft }
 import ./lines
-import ./piece { Piece }
+import ./piece { Piece, Step }
 
 // Even in a backlog, stairs are followed or looked for at every value.
 internal fn follow(edit draft: Draft) {
   by = draft.last_scale else return
-  match draft.pieces[draft.last()].shape {
+  match draft.last_piece().shape {
     :cycle(_) => {}
     :stairs(was) => {
       var flight = was
       found = flight.follow(draft.values)
       draft.pieces[draft.last()].shape = :stairs(flight)
       end = found else return
-      lines.begin(
-        edit draft,
-        Piece { first: end.at, step: if end.is_step { :dwarfed } else { none } },
-        by,
-      )
+      step: Step? = if end.is_step { :dwarfed } else { none }
+      lines.begin(edit draft, Piece { first: end.at, step }, by)
     }
     else => if stairs.find(draft.values, draft.after(draft.last_pattern), by)
         is some((flight, start)) {

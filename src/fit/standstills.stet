@@ -67,7 +67,6 @@ internal fn Repeats.set_apart(self, edit draft: Draft, plateau: Plateau) {
   draft.drop_pieces_from(if plateau.was_left { first } else { plateau.piece.first })
   if not plateau.was_left { draft.pieces.push(plateau.piece) }
   draft.pieces.push(standstill(first, step, :stuck, @value, by))
-
   if plateau.was_left { draft.reshape(draft.last() - 1, by, is_over: true) }
   draft.flicker = Flicker.new()
   draft.last_scale = draft.graph_scale()
@@ -79,7 +78,7 @@ internal fn end_flicker(edit draft: Draft) {
   flick = draft.flicker.last_flick else return
   latest = draft.values.last_items(flicker.enough)
   if latest.size < flicker.enough or not is_flat(latest) or not draft.flicker.is_quiet() { return }
-  if draft.pieces[draft.last()].shape.is_pattern() { return }
+  if draft.last_piece().shape.is_pattern() { return }
   still = latest[0]
   first = max(
     1 + (draft.values.find_last_where(value => value != still) else -1),
@@ -91,7 +90,7 @@ internal fn end_flicker(edit draft: Draft) {
   draft.flicker.note_end()
   if not is_news { return }
 
-  (step, was_apart) = (draft.step_at(first), draft.pieces[draft.last()].first >= first)
+  (step, was_apart) = (draft.step_at(first), draft.last_piece().first >= first)
   draft.drop_pieces_from(first)
   (before, by) = (draft.last(), draft.graph_scale())
   draft.pieces.push(standstill(first, step, :after_flicker, still, by))
@@ -105,6 +104,6 @@ internal fn end_flicker(edit draft: Draft) {
 
 // Returns whether the last piece is a slope that goes farther than the last flicker could take it.
 fn outgrows_flicker(draft: Draft) -> Bool {
-  draft.pieces[draft.last()].shape is :rise | :fall
-    and scale.range(draft.values_of(draft.last())) > scale.range(draft.flicker.numbers)
+  draft.last_piece().shape is :rise | :fall
+    and scale.range(draft.last_values()) > scale.range(draft.flicker.numbers)
 }

@@ -10,9 +10,9 @@ internal type Unrest { plateau: Piece, reading: Size, since: Scatter }
 
 // Starts to watch, if the draft ends with a plateau and the next value is far from that.
 internal fn Unrest.find(draft: Draft, value: F64) -> Unrest? {
-  plateau = draft.pieces[draft.last()]
+  plateau = draft.last_piece()
   if plateau.shape is not :level or plateau.is_stuck() or draft.is_flick(value) { return none }
-  since = try Scatter.after(draft.values_of(draft.last()), value, try draft.last_scale)
+  since = try Scatter.after(draft.last_values(), value, try draft.last_scale)
   Unrest { plateau, reading: draft.readings.count, since }
 }
 
