@@ -1,11 +1,11 @@
 // The rows that have one cell in the grouping column. Without --by, all that are kept are one
 // group.
-import ./rows { Header, is_plain_number }
+import ./cell { is_plain_number }
+import ./header { Header }
 import ./stamp { Stamp, Timeline }
 
 // `cell` is empty if there's no grouping column, and `first` is the time of the group's first row.
-// `series` has a position in the sheet's series for
-// each column that's followed.
+// `series` has a position in the sheet's series for each column that's followed.
 pub data Group {
   cell: Text,
   label: Text,

@@ -2,9 +2,10 @@
 // README.md gives the rules.
 import xxh
 import zone
+import ./cell { is_gap }
 import ./follower { Growth }
 import ./overlap
-import ./rows { Parser, Row, is_gap }
+import ./rows { Parser, Row }
 import ./sheet { Choices }
 import ./stamp { Order }
 

@@ -1,5 +1,6 @@
 // Notices rows that seem to belong to different stories. README.md gives the rule and its limits.
-import ./rows { Column, Header, is_gap, number_in }
+import ./cell { is_gap, number_in }
+import ./header { Column, Header }
 import ./stamp { Stamp }
 
 // A row that was kept.

@@ -1,5 +1,5 @@
 // Decides which rows are kept, as --only asks, and which group each is in, as --by does.
-import ./rows { Column, Header }
+import ./header { Column, Header }
 import ./sheet { Choices }
 
 // A column that an option names. Once a header has had it, it's that `column` under every later

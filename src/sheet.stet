@@ -1,13 +1,16 @@
 // Turns the rows of a file into a series of readings for each column of each group.
 import time
 import zone
+import ./cell { is_gap, number_in }
 import ./group { Group }
+import ./header { Column, Header }
 import ./mixing { Entry, Mixing }
 import ./numeral { is_plain_zero, singular }
-import ./rows { Column, Header, Row, is_gap, is_time_name, number_in }
+import ./rows { Row }
 import ./selection { Selection }
 import ./series { Reading, Series, Value }
 import ./stamp { Stamp }
+import ./time_column { is_time_name }
 
 pub const most_groups = 200
 
@@ -166,7 +169,7 @@ pub fn Sheet.add(edit self, row: Row) {
 
 fn Sheet.time_in(self, cells: [Text]) -> Text {
   layout = @layout else panic("it has just been laid out")
-  layout.time_cells.map(at => copy cells[at]).join(" ")
+  time_column.text_in(cells, layout.time_cells)
 }
 
 fn Sheet.start_group(edit self, cell: Str, row: Row, cells: [Text], header: Header) {
