@@ -71,11 +71,3 @@ pub fn parse(cell: Str, has_decimal_comma: Bool) -> Numeral? {
   if cell.get(0) is some('a'..='z' | 'A'..='Z') { return none }
   with_unit_after(cell, has_decimal_comma) else with_currency_before(cell, has_decimal_comma)
 }
-
-// Makes one unit of day and days, but not of m and ms.
-pub fn singular(unit: Str) -> Str {
-  if unit.char_count() > 3 { unit.trim_suffix("s") } else { unit }
-}
-
-// Having no unit counts as a unit, but a plain 0 goes with any.
-pub fn is_plain_zero(cell: Str) -> Bool { plain_value(cell, has_decimal_comma: true) == 0.0 }

@@ -1,7 +1,7 @@
 // What's said of the groups themselves: how many there are, which are new and how they compare.
-import ./numeral
 import ./series { Value }
 import ./sheet { Sheet, most_groups }
+import ./units { Latest, comparable_sets }
 import ./wording { join_with_and }
 
 // The opening names the groups if there are no more than this.
@@ -90,8 +90,8 @@ fn ranking(values: [Value]) -> List<Size> {
   ranked
 }
 
-// A group's latest reading, and the unit of its story, unless that has had only plain zeros.
-data Standing { remark: Remark, value: Value, unit: Text? }
+// A group's latest reading.
+data Standing { remark: Remark, value: Value }
 
 fn highest_first(standings: [Standing]) -> List<Remark> {
   ranking(standings.map(each => each.value)).map(at => copy standings[at].remark)
@@ -101,30 +101,17 @@ fn highest_first(standings: [Standing]) -> List<Remark> {
 pub fn comparison(columns: Sheet, story: Size) -> List<Remark> {
   by = columns.group_column() else return [Remark { text: "There are no groups to compare." }]
   column = columns.column_of(story)
-  var standings = List<Standing>(), units = List<Text>()
+  var standings = List<Standing>(), readings = List<Latest>()
   for each in columns.groups {
     at = columns.story_of(each, column) else continue
     latest = columns.series[at].readings.last() else panic("a story has readings")
     text = "{each.label} is {latest.written} {latest.stamp.spoken_at(columns.today)}."
-    remark = Remark { text, story: at }
-    unit = columns.series[at].unit.map(written => copy numeral.singular(written))
-    if unit is some(own) and not numeral.is_plain_zero(latest.written) { units.push_unique(own) }
-    standings.push(Standing { remark, value: latest.value, unit })
+    standings.push(Standing { remark: Remark { text, story: at }, value: latest.value })
+    readings.push(Latest { unit: columns.series[at].unit, cell: latest.written })
   }
 
-  heading = "The latest {columns.followed[column].name} by {by}"
-  if units.size <= 1 {
-    return [Remark { text: "{heading}, highest first:", story }] + highest_first(standings)
-  }
-
-  // 900MB mustn't be called higher than 2GB.
-  var remarks: List<Remark> = [
-    Remark { text: "{heading}, a unit at a time, highest first in each:", story },
-  ]
-  for_zeros = if units.has("") { "" } else { units[units.size - 1][..] }
-  for _, alike in standings.group_by(each => copy (each.unit else for_zeros)) {
-    remarks.append(highest_first(alike))
-  }
-
-  remarks
+  sets = comparable_sets(readings)
+  order = if sets.size == 1 { "highest first" } else { "a unit at a time, highest first in each" }
+  [Remark { text: "The latest {columns.followed[column].name} by {by}, {order}:", story }]
+    + sets.flat_map(alike => highest_first(alike.map(at => copy standings[at])))
 }

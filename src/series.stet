@@ -2,6 +2,7 @@
 // that was computed.
 import time
 import ./stamp { Stamp }
+import ./units { StoryUnit }
 
 // The fit adds up squares, which have to stay finite.
 pub type Value = F64 where -1e100 <= it <= 1e100
@@ -10,12 +11,11 @@ pub type Value = F64 where -1e100 <= it <= 1e100
 pub data Reading { value: Value, resolution: F64, written: Text, stamp: Frozen<Stamp> }
 
 // If it `has_moved`, its readings may no longer be on the lines that they were read from. `today`
-// is the latest date of any reading, in this series or another. `unit` is that of the first
-// reading that wasn't a plain 0, and is empty for a plain number.
+// is the latest date of any reading, in this series or another.
 pub type Series {
   pub readonly name: Text,
   pub readonly readings: List<Reading> = [],
-  pub readonly unit: Text? = none,
+  pub readonly unit: StoryUnit = StoryUnit.new(),
   pub readonly has_moved: Bool = false,
   pub readonly today: time.Date? = none,
 }
@@ -28,7 +28,7 @@ pub type Series {
 pub fn Series.new(name: Str, today: time.Date? = none) -> Series { Series { name, today } }
 
 pub fn Series.add(edit self, take reading: Reading, unit: Str? = none) {
-  if @unit is none { @unit = unit }
+  @unit.note(unit)
   @readings.push(reading)
 }
 

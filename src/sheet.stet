@@ -5,12 +5,12 @@ import ./cell { is_gap, number_in }
 import ./group { Group }
 import ./header { Column, Header }
 import ./mixing { Entry, Mixing }
-import ./numeral { is_plain_zero, singular }
 import ./rows { Row }
 import ./selection { Selection }
 import ./series { Reading, Series, Value }
 import ./stamp { Stamp }
 import ./time_column { is_time_name }
+import ./units { unit_of }
 
 pub const most_groups = 200
 
@@ -183,10 +183,6 @@ fn Sheet.start_group(edit self, cell: Str, row: Row, cells: [Text], header: Head
   @groups.push(Group.new(cell, header, first))
 }
 
-fn say_unit(unit: Str) -> Str {
-  if unit.is_empty() { "plain numbers" } else { unit }
-}
-
 // Returns the row's time.
 fn Sheet.add_readings(
   edit self,
@@ -211,13 +207,12 @@ fn Sheet.add_readings(
     at = cell else continue
     edit column = @series[group.series[index]]
     if number_in(cells[at], header.separator) is some(number) {
-      is_zero = number.value == 0.0 and is_plain_zero(cells[at])
-      if column.unit is some(usual) and not is_zero and singular(number.unit) != singular(usual) {
-        // Otherwise 1.2s would be told as lower than 900ms.
-        problem = "its {header.names[at]} is in {say_unit(number.unit)}, not {say_unit(usual)}"
+      unit = unit_of(number, cells[at])
+      if column.unit.refusal(unit) is some(reason) {
+        problem = "its {header.names[at]} is {reason}"
       } else if Value.of(number.value) is some(value) {
         reading = Reading { value, resolution: number.resolution, written: cells[at], stamp: when }
-        column.add(reading, if is_zero { none } else { number.unit })
+        column.add(reading, unit)
         has_reading = true
       } else {
         problem = "its {header.names[at]} is too large"
