@@ -37,6 +37,19 @@ test "it speaks as the file grows, and q quits" with scenarios {
   })
 }
 
+test "README.md's example runs as shown" with scenarios {
+  log = "time,queue\n{List.filled_by(30, row => "09:{10 + row},{20 + 2 * row}\n").join("")}"
+  with_log(() => {
+    write_file("log.csv", log)
+    program = start_command("log.csv", has_terminal: true)
+    expect comes_to_show(program, "queue has been climbing since 09:10, from 20 to 78.")
+    write_file("log.csv", "{log}09:40,300\n")
+    expect comes_to_show(program, "queue stepped up from 78 to 300 at 09:40.")
+    write_file("log.csv", "{log}09:40,300\n09:41,82\n")
+    expect comes_to_show(program, "Correction for queue: the step up that I reported at 09:40")
+  })
+}
+
 test "it says when the file can't be read, and carries on when it's back" with scenarios {
   with_log(() => {
     program = start()
